@@ -1,0 +1,12 @@
+// The quantities that the rules work in. They're all exact decimals, so two solutions of 0.1 mol/L
+// always match, and a total never drifts by a cent.
+
+// Milliliters, to the hundredth that a burette can be read to.
+pub type Ml = Decimal(2)
+
+pub type Money = Decimal(2)
+pub type Price = Money where 0 <= it <= 10_000_000, "Enter a price from 0 to 10,000,000."
+
+// A concentration, in whichever unit its chemical is measured in.
+pub type Concentration = Decimal(6)
+pub type Strength = Concentration where 0 < it <= 1000, "Enter a strength above 0, up to 1000."

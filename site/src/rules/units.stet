@@ -10,3 +10,5 @@ pub type Price = Money where 0 <= it <= 10_000_000, "Enter a price from 0 to 10,
 // A concentration, in whichever unit its chemical is measured in.
 pub type Concentration = Decimal(6)
 pub type Strength = Concentration where 0 < it <= 1000, "Enter a strength above 0, up to 1000."
+
+pub type Name = Text where not it.is_blank(), "Enter a name."

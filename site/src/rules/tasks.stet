@@ -1,0 +1,29 @@
+// A task of the exam, with what one student needs to do it once.
+import ./settings { Dispenser }
+import ./units { Ml, Name, Strength }
+
+pub type ChemicalId = distinct Int
+pub type ItemId = distinct Int
+pub type TaskId = distinct Int
+
+pub type PortionSize = Ml where 0 < it <= 1000, "Enter a volume above 0, up to 1000 mL."
+pub type PieceCount = Int where 1 <= it <= 100, "Enter a whole number from 1 to 100."
+
+// One student's share of a solution.
+pub data Portion {
+  chemical: ChemicalId,
+  strength: Strength,
+  volume: PortionSize,
+  dispenser: Dispenser = :poured,
+}
+
+// One student's share of a kind of glassware, or of a consumable.
+pub data Pieces { item: ItemId, count: PieceCount }
+
+pub data Task {
+  title: Name,
+  summary: Text = "",
+  portions: List<Portion> = [],
+  pieces: List<Pieces> = [],
+  is_picked: Bool = true,
+}

@@ -1,0 +1,93 @@
+// Works back from what the students need of one chemical to what's drawn from its stock bottles.
+import ./pooling
+import ./routes { Choice, Source }
+import ./settings { Settings }
+import ./steps { Step }
+import ./tasks { Portion }
+import ./units { Ml, Strength }
+
+// Returns a step for each solution, weakest first. By the time that one is sized, all that's drawn
+// from it is known, since only weaker solutions can draw from it.
+pub fn work_back(
+  portions: [Portion],
+  stocks: [Strength],
+  choices: [Choice],
+  settings: Settings,
+) -> List<Step> {
+  claim has_each_once(result, portions)
+  claim every step in result { is_sized_for_all(step, result, portions, settings) }
+  claim every step in result { has_real_source(step, result, stocks, settings) }
+
+  limit = settings.dilution_limit
+  rungs = routes.ladder(portions.map(portion => portion.strength), stocks, limit)
+  var steps = List<Step>()
+  for at, strength in rungs {
+    invariant steps.size == at and every i in 0..at { steps[i].strength == rungs[i] }
+    invariant every step in steps { is_sized_for_all(step, steps, portions, settings) }
+    invariant every step in steps {
+      if step.source is some(source) {
+        routes.is_allowed(source, step.strength, rungs, stocks, limit)
+      } else {
+        not routes.can_be_made(step.strength, stocks)
+      }
+    }
+
+    source = routes.choose(strength, routes.sources_for(strength, rungs, stocks, limit), choices)
+    demand = pooling.pool(strength, portions, settings)
+    for_dilutions = drawn_from(:solution(strength), steps)
+    steps.push(Step(strength, demand, for_dilutions, source, settings.flasks))
+  }
+
+  steps
+}
+
+pub fn drawn_from(source: Source, steps: [Step]) -> Ml {
+  claim result == total_taken(source, steps)
+
+  steps.sum(step => if step.source == source { step.taken } else { 0 })
+}
+
+pub spec fn total_taken(source: Source, steps: [Step]) -> Ml {
+  steps.sum(step => if step.source == source { step.taken } else { 0 })
+}
+
+// Each strength is made just once, and none that a task asks for is left out.
+pub spec fn has_each_once(steps: [Step], portions: [Portion]) -> Bool {
+  (every later in 0..steps.size {
+    every earlier in 0..later { steps[earlier].strength < steps[later].strength }
+  })
+    and every portion in portions {
+      any step in steps { step.strength == portion.strength }
+    }
+}
+
+// A step counts every portion and every dilution, and uses only flasks that are on the shelf. That
+// it makes enough for those two figures is a claim on Step.
+pub spec fn is_sized_for_all(
+  step: Step,
+  steps: [Step],
+  portions: [Portion],
+  settings: Settings,
+) -> Bool {
+  step.demand.total == pooling.owed(step.strength, portions, settings)
+    and step.for_dilutions == total_taken(:solution(step.strength), steps)
+    and every batch in step.batches { settings.flasks.has(batch.fill.size) }
+}
+
+// A source is a bottle on the shelf, or a stronger solution that's really made. A solution goes
+// without only if every stock is weaker than it is.
+pub spec fn has_real_source(
+  step: Step,
+  steps: [Step],
+  stocks: [Strength],
+  settings: Settings,
+) -> Bool {
+  source = step.source else return every stock in stocks { stock < step.strength }
+  source.strength() <= step.strength * settings.dilution_limit and match source {
+    :stock(strength) => stocks.has(strength)
+    :solution(strength) => {
+      strength > step.strength
+        and any other in steps { other.strength == strength and other.source is not none }
+    }
+  }
+}

@@ -1,0 +1,87 @@
+// How one solution is made: in which flasks, and with how much of its source in each.
+import ./flasks { Fill, FlaskSize, FlaskSizes }
+import ./pooling { Demand }
+import ./routes { Source }
+import ./units { Ml, Strength }
+
+// An aliquot is rounded to 0.01 mL, so from this size up it's within half a percent.
+pub const smallest_aliquot: Ml = 1
+
+// Flasks of one size. Each takes an aliquot of the source, and is made up to the mark with water.
+pub data Batch { fill: Fill, aliquot: Ml }
+
+// A solution with no source is one that no stock is strong enough for. One whose source has its own
+// strength is used as it's supplied, and needs no flasks.
+pub type Step {
+  pub readonly strength: Strength,
+  pub readonly demand: Demand,
+  pub readonly for_dilutions: Ml,
+  pub readonly source: Source?,
+  pub readonly batches: List<Batch> = [],
+  pub readonly made: Ml = 0,
+  pub readonly taken: Ml = 0,  // This is how much of the source it uses up.
+}
+  // Nothing is prepared from something weaker, and what's prepared is enough for both its uses.
+  claim if @source is some(source) { source.strength() >= @strength }
+  claim if @source is not none { @made >= @demand.total + @for_dilutions }
+  claim if @source is none { @made == 0 and @taken == 0 and @batches.is_empty() }
+
+  // The totals are those of the flasks, and every flask comes out at the right strength.
+  claim if @source is some(source) {
+    if source.strength() == @strength {
+      @batches.is_empty() and @taken == @made
+    } else {
+      @made == @batches.sum(batch => batch.fill.size * batch.fill.count)
+        and @taken == @batches.sum(batch => batch.aliquot * batch.fill.count)
+        and every batch in @batches {
+          is_accurate(batch.aliquot, batch.fill.size, source.strength(), @strength)
+        }
+    }
+  }
+
+// The aliquot fits in its flask, and is within 0.005 mL of what c1 V1 = c2 V2 gives.
+pub spec fn is_accurate(aliquot: Ml, flask: Ml, from: Strength, to: Strength) -> Bool {
+  error = aliquot.units * from.units - flask.units * to.units
+  0 <= aliquot <= flask and -from.units <= 2 * error <= from.units
+}
+
+pub fn Step.new(
+  strength: Strength,
+  demand: Demand,
+  for_dilutions: Ml,
+  source: Source?,
+  sizes: FlaskSizes,
+) -> Step {
+  require source is not some(it) or it.strength() >= strength
+  claim result.strength == strength and result.source == source
+  claim result.demand == demand and result.for_dilutions == for_dilutions
+  claim every batch in result.batches { sizes.has(batch.fill.size) }
+
+  from = source?.strength() else return Step { strength, demand, for_dilutions, source }
+  needed = demand.total + for_dilutions
+  if from == strength {
+    return Step { strength, demand, for_dilutions, source, made: needed, taken: needed }
+  }
+
+  least_flask = Ml.units((smallest_aliquot.units * from.units).ceil_div(strength.units))
+  batches = flasks.round_up(needed, sizes, least_flask).map(fill => {
+    Batch { fill, aliquot: aliquot_for(fill.size, from, strength) }
+  })
+
+  made = batches.sum(batch => batch.fill.size * batch.fill.count)
+  taken = batches.sum(batch => batch.aliquot * batch.fill.count)
+  Step { strength, demand, for_dilutions, source, batches, made, taken }
+}
+
+fn aliquot_for(flask: FlaskSize, from: Strength, to: Strength) -> Ml {
+  require from >= to
+  claim is_accurate(result, flask, from, to)
+
+  Ml.units((2 * flask.units * to.units + from.units) / (2 * from.units))
+}
+
+pub fn Step.needed(self) -> Ml { @demand.total + @for_dilutions }
+
+pub fn Step.left_over(self) -> Ml { max(@made - @needed(), 0) }
+
+pub fn Step.water(self) -> Ml { @made - @taken }

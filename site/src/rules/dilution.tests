@@ -3,7 +3,7 @@ import ./tasks { ChemicalId }
 const ten_students = Settings { students: 10, repeat_percent: 0, flasks: [50, 100, 250, 1000] }
 
 fn portion(strength: Strength, volume: tasks.PortionSize) -> Portion {
-  Portion { chemical: ChemicalId(1), strength, volume }
+  Portion { chemical: ChemicalId("acid"), strength, volume }
 }
 
 fn outline(steps: [Step]) -> List<(Strength, Ml, Source?, Ml)> {

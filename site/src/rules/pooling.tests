@@ -1,6 +1,6 @@
 import ./tasks { ChemicalId }
 
-const acid = ChemicalId(1)
+const acid = ChemicalId("acid")
 
 const portions: List<Portion> = [
   Portion { chemical: acid, strength: 0.1, volume: 50, dispenser: :burette },

@@ -2,9 +2,9 @@
 import ./settings { Dispenser }
 import ./units { Ml, Name, Strength }
 
-pub type ChemicalId = distinct Int
-pub type ItemId = distinct Int
-pub type TaskId = distinct Int
+pub type ChemicalId = distinct Text
+pub type ItemId = distinct Text
+pub type TaskId = distinct Text
 
 pub type PortionSize = Ml where 0 < it <= 1000, "Enter a volume above 0, up to 1000 mL."
 pub type PieceCount = Int where 1 <= it <= 100, "Enter a whole number from 1 to 100."
@@ -27,3 +27,9 @@ pub data Task {
   pieces: List<Pieces> = [],
   is_picked: Bool = true,
 }
+
+pub fn Task.uses_chemical(self, id: ChemicalId) -> Bool {
+  @portions.any(portion => portion.chemical == id)
+}
+
+pub fn Task.uses_item(self, id: ItemId) -> Bool { @pieces.any(pieces => pieces.item == id) }

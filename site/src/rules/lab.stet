@@ -1,0 +1,61 @@
+// The tasks, and the chemicals and equipment that they refer to.
+import ./routes { Choice, Source }
+import ./shelf { Chemical, Item }
+import ./tasks { ChemicalId, ItemId, Task, TaskId }
+import ./units { Strength }
+
+pub type Lab {
+  pub readonly chemicals: Map<ChemicalId, Chemical> = Map(),
+  pub readonly items: Map<ItemId, Item> = Map(),
+  pub readonly tasks: Map<TaskId, Task> = Map(),
+}
+  // No task asks for something that isn't on the shelf, which the order would silently leave out.
+  claim every _, task in @tasks { is_on_shelf(task, @chemicals, @items) }
+
+pub type Refusal = not_on_shelf | still_used
+
+fn is_on_shelf(task: Task, chemicals: Map<ChemicalId, Chemical>, items: Map<ItemId, Item>) -> Bool {
+  task.portions.all(portion => chemicals.has(portion.chemical))
+    and task.pieces.all(pieces => items.has(pieces.item))
+}
+
+pub fn Lab.new() -> Lab { Lab {} }
+
+pub fn Lab.save_task(edit self, id: TaskId, take task: Task) {
+  claim succeeds == is_on_shelf(task, @chemicals, @items)
+  claim if fails { identical(self, old self) } else { @tasks.get(id) == task }
+
+  if not is_on_shelf(task, @chemicals, @items) { fail Refusal.not_on_shelf }
+  @tasks[id] = task
+}
+
+pub fn Lab.remove_task(edit self, id: TaskId) { @tasks.retain((other, _) => other != id) }
+
+pub fn Lab.pick(edit self, id: TaskId, is_picked: Bool) {
+  if edit @tasks.get(id) is some(task) { task.is_picked = is_picked }
+}
+
+pub fn Lab.picked(self) -> List<Task> { @tasks.values().filter(task => task.is_picked) }
+
+pub fn Lab.save_chemical(edit self, id: ChemicalId, take chemical: Chemical) {
+  @chemicals[id] = chemical
+}
+
+pub fn Lab.remove_chemical(edit self, id: ChemicalId) {
+  if @tasks.any((_, task) => task.uses_chemical(id)) { fail Refusal.still_used }
+  @chemicals.retain((other, _) => other != id)
+}
+
+pub fn Lab.choose_source(edit self, id: ChemicalId, strength: Strength, source: Source) {
+  if edit @chemicals.get(id) is some(chemical) {
+    chemical.choices.retain(choice => choice.strength != strength)
+    chemical.choices.push(Choice { strength, source })
+  }
+}
+
+pub fn Lab.save_item(edit self, id: ItemId, take item: Item) { @items[id] = item }
+
+pub fn Lab.remove_item(edit self, id: ItemId) {
+  if @tasks.any((_, task) => task.uses_item(id)) { fail Refusal.still_used }
+  @items.retain((other, _) => other != id)
+}

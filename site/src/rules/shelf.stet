@@ -1,0 +1,55 @@
+// What the laboratory can buy, and how much of it is already in the store.
+import ./routes { Choice }
+import ./units { Ml, Name, Price, Strength }
+
+pub table Unit    | label: Str {
+  molar           | "mol/L"
+  percent         | "%"
+  grams_per_liter | "g/L"
+}
+
+// The color that a chemical is drawn in.
+pub type Tint = clear | blue | green | yellow | amber | red | pink | violet
+
+pub type BottleSize = Ml where 1 <= it <= 25_000, "Enter from 1 to 25,000 mL."
+pub type StoredVolume = Ml where 0 <= it <= 1_000_000, "Enter from 0 to 1,000,000 mL."
+
+// A solution as the supplier sells it. The price is for one bottle.
+pub data Stock { strength: Strength, size: BottleSize, price: Price, in_store: StoredVolume = 0 }
+
+// A stock is known by its strength, so no two of a chemical's can have the same one.
+pub type Stocks = List<Stock> where are_distinct(it), "Two bottles have the same strength."
+
+pub fn are_distinct(stocks: [Stock]) -> Bool {
+  stocks.all(stock => stocks.count(other => other.strength == stock.strength) == 1)
+}
+
+// All of a chemical's strengths are in its one unit, so any two can be compared.
+pub data Chemical {
+  name: Name,
+  formula: Text = "",
+  unit: Unit = :molar,
+  tint: Tint = :clear,
+  stocks: Stocks = [],
+  choices: List<Choice> = [],
+}
+
+pub fn Chemical.stock_strengths(self) -> List<Strength> { @stocks.map(stock => stock.strength) }
+
+// Glassware is anything that's washed and used again.
+pub table ItemKind | label: Str {
+  glassware        | "Glassware"
+  consumable       | "Consumable"
+}
+
+pub type PackSize = Int where 1 <= it <= 10_000, "Enter a whole number from 1 to 10,000."
+pub type StoredCount = Int where 0 <= it <= 1_000_000, "Enter a whole number from 0 to 1,000,000."
+
+// The price is for one pack, and `in_store` counts single pieces.
+pub data Item {
+  name: Name,
+  kind: ItemKind,
+  pack: PackSize = 1,
+  price: Price,
+  in_store: StoredCount = 0,
+}

@@ -1,0 +1,45 @@
+// Counts the glassware and the consumables.
+import ./buying { Purchase }
+import ./settings { Settings }
+import ./shelf { Item }
+import ./tasks { ItemId, Task }
+
+pub data Supply { key id: ItemId, item: Item, per_student: Int, needed: Int, purchase: Purchase }
+
+// All the tasks are set out on the bench together, so each one has its own pieces.
+pub spec fn on_one_bench(id: ItemId, picked: [Task]) -> Int {
+  picked.sum(task => task.pieces.sum(pieces => if pieces.item == id { pieces.count } else { 0 }))
+}
+
+// Glassware is needed for each bench, and is washed for repeats and later sittings. A consumable is
+// used up by every attempt, including a repeat.
+pub spec fn is_counted(supply: Supply, picked: [Task], settings: Settings) -> Bool {
+  item = supply.item
+  times = if item.kind == :glassware {
+    settings.benches()
+  } else {
+    settings.attempts() + settings.repeats()
+  }
+
+  supply.per_student == on_one_bench(supply.id, picked)
+    and supply.needed == supply.per_student * times
+    and buying.is_just_enough(supply.purchase, supply.needed - item.in_store, item.pack, item.price)
+}
+
+pub fn count(id: ItemId, item: Item, picked: [Task], settings: Settings) -> Supply {
+  claim result.id == id and result.item == item
+  claim is_counted(result, picked, settings)
+
+  // Washed or not, there's never too little for everyone who's in the room at once.
+  claim result.needed * settings.sittings >= on_one_bench(id, picked) * settings.attempts()
+
+  per_student =
+    picked.sum(task => task.pieces.sum(pieces => if pieces.item == id { pieces.count } else { 0 }))
+  needed = match item.kind {
+    :glassware => per_student * settings.benches()
+    :consumable => per_student * (settings.attempts() + settings.repeats())
+  }
+
+  purchase = buying.buy(needed - item.in_store, item.pack, item.price)
+  Supply { id, item, per_student, needed, purchase }
+}

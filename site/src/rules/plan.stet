@@ -1,0 +1,104 @@
+// Everything that the page shows about an exam: what to make, what to set out and what to buy.
+import ./buying { Purchase }
+import ./dilution
+import ./equipment { Supply }
+import ./lab { Lab }
+import ./settings { Settings }
+import ./shelf { Chemical, Stock }
+import ./steps { Step }
+import ./tasks { ChemicalId, Portion, Task }
+import ./units { Ml, Money }
+
+pub data Bottle { stock: Stock, drawn: Ml, purchase: Purchase }
+
+// The work on one chemical. It has a bottle for each of its stocks, even one that isn't opened.
+pub data Preparation {
+  key id: ChemicalId,
+  chemical: Chemical,
+  steps: List<Step>,
+  bottles: List<Bottle>,
+}
+
+// It has an entry for everything on the shelf, whether or not the picked tasks need it.
+pub data Plan { preparations: List<Preparation>, supplies: List<Supply> }
+
+pub fn make(lab: Lab, settings: Settings) -> Plan {
+  claim every id, chemical in lab.chemicals {
+    any preparation in result.preparations {
+      preparation.id == id and preparation.chemical == chemical
+    }
+  }
+
+  claim every id, item in lab.items {
+    any supply in result.supplies { supply.id == id and supply.item == item }
+  }
+
+  claim result.preparations.size == lab.chemicals.size and result.supplies.size == lab.items.size
+  claim every preparation in result.preparations {
+    is_prepared(preparation, portions_of(preparation.id, lab.picked()), settings)
+  }
+
+  claim every supply in result.supplies { equipment.is_counted(supply, lab.picked(), settings) }
+
+  picked = lab.picked()
+  Plan {
+    preparations: lab.chemicals.keys()
+      .map(id => prepare(id, lab.chemicals[id], portions_of(id, picked), settings)),
+    supplies: lab.items.keys().map(id => equipment.count(id, lab.items[id], picked, settings)),
+  }
+}
+
+fn portions_of(id: ChemicalId, picked: [Task]) -> List<Portion> {
+  picked.flat_map(task => task.portions).filter(portion => portion.chemical == id)
+}
+
+spec fn is_prepared(preparation: Preparation, portions: [Portion], settings: Settings) -> Bool {
+  steps = preparation.steps
+  stocks = preparation.chemical.stock_strengths()
+
+  dilution.has_each_once(steps, portions)
+    and (every step in steps { dilution.is_sized_for_all(step, steps, portions, settings) })
+    and (every step in steps { dilution.has_real_source(step, steps, stocks, settings) })
+    and preparation.bottles.map(bottle => bottle.stock) == preparation.chemical.stocks
+    and every bottle in preparation.bottles { is_bought(bottle, steps) }
+}
+
+spec fn is_bought(bottle: Bottle, steps: [Step]) -> Bool {
+  stock = bottle.stock
+  bottle.drawn == dilution.total_taken(:stock(stock.strength), steps)
+    and buying.is_just_enough(
+      bottle.purchase,
+      (bottle.drawn - stock.in_store).units,
+      stock.size.units,
+      stock.price,
+    )
+}
+
+fn prepare(
+  id: ChemicalId,
+  chemical: Chemical,
+  portions: [Portion],
+  settings: Settings,
+) -> Preparation {
+  claim result.id == id and result.chemical == chemical
+  claim is_prepared(result, portions, settings)
+
+  steps = dilution.work_back(portions, chemical.stock_strengths(), chemical.choices, settings)
+  bottles = chemical.stocks.map(stock => bottle_for(stock, steps))
+  Preparation { id, chemical, steps, bottles }
+}
+
+fn bottle_for(stock: Stock, steps: [Step]) -> Bottle {
+  claim result.stock == stock and is_bought(result, steps)
+
+  drawn = dilution.drawn_from(:stock(stock.strength), steps)
+  purchase = buying.buy((drawn - stock.in_store).units, stock.size.units, stock.price)
+  Bottle { stock, drawn, purchase }
+}
+
+pub fn Preparation.cost(self) -> Money { @bottles.sum(bottle => bottle.purchase.cost) }
+
+pub fn Plan.cost(self) -> Money {
+  @preparations.sum(preparation => preparation.cost())
+    + @supplies.sum(supply => supply.purchase.cost)
+}

@@ -1,4 +1,5 @@
 // The tasks, and the chemicals and equipment that they refer to.
+import json { Json }
 import ./routes { Choice, Source }
 import ./shelf { Chemical, Item }
 import ./tasks { ChemicalId, ItemId, Task, TaskId }
@@ -10,7 +11,10 @@ pub type Lab {
   pub readonly tasks: Map<TaskId, Task> = Map(),
 }
   // No task asks for something that isn't on the shelf, which the order would silently leave out.
+  // allow(slow-guard): The inner loops are over one task, so this is a single pass.
   claim every _, task in @tasks { is_on_shelf(task, @chemicals, @items) }
+
+pub Lab is Json
 
 pub type Refusal = not_on_shelf | still_used
 

@@ -1,5 +1,5 @@
 // Who sits the exam, what's allowed for on top of the tasks, and how solutions may be made.
-import ./flasks { FlaskSizes }
+import ./flasks { FlaskSize, FlaskSizes }
 import ./units { Ml }
 
 pub type Students = Int where 1 <= it <= 500, "Enter from 1 to 500 students."
@@ -65,5 +65,14 @@ pub fn Settings.rinse_for(self, dispenser: Dispenser) -> Rinse {
     :burette => @burette_rinse
     :pipette => @pipette_rinse
     :poured => 0
+  }
+}
+
+// Puts a size on the shelf, or takes it off unless it's the last.
+pub fn Settings.toggle_flask(edit self, size: FlaskSize) {
+  if not @flasks.has(size) {
+    @flasks = (@flasks + [size]).sorted()
+  } else if @flasks.any(other => other != size) {
+    @flasks = @flasks.filter(other => other != size)
   }
 }

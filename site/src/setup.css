@@ -1,0 +1,60 @@
+.setup {
+  padding: 1.5rem 1.25rem;
+  background: var(--paper);
+  border-inline-end: 1px solid var(--border);
+}
+
+section { display: grid; gap: 0.65rem }
+
+section + section {
+  margin-top: 1.25rem;
+  padding-top: 1.25rem;
+  border-top: 1px solid var(--border);
+}
+
+h2 { margin: 0; font-size: 1.05rem }
+
+.pair { display: grid; grid-template-columns: 1fr 1fr; gap: 0.75rem }
+
+.stepper {
+  display: grid;
+  grid-template: "label label label" "less field more" / auto minmax(0, 1fr) auto;
+  gap: 0.3rem 0;
+}
+
+.stepper label { grid-area: label; font: 600 1.05rem var(--font-heading) }
+.stepper .less { grid-area: less; border-start-end-radius: 0; border-end-end-radius: 0 }
+.stepper .more { grid-area: more; border-start-start-radius: 0; border-end-start-radius: 0 }
+
+.stepper input {
+  grid-area: field;
+  width: 100%;
+  min-width: 0;
+  padding-inline: 0;
+  border-inline-width: 0;
+  border-radius: 0;
+  font-weight: 600;
+  text-align: center;
+}
+
+.setting { grid-template-columns: 1fr 7rem; align-items: center; font-weight: 400 }
+.setting input { min-width: 0; width: 100%; text-align: end }
+.setting .input > span { flex: none; width: 1.4rem }
+
+.sizes { display: grid; grid-template-columns: repeat(4, 1fr); gap: 0.3rem }
+.sizes button { color: var(--muted-foreground); border-style: dashed; box-shadow: none }
+
+.sizes button[aria-pressed="true"] {
+  border: 1px solid var(--primary);
+  background: color-mix(in srgb, var(--primary) 12%, var(--paper));
+  color: var(--primary-text);
+  opacity: 1;
+}
+
+@media (max-width: 56rem) {
+  .setup { padding: 1rem; border-inline-end: 0; border-bottom: 1px solid var(--border) }
+}
+
+@media print {
+  .setup { display: none }
+}

@@ -1,0 +1,138 @@
+// The side panel: who sits the exam, the allowances, and the flasks on the shelf.
+import icons { Icon }
+import ./rules/flasks { FlaskSize }
+import ./rules/settings { Attendance, Sittings, Students }
+import ./store
+import ./words
+
+const standard_flasks: List<FlaskSize> = [5, 10, 20, 25, 50, 100, 200, 250, 500, 1000, 2000, 5000]
+
+pub view Setup() {
+  <aside class="setup" aria-label="Setup">
+    <People/>
+    <Allowances/>
+    <Flasks/>
+  </aside>
+}
+
+view People() {
+  live settings = store.settings
+
+  fn set_students(count: Int) {
+    if Students.of(count) is some(students) { store.change(it => it.settings.students = students) }
+  }
+
+  fn set_sittings(count: Int) {
+    if Sittings.of(count) is some(sittings) { store.change(it => it.settings.sittings = sittings) }
+  }
+
+  <section>
+    <div class="pair">
+      <Stepper noun="student" on.step={set_students(@settings.students + value)}>
+        <label for="students">"Students"</label>
+        <input
+          id="students"
+          inputmode="numeric"
+          value={@settings.students}
+          on.change={set_students(value)}
+        />
+      </Stepper>
+      <Stepper noun="sitting" on.step={set_sittings(@settings.sittings + value)}>
+        <label for="sittings">"Sittings"</label>
+        <input
+          id="sittings"
+          inputmode="numeric"
+          value={@settings.sittings}
+          on.change={set_sittings(value)}
+        />
+      </Stepper>
+    </div>
+    <select
+      aria-label="Who comes"
+      value={@settings.attendance}
+      on.change={store.change(it => it.settings.attendance = value)}
+    >
+      <option value={Attendance.divided.name}>"Each student sits once"</option>
+      <option value={Attendance.everyone.name}>"Everyone sits every time"</option>
+    </select>
+    <p class="hint" id="turnout">{words.turnout(@settings)}</p>
+  </section>
+}
+
+view Stepper(noun: Str, on.step: Int, children: view()) {
+  <div class="stepper">
+    children()
+    <button class="icon less" aria-label="One {noun} fewer" on.click={on.step(-1)}>
+      <Icon name={icons.minus}/>
+    </button>
+    <button class="icon more" aria-label="One {noun} more" on.click={on.step(1)}>
+      <Icon name={icons.plus}/>
+    </button>
+  </div>
+}
+
+view Allowances() {
+  live settings = store.settings
+
+  <section>
+    <h2>"Allowances"</h2>
+    <Setting label="Repeat attempts" unit="%">
+      <input
+        inputmode="numeric"
+        aria-label="Repeat attempts"
+        value={@settings.repeat_percent}
+        on.change={store.change(it => it.settings.repeat_percent = value)}
+      />
+    </Setting>
+    <Setting label="Burette rinse" unit="mL">
+      <input
+        inputmode="decimal"
+        aria-label="Burette rinse"
+        value={@settings.burette_rinse}
+        on.change={store.change(it => it.settings.burette_rinse = value)}
+      />
+    </Setting>
+    <Setting label="Pipette rinse" unit="mL">
+      <input
+        inputmode="decimal"
+        aria-label="Pipette rinse"
+        value={@settings.pipette_rinse}
+        on.change={store.change(it => it.settings.pipette_rinse = value)}
+      />
+    </Setting>
+  </section>
+}
+
+view Flasks() {
+  live settings = store.settings
+
+  <section>
+    <h2 id="flasks-title">"Flasks on the shelf, in mL"</h2>
+    <div class="sizes" role="group" aria-labelledby="flasks-title">
+      for size in standard_flasks {
+        <button
+          class="small"
+          aria-label="{words.volume(size)} flask"
+          aria-pressed={@settings.flasks.has(size)}
+          disabled={@settings.flasks == [size]}
+          on.click={store.change(it => it.settings.toggle_flask(size))}
+        >
+          {words.number(size)}
+        </button>
+      }
+    </div>
+    <Setting label="Steepest dilution" unit="×">
+      <input
+        inputmode="numeric"
+        aria-label="Steepest dilution"
+        value={@settings.dilution_limit}
+        on.change={store.change(it => it.settings.dilution_limit = value)}
+      />
+    </Setting>
+    <p class="hint">"Anything steeper goes through an intermediate."</p>
+  </section>
+}
+
+view Setting(label: Str, unit: Str, children: view()) {
+  <label class="setting">{label} <span class="input">children() <span>{unit}</span></span></label>
+}

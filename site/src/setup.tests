@@ -1,0 +1,44 @@
+import test_tabs { css, open_tab }
+import ./helpers { enter }
+
+with test_tabs
+
+test "the turnout follows the students, the sittings and who comes" {
+  tab = open_tab("/")
+  expect tab.texts(css("#turnout"))
+    == ["6 benches at once. Each task has 12 attempts and 3 repeats."]
+  tab.click("One student more")
+  enter(tab, "Sittings", "3")
+  expect tab.texts(css("#turnout"))
+    == ["5 benches at once. Each task has 13 attempts and 4 repeats."]
+  tab.type("Who comes", "Everyone sits every time")
+  enter(tab, "Repeat attempts", "10")
+  expect tab.texts(css("#turnout"))
+    == ["13 benches at once. Each task has 39 attempts and 4 repeats."]
+}
+
+test "there can't be fewer than one sitting, or a number of students that makes no sense" {
+  tab = open_tab("/")
+  tab.click("One sitting fewer")
+  tab.click("One sitting fewer")
+  for mistake in ["0", "501", "2.5", "many", ""] { enter(tab, "Students", mistake) }
+  expect tab.texts(css("#turnout"))
+    == ["12 benches at once. Each task has 12 attempts and 3 repeats."]
+}
+
+test "the last size of flask can't be taken off the shelf" {
+  tab = open_tab("/")
+  for size in [50, 100, 250, 500, 1000] { tab.click("{size} mL flask") }
+  expect tab.is_disabled("2000 mL flask")
+  tab.click("25 mL flask")
+  expect tab.texts(css(".sizes [aria-pressed=true]")) == ["25", "2000"]
+}
+
+test "the settings outlast a reload, and reach another tab" {
+  tab = open_tab("/")
+  other = open_tab("/")
+  enter(tab, "Students", "30")
+  enter(other, "Burette rinse", "12.5")
+  tab.reload()
+  expect (tab.value("Students"), tab.value("Burette rinse")) == ("30", "12.50")
+}

@@ -1,0 +1,28 @@
+// How quantities are written on the page.
+import ./rules/settings { Settings }
+import ./rules/shelf { Chemical }
+import ./rules/units { Concentration, Ml }
+
+// Leaves off the trailing zeros. It has no thousands mark, which half of the world would read as a
+// decimal one.
+pub fn number<D: Decimal>(amount: D) -> Text {
+  var text = amount.text()
+  while text.ends_with("0") { text.truncate(text.size - 1) }
+  text.strip_suffix(".") else text
+}
+
+pub fn volume(amount: Ml) -> Text { "{number(amount)} mL" }
+
+pub fn strength(amount: Concentration, chemical: Chemical) -> Text {
+  "{number(amount)} {chemical.unit.label}"
+}
+
+pub fn turnout(settings: Settings) -> Text {
+  benches = settings.benches().with_noun("bench", "benches")
+  attempts = settings.attempts().with_noun("attempt", "attempts")
+  repeats = settings.repeats().with_noun("repeat", "repeats")
+  "{benches} at once. Each task has {attempts} and {repeats}."
+}
+
+expect [volume(0), volume(1000), volume(2.5), volume(10.05)]
+  == ["0 mL", "1000 mL", "2.5 mL", "10.05 mL"]

@@ -16,6 +16,35 @@ body { background: var(--desk) }
 
 input:invalid { border-color: var(--destructive) }
 
+/* A chemical's color. */
+[data-tint="clear"] { --tint: #7fb8c9 }
+[data-tint="blue"] { --tint: #3b78dd }
+[data-tint="green"] { --tint: #3fa46a }
+[data-tint="yellow"] { --tint: #dfc043 }
+[data-tint="amber"] { --tint: #c97a26 }
+[data-tint="red"] { --tint: #d2504a }
+[data-tint="pink"] { --tint: #e483b0 }
+[data-tint="violet"] { --tint: #9565cc }
+
+.drop {
+  display: inline-block;
+  flex: none;
+  width: 0.65em;
+  height: 0.65em;
+  margin-inline-end: 0.55em;
+  border-radius: 0 50% 50%;
+  rotate: 45deg;
+  background: var(--tint);
+}
+
+/* The line above a tab's content, with a sentence about it and its buttons. */
+.lead { display: flex; flex-wrap: wrap; align-items: center; gap: 0.5rem; margin-bottom: 1rem }
+.lead > p { flex: 1 1 18rem; margin: 0; color: var(--muted-foreground) }
+
+.paper { background: var(--paper); border: 1px solid var(--border); border-radius: 12px }
+
 @media print {
   body { background: none }
+  .screen-only, .lead { display: none !important }
+  .paper { border: 0 }
 }

@@ -1,16 +1,19 @@
 // The page's frame.
 import icons { Icon }
+import ./overview { Overview, Shortfalls }
 import ./setup { Setup }
-import ./store
+import ./tasks/cards { TaskCards }
 
 view Page() {
   <div class="app">
-    <header class="top">
+    <header class="top screen-only">
       <h1><Icon name={icons.flask_conical}/>"Practical Exam Supply List"</h1>
     </header>
     <Setup/>
     <main>
-      <p id="total">{store.money(store.plan.cost())}</p>
+      <Overview/>
+      <Shortfalls/>
+      <div><TaskCards/></div>
     </main>
   </div>
 }

@@ -1,7 +1,28 @@
-import test_tabs { BrowserTab }
+import test_tabs { BrowserTab, open_blank_tab }
 
 // Types in a field that acts only once its entry is finished.
 pub fn enter(tab: BrowserTab, field: Str, text: Str) {
   tab.type(field, text)
   tab.press("enter")
 }
+
+// Opens the page on an exam that's small enough to work out by hand. It has 10 attempts, 2 repeats
+// and 5 benches, and its rinses are 10 mL for a burette and 5 mL for a pipette.
+//
+//   Solution      Students             Dilutions   Made         From
+//   Acid 0.002    240 + 50 = 290       0           500          10 mL of the 0.1
+//   Acid 0.1      900 + 100 = 1000     10          1000 + 50    52.5 mL of the stock of 2
+//   Dye 0.01      120                  0           250          25 mL of the 0.1
+//   Dye 0.1       0                    25          50           5 mL of the stock of 1
+//   Dye 1         24                   0           as supplied  24 mL of the stock of 1
+//
+// The order is 2 bottles of acid at 7.50, none of the dye, 7 burettes at 30, and 2 packs of filter
+// paper at 4.25, which comes to 233.50.
+pub fn open_small_exam() -> BrowserTab {
+  tab = open_blank_tab()
+  tab.store(:local, "exam", small_exam)
+  tab.visit("/")
+  tab
+}
+
+pub const small_exam: Str = embed "small_exam.json"

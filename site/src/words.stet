@@ -13,8 +13,18 @@ pub fn number<D: Decimal>(amount: D) -> Text {
 
 pub fn volume(amount: Ml) -> Text { "{number(amount)} mL" }
 
+// A large volume, rounded up to a tenth of a liter.
+pub fn liters(amount: Ml) -> Text {
+  tenths = amount.to_int(:up).ceil_div(100)
+  "{tenths / 10}.{tenths % 10} L"
+}
+
 pub fn strength(amount: Concentration, chemical: Chemical) -> Text {
   "{number(amount)} {chemical.unit.label}"
+}
+
+pub fn solution(amount: Concentration, chemical: Chemical) -> Text {
+  "{chemical.name}, {strength(amount, chemical)}"
 }
 
 pub fn turnout(settings: Settings) -> Text {
@@ -26,3 +36,5 @@ pub fn turnout(settings: Settings) -> Text {
 
 expect [volume(0), volume(1000), volume(2.5), volume(10.05)]
   == ["0 mL", "1000 mL", "2.5 mL", "10.05 mL"]
+
+expect [liters(0), liters(1000), liters(1000.01)] == ["0.0 L", "1.0 L", "1.1 L"]

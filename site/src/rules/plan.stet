@@ -102,3 +102,19 @@ pub fn Plan.cost(self) -> Money {
   @preparations.sum(preparation => preparation.cost())
     + @supplies.sum(supply => supply.purchase.cost)
 }
+
+// An intermediate that every dilution goes around is in the steps, but has nothing to make.
+pub fn Preparation.solutions(self) -> List<Step> {
+  @steps.filter(step => step.source is not none and step.made > 0)
+}
+
+// The solutions that no stock is strong enough for.
+pub fn Preparation.unmade(self) -> List<Step> { @steps.filter(step => step.source is none) }
+
+pub fn Plan.solutions(self) -> List<Step> {
+  @preparations.flat_map(preparation => preparation.solutions())
+}
+
+pub fn Plan.is_complete(self) -> Bool {
+  @preparations.all(preparation => preparation.unmade().is_empty())
+}

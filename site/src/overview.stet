@@ -1,0 +1,52 @@
+// The exam's title and its main figures, which stay above every tab.
+import ./rules/plan { Preparation }
+import ./rules/steps { Step }
+import ./store
+import ./words
+
+pub view Overview() {
+  live solutions = store.plan.solutions()
+  live cost = store.plan.cost()
+
+  <header class="overview screen-only">
+    <input
+      class="title"
+      aria-label="Exam title"
+      placeholder="Name this exam"
+      value={store.exam.title}
+      on.change={store.change(it => it.title = value.trim())}
+    />
+    <dl>
+      <div><dt>"Solutions"</dt><dd>"{@solutions.size}"</dd></div>
+      <div><dt>"Volume"</dt><dd>{words.liters(@solutions.sum(step => step.made))}</dd></div>
+      <div>
+        <dt>"Per student"</dt><dd>{store.money(@cost.div(store.settings.students, :half_up))}</dd>
+      </div>
+      <div class="total"><dt>"To order"</dt><dd id="total">{store.money(@cost)}</dd></div>
+    </dl>
+  </header>
+}
+
+// This is printed too, since an order or a sheet that lacks a solution mustn't look complete.
+pub view Shortfalls() {
+  if not store.plan.is_complete() {
+    <div class="alert danger shortfalls" role="alert">
+      <strong>"The order and the preparation sheet leave out what can't be made."</strong>
+      <ul>
+        for preparation in store.plan.preparations {
+          for step in preparation.unmade() key step.strength {
+            <li>{explain(step, preparation)}</li>
+          }
+        }
+      </ul>
+    </div>
+  }
+}
+
+fn explain(step: Step, preparation: Preparation) -> Text {
+  chemical = preparation.chemical
+  wanted = words.solution(step.strength, chemical)
+  strongest =
+    chemical.stock_strengths().max() else return "{wanted}: there's no stock on the shelf."
+  "{wanted}: the strongest stock on the shelf is only {words.strength(strongest, chemical)}."
+}

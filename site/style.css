@@ -41,7 +41,12 @@ input:invalid { border-color: var(--destructive) }
 .lead { display: flex; flex-wrap: wrap; align-items: center; gap: 0.5rem; margin-bottom: 1rem }
 .lead > p { flex: 1 1 18rem; margin: 0; color: var(--muted-foreground) }
 
-.paper { background: var(--paper); border: 1px solid var(--border); border-radius: 12px }
+.paper {
+  --background: var(--paper);
+  background: var(--paper);
+  border: 1px solid var(--border);
+  border-radius: 12px;
+}
 
 @media print {
   body { background: none }

@@ -31,7 +31,14 @@ main {
   padding: 1.5rem 2rem 4rem;
 }
 
-@media (max-width: 56rem) {
+.tabs { overflow-x: auto }
+.tabs :global([role="tab"]) { font-size: 1rem; white-space: nowrap }
+
+@media print {
+  .app, main { display: block; min-height: 0; padding: 0 }
+}
+
+@media screen and (max-width: 56rem) {
   .app { grid-template: auto auto 1fr / minmax(0, 1fr) }
   .top { padding-inline: 1rem }
   h1 { font-size: 1rem }

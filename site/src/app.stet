@@ -1,8 +1,17 @@
 // The page's frame.
 import icons { Icon }
+import widgets/tabs
+import ./order/order { Order }
 import ./overview { Overview, Shortfalls }
 import ./setup { Setup }
 import ./tasks/cards { TaskCards }
+
+table Tab | label: Str {
+  tasks   | "Tasks"
+  order   | "Order"
+}
+
+var shown = Tab.tasks
 
 view Page() {
   <div class="app">
@@ -13,7 +22,22 @@ view Page() {
     <main>
       <Overview/>
       <Shortfalls/>
-      <div><TaskCards/></div>
+      <tabs.Tabs
+        id="views"
+        class="tabs screen-only"
+        aria-label="Views"
+        items={Tab.all}
+        selected={@shown}
+        on.select={@shown = value}
+      >
+        view label(choice) { {choice.label} }
+      </tabs.Tabs>
+      <tabs.Panel id="views">
+        match @shown {
+          :tasks => <TaskCards/>
+          :order => <Order/>
+        }
+      </tabs.Panel>
     </main>
   </div>
 }

@@ -12,7 +12,7 @@ section + section {
   border-top: 1px solid var(--border);
 }
 
-h2 { margin: 0; font-size: 1.05rem }
+h2 { margin: 0; font: 600 1.05rem var(--font-heading) }
 
 .pair { display: grid; grid-template-columns: 1fr 1fr; gap: 0.75rem }
 
@@ -37,7 +37,8 @@ h2 { margin: 0; font-size: 1.05rem }
   text-align: center;
 }
 
-.setting { grid-template-columns: 1fr 7rem; align-items: center; font-weight: 400 }
+.setting { display: flex; justify-content: space-between; align-items: center; font-weight: 400 }
+.setting .input { flex: none; width: 7rem }
 .setting input { min-width: 0; width: 100%; text-align: end }
 .setting .input > span { flex: none; width: 1.4rem }
 

@@ -1,4 +1,5 @@
 // How quantities are written on the page.
+import unicode
 import ./rules/settings { Settings }
 import ./rules/shelf { Chemical }
 import ./rules/units { Concentration, Ml }
@@ -25,6 +26,23 @@ pub fn strength(amount: Concentration, chemical: Chemical) -> Text {
 
 pub fn solution(amount: Concentration, chemical: Chemical) -> Text {
   "{chemical.name}, {strength(amount, chemical)}"
+}
+
+pub fn pack(size: Int) -> Text {
+  if size == 1 { "single" } else { "pack of {size}" }
+}
+
+pub fn attendance(settings: Settings) -> Text {
+  students = settings.students.with_noun("student", "students")
+  if settings.sittings == 1 { return "{students} in one sitting" }
+  match settings.attendance {
+    :divided => "{students} over {settings.sittings} sittings"
+    :everyone => "{students} at each of {settings.sittings} sittings"
+  }
+}
+
+pub fn file_name(title: Str) -> Text {
+  if title.is_blank() { "exam" } else { unicode.lower(title).words().list().join("-") }
 }
 
 pub fn turnout(settings: Settings) -> Text {

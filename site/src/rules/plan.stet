@@ -118,3 +118,7 @@ pub fn Plan.solutions(self) -> List<Step> {
 pub fn Plan.is_complete(self) -> Bool {
   @preparations.all(preparation => preparation.unmade().is_empty())
 }
+
+pub fn Preparation.opened(self) -> List<Bottle> { @bottles.filter(bottle => bottle.drawn > 0) }
+
+pub fn Plan.needed_supplies(self) -> List<Supply> { @supplies.filter(supply => supply.needed > 0) }

@@ -1,0 +1,16 @@
+/* The three tables have the same columns, so that they read as one. */
+@media (min-width: 48rem), print {
+  .order :global(table) { table-layout: fixed; width: 100% }
+  .order :global(th) { width: 12.5% }
+  .order :global(th:first-child) { width: 31% }
+  .order :global(th:nth-child(4)) { width: 19% }
+}
+
+.grand-total {
+  display: flex;
+  justify-content: space-between;
+  margin: 0;
+  padding-top: 0.75rem;
+  border-top: 2px solid var(--foreground);
+  font: 600 1.5rem var(--font-heading);
+}

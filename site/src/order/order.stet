@@ -1,0 +1,68 @@
+// The Order tab.
+import browser
+import icons { Icon }
+import extra/data_table
+import ../printout { PrintButton, Printout }
+import ../store
+import ../words
+import ./lines { Line, Section }
+
+pub view Order() {
+  fn download() {
+    text = lines.to_csv(store.plan, store.exam.currency)
+    Files.download(File([text], "{words.file_name(store.exam.title)}-order.csv"))
+  }
+
+  <div class="lead">
+    <p>"Whole bottles and packs, less what's already in the store."</p>
+    <button disabled={not store.plan.is_complete()} on.click={download()}>
+      <Icon name={icons.download}/>"Download CSV"
+    </button>
+    <PrintButton/>
+  </div>
+  <Printout title="Order">
+    for section in Section.all { <OrderSection section={section}/> }
+    <p class="grand-total">
+      <span>"Total"</span> " " <span>{store.money(store.plan.cost())}</span>
+    </p>
+  </Printout>
+}
+
+view OrderSection(section: Section) {
+  live rows = lines.of(store.plan, section)
+  live columns = [
+    data_table.column("name", "Item", cell_class: "wrap"),
+    data_table.column("needed", "Needed", sortable: false, numeric: true),
+    data_table.column("in_store", "In store", sortable: false, numeric: true),
+    data_table.column("packs", "Order", sortable: false, numeric: true),
+    data_table.column("price", "Price"),
+    data_table.column("cost", "Cost"),
+  ]
+  live table =
+    data_table.table(@rows, line => line.id, @columns, default_sort: "name", is_paged: false)
+
+  if @rows.is_empty() { return }
+  <section class="order {section.name}">
+    <h3>
+      <span>{section.title}</span> " " <span>{store.money(@rows.sum(line => line.cost))}</span>
+    </h3>
+    <data_table.Table table={@table} label={section.title}>
+      view cell(line, field) {
+        match field {
+          "packs" => <Quantity line={line}/>
+          "price" => "{store.money(line.price)}"
+          "cost" => "{store.money(line.cost)}"
+          else => "{@table.cell_text(line, field)}"
+        }
+      }
+    </data_table.Table>
+  </section>
+}
+
+view Quantity(line: Line) {
+  if line.packs == 0 {
+    <span class="muted">"none"</span>
+  } else {
+    <span><b>"{line.packs}"</b> " × {line.pack}"</span>
+  }
+}

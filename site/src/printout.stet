@@ -1,0 +1,28 @@
+// A document that's shown as a sheet of paper, and is all that's printed.
+import icons { Icon }
+import ./store
+import ./words
+
+pub view Printout(title: Str, children: view()) {
+  live picked = store.lab.picked()
+
+  <article class="paper printout">
+    <header>
+      <h2>{title}</h2>
+      <p>
+        if not store.exam.title.is_blank() { <strong>{store.exam.title}</strong> " · " }
+        {words.attendance(store.settings)}
+      </p>
+      <p class="hint">{@picked.map(task => task.title).join(" · ")}</p>
+    </header>
+    if @picked.is_empty() {
+      <p class="empty">"Pick a task, and this will fill in."</p>
+    } else {
+      children()
+    }
+  </article>
+}
+
+pub view PrintButton() {
+  <button class="primary" on.click={Window.print()}><Icon name={icons.printer}/>"Print"</button>
+}

@@ -1,14 +1,16 @@
 // The page's frame.
 import icons { Icon }
 import widgets/tabs
+import ./dilutions/diagram { Dilutions }
 import ./order/order { Order }
 import ./overview { Overview, Shortfalls }
 import ./setup { Setup }
 import ./tasks/cards { TaskCards }
 
-table Tab | label: Str {
-  tasks   | "Tasks"
-  order   | "Order"
+table Tab   | label: Str {
+  tasks     | "Tasks"
+  dilutions | "Dilutions"
+  order     | "Order"
 }
 
 var shown = Tab.tasks
@@ -35,6 +37,7 @@ view Page() {
       <tabs.Panel id="views">
         match @shown {
           :tasks => <TaskCards/>
+          :dilutions => <Dilutions/>
           :order => <Order/>
         }
       </tabs.Panel>

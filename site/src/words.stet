@@ -1,5 +1,7 @@
 // How quantities are written on the page.
 import unicode
+import ./rules/flasks { Fill }
+import ./rules/routes { Source }
 import ./rules/settings { Settings }
 import ./rules/shelf { Chemical }
 import ./rules/units { Concentration, Ml }
@@ -27,6 +29,15 @@ pub fn strength(amount: Concentration, chemical: Chemical) -> Text {
 pub fn solution(amount: Concentration, chemical: Chemical) -> Text {
   "{chemical.name}, {strength(amount, chemical)}"
 }
+
+pub fn source(from: Source, chemical: Chemical) -> Text {
+  match from {
+    :stock(amount) => "{strength(amount, chemical)} stock"
+    :solution(amount) => "{strength(amount, chemical)} solution"
+  }
+}
+
+pub fn fill_of(fill: Fill) -> Text { "{fill.count} × {volume(fill.size)}" }
 
 pub fn pack(size: Int) -> Text {
   if size == 1 { "single" } else { "pack of {size}" }

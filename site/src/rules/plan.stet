@@ -3,6 +3,7 @@ import ./buying { Purchase }
 import ./dilution
 import ./equipment { Supply }
 import ./lab { Lab }
+import ./routes { Source }
 import ./settings { Settings }
 import ./shelf { Chemical, Stock }
 import ./steps { Step }
@@ -122,3 +123,20 @@ pub fn Plan.is_complete(self) -> Bool {
 pub fn Preparation.opened(self) -> List<Bottle> { @bottles.filter(bottle => bottle.drawn > 0) }
 
 pub fn Plan.needed_supplies(self) -> List<Supply> { @supplies.filter(supply => supply.needed > 0) }
+
+// The solutions that are made straight from a source, strongest first.
+pub fn Preparation.made_from(self, source: Source) -> List<Step> {
+  @solutions().filter(step => step.source == source).reversed()
+}
+
+pub fn Preparation.sources_for(self, step: Step, settings: Settings) -> List<Source> {
+  rungs = @steps.map(other => other.strength)
+  routes.sources_for(step.strength, rungs, @chemical.stock_strengths(), settings.dilution_limit)
+}
+
+// The chemicals that there's something to make of, with the longest jobs first.
+pub fn Plan.in_use(self) -> List<Preparation> {
+  @preparations
+    .filter(preparation => not preparation.solutions().is_empty())
+    .sorted_by(preparation => -preparation.solutions().size)
+}

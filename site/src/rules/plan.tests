@@ -1,4 +1,4 @@
-import ./routes { Choice, Source }
+import ./routes { Choice }
 import ./shelf { Item }
 import ./tasks { Pieces }
 import ./units { Strength }

@@ -85,3 +85,8 @@ pub fn Step.needed(self) -> Ml { @demand.total + @for_dilutions }
 pub fn Step.left_over(self) -> Ml { max(@made - @needed(), 0) }
 
 pub fn Step.water(self) -> Ml { @made - @taken }
+
+pub fn Step.is_as_supplied(self) -> Bool { @source == Source.stock(@strength) }
+
+// No student gets an intermediate. It's made only to be diluted.
+pub fn Step.is_intermediate(self) -> Bool { @demand.total == 0 }

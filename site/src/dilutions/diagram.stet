@@ -1,0 +1,114 @@
+// The Dilutions tab, which draws each stock bottle with the solutions that branch from it.
+import ../rules/plan { Bottle, Preparation }
+import ../rules/routes { Source }
+import ../rules/steps { Step }
+import ../rules/units { Strength }
+import ../store
+import ../words
+import ./shares { Shares }
+import ./vessels { BottlePicture, FlaskPicture }
+
+pub view Dilutions() {
+  live preparations = store.plan.in_use()
+
+  <div class="lead">
+    <p>"Each bottle feeds the solutions that branch from it. The figures are in mL."</p>
+  </div>
+  if @preparations.is_empty() { <p class="empty">"There's nothing to make yet."</p> }
+  <div class="families">
+    for preparation in @preparations { <Family preparation={preparation}/> }
+  </div>
+}
+
+view Family(preparation: Preparation) {
+  chemical = preparation.chemical
+
+  <section class="paper family" data-tint={chemical.tint.name}>
+    <h2>{chemical.name} " " <small>{chemical.formula}</small></h2>
+    for bottle in preparation.opened() key bottle.stock.strength {
+      <div class="tree">
+        <StockNode preparation={preparation} bottle={bottle}/>
+        <Branches
+          preparation={preparation}
+          source={:stock(bottle.stock.strength)}
+          stock={bottle.stock.strength}
+        />
+      </div>
+    }
+  </section>
+}
+
+view StockNode(preparation: Preparation, bottle: Bottle) {
+  packs = bottle.purchase.packs
+
+  <div class="stock">
+    <BottlePicture/>
+    <b>{words.strength(bottle.stock.strength, preparation.chemical)}</b>
+    <small>
+      if packs == 0 { "from the store" } else { "buy {packs} × {words.volume(bottle.stock.size)}" }
+    </small>
+  </div>
+}
+
+// `stock` is the strength of the bottle at the root of the tree.
+view Branches(preparation: Preparation, source: Source, stock: Strength) {
+  live steps = preparation.made_from(source)
+
+  if @steps.is_empty() { return }
+  <ul class="branches">
+    for step in @steps key step.strength {
+      <li>
+        <span class="pipe">{words.number(step.taken)}</span>
+        <SolutionNode preparation={preparation} step={step} stock={stock}/>
+        <Branches preparation={preparation} source={:solution(step.strength)} stock={stock}/>
+      </li>
+    }
+  </ul>
+}
+
+view SolutionNode(preparation: Preparation, step: Step, stock: Strength) {
+  <div class="solution" class.intermediate={step.is_intermediate()}>
+    <header>
+      <FlaskPicture dilution={F64(stock) / F64(step.strength)}/>
+      <div>
+        <h3>{words.strength(step.strength, preparation.chemical)}</h3>
+        <p class="flasks">
+          if step.is_as_supplied() {
+            "As supplied"
+          } else {
+            "{step.batches.map(batch => words.fill_of(batch.fill)).join(" + ")}"
+          }
+        </p>
+        if step.is_intermediate() { <span class="badge">"Intermediate"</span> }
+      </div>
+    </header>
+    <Shares step={step}/>
+    <SourcePicker preparation={preparation} step={step}/>
+  </div>
+}
+
+view SourcePicker(preparation: Preparation, step: Step) {
+  live options = preparation.sources_for(step, store.settings)
+  live place = store.plan.preparations.find_where(other => other.id == preparation.id) else 0
+
+  fn choose(at: Int) {
+    (id, strength) = (copy preparation.id, step.strength)
+    source = @options.get(at) else return
+    store.change(it => it.lab.choose_source(id, strength, source))
+
+    // The solution moves to another branch, where it's drawn afresh.
+    Window.focus("source-{@place}-{strength.units}")
+  }
+
+  if @options.size < 2 { return }
+  <select
+    id="source-{@place}-{step.strength.units}"
+    aria-label="Source of {words.solution(step.strength, preparation.chemical)}"
+    value={@options.find_where(option => option == step.source) else 0}
+    on.change={choose(value)}
+  >
+    for at, option in @options key at {
+      <option value={at}>"From the {words.source(option, preparation.chemical)}"</option>
+    }
+  </select>
+}

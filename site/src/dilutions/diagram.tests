@@ -1,0 +1,55 @@
+import test_tabs { BrowserTab, css, role }
+import ../helpers { enter, open_small_exam }
+
+with test_tabs
+
+fn open_dilutions() -> BrowserTab {
+  tab = open_small_exam()
+  tab.click(role(:tab, "Dilutions"))
+  tab
+}
+
+test "each solution branches from its source, with what it draws and the flasks it fills" {
+  tab = open_dilutions()
+  expect tab.texts(css(".family h2")) == ["Dye", "Acid"]
+  expect tab.texts(css(".stock :is(b, small)"))
+    == ["1 %", "from the store", "2 mol/L", "buy 2 × 25 mL"]
+  expect tab.texts(css(".solution h3")) == ["1 %", "0.1 %", "0.01 %", "0.1 mol/L", "0.002 mol/L"]
+  expect tab.texts(css(".branches .branches h3")) == ["0.01 %", "0.002 mol/L"]
+  expect tab.texts(css(".intermediate h3")) == ["0.1 %"]
+  expect tab.texts(css(".pipe")) == ["24", "5", "25", "52.5", "10"]
+  expect tab.texts(css(".flasks"))
+    == ["As supplied", "1 × 50 mL", "1 × 250 mL", "1 × 1000 mL + 1 × 50 mL", "1 × 500 mL"]
+}
+
+test "the shares of a solution add up to its flasks, and the bar is drawn to match" {
+  tab = open_dilutions()
+  acid = ".family:last-child .tree > .branches > li > .solution"
+  expect tab.texts(css("{acid} .shares li"))
+    == ["Attempts 750", "Rinsing 100", "Repeats 150", "Dilutions 10", "Left over 40"]
+  expect tab.attribute(css("{acid} .bar .attempts"), "style")?.contains("71.4%") == true
+  expect tab.attribute(css("{acid} .bar .left_over"), "style")?.contains("3.8%") == true
+}
+
+test "allowing a steeper step does away with the intermediate" {
+  tab = open_dilutions()
+  enter(tab, "Steepest dilution", "100")
+  expect tab.count(css(".intermediate")) == 0
+  expect tab.texts(css(".pipe")) == ["52.5", "10", "24", "2.5"]
+}
+
+test "a solution can be made from another, which then grows to cover it" {
+  tab = test_tabs.open_tab("/")
+  tab.click(role(:tab, "Dilutions"))
+  picker = "Source of Brilliant Blue, 0.002 g/L"
+  expect tab.texts(css(".family:first-child .pipe")) == ["5", "20", "12.5", "5"]
+
+  // 250 mL at 0.002 takes 100 mL at 0.005, and with the students' 150 mL that just fills its flask.
+  tab.focus(picker)
+  tab.type(picker, "From the 0.005 g/L solution")
+  expect tab.texts(css(".family:first-child .pipe")) == ["5", "20", "12.5", "100"]
+  expect tab.is_focused(picker)
+
+  tab.click("One student more")
+  expect tab.texts(css(".family:first-child .pipe")) == ["5", "20", "25", "100"]
+}

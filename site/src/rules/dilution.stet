@@ -1,7 +1,7 @@
 // Works back from what the students need of one chemical to what's drawn from its stock bottles.
 import ./pooling
 import ./routes { Choice, Source }
-import ./settings { Settings }
+import ./settings { Rinse, Settings }
 import ./steps { Step }
 import ./tasks { Portion }
 import ./units { Ml, Strength }
@@ -35,7 +35,10 @@ pub fn work_back(
     source = routes.choose(strength, routes.sources_for(strength, rungs, stocks, limit), choices)
     demand = pooling.pool(strength, portions, settings)
     for_dilutions = drawn_from(:solution(strength), steps)
-    steps.push(Step(strength, demand, for_dilutions, source, settings.flasks))
+
+    // A pipette can't take the last drop of a flask, and has to be rinsed first.
+    margin: Rinse = if for_dilutions > 0 { settings.pipette_rinse } else { 0 }
+    steps.push(Step(strength, demand, for_dilutions, source, settings.flasks, margin: margin))
   }
 
   steps

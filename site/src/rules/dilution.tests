@@ -21,9 +21,17 @@ test "a chain of intermediates leads back to the stock" {
   steps = work_back([portion(0.001, 100)], [1], [], ten_students)
   expect outline(steps) == [
     (0.001, 1000, Source.solution(0.01), 100),
-    (0.01, 100, Source.solution(0.1), 10),
+    (0.01, 250, Source.solution(0.1), 25),
     (0.1, 50, Source.stock(1), 5),
   ]
+}
+
+test "a flask that's drawn from has a pipette's rinse to spare, but the students' needn't" {
+  portions = [portion(0.01, 100)]
+  expect work_back(portions, [1], [], ten_students).map(step => step.made) == [1000, 250]
+
+  no_rinse = Settings { ..ten_students, pipette_rinse: 0 }
+  expect work_back(portions, [1], [], no_rinse).map(step => step.made) == [1000, 100]
 }
 
 test "a chosen source is made in enough volume for everything that's drawn from it" {

@@ -2,6 +2,7 @@
 import ./flasks { Fill, FlaskSize, FlaskSizes }
 import ./pooling { Demand }
 import ./routes { Source }
+import ./settings { Rinse }
 import ./units { Ml, Strength }
 
 // An aliquot is rounded to 0.01 mL, so from this size up it's within half a percent.
@@ -45,17 +46,23 @@ pub spec fn is_accurate(aliquot: Ml, flask: Ml, from: Strength, to: Strength) ->
   0 <= aliquot <= flask and -from.units <= 2 * error <= from.units
 }
 
+// `margin` is the least that has to be left in the flasks when everything has been drawn.
 pub fn Step.new(
   strength: Strength,
   demand: Demand,
   for_dilutions: Ml,
   source: Source?,
   sizes: FlaskSizes,
+  margin: Rinse = 0,
 ) -> Step {
   require source is not some(it) or it.strength() >= strength
   claim result.strength == strength and result.source == source
   claim result.demand == demand and result.for_dilutions == for_dilutions
   claim every batch in result.batches { sizes.has(batch.fill.size) }
+  claim if not result.batches.is_empty() {
+    spare = result.made - demand.total - for_dilutions - margin
+    spare >= 0 and any size in sizes { spare < size }
+  }
 
   from = source?.strength() else return Step { strength, demand, for_dilutions, source }
   needed = demand.total + for_dilutions
@@ -64,7 +71,7 @@ pub fn Step.new(
   }
 
   least_flask = Ml.units((smallest_aliquot.units * from.units).ceil_div(strength.units))
-  batches = flasks.round_up(needed, sizes, least_flask).map(fill => {
+  batches = flasks.round_up(needed + margin, sizes, least_flask).map(fill => {
     Batch { fill, aliquot: aliquot_for(fill.size, from, strength) }
   })
 

@@ -35,6 +35,7 @@ input:invalid { border-color: var(--destructive) }
   border-radius: 0 50% 50%;
   rotate: 45deg;
   background: var(--tint);
+  print-color-adjust: exact;
 }
 
 /* The line above a tab's content, with a sentence about it and its buttons. */

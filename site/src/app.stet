@@ -5,12 +5,14 @@ import ./dilutions/diagram { Dilutions }
 import ./order/order { Order }
 import ./overview { Overview, Shortfalls }
 import ./setup { Setup }
+import ./sheet/sheet { Sheet }
 import ./tasks/cards { TaskCards }
 
 table Tab   | label: Str {
   tasks     | "Tasks"
   dilutions | "Dilutions"
   order     | "Order"
+  sheet     | "Preparation"
 }
 
 var shown = Tab.tasks
@@ -39,6 +41,7 @@ view Page() {
           :tasks => <TaskCards/>
           :dilutions => <Dilutions/>
           :order => <Order/>
+          :sheet => <Sheet/>
         }
       </tabs.Panel>
     </main>

@@ -2,6 +2,7 @@
 import ./buying { Purchase }
 import ./dilution
 import ./equipment { Supply }
+import ./flasks { Fill, FlaskSize }
 import ./lab { Lab }
 import ./routes { Source }
 import ./settings { Settings }
@@ -139,4 +140,14 @@ pub fn Plan.in_use(self) -> List<Preparation> {
   @preparations
     .filter(preparation => not preparation.solutions().is_empty())
     .sorted_by(preparation => -preparation.solutions().size)
+}
+
+// How many flasks of each size are filled, smallest first.
+pub fn Plan.fills(self) -> List<Fill> {
+  var counts = Map<FlaskSize, Int>()
+  for step in @solutions() {
+    for batch in step.batches { counts.get_or_insert(batch.fill.size, 0) += batch.fill.count }
+  }
+
+  counts.keys().sorted().map(size => Fill { size, count: counts[size] })
 }

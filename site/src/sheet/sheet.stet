@@ -1,0 +1,80 @@
+// The Preparation tab, which is the sheet for the technician to work from.
+import ../printout { PrintButton, Printout }
+import ../rules/plan { Preparation }
+import ../rules/shelf { Chemical }
+import ../rules/steps { Step }
+import ../store
+import ../words
+import ./benches { Benches }
+import ./instructions
+
+pub view Sheet() {
+  <div class="lead">
+    <p>"Work down the sheet. Each solution comes after the one that it's made from."</p>
+    <PrintButton/>
+  </div>
+  <Printout title="Preparation sheet">
+    if not store.plan.solutions().is_empty() {
+      <Gather/>
+      <section>
+        <h3>"Make the solutions"</h3>
+        <ol class="jobs">
+          for preparation in store.plan.in_use() {
+            for step in reverse preparation.solutions() key step.strength {
+              <Job step={step} chemical={preparation.chemical}/>
+            }
+          }
+        </ol>
+      </section>
+    }
+    <Benches/>
+  </Printout>
+}
+
+view Gather() {
+  live fills = store.plan.fills()
+  live water = store.plan.solutions().sum(step => step.water())
+
+  <section>
+    <h3>"Gather"</h3>
+    <dl class="gather">
+      <dt>"Stocks"</dt>
+      <dd>
+        <ul>
+          for preparation in store.plan.in_use() { <Stocks preparation={preparation}/> }
+        </ul>
+      </dd>
+      if not @fills.is_empty() {
+        <dt>"Flasks to fill"</dt>
+        <dd>{@fills.map(words.fill_of).join(", ")}</dd>
+        <dt>"Deionized water"</dt>
+        <dd>"{words.liters(@water)}, and more for washing"</dd>
+      }
+    </dl>
+  </section>
+}
+
+view Stocks(preparation: Preparation) {
+  for bottle in preparation.opened() key bottle.stock.strength {
+    <li>
+      <span>{words.solution(bottle.stock.strength, preparation.chemical)}</span>
+      " "
+      <b>{words.volume(bottle.drawn)}</b>
+    </li>
+  }
+}
+
+view Job(step: Step, chemical: Chemical) {
+  <li data-tint={chemical.tint.name}>
+    <h4>
+      <span><span class="drop"></span>{words.solution(step.strength, chemical)}</span>
+      " "
+      <span class="made">{words.volume(step.made)}</span>
+    </h4>
+    <div>
+      for sentence in instructions.for_step(step, chemical) { <p>{sentence}</p> }
+      if instructions.caution(step) is some(caution) { <p class="danger">{caution}</p> }
+    </div>
+    <span class="tick"></span>
+  </li>
+}

@@ -1,0 +1,84 @@
+import test_tabs { BrowserTab, css, role }
+import ../helpers { enter, open_small_exam }
+
+with test_tabs
+
+fn open_sheet() -> BrowserTab {
+  tab = open_small_exam()
+  tab.click(role(:tab, "Preparation"))
+  tab
+}
+
+test "the sheet says what to gather" {
+  tab = open_sheet()
+  expect tab.texts(css(".gather li")) == ["Dye, 1 % 29 mL", "Acid, 2 mol/L 52.5 mL"]
+
+  // The water is 45 + 225 + 997.5 + 490 mL.
+  expect tab.texts(css(".gather dd"))[1..]
+    == ["2 × 50 mL, 1 × 250 mL, 1 × 500 mL, 1 × 1000 mL", "1.8 L, and more for washing"]
+}
+
+test "each solution comes after its source, with its recipe" {
+  tab = open_sheet()
+  expect tab.texts(css(".jobs :is(h4, p)")) == [
+    "Dye, 1 % 24 mL",
+    "Pour out 24 mL of the 1 % stock, just as it comes.",
+    "Dye, 0.1 % 50 mL",
+    "Measure 5 mL of the 1 % stock into a 50 mL flask, and add water to the mark.",
+    "This is only for the dilutions below, which take 25 mL.",
+    "Dye, 0.01 % 250 mL",
+    "Measure 25 mL of the 0.1 % solution into a 250 mL flask, and add water to the mark.",
+    "Acid, 0.1 mol/L 1050 mL",
+    "Measure 50 mL of the 2 mol/L stock into a 1000 mL flask, and add water to the mark.",
+    "Measure 2.5 mL of the 2 mol/L stock into a 50 mL flask, and add water to the mark.",
+    "Combine the flasks, and mix well.",
+    "Keep back 10 mL for the dilutions below.",
+    "Acid, 0.002 mol/L 500 mL",
+    "Measure 10 mL of the 0.1 mol/L solution into a 500 mL flask, and add water to the mark.",
+  ]
+}
+
+test "with only tiny flasks, it fills many, and warns of an aliquot that's too small" {
+  tab = open_sheet()
+  expect tab.count(css(".jobs .danger")) == 0
+  for size in [25, 50, 250, 500, 1000] { tab.click("{size} mL flask") }
+  expect tab.is_visible(
+    "Measure 0.5 mL of the 0.1 mol/L solution into each of 12 flasks of 25 mL, and add water to the mark."
+  )
+  expect tab.count(css(".jobs .danger")) == 1
+}
+
+test "a bench gets each task's portions with their rinses, and its pieces" {
+  tab = open_sheet()
+  expect tab.is_visible("Set out 5 benches")
+  expect tab.texts(css(".bench :is(h4, li)")) == [
+    "Titration",
+    "Acid, 0.1 mol/L 60 mL",
+    "Dye, 1 % 2 mL",
+    "Burette 1",
+    "Filter paper (consumable) 3",
+    "Kinetics",
+    "Acid, 0.1 mol/L 25 mL",
+    "Acid, 0.002 mol/L 25 mL",
+    "Dye, 0.01 % 10 mL",
+    "Burette 1",
+  ]
+  expect tab.has_text(css("#routine"), "covers 2 repeats of each task. Between sittings")
+
+  enter(tab, "Sittings", "1")
+  enter(tab, "Repeat attempts", "0")
+  expect tab.texts(css("#routine"))
+    == ["These amounts are for one student, and include the rinses."]
+}
+
+test "a printout has the sheet and any shortfall, but none of the controls" {
+  tab = open_small_exam()
+  tab.click("Brine")
+  tab.click(role(:tab, "Preparation"))
+  controls = ["Students", "Exam title", "Print", role(:tab, "Order")]
+  expect controls.all(control => tab.is_visible(control))
+
+  tab.set_printing(true)
+  expect tab.is_visible("Preparation sheet") and tab.is_visible(css(".shortfalls"))
+  expect not controls.any(control => tab.is_visible(control))
+}

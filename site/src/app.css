@@ -4,24 +4,6 @@
   min-height: 100dvh;
 }
 
-.top {
-  grid-column: 1 / -1;
-  display: flex;
-  align-items: center;
-  gap: 0.25rem;
-  padding: 0.6rem 1.25rem;
-  background: var(--band);
-  color: #fff;
-}
-
-h1 {
-  display: flex;
-  align-items: center;
-  gap: 0.6rem;
-  margin: 0 auto 0 0;
-  font-size: 1.25rem;
-}
-
 main {
   display: grid;
   grid-template-columns: minmax(0, 1fr);
@@ -40,7 +22,5 @@ main {
 
 @media screen and (max-width: 56rem) {
   .app { grid-template: auto auto 1fr / minmax(0, 1fr) }
-  .top { padding-inline: 1rem }
-  h1 { font-size: 1rem }
   main { padding: 1rem 1rem 3rem }
 }

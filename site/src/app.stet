@@ -1,12 +1,17 @@
 // The page's frame.
-import icons { Icon }
+import widgets/dialog
+import widgets/shortcuts { Command }
 import widgets/tabs
+import widgets/toasts
+import widgets/tooltips
 import ./dilutions/diagram { Dilutions }
 import ./order/order { Order }
 import ./overview { Overview, Shortfalls }
 import ./setup { Setup }
 import ./sheet/sheet { Sheet }
+import ./store
 import ./tasks/cards { TaskCards }
+import ./top_bar { TopBar }
 
 table Tab   | label: Str {
   tasks     | "Tasks"
@@ -15,15 +20,36 @@ table Tab   | label: Str {
   sheet     | "Preparation"
 }
 
+type Shortcut = undo | redo
+
+const commands: List<Command<Shortcut>> = [
+  Command { id: :undo, label: "Undo", keys: "mod+z" },
+  Command { id: :redo, label: "Redo", keys: "mod+shift+z" },
+]
+
 var shown = Tab.tasks
 
 view Page() {
-  <div class="app">
-    <header class="top screen-only">
-      <h1><Icon name={icons.flask_conical}/>"Practical Exam Supply List"</h1>
-    </header>
+  var listener = shortcuts.Listener()
+
+  <div
+    class="app"
+    on.keydown={
+      shortcut = @listener.press(event, commands) else return
+      match shortcut {
+        :undo => store.undo_change()
+        :redo => store.redo_change()
+      }
+    }
+  >
+    <TopBar/>
     <Setup/>
     <main>
+      if store.is_unreadable {
+        <p class="alert warning" role="alert">
+          "The exam that was saved here couldn't be read, so this is the sample."
+        </p>
+      }
       <Overview/>
       <Shortfalls/>
       <tabs.Tabs
@@ -45,5 +71,8 @@ view Page() {
         }
       </tabs.Panel>
     </main>
+    <dialog.ConfirmDialog/>
+    <toasts.ToastList/>
+    <tooltips.Tooltips/>
   </div>
 }

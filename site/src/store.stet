@@ -1,18 +1,40 @@
 // The exam, as it's kept in the browser, and the plan that follows from it.
 import locale
 import storage
+import extra/undo
 import ./rules/exam { Exam }
 import ./rules/plan
 import ./rules/units { Money }
 import ./sample/sample
 
-live saved = storage.slot("exam", sample.exam())
+var history = undo.History<Exam>.new(max_steps: 100)
+
+// Undo would erase what another tab has done, so that tab's change ends this one's history.
+live saved = storage.slot("exam", sample.exam(), on.outside_change: @history.clear())
 
 pub live exam = @saved.value
 pub live settings = @exam.settings
 pub live lab = @exam.lab
 pub live plan = plan.make(@lab, @settings)
+pub live is_unreadable = @saved.is_unreadable
+pub live can_undo = @history.can_undo()
+pub live can_redo = @history.can_redo()
 
-pub fn change<E>(make_change: pure fn(edit Exam) fails E) fails E { @saved.change(make_change) }
+// Makes a change as one step for Undo.
+pub fn change<E>(make_change: pure fn(edit Exam) fails E) fails E {
+  before = copy @exam
+  @saved.change(make_change)
+  if @exam != before { @history.record(before) }
+}
+
+pub fn undo_change() {
+  var restored = copy @exam
+  if @history.undo(edit restored) { @saved.set(restored) }
+}
+
+pub fn redo_change() {
+  var restored = copy @exam
+  if @history.redo(edit restored) { @saved.set(restored) }
+}
 
 pub fn money(amount: Money) -> Text { locale.money(amount, @exam.currency, decimals: 2) }

@@ -1,0 +1,48 @@
+// Saving the whole exam to a file, and putting another in its place.
+import browser
+import json
+import widgets/dialog
+import widgets/toasts
+import ./rules/exam { Exam }
+import ./rules/lab { Lab }
+import ./rules/settings { Settings }
+import ./sample/sample
+import ./store
+import ./words
+
+pub fn save() {
+  Files.download(File([json.encode(store.exam)], "{words.file_name(store.exam.title)}.json"))
+}
+
+pub action open(file: File) {
+  queue if running
+
+  text = await Files.read_text(file) else ""
+  opened = json.try_decode<Exam>(text) else {
+    toasts.show("That file isn't an exam that was saved from this page.", kind: :error)
+    return
+  }
+
+  await offer(opened, "Open this file?")
+}
+
+pub action start_empty() {
+  skip if running
+
+  empty = Exam { title: "", currency: store.exam.currency, settings: Settings {}, lab: Lab() }
+  await offer(empty, "Start with nothing?")
+}
+
+pub action start_sample() {
+  skip if running
+
+  await offer(sample.exam(), "Start from the sample?")
+}
+
+// Undo doesn't outlast a reload, so the coach is asked before any work is replaced.
+fn offer(replacement: Exam, question: Str) {
+  detail = "This replaces your tasks, shelf and settings. To keep them, save them to a file first."
+  if await dialog.confirm(question, detail: detail, accept: "Replace", is_destructive: true) {
+    store.change(it => it = copy replacement)
+  }
+}

@@ -1,0 +1,93 @@
+import test_tabs { BrowserTab, css, open_blank_tab, open_tab }
+import ./helpers { enter, open_small_exam, small_exam }
+
+with test_tabs
+
+fn total(tab: BrowserTab) -> Text { tab.texts(css("#total")).join("") }
+
+fn open_file(tab: BrowserTab, text: Str) {
+  tab.add_file("exam.json", "application/json", text.bytes)
+  tab.type(css("input[type=file]"), "exam.json")
+}
+
+test "changes are undone and redone in turn, by button or by key" {
+  tab = open_small_exam()
+  expect tab.is_disabled("Undo")
+  enter(tab, "Sittings", "5")
+  tab.click("Titration")
+  tab.press("control+z")
+  expect tab.is_checked("Titration") and total(tab) == "$53.50"
+  tab.click("Undo")
+  expect tab.value("Sittings") == "2" and tab.is_disabled("Undo")
+  tab.click("Redo")
+  tab.press("control+shift+z")
+  expect not tab.is_checked("Titration") and tab.is_disabled("Redo")
+}
+
+test "Undo can't erase what another tab did" {
+  tab = open_small_exam()
+  other = open_tab("/")
+  tab.click("One student more")
+  other.click("One student more")
+  expect tab.value("Students") == "12" and tab.is_disabled("Undo")
+}
+
+test "a saved file opens in another browser, with its choices" {
+  tab = open_tab("/")
+  tab.click(test_tabs.role(:tab, "Dilutions"))
+  tab.type("Source of Brilliant Blue, 0.002 g/L", "From the 0.005 g/L solution")
+  tab.click("Save to a file")
+  expect tab.downloads()[0].name == "practice-practical.json"
+
+  other = open_tab("/", browser: "colleague")
+  open_file(other, tab.downloads()[0].text())
+  other.click("Replace")
+  expect other.stored(:local, "exam") == tab.stored(:local, "exam")
+}
+
+test "a file that's damaged or breaks a rule changes nothing" {
+  texts: List<Text> = [
+    "hello",
+    "\{}",
+    small_exam.replace(`"item": "paper"`, `"item": "missing"`),
+    small_exam.replace(`"students": 10`, `"students": 0`),
+    small_exam.replace(`"size": 25`, `"size": 0`),
+    small_exam.replace("[50, 250, 500, 1000]", "[]"),
+  ]
+  tab = open_small_exam()
+  for text in texts {
+    open_file(tab, text)
+    expect tab.is_visible("That file isn't an exam that was saved from this page.")
+    expect total(tab) == "$233.50" and tab.is_disabled("Undo")
+    tab.reload()
+  }
+}
+
+test "starting over asks first, and can be undone" {
+  tab = open_small_exam()
+  tab.click("Start over")
+  tab.click("Start with nothing")
+  tab.click("Cancel")
+  expect total(tab) == "$233.50"
+
+  tab.click("Start over")
+  tab.click("Start with nothing")
+  tab.click("Replace")
+  expect total(tab) == "$0.00" and tab.count(css(".task")) == 0
+
+  tab.click("Start over")
+  tab.click("Start from the sample")
+  tab.click("Replace")
+  expect tab.is_checked("The iodine clock")
+
+  tab.click("Undo")
+  tab.click("Undo")
+  expect total(tab) == "$233.50"
+}
+
+test "a saved exam that can't be read is reported" {
+  tab = open_blank_tab()
+  tab.store(:local, "exam", "\{")
+  tab.visit("/")
+  expect tab.is_visible("The exam that was saved here couldn't be read, so this is the sample.")
+}

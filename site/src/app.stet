@@ -9,6 +9,7 @@ import ./order/order { Order }
 import ./overview { Overview, Shortfalls }
 import ./setup { Setup }
 import ./sheet/sheet { Sheet }
+import ./shelf/shelf { Shelf }
 import ./store
 import ./tasks/cards { TaskCards }
 import ./top_bar { TopBar }
@@ -18,6 +19,7 @@ table Tab   | label: Str {
   dilutions | "Dilutions"
   order     | "Order"
   sheet     | "Preparation"
+  shelf     | "Shelf"
 }
 
 type Shortcut = undo | redo
@@ -68,6 +70,7 @@ view Page() {
           :dilutions => <Dilutions/>
           :order => <Order/>
           :sheet => <Sheet/>
+          :shelf => <Shelf/>
         }
       </tabs.Panel>
     </main>

@@ -1,10 +1,12 @@
-import test_tabs { BrowserTab, open_blank_tab }
+import test_tabs { BrowserTab, css, open_blank_tab, role }
 
 // Types in a field that acts only once its entry is finished.
 pub fn enter(tab: BrowserTab, field: Str, text: Str) {
   tab.type(field, text)
   tab.press("enter")
 }
+
+pub fn total(tab: BrowserTab) -> Text { tab.texts(css("#total")).join("") }
 
 // Opens the page on an exam that's small enough to work out by hand. It has 10 attempts, 2 repeats
 // and 5 benches, and its rinses are 10 mL for a burette and 5 mL for a pipette.
@@ -22,6 +24,12 @@ pub fn open_small_exam() -> BrowserTab {
   tab = open_blank_tab()
   tab.store(:local, "exam", small_exam)
   tab.visit("/")
+  tab
+}
+
+pub fn open_shelf() -> BrowserTab {
+  tab = open_small_exam()
+  tab.click(role(:tab, "Shelf"))
   tab
 }
 

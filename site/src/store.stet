@@ -1,9 +1,12 @@
 // The exam, as it's kept in the browser, and the plan that follows from it.
 import locale
 import storage
+import uuid
 import extra/undo
 import ./rules/exam { Exam }
 import ./rules/plan
+import ./rules/shelf { Item }
+import ./rules/tasks { ItemId }
 import ./rules/units { Money }
 import ./sample/sample
 
@@ -27,6 +30,8 @@ pub fn change<E>(make_change: pure fn(edit Exam) fails E) fails E {
   if @exam != before { @history.record(before) }
 }
 
+pub fn save_item(id: ItemId, item: Item) { change(it => it.lab.save_item(id, item)) }
+
 pub fn undo_change() {
   var restored = copy @exam
   if @history.undo(edit restored) { @saved.set(restored) }
@@ -38,3 +43,5 @@ pub fn redo_change() {
 }
 
 pub fn money(amount: Money) -> Text { locale.money(amount, @exam.currency, decimals: 2) }
+
+pub fn new_id() -> Text { "{uuid.v4(Random.bytes(16))}" }

@@ -1,9 +1,7 @@
 import test_tabs { BrowserTab, css, open_blank_tab, open_tab }
-import ./helpers { enter, open_small_exam, small_exam }
+import ./helpers { enter, open_small_exam, small_exam, total }
 
 with test_tabs
-
-fn total(tab: BrowserTab) -> Text { tab.texts(css("#total")).join("") }
 
 fn open_file(tab: BrowserTab, text: Str) {
   tab.add_file("exam.json", "application/json", text.bytes)

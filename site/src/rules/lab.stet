@@ -1,5 +1,6 @@
 // The tasks, and the chemicals and equipment that they refer to.
 import json { Json }
+import unicode
 import ./routes { Choice, Source }
 import ./shelf { Chemical, Item }
 import ./tasks { ChemicalId, ItemId, Task, TaskId }
@@ -63,3 +64,10 @@ pub fn Lab.remove_item(edit self, id: ItemId) {
   if @tasks.any((_, task) => task.uses_item(id)) { fail Refusal.still_used }
   @items.retain((other, _) => other != id)
 }
+
+// Two entries with one name wouldn't be pooled, so the editors refuse a name that's taken.
+pub fn Lab.has_other_item(self, id: ItemId, name: Str) -> Bool {
+  @items.any((other, item) => other != id and is_same_name(item.name, name))
+}
+
+fn is_same_name(a: Str, b: Str) -> Bool { unicode.name_key(a) == unicode.name_key(b) }

@@ -1,0 +1,43 @@
+// The dialog that a task, a chemical or an item is edited in. Nothing changes until it's saved.
+import icons { Icon }
+import unicode
+import widgets/dialog
+
+// A stray click outside would lose what's been typed, so only Cancel and Escape close it.
+pub view Editor(title: Str, problem: Str?, on.save, on.close, children: view()) {
+  <dialog.AlertDialog class="editor" role="dialog" aria-label={title} on.close={on.close()}>
+    <form on.submit={on.save()}>
+      <h2>{title}</h2>
+      children()
+      if problem is some(message) { <p class="alert danger" role="alert">{message}</p> }
+      <footer>
+        <button type="button" on.click={on.close()}>"Cancel"</button>
+        <button class="primary">"Save"</button>
+      </footer>
+    </form>
+  </dialog.AlertDialog>
+}
+
+pub fn tidy(name: Str) -> Text { unicode.trim(name) }
+
+pub fn problem_with(name: Str, is_taken: Bool = false) -> Text? {
+  if tidy(name).is_blank() { return "Give it a name." }
+  if is_taken { return "“{tidy(name)}” is already on the shelf." }
+  none
+}
+
+pub view EditButtons(name: Str, on.edit, on.delete) {
+  <span class="edit-buttons screen-only">
+    <button class="icon ghost small" aria-label="Edit {name}" data-tip="Edit" on.click={on.edit()}>
+      <Icon name={icons.pencil}/>
+    </button>
+    <button
+      class="icon ghost small"
+      aria-label="Delete {name}"
+      data-tip="Delete"
+      on.click={on.delete()}
+    >
+      <Icon name={icons.trash_2}/>
+    </button>
+  </span>
+}

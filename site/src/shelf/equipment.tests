@@ -1,0 +1,61 @@
+import test_tabs { css, role }
+import ../helpers { enter, open_shelf, total }
+
+with test_tabs
+
+test "a price, a count in store and the currency go straight to the total" {
+  tab = open_shelf()
+  enter(tab, "Price of Burette", "20")
+  expect total(tab) == "$163.50"
+  enter(tab, "Burette in store", "12")
+  expect total(tab) == "$23.50"
+  enter(tab, "Price of Filter paper", "-1")
+  enter(tab, "Currency", "gbp")
+  expect total(tab) == "£23.50"
+}
+
+test "an item that's made a consumable is counted for every attempt" {
+  tab = open_shelf()
+  tab.click("Edit Burette")
+  tab.type("Kind", "Consumable, used once")
+  tab.type("Pieces in a pack", "10")
+  tab.click("Save")
+
+  // 24 are needed and 3 are in store, which takes 3 packs at 30.
+  expect total(tab) == "$113.50"
+  expect tab.texts(css(".equipment tbody tr:has(input) td"))[..3]
+    == ["Burette", "Consumable", "pack of 10"]
+}
+
+test "new equipment needs a price, and a name of its own" {
+  tab = open_shelf()
+  tab.click("New equipment")
+  tab.type("Name", "Funnel")
+  tab.click("Save")
+  expect tab.is_visible(role(:dialog))
+
+  tab.type("Price of a pack", "2")
+  for (name, problem) in [
+    ("  ", "Give it a name."),
+    ("burette ", "“burette” is already on the shelf."),
+  ] {
+    tab.type("Name", name)
+    tab.click("Save")
+    expect tab.texts(css("dialog .alert")) == [problem]
+  }
+
+  enter(tab, "Name", "Funnel")
+  expect not tab.is_visible(role(:dialog)) and tab.value("Price of Funnel") == "2.00"
+}
+
+test "only equipment that no task uses can be deleted" {
+  tab = open_shelf()
+  tab.click("Delete Stand")
+  expect tab.count("Edit Stand") == 0
+  tab.click("Undo")
+  expect tab.count("Edit Stand") == 1
+
+  tab.click("Delete Burette")
+  expect tab.is_visible("“Burette” can't be deleted while it's used in “Titration”, “Kinetics”.")
+  expect total(tab) == "$233.50"
+}

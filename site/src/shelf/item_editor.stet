@@ -1,0 +1,58 @@
+// Adds or changes a kind of glassware or a consumable.
+import ../editor { Editor }
+import ../rules/shelf { Item, ItemKind, PackSize, StoredCount }
+import ../rules/tasks { ItemId }
+import ../rules/units { Price }
+import ../store
+
+// If the shelf has no item with this id, saving adds one.
+pub view ItemEditor(id: ItemId, on.saved, on.close) {
+  live item = store.lab.items.get(id)
+
+  var name: Text = @item?.name else ""
+  var kind = @item?.kind else ItemKind.glassware
+  var pack: PackSize? = @item?.pack else 1
+  var price: Price? = @item?.price
+  var in_store: StoredCount? = @item?.in_store else 0
+  var problem: Text? = none
+
+  fn save() {
+    (some(size), some(cost)) = (@pack, @price) else return
+    @problem = editor.problem_with(@name, is_taken: store.lab.has_other_item(id, @name))
+    if @problem is not none { return }
+
+    store.save_item(id, Item {
+      name: editor.tidy(@name),
+      kind: @kind,
+      pack: size,
+      price: cost,
+      in_store: @in_store else 0,
+    })
+
+    on.saved()
+    on.close()
+  }
+
+  <Editor
+    title={if @item is none { "New equipment" } else { "Edit equipment" }}
+    problem={@problem}
+    on.save={save()}
+    on.close={on.close()}
+  >
+    <div class="fields">
+      <label>"Name" <input placeholder="Burette, 50 mL" value={edit @name}/></label>
+      <label>
+        "Kind"
+        <select value={edit @kind}>
+          <option value={ItemKind.glassware.name}>"Glassware, washed between sittings"</option>
+          <option value={ItemKind.consumable.name}>"Consumable, used once"</option>
+        </select>
+      </label>
+    </div>
+    <div class="fields">
+      <label>"Pieces in a pack" <input required inputmode="numeric" value={edit @pack}/></label>
+      <label>"Price of a pack" <input required inputmode="decimal" value={edit @price}/></label>
+      <label>"Pieces in store" <input inputmode="numeric" value={edit @in_store}/></label>
+    </div>
+  </Editor>
+}

@@ -5,8 +5,8 @@ import uuid
 import extra/undo
 import ./rules/exam { Exam }
 import ./rules/plan
-import ./rules/shelf { Item }
-import ./rules/tasks { ItemId }
+import ./rules/shelf { Chemical, Item }
+import ./rules/tasks { ChemicalId, ItemId }
 import ./rules/units { Money }
 import ./sample/sample
 
@@ -31,6 +31,10 @@ pub fn change<E>(make_change: pure fn(edit Exam) fails E) fails E {
 }
 
 pub fn save_item(id: ItemId, item: Item) { change(it => it.lab.save_item(id, item)) }
+
+pub fn save_chemical(id: ChemicalId, chemical: Chemical) {
+  change(it => it.lab.save_chemical(id, chemical))
+}
 
 pub fn undo_change() {
   var restored = copy @exam

@@ -66,6 +66,10 @@ pub fn Lab.remove_item(edit self, id: ItemId) {
 }
 
 // Two entries with one name wouldn't be pooled, so the editors refuse a name that's taken.
+pub fn Lab.has_other_chemical(self, id: ChemicalId, name: Str) -> Bool {
+  @chemicals.any((other, chemical) => other != id and is_same_name(chemical.name, name))
+}
+
 pub fn Lab.has_other_item(self, id: ItemId, name: Str) -> Bool {
   @items.any((other, item) => other != id and is_same_name(item.name, name))
 }

@@ -36,6 +36,12 @@ pub data Chemical {
 
 pub fn Chemical.stock_strengths(self) -> List<Strength> { @stocks.map(stock => stock.strength) }
 
+// Replaces the stock that has the same strength as this one.
+pub fn Chemical.with_stock(self, changed: Stock) -> Chemical {
+  stocks = @stocks.map(stock => if stock.strength == changed.strength { changed } else { stock })
+  Chemical { ..self, stocks }
+}
+
 // Glassware is anything that's washed and used again.
 pub table ItemKind | label: Str {
   glassware        | "Glassware"

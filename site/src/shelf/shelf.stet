@@ -1,5 +1,6 @@
 // The Shelf tab, which has all that can be ordered.
 import ../store
+import ./chemicals { Chemicals }
 import ./equipment { Equipment }
 
 pub view Shelf() {
@@ -16,6 +17,7 @@ pub view Shelf() {
     </label>
   </div>
   <div class="shelves">
+    <Chemicals/>
     <Equipment/>
   </div>
 }

@@ -1,0 +1,1 @@
+.bottles { --columns: repeat(4, minmax(0, 1fr)) }

@@ -1,0 +1,141 @@
+// Adds or changes a chemical, and the stock bottles that it's sold in.
+import ../editor { Editor }
+import ../form_rows { AddButton, FormRow, FormRows }
+import ../rules/shelf { BottleSize, Chemical, Stock, Stocks, StoredVolume, Tint, Unit }
+import ../rules/tasks { ChemicalId }
+import ../rules/units { Price }
+import ../store
+import ../typed_strength { TypedStrength }
+
+// A bottle's row of the form, which may be only partly filled in.
+data BottleRow {
+  key number: Int,
+  strength: TypedStrength? = none,
+  size: BottleSize? = none,
+  price: Price? = none,
+  in_store: StoredVolume? = none,
+}
+
+fn BottleRow.stock(self) -> Stock? {
+  Stock {
+    strength: (try @strength).strength,
+    size: try @size,
+    price: try @price,
+    in_store: @in_store else 0,
+  }
+}
+
+fn rows_of(chemical: Chemical?) -> List<BottleRow> {
+  stocks = chemical?.stocks else return [BottleRow { number: 0 }]
+  List.filled_by(stocks.size, number => {
+    Stock { strength, size, price, in_store } = stocks[number]
+    BottleRow { number, strength: TypedStrength { strength }, size, price, in_store }
+  })
+}
+
+// If the shelf has no chemical with this id, saving adds one.
+pub view ChemicalEditor(id: ChemicalId, on.saved, on.close) {
+  live chemical = store.lab.chemicals.get(id)
+
+  var name: Text = @chemical?.name else ""
+  var formula: Text = @chemical?.formula else ""
+  var unit = @chemical?.unit else Unit.molar
+  var tint = @chemical?.tint else Tint.clear
+  var rows = rows_of(@chemical)
+  var problem: Text? = none
+
+  fn save() {
+    @problem = editor.problem_with(@name, is_taken: store.lab.has_other_chemical(id, @name))
+    if @problem is not none { return }
+    stocks = Stocks.of(@rows.filter_map(row => row.stock())) else {
+      @problem = "Two bottles have the same strength. Keep the one that you'd order."
+      return
+    }
+
+    choices = @chemical?.choices else []
+    store.save_chemical(id, Chemical {
+      name: editor.tidy(@name),
+      formula: editor.tidy(@formula),
+      unit: @unit,
+      tint: @tint,
+      stocks,
+      choices,
+    })
+
+    on.saved()
+    on.close()
+  }
+
+  <Editor
+    title={if @chemical is none { "New chemical" } else { "Edit chemical" }}
+    problem={@problem}
+    on.save={save()}
+    on.close={on.close()}
+  >
+    <div class="fields">
+      <label>"Name" <input value={edit @name}/></label>
+      <label>"Formula" <input placeholder="Optional" value={edit @formula}/></label>
+      <label>
+        "Strengths are in"
+        <select value={edit @unit}>
+          for choice in Unit.all { <option value={choice.name}>{choice.label}</option> }
+        </select>
+      </label>
+      <label>
+        "Color"
+        <select value={edit @tint}>
+          for choice in Tint.all { <option value={choice.name}>{choice.name}</option> }
+        </select>
+      </label>
+    </div>
+    if @chemical is some(saved) and saved.unit != @unit {
+      <p class="alert warning">"The numbers aren't converted, here or in the tasks that use it."</p>
+    }
+    <Bottles rows={edit @rows} unit={@unit}/>
+  </Editor>
+}
+
+view Bottles(edit rows: List<BottleRow>, unit: Unit) {
+  <FormRows
+    class="bottles"
+    legend="Stock bottles"
+    headings={["Strength, {unit.label}", "Bottle, mL", "Price", "In store, mL"]}
+    is_empty={@rows.is_empty()}
+  >
+    view buttons() {
+      <AddButton
+        label="Add a bottle"
+        on.add={@rows.push(BottleRow { number: (@rows.last()?.number else 0) + 1 })}
+      />
+    }
+    for at, row in @rows {
+      label = "bottle {at + 1}"
+      <FormRow label={label} on.remove={@rows.retain(other => other.number != row.number)}>
+        <input
+          required
+          inputmode="decimal"
+          aria-label="Strength of {label}"
+          value={edit @rows[at].strength}
+        />
+        <input
+          required
+          inputmode="decimal"
+          aria-label="Size of {label}"
+          value={edit @rows[at].size}
+        />
+        <input
+          required
+          inputmode="decimal"
+          aria-label="Price of {label}"
+          value={edit @rows[at].price}
+        />
+        <input
+          inputmode="decimal"
+          placeholder="0"
+          aria-label="Amount in store of {label}"
+          value={edit @rows[at].in_store}
+        />
+      </FormRow>
+    }
+  </FormRows>
+}

@@ -1,0 +1,108 @@
+// The shelf's chemicals, with a row for each stock bottle.
+import fields
+import icons { Icon }
+import extra/data_table
+import ../editor { EditButtons }
+import ../notices
+import ../rules/shelf { Chemical, Stock }
+import ../rules/tasks { ChemicalId }
+import ../store
+import ../words
+import ./chemical_editor { ChemicalEditor }
+
+// A chemical with no stock gets a row too, so that it can still be edited.
+data Row { chemical: Text, name: Text, stock: Stock? }
+
+Row is fields.Fields
+
+fn rows_of(id: ChemicalId, chemical: Chemical) -> List<Row> {
+  row = Row { chemical: Text(id), name: chemical.name, stock: none }
+  if chemical.stocks.is_empty() {
+    [row]
+  } else {
+    chemical.stocks.map(stock => Row { ..row, stock })
+  }
+}
+
+fn Row.id(self) -> Text { "{@chemical} {@stock?.strength.units else 0}" }
+
+pub view Chemicals() {
+  var editing: ChemicalId? = none
+
+  live rows = store.lab.chemicals.keys().flat_map(id => rows_of(id, store.lab.chemicals[id]))
+  live columns = [
+    data_table.column("name", "Chemical", cell_class: "wrap"),
+    data_table.column("strength", "Strength", numeric: true, has_data: false),
+    data_table.column("size", "Bottle", numeric: true, has_data: false),
+    data_table.column("price", "Price", numeric: true, has_data: false),
+    data_table.column("in_store", "In store, mL", numeric: true, has_data: false),
+    data_table.actions_column("Actions", width: 96),
+  ]
+  live table =
+    data_table.table(@rows, row => row.id(), @columns, default_sort: "name", is_paged: false)
+
+  <section class="paper shelf chemicals">
+    <header>
+      <h2>"Stock solutions"</h2>
+      <button on.click={@editing = ChemicalId(store.new_id())}>
+        <Icon name={icons.plus}/>"New chemical"
+      </button>
+    </header>
+    <data_table.Table table={@table} label="Chemicals" empty="There are no chemicals yet.">
+      view cell(row, field) {
+        <Cell row={row} field={field} on.edit={@editing = ChemicalId(row.chemical)}/>
+      }
+    </data_table.Table>
+  </section>
+  if @editing is some(id) { <ChemicalEditor id={id} on.close={@editing = none}/> }
+}
+
+view Cell(row: Row, field: Str, on.edit) {
+  id = ChemicalId(row.chemical)
+  chemical = store.lab.chemicals.get(id) else return
+
+  match field {
+    "name" => <span><span class="drop" data-tint={chemical.tint.name}></span>{chemical.name}</span>
+    "actions" => <EditButtons
+      name={chemical.name}
+      on.edit={on.edit()}
+      on.delete={delete(id, chemical.name)}
+    />
+    else => if row.stock is some(stock) {
+      <StockCell id={id} chemical={chemical} stock={stock} field={field}/>
+    } else if field == "strength" {
+      <span class="muted">"no stock"</span>
+    }
+  }
+}
+
+view StockCell(id: ChemicalId, chemical: Chemical, stock: Stock, field: Str) {
+  fn save(changed: Stock) { store.save_chemical(id, chemical.with_stock(changed)) }
+
+  name = words.solution(stock.strength, chemical)
+
+  match field {
+    "strength" => "{words.strength(stock.strength, chemical)}"
+    "size" => "{words.volume(stock.size)}"
+    "price" => <input
+      aria-label="Price of {name}"
+      inputmode="decimal"
+      value={stock.price}
+      on.change={save(Stock { ..stock, price: value })}
+    />
+    else => <input
+      aria-label="{name} in store"
+      inputmode="decimal"
+      value={stock.in_store}
+      on.change={save(Stock { ..stock, in_store: value })}
+    />
+  }
+}
+
+fn delete(id: ChemicalId, name: Text) {
+  store.change(it => it.lab.remove_chemical(id)) catch _ {
+    return notices.still_used(name, store.lab.tasks.values().filter(task => task.uses_chemical(id)))
+  }
+
+  notices.deleted(name)
+}

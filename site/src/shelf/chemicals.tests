@@ -1,0 +1,83 @@
+import test_tabs { BrowserTab, css, role }
+import ../helpers { enter, open_shelf, open_small_exam, total }
+
+with test_tabs
+
+fn fill_bottle(tab: BrowserTab, number: Int, strength: Str, size: Str, price: Str) {
+  tab.type("Strength of bottle {number}", strength)
+  tab.type("Size of bottle {number}", size)
+  tab.type("Price of bottle {number}", price)
+}
+
+test "a stock's price and what's in store go straight to the total" {
+  tab = open_shelf()
+  expect tab.texts(css(".chemicals tbody tr:has(input) td"))[..3] == ["Acid", "2 mol/L", "25 mL"]
+  enter(tab, "Price of Acid, 2 mol/L", "10")
+  expect total(tab) == "$238.50"
+  enter(tab, "Acid, 2 mol/L in store", "27.49")
+  expect total(tab) == "$238.50"
+  enter(tab, "Acid, 2 mol/L in store", "27.5")
+  expect total(tab) == "$228.50"
+}
+
+test "a stronger bottle mends a shortfall" {
+  tab = open_small_exam()
+  tab.click("Brine")
+  tab.click(role(:tab, "Shelf"))
+  tab.click("Edit Salt")
+  expect tab.value("Strength of bottle 1") == "0.5"
+  tab.click("Add a bottle")
+  fill_bottle(tab, 2, "5", "100", "11")
+  tab.click("Save")
+
+  // 120 mL at 3 mol/L is made as 250 mL, from 150 mL of the new stock.
+  expect tab.count(css(".shortfalls")) == 0 and total(tab) == "$255.50"
+}
+
+test "taking away the only bottle is reported, and doesn't fall back on anything else" {
+  tab = open_shelf()
+  tab.click("Edit Acid")
+  tab.click("Remove bottle 1")
+  tab.click("Save")
+  expect tab.is_visible("no stock") and total(tab) == "$218.50"
+  expect tab.texts(css(".shortfalls li")) == [
+    "Acid, 0.002 mol/L: there's no stock on the shelf.",
+    "Acid, 0.1 mol/L: there's no stock on the shelf.",
+  ]
+}
+
+test "a bottle that's half filled in, or has another's strength, isn't saved" {
+  tab = open_shelf()
+  tab.click("New chemical")
+  tab.type("Name", "Sugar")
+  fill_bottle(tab, 1, "1", "100", "2")
+  tab.click("Add a bottle")
+  for strength in ["", "0", "strong", "1,000"] {
+    fill_bottle(tab, 2, strength, "500", "3")
+    tab.click("Save")
+    expect tab.is_visible(role(:dialog))
+  }
+
+  tab.type("Strength of bottle 2", "1.0")
+  tab.click("Save")
+  expect tab.is_visible("Two bottles have the same strength. Keep the one that you'd order.")
+
+  tab.click("Remove bottle 1")
+  tab.click("Save")
+  expect tab.value("Price of Sugar, 1 mol/L") == "3.00"
+}
+
+test "a chemical can't take another's name, and Cancel leaves it as it was" {
+  tab = open_shelf()
+  tab.click("Edit Salt")
+  enter(tab, "Name", "ACID")
+  expect tab.is_visible("“ACID” is already on the shelf.")
+  tab.click("Cancel")
+  expect tab.is_disabled("Undo")
+}
+
+test "a chemical can't be deleted while even an unpicked task uses it" {
+  tab = open_shelf()
+  tab.click("Delete Salt")
+  expect tab.is_visible("“Salt” can't be deleted while it's used in “Brine”.")
+}

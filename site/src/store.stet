@@ -6,7 +6,7 @@ import extra/undo
 import ./rules/exam { Exam }
 import ./rules/plan
 import ./rules/shelf { Chemical, Item }
-import ./rules/tasks { ChemicalId, ItemId }
+import ./rules/tasks { ChemicalId, ItemId, Task, TaskId }
 import ./rules/units { Money }
 import ./sample/sample
 
@@ -29,6 +29,8 @@ pub fn change<E>(make_change: pure fn(edit Exam) fails E) fails E {
   @saved.change(make_change)
   if @exam != before { @history.record(before) }
 }
+
+pub fn save_task(id: TaskId, task: Task) { change(it => it.lab.save_task(id, task)) }
 
 pub fn save_item(id: ItemId, item: Item) { change(it => it.lab.save_item(id, item)) }
 

@@ -1,19 +1,33 @@
 // The Tasks tab, where the exam's tasks are picked.
+import icons { Icon }
+import ../editor { EditButtons }
+import ../notices
 import ../rules/tasks { Pieces, Portion, Task, TaskId }
 import ../store
 import ../words
+import ./task_editor { TaskEditor }
 
 pub view TaskCards() {
+  var editing: TaskId? = none
+
   <div class="lead">
     <p>"Tick the tasks for this exam. Each lists what one student needs to do it once."</p>
+    <button class="primary" on.click={@editing = TaskId(store.new_id())}>
+      <Icon name={icons.plus}/>"New task"
+    </button>
   </div>
-  if store.lab.tasks.is_empty() { <p class="empty">"There are no tasks yet."</p> }
-  <div class="cards">
-    for id, task in store.lab.tasks { <TaskCard id={id} task={task}/> }
+  if store.lab.tasks.is_empty() {
+    <p class="empty">"There are no tasks yet. Add one, with what a student needs for it."</p>
+  }
+  <div class="cards" tabindex="-1">
+    for id, task in store.lab.tasks {
+      <TaskCard id={id} task={task} on.edit={@editing = id}/>
+    }
   </div>
+  if @editing is some(id) { <TaskEditor id={id} on.close={@editing = none}/> }
 }
 
-view TaskCard(id: TaskId, task: Task) {
+view TaskCard(id: TaskId, task: Task, on.edit) {
   <article class="paper task" class.picked={task.is_picked}>
     <header>
       <label>
@@ -24,6 +38,7 @@ view TaskCard(id: TaskId, task: Task) {
         />
         <span>{task.title}</span>
       </label>
+      <EditButtons name={task.title} on.edit={on.edit()} on.delete={delete(id, task.title)}/>
     </header>
     if not task.summary.is_blank() { <p class="hint">{task.summary}</p> }
     <ul class="portions">
@@ -33,6 +48,11 @@ view TaskCard(id: TaskId, task: Task) {
       for at, pieces in task.pieces key at { <PiecesChip pieces={pieces}/> }
     </ul>
   </article>
+}
+
+fn delete(id: TaskId, title: Text) {
+  store.change(it => it.lab.remove_task(id))
+  notices.deleted(title)
 }
 
 view PortionLine(portion: Portion) {

@@ -1,0 +1,72 @@
+// A task while it's in the editor, where its rows may be only partly filled in.
+import unicode
+import ../rules/settings { Dispenser }
+import ../rules/tasks { ChemicalId, ItemId, PieceCount, Pieces, Portion, PortionSize, Task }
+import ../rules/units { Name }
+import ../typed_strength { TypedStrength }
+
+pub data PortionRow {
+  key number: Int,
+  chemical: ChemicalId? = none,
+  strength: TypedStrength? = none,
+  volume: PortionSize? = none,
+  dispenser: Dispenser = :poured,
+}
+
+pub data PiecesRow { key number: Int, item: ItemId? = none, count: PieceCount? = 1 }
+
+pub data TaskDraft {
+  title: Text = "",
+  summary: Text = "",
+  portions: List<PortionRow> = [],
+  pieces: List<PiecesRow> = [],
+}
+
+pub fn TaskDraft.of(task: Task) -> TaskDraft {
+  portions = List.filled_by(task.portions.size, number => {
+    Portion { chemical, strength, volume, dispenser } = task.portions[number]
+    PortionRow { number, chemical, strength: TypedStrength { strength }, volume, dispenser }
+  })
+
+  pieces = List.filled_by(task.pieces.size, number => {
+    Pieces { item, count } = task.pieces[number]
+    PiecesRow { number, item, count }
+  })
+
+  TaskDraft { title: task.title, summary: task.summary, portions, pieces }
+}
+
+pub fn TaskDraft.add_portion(edit self, chemical: ChemicalId?) {
+  @portions.push(PortionRow { number: (@portions.last()?.number else 0) + 1, chemical })
+}
+
+pub fn TaskDraft.add_pieces(edit self, item: ItemId?) {
+  @pieces.push(PiecesRow { number: (@pieces.last()?.number else 0) + 1, item })
+}
+
+// Returns none if anything is unfinished, so that no row is ever dropped unseen.
+pub fn TaskDraft.finish(self, is_picked: Bool) -> Task? {
+  claim if result is some(task) {
+    task.portions.size == @portions.size and task.pieces.size == @pieces.size
+  }
+
+  portions = @portions.filter_map(row => {
+    Portion {
+      chemical: try row.chemical,
+      strength: (try row.strength).strength,
+      volume: try row.volume,
+      dispenser: row.dispenser,
+    }
+  })
+
+  pieces = @pieces.filter_map(row => Pieces { item: try row.item, count: try row.count })
+  if portions.size != @portions.size or pieces.size != @pieces.size { return none }
+
+  Task {
+    title: try Name.of(unicode.trim(@title)),
+    summary: unicode.trim(@summary),
+    portions,
+    pieces,
+    is_picked,
+  }
+}

@@ -1,0 +1,154 @@
+// Adds or changes a task.
+import ../editor { Editor }
+import ../form_rows { AddButton, FormRow, FormRows }
+import ../rules/settings { Dispenser }
+import ../rules/tasks { ChemicalId, ItemId, TaskId }
+import ../shelf/chemical_editor { ChemicalEditor }
+import ../shelf/item_editor { ItemEditor }
+import ../store
+import ./draft { PiecesRow, PortionRow, TaskDraft }
+
+// If there's no task with this id, saving adds one.
+pub view TaskEditor(id: TaskId, on.close) {
+  live saved = store.lab.tasks.get(id)
+
+  var draft = if @saved is some(task) { TaskDraft.of(task) } else { TaskDraft {} }
+  var problem: Text? = none
+  var new_chemical: ChemicalId? = none
+  var new_item: ItemId? = none
+
+  fn save() {
+    task = @draft.finish(is_picked: @saved?.is_picked else true) else {
+      @problem = editor.problem_with(@draft.title) else "Fill in each row, or remove it."
+      return
+    }
+
+    store.save_task(id, task) catch _ {
+      @problem = "Something in this task has just been deleted from the shelf."
+      return
+    }
+
+    on.close()
+  }
+
+  <Editor
+    title={if @saved is none { "New task" } else { "Edit task" }}
+    problem={@problem}
+    on.save={save()}
+    on.close={on.close()}
+  >
+    <div class="fields">
+      <label>"Title" <input value={edit @draft.title}/></label>
+      <label>"Summary" <input placeholder="Optional" value={edit @draft.summary}/></label>
+    </div>
+    <FormRows
+      class="portions"
+      legend="Solutions for one student"
+      headings={["Chemical", "Strength", "Volume", "Measured by"]}
+      is_empty={@draft.portions.is_empty()}
+    >
+      view buttons() {
+        <AddButton label="Add a solution" on.add={@draft.add_portion(none)}/>
+        <button
+          type="button"
+          class="link small"
+          on.click={@new_chemical = ChemicalId(store.new_id())}
+        >
+          "New chemical…"
+        </button>
+      }
+      for at, row in @draft.portions {
+        <FormRow
+          label="solution {at + 1}"
+          on.remove={@draft.portions.retain(other => other.number != row.number)}
+        >
+          <PortionFields label="solution {at + 1}" row={edit @draft.portions[at]}/>
+        </FormRow>
+      }
+    </FormRows>
+    <FormRows
+      class="pieces"
+      legend="Equipment for one student"
+      headings={["Item", "How many"]}
+      is_empty={@draft.pieces.is_empty()}
+    >
+      view buttons() {
+        <AddButton label="Add equipment" on.add={@draft.add_pieces(none)}/>
+        <button type="button" class="link small" on.click={@new_item = ItemId(store.new_id())}>
+          "New equipment…"
+        </button>
+      }
+      for at, row in @draft.pieces {
+        <FormRow
+          label="item {at + 1}"
+          on.remove={@draft.pieces.retain(other => other.number != row.number)}
+        >
+          <PiecesFields label="item {at + 1}" row={edit @draft.pieces[at]}/>
+        </FormRow>
+      }
+    </FormRows>
+  </Editor>
+  if @new_chemical is some(chemical) {
+    <ChemicalEditor
+      id={chemical}
+      on.saved={@draft.add_portion(chemical)}
+      on.close={@new_chemical = none}
+    />
+  }
+  if @new_item is some(item) {
+    <ItemEditor id={item} on.saved={@draft.add_pieces(item)} on.close={@new_item = none}/>
+  }
+}
+
+view PortionFields(label: Str, edit row: PortionRow) {
+  live chemicals = store.lab.chemicals
+  live unit = if @row.chemical is some(id) { @chemicals.get(id)?.unit.label else "" } else { "" }
+
+  <select
+    required
+    class="what"
+    aria-label="Chemical of {label}"
+    autofocus={@row.chemical is none}
+    value={edit @row.chemical}
+  >
+    <option value="">"Choose…"</option>
+    for id in @chemicals.keys().sorted_by(id => @chemicals[id].name.lower_ascii()) {
+      <option value={Str(id)}>{@chemicals[id].name}</option>
+    }
+  </select>
+  <span class="input">
+    <input
+      required
+      inputmode="decimal"
+      aria-label="Strength of {label}"
+      value={edit @row.strength}
+    />
+    <span>{@unit}</span>
+  </span>
+  <span class="input">
+    <input required inputmode="decimal" aria-label="Volume of {label}" value={edit @row.volume}/>
+    <span>"mL"</span>
+  </span>
+  <select aria-label="Measure for {label}" value={edit @row.dispenser}>
+    <option value={Dispenser.poured.name}>"Pouring"</option>
+    <option value={Dispenser.burette.name}>"Burette"</option>
+    <option value={Dispenser.pipette.name}>"Pipette"</option>
+  </select>
+}
+
+view PiecesFields(label: Str, edit row: PiecesRow) {
+  live items = store.lab.items
+
+  <select
+    required
+    aria-label="Kind of {label}"
+    autofocus={@row.item is none}
+    value={edit @row.item}
+  >
+    <option value="">"Choose…"</option>
+    for id in @items.keys().sorted_by(id => @items[id].name.lower_ascii()) {
+      <option value={Str(id)}>{@items[id].name}</option>
+    }
+  </select>
+  <input required inputmode="numeric" aria-label="Number of {label}" value={edit @row.count}/>
+}

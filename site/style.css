@@ -14,7 +14,7 @@ body { background: var(--desk) }
 
 .hint { margin: 0; font-size: 0.85rem; color: var(--muted-foreground) }
 
-input:invalid { border-color: var(--destructive) }
+input:user-invalid { border-color: var(--destructive) }
 
 /* A chemical's color. */
 [data-tint="clear"] { --tint: #7fb8c9 }
@@ -43,14 +43,16 @@ input:invalid { border-color: var(--destructive) }
 .lead > p { flex: 1 1 18rem; margin: 0; color: var(--muted-foreground) }
 
 .paper {
-  --background: var(--paper);
   background: var(--paper);
   border: 1px solid var(--border);
   border-radius: 12px;
 }
 
+.paper tr { --row-background: var(--paper) }
+.paper th { background: var(--paper) }
+
 @media print {
-  body { background: none }
+  :root { color-scheme: light; --desk: #fff; --paper: #fff }
   .screen-only, .lead { display: none !important }
-  .paper { border: 0 }
+  .paper { border: 0; border-radius: 0 }
 }

@@ -23,4 +23,5 @@ main {
 @media screen and (max-width: 56rem) {
   .app { grid-template: auto auto 1fr / minmax(0, 1fr) }
   main { padding: 1rem 1rem 3rem }
+  .tabs :global([role="tab"]) { font-size: 0.9rem }
 }

@@ -9,7 +9,7 @@ import ./order/order { Order }
 import ./overview { Overview, Shortfalls }
 import ./setup { Setup }
 import ./sheet/sheet { Sheet }
-import ./shelf/shelf { Shelf }
+import ./shelf/shelves { Shelves }
 import ./store
 import ./tasks/cards { TaskCards }
 import ./top_bar { TopBar }
@@ -70,7 +70,7 @@ view Page() {
           :dilutions => <Dilutions/>
           :order => <Order/>
           :sheet => <Sheet/>
-          :shelf => <Shelf/>
+          :shelf => <Shelves/>
         }
       </tabs.Panel>
     </main>

@@ -6,4 +6,8 @@ footer { justify-content: end }
 .editor :global(.fields) { display: grid; grid-template-columns: repeat(auto-fit, minmax(9rem, 1fr)); gap: 0.75rem; align-items: start }
 .editor :global(:is(input, select)) { min-width: 0; max-width: none }
 
+@media (max-width: 40rem) {
+  .editor { padding-inline: 1rem }
+}
+
 .edit-buttons { display: inline-flex; color: var(--muted-foreground) }

@@ -9,7 +9,7 @@ pub view FormRows(
   children: view(),
   ...fieldset,
 ) {
-  <fieldset class="rows" ...>
+  <fieldset class="rows" tabindex="-1" ...>
     <legend>{legend}</legend>
     if not is_empty {
       <div class="headings" aria-hidden="true">

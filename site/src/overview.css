@@ -24,7 +24,7 @@ dd { margin: 0; font-size: 1.35rem; font-variant-numeric: tabular-nums }
 .shortfalls ul { margin: 0.25rem 0 0 }
 
 @media (max-width: 56rem) {
-  dl { flex: 1; justify-content: space-between; column-gap: 1rem }
+  dl { flex: 1 1 100%; justify-content: space-between; column-gap: 1rem }
   dd { font-size: 1.1rem }
   .title { font-size: 1.5rem }
 }

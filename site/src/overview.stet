@@ -31,7 +31,7 @@ pub view Overview() {
 pub view Shortfalls() {
   if not store.plan.is_complete() {
     <div class="alert danger shortfalls" role="alert">
-      <strong>"The order and the preparation sheet leave out what can't be made."</strong>
+      <strong>"Some solutions can't be made, so the order and the recipes leave them out."</strong>
       <ul>
         for preparation in store.plan.preparations {
           for step in preparation.unmade() key step.strength {

@@ -6,7 +6,7 @@
 
 section { display: grid; gap: 0.65rem }
 
-section + section {
+.panel > div section {
   margin-top: 1.25rem;
   padding-top: 1.25rem;
   border-top: 1px solid var(--border);
@@ -52,8 +52,16 @@ h2 { margin: 0; font: 600 1.05rem var(--font-heading) }
   opacity: 1;
 }
 
+.unfold { display: none }
+
+@media (min-width: 56.01rem) and (min-height: 42rem) {
+  .panel { position: sticky; top: 1.5rem }
+}
+
 @media (max-width: 56rem) {
-  .setup { padding: 1rem; border-inline-end: 0; border-bottom: 1px solid var(--border) }
+  .unfold { display: flex; width: 100%; margin-top: 0.25rem }
+  .folded { display: none }
+  .setup { padding: 1rem 1rem 0.5rem; border-inline-end: 0; border-bottom: 1px solid var(--border) }
 }
 
 @media print {

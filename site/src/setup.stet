@@ -8,10 +8,22 @@ import ./words
 const standard_flasks: List<FlaskSize> = [5, 10, 20, 25, 50, 100, 200, 250, 500, 1000, 2000, 5000]
 
 pub view Setup() {
+  // On a phone the panel is above the tabs, so all but its first part is folded away.
+  var is_unfolded = false
+
   <aside class="setup" aria-label="Setup">
-    <People/>
-    <Allowances/>
-    <Flasks/>
+    <div class="panel">
+      <People/>
+      <button
+        class="ghost unfold"
+        aria-expanded={@is_unfolded}
+        on.click={@is_unfolded = not @is_unfolded}
+      >
+        "Allowances and flasks"
+        <Icon name={if @is_unfolded { icons.chevron_up } else { icons.chevron_down }}/>
+      </button>
+      <div class.folded={not @is_unfolded}><Allowances/><Flasks/></div>
+    </div>
   </aside>
 }
 

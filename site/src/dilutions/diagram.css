@@ -56,9 +56,22 @@ h2 small { margin-inline-start: 0.3rem; font: 0.85rem var(--font-sans); color: v
 .solution select { width: 100%; height: 1.9rem; min-height: 0; padding-block: 0; font-size: 0.8rem }
 .flasks { margin: 0; font-size: 0.9rem }
 
-/* On a phone, the tree runs down the page as an outline. */
-@media (max-width: 40rem) {
-  .family { flex-basis: 100% }
+/* A tree that has too many levels for the window runs down the page as an outline. */
+.family:has(ul ul ul ul .solution) { container: outline / inline-size; flex-basis: 24rem }
+
+@media (width < 100rem) {
+  .family:has(ul ul ul .solution) { container: outline / inline-size; flex-basis: 24rem }
+}
+
+@media (width < 78rem) {
+  .family:has(ul ul .solution) { container: outline / inline-size; flex-basis: 24rem }
+}
+
+@media (width < 40rem) {
+  .family { container: outline / inline-size; flex-basis: 24rem }
+}
+
+@container outline (width > 0) {
   .tree, .branches > li { display: block }
   .stock { display: flex; align-items: center; gap: 0.6rem; width: auto }
   .branches { padding: 0; margin-inline-start: 0.6rem }
@@ -66,7 +79,7 @@ h2 small { margin-inline-start: 0.3rem; font: 0.85rem var(--font-sans); color: v
   .branches > li { padding: 0 0 0 0.5rem; border-inline-start: 2px solid var(--tint) }
   .pipe { display: block; padding: 0.4rem 0 0.2rem; background: none; text-align: start }
   .pipe::before { content: "↳ " }
-  .solution { width: auto }
+  .solution { width: auto; max-width: 24rem }
 }
 
 @media print {

@@ -53,3 +53,16 @@ test "a solution can be made from another, which then grows to cover it" {
   tab.click("One student more")
   expect tab.texts(css(".family:first-child .branches .branches .branches h3")) == ["0.002 g/L"]
 }
+
+test "a long chain of dilutions isn't cut off" {
+  tab = open_small_exam()
+  tab.click("Edit Kinetics")
+  tab.type("Strength of solution 2", "0.000002")
+  tab.click("Save")
+  tab.click(role(:tab, "Dilutions"))
+  for width in [390, 900, 1280, 1700] {
+    tab.resize(width, 900)
+    expect not tab.overflows_horizontally(css(".family:first-child"))
+    expect not tab.overflows_horizontally(css(".family:last-child"))
+  }
+}

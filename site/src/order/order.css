@@ -1,9 +1,13 @@
 /* The three tables have the same columns, so that they read as one. */
 @media (min-width: 48rem), print {
-  .order :global(table) { table-layout: fixed; width: 100% }
   .order :global(th) { width: 12.5% }
   .order :global(th:first-child) { width: 31% }
   .order :global(th:nth-child(4)) { width: 19% }
+}
+
+@media print {
+  .order :global(th svg) { display: none }
+  .order :global(td) { height: auto; padding-block: 0.2rem }
 }
 
 .grand-total {

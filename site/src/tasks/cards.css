@@ -1,4 +1,4 @@
-.cards { display: grid; grid-template-columns: repeat(auto-fill, minmax(min(20.5rem, 100%), 1fr)); gap: 1rem }
+.cards { outline: 0; display: grid; grid-template-columns: repeat(auto-fill, minmax(min(20.5rem, 100%), 1fr)); gap: 1rem }
 
 .task {
   display: flex;
@@ -28,7 +28,7 @@ li { margin: 0 }
 }
 
 .portions li > :first-child { flex: 1 }
-.portions small, .portions b { white-space: nowrap }
+.portions small, .portions b, .strength { white-space: nowrap }
 .portions small { color: var(--muted-foreground) }
 .portions b { font-weight: 600; font-variant-numeric: tabular-nums }
 

@@ -61,7 +61,8 @@ view PortionLine(portion: Portion) {
   <li>
     <span>
       <span class="drop" data-tint={chemical.tint.name}></span>
-      {words.solution(portion.strength, chemical)}
+      "{chemical.name}, "
+      <span class="strength">{words.strength(portion.strength, chemical)}</span>
     </span>
     if portion.dispenser != :poured { " " <small>{portion.dispenser.name}</small> }
     " " <b>{words.volume(portion.volume)}</b>

@@ -1,10 +1,11 @@
 .portions { --columns: minmax(0, 2fr) minmax(0, 1.3fr) minmax(0, 1.1fr) minmax(0, 1fr) }
-.pieces { --columns: minmax(0, 1fr) 6rem }
+.pieces { --columns: minmax(0, 1fr) 4.5rem }
 
-/* On a phone, a solution's chemical has a line to itself. */
+/* On a phone, a solution takes two lines, with its numbers on the second. */
 @media (max-width: 40rem) {
-  .portions { --columns: minmax(0, 1.3fr) minmax(0, 1.1fr) minmax(0, 1fr) }
+  .portions { --columns: minmax(0, 3fr) minmax(0, 2fr) }
   .portions :global(.headings) { display: none }
-  .what { grid-column: 1 / -1; margin-top: 0.4rem }
-  .input { padding-inline: 0.4rem; gap: 0.1rem; font-size: 0.85rem }
+  .portions :global(.fields-row) { margin-bottom: 0.6rem }
+  .portions :global(.fields-row > :is(select, button)) { grid-row: 1 }
+  .input + .input { grid-column: 2 / -1 }
 }

@@ -106,7 +106,6 @@ view PortionFields(label: Str, edit row: PortionRow) {
 
   <select
     required
-    class="what"
     aria-label="Chemical of {label}"
     autofocus={@row.chemical is none}
     value={edit @row.chemical}

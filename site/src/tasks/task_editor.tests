@@ -115,3 +115,13 @@ test "a deleted task leaves the order, and Undo brings it back" {
   tab.click("Undo")
   expect total(tab) == "$233.50"
 }
+
+test "backing out of a new chemical keeps the task that was being written" {
+  tab = open_small_exam()
+  tab.click("New task")
+  tab.type("Title", "Buffers")
+  tab.click("New chemical…")
+  tab.press("escape")
+  expect tab.count(role(:dialog)) == 1 and tab.value("Title") == "Buffers"
+  expect tab.count("Chemical of solution 1") == 0
+}

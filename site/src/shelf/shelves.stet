@@ -3,7 +3,7 @@ import ../store
 import ./chemicals { Chemicals }
 import ./equipment { Equipment }
 
-pub view Shelf() {
+pub view Shelves() {
   <div class="lead">
     <p>"Put in your supplier's prices and what's in your store. The sample's are made up."</p>
     <label class="currency">

@@ -1,5 +1,5 @@
 // The exam's title and its main figures, which stay above every tab.
-import ./rules/plan { Preparation }
+import ./rules/preparation { Preparation }
 import ./rules/steps { Step }
 import ./store
 import ./words

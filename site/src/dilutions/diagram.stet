@@ -1,5 +1,5 @@
 // The Dilutions tab, which draws each stock bottle with the solutions that branch from it.
-import ../rules/plan { Bottle, Preparation }
+import ../rules/preparation { Bottle, Preparation }
 import ../rules/routes { Source }
 import ../rules/steps { Step }
 import ../rules/units { Strength }

@@ -2,7 +2,8 @@
 import csv
 import fields
 import ../rules/equipment { Supply }
-import ../rules/plan { Bottle, Plan, Preparation }
+import ../rules/plan { Plan }
+import ../rules/preparation { Bottle, Preparation }
 import ../rules/shelf { ItemKind }
 import ../rules/units { Money }
 import ../words

@@ -30,7 +30,7 @@ pub fn count(id: ItemId, item: Item, picked: [Task], settings: Settings) -> Supp
   claim result.id == id and result.item == item
   claim is_counted(result, picked, settings)
 
-  // Washed or not, there's never too little for everyone who's in the room at once.
+  // Over all the sittings, no student goes without.
   claim result.needed * settings.sittings >= on_one_bench(id, picked) * settings.attempts()
 
   per_student =

@@ -40,7 +40,14 @@ pub fn Lab.pick(edit self, id: TaskId, is_picked: Bool) {
   if edit @tasks.get(id) is some(task) { task.is_picked = is_picked }
 }
 
-pub fn Lab.picked(self) -> List<Task> { @tasks.values().filter(task => task.is_picked) }
+pub fn Lab.picked(self) -> List<Task> {
+  claim every task: Task {
+    result.count(other => other == task)
+      == if task.is_picked { @tasks.values().count(other => other == task) } else { 0 }
+  }
+
+  @tasks.values().filter(task => task.is_picked)
+}
 
 pub fn Lab.save_chemical(edit self, id: ChemicalId, take chemical: Chemical) {
   @chemicals[id] = chemical

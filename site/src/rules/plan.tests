@@ -1,7 +1,7 @@
-import ./routes { Choice }
-import ./shelf { Item }
+import ./routes { Choice, Source }
+import ./shelf { Chemical, Item, Stock }
 import ./tasks { Pieces }
-import ./units { Strength }
+import ./units { Ml, Strength }
 
 const ten_students = Settings { students: 10, sittings: 2, repeat_percent: 20 }
 

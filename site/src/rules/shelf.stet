@@ -34,7 +34,12 @@ pub data Chemical {
   choices: List<Choice> = [],
 }
 
-pub fn Chemical.stock_strengths(self) -> List<Strength> { @stocks.map(stock => stock.strength) }
+pub fn Chemical.stock_strengths(self) -> List<Strength> {
+  claim result.size == @stocks.size
+    and every at in 0..result.size { result[at] == @stocks[at].strength }
+
+  @stocks.map(stock => stock.strength)
+}
 
 // Replaces the stock that has the same strength as this one.
 pub fn Chemical.with_stock(self, changed: Stock) -> Chemical {

@@ -1,6 +1,6 @@
 // The Preparation tab, which is the sheet for the technician to work from.
 import ../printout { PrintButton, Printout }
-import ../rules/plan { Preparation }
+import ../rules/preparation { Preparation }
 import ../rules/shelf { Chemical }
 import ../rules/steps { Step }
 import ../store

@@ -46,6 +46,10 @@ test "with only tiny flasks, it fills many, and warns of an aliquot that's too s
     "Measure 0.5 mL of the 0.1 mol/L solution into each of 12 flasks of 25 mL, and add water to the mark."
   )
   expect tab.count(css(".jobs .danger")) == 1
+
+  // The dye takes 1 and 5 flasks, and the acid 41 and 12.
+  expect tab.texts(css(".gather dd"))[1] == "59 × 25 mL"
+  expect tab.count(css(".jobs p", text: "Combine the flasks, and mix well.")) == 3
 }
 
 test "a bench gets each task's portions with their rinses, and its pieces" {
@@ -69,6 +73,22 @@ test "a bench gets each task's portions with their rinses, and its pieces" {
   enter(tab, "Repeat attempts", "0")
   expect tab.texts(css("#routine"))
     == ["These amounts are for one student, and include the rinses."]
+}
+
+test "each rinse goes only to the solutions that are measured that way" {
+  tab = open_sheet()
+  enter(tab, "Burette rinse", "20")
+  enter(tab, "Pipette rinse", "1.5")
+  expect tab.texts(css(".bench b")).filter(amount => amount.ends_with("mL"))
+    == ["70 mL", "2 mL", "25 mL", "21.5 mL", "10 mL"]
+}
+
+test "the heading says who comes to the sittings" {
+  tab = open_sheet()
+  tab.type("Who comes", "Everyone sits every time")
+  expect tab.is_visible("Mock exam · 10 students at each of 2 sittings")
+  enter(tab, "Sittings", "1")
+  expect tab.is_visible("Mock exam · 10 students in one sitting")
 }
 
 test "a printout has the sheet and any shortfall, but none of the controls" {

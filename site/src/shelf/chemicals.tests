@@ -1,4 +1,4 @@
-import test_tabs { BrowserTab, css, role }
+import test_tabs { BrowserTab, css, open_tab, role }
 import ../helpers { enter, open_shelf, open_small_exam, total }
 
 with test_tabs
@@ -80,4 +80,19 @@ test "a chemical can't be deleted while even an unpicked task uses it" {
   tab = open_shelf()
   tab.click("Delete Salt")
   expect tab.is_visible("“Salt” can't be deleted while it's used in “Brine”.")
+}
+
+test "saving a chemical as it stands keeps its store, its color and its chosen sources" {
+  tab = open_tab("/")
+  tab.click(role(:tab, "Dilutions"))
+  tab.type("Source of Brilliant Blue, 0.002 g/L", "From the 0.005 g/L solution")
+  before = tab.stored(:local, "exam")
+
+  tab.click(role(:tab, "Shelf"))
+  for name in ["Brilliant Blue", "Calcium chloride"] {
+    tab.click("Edit {name}")
+    tab.click("Save")
+  }
+
+  expect not tab.is_visible(role(:dialog)) and tab.stored(:local, "exam") == before
 }

@@ -59,3 +59,13 @@ test "only equipment that no task uses can be deleted" {
   expect tab.is_visible("“Burette” can't be deleted while it's used in “Titration”, “Kinetics”.")
   expect total(tab) == "$233.50"
 }
+
+test "saving an item as it stands changes nothing" {
+  tab = open_shelf()
+  for name in ["Burette", "Filter paper"] {
+    tab.click("Edit {name}")
+    tab.click("Save")
+  }
+
+  expect not tab.is_visible(role(:dialog)) and tab.is_disabled("Undo")
+}

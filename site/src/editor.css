@@ -3,7 +3,13 @@ form { max-width: none }
 h2 { margin: 0; font: 600 1.4rem var(--font-heading) }
 footer { justify-content: end }
 
-.editor :global(.fields) { display: grid; grid-template-columns: repeat(auto-fit, minmax(9rem, 1fr)); gap: 0.75rem; align-items: start }
+.editor :global(.fields) {
+  display: grid;
+  grid-template-columns: repeat(auto-fit, minmax(9rem, 1fr));
+  gap: 0.75rem;
+  align-items: start;
+}
+
 .editor :global(:is(input, select)) { min-width: 0; max-width: none }
 
 @media (max-width: 40rem) {

@@ -1,4 +1,9 @@
-.printout { display: grid; grid-template-columns: minmax(0, 1fr); gap: 1.75rem; padding: 2rem 2.25rem }
+.printout {
+  display: grid;
+  grid-template-columns: minmax(0, 1fr);
+  gap: 1.75rem;
+  padding: 2rem 2.25rem;
+}
 
 header { padding-bottom: 1rem; border-bottom: 2px solid var(--foreground) }
 header p { margin: 0.2rem 0 0 }

@@ -2,7 +2,12 @@
 .family { flex: 1 1 auto; min-width: 0; padding: 0.85rem 1.1rem 1rem; overflow-x: auto }
 
 h2 { margin: 0 0 0.4rem; font: 600 1.15rem var(--font-heading) }
-h2 small { margin-inline-start: 0.3rem; font: 0.85rem var(--font-sans); color: var(--muted-foreground) }
+
+h2 small {
+  margin-inline-start: 0.3rem;
+  font: 0.85rem var(--font-sans);
+  color: var(--muted-foreground);
+}
 
 .tree, .branches > li { display: flex; align-items: center }
 
@@ -13,7 +18,12 @@ h2 small { margin-inline-start: 0.3rem; font: 0.85rem var(--font-sans); color: v
 .branches > li { position: relative; margin: 0; padding-block: 0.3rem }
 
 /* A stub leaves the source and meets an upright, which runs from the first branch to the last. */
-.branches::before, .branches > li::before { content: ""; position: absolute; background: var(--tint) }
+.branches::before, .branches > li::before {
+  content: "";
+  position: absolute;
+  background: var(--tint);
+}
+
 .branches::before { inset: calc(50% - 1px) auto auto 0; width: 1rem; height: 2px }
 .branches > li::before { inset: 0 auto 0 0; width: 2px }
 .branches > li:first-child::before { top: calc(50% - 1px) }

@@ -19,8 +19,22 @@
 }
 
 li { display: flex; align-items: center; gap: 0.3rem; margin: 0; color: var(--muted-foreground) }
-li::before { content: ""; flex: none; width: 0.5rem; height: 0.5rem; border-radius: 2px; background: var(--share) }
-b { margin-inline-start: auto; font-weight: 500; color: var(--foreground); font-variant-numeric: tabular-nums }
+
+li::before {
+  content: "";
+  flex: none;
+  width: 0.5rem;
+  height: 0.5rem;
+  border-radius: 2px;
+  background: var(--share);
+}
+
+b {
+  margin-inline-start: auto;
+  font-weight: 500;
+  color: var(--foreground);
+  font-variant-numeric: tabular-nums;
+}
 
 @media (prefers-reduced-motion: reduce) {
   .bar span { transition: none }

@@ -2,7 +2,15 @@
 .gather dt { margin: 0; color: var(--muted-foreground) }
 .gather dd { margin: 0 }
 .gather ul { columns: 16rem 2; column-gap: 2.5rem; margin: 0; padding: 0; list-style: none }
-.gather li { display: flex; justify-content: space-between; gap: 1rem; margin: 0; break-inside: avoid }
+
+.gather li {
+  display: flex;
+  justify-content: space-between;
+  gap: 1rem;
+  margin: 0;
+  break-inside: avoid;
+}
+
 .gather b { font-weight: 600; white-space: nowrap }
 
 .jobs { margin: 0; padding: 0; list-style: none; counter-reset: job }

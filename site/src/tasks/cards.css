@@ -1,4 +1,9 @@
-.cards { outline: 0; display: grid; grid-template-columns: repeat(auto-fill, minmax(min(20.5rem, 100%), 1fr)); gap: 1rem }
+.cards {
+  outline: 0;
+  display: grid;
+  grid-template-columns: repeat(auto-fill, minmax(min(20.5rem, 100%), 1fr));
+  gap: 1rem;
+}
 
 .task {
   display: flex;
@@ -9,7 +14,14 @@
 }
 
 .task.picked { border-top: 3px solid var(--primary) }
-.task:not(.picked) { border-style: dashed; border-top-width: 1px; padding-top: calc(0.85rem + 2px); background: none; color: var(--muted-foreground) }
+
+.task:not(.picked) {
+  border-style: dashed;
+  border-top-width: 1px;
+  padding-top: calc(0.85rem + 2px);
+  background: none;
+  color: var(--muted-foreground);
+}
 
 header { display: flex; align-items: center; gap: 0.25rem }
 label { flex: 1; display: flex; align-items: center; gap: 0.6rem; cursor: pointer }
@@ -33,5 +45,12 @@ li { margin: 0 }
 .portions b { font-weight: 600; font-variant-numeric: tabular-nums }
 
 .pieces { display: flex; flex-wrap: wrap; gap: 0.3rem; margin-top: auto }
-.pieces li { padding: 0.1rem 0.5rem; border-radius: 1rem; font-size: 0.78rem; background: var(--muted) }
+
+.pieces li {
+  padding: 0.1rem 0.5rem;
+  border-radius: 1rem;
+  font-size: 0.78rem;
+  background: var(--muted);
+}
+
 .pieces .consumable { background: none; outline: 1px dashed var(--border); outline-offset: -1px }

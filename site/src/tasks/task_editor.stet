@@ -41,52 +41,8 @@ pub view TaskEditor(id: TaskId, on.close) {
       <label>"Title" <input value={edit @draft.title}/></label>
       <label>"Summary" <input placeholder="Optional" value={edit @draft.summary}/></label>
     </div>
-    <FormRows
-      class="portions"
-      legend="Solutions for one student"
-      headings={["Chemical", "Strength", "Volume", "Measured by"]}
-      is_empty={@draft.portions.is_empty()}
-    >
-      view buttons() {
-        <AddButton label="Add a solution" on.add={@draft.add_portion(none)}/>
-        <button
-          type="button"
-          class="link small"
-          on.click={@new_chemical = ChemicalId(store.new_id())}
-        >
-          "New chemical…"
-        </button>
-      }
-      for at, row in @draft.portions {
-        <FormRow
-          label="solution {at + 1}"
-          on.remove={@draft.portions.retain(other => other.number != row.number)}
-        >
-          <PortionFields label="solution {at + 1}" row={edit @draft.portions[at]}/>
-        </FormRow>
-      }
-    </FormRows>
-    <FormRows
-      class="pieces"
-      legend="Equipment for one student"
-      headings={["Item", "How many"]}
-      is_empty={@draft.pieces.is_empty()}
-    >
-      view buttons() {
-        <AddButton label="Add equipment" on.add={@draft.add_pieces(none)}/>
-        <button type="button" class="link small" on.click={@new_item = ItemId(store.new_id())}>
-          "New equipment…"
-        </button>
-      }
-      for at, row in @draft.pieces {
-        <FormRow
-          label="item {at + 1}"
-          on.remove={@draft.pieces.retain(other => other.number != row.number)}
-        >
-          <PiecesFields label="item {at + 1}" row={edit @draft.pieces[at]}/>
-        </FormRow>
-      }
-    </FormRows>
+    <PortionRows draft={edit @draft} on.new_chemical={@new_chemical = ChemicalId(store.new_id())}/>
+    <PiecesRows draft={edit @draft} on.new_item={@new_item = ItemId(store.new_id())}/>
   </Editor>
   if @new_chemical is some(chemical) {
     <ChemicalEditor
@@ -98,6 +54,28 @@ pub view TaskEditor(id: TaskId, on.close) {
   if @new_item is some(item) {
     <ItemEditor id={item} on.saved={@draft.add_pieces(item)} on.close={@new_item = none}/>
   }
+}
+
+view PortionRows(edit draft: TaskDraft, on.new_chemical) {
+  <FormRows
+    class="portions"
+    legend="Solutions for one student"
+    headings={["Chemical", "Strength", "Volume", "Measured by"]}
+    is_empty={@draft.portions.is_empty()}
+  >
+    view buttons() {
+      <AddButton label="Add a solution" on.add={@draft.add_portion(none)}/>
+      <button type="button" class="link small" on.click={on.new_chemical()}>"New chemical…"</button>
+    }
+    for at, row in @draft.portions {
+      <FormRow
+        label="solution {at + 1}"
+        on.remove={@draft.portions.retain(other => other.number != row.number)}
+      >
+        <PortionFields label="solution {at + 1}" row={edit @draft.portions[at]}/>
+      </FormRow>
+    }
+  </FormRows>
 }
 
 view PortionFields(label: Str, edit row: PortionRow) {
@@ -133,6 +111,28 @@ view PortionFields(label: Str, edit row: PortionRow) {
     <option value={Dispenser.burette.name}>"Burette"</option>
     <option value={Dispenser.pipette.name}>"Pipette"</option>
   </select>
+}
+
+view PiecesRows(edit draft: TaskDraft, on.new_item) {
+  <FormRows
+    class="pieces"
+    legend="Equipment for one student"
+    headings={["Item", "How many"]}
+    is_empty={@draft.pieces.is_empty()}
+  >
+    view buttons() {
+      <AddButton label="Add equipment" on.add={@draft.add_pieces(none)}/>
+      <button type="button" class="link small" on.click={on.new_item()}>"New equipment…"</button>
+    }
+    for at, row in @draft.pieces {
+      <FormRow
+        label="item {at + 1}"
+        on.remove={@draft.pieces.retain(other => other.number != row.number)}
+      >
+        <PiecesFields label="item {at + 1}" row={edit @draft.pieces[at]}/>
+      </FormRow>
+    }
+  </FormRows>
 }
 
 view PiecesFields(label: Str, edit row: PiecesRow) {

@@ -13,7 +13,8 @@ server. Your exam is kept in the browser, and can be saved to a file for a colle
 ## Using it
 
 It opens on a sample exam, whose prices are made up. The side panel has the students, the sittings,
-the allowances and the sizes of flask that you own. Any change can be undone.
+the allowances and the sizes of flask that you own. Undo goes back 100 changes, until you reload
+or edit in another tab.
 
 - **Tasks** is where you tick the tasks, or write your own with what one student needs.
 - **Dilutions** draws each bottle with the solutions that come from it, and shows where each
@@ -52,8 +53,8 @@ These hold for the plan of every exam. The claims are in site/src/rules.
   strong, or a stronger solution that itself has a source, and no step is over your limit. A
   solution goes unmade only if every stock of its chemical is weaker.
 - **Matching solutions are pooled.** Each strength of a chemical is made just once.
-- **The recipes are right.** They use only flasks that are on the shelf, and each aliquot is within
-  0.005 mL of what c₁V₁ = c₂V₂ gives.
+- **The dilutions come out right.** They use only flasks that are on the shelf, and each aliquot is
+  within 0.005 mL of what c₁V₁ = c₂V₂ gives.
 - **Glassware is counted for each bench** of the fullest sitting, and so is reused between
   sittings. **Consumables are counted for every attempt and repeat.**
 - **Each purchase is just enough.** With what's in store it covers the need, one bottle or pack

@@ -10,6 +10,8 @@ pub type Source = stock(Strength) | solution(Strength)
 pub data Choice { strength: Strength, source: Source }
 
 pub fn Source.strength(self) -> Strength {
+  claim self == Source.stock(result) or self == Source.solution(result)
+
   match self {
     :stock(strength) | :solution(strength) => strength
   }

@@ -1,18 +1,11 @@
 import json
-import test_tabs { BrowserTab, css, open_blank_tab, open_tab, role }
-import ./helpers { enter, open_small_exam, small_exam, total }
+import test_tabs { css, open_tab, role }
+import ./helpers { enter, open_small_exam, open_with, small_exam, total }
 import ./rules/exam { Exam }
 import ./rules/shelf { Item }
 import ./rules/tasks { ItemId, Pieces, Task }
 
 with test_tabs
-
-fn open_with(saved: Str) -> BrowserTab {
-  tab = open_blank_tab()
-  tab.store(:local, "exam", saved)
-  tab.visit("/")
-  tab
-}
 
 test "every tab fits a phone, where the allowances unfold" {
   tab = open_tab("/")

@@ -20,11 +20,12 @@ pub view Editor(title: Str, problem: Str?, on.save, on.close, children: view()) 
 
 pub fn tidy(name: Str) -> Text { unicode.trim(name) }
 
-pub fn problem_with(name: Str, is_taken: Bool = false) -> Text? {
+pub fn problem_with(name: Str) -> Text? {
   if tidy(name).is_blank() { return "Give it a name." }
-  if is_taken { return "“{tidy(name)}” is already on the shelf." }
   none
 }
+
+pub fn name_is_taken(name: Str) -> Text { "“{tidy(name)}” is already on the shelf." }
 
 pub view EditButtons(name: Str, on.edit, on.delete) {
   <span class="edit-buttons screen-only">

@@ -20,9 +20,11 @@ pub fn total(tab: BrowserTab) -> Text { tab.texts(css("#total")).join("") }
 //
 // The order is 2 bottles of acid at 7.50, none of the dye, 7 burettes at 30, and 2 packs of filter
 // paper at 4.25, which comes to 233.50.
-pub fn open_small_exam() -> BrowserTab {
+pub fn open_small_exam() -> BrowserTab { open_with(small_exam) }
+
+pub fn open_with(saved: Str) -> BrowserTab {
   tab = open_blank_tab()
-  tab.store(:local, "exam", small_exam)
+  tab.store(:local, "exam", saved)
   tab.visit("/")
   tab
 }

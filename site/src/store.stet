@@ -4,6 +4,7 @@ import storage
 import uuid
 import extra/undo
 import ./rules/exam { Exam }
+import ./rules/kept_exam
 import ./rules/plan
 import ./rules/shelf { Chemical, Item }
 import ./rules/tasks { ChemicalId, ItemId, Task, TaskId }
@@ -13,7 +14,12 @@ import ./sample/sample
 var history = undo.History<Exam>.new(max_steps: 100)
 
 // Undo would erase what another tab has done, so that tab's change ends this one's history.
-live saved = storage.slot("exam", sample.exam(), on.outside_change: @history.clear())
+live saved = storage.slot(
+  "exam",
+  sample.exam(),
+  from_text: kept_exam.read,
+  on.outside_change: @history.clear(),
+)
 
 pub live exam = @saved.value
 pub live settings = @exam.settings

@@ -1,5 +1,5 @@
 import test_tabs { BrowserTab, css, open_blank_tab, open_tab }
-import ./helpers { enter, open_small_exam, small_exam, total }
+import ./helpers { enter, open_small_exam, open_with, small_exam, total }
 
 with test_tabs
 
@@ -51,6 +51,8 @@ test "a file that's damaged or breaks a rule changes nothing" {
     small_exam.replace(`"students": 10`, `"students": 0`),
     small_exam.replace(`"size": 25`, `"size": 0`),
     small_exam.replace("[50, 250, 500, 1000]", "[]"),
+    small_exam.replace(`"name": "Salt"`, `"name": "Acid"`),
+    small_exam.replace(`"name": "Stand"`, `"name": "burette "`),
   ]
   tab = open_small_exam()
   for text in texts {
@@ -87,5 +89,23 @@ test "a saved exam that can't be read is reported" {
   tab = open_blank_tab()
   tab.store(:local, "exam", "\{")
   tab.visit("/")
+  expect tab.is_visible("The exam that was saved here couldn't be read, so this is the sample.")
+}
+
+test "an exam that was kept with a repeated name isn't lost, and the name gets a number" {
+  tab = open_with(
+    small_exam.replace(`"name": "Dye"`, `"name": "Acid"`).replace(`"Filter paper"`, `"burette"`)
+  )
+  expect tab.texts(css(".task:first-child li"))
+    == ["Acid, 0.1 mol/L burette 50 mL", "Acid (2), 1 % 2 mL", "1 × Burette", "3 × burette (2)"]
+  expect total(tab) == "$233.50" and tab.value("Exam title") == "Mock exam"
+
+  enter(tab, "Sittings", "5")
+  tab.reload()
+  expect total(tab) == "$53.50" and tab.count(css("[role=alert]")) == 0
+}
+
+test "a kept exam whose task isn't on the shelf is still reported, and not mended" {
+  tab = open_with(small_exam.replace(`"item": "paper"`, `"item": "missing"`))
   expect tab.is_visible("The exam that was saved here couldn't be read, so this is the sample.")
 }

@@ -15,9 +15,22 @@ pub type Lab {
   // allow(slow-guard): The inner loops are over one task, so this is a single pass.
   claim every _, task in @tasks { is_on_shelf(task, @chemicals, @items) }
 
+  // Two entries with one name wouldn't be pooled.
+  // allow(slow-guard): A shelf has a few dozen entries.
+  claim every id, chemical in @chemicals {
+    every other_id, other in @chemicals {
+      id == other_id or not is_same_name(chemical.name, other.name)
+    }
+  }
+
+  // allow(slow-guard): A shelf has a few dozen entries.
+  claim every id, item in @items {
+    every other_id, other in @items { id == other_id or not is_same_name(item.name, other.name) }
+  }
+
 pub Lab is Json
 
-pub type Refusal = not_on_shelf | still_used
+pub type Refusal = not_on_shelf | still_used | name_taken
 
 fn is_on_shelf(task: Task, chemicals: Map<ChemicalId, Chemical>, items: Map<ItemId, Item>) -> Bool {
   task.portions.all(portion => chemicals.has(portion.chemical))
@@ -50,6 +63,10 @@ pub fn Lab.picked(self) -> List<Task> {
 }
 
 pub fn Lab.save_chemical(edit self, id: ChemicalId, take chemical: Chemical) {
+  claim fails == old @has_other_chemical(id, chemical.name)
+  claim if fails { identical(self, old self) } else { @chemicals.get(id) == chemical }
+
+  if @has_other_chemical(id, chemical.name) { fail Refusal.name_taken }
   @chemicals[id] = chemical
 }
 
@@ -65,20 +82,26 @@ pub fn Lab.choose_source(edit self, id: ChemicalId, strength: Strength, source: 
   }
 }
 
-pub fn Lab.save_item(edit self, id: ItemId, take item: Item) { @items[id] = item }
+pub fn Lab.save_item(edit self, id: ItemId, take item: Item) {
+  claim fails == old @has_other_item(id, item.name)
+  claim if fails { identical(self, old self) } else { @items.get(id) == item }
+
+  if @has_other_item(id, item.name) { fail Refusal.name_taken }
+  @items[id] = item
+}
 
 pub fn Lab.remove_item(edit self, id: ItemId) {
   if @tasks.any((_, task) => task.uses_item(id)) { fail Refusal.still_used }
   @items.retain((other, _) => other != id)
 }
 
-// Two entries with one name wouldn't be pooled, so the editors refuse a name that's taken.
-pub fn Lab.has_other_chemical(self, id: ChemicalId, name: Str) -> Bool {
+fn Lab.has_other_chemical(self, id: ChemicalId, name: Str) -> Bool {
   @chemicals.any((other, chemical) => other != id and is_same_name(chemical.name, name))
 }
 
-pub fn Lab.has_other_item(self, id: ItemId, name: Str) -> Bool {
+fn Lab.has_other_item(self, id: ItemId, name: Str) -> Bool {
   @items.any((other, item) => other != id and is_same_name(item.name, name))
 }
 
-fn is_same_name(a: Str, b: Str) -> Bool { unicode.name_key(a) == unicode.name_key(b) }
+// Case, and spaces at either end, don't make a name different.
+pub fn is_same_name(a: Str, b: Str) -> Bool { unicode.name_key(a) == unicode.name_key(b) }

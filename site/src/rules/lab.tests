@@ -1,5 +1,6 @@
 import ./shelf { Stock }
 import ./tasks { Pieces, Portion }
+import ./units { Name }
 
 const titration = Task {
   title: "Titration",
@@ -46,4 +47,28 @@ test "two stocks of one strength aren't allowed" {
   stock = Stock { strength: 1, size: 500, price: 5 }
   expect shelf.are_distinct([stock, Stock { ..stock, strength: 2 }])
   expect not shelf.are_distinct([stock, Stock { ..stock, size: 1000 }])
+}
+
+test "a name can't be taken twice, in any case or spelling, but its owner can keep it" {
+  var lab = lab_with_titration()
+  lab.save_chemical("rose", Chemical { name: "Ros\u{e9}" })
+  before = copy lab
+  for name in ["Acid", " ACID\u{a0}", "Rose\u{301}"] {
+    expect lab.save_chemical("new", Chemical {
+      name: Name.of(name) else panic("it isn't blank"),
+    }) fails Refusal.name_taken
+  }
+
+  expect lab.save_chemical("rose", Chemical { name: "acid" }) fails Refusal.name_taken
+  expect lab.save_item("new", Item {
+    name: "burette",
+    kind: :consumable,
+    price: 1,
+  }) fails Refusal.name_taken
+
+  expect lab == before
+
+  expect lab.save_chemical("acid", Chemical { name: "ACID" }) succeeds
+  expect lab.save_chemical("new", Chemical { name: "Rose" }) succeeds
+  expect lab.save_item("new", Item { name: "Acid", kind: :consumable, price: 1 }) succeeds
 }

@@ -8,14 +8,16 @@ import ./chemicals
 import ./items
 
 pub fn exam() -> Exam {
+  lab = sample_lab() catch _ { panic("the sample keeps the shelf's rules") }
+  Exam { title: "Practice practical", currency: "EUR", settings: Settings {}, lab }
+}
+
+fn sample_lab() -> Lab {
   var lab = Lab()
   for (id, chemical) in chemicals.all { lab.save_chemical(id, chemical) }
   for (id, item) in items.all { lab.save_item(id, item) }
-  for (id, task) in all_tasks {
-    lab.save_task(id, task) catch _ { panic("the sample's tasks use only its own shelf") }
-  }
-
-  Exam { title: "Practice practical", currency: "EUR", settings: Settings {}, lab }
+  for (id, task) in all_tasks { lab.save_task(id, task) }
+  lab
 }
 
 const all_tasks: List<(tasks.TaskId, Task)> = [

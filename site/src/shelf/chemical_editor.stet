@@ -45,7 +45,7 @@ pub view ChemicalEditor(id: ChemicalId, on.saved, on.close) {
   var problem: Text? = none
 
   fn save() {
-    @problem = editor.problem_with(@name, is_taken: store.lab.has_other_chemical(id, @name))
+    @problem = editor.problem_with(@name)
     if @problem is not none { return }
     stocks = Stocks.of(@rows.filter_map(row => row.stock())) else {
       @problem = "Two bottles have the same strength. Keep the one that you'd order."
@@ -60,7 +60,10 @@ pub view ChemicalEditor(id: ChemicalId, on.saved, on.close) {
       tint: @tint,
       stocks,
       choices,
-    })
+    }) catch _ {
+      @problem = editor.name_is_taken(@name)
+      return
+    }
 
     on.saved()
     on.close()

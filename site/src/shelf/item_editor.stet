@@ -18,7 +18,7 @@ pub view ItemEditor(id: ItemId, on.saved, on.close) {
 
   fn save() {
     (some(size), some(cost)) = (@pack, @price) else return
-    @problem = editor.problem_with(@name, is_taken: store.lab.has_other_item(id, @name))
+    @problem = editor.problem_with(@name)
     if @problem is not none { return }
 
     store.save_item(id, Item {
@@ -27,7 +27,10 @@ pub view ItemEditor(id: ItemId, on.saved, on.close) {
       pack: size,
       price: cost,
       in_store: @in_store else 0,
-    })
+    }) catch _ {
+      @problem = editor.name_is_taken(@name)
+      return
+    }
 
     on.saved()
     on.close()

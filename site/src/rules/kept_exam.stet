@@ -1,0 +1,58 @@
+// Reads the exam that's kept in the browser. The page used to open a file in which two entries had
+// one name, so such an exam may still be kept. Refusing it would lose the coach's work.
+import json { Json }
+import ./exam { Exam }
+import ./lab { Lab }
+import ./settings { Settings }
+import ./shelf { Chemical, Item }
+import ./tasks { ChemicalId, ItemId, Task, TaskId }
+import ./units { Name }
+
+data UncheckedExam { title: Text, currency: Text, settings: Settings, lab: UncheckedLab }
+
+data UncheckedLab {
+  chemicals: Map<ChemicalId, Chemical> = Map(),
+  items: Map<ItemId, Item> = Map(),
+  tasks: Map<TaskId, Task> = Map(),
+}
+
+UncheckedExam is Json
+
+// A repeated name gets a number, as in "Acid (2)". The entries aren't merged, since their units
+// and prices may differ.
+pub fn read(text: Str) -> Exam? {
+  if json.try_decode<Exam>(text) is some(exam) { return exam }
+  UncheckedExam { title, currency, settings, lab: unchecked } =
+    try json.try_decode<UncheckedExam>(text)
+  lab = with_own_names(unchecked) catch _ { return none }
+  Exam { title, currency, settings, lab }
+}
+
+fn with_own_names(unchecked: UncheckedLab) -> Lab {
+  var mended = Lab()
+  for id, chemical in unchecked.chemicals {
+    name = free_name(chemical.name, mended.chemicals.values().map(other => other.name))
+    mended.save_chemical(id, Chemical { ..chemical, name })
+  }
+
+  for id, item in unchecked.items {
+    name = free_name(item.name, mended.items.values().map(other => other.name))
+    mended.save_item(id, Item { ..item, name })
+  }
+
+  for id, task in unchecked.tasks { mended.save_task(id, task) }
+  mended
+}
+
+fn free_name(wanted: Name, taken: [Name]) -> Name {
+  var name = wanted, number = 1
+  while taken.any(other => lab.is_same_name(other, name)) {
+    number += 1
+    name = "{wanted} ({number})"
+  }
+
+  name
+}
+
+expect free_name("Acid", ["Base"]) == "Acid"
+expect free_name("Acid", ["acid", "ACID (2)"]) == "Acid (3)"

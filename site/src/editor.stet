@@ -18,7 +18,8 @@ pub view Editor(title: Str, problem: Str?, on.save, on.close, children: view()) 
   </dialog.AlertDialog>
 }
 
-pub fn tidy(name: Str) -> Text { unicode.trim(name) }
+// A page draws two spaces as one, so they mustn't make a name different.
+pub fn tidy(name: Str) -> Text { unicode.trim(name).words().list().join(" ") }
 
 pub fn problem_with(name: Str) -> Text? {
   if tidy(name).is_blank() { return "Give it a name." }

@@ -118,10 +118,13 @@ view Allowances() {
 view Flasks() {
   live settings = store.settings
 
+  // A file may list a size that isn't standard. The plan uses it, so it has to be seen.
+  live sizes = Set.of(standard_flasks + @settings.flasks).keys().sorted()
+
   <section>
     <h2 id="flasks-title">"Flasks on the shelf, in mL"</h2>
     <div class="sizes" role="group" aria-labelledby="flasks-title">
-      for size in standard_flasks {
+      for size in @sizes {
         <button
           class="small"
           aria-label="{words.volume(size)} flask"

@@ -1,5 +1,5 @@
 import test_tabs { css, open_tab }
-import ./helpers { enter }
+import ./helpers { enter, open_with, small_exam }
 
 with test_tabs
 
@@ -41,4 +41,11 @@ test "the settings outlast a reload, and reach another tab" {
   enter(other, "Burette rinse", "12.5")
   tab.reload()
   expect (tab.value("Students"), tab.value("Burette rinse")) == ("30", "12.50")
+}
+
+test "a size of flask that came from a file is shown, and can be taken off the shelf" {
+  tab = open_with(small_exam.replace("[50, 250,", "[75, 75, 250,"))
+  expect tab.texts(css(".sizes [aria-pressed=true]")) == ["75", "250", "500", "1000"]
+  tab.click("75 mL flask")
+  expect tab.texts(css(".sizes [aria-pressed=true]")) == ["250", "500", "1000"]
 }

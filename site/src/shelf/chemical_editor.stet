@@ -25,6 +25,18 @@ fn BottleRow.stock(self) -> Stock? {
   }
 }
 
+// Returns none if a row is unfinished, so that no bottle is ever dropped unseen.
+fn finish(rows: [BottleRow]) -> List<Stock>? {
+  claim (result is none) == any row in rows { row.stock() is none }
+  claim if result is some(stocks) {
+    stocks.size == rows.size and every at, row in rows { row.stock() == stocks[at] }
+  }
+
+  var stocks = List<Stock>()
+  for row in rows { stocks.push(try row.stock()) }
+  stocks
+}
+
 fn rows_of(chemical: Chemical?) -> List<BottleRow> {
   stocks = chemical?.stocks else return [BottleRow { number: 0 }]
   List.filled_by(stocks.size, number => {
@@ -47,7 +59,12 @@ pub view ChemicalEditor(id: ChemicalId, on.saved, on.close) {
   fn save() {
     @problem = editor.problem_with(@name)
     if @problem is not none { return }
-    stocks = Stocks.of(@rows.filter_map(row => row.stock())) else {
+    bottles = finish(@rows) else {
+      @problem = "Fill in each bottle, or remove it."
+      return
+    }
+
+    stocks = Stocks.of(bottles) else {
       @problem = "Two bottles have the same strength. Keep the one that you'd order."
       return
     }

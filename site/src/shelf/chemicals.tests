@@ -96,3 +96,17 @@ test "saving a chemical as it stands keeps its store, its color and its chosen s
 
   expect not tab.is_visible(role(:dialog)) and tab.stored(:local, "exam") == before
 }
+
+// The browser lets a space through a required field.
+test "a bottle with only a space in a field isn't dropped from the shelf" {
+  tab = open_shelf()
+  for field in ["Strength", "Size", "Price"] {
+    tab.click("Edit Acid")
+    tab.type("{field} of bottle 1", " ")
+    tab.click("Save")
+    expect tab.texts(css("dialog .alert")) == ["Fill in each bottle, or remove it."]
+    tab.click("Cancel")
+  }
+
+  expect total(tab) == "$233.50" and tab.is_disabled("Undo")
+}

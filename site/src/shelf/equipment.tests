@@ -38,6 +38,7 @@ test "new equipment needs a price, and a name of its own" {
   for (name, problem) in [
     ("  ", "Give it a name."),
     ("burette ", "“burette” is already on the shelf."),
+    ("Filter  paper", "“Filter paper” is already on the shelf."),
   ] {
     tab.type("Name", name)
     tab.click("Save")

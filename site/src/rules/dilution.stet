@@ -17,6 +17,8 @@ pub fn work_back(
   claim has_each_once(result, portions)
   claim every step in result { is_sized_for_all(step, result, portions, settings) }
   claim every step in result { has_real_source(step, result, stocks, settings) }
+  claim every step in result { is_made_if_needed(step) }
+  claim every step in result { not stocks.has(step.strength) or step.for_dilutions == 0 }
 
   limit = settings.dilution_limit
   rungs = routes.ladder(portions.map(portion => portion.strength), stocks, limit)
@@ -24,6 +26,7 @@ pub fn work_back(
   for at, strength in rungs {
     invariant steps.size == at and every i in 0..at { steps[i].strength == rungs[i] }
     invariant every step in steps { is_sized_for_all(step, steps, portions, settings) }
+    invariant every step in steps { is_made_if_needed(step) }
     invariant every step in steps {
       if step.source is some(source) {
         routes.is_allowed(source, step.strength, rungs, stocks, limit)
@@ -51,6 +54,10 @@ pub fn drawn_from(source: Source, steps: [Step]) -> Ml {
 }
 
 pub spec fn total_taken(source: Source, steps: [Step]) -> Ml {
+  claim result >= 0
+  claim every step in steps { step.source != source or step.taken <= result }
+  claim result == 0 or any step in steps { step.source == source and step.taken > 0 }
+
   steps.sum(step => if step.source == source { step.taken } else { 0 })
 }
 
@@ -93,4 +100,11 @@ pub spec fn has_real_source(
         and any other in steps { other.strength == strength and other.source is not none }
     }
   }
+}
+
+// A solution that has a source is made just if something needs it, and then takes some of that
+// source.
+pub spec fn is_made_if_needed(step: Step) -> Bool {
+  (step.made > 0) == (step.source is not none and step.demand.total + step.for_dilutions > 0)
+    and (step.taken > 0) == (step.made > 0)
 }

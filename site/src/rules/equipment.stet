@@ -4,7 +4,15 @@ import ./settings { Settings }
 import ./shelf { Item }
 import ./tasks { ItemId, Task }
 
-pub data Supply { key id: ItemId, item: Item, per_student: Int, needed: Int, purchase: Purchase }
+pub type Supply {
+  pub readonly key id: ItemId,
+  pub readonly item: Item,
+  pub readonly per_student: Int,
+  pub readonly needed: Int,
+  pub readonly purchase: Purchase,
+}
+  claim @per_student >= 0 and @needed >= @per_student and (@needed > 0) == (@per_student > 0)
+  claim buying.is_just_enough(@purchase, @needed - @item.in_store, @item.pack, @item.price)
 
 // All the tasks are set out on the bench together, so each one has its own pieces.
 pub spec fn on_one_bench(id: ItemId, picked: [Task]) -> Int {

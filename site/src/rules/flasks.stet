@@ -13,6 +13,7 @@ pub spec fn volume_of(fills: [Fill]) -> Ml { fills.sum(fill => fill.size * fill.
 // that holds it. A flask under `least` is passed over, unless the shelf has nothing larger.
 pub fn round_up(needed: Ml, sizes: FlaskSizes, least: Ml) -> List<Fill> {
   claim volume_of(result) >= needed
+  claim result.is_empty() == (needed <= 0)
   claim every fill in result { sizes.has(fill.size) }
   claim every fill in result { fill.size >= least or sizes.all(size => size <= fill.size) }
 

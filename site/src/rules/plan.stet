@@ -1,7 +1,7 @@
 // Everything that the page shows about an exam: what to make, what to set out and what to buy.
 import ./equipment { Supply }
 import ./flasks { Fill, FlaskSize }
-import ./lab { Lab }
+import ./lab { Lab, is_same_name }
 import ./preparation { Preparation, is_prepared, prepare }
 import ./settings { Settings }
 import ./steps { Step }
@@ -9,7 +9,20 @@ import ./tasks { ChemicalId, Portion, Task }
 import ./units { Money }
 
 // It has an entry for everything on the shelf, whether or not the picked tasks need it.
-pub data Plan { preparations: List<Preparation>, supplies: List<Supply> }
+pub type Plan { pub readonly preparations: List<Preparation>, pub readonly supplies: List<Supply> }
+  // No chemical is prepared twice, and no item is counted twice, even under another id.
+  claim every later, preparation in @preparations {
+    every other in @preparations[..later] {
+      other.id != preparation.id
+        and not is_same_name(other.chemical.name, preparation.chemical.name)
+    }
+  }
+
+  claim every later, supply in @supplies {
+    every other in @supplies[..later] {
+      other.id != supply.id and not is_same_name(other.item.name, supply.item.name)
+    }
+  }
 
 pub fn make(lab: Lab, settings: Settings) -> Plan {
   claim every id, chemical in lab.chemicals {
@@ -57,6 +70,11 @@ fn portions_of(id: ChemicalId, picked: [Task]) -> List<Portion> {
 }
 
 pub fn Plan.cost(self) -> Money {
+  claim result
+    == @preparations.sum(
+      preparation => preparation.bottles.sum(bottle => bottle.stock.price * bottle.purchase.packs)
+    ) + @supplies.sum(supply => supply.item.price * supply.purchase.packs)
+
   @preparations.sum(preparation => preparation.cost())
     + @supplies.sum(supply => supply.purchase.cost)
 }
@@ -73,10 +91,20 @@ pub fn Plan.is_complete(self) -> Bool {
   @preparations.all(preparation => preparation.unmade().is_empty())
 }
 
-pub fn Plan.needed_supplies(self) -> List<Supply> { @supplies.filter(supply => supply.needed > 0) }
+pub fn Plan.needed_supplies(self) -> List<Supply> {
+  // That's all that's on a bench, whether or not the store covers it.
+  claim result == @supplies.filter(supply => supply.per_student > 0)
+
+  @supplies.filter(supply => supply.needed > 0)
+}
 
 // The chemicals that there's something to make of, with the longest jobs first.
 pub fn Plan.in_use(self) -> List<Preparation> {
+  claim is_permutation(
+    result,
+    @preparations.filter(preparation => preparation.steps.any(step => step.made > 0)),
+  )
+
   @preparations
     .filter(preparation => not preparation.solutions().is_empty())
     .sorted_by(preparation => -preparation.solutions().size)

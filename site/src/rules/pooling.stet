@@ -5,7 +5,7 @@ import ./units { Ml, Strength }
 
 // What the students need of one solution, over all the sittings.
 pub data Demand { attempts: Ml, rinsing: Ml, repeats: Ml, total: Ml }
-  where attempts >= 0 and rinsing >= 0 and repeats >= 0
+  where attempts >= 0 and rinsing >= 0 and repeats >= 0 and total == attempts + rinsing + repeats
 
 // What it takes to give everyone one portion. A repeat is made with glassware that's already been
 // rinsed, so it has no rinse of its own.
@@ -24,7 +24,6 @@ pub spec fn owed(strength: Strength, portions: [Portion], settings: Settings) ->
 
 pub fn pool(strength: Strength, portions: [Portion], settings: Settings) -> Demand {
   claim result.total == owed(strength, portions, settings)
-  claim result.total == result.attempts + result.rinsing + result.repeats
 
   var attempts = Ml(0), rinsing = Ml(0), repeats = Ml(0)
   for portion in portions {

@@ -8,14 +8,62 @@ import ./steps { Step }
 import ./tasks { ChemicalId, Portion }
 import ./units { Ml, Money }
 
-pub data Bottle { stock: Stock, drawn: Ml, purchase: Purchase }
+pub type Bottle {
+  pub readonly stock: Stock,
+  pub readonly drawn: Ml,
+  pub readonly purchase: Purchase,
+}
+  claim @drawn >= 0
+  claim buying.is_just_enough(
+    @purchase,
+    (@drawn - @stock.in_store).units,
+    @stock.size.units,
+    @stock.price,
+  )
 
 // It has a bottle for each of its stocks, even one that isn't opened.
-pub data Preparation {
-  key id: ChemicalId,
-  chemical: Chemical,
-  steps: List<Step>,
-  bottles: List<Bottle>,
+pub type Preparation {
+  pub readonly key id: ChemicalId,
+  pub readonly chemical: Chemical,
+  pub readonly steps: List<Step>,
+  pub readonly bottles: List<Bottle>,
+}
+  // The steps go from the weakest solution to the strongest.
+  claim every later in 0..@steps.size {
+    every earlier in 0..later { @steps[earlier].strength < @steps[later].strength }
+  }
+
+  claim every step in @steps { dilution.is_made_if_needed(step) }
+  claim every step in @steps {
+    step.for_dilutions == dilution.total_taken(:solution(step.strength), @steps)
+  }
+  claim @bottles.size == @chemical.stocks.size
+    and every at, bottle in @bottles { bottle.stock == @chemical.stocks[at] }
+  claim every bottle in @bottles {
+    bottle.drawn == dilution.total_taken(:stock(bottle.stock.strength), @steps)
+  }
+
+  claim every step in @steps {
+    (step.source is none) == every stock in @chemical.stocks { stock.strength < step.strength }
+  }
+
+  // Whatever is made comes from a bottle that's opened, or a stronger solution that's made too.
+  claim every step in @steps { step.made == 0 or is_fed(step, @steps, @bottles) }
+
+  // Dilutions go back to the bottle, so nothing is drawn from what's poured out as supplied.
+  claim every step in @steps { not step.is_as_supplied() or step.for_dilutions == 0 }
+
+pub spec fn is_fed(step: Step, steps: [Step], bottles: [Bottle]) -> Bool {
+  source = step.source else return false
+  match source {
+    :stock(strength) => any bottle in bottles {
+      bottle.stock.strength == strength and bottle.drawn > 0
+    }
+    :solution(strength) => {
+      strength > step.strength
+        and any other in steps { other.strength == strength and other.made > 0 }
+    }
+  }
 }
 
 pub fn prepare(
@@ -40,17 +88,38 @@ fn bottle_for(stock: Stock, steps: [Step]) -> Bottle {
   Bottle { stock, drawn, purchase }
 }
 
-pub fn Preparation.cost(self) -> Money { @bottles.sum(bottle => bottle.purchase.cost) }
+pub fn Preparation.cost(self) -> Money {
+  claim result == @bottles.sum(bottle => bottle.stock.price * bottle.purchase.packs)
+
+  @bottles.sum(bottle => bottle.purchase.cost)
+}
 
 // An intermediate that every dilution goes around is in the steps, but has nothing to make.
 pub fn Preparation.solutions(self) -> List<Step> {
+  claim result
+    == @steps.filter(step => step.source is not none and step.demand.total + step.for_dilutions > 0)
+
   @steps.filter(step => step.source is not none and step.made > 0)
 }
 
 // The solutions that no stock is strong enough for.
-pub fn Preparation.unmade(self) -> List<Step> { @steps.filter(step => step.source is none) }
+pub fn Preparation.unmade(self) -> List<Step> {
+  claim result
+    == @steps.filter(step => every stock in @chemical.stocks { stock.strength < step.strength })
 
-pub fn Preparation.opened(self) -> List<Bottle> { @bottles.filter(bottle => bottle.drawn > 0) }
+  @steps.filter(step => step.source is none)
+}
+
+pub fn Preparation.opened(self) -> List<Bottle> {
+  claim result == @bottles.filter(bottle => any step in @steps {
+    step.source == Source.stock(bottle.stock.strength) and step.made > 0
+  })
+
+  // Nothing is paid for that isn't opened.
+  claim result.sum(bottle => bottle.purchase.cost) == @bottles.sum(bottle => bottle.purchase.cost)
+
+  @bottles.filter(bottle => bottle.drawn > 0)
+}
 
 // The solutions that are made straight from a source, strongest first.
 pub fn Preparation.made_from(self, source: Source) -> List<Step> {

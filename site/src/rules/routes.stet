@@ -85,7 +85,9 @@ pub spec fn is_allowed(
 ) -> Bool {
   strength <= source.strength() <= strength * limit and match source {
     :stock(stock) => stocks.has(stock)
-    :solution(other) => other > strength and rungs.has(other) and can_be_made(other, stocks)
+    :solution(other) => {
+      other > strength and rungs.has(other) and can_be_made(other, stocks) and not stocks.has(other)
+    }
   }
 }
 

@@ -26,6 +26,7 @@ pub type Step {
   claim if @source is some(source) { source.strength() >= @strength }
   claim if @source is not none { @made >= @demand.total + @for_dilutions }
   claim if @source is none { @made == 0 and @taken == 0 and @batches.is_empty() }
+  claim @for_dilutions >= 0 and 0 <= @taken <= @made
 
   // The totals are those of the flasks, and every flask comes out at the right strength.
   claim if @source is some(source) {
@@ -56,12 +57,25 @@ pub fn Step.new(
   margin: Rinse = 0,
 ) -> Step {
   require source is not some(it) or it.strength() >= strength
+  require for_dilutions >= 0
   claim result.strength == strength and result.source == source
   claim result.demand == demand and result.for_dilutions == for_dilutions
   claim every batch in result.batches { sizes.has(batch.fill.size) }
   claim if not result.batches.is_empty() {
     spare = result.made - demand.total - for_dilutions - margin
     spare >= 0 and any size in sizes { spare < size }
+  }
+
+  // Nothing is made that nobody needs.
+  claim if demand.total + for_dilutions + margin == 0 { result.made == 0 }
+
+  // Up to the steepest dilution that can be set, no aliquot is rounded down to nothing.
+  claim if source is some(it) and it.strength() <= strength * 100 {
+    every batch in result.batches { batch.aliquot > 0 }
+  }
+
+  claim if source is some(it) and it.strength() <= strength * 100 and result.made > 0 {
+    result.taken > 0
   }
 
   from = source?.strength() else return Step { strength, demand, for_dilutions, source }

@@ -36,3 +36,17 @@ pub fn open_shelf() -> BrowserTab {
 }
 
 pub const small_exam: Str = embed "small_exam.json"
+
+// An exam that opens two bottles of each chemical, and whose store covers some of each section. It
+// has 7 attempts, 1 repeat and 3 benches.
+//
+//   Solution      Students           Made         From
+//   Acid 0.5      160                250          62.5 mL of the stock of 2
+//   Acid 0.1      240 + 70 = 310     as supplied  310 mL of the stock of 0.1
+//   Acid 0.01     80 + 35 = 115      250          25 mL of the stock of 0.1
+//   Base 1        40                 as supplied  40 mL of the stock of 1
+//   Base 0.1      200                250          125 mL of the stock of 0.2
+//
+// The order is 1 bottle of acid at 6 and 2 at 4, 2 of the base at 3.50, 3 pipettes at 5.50, and 3
+// packs of strips at 1.25, which comes to 41.25.
+pub const stocked_exam: Str = embed "stocked_exam.json"

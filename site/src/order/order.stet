@@ -9,7 +9,7 @@ import ./lines { Line, Section }
 
 pub view Order() {
   fn download() {
-    text = lines.to_csv(store.plan, store.exam.currency)
+    text = lines.to_csv(store.plan, store.exam.currency) else return
     Files.download(File([text], "{words.file_name(store.exam.title)}-order.csv"))
   }
 
@@ -44,7 +44,7 @@ view OrderSection(section: Section) {
   if @rows.is_empty() { return }
   <section class="order {section.name}">
     <h3>
-      <span>{section.title}</span> " " <span>{store.money(@rows.sum(line => line.cost))}</span>
+      <span>{section.title}</span> " " <span>{store.money(lines.subtotal(@rows))}</span>
     </h3>
     <data_table.Table table={@table} label={section.title}>
       view cell(line, field) {

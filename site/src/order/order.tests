@@ -1,5 +1,6 @@
+import csv
 import test_tabs { BrowserTab, css, role }
-import ../helpers { enter, open_small_exam }
+import ../helpers { enter, open_small_exam, open_with, stocked_exam }
 
 with test_tabs
 
@@ -25,6 +26,40 @@ test "the order has each line that was worked out by hand, and adds up" {
   expect tab.texts(css(".grand-total")) == ["Total $233.50"]
   expect tab.texts(css(".printout header p"))
     == ["Mock exam · 10 students over 2 sittings", "Titration · Kinetics"]
+}
+
+test "every opened bottle is on the order, and so is all that the store covers" {
+  tab = open_with(stocked_exam)
+  tab.click(role(:tab, "Order"))
+  expect cells(tab, "stocks")
+    == "Acid, 0.1 mol/L | 335 mL | 50 mL | 2 × 250 mL bottle | €4.00 | €8.00 | "
+      + "Acid, 2 mol/L | 62.5 mL | 0 mL | 1 × 100 mL bottle | €6.00 | €6.00 | "
+      + "Base, 0.2 g/L | 125 mL | 0 mL | 2 × 100 mL bottle | €3.50 | €7.00 | "
+      + "Base, 1 g/L | 40 mL | 500 mL | none | €9.00 | €0.00"
+  expect cells(tab, "glassware")
+    == "Beaker | 6 | 6 | none | €11.00 | €0.00 | "
+      + "Pipette, 10 mL | 3 | 0 | 3 × single | €5.50 | €16.50"
+  expect cells(tab, "consumables")
+    == "Gloves | 16 | 100 | none | €8.00 | €0.00 | "
+      + "Test strip | 16 | 1 | 3 × pack of 5 | €1.25 | €3.75"
+  expect tab.texts(css("h3, .grand-total"))
+    == ["Stock solutions €21.00", "Glassware €16.50", "Consumables €3.75", "Total €41.25"]
+  expect tab.texts(css(".stocks th")) == ["Item", "Needed", "In store", "Order", "Price", "Cost"]
+}
+
+test "the file has every bottle that the total charges for, and no name runs as a formula" {
+  tab = open_with(stocked_exam.replace(`"Test strip"`, `"=1+\"1\""`))
+  tab.click(role(:tab, "Order"))
+  tab.click("Download CSV")
+  expect csv.rows(tab.downloads()[0].text(), ',').map(row => row.join(" | ")) == [
+    "Item | Sold as | Quantity | Price (EUR) | Cost (EUR)",
+    "Acid, 2 mol/L | 100 mL bottle | 1 | 6.00 | 6.00",
+    "Acid, 0.1 mol/L | 250 mL bottle | 2 | 4.00 | 8.00",
+    "Base, 0.2 g/L | 100 mL bottle | 2 | 3.50 | 7.00",
+    "Pipette, 10 mL | single | 3 | 5.50 | 16.50",
+    `'=1+"1" | pack of 5 | 3 | 1.25 | 3.75`,
+    "Total |  |  |  | 41.25",
+  ]
 }
 
 test "more sittings save glassware, but no consumables" {

@@ -4,25 +4,28 @@ import ./flasks { Fill, FlaskSize }
 import ./lab { Lab, is_same_name }
 import ./preparation { Preparation, is_prepared, prepare }
 import ./settings { Settings }
-import ./steps { Step }
+import ./steps { Batch, Step }
 import ./tasks { ChemicalId, Portion, Task }
 import ./units { Money }
 
 // It has an entry for everything on the shelf, whether or not the picked tasks need it.
 pub type Plan { pub readonly preparations: List<Preparation>, pub readonly supplies: List<Supply> }
   // No chemical is prepared twice, and no item is counted twice, even under another id.
-  claim every later, preparation in @preparations {
-    every other in @preparations[..later] {
-      other.id != preparation.id
-        and not is_same_name(other.chemical.name, preparation.chemical.name)
-    }
-  }
-
+  claim are_distinct(@preparations)
   claim every later, supply in @supplies {
     every other in @supplies[..later] {
       other.id != supply.id and not is_same_name(other.item.name, supply.item.name)
     }
   }
+
+pub spec fn are_distinct(preparations: [Preparation]) -> Bool {
+  every later in 0..preparations.size {
+    every earlier in 0..later {
+      (a, b) = (preparations[earlier], preparations[later])
+      a.id != b.id and not is_same_name(a.chemical.name, b.chemical.name)
+    }
+  }
+}
 
 pub fn make(lab: Lab, settings: Settings) -> Plan {
   claim every id, chemical in lab.chemicals {
@@ -51,7 +54,7 @@ pub fn make(lab: Lab, settings: Settings) -> Plan {
 }
 
 // Each of the chemical's portions comes as often as the tasks list it, and no other's comes at all.
-fn portions_of(id: ChemicalId, picked: [Task]) -> List<Portion> {
+pub fn portions_of(id: ChemicalId, picked: [Task]) -> List<Portion> {
   claim every portion: Portion {
     result.count(other => other == portion)
       == if portion.chemical == id {
@@ -105,6 +108,8 @@ pub fn Plan.in_use(self) -> List<Preparation> {
     @preparations.filter(preparation => preparation.steps.any(step => step.made > 0)),
   )
 
+  claim are_distinct(result)
+
   @preparations
     .filter(preparation => not preparation.solutions().is_empty())
     .sorted_by(preparation => -preparation.solutions().size)
@@ -112,10 +117,40 @@ pub fn Plan.in_use(self) -> List<Preparation> {
 
 // How many flasks of each size are filled, smallest first.
 pub fn Plan.fills(self) -> List<Fill> {
+  claim every fill in result {
+    fill.count == @solutions().sum(step => flasks_in(step.batches, fill.size))
+  }
+
+  claim every size: FlaskSize {
+    @solutions().sum(step => flasks_in(step.batches, size)) == 0
+      or any fill in result { fill.size == size }
+  }
+
+  claim every at in 1..result.size { result[at - 1].size < result[at].size }
+
+  solutions = @solutions()
   var counts = Map<FlaskSize, Int>()
-  for step in @solutions() {
-    for batch in step.batches { counts.get_or_insert(batch.fill.size, 0) += batch.fill.count }
+  for at, step in solutions {
+    invariant every _, count in counts { count >= 1 }
+    invariant every size: FlaskSize {
+      (counts.get(size) else 0) == solutions[..at].sum(done => flasks_in(done.batches, size))
+    }
+
+    for next, batch in step.batches {
+      invariant every _, count in counts { count >= 1 }
+      invariant every size: FlaskSize {
+        (counts.get(size) else 0)
+          == solutions[..at].sum(done => flasks_in(done.batches, size))
+            + flasks_in(step.batches[..next], size)
+      }
+
+      counts.get_or_insert(batch.fill.size, 0) += batch.fill.count
+    }
   }
 
   counts.keys().sorted().map(size => Fill { size, count: counts[size] })
+}
+
+spec fn flasks_in(batches: [Batch], size: FlaskSize) -> Int {
+  batches.sum(batch => if batch.fill.size == size { batch.fill.count } else { 0 })
 }

@@ -26,6 +26,7 @@ pub type Step {
   claim if @source is some(source) { source.strength() >= @strength }
   claim if @source is not none { @made >= @demand.total + @for_dilutions }
   claim if @source is none { @made == 0 and @taken == 0 and @batches.is_empty() }
+  claim @source != Source.solution(@strength)
   claim @for_dilutions >= 0 and 0 <= @taken <= @made
 
   // The totals are those of the flasks, and every flask comes out at the right strength.
@@ -57,7 +58,7 @@ pub fn Step.new(
   margin: Rinse = 0,
 ) -> Step {
   require source is not some(it) or it.strength() >= strength
-  require for_dilutions >= 0
+  require source != Source.solution(strength) and for_dilutions >= 0
   claim result.strength == strength and result.source == source
   claim result.demand == demand and result.for_dilutions == for_dilutions
   claim every batch in result.batches { sizes.has(batch.fill.size) }

@@ -4,6 +4,20 @@ import ../rules/steps { Batch, Step }
 import ../words
 
 pub fn for_step(step: Step, chemical: Chemical) -> List<Text> {
+  // Every size of flask gets its own sentence, in order.
+  claim if step.source is some(from) {
+    result.size >= step.batches.size and every at, batch in step.batches {
+      result[at] == for_batch(batch, words.source(from, chemical))
+    }
+  }
+
+  // Whatever is made has a recipe, and one that's diluted further ends by saying how much that
+  // takes.
+  claim step.made == 0 or not result.is_empty()
+  claim if step.source is not none and step.for_dilutions > 0 {
+    result.last() == for_dilutions(step)
+  }
+
   source = words.source(step.source else return [], chemical)
   var sentences = step.batches.map(batch => for_batch(batch, source))
 
@@ -16,15 +30,17 @@ pub fn for_step(step: Step, chemical: Chemical) -> List<Text> {
     sentences.push("Combine the flasks, and mix well.")
   }
 
-  if step.is_intermediate() {
-    sentences.push(
-      "This is only for the dilutions below, which take {words.volume(step.for_dilutions)}."
-    )
-  } else if step.for_dilutions > 0 {
-    sentences.push("Keep back {words.volume(step.for_dilutions)} for the dilutions below.")
-  }
-
+  if step.for_dilutions > 0 { sentences.push(for_dilutions(step)) }
   sentences
+}
+
+fn for_dilutions(step: Step) -> Text {
+  volume = words.volume(step.for_dilutions)
+  if step.is_intermediate() {
+    "This is only for the dilutions below, which take {volume}."
+  } else {
+    "Keep back {volume} for the dilutions below."
+  }
 }
 
 fn for_batch(batch: Batch, source: Str) -> Text {
@@ -34,6 +50,8 @@ fn for_batch(batch: Batch, source: Str) -> Text {
 }
 
 pub fn caution(step: Step) -> Text? {
+  claim (result is not none) == any batch in step.batches { batch.aliquot < 1 }
+
   if step.batches.all(batch => batch.aliquot >= steps.smallest_aliquot) { return none }
   "That's too little to measure well. Add a larger flask, or lower the steepest dilution."
 }

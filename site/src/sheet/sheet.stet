@@ -1,29 +1,27 @@
 // The Preparation tab, which is the sheet for the technician to work from.
 import ../printout { PrintButton, Printout }
-import ../rules/preparation { Preparation }
 import ../rules/shelf { Chemical }
 import ../rules/steps { Step }
 import ../store
 import ../words
 import ./benches { Benches }
+import ./contents
 import ./instructions
 
 pub view Sheet() {
+  live jobs = contents.jobs(store.plan)
+
   <div class="lead">
     <p>"Work down the sheet. Each solution comes after the one that it's made from."</p>
     <PrintButton/>
   </div>
   <Printout title="Preparation sheet">
-    if not store.plan.solutions().is_empty() {
+    if not @jobs.is_empty() {
       <Gather/>
       <section>
         <h3>"Make the solutions"</h3>
         <ol class="jobs">
-          for preparation in store.plan.in_use() {
-            for step in reverse preparation.solutions() key step.strength {
-              <Job step={step} chemical={preparation.chemical}/>
-            }
-          }
+          for at, job in @jobs key at { <Job step={job.step} chemical={job.chemical}/> }
         </ol>
       </section>
     }
@@ -40,9 +38,7 @@ view Gather() {
     <dl class="gather">
       <dt>"Stocks"</dt>
       <dd>
-        <ul>
-          for preparation in store.plan.in_use() { <Stocks preparation={preparation}/> }
-        </ul>
+        <Stocks/>
       </dd>
       if not @fills.is_empty() {
         <dt>"Flasks to fill"</dt>
@@ -54,14 +50,16 @@ view Gather() {
   </section>
 }
 
-view Stocks(preparation: Preparation) {
-  for bottle in preparation.opened() key bottle.stock.strength {
-    <li>
-      <span>{words.solution(bottle.stock.strength, preparation.chemical)}</span>
-      " "
-      <b>{words.volume(bottle.drawn)}</b>
-    </li>
-  }
+view Stocks() {
+  <ul>
+    for at, opened in contents.stocks(store.plan) key at {
+      <li>
+        <span>{words.solution(opened.bottle.stock.strength, opened.chemical)}</span>
+        " "
+        <b>{words.volume(opened.bottle.drawn)}</b>
+      </li>
+    }
+  </ul>
 }
 
 view Job(step: Step, chemical: Chemical) {

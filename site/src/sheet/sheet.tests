@@ -1,5 +1,5 @@
 import test_tabs { BrowserTab, css, role }
-import ../helpers { enter, open_small_exam }
+import ../helpers { enter, open_small_exam, open_with, stocked_exam }
 
 with test_tabs
 
@@ -35,6 +35,33 @@ test "each solution comes after its source, with its recipe" {
     "Keep back 10 mL for the dilutions below.",
     "Acid, 0.002 mol/L 500 mL",
     "Measure 10 mL of the 0.1 mol/L solution into a 500 mL flask, and add water to the mark.",
+  ]
+}
+
+test "every opened bottle is gathered, and each solution names the one that it comes from" {
+  tab = open_with(stocked_exam)
+  tab.click(role(:tab, "Preparation"))
+  expect tab.texts(css(".gather li")) == [
+    "Acid, 2 mol/L 62.5 mL",
+    "Acid, 0.1 mol/L 335 mL",
+    "Base, 1 g/L 40 mL",
+    "Base, 0.2 g/L 125 mL",
+  ]
+
+  // The water is 187.5 + 225 + 125 mL. Nothing is kept back of the acid that's poured out, since
+  // its dilution goes back to the bottle.
+  expect tab.texts(css(".gather dd"))[1..] == ["3 × 250 mL", "0.6 L, and more for washing"]
+  expect tab.texts(css(".jobs :is(h4, p)")) == [
+    "Acid, 0.5 mol/L 250 mL",
+    "Measure 62.5 mL of the 2 mol/L stock into a 250 mL flask, and add water to the mark.",
+    "Acid, 0.1 mol/L 310 mL",
+    "Pour out 310 mL of the 0.1 mol/L stock, just as it comes.",
+    "Acid, 0.01 mol/L 250 mL",
+    "Measure 25 mL of the 0.1 mol/L stock into a 250 mL flask, and add water to the mark.",
+    "Base, 1 g/L 40 mL",
+    "Pour out 40 mL of the 1 g/L stock, just as it comes.",
+    "Base, 0.1 g/L 250 mL",
+    "Measure 125 mL of the 0.2 g/L stock into a 250 mL flask, and add water to the mark.",
   ]
 }
 

@@ -17,7 +17,8 @@ pub fn work_back(
   claim has_each_once(result, portions)
   claim every step in result { is_sized_for_all(step, result, portions, settings) }
   claim every step in result { has_real_source(step, result, stocks, settings) }
-  claim every step in result { is_made_if_needed(step) }
+  claim every step in result { is_made_if_needed(step) and has_right_spare(step, settings) }
+  claim every step in result { has_best_stock(step, stocks, choices, settings) }
   claim every step in result { not stocks.has(step.strength) or step.for_dilutions == 0 }
 
   limit = settings.dilution_limit
@@ -26,7 +27,8 @@ pub fn work_back(
   for at, strength in rungs {
     invariant steps.size == at and every i in 0..at { steps[i].strength == rungs[i] }
     invariant every step in steps { is_sized_for_all(step, steps, portions, settings) }
-    invariant every step in steps { is_made_if_needed(step) }
+    invariant every step in steps { is_made_if_needed(step) and has_right_spare(step, settings) }
+    invariant every step in steps { has_best_stock(step, stocks, choices, settings) }
     invariant every step in steps {
       if step.source is some(source) {
         routes.is_allowed(source, step.strength, rungs, stocks, limit)
@@ -107,4 +109,29 @@ pub spec fn has_real_source(
 pub spec fn is_made_if_needed(step: Step) -> Bool {
   (step.made > 0) == (step.source is not none and step.demand.total + step.for_dilutions > 0)
     and (step.taken > 0) == (step.made > 0)
+}
+
+// A stock that's poured out has nothing to spare. Flasks that are drawn from have a pipette's
+// rinse, and beyond that, less than one flask is left over.
+pub spec fn has_right_spare(step: Step, settings: Settings) -> Bool {
+  spare = step.made - step.demand.total - step.for_dilutions
+  if step.made == 0 { return true }
+  if step.is_as_supplied() { return spare == 0 }
+  rinse = if step.for_dilutions > 0 { settings.pipette_rinse } else { 0 }
+  spare >= rinse and any size in settings.flasks { spare - rinse < size }
+}
+
+// Unless the coach has chosen otherwise, a solution comes from the weakest stock that's in reach.
+pub spec fn has_best_stock(
+  step: Step,
+  stocks: [Strength],
+  choices: [Choice],
+  settings: Settings,
+) -> Bool {
+  source = step.source else return true
+  choices.has(Choice { strength: step.strength, source }) or every stock in stocks {
+    if step.strength <= stock <= step.strength * settings.dilution_limit {
+      source is :stock(best) and best <= stock
+    }
+  }
 }

@@ -138,6 +138,10 @@ pub spec fn is_prepared(preparation: Preparation, portions: [Portion], settings:
   dilution.has_each_once(steps, portions)
     and (every step in steps { dilution.is_sized_for_all(step, steps, portions, settings) })
     and (every step in steps { dilution.has_real_source(step, steps, stocks, settings) })
+    and (every step in steps { dilution.has_right_spare(step, settings) })
+    and (every step in steps {
+      dilution.has_best_stock(step, stocks, preparation.chemical.choices, settings)
+    })
     and preparation.bottles.map(bottle => bottle.stock) == preparation.chemical.stocks
     and every bottle in preparation.bottles { is_bought(bottle, steps) }
 }

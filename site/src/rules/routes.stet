@@ -104,6 +104,13 @@ pub fn sources_for(
     result.is_empty() == not can_be_made(strength, stocks)
   }
 
+  // The best is the weakest stock that's strong enough, unless that's too steep a step.
+  claim every stock in stocks {
+    if strength <= stock <= strength * limit {
+      result.first() is some(:stock(best)) and best <= stock
+    }
+  }
+
   bottles = stocks.filter(stock => is_in_reach(stock, strength, limit)).sorted()
   solutions = rungs.filter(other => {
     other > strength
@@ -120,6 +127,11 @@ pub fn sources_for(
 pub fn choose(strength: Strength, options: [Source], choices: [Choice]) -> Source? {
   claim (result is none) == options.is_empty()
   claim if result is some(source) { options.has(source) }
+  claim if options.any(source => choices.has(Choice { strength, source })) {
+    result is some(source) and choices.has(Choice { strength, source })
+  } else {
+    result == options.first()
+  }
 
   chosen = options.first_where(source => choices.has(Choice { strength, source }))
   if chosen is some(source) { source } else { options.first() }

@@ -67,6 +67,8 @@ pub fn Step.new(
     spare >= 0 and any size in sizes { spare < size }
   }
 
+  claim if result.is_as_supplied() { result.made == demand.total + for_dilutions }
+
   // Nothing is made that nobody needs.
   claim if demand.total + for_dilutions + margin == 0 { result.made == 0 }
 

@@ -42,14 +42,27 @@ pub fn Lab.new() -> Lab { Lab {} }
 pub fn Lab.save_task(edit self, id: TaskId, take task: Task) {
   claim succeeds == is_on_shelf(task, @chemicals, @items)
   claim if fails { identical(self, old self) } else { @tasks.get(id) == task }
+  claim only_task_differs(self, old self, id)
 
   if not is_on_shelf(task, @chemicals, @items) { fail Refusal.not_on_shelf }
   @tasks[id] = task
 }
 
-pub fn Lab.remove_task(edit self, id: TaskId) { @tasks.retain((other, _) => other != id) }
+pub fn Lab.remove_task(edit self, id: TaskId) {
+  claim not @tasks.has(id) and only_task_differs(self, old self, id)
+
+  @tasks.retain((other, _) => other != id)
+}
 
 pub fn Lab.pick(edit self, id: TaskId, is_picked: Bool) {
+  claim if (old @tasks).get(id) is some(task) {
+    @tasks.get(id) == Task { ..task, is_picked }
+  } else {
+    not @tasks.has(id)
+  }
+
+  claim only_task_differs(self, old self, id)
+
   if edit @tasks.get(id) is some(task) { task.is_picked = is_picked }
 }
 
@@ -65,17 +78,37 @@ pub fn Lab.picked(self) -> List<Task> {
 pub fn Lab.save_chemical(edit self, id: ChemicalId, take chemical: Chemical) {
   claim fails == old @has_other_chemical(id, chemical.name)
   claim if fails { identical(self, old self) } else { @chemicals.get(id) == chemical }
+  claim only_chemical_differs(self, old self, id)
 
   if @has_other_chemical(id, chemical.name) { fail Refusal.name_taken }
   @chemicals[id] = chemical
 }
 
 pub fn Lab.remove_chemical(edit self, id: ChemicalId) {
+  claim fails == any _, task in @tasks { task.portions.any(portion => portion.chemical == id) }
+  claim if fails { identical(self, old self) } else { not @chemicals.has(id) }
+  claim only_chemical_differs(self, old self, id)
+
   if @tasks.any((_, task) => task.uses_chemical(id)) { fail Refusal.still_used }
   @chemicals.retain((other, _) => other != id)
 }
 
 pub fn Lab.choose_source(edit self, id: ChemicalId, strength: Strength, source: Source) {
+  claim if (old @chemicals).get(id) is some(before) {
+    @chemicals.get(id) is some(after)
+      and after == Chemical { ..before, choices: after.choices }
+      and every choice: Choice {
+        after.choices.has(choice)
+          == if choice.strength == strength {
+            choice.source == source
+          } else {
+            before.choices.has(choice)
+          }
+      }
+  }
+
+  claim only_chemical_differs(self, old self, id)
+
   if edit @chemicals.get(id) is some(chemical) {
     chemical.choices.retain(choice => choice.strength != strength)
     chemical.choices.push(Choice { strength, source })
@@ -85,12 +118,17 @@ pub fn Lab.choose_source(edit self, id: ChemicalId, strength: Strength, source: 
 pub fn Lab.save_item(edit self, id: ItemId, take item: Item) {
   claim fails == old @has_other_item(id, item.name)
   claim if fails { identical(self, old self) } else { @items.get(id) == item }
+  claim only_item_differs(self, old self, id)
 
   if @has_other_item(id, item.name) { fail Refusal.name_taken }
   @items[id] = item
 }
 
 pub fn Lab.remove_item(edit self, id: ItemId) {
+  claim fails == any _, task in @tasks { task.pieces.any(pieces => pieces.item == id) }
+  claim if fails { identical(self, old self) } else { not @items.has(id) }
+  claim only_item_differs(self, old self, id)
+
   if @tasks.any((_, task) => task.uses_item(id)) { fail Refusal.still_used }
   @items.retain((other, _) => other != id)
 }
@@ -105,3 +143,21 @@ fn Lab.has_other_item(self, id: ItemId, name: Str) -> Bool {
 
 // Case, and spaces at either end, don't make a name different.
 pub fn is_same_name(a: Str, b: Str) -> Bool { unicode.name_key(a) == unicode.name_key(b) }
+
+spec fn only_task_differs(a: Lab, b: Lab, id: TaskId) -> Bool {
+  identical(a.chemicals, b.chemicals)
+    and identical(a.items, b.items)
+    and every other: TaskId { other == id or a.tasks.get(other) == b.tasks.get(other) }
+}
+
+spec fn only_chemical_differs(a: Lab, b: Lab, id: ChemicalId) -> Bool {
+  identical(a.items, b.items) and identical(a.tasks, b.tasks) and every other: ChemicalId {
+    other == id or a.chemicals.get(other) == b.chemicals.get(other)
+  }
+}
+
+spec fn only_item_differs(a: Lab, b: Lab, id: ItemId) -> Bool {
+  identical(a.chemicals, b.chemicals)
+    and identical(a.tasks, b.tasks)
+    and every other: ItemId { other == id or a.items.get(other) == b.items.get(other) }
+}

@@ -70,6 +70,12 @@ pub fn Settings.rinse_for(self, dispenser: Dispenser) -> Rinse {
 
 // Puts a size on the shelf, or takes it off unless it's the last.
 pub fn Settings.toggle_flask(edit self, size: FlaskSize) {
+  claim @flasks.has(size)
+    == (not (old @flasks).has(size) or (old @flasks).all(other => other == size))
+  claim every other: FlaskSize {
+    other == size or @flasks.has(other) == (old @flasks).has(other)
+  }
+
   if not @flasks.has(size) {
     @flasks = (@flasks + [size]).sorted()
   } else if @flasks.any(other => other != size) {

@@ -43,6 +43,11 @@ pub fn Chemical.stock_strengths(self) -> List<Strength> {
 
 // Replaces the stock that has the same strength as this one.
 pub fn Chemical.with_stock(self, changed: Stock) -> Chemical {
+  claim result == Chemical { ..self, stocks: result.stocks } and result.stocks.size == @stocks.size
+  claim every at, stock in @stocks {
+    result.stocks[at] == if stock.strength == changed.strength { changed } else { stock }
+  }
+
   stocks = @stocks.map(stock => if stock.strength == changed.strength { changed } else { stock })
   Chemical { ..self, stocks }
 }

@@ -23,6 +23,8 @@ pub data TaskDraft {
 }
 
 pub fn TaskDraft.of(task: Task) -> TaskDraft {
+  claim has_same_rows(result, task)
+
   portions = List.filled_by(task.portions.size, number => {
     Portion { chemical, strength, volume, dispenser } = task.portions[number]
     PortionRow { number, chemical, strength: TypedStrength { strength }, volume, dispenser }
@@ -46,9 +48,7 @@ pub fn TaskDraft.add_pieces(edit self, item: ItemId?) {
 
 // Returns none if anything is unfinished, so that no row is ever dropped unseen.
 pub fn TaskDraft.finish(self, is_picked: Bool) -> Task? {
-  claim if result is some(task) {
-    task.portions.size == @portions.size and task.pieces.size == @pieces.size
-  }
+  claim if result is some(task) { has_same_rows(self, task) and task.is_picked == is_picked }
 
   portions = @portions.filter_map(row => {
     Portion {
@@ -69,4 +69,25 @@ pub fn TaskDraft.finish(self, is_picked: Bool) -> Task? {
     pieces,
     is_picked,
   }
+}
+
+spec fn has_same_rows(draft: TaskDraft, task: Task) -> Bool {
+  task.portions.size == draft.portions.size
+    and task.pieces.size == draft.pieces.size
+    and (every at, portion in task.portions {
+      row = draft.portions[at]
+      row.chemical == portion.chemical
+        and row.strength?.strength == portion.strength
+        and row.volume == portion.volume
+        and row.dispenser == portion.dispenser
+    })
+    and every at, pieces in task.pieces {
+      draft.pieces[at].item == pieces.item and draft.pieces[at].count == pieces.count
+    }
+}
+
+test "any task comes back from the editor with the rows that it had" (task: Task) {
+  title = Name.of(unicode.trim(task.title)) else return
+  expect TaskDraft.of(task).finish(task.is_picked)
+    == Task { ..task, title, summary: unicode.trim(task.summary) }
 }

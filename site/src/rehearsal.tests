@@ -1,0 +1,348 @@
+// Rehearses random exams from the printed words alone. It buys what the order lists, follows the
+// sheet's sentences and serves the students. It works out what they need by itself, and calls
+// none of the rules.
+import csv
+import json
+import random { Rng }
+import test_tabs { BrowserTab, css, role }
+import ./helpers { open_with, total }
+import ./rules/exam { Exam }
+import ./rules/lab { Lab }
+import ./rules/settings { Dispenser, Settings }
+import ./rules/shelf { Chemical, Item, ItemKind, Stock }
+import ./rules/tasks { ChemicalId, ItemId, Pieces, Portion, Task, TaskId }
+import ./rules/units { Concentration, Ml, Money, Strength }
+import ./rules/routes
+import ./rules/flasks
+
+with test_tabs
+
+test "an exam that's run from its printed order and sheet lacks nothing, and costs its total" {
+  set_time_limit(5m)
+  exam = random_exam(each(0..24))
+  tab = open_with(json.encode(exam))
+
+  tab.click(role(:tab, "Preparation"))
+  gathered = gather(tab)
+  made = follow_recipes(tab, exam.settings, gathered)
+  serve_students(tab, exam, made)
+
+  tab.click(role(:tab, "Order"))
+  bought = buy_bottles(tab, exam, gathered) + buy_equipment(tab, exam)
+  check_total(tab, bought)
+}
+
+// A chemical's name, and a strength of it.
+type Label = (Text, Concentration)
+
+fn label_in(text: Str) -> Label { (text.cut(',').0, number_after<Concentration>(text, ", ")) }
+
+fn number_after<D: Decimal>(text: Str, mark: Str) -> D {
+  rest = text.cut_text(mark).1 else panic("“{text}” has no “{mark}”")
+  D.read(rest.cut(' ').0) else panic("“{text}” has no number after “{mark}”")
+}
+
+fn count_in(text: Str) -> Int {
+  text.cut(' ').0.to_int() else panic("“{text}” isn't a count")
+}
+
+fn money_in(text: Str) -> Money { number_after<Money>(text.replace(",", ""), "$") }
+
+fn gather(tab: BrowserTab) -> Map<Label, Ml> {
+  rows = tab.texts(css(".gather li"))
+  gathered = Map.of(rows, row => (label_in(row), number_after<Ml>(row, "mol/L ")))
+  expect gathered.size == rows.size
+  gathered
+}
+
+// Returns what's left of each solution for the students.
+fn follow_recipes(tab: BrowserTab, settings: Settings, gathered: Map<Label, Ml>) -> Map<Label, Ml> {
+  var stocks = copy gathered, solutions = Map<Label, Ml>(), kept_back = Map<Label, Ml>()
+  var flasks = Map<Ml, Int>(), water = Ml(0)
+  for at, heading in tab.texts(css(".jobs h4")) {
+    label = label_in(heading)
+    var made = Ml(0), flask_count = 0, is_mixed = false, is_warned = false, is_hard = false
+    for sentence in tab.texts(css(".jobs li:nth-child({at + 1}) p")) {
+      if sentence.starts_with("Pour out") {
+        expect number_after<Concentration>(sentence, "of the ") == label.1
+        made += number_after<Ml>(sentence, "Pour out ")
+        stocks[label] -= made
+      } else if sentence.starts_with("Measure") {
+        Pour { aliquot, from, size, count } = pour_in(sentence)
+        expect label.1 < from <= label.1 * settings.dilution_limit
+        expect (aliquot.units * from.units - size.units * label.1.units).abs() * 2 <= from.units
+        expect settings.flasks.any(flask => flask == size)
+        source: Label = (label.0, from)
+        if sentence.contains("stock") {
+          stocks[source] -= aliquot * count
+        } else {
+          kept_back[source] -= aliquot * count
+        }
+
+        made += size * count
+        water += (size - aliquot) * count
+        flasks.get_or_insert(size, 0) += count
+        flask_count += count
+        is_hard = is_hard or aliquot < 1
+      } else if sentence.starts_with("Keep back") {
+        kept_back[label] = number_after<Ml>(sentence, "Keep back ")
+      } else if sentence.starts_with("This is only for the dilutions") {
+        kept_back[label] = number_after<Ml>(sentence, "which take ")
+        expect made >= kept_back[label]
+      } else if sentence.starts_with("Combine") {
+        is_mixed = true
+      } else {
+        expect sentence.starts_with("That's too little")
+        is_warned = true
+      }
+    }
+
+    expect is_mixed == (flask_count > 1) and is_warned == is_hard
+    expect made > 0 and made == number_after<Ml>(heading, "mol/L ")
+    expect not solutions.has(label)
+    solutions[label] = made - (kept_back.get(label) else 0)
+  }
+
+  expect stocks.all((_, left) => left == 0) and kept_back.all((_, left) => left == 0)
+  check_flasks(tab, flasks, water)
+  solutions
+}
+
+data Pour { aliquot: Ml, from: Concentration, size: Ml, count: Int }
+
+fn pour_in(sentence: Str) -> Pour {
+  several = sentence.cut_text("each of ").1
+  Pour {
+    aliquot: number_after<Ml>(sentence, "Measure "),
+    from: number_after<Concentration>(sentence, "of the "),
+    size: number_after<Ml>(sentence, if several is none { "into a " } else { "flasks of " }),
+    count: several.map(count_in) else 1,
+  }
+}
+
+fn check_flasks(tab: BrowserTab, flasks: Map<Ml, Int>, water: Ml) {
+  if flasks.is_empty() { return }
+  listed = tab.texts(css(".gather dd"))
+  expect Map.of(
+    listed[1].split_text(", ").list(),
+    fill => (number_after<Ml>(fill, "× "), count_in(fill)),
+  ) == flasks
+  spare = number_after<Ml>(" {listed[2]}", " ") * 1000 - water
+  expect 0 <= spare < 100
+}
+
+data Turnout { attempts: Int, repeats: Int, benches: Int }
+
+fn turnout(settings: Settings) -> Turnout {
+  var seated = List.filled(settings.sittings, 0)
+  for student in 0..settings.students {
+    for sitting, edit count in seated {
+      if settings.attendance == :everyone or student % settings.sittings == sitting { count += 1 }
+    }
+  }
+
+  attempts = seated.sum()
+  Turnout {
+    attempts,
+    repeats: (attempts * settings.repeat_percent + 99) / 100,
+    benches: seated.max() else 0,
+  }
+}
+
+fn picked_in(exam: Exam) -> List<Task> { exam.lab.tasks.values().filter(task => task.is_picked) }
+
+fn serve_students(tab: BrowserTab, exam: Exam, made: Map<Label, Ml>) {
+  Turnout { attempts, repeats, benches } = turnout(exam.settings)
+  expect tab.count(css("h3", text: "Set out {benches.with_noun("bench", "benches")}")) == 1
+
+  var left = copy made, missing = Set<Label>()
+  for at, task in picked_in(exam) {
+    rows = tab.texts(css(".bench:nth-child({at + 1}) li"))
+    expect rows.size == task.portions.size + task.pieces.size
+    for row, portion in task.portions {
+      chemical = exam.lab.chemicals[portion.chemical]
+      label: Label = (chemical.name, portion.strength)
+      rinse: Ml = match portion.dispenser {
+        :burette => exam.settings.burette_rinse
+        :pipette => exam.settings.pipette_rinse
+        :poured => 0
+      }
+
+      expect label_in(rows[row]) == label
+      expect number_after<Ml>(rows[row], "mol/L ") == portion.volume + rinse
+      if chemical.stocks.all(stock => stock.strength < portion.strength) {
+        missing.add(label)
+      } else {
+        left[label] -= (portion.volume + rinse) * attempts + portion.volume * repeats
+      }
+    }
+
+    for row, pieces in task.pieces {
+      text = rows[task.portions.size + row]
+      expect text.starts_with(exam.lab.items[pieces.item].name)
+        and text.ends_with(" {pieces.count}")
+    }
+  }
+
+  expect left.all((_, volume) => volume >= 0)
+  expect tab.texts(css(".shortfalls li")).map(label_in).sorted() == missing.keys().sorted()
+}
+
+data Row { name: Text, needed: Text, packs: Int, price: Money, cost: Money }
+
+fn rows_in(tab: BrowserTab, section: Str) -> List<Row> {
+  cells = tab.texts(css(".order.{section} td")).filter(cell => cell != "")
+  rows = cells.chunks(6).map(row => Row {
+    name: row[0],
+    needed: row[1],
+    packs: if row[3] == "none" { 0 } else { count_in(row[3]) },
+    price: money_in(row[4]),
+    cost: money_in(row[5]),
+  })
+
+  expect tab.texts(css(".order.{section} h3")).sum(money_in) == rows.sum(row => row.cost)
+  rows
+}
+
+fn fewest_packs(needed: Int, in_store: Int, pack: Int) -> Int {
+  var packs = 0
+  while in_store + packs * pack < needed { packs += 1 }
+  packs
+}
+
+fn buy_bottles(tab: BrowserTab, exam: Exam, gathered: Map<Label, Ml>) -> List<Row> {
+  rows = rows_in(tab, "stocks")
+  expect rows.size == gathered.size
+  for _, chemical in exam.lab.chemicals {
+    for stock in chemical.stocks {
+      label: Label = (chemical.name, stock.strength)
+      needed = gathered.get(label) else continue
+      row = rows.first_where(other => label_in(other.name) == label) else panic("it isn't ordered")
+      expect number_after<Ml>(" {row.needed}", " ") == needed and row.price == stock.price
+      expect row.packs == fewest_packs(needed.units, stock.in_store.units, stock.size.units)
+    }
+  }
+
+  rows
+}
+
+fn buy_equipment(tab: BrowserTab, exam: Exam) -> List<Row> {
+  Turnout { attempts, repeats, benches } = turnout(exam.settings)
+  var needs = Map<ItemId, Int>()
+  for pieces in picked_in(exam).flat_map(task => task.pieces) {
+    is_washed = exam.lab.items[pieces.item].kind == :glassware
+    needs.get_or_insert(pieces.item, 0) += pieces.count
+      * if is_washed { benches } else { attempts + repeats }
+  }
+
+  (glassware, consumables) = (rows_in(tab, "glassware"), rows_in(tab, "consumables"))
+  expect glassware.size + consumables.size == needs.size
+  for id, needed in needs {
+    item = exam.lab.items[id]
+    rows = if item.kind == :glassware { glassware } else { consumables }
+    row = rows.first_where(other => other.name == item.name) else panic("it isn't ordered")
+    expect count_in(row.needed) == needed and row.price == item.price
+    expect row.packs == fewest_packs(needed, item.in_store, item.pack)
+  }
+
+  glassware + consumables
+}
+
+fn check_total(tab: BrowserTab, rows: [Row]) {
+  expect rows.all(row => row.cost == row.price * row.packs)
+  cost = rows.sum(row => row.cost)
+  expect money_in(total(tab)) == cost and tab.texts(css(".grand-total")).map(money_in) == [cost]
+
+  expect tab.is_disabled("Download CSV") == (tab.count(css(".shortfalls")) > 0)
+  if tab.is_disabled("Download CSV") { return }
+  tab.click("Download CSV")
+  file = csv.rows(tab.downloads()[0].text(), ',')
+  expect file[1..file.size - 1].map(row => [row[0], row[2], row[3], row[4]].join(" ")).sorted()
+    == rows
+      .filter(row => row.packs > 0)
+      .map(row => "{row.name} {row.packs} {row.price} {row.cost}")
+      .sorted()
+  expect file[file.size - 1] == ["Total", "", "", "", "{cost}"]
+}
+
+// There are only a few strengths, so that portions, stocks and choices often meet.
+const strengths: List<Strength> = [0.00004, 0.001, 0.003, 0.02, 0.1, 0.15, 1, 2]
+
+fn random_exam(seed: Int) -> Exam {
+  var rng = random.new(seed), lab = Lab()
+  for name in ["Acid", "Base", "Dye"] {
+    lab.save_chemical(ChemicalId(name), random_chemical(edit rng, name))
+  }
+
+  for name in ["Beaker", "Funnel", "Paper", "Vial"] {
+    lab.save_item(ItemId(name), Item {
+      name,
+      kind: ItemKind.all[rng.below(2)],
+      pack: 1 + rng.below(12),
+      price: Money.units(rng.below(5000)),
+      in_store: rng.below(3) * rng.below(200),
+    })
+  }
+
+  for number in 0..4 {
+    lab.save_task(TaskId("{number}"), Task {
+      title: "Task {number}",
+      portions: List.filled_by(1 + rng.below(5), _ => Portion {
+        chemical: lab.chemicals.keys()[rng.below(3)],
+        strength: strengths[rng.below(strengths.size)],
+        volume: Ml.units(1 + rng.below(6000)),
+        dispenser: Dispenser.all[rng.below(3)],
+      }),
+      pieces: List.filled_by(rng.below(4), _ => Pieces {
+        item: lab.items.keys()[rng.below(4)],
+        count: 1 + rng.below(3),
+      }),
+      is_picked: number == 0 or rng.below(4) > 0,
+    })
+  }
+
+  Exam { title: "Exam {seed}", currency: "USD", settings: random_settings(edit rng), lab }
+}
+
+fn random_chemical(edit rng: Rng, name: Str) -> Chemical {
+  var chemical = Chemical { name }
+  for strength in strengths {
+    // Most chemicals have the strongest stock, so that most exams can be made in full.
+    if rng.below(8) < if strength == 2 { 6 } else { 2 } {
+      chemical.stocks += [
+        Stock {
+          strength,
+          size: Ml(25 * (1 + rng.below(20))),
+          price: Money.units(rng.below(3000)),
+          in_store: Ml.units(rng.below(2) * rng.below(50_000)),
+        },
+      ]
+    }
+
+    chemical.choices.push(routes.Choice {
+      strength,
+      source: :solution(strengths[rng.below(strengths.size)]),
+    })
+  }
+
+  chemical
+}
+
+fn random_settings(edit rng: Rng) -> Settings {
+  shelves: List<flasks.FlaskSizes> = [
+    [50, 100, 250, 500, 1000, 2000],
+    [5, 25],
+    [10, 200, 5000],
+    [250],
+  ]
+  Settings {
+    students: 1 + rng.below(30),
+    sittings: 1 + rng.below(4),
+    attendance: if rng.below(2) == 0 { :divided } else { :everyone },
+    repeat_percent: rng.below(60),
+    burette_rinse: Ml.units(rng.below(2000)),
+    pipette_rinse: Ml.units(rng.below(1000)),
+    flasks: shelves[rng.below(shelves.size)],
+    dilution_limit: 10 + rng.below(91),
+  }
+}

@@ -1,5 +1,5 @@
 import test_tabs { css, role }
-import ./helpers { enter, open_small_exam }
+import ./helpers { enter, open_small_exam, open_with, stocked_exam }
 
 with test_tabs
 
@@ -31,4 +31,17 @@ test "the title is kept" {
   enter(tab, "Exam title", " Final round ")
   tab.reload()
   expect tab.value("Exam title") == "Final round"
+}
+
+test "every solution that can't be made is reported, for every chemical" {
+  tab = open_with(
+    stocked_exam
+      .replace(`"strength": 0.1, "volume"`, `"strength": 6, "volume"`)
+      .replace(`"strength": 0.5`, `"strength": 5.000001`)
+  )
+  expect tab.texts(css(".shortfalls li")) == [
+    "Acid, 5.000001 mol/L: the strongest stock on the shelf is only 5 mol/L.",
+    "Acid, 6 mol/L: the strongest stock on the shelf is only 5 mol/L.",
+    "Base, 6 g/L: the strongest stock on the shelf is only 1 g/L.",
+  ]
 }

@@ -67,3 +67,10 @@ expect [volume(0), volume(1000), volume(2.5), volume(10.05)]
   == ["0 mL", "1000 mL", "2.5 mL", "10.05 mL"]
 
 expect [liters(0), liters(1000), liters(1000.01)] == ["0.0 L", "1.0 L", "1.1 L"]
+
+test "a volume or a strength is written in full, so two never look alike" (
+  amount: Ml,
+  part: Concentration,
+) {
+  expect Ml.read(number(amount)) == amount and Concentration.read(number(part)) == part
+}

@@ -1,5 +1,5 @@
 import test_tabs { BrowserTab, css, role }
-import ../helpers { enter, open_small_exam }
+import ../helpers { enter, open_small_exam, open_with, stocked_exam }
 
 with test_tabs
 
@@ -20,6 +20,16 @@ test "each solution branches from its source, with what it draws and the flasks 
   expect tab.texts(css(".pipe")) == ["24", "5", "25", "52.5", "10"]
   expect tab.texts(css(".flasks"))
     == ["As supplied", "1 × 50 mL", "1 × 250 mL", "1 × 1000 mL + 1 × 50 mL", "1 × 500 mL"]
+}
+
+test "each opened bottle has a tree of its own" {
+  tab = open_with(stocked_exam)
+  tab.click(role(:tab, "Dilutions"))
+  expect tab.texts(css(".stock :is(b, small), .pipe, .solution h3")).join(" | ")
+    == "2 mol/L | buy 1 × 100 mL | 62.5 | 0.5 mol/L | "
+      + "0.1 mol/L | buy 2 × 250 mL | 310 | 0.1 mol/L | 25 | 0.01 mol/L | "
+      + "1 g/L | from the store | 40 | 1 g/L | "
+      + "0.2 g/L | buy 2 × 100 mL | 125 | 0.1 g/L"
 }
 
 test "the shares of a solution add up to its flasks, and the bar is drawn to match" {

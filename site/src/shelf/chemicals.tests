@@ -1,5 +1,5 @@
 import test_tabs { BrowserTab, css, open_tab, role }
-import ../helpers { enter, open_shelf, open_small_exam, total }
+import ../helpers { enter, open_shelf, open_small_exam, open_with, stocked_exam, total }
 
 with test_tabs
 
@@ -109,4 +109,27 @@ test "a bottle with only a space in a field isn't dropped from the shelf" {
   }
 
   expect total(tab) == "$233.50" and tab.is_disabled("Undo")
+}
+
+test "a price that's changed in place goes to that bottle alone" {
+  tab = open_with(stocked_exam)
+  tab.click(role(:tab, "Shelf"))
+  expect tab.count(css(".chemicals tbody tr:has(input)")) == 5
+  enter(tab, "Price of Acid, 0.1 mol/L", "5")
+  expect total(tab) == "€43.25" and tab.value("Price of Acid, 2 mol/L") == "6.00"
+}
+
+test "of two tabs that add one name at the same time, only the first does" {
+  first = open_shelf()
+  second = open_tab("/")
+  second.click(role(:tab, "Shelf"))
+  for tab in [first, second] {
+    tab.click("New chemical")
+    tab.type("Name", "Sugar")
+    fill_bottle(tab, 1, "1", "100", "2")
+  }
+
+  for tab in [first, second] { tab.click("Save") }
+  expect second.texts(css("dialog .alert")) == ["“Sugar” is already on the shelf."]
+  expect not first.is_visible(role(:dialog)) and first.count("Edit Sugar") == 1
 }

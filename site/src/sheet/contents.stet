@@ -171,16 +171,21 @@ spec fn is_at_hand(job: Job, gathered: [Opened], done: [Job]) -> Bool {
 }
 
 // No student goes without unnoticed. Whatever a picked task asks for is on the sheet, in enough
-// volume for all the tasks and its dilutions, or else the plan is marked as incomplete.
+// volume for all the tasks and its dilutions. If every stock is too weak, the plan is incomplete.
 pub proof fn serves_every_portion(lab: Lab, settings: Settings, task: Task, portion: Portion) {
   require lab.tasks.values().has(task) and task.is_picked and task.portions.has(portion)
   claim if make(lab, settings) returns plan
       and portions_of(portion.chemical, lab.picked()) returns portions {
-    not plan.is_complete() or any job in jobs(plan) {
-      job.id == portion.chemical
-        and job.step.strength == portion.strength
-        and job.step.made
-          >= pooling.owed(portion.strength, portions, settings) + job.step.for_dilutions
+    shelved = lab.chemicals[portion.chemical].stocks
+    if shelved.all(stock => stock.strength < portion.strength) {
+      not plan.is_complete()
+    } else {
+      any job in jobs(plan) {
+        job.id == portion.chemical
+          and job.step.strength == portion.strength
+          and job.step.made
+            >= pooling.owed(portion.strength, portions, settings) + job.step.for_dilutions
+      }
     }
   }
 

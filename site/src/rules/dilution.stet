@@ -19,6 +19,10 @@ pub fn work_back(
   claim every step in result { has_real_source(step, result, stocks, settings) }
   claim every step in result { is_made_if_needed(step) and has_right_spare(step, settings) }
   claim every step in result { has_best_stock(step, stocks, choices, settings) }
+  claim every step in result {
+    (step.source is not none) == routes.can_be_made(step.strength, stocks)
+  }
+
   claim every step in result { not stocks.has(step.strength) or step.for_dilutions == 0 }
 
   limit = settings.dilution_limit

@@ -76,6 +76,13 @@ pub fn prepare(
   claim is_prepared(result, portions, settings)
 
   steps = dilution.work_back(portions, chemical.stock_strengths(), chemical.choices, settings)
+
+  // Saying this here makes the proof much quicker.
+  prove every step in steps {
+    routes.can_be_made(step.strength, chemical.stock_strengths())
+      == any stock in chemical.stocks { stock.strength >= step.strength }
+  }
+
   bottles = chemical.stocks.map(stock => bottle_for(stock, steps))
   Preparation { id, chemical, steps, bottles }
 }

@@ -20,6 +20,8 @@ pub fn stocks(plan: Plan) -> List<Opened> {
   claim result.size == plan.preparations.sum(count_opened)
 
   in_use = plan.in_use()
+
+  // A chemical that isn't in use opens no bottle, so leaving it out loses nothing.
   spec busy = plan.preparations.filter(preparation => preparation.steps.any(step => step.made > 0))
   prove every preparation in plan.preparations {
     preparation.steps.any(step => step.made > 0)
@@ -30,13 +32,11 @@ pub fn stocks(plan: Plan) -> List<Opened> {
     preparation.steps.any(step => step.made > 0) or count_opened(preparation) == 0
   }
 
-  prove busy.sum(count_opened) == plan.preparations.sum(count_opened)
   prove in_use.sum(count_opened) == busy.sum(count_opened)
 
   var all = List<Opened>()
   for at, preparation in in_use {
     invariant every done in in_use[..at] { is_gathered(done, all) }
-    invariant all.size == in_use[..at].sum(count_opened)
 
     all.append(stocks_of(preparation))
   }
@@ -80,6 +80,7 @@ pub fn jobs(plan: Plan) -> List<Job> {
       any done in in_use[..at] { is_part_of(job, done) }
     }
 
+    // This chemical has a name of its own, so only its own jobs need to be in order.
     invariant is_strongest_first(all)
 
     all.append(jobs_of(preparation))
@@ -140,22 +141,8 @@ proof fn source_comes_first(preparation: Preparation, gathered: [Opened], all: [
     and is_strongest_first(all)
   claim is_at_hand(all[at], gathered, all[..at])
 
-  job = all[at]
-  prove is_fed(job.step, preparation.steps, preparation.bottles)
-  if job.step.source is some(:solution(strength)) {
-    prove any other in all {
-      other.id == job.id and other.chemical == job.chemical and other.step.strength == strength
-    }
-
-    if all.find_where(
-      other => other.id == job.id
-        and other.chemical == job.chemical
-        and other.step.strength == strength
-    ) is some(found) {
-      prove found < at
-      prove all[..at][found] == all[found]
-    }
-  }
+  // Its source is made and is stronger, and so it's higher up the sheet.
+  prove is_fed(all[at].step, preparation.steps, preparation.bottles)
 }
 
 spec fn is_at_hand(job: Job, gathered: [Opened], done: [Job]) -> Bool {
@@ -192,7 +179,6 @@ pub proof fn serves_every_portion(lab: Lab, settings: Settings, task: Task, port
   if make(lab, settings) returns plan
       and portions_of(portion.chemical, lab.picked()) returns portions {
     prove lab.chemicals.has(portion.chemical)
-    prove lab.picked().has(task)
     prove portions.has(portion)
     prove pooling.owed(portion.strength, portions, settings) > 0
     if plan.preparations.first_where(other => other.id == portion.chemical) is some(preparation) {

@@ -41,38 +41,80 @@ The brief leaves these open, so they're decisions.
   that's being made anyway, or else from a tenfold intermediate.
 - Stocks are solutions, with one size of bottle for each strength. There's no weighing of solids,
   water has no price, and units and currencies are never converted.
+- A chemical or an item is known by its name, whatever its case and the spaces around it. A file
+  with a repeated name is refused. If the browser had already kept such an exam, the later entry
+  gets a number, as in "Acid (2)". Two different names for one substance aren't pooled.
 - The page takes the solutions to be harmless, and knows nothing of hazards or shelf life.
 
 ## What's proved
 
-These hold for the plan of every exam. The claims are in site/src/rules.
+These hold for every exam, whether it was typed in or opened from a file.
+
+**The plan.** The claims are in site/src/rules.
 
 - **There's enough.** Each solution that's made covers every picked task's portions for every
-  attempt, rinse and repeat, and all that's drawn from it for dilutions.
+  attempt, rinse and repeat, and all that's drawn from it for dilutions. Flasks that are drawn from
+  have a pipette's rinse to spare.
+- **Little is wasted.** Nothing is made unless a student or a dilution needs it. A stock that's used
+  as supplied is poured out exactly, and other solutions have less than your largest flask left
+  over, besides that rinse.
 - **Nothing is prepared from a weaker stock.** A source is a stock on the shelf that's at least as
-  strong, or a stronger solution that itself has a source, and no step is over your limit. A
-  solution goes unmade only if every stock of its chemical is weaker.
-- **Matching solutions are pooled.** Each strength of a chemical is made just once.
+  strong, or a stronger solution that's made too, and no step is over your limit. Unless you chose
+  the source, it's the weakest stock in reach, if there is one. A solution goes unmade only if every
+  stock of its chemical is weaker.
+- **Matching solutions are pooled.** No two chemicals have the same name, and each strength of a
+  chemical is made just once. No two items have the same name either.
 - **The dilutions come out right.** They use only flasks that are on the shelf, and each aliquot is
   within 0.005 mL of what c₁V₁ = c₂V₂ gives.
 - **Glassware is counted for each bench** of the fullest sitting, and so is reused between
   sittings. **Consumables are counted for every attempt and repeat.**
 - **Each purchase is just enough.** With what's in store it covers the need, one bottle or pack
   fewer wouldn't, and its cost is the price times the number bought.
-- **No task refers to something that isn't on the shelf.** An opened file is checked for that too.
+- **No task refers to something that isn't on the shelf,** and saving or deleting one task,
+  chemical or item leaves the others as they were.
 
-The proofs say nothing about a sum that's too large for 64 bits, which stops with an error. That
-would take hundreds of portions at the largest volumes, prices and turnout that can be entered.
+**The order.** The claims are in site/src/order/lines.stet.
+
+- **It has one line for each bottle that's drawn from and each item on a bench,** even if the store
+  covers it, with the plan's name, quantity, price and cost.
+- **Its lines add up to the total.** So do the lines that go to its file, which are all those with
+  something to buy. There's no file while a solution can't be made.
+
+**The sheet.** The claims are in site/src/sheet/contents.stet and instructions.stet.
+
+- **Whatever a picked task asks for is on it,** in enough volume, unless every stock is too weak.
+- **Each solution comes once, and after its source.** Each bottle that's drawn from is listed once
+  under Gather, and the flasks to fill are those that the recipes use.
+- **Each solution has a recipe,** with a sentence for each size of flask. If it's diluted further,
+  the recipe ends with the sentence that says how much that takes. There's a warning just when an
+  aliquot is under 1 mL.
+
+**Where the proofs stop.**
+
+- They end at the lists that the views are given. Drawing those, the wording of each line and
+  sentence, and writing the CSV are only tested.
+- They take Unicode's rules for whether two names are the same, which a few tests try.
+- They say nothing about a sum that's too large for 64 bits, which stops with an error. That would
+  take hundreds of portions at the largest volumes, prices and turnout that can be entered.
+
+## What's checked as it runs
+
+A file, or the exam that's kept in the browser, is checked each time that it's read: each number has
+to be in its range, no task may refer to something that isn't on the shelf, and no name or stock's
+strength may come twice. A file that fails is refused. The proofs rely on that check.
 
 ## What's only tested
 
-- Which of the allowed sources and flasks is picked, and the spare rinse in a flask that's drawn
-  from. Generated plans are also carried out pour by pour, to see that nothing runs dry.
-- Adding up the total, and all that's shown: the figures, the diagram, the order and its file, the
-  sheet, and the warning about what can't be made. Page tests compare these with a small exam that
-  was worked out by hand, in site/src/helpers.tests.
-- The editors, including that two chemicals can't share a name, and undo, saving, files, a second
-  tab, printing and a phone's screen.
+- All that's shown: the figures, the diagram, the order and its file, the sheet with its water and
+  benches, and the warning about what can't be made. Page tests compare these with two exams that
+  were worked out by hand, in site/src/helpers.tests.
+- That the printed words are enough to work from. site/src/rehearsal.tests opens 24 random exams,
+  buys what the order lists, follows the sheet's sentences and serves the students.
+- That the plan uses the smallest flask that will do, and follows your choice of source. The
+  functions that pick them are proved, but not that the plan gives them the right figures. Nor is
+  it proved which stronger solution or intermediate is used when no stock is in reach.
+- The editors, and undo, saving, files, numbering a repeated name, a second tab, printing and a
+  phone's screen.
 
 To check it all, run `stet prove --thorough` and `stet test --thorough --scripts`.
 

@@ -83,6 +83,9 @@ pub fn Plan.cost(self) -> Money {
 }
 
 pub fn Plan.solutions(self) -> List<Step> {
+  claim result
+    == @preparations.flat_map(preparation => preparation.steps.filter(step => step.made > 0))
+
   @preparations.flat_map(preparation => preparation.solutions())
 }
 

@@ -106,6 +106,11 @@ pub fn Preparation.solutions(self) -> List<Step> {
   claim result
     == @steps.filter(step => step.source is not none and step.demand.total + step.for_dilutions > 0)
 
+  claim result == @steps.filter(step => step.made > 0)
+  claim every later in 0..result.size {
+    every earlier in 0..later { result[earlier].strength < result[later].strength }
+  }
+
   @steps.filter(step => step.source is not none and step.made > 0)
 }
 

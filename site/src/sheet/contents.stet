@@ -28,10 +28,6 @@ pub fn stocks(plan: Plan) -> List<Opened> {
       or preparation.bottles.all(bottle => bottle.drawn == 0)
   }
 
-  prove every preparation in plan.preparations {
-    preparation.steps.any(step => step.made > 0) or count_opened(preparation) == 0
-  }
-
   prove in_use.sum(count_opened) == busy.sum(count_opened)
 
   var all = List<Opened>()
@@ -94,9 +90,19 @@ fn jobs_of(preparation: Preparation) -> List<Job> {
   claim every job in result { is_part_of(job, preparation) }
   claim is_strongest_first(result)
 
-  preparation.solutions()
-    .reversed()
-    .map(step => Job { id: preparation.id, chemical: preparation.chemical, step })
+  strongest_first = preparation.solutions().reversed()
+
+  // Saying these here makes the proof much quicker.
+  prove every later in 0..strongest_first.size {
+    every earlier in 0..later {
+      strongest_first[earlier].strength > strongest_first[later].strength
+    }
+  }
+
+  // Likewise, no solution is lost.
+  prove every step in preparation.steps { step.made == 0 or strongest_first.has(step) }
+
+  strongest_first.map(step => Job { id: preparation.id, chemical: preparation.chemical, step })
 }
 
 spec fn is_covered(preparation: Preparation, jobs: [Job]) -> Bool {

@@ -1,0 +1,30 @@
+import json
+import test_tabs { BrowserTab }
+import ./helpers { open_small_exam }
+
+with test_tabs
+
+fn kept_in(tab: BrowserTab) -> Exam {
+  json.decode<Exam>(tab.stored(:local, "exam") else panic("an exam is kept"))
+}
+
+// Saves a new title as another tab would. A tab that's frozen at the time doesn't hear of it.
+fn retitle_elsewhere(tab: BrowserTab, title: Str, is_heard: Bool) {
+  tab.store(:local, "exam", json.encode(Exam { ..kept_in(tab), title }), is_heard: is_heard)
+}
+
+test "Undo can't erase a change that this tab was never told of" {
+  tab = open_small_exam()
+  tab.click("One student more")
+  retitle_elsewhere(tab, "Final", is_heard: false)
+  tab.click("Undo")
+  expect tab.value("Exam title") == "Final" and tab.value("Students") == "11"
+}
+
+test "Undo takes back only this tab's change, even if it was made on top of one that it missed" {
+  tab = open_small_exam()
+  retitle_elsewhere(tab, "Final", is_heard: false)
+  tab.click("One student more")
+  tab.click("Undo")
+  expect tab.value("Exam title") == "Final" and tab.value("Students") == "10"
+}

@@ -28,3 +28,24 @@ test "Undo takes back only this tab's change, even if it was made on top of one 
   tab.click("Undo")
   expect tab.value("Exam title") == "Final" and tab.value("Students") == "10"
 }
+
+type Move = change | undo | redo | heard_elsewhere | missed_elsewhere
+
+test "whatever this tab does, another tab's latest work is still saved" (moves: [Move; 8]) {
+  set_time_limit(3m)
+  tab = open_small_exam()
+  var title: Text = "Mock exam"
+  for at, move in moves {
+    match move {
+      :change => tab.click("One student more")
+      :undo => tab.press("control+z")
+      :redo => tab.press("control+shift+z")
+      :heard_elsewhere | :missed_elsewhere => {
+        title = "Round {at}"
+        retitle_elsewhere(tab, title, is_heard: move == :heard_elsewhere)
+      }
+    }
+
+    expect kept_in(tab).title == title
+  }
+}

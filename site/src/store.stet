@@ -31,9 +31,15 @@ pub live can_redo = @history.can_redo()
 
 // Makes a change as one step for Undo.
 pub fn change<E>(make_change: pure fn(edit Exam) fails E) fails E {
-  before = copy @exam
+  before = newest()
   @saved.change(make_change)
   if @exam != before { @history.record(before) }
+}
+
+// A tab that's frozen isn't told of other tabs' saves, so its exam and its history may be stale.
+fn newest() -> Exam {
+  @saved.read_again()
+  @exam
 }
 
 pub fn save_task(id: TaskId, task: Task) { change(it => it.lab.save_task(id, task)) }
@@ -45,12 +51,12 @@ pub fn save_chemical(id: ChemicalId, chemical: Chemical) {
 }
 
 pub fn undo_change() {
-  var restored = copy @exam
+  var restored = newest()
   if @history.undo(edit restored) { @saved.set(restored) }
 }
 
 pub fn redo_change() {
-  var restored = copy @exam
+  var restored = newest()
   if @history.redo(edit restored) { @saved.set(restored) }
 }
 

@@ -49,3 +49,11 @@ test "whatever this tab does, another tab's latest work is still saved" (moves: 
     expect kept_in(tab).title == title
   }
 }
+
+test "changes that the browser has no room for can still be made and undone" {
+  tab = open_small_exam()
+  tab.set_storage_full(true)
+  for _ in 0..3 { tab.click("One student more") }
+  tab.click("Undo")
+  expect tab.value("Students") == "12" and kept_in(tab).settings.students == 10
+}

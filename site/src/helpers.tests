@@ -50,3 +50,6 @@ pub const small_exam: Str = embed "small_exam.json"
 // The order is 1 bottle of acid at 6 and 2 at 4, 2 of the base at 3.50, 3 pipettes at 5.50, and 3
 // packs of strips at 1.25, which comes to 41.25.
 pub const stocked_exam: Str = embed "stocked_exam.json"
+
+pub const changed_elsewhere: Str =
+  "Another tab has changed this. Save again to keep your version, or cancel to keep that one."

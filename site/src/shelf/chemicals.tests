@@ -1,5 +1,7 @@
 import test_tabs { BrowserTab, css, open_tab, role }
-import ../helpers { enter, open_shelf, open_small_exam, open_with, stocked_exam, total }
+import ../helpers {
+  changed_elsewhere, enter, open_shelf, open_small_exam, open_with, small_exam, stocked_exam, total,
+}
 
 with test_tabs
 
@@ -132,4 +134,25 @@ test "of two tabs that add one name at the same time, only the first does" {
   for tab in [first, second] { tab.click("Save") }
   expect second.texts(css("dialog .alert")) == ["“Sugar” is already on the shelf."]
   expect not first.is_visible(role(:dialog)) and first.count("Edit Sugar") == 1
+}
+
+test "an open editor doesn't put back a price that another tab has changed, until it's told to" {
+  tab = open_shelf()
+  tab.click("Edit Acid")
+  other = open_tab("/")
+  other.click(role(:tab, "Shelf"))
+  enter(other, "Price of Acid, 2 mol/L", "10")
+
+  enter(tab, "Formula", "HCl")
+  expect total(other) == "$238.50" and tab.texts(css("dialog .alert")) == [changed_elsewhere]
+  tab.click("Save")
+  expect total(other) == "$233.50" and not tab.is_visible(role(:dialog))
+}
+
+test "a price that's changed in place doesn't put back a store that this tab never saw change" {
+  tab = open_shelf()
+  tab.store(:local, "exam", small_exam.replace(`"in_store": 10`, `"in_store": 30`), is_heard: false)
+  enter(tab, "Price of Acid, 2 mol/L", "10")
+  expect tab.value("Acid, 2 mol/L in store") == "30.00"
+  expect tab.is_visible("Another tab has just changed “Acid”, so enter that again.")
 }

@@ -1,5 +1,5 @@
-import test_tabs { css, role }
-import ../helpers { enter, open_shelf, total }
+import test_tabs { css, open_tab, role }
+import ../helpers { changed_elsewhere, enter, open_shelf, small_exam, total }
 
 with test_tabs
 
@@ -69,4 +69,27 @@ test "saving an item as it stands changes nothing" {
   }
 
   expect not tab.is_visible(role(:dialog)) and tab.is_disabled("Undo")
+}
+
+test "an open editor doesn't put back a count that another tab has changed, until it's told to" {
+  tab = open_shelf()
+  tab.click("Edit Burette")
+  other = open_tab("/")
+  other.click(role(:tab, "Shelf"))
+  enter(other, "Burette in store", "0")
+
+  enter(tab, "Price of a pack", "20")
+  expect total(other) == "$323.50" and tab.texts(css("dialog .alert")) == [changed_elsewhere]
+  tab.click("Save")
+  expect total(other) == "$163.50" and not tab.is_visible(role(:dialog))
+}
+
+test "a price that's changed in place doesn't put back a count that this tab never saw change" {
+  tab = open_shelf()
+  tab.store(:local, "exam", small_exam.replace(`"in_store": 3`, `"in_store": 9`), is_heard: false)
+  enter(tab, "Price of Burette", "20")
+  expect tab.value("Burette in store") == "9"
+  expect tab.is_visible("Another tab has just changed “Burette”, so enter that again.")
+  enter(tab, "Price of Burette", "20")
+  expect total(tab) == "$43.50"
 }

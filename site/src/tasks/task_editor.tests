@@ -1,5 +1,5 @@
 import test_tabs { BrowserTab, css, open_tab, role }
-import ../helpers { open_small_exam, total }
+import ../helpers { changed_elsewhere, open_small_exam, total }
 
 with test_tabs
 
@@ -124,4 +124,21 @@ test "backing out of a new chemical keeps the task that was being written" {
   tab.press("escape")
   expect tab.count(role(:dialog)) == 1 and tab.value("Title") == "Buffers"
   expect tab.count("Chemical of solution 1") == 0
+}
+
+test "an open editor doesn't drop a row that another tab has added, until it's told to" {
+  tab = open_small_exam()
+  tab.click("Edit Brine")
+  other = open_tab("/")
+  other.click("Edit Brine")
+  other.click("Add equipment")
+  other.type("Kind of item 1", "Stand")
+  other.click("Save")
+
+  tab.type("Summary", "Float an egg.")
+  tab.click("Save")
+  expect other.texts(css(".task:last-child .pieces li")) == ["1 × Stand"]
+  expect tab.texts(css("dialog .alert")) == [changed_elsewhere]
+  tab.click("Save")
+  expect other.is_visible("Float an egg.") and other.count(css(".task:last-child .pieces li")) == 0
 }

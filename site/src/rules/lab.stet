@@ -39,7 +39,11 @@ fn is_on_shelf(task: Task, chemicals: Map<ChemicalId, Chemical>, items: Map<Item
 
 pub fn Lab.new() -> Lab { Lab {} }
 
-pub fn Lab.save_task(edit self, id: TaskId, take task: Task) {
+// `replacing` is the task as the coach last saw it, or none for a new one. The same goes for a
+// chemical and an item.
+pub fn Lab.save_task(edit self, id: TaskId, take task: Task, replacing: Task? = none) {
+  // Nothing is overwritten that the coach hasn't seen.
+  claim if succeeds { (old @tasks).get(id) == replacing }
   claim succeeds == is_on_shelf(task, @chemicals, @items)
   claim if fails { identical(self, old self) } else { @tasks.get(id) == task }
   claim only_task_differs(self, old self, id)
@@ -75,7 +79,13 @@ pub fn Lab.picked(self) -> List<Task> {
   @tasks.values().filter(task => task.is_picked)
 }
 
-pub fn Lab.save_chemical(edit self, id: ChemicalId, take chemical: Chemical) {
+pub fn Lab.save_chemical(
+  edit self,
+  id: ChemicalId,
+  take chemical: Chemical,
+  replacing: Chemical? = none,
+) {
+  claim if succeeds { (old @chemicals).get(id) == replacing }
   claim fails == old @has_other_chemical(id, chemical.name)
   claim if fails { identical(self, old self) } else { @chemicals.get(id) == chemical }
   claim only_chemical_differs(self, old self, id)
@@ -115,7 +125,8 @@ pub fn Lab.choose_source(edit self, id: ChemicalId, strength: Strength, source: 
   }
 }
 
-pub fn Lab.save_item(edit self, id: ItemId, take item: Item) {
+pub fn Lab.save_item(edit self, id: ItemId, take item: Item, replacing: Item? = none) {
+  claim if succeeds { (old @items).get(id) == replacing }
   claim fails == old @has_other_item(id, item.name)
   claim if fails { identical(self, old self) } else { @items.get(id) == item }
   claim only_item_differs(self, old self, id)

@@ -2,6 +2,7 @@
 import icons { Icon }
 import unicode
 import widgets/dialog
+import ./rules/lab { Refusal }
 
 // A stray click outside would lose what's been typed, so only Cancel and Escape close it.
 pub view Editor(title: Str, problem: Str?, on.save, on.close, children: view()) {
@@ -26,7 +27,15 @@ pub fn problem_with(name: Str) -> Text? {
   none
 }
 
-pub fn name_is_taken(name: Str) -> Text { "“{tidy(name)}” is already on the shelf." }
+pub fn explain(refusal: Refusal, name: Str) -> Text {
+  match refusal {
+    :name_taken => "“{tidy(name)}” is already on the shelf."
+    :not_on_shelf => "Something in this task has just been deleted from the shelf."
+    :changed_meanwhile =>
+      "Another tab has changed this. Save again to keep your version, or cancel to keep that one."
+    :still_used => panic("a save deletes nothing")
+  }
+}
 
 pub view EditButtons(name: Str, on.edit, on.delete) {
   <span class="edit-buttons screen-only">

@@ -42,12 +42,16 @@ fn newest() -> Exam {
   @exam
 }
 
-pub fn save_task(id: TaskId, task: Task) { change(it => it.lab.save_task(id, task)) }
+pub fn save_task(id: TaskId, task: Task, replacing: Task?) {
+  change(it => it.lab.save_task(id, task, replacing: replacing))
+}
 
-pub fn save_item(id: ItemId, item: Item) { change(it => it.lab.save_item(id, item)) }
+pub fn save_item(id: ItemId, item: Item, replacing: Item?) {
+  change(it => it.lab.save_item(id, item, replacing: replacing))
+}
 
-pub fn save_chemical(id: ChemicalId, chemical: Chemical) {
-  change(it => it.lab.save_chemical(id, chemical))
+pub fn save_chemical(id: ChemicalId, chemical: Chemical, replacing: Chemical?) {
+  change(it => it.lab.save_chemical(id, chemical, replacing: replacing))
 }
 
 pub fn undo_change() {

@@ -30,7 +30,7 @@ pub type Lab {
 
 pub Lab is Json
 
-pub type Refusal = not_on_shelf | still_used | name_taken
+pub type Refusal = not_on_shelf | still_used | name_taken | changed_meanwhile
 
 fn is_on_shelf(task: Task, chemicals: Map<ChemicalId, Chemical>, items: Map<ItemId, Item>) -> Bool {
   task.portions.all(portion => chemicals.has(portion.chemical))
@@ -39,15 +39,14 @@ fn is_on_shelf(task: Task, chemicals: Map<ChemicalId, Chemical>, items: Map<Item
 
 pub fn Lab.new() -> Lab { Lab {} }
 
-// `replacing` is the task as the coach last saw it, or none for a new one. The same goes for a
-// chemical and an item.
+// `replacing` is the task as the coach last saw it, or none for a new one, so that another tab's
+// work is never overwritten unseen. The same goes for a chemical and an item.
 pub fn Lab.save_task(edit self, id: TaskId, take task: Task, replacing: Task? = none) {
-  // Nothing is overwritten that the coach hasn't seen.
-  claim if succeeds { (old @tasks).get(id) == replacing }
-  claim succeeds == is_on_shelf(task, @chemicals, @items)
+  claim succeeds == ((old @tasks).get(id) == replacing and is_on_shelf(task, @chemicals, @items))
   claim if fails { identical(self, old self) } else { @tasks.get(id) == task }
   claim only_task_differs(self, old self, id)
 
+  if @tasks.get(id) != replacing { fail Refusal.changed_meanwhile }
   if not is_on_shelf(task, @chemicals, @items) { fail Refusal.not_on_shelf }
   @tasks[id] = task
 }
@@ -85,11 +84,12 @@ pub fn Lab.save_chemical(
   take chemical: Chemical,
   replacing: Chemical? = none,
 ) {
-  claim if succeeds { (old @chemicals).get(id) == replacing }
-  claim fails == old @has_other_chemical(id, chemical.name)
+  claim fails
+    == ((old @chemicals).get(id) != replacing or old @has_other_chemical(id, chemical.name))
   claim if fails { identical(self, old self) } else { @chemicals.get(id) == chemical }
   claim only_chemical_differs(self, old self, id)
 
+  if @chemicals.get(id) != replacing { fail Refusal.changed_meanwhile }
   if @has_other_chemical(id, chemical.name) { fail Refusal.name_taken }
   @chemicals[id] = chemical
 }
@@ -126,11 +126,11 @@ pub fn Lab.choose_source(edit self, id: ChemicalId, strength: Strength, source: 
 }
 
 pub fn Lab.save_item(edit self, id: ItemId, take item: Item, replacing: Item? = none) {
-  claim if succeeds { (old @items).get(id) == replacing }
-  claim fails == old @has_other_item(id, item.name)
+  claim fails == ((old @items).get(id) != replacing or old @has_other_item(id, item.name))
   claim if fails { identical(self, old self) } else { @items.get(id) == item }
   claim only_item_differs(self, old self, id)
 
+  if @items.get(id) != replacing { fail Refusal.changed_meanwhile }
   if @has_other_item(id, item.name) { fail Refusal.name_taken }
   @items[id] = item
 }

@@ -59,7 +59,11 @@ test "a name can't be taken twice, in any case or spelling, but its owner can ke
     }) fails Refusal.name_taken
   }
 
-  expect lab.save_chemical("rose", Chemical { name: "acid" }) fails Refusal.name_taken
+  expect lab.save_chemical(
+    "rose",
+    Chemical { name: "acid" },
+    replacing: before.chemicals["rose"],
+  ) fails Refusal.name_taken
   expect lab.save_item("new", Item {
     name: "burette",
     kind: :consumable,
@@ -68,7 +72,11 @@ test "a name can't be taken twice, in any case or spelling, but its owner can ke
 
   expect lab == before
 
-  expect lab.save_chemical("acid", Chemical { name: "ACID" }) succeeds
+  expect lab.save_chemical(
+    "acid",
+    Chemical { name: "ACID" },
+    replacing: before.chemicals["acid"],
+  ) succeeds
   expect lab.save_chemical("new", Chemical { name: "Rose" }) succeeds
   expect lab.save_item("new", Item { name: "Acid", kind: :consumable, price: 1 }) succeeds
 }

@@ -49,6 +49,7 @@ fn rows_of(chemical: Chemical?) -> List<BottleRow> {
 pub view ChemicalEditor(id: ChemicalId, on.saved, on.close) {
   live chemical = store.lab.chemicals.get(id)
 
+  var last_seen = @chemical
   var name: Text = @chemical?.name else ""
   var formula: Text = @chemical?.formula else ""
   var unit = @chemical?.unit else Unit.molar
@@ -70,15 +71,18 @@ pub view ChemicalEditor(id: ChemicalId, on.saved, on.close) {
     }
 
     choices = @chemical?.choices else []
-    store.save_chemical(id, Chemical {
+    edited = Chemical {
       name: editor.tidy(@name),
       formula: editor.tidy(@formula),
       unit: @unit,
       tint: @tint,
       stocks,
       choices,
-    }) catch _ {
-      @problem = editor.name_is_taken(@name)
+    }
+
+    store.save_chemical(id, edited, replacing: @last_seen) catch refusal {
+      @problem = editor.explain(refusal, @name)
+      @last_seen = @chemical
       return
     }
 

@@ -77,7 +77,11 @@ view Cell(row: Row, field: Str, on.edit) {
 }
 
 view StockCell(id: ChemicalId, chemical: Chemical, stock: Stock, field: Str) {
-  fn save(changed: Stock) { store.save_chemical(id, chemical.with_stock(changed)) }
+  fn save(changed: Stock) {
+    store.save_chemical(id, chemical.with_stock(changed), replacing: chemical) catch _ {
+      notices.changed_meanwhile(chemical.name)
+    }
+  }
 
   name = words.solution(stock.strength, chemical)
 

@@ -51,6 +51,10 @@ pub view Equipment() {
 }
 
 view Cell(id: ItemId, item: Item, field: Str, on.edit) {
+  fn save(changed: Item) {
+    store.save_item(id, changed, replacing: item) catch _ { notices.changed_meanwhile(item.name) }
+  }
+
   match field {
     "item.name" => "{item.name}"
     "item.kind" => "{item.kind.label}"
@@ -59,13 +63,13 @@ view Cell(id: ItemId, item: Item, field: Str, on.edit) {
       aria-label="Price of {item.name}"
       inputmode="decimal"
       value={item.price}
-      on.change={store.save_item(id, Item { ..item, price: value })}
+      on.change={save(Item { ..item, price: value })}
     />
     "item.in_store" => <input
       aria-label="{item.name} in store"
       inputmode="numeric"
       value={item.in_store}
-      on.change={store.save_item(id, Item { ..item, in_store: value })}
+      on.change={save(Item { ..item, in_store: value })}
     />
     else => <EditButtons name={item.name} on.edit={on.edit()} on.delete={delete(id, item.name)}/>
   }

@@ -9,6 +9,7 @@ import ../store
 pub view ItemEditor(id: ItemId, on.saved, on.close) {
   live item = store.lab.items.get(id)
 
+  var last_seen = @item
   var name: Text = @item?.name else ""
   var kind = @item?.kind else ItemKind.glassware
   var pack: PackSize? = @item?.pack else 1
@@ -21,14 +22,17 @@ pub view ItemEditor(id: ItemId, on.saved, on.close) {
     @problem = editor.problem_with(@name)
     if @problem is not none { return }
 
-    store.save_item(id, Item {
+    edited = Item {
       name: editor.tidy(@name),
       kind: @kind,
       pack: size,
       price: cost,
       in_store: @in_store else 0,
-    }) catch _ {
-      @problem = editor.name_is_taken(@name)
+    }
+
+    store.save_item(id, edited, replacing: @last_seen) catch refusal {
+      @problem = editor.explain(refusal, @name)
+      @last_seen = @item
       return
     }
 

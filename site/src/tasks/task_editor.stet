@@ -12,6 +12,7 @@ import ./draft { PiecesRow, PortionRow, TaskDraft }
 pub view TaskEditor(id: TaskId, on.close) {
   live saved = store.lab.tasks.get(id)
 
+  var last_seen = @saved
   var draft = if @saved is some(task) { TaskDraft.of(task) } else { TaskDraft {} }
   var problem: Text? = none
   var new_chemical: ChemicalId? = none
@@ -23,8 +24,9 @@ pub view TaskEditor(id: TaskId, on.close) {
       return
     }
 
-    store.save_task(id, task) catch _ {
-      @problem = "Something in this task has just been deleted from the shelf."
+    store.save_task(id, task, replacing: @last_seen) catch refusal {
+      @problem = editor.explain(refusal, task.title)
+      @last_seen = @saved
       return
     }
 

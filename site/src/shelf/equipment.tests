@@ -93,3 +93,11 @@ test "a price that's changed in place doesn't put back a count that this tab nev
   enter(tab, "Price of Burette", "20")
   expect total(tab) == "$43.50"
 }
+
+// The browser lets a space through a required field.
+test "an item with only a space for its price says why it isn't saved" {
+  tab = open_shelf()
+  tab.click("Edit Burette")
+  enter(tab, "Price of a pack", " ")
+  expect tab.texts(css("dialog .alert")) == ["Fill in the pieces in a pack, and its price."]
+}

@@ -18,9 +18,12 @@ pub view ItemEditor(id: ItemId, on.saved, on.close) {
   var problem: Text? = none
 
   fn save() {
-    (some(size), some(cost)) = (@pack, @price) else return
     @problem = editor.problem_with(@name)
     if @problem is not none { return }
+    (some(size), some(cost)) = (@pack, @price) else {
+      @problem = "Fill in the pieces in a pack, and its price."
+      return
+    }
 
     edited = Item {
       name: editor.tidy(@name),

@@ -37,3 +37,12 @@ test "whichever field is left with only a space, Save either saves or says why n
     expect tab.count(role(:dialog)) == tab.count(css("dialog .alert"))
   }
 }
+
+test "a task that's being written isn't lost to a reload without a question" {
+  tab = open_small_exam()
+  tab.click("New task")
+  tab.type("Title", "Buffers")
+  tab.click("Add a solution")
+  tab.reload()
+  expect tab.browser_messages() == ["Leave site?"]
+}

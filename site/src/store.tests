@@ -57,3 +57,18 @@ test "changes that the browser has no room for can still be made and undone" {
   tab.click("Undo")
   expect tab.value("Students") == "12" and kept_in(tab).settings.students == 10
 }
+
+test "an entry that isn't finished isn't lost to a reload without a question" {
+  tab = open_small_exam()
+  tab.type("Exam title", "Final round")
+  tab.reload()
+  expect tab.browser_messages() == ["Leave site?"]
+}
+
+test "a change that the browser had no room for isn't lost to a reload without a question" {
+  tab = open_small_exam()
+  tab.set_storage_full(true)
+  tab.click("One student more")
+  tab.reload()
+  expect tab.browser_messages() == ["Leave site?"]
+}

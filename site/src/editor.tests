@@ -1,5 +1,5 @@
 import test_tabs { BrowserTab, css, role }
-import ./helpers { open_small_exam }
+import ./helpers { open_small_exam, text_fields }
 
 with test_tabs
 
@@ -16,21 +16,10 @@ fn open_editor(entry: Int) -> BrowserTab {
   tab
 }
 
-fn text_fields(tab: BrowserTab) -> List<Text> {
-  var names = List<Text>()
-  while not tab.is_focused("Save") {
-    if tab.count(css("input:focus")) == 1 { names.push(tab.name_of(css("input:focus"))) }
-    tab.press("tab")
-  }
-
-  expect names.size == tab.count(css("dialog input"))
-  names
-}
-
 test "whichever field is left with only a space, Save either saves or says why not" {
   set_time_limit(3m)
   entry = each(0..entries.size)
-  for field in text_fields(open_editor(entry)) {
+  for field in text_fields(open_editor(entry), "dialog", "Save") {
     tab = open_editor(entry)
     tab.type(field, " ")
     tab.click("Save")
@@ -45,4 +34,19 @@ test "a task that's being written isn't lost to a reload without a question" {
   tab.click("Add a solution")
   tab.reload()
   expect tab.browser_messages() == ["Leave site?"]
+}
+
+test "leaving asks first while any editor is open, and not once it's closed" {
+  entry = each(0..entries.size)
+  open = open_editor(entry)
+  open.reload()
+  expect open.browser_messages() == ["Leave site?"]
+
+  closed = open_editor(entry)
+  field = text_fields(closed, "dialog", "Save")[0]
+  closed.type(field, "Renamed")
+  closed.press(each("enter", "escape"))
+  asked = closed.browser_messages()
+  closed.reload()
+  expect closed.browser_messages() == asked
 }

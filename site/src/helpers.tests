@@ -6,6 +6,19 @@ pub fn enter(tab: BrowserTab, field: Str, text: Str) {
   tab.press("enter")
 }
 
+// Tabs as far as the control `last`, and names every text field in the element `within`.
+pub fn text_fields(tab: BrowserTab, within: Str, last: Str) -> List<Text> {
+  fields = "{within} input:not([type])"
+  var names = List<Text>()
+  while not tab.is_focused(last) {
+    if tab.count(css("{fields}:focus")) == 1 { names.push(tab.name_of(css(":focus"))) }
+    tab.press("tab")
+  }
+
+  expect names.size == tab.count(css(fields))
+  names
+}
+
 pub fn total(tab: BrowserTab) -> Text { tab.texts(css("#total")).join("") }
 
 // Opens the page on an exam that's small enough to work out by hand. It has 10 attempts, 2 repeats

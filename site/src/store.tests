@@ -1,6 +1,6 @@
 import json
-import test_tabs { BrowserTab }
-import ./helpers { open_small_exam }
+import test_tabs { BrowserTab, role }
+import ./helpers { enter, open_shelf, open_small_exam, text_fields }
 
 with test_tabs
 
@@ -71,4 +71,21 @@ test "a change that the browser had no room for isn't lost to a reload without a
   tab.click("One student more")
   tab.reload()
   expect tab.browser_messages() == ["Leave site?"]
+}
+
+test "leaving asks first while any field has an entry that isn't finished, and not once it's saved" {
+  set_time_limit(3m)
+  tab = open_shelf()
+  tab.focus("Save to a file")
+  for asked, field in text_fields(tab, "body", "Delete Stand") {
+    tab.type(field, "17")
+    tab.reload()
+    expect tab.browser_messages().size == asked + 1
+
+    tab.click(role(:tab, "Shelf"))
+    enter(tab, field, "17")
+    tab.reload()
+    tab.click(role(:tab, "Shelf"))
+    expect tab.browser_messages().size == asked + 1 and tab.value(field).starts_with("17")
+  }
 }

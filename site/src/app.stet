@@ -5,6 +5,7 @@ import widgets/tabs
 import widgets/toasts
 import widgets/tooltips
 import ./dilutions/diagram { Dilutions }
+import ./leaving
 import ./order/order { Order }
 import ./overview { Overview, Shortfalls }
 import ./setup { Setup }
@@ -34,8 +35,20 @@ var shown = Tab.tasks
 view Page() {
   var listener = shortcuts.Listener()
 
+  // A field is saved only when its entry is finished.
+  var is_typing = false
+
+  task guard_unsaved {
+    run while @is_typing or store.has_failed_to_save
+
+    leaving.ask_first()
+  }
+
   <div
     class="app"
+    on.input={@is_typing = true}
+    on.change={@is_typing = false}
+    on.focusin={@is_typing = false}
     on.keydown={
       shortcut = @listener.press(event, commands) else return
       match shortcut {

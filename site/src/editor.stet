@@ -2,10 +2,13 @@
 import icons { Icon }
 import unicode
 import widgets/dialog
+import ./leaving
 import ./rules/lab { Refusal }
 
 // A stray click outside would lose what's been typed, so only Cancel and Escape close it.
 pub view Editor(title: Str, problem: Str?, on.save, on.close, children: view()) {
+  task guard_draft { leaving.ask_first() }
+
   <dialog.AlertDialog class="editor" role="dialog" aria-label={title} on.close={on.close()}>
     <form on.submit={on.save()}>
       <h2>{title}</h2>

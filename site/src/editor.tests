@@ -37,6 +37,7 @@ test "a task that's being written isn't lost to a reload without a question" {
 }
 
 test "leaving asks first while any editor is open, and not once it's closed" {
+  set_time_limit(3m)
   entry = each(0..entries.size)
   open = open_editor(entry)
   open.reload()

@@ -26,6 +26,7 @@ pub live settings = @exam.settings
 pub live lab = @exam.lab
 pub live plan = plan.make(@lab, @settings)
 pub live is_unreadable = @saved.is_unreadable
+pub live has_failed_to_save = @saved.has_failed
 pub live can_undo = @history.can_undo()
 pub live can_redo = @history.can_redo()
 

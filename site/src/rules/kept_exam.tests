@@ -19,3 +19,15 @@ fn names_read(names: [Name]) -> List<Name> {
 test "a repeated name doesn't take the name of a later entry" {
   expect names_read(["Acid", "Acid", "Acid (2)"]) == ["Acid", "Acid (3)", "Acid (2)"]
 }
+
+const pool: List<Name> = ["Acid", "Acid (2)", "Acid (3)", "Acid (2) (2)", "Base"]
+type Pick = Int where 0 <= it < 5
+
+test "the first entry with each name keeps it, and no other entry is given it" (picks: List<Pick>) {
+  names = picks.map(pick => pool[pick])
+  mended = names_read(names)
+  expect mended.size == names.size
+  for at, name in names {
+    expect if names[..at].has(name) { not names.has(mended[at]) } else { mended[at] == name }
+  }
+}

@@ -30,18 +30,28 @@ pub fn read(text: Str) -> Exam? {
 
 fn with_own_names(unchecked: UncheckedLab) -> Lab {
   var mended = Lab()
-  for id, chemical in unchecked.chemicals {
-    name = free_name(chemical.name, mended.chemicals.values().map(other => other.name))
-    mended.save_chemical(id, Chemical { ..chemical, name })
+  chemical_names = number_repeats(unchecked.chemicals.values().map(chemical => chemical.name))
+  for at, id in unchecked.chemicals.keys() {
+    mended.save_chemical(id, Chemical { ..unchecked.chemicals[id], name: chemical_names[at] })
   }
 
-  for id, item in unchecked.items {
-    name = free_name(item.name, mended.items.values().map(other => other.name))
-    mended.save_item(id, Item { ..item, name })
+  item_names = number_repeats(unchecked.items.values().map(item => item.name))
+  for at, id in unchecked.items.keys() {
+    mended.save_item(id, Item { ..unchecked.items[id], name: item_names[at] })
   }
 
   for id, task in unchecked.tasks { mended.save_task(id, task) }
   mended
+}
+
+fn number_repeats(names: List<Name>) -> List<Name> {
+  var given = copy names
+  for at, name in names {
+    is_repeat = names[..at].any(other => lab.is_same_name(other, name))
+    if is_repeat { given[at] = free_name(name, given) }
+  }
+
+  given
 }
 
 fn free_name(wanted: Name, taken: [Name]) -> Name {

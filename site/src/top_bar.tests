@@ -109,3 +109,13 @@ test "a kept exam whose task isn't on the shelf is still reported, and not mende
   tab = open_with(small_exam.replace(`"item": "paper"`, `"item": "missing"`))
   expect tab.is_visible("The exam that was saved here couldn't be read, so this is the sample.")
 }
+
+test "a file that an earlier release saved with a repeated name opens, and says what's renamed" {
+  tab = open_tab("/")
+  open_file(tab, small_exam.replace(`"name": "Dye"`, `"name": "Acid"`))
+  expect tab.has_text(css("dialog"), "the later ones get a number, and aren't pooled")
+  tab.click("Replace")
+  expect tab.texts(css(".task:first-child .portions li"))
+    == ["Acid, 0.1 mol/L burette 50 mL", "Acid (2), 1 % 2 mL"]
+  expect total(tab) == "$233.50"
+}

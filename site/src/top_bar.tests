@@ -119,3 +119,21 @@ test "a file that an earlier release saved with a repeated name opens, and says 
     == ["Acid, 0.1 mol/L burette 50 mL", "Acid (2), 1 % 2 mL"]
   expect total(tab) == "$233.50"
 }
+
+test "an exam opens from a file just as it loads from the browser, or from neither" {
+  set_time_limit(3m)
+  text = small_exam.replace(
+    each(`"Dye"`, `"Stand"`, `"Kinetics"`, `"paper"`, `"USD"`, `"pipette"`),
+    each(`"Acid"`, `"burette "`, `""`),
+  )
+  loaded = open_with(text)
+  loaded.click("Save to a file")
+  is_readable = loaded.count(css(".alert.warning")) == 0
+
+  opened = open_tab("/", browser: "colleague")
+  open_file(opened, text)
+  expect opened.is_visible("Replace") == is_readable
+  if is_readable { opened.click("Replace") }
+  opened.click("Save to a file")
+  expect opened.downloads()[0].text() == loaded.downloads()[0].text()
+}

@@ -41,9 +41,9 @@ The brief leaves these open, so they're decisions.
   that's being made anyway, or else from a tenfold intermediate.
 - Stocks are solutions, with one size of bottle for each strength. There's no weighing of solids,
   water has no price, and units and currencies are never converted.
-- A chemical or an item is known by its name, whatever its case and the spaces around it. A file
-  with a repeated name is refused. If the browser had already kept such an exam, the later entry
-  gets a number, as in "Acid (2)". Two different names for one substance aren't pooled.
+- A chemical or an item is known by its name, whatever its case and the spaces around it. If a
+  file or the browser's exam repeats a name, the later entry gets a number, as in "Acid (2)", and
+  you're told before the file is opened. Two different names for one substance aren't pooled.
 - The page takes the solutions to be harmless, and knows nothing of hazards or shelf life.
 
 ## What's proved
@@ -100,8 +100,9 @@ These hold for every exam, whether it was typed in or opened from a file.
 ## What's checked as it runs
 
 A file, or the exam that's kept in the browser, is checked each time that it's read: each number has
-to be in its range, no task may refer to something that isn't on the shelf, and no name or stock's
-strength may come twice. A file that fails is refused. The proofs rely on that check.
+to be in its range, no task may refer to something that isn't on the shelf, and no stock's
+strength may come twice. A file that fails is refused. Names are checked too, and a repeat is
+numbered. The proofs rely on those checks.
 
 ## What's only tested
 

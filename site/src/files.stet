@@ -4,6 +4,7 @@ import json
 import widgets/dialog
 import widgets/toasts
 import ./rules/exam { Exam }
+import ./rules/kept_exam
 import ./rules/lab { Lab }
 import ./rules/settings { Settings }
 import ./sample/sample
@@ -18,12 +19,14 @@ pub action open(file: File) {
   queue if running
 
   text = await Files.read_text(file) else ""
-  opened = json.try_decode<Exam>(text) else {
+  opened = kept_exam.read(text) else {
     toasts.show("That file isn't an exam that was saved from this page.", kind: :error)
     return
   }
 
-  await offer(opened, "Open this file?")
+  is_renamed = json.try_decode<Exam>(text) is none
+  caution = "Some of its entries share a name, so the later ones get a number, and aren't pooled. "
+  await offer(opened, "Open this file?", caution: if is_renamed { caution } else { "" })
 }
 
 pub action start_empty() {
@@ -40,8 +43,8 @@ pub action start_sample() {
 }
 
 // Undo doesn't outlast a reload, so the coach is asked before any work is replaced.
-fn offer(replacement: Exam, question: Str) {
-  detail = "This replaces your tasks, shelf and settings. To keep them, save them to a file first."
+fn offer(replacement: Exam, question: Str, caution: Str = "") {
+  detail = caution + "This replaces your tasks, shelf and settings. To keep them, save them to a file first."
   if await dialog.confirm(question, detail: detail, accept: "Replace", is_destructive: true) {
     store.change(it => it = copy replacement)
   }

@@ -51,8 +51,6 @@ test "a file that's damaged or breaks a rule changes nothing" {
     small_exam.replace(`"students": 10`, `"students": 0`),
     small_exam.replace(`"size": 25`, `"size": 0`),
     small_exam.replace("[50, 250, 500, 1000]", "[]"),
-    small_exam.replace(`"name": "Salt"`, `"name": "Acid"`),
-    small_exam.replace(`"name": "Stand"`, `"name": "burette "`),
   ]
   tab = open_small_exam()
   for text in texts {
@@ -112,12 +110,19 @@ test "a kept exam whose task isn't on the shelf is still reported, and not mende
 
 test "a file that an earlier release saved with a repeated name opens, and says what's renamed" {
   tab = open_tab("/")
-  open_file(tab, small_exam.replace(`"name": "Dye"`, `"name": "Acid"`))
-  expect tab.has_text(css("dialog"), "the later ones get a number, and aren't pooled")
+  caution = "the later ones get a number, and aren't pooled"
+  open_file(tab, small_exam)
+  expect not tab.has_text(css("dialog"), caution)
+  tab.click("Cancel")
+
+  open_file(tab, small_exam.replace(`"Dye"`, `"Acid"`).replace(`"Stand"`, `"burette "`))
+  expect tab.has_text(css("dialog"), caution)
   tab.click("Replace")
   expect tab.texts(css(".task:first-child .portions li"))
     == ["Acid, 0.1 mol/L burette 50 mL", "Acid (2), 1 % 2 mL"]
   expect total(tab) == "$233.50"
+  tab.click(test_tabs.role(:tab, "Shelf"))
+  expect tab.is_visible("burette (2)")
 }
 
 test "an exam opens from a file just as it loads from the browser, or from neither" {

@@ -1,5 +1,5 @@
-// Reads the exam that's kept in the browser. The page used to open a file in which two entries had
-// one name, so such an exam may still be kept. Refusing it would lose the coach's work.
+// Reads an exam that's kept in the browser or in a file. One that an earlier release saved may have
+// two entries with one name. Refusing it would lose the coach's work.
 import json { Json }
 import ./exam { Exam }
 import ./lab { Lab }

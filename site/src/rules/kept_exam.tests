@@ -32,3 +32,7 @@ test "the first entry with each name keeps it, and no other entry is given it" (
     expect if names[..at].has(name) { not names.has(mended[at]) } else { mended[at] == name }
   }
 }
+
+test "a name that differs only by a second space is a repeat" {
+  expect names_read(["Citric acid", "Citric  acid"]) == ["Citric acid", "Citric  acid (2)"]
+}

@@ -156,3 +156,18 @@ test "a price that's changed in place doesn't put back a store that this tab nev
   expect tab.value("Acid, 2 mol/L in store") == "30.00"
   expect tab.is_visible("Another tab has just changed “Acid”, so enter that again.")
 }
+
+test "a name that's pasted with characters that can't be seen is still taken" {
+  tab = open_with(small_exam.replace(`"Acid"`, `"Citric acid"`))
+  tab.click(role(:tab, "Shelf"))
+  tab.click("Edit Salt")
+  enter(tab, "Name", each("Citric\u{a0}acid", "Citric acid\u{200b}", "Cit\u{ad}ric acid"))
+  expect tab.count(css("dialog .alert", showing: "is already on the shelf")) == 1
+}
+
+test "a name that can't be seen is no name" {
+  tab = open_shelf()
+  tab.click("Edit Salt")
+  enter(tab, "Name", "\u{200e}")
+  expect tab.texts(css("dialog .alert")) == ["Give it a name."]
+}

@@ -1,3 +1,4 @@
+import sim
 import ./shelf { Stock }
 import ./tasks { Pieces, Portion }
 import ./units { Name }
@@ -79,4 +80,45 @@ test "a name can't be taken twice, in any case or spelling, but its owner can ke
   ) succeeds
   expect lab.save_chemical("new", Chemical { name: "Rose" }) succeeds
   expect lab.save_item("new", Item { name: "Acid", kind: :consumable, price: 1 }) succeeds
+}
+
+// Each is drawn as one space, or as nothing.
+const gaps: List<Text> = [" ", "  ", "\t", "\n", "\u{a0}", "\u{2009}", "\u{202f}", " \u{200b} "]
+const unseen: List<Text> = ["", "\u{ad}", "\u{200b}", "\u{200e}", "\u{2060}", "\u{feff}"]
+
+type Letter = a | b | space
+type Look = List<Letter> where it.size <= 3
+
+// Writes the letters in one of the many ways that look the same, apart from their case.
+fn spell(look: Look) -> Name {
+  var text: Text = "x"
+  for letter in look {
+    text.add(match letter {
+      :a => sim.one_of(["\u{e9}", "E\u{301}"])
+      :b => sim.one_of(["b", "B"])
+      :space => sim.one_of(gaps)
+    })
+
+    text.add(sim.one_of(unseen))
+  }
+
+  Name.of(text) else panic("it isn't blank")
+}
+
+fn as_read(look: Look) -> Text {
+  letters = look.map(letter => if letter == :space { " " } else { letter.name }).join("")
+  text = "x{letters}"
+  text.words().list().join(" ")
+}
+
+test "a name is taken just if it reads the same as one on the shelf" (first: Look, second: Look) {
+  var lab = Lab()
+  lab.save_chemical("first", Chemical { name: spell(first) })
+  for look in [first, second] {
+    if as_read(look) == as_read(first) {
+      expect lab.save_chemical("second", Chemical { name: spell(look) }) fails Refusal.name_taken
+    } else {
+      expect lab.save_chemical("second", Chemical { name: spell(look) }) succeeds
+    }
+  }
 }

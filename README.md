@@ -41,7 +41,8 @@ The brief leaves these open, so they're decisions.
   that's being made anyway, or else from a tenfold intermediate.
 - Stocks are solutions, with one size of bottle for each strength. There's no weighing of solids,
   water has no price, and units and currencies are never converted.
-- A chemical or an item is known by its name, whatever its case and the spaces around it. If a
+- A chemical or an item is known by its name, whatever its case, its spacing and any characters
+  that can't be seen. If a
   file or the browser's exam repeats a name, the later entry gets a number, as in "Acid (2)", and
   you're told before the file is opened. Two different names for one substance aren't pooled.
 - The page takes the solutions to be harmless, and knows nothing of hazards or shelf life.

@@ -22,11 +22,10 @@ pub view Editor(title: Str, problem: Str?, on.save, on.close, children: view()) 
   </dialog.AlertDialog>
 }
 
-// A page draws two spaces as one, so they mustn't make a name different.
-pub fn tidy(name: Str) -> Text { unicode.trim(name).words().list().join(" ") }
+pub fn tidy(name: Str) -> Text { unicode.words(name).join(" ") }
 
 pub fn problem_with(name: Str) -> Text? {
-  if tidy(name).is_blank() { return "Give it a name." }
+  if lab.name_key(name).is_empty() { return "Give it a name." }
   none
 }
 

@@ -44,7 +44,8 @@ pub action start_sample() {
 
 // Undo doesn't outlast a reload, so the coach is asked before any work is replaced.
 fn offer(replacement: Exam, question: Str, caution: Str = "") {
-  detail = caution + "This replaces your tasks, shelf and settings. To keep them, save them to a file first."
+  detail = caution
+    + "This replaces your tasks, shelf and settings. To keep them, save them to a file first."
   if await dialog.confirm(question, detail: detail, accept: "Replace", is_destructive: true) {
     store.change(it => it = copy replacement)
   }

@@ -152,8 +152,18 @@ fn Lab.has_other_item(self, id: ItemId, name: Str) -> Bool {
   @items.any((other, item) => other != id and is_same_name(item.name, name))
 }
 
-// Case, and spaces at either end, don't make a name different.
-pub fn is_same_name(a: Str, b: Str) -> Bool { unicode.name_key(a) == unicode.name_key(b) }
+pub fn is_same_name(a: Str, b: Str) -> Bool { name_key(a) == name_key(b) }
+
+// Case, the kind or number of spaces, and characters that can't be seen don't make a name
+// different.
+pub fn name_key(name: Str) -> Text {
+  var visible = ""
+  for char in name.chars {
+    if not unicode.is_default_ignorable(char) { visible.push_char(char) }
+  }
+
+  unicode.name_key(unicode.words(visible).join(" "))
+}
 
 spec fn only_task_differs(a: Lab, b: Lab, id: TaskId) -> Bool {
   identical(a.chemicals, b.chemicals)

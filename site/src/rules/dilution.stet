@@ -2,7 +2,7 @@
 import ./pooling
 import ./routes { Choice, Source }
 import ./settings { Rinse, Settings }
-import ./steps { Step }
+import ./steps { Step, has_right_flasks }
 import ./tasks { Portion }
 import ./units { Ml, Strength }
 
@@ -18,6 +18,7 @@ pub fn work_back(
   claim every step in result { is_sized_for_all(step, result, portions, settings) }
   claim every step in result { has_real_source(step, result, stocks, settings) }
   claim every step in result { is_made_if_needed(step) and has_right_spare(step, settings) }
+  claim every step in result { has_smallest_flask(step, settings) }
   claim every step in result { has_best_stock(step, stocks, choices, settings) }
   claim every step in result {
     (step.source is not none) == routes.can_be_made(step.strength, stocks)
@@ -32,6 +33,7 @@ pub fn work_back(
     invariant steps.size == at and every i in 0..at { steps[i].strength == rungs[i] }
     invariant every step in steps { is_sized_for_all(step, steps, portions, settings) }
     invariant every step in steps { is_made_if_needed(step) and has_right_spare(step, settings) }
+    invariant every step in steps { has_smallest_flask(step, settings) }
     invariant every step in steps { has_best_stock(step, stocks, choices, settings) }
     invariant every step in steps {
       if step.source is some(source) {
@@ -123,6 +125,11 @@ pub spec fn has_right_spare(step: Step, settings: Settings) -> Bool {
   if step.is_as_supplied() { return spare == 0 }
   rinse = if step.for_dilutions > 0 { settings.pipette_rinse } else { 0 }
   spare >= rinse and any size in settings.flasks { spare - rinse < size }
+}
+
+pub spec fn has_smallest_flask(step: Step, settings: Settings) -> Bool {
+  rinse: Rinse = if step.for_dilutions > 0 { settings.pipette_rinse } else { 0 }
+  has_right_flasks(step, settings.flasks, rinse)
 }
 
 // Unless the coach has chosen otherwise, a solution comes from the weakest stock that's in reach.

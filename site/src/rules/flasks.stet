@@ -27,6 +27,12 @@ pub fn round_up(needed: Ml, sizes: FlaskSizes, least: Ml) -> List<Fill> {
     any size in sizes { volume_of(result) - needed < size }
   }
 
+  // The last flask is needed, and no smaller one would do in its place.
+  claim if result.last() is some(last) {
+    rest = needed - (volume_of(result) - last.size)
+    rest > 0 and every size in sizes { size < rest or size < least or size >= last.size }
+  }
+
   if needed <= 0 { return [] }
   largest = sizes.max() else panic("the shelf has a flask")
   full = (needed.units - 1) / largest.units

@@ -151,6 +151,7 @@ pub spec fn is_prepared(preparation: Preparation, portions: [Portion], settings:
     and (every step in steps { dilution.is_sized_for_all(step, steps, portions, settings) })
     and (every step in steps { dilution.has_real_source(step, steps, stocks, settings) })
     and (every step in steps { dilution.has_right_spare(step, settings) })
+    and (every step in steps { dilution.has_smallest_flask(step, settings) })
     and (every step in steps {
       dilution.has_best_stock(step, stocks, preparation.chemical.choices, settings)
     })

@@ -48,6 +48,22 @@ pub spec fn is_accurate(aliquot: Ml, flask: Ml, from: Strength, to: Strength) ->
   0 <= aliquot <= flask and -from.units <= 2 * error <= from.units
 }
 
+// No aliquot is under 1 mL if there's a larger flask. The last flask is needed, and any smaller one
+// would either not hold the rest, or take an aliquot under 1 mL.
+pub spec fn has_right_flasks(step: Step, sizes: [FlaskSize], margin: Rinse) -> Bool {
+  from = step.source?.strength() else return true
+  last = step.batches.last() else return true
+  rest = step.demand.total + step.for_dilutions + margin - (step.made - last.fill.size)
+
+  (every batch in step.batches {
+    batch.aliquot >= 1 or sizes.all(size => size <= batch.fill.size)
+  })
+    and rest > 0
+    and every size in sizes {
+      size >= last.fill.size or size < rest or size.units * step.strength.units < 100 * from.units
+    }
+}
+
 // `margin` is the least that has to be left in the flasks when everything has been drawn.
 pub fn Step.new(
   strength: Strength,
@@ -67,6 +83,7 @@ pub fn Step.new(
     spare >= 0 and any size in sizes { spare < size }
   }
 
+  claim has_right_flasks(result, sizes, margin)
   claim if result.is_as_supplied() { result.made == demand.total + for_dilutions }
 
   // Nothing is made that nobody needs.

@@ -61,8 +61,9 @@ These hold for every exam, whether it was typed in or opened from a file.
   over, besides that rinse. The last flask is needed, and a smaller one would either not hold the
   rest or take an aliquot under 1 mL. No aliquot is under 1 mL if you have a larger flask.
 - **Nothing is prepared from a weaker stock.** A source is a stock on the shelf that's at least as
-  strong, or a stronger solution that's made too, and no step is over your limit. Unless you chose
-  the source, it's the weakest stock in reach, if there is one. A solution goes unmade only if every
+  strong, or a stronger solution that's made too, and no step is over your limit. It's the one
+  that you chose, for as long as that's allowed, and otherwise the weakest stock in reach, if there
+  is one. A solution goes unmade only if every
   stock of its chemical is weaker.
 - **Matching solutions are pooled.** No two chemicals have the same name, and each strength of a
   chemical is made just once. No two items have the same name either.
@@ -113,8 +114,7 @@ numbered. The proofs rely on those checks.
   were worked out by hand, in site/src/helpers.tests.
 - That the printed words are enough to work from. site/src/rehearsal.tests opens 24 random exams,
   buys what the order lists, follows the sheet's sentences and serves the students.
-- That the flasks before the last are your largest, and that the plan follows your choice of source.
-  Nor is it proved which stronger solution or intermediate is used when no stock is in reach.
+- That the flasks before the last are your largest, and which stronger solution or intermediate is used when no stock is in reach.
 - The editors, and undo, saving, files, numbering a repeated name, a second tab, printing and a
   phone's screen.
 

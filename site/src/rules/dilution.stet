@@ -21,6 +21,10 @@ pub fn work_back(
   claim every step in result { has_smallest_flask(step, settings) }
   claim every step in result { has_best_stock(step, stocks, choices, settings) }
   claim every step in result {
+    follows_choice(step, result.map(other => other.strength), stocks, choices, settings)
+  }
+
+  claim every step in result {
     (step.source is not none) == routes.can_be_made(step.strength, stocks)
   }
 
@@ -35,6 +39,7 @@ pub fn work_back(
     invariant every step in steps { is_made_if_needed(step) and has_right_spare(step, settings) }
     invariant every step in steps { has_smallest_flask(step, settings) }
     invariant every step in steps { has_best_stock(step, stocks, choices, settings) }
+    invariant every step in steps { follows_choice(step, rungs, stocks, choices, settings) }
     invariant every step in steps {
       if step.source is some(source) {
         routes.is_allowed(source, step.strength, rungs, stocks, limit)
@@ -52,6 +57,7 @@ pub fn work_back(
     steps.push(Step(strength, demand, for_dilutions, source, settings.flasks, margin: margin))
   }
 
+  prove steps.map(step => step.strength) == rungs
   steps
 }
 
@@ -143,6 +149,24 @@ pub spec fn has_best_stock(
   choices.has(Choice { strength: step.strength, source }) or every stock in stocks {
     if step.strength <= stock <= step.strength * settings.dilution_limit {
       source is :stock(best) and best <= stock
+    }
+  }
+}
+
+// A solution comes from what the coach chose, for as long as it may be made from that.
+pub spec fn follows_choice(
+  step: Step,
+  rungs: [Strength],
+  stocks: [Strength],
+  choices: [Choice],
+  settings: Settings,
+) -> Bool {
+  every choice in choices {
+    if choice.strength == step.strength
+        and routes.is_allowed(
+          choice.source, step.strength, rungs, stocks, settings.dilution_limit,
+        ) {
+      step.source is some(source) and choices.has(Choice { strength: step.strength, source })
     }
   }
 }

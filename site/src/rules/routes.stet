@@ -99,7 +99,10 @@ pub fn sources_for(
   stocks: [Strength],
   limit: DilutionLimit,
 ) -> List<Source> {
-  claim every source in result { is_allowed(source, strength, rungs, stocks, limit) }
+  claim every source: Source {
+    result.has(source) == is_allowed(source, strength, rungs, stocks, limit)
+  }
+
   claim if is_supplied(strength, rungs, stocks, limit) {
     result.is_empty() == not can_be_made(strength, stocks)
   }

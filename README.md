@@ -70,7 +70,8 @@ These hold for every exam, whether it was typed in or opened from a file.
 - **The dilutions come out right.** They use only flasks that are on the shelf, and each aliquot is
   within 0.005 mL of what c₁V₁ = c₂V₂ gives.
 - **Glassware is counted for each bench** of the fullest sitting, and so is reused between
-  sittings. **Consumables are counted for every attempt and repeat.**
+  sittings. **Consumables are counted for every attempt and repeat.** The store and the order
+  together cover any item that a picked task asks for, on every bench.
 - **Each purchase is just enough.** With what's in store it covers the need, one bottle or pack
   fewer wouldn't, and its cost is the price times the number bought.
 - **No task refers to something that isn't on the shelf,** and saving or deleting one task,

@@ -5,7 +5,7 @@ import ./lab { Lab, is_same_name }
 import ./preparation { Preparation, is_prepared, prepare }
 import ./settings { Settings }
 import ./steps { Batch, Step }
-import ./tasks { ChemicalId, Portion, Task }
+import ./tasks { ChemicalId, Pieces, Portion, Task }
 import ./units { Money }
 
 // It has an entry for everything on the shelf, whether or not the picked tasks need it.
@@ -50,6 +50,33 @@ pub fn make(lab: Lab, settings: Settings) -> Plan {
     preparations: lab.chemicals.keys()
       .map(id => prepare(id, lab.chemicals[id], portions_of(id, picked), settings)),
     supplies: lab.items.keys().map(id => equipment.count(id, lab.items[id], picked, settings)),
+  }
+}
+
+// No bench goes without. What's in store and what's bought cover any pieces that a picked task asks
+// for, on every bench at once.
+pub proof fn equips_every_bench(lab: Lab, settings: Settings, task: Task, pieces: Pieces) {
+  require lab.tasks.values().has(task) and task.is_picked and task.pieces.has(pieces)
+  claim if make(lab, settings) returns plan {
+    any supply in plan.supplies {
+      supply.id == pieces.item
+        and supply.per_student >= pieces.count
+        and supply.item.in_store + supply.purchase.packs * supply.item.pack
+          >= pieces.count * settings.benches()
+    }
+  }
+
+  if make(lab, settings) returns plan and lab.picked() returns picked {
+    prove lab.items.has(pieces.item)
+    prove picked.has(task)
+    prove task.pieces.sum(other => if other.item == pieces.item { other.count } else { 0 })
+      >= pieces.count
+    prove equipment.on_one_bench(pieces.item, picked) >= pieces.count
+    if plan.supplies.first_where(other => other.id == pieces.item) is some(supply) {
+      prove supply.per_student >= pieces.count
+      prove supply.needed >= supply.per_student * settings.benches()
+      prove supply.needed >= pieces.count * settings.benches()
+    }
   }
 }
 

@@ -142,3 +142,15 @@ test "an exam opens from a file just as it loads from the browser, or from neith
   opened.click("Save to a file")
   expect opened.downloads()[0].text() == loaded.downloads()[0].text()
 }
+
+test "every tab is drawn again without a fault when the whole exam is replaced under it" {
+  tab = open_small_exam()
+  tab.click(test_tabs.role(:tab, each("Tasks", "Dilutions", "Order", "Preparation", "Shelf")))
+  before = tab.texts(css("main"))
+  tab.click("Start over")
+  tab.click("Start from the sample")
+  tab.click("Replace")
+  expect tab.texts(css("main")) != before
+  tab.click("Undo")
+  expect tab.texts(css("main")) == before
+}

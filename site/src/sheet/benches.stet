@@ -35,7 +35,7 @@ view Bench(task: Task) {
 }
 
 view PortionRow(portion: Portion) {
-  chemical = store.lab.chemicals.get(portion.chemical) else return
+  chemical = store.lab.chemicals[portion.chemical]
   volume = portion.volume + store.settings.rinse_for(portion.dispenser)
 
   <li>
@@ -44,7 +44,7 @@ view PortionRow(portion: Portion) {
 }
 
 view PiecesRow(pieces: Pieces) {
-  item = store.lab.items.get(pieces.item) else return
+  item = store.lab.items[pieces.item]
 
   <li>
     <span>

@@ -56,7 +56,7 @@ fn delete(id: TaskId, title: Text) {
 }
 
 view PortionLine(portion: Portion) {
-  chemical = store.lab.chemicals.get(portion.chemical) else return
+  chemical = store.lab.chemicals[portion.chemical]
 
   <li>
     <span>
@@ -70,7 +70,7 @@ view PortionLine(portion: Portion) {
 }
 
 view PiecesChip(pieces: Pieces) {
-  item = store.lab.items.get(pieces.item) else return
+  item = store.lab.items[pieces.item]
 
   <li class={item.kind.name}>"{pieces.count} × {item.name}"</li>
 }

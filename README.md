@@ -10,11 +10,29 @@ server. Your exam is kept in the browser, and can be saved to a file for a colle
     stet run --watch    # serves it at http://127.0.0.1:8080, and needs Node 22.15 or later
     stet release        # writes the site to site/dist
 
+## Questions for the owner
+
+The brief doesn't settle these. Each says what the page does today, and the alternative.
+
+1. **Should a stock bottle have a rinse to spare?** It has none, so the sample draws 250 mL of
+   peroxide and orders one 250 mL bottle. A pipette's rinse for each bottle would make that two.
+2. **Should "Keep back" include the pipette's rinse?** It's only what the aliquots take. The rinse
+   is in the flask, but someone who sets aside just that volume has none to rinse with.
+3. **Should what's in store decide the stock?** The weakest one in reach is bought even if the
+   store has plenty of a stronger one, unless you choose that under Dilutions.
+4. **Should Escape ask before it drops an editor's changes?** It acts as Cancel, and doesn't ask.
+5. **Should an exam that can't be read be offered as a file?** The page says so until your first
+   change. Then the text moves to the browser's key `exam.unread`, which the page never shows.
+6. **Should the number of portions have a limit?** It has none, so a total can pass 64 bits, and
+   the plan then stops with an error. That takes 231 portions with every figure at its extreme.
+
 ## Using it
 
 It opens on a sample exam, whose prices are made up. The side panel has the students, the sittings,
 the allowances and the sizes of flask that you own. Undo goes back 100 changes, until you reload
-or edit in another tab.
+or edit in another tab. If another tab changes an entry that you're editing, Save tells you before
+it replaces that. The browser asks before you leave an open editor, a field that you're typing in,
+or changes that it had no room to store.
 
 - **Tasks** is where you tick the tasks, or write your own with what one student needs.
 - **Dilutions** draws each bottle with the solutions that come from it, and shows where each
@@ -38,7 +56,8 @@ The brief leaves these open, so they're decisions.
   aliquot would be under 1 mL, and the sheet warns you if there isn't one.
 - A solution comes from the weakest stock that's strong enough, and is used as supplied if that has
   its strength. If the step would be steeper than your limit, it comes from a stronger solution
-  that's being made anyway, or else from a tenfold intermediate.
+  that's being made anyway, or else from an intermediate. Those go up in tenfold steps, and one
+  that the limit lets you skip isn't made.
 - Stocks are solutions, with one size of bottle for each strength. There's no weighing of solids,
   water has no price, and units and currencies are never converted.
 - A chemical or an item is known by its name, whatever its case, its spacing and any characters
@@ -75,7 +94,8 @@ These hold for every exam, whether it was typed in or opened from a file.
 - **Each purchase is just enough.** With what's in store it covers the need, one bottle or pack
   fewer wouldn't, and its cost is the price times the number bought.
 - **No task refers to something that isn't on the shelf,** and saving or deleting one task,
-  chemical or item leaves the others as they were.
+  chemical or item leaves the others as they were. A save replaces only the entry that it was told
+  to expect. That the editors pass it the one that you saw is only tested.
 
 **The order.** The claims are in site/src/order/lines.stet.
 
@@ -97,7 +117,8 @@ These hold for every exam, whether it was typed in or opened from a file.
 
 - They end at the lists that the views are given. Drawing those, the wording of each line and
   sentence, and writing the CSV are only tested.
-- They take Unicode's rules for whether two names are the same, which a few tests try.
+- They take for granted the test of whether two names are the same, which is only tested, on names
+  that are spelled at random.
 - They say nothing about a sum that's too large for 64 bits, which stops with an error. That would
   take hundreds of portions at the largest volumes, prices and turnout that can be entered.
 
@@ -115,9 +136,10 @@ numbered. The proofs rely on those checks.
   were worked out by hand, in site/src/helpers.tests.
 - That the printed words are enough to work from. site/src/rehearsal.tests opens 24 random exams,
   buys what the order lists, follows the sheet's sentences and serves the students.
-- That the flasks before the last are your largest, and which stronger solution or intermediate is used when no stock is in reach.
-- The editors, and undo, saving, files, numbering a repeated name, a second tab, printing and a
-  phone's screen.
+- That the flasks before the last are your largest, and which stronger solution or intermediate is
+  used when no stock is in reach.
+- The editors, and undo, saving, files, numbering a repeated name, a second tab, asking before you
+  leave, printing and a phone's screen.
 
 To check it all, run `stet prove --thorough` and `stet test --thorough --scripts`.
 

@@ -20,10 +20,7 @@ pub fn work_back(
   claim every step in result { is_made_if_needed(step) and has_right_spare(step, settings) }
   claim every step in result { has_smallest_flask(step, settings) }
   claim every step in result { has_best_stock(step, stocks, choices, settings) }
-  claim every step in result {
-    follows_choice(step, result.map(other => other.strength), stocks, choices, settings)
-  }
-
+  claim follows_choices(result, stocks, choices, settings)
   claim every step in result {
     (step.source is not none) == routes.can_be_made(step.strength, stocks)
   }
@@ -153,8 +150,20 @@ pub spec fn has_best_stock(
   }
 }
 
-// A solution comes from what the coach chose, for as long as it may be made from that.
-pub spec fn follows_choice(
+// Each solution comes from what the coach chose, for as long as it may be made from that.
+pub spec fn follows_choices(
+  steps: [Step],
+  stocks: [Strength],
+  choices: [Choice],
+  settings: Settings,
+) -> Bool {
+  opaque
+
+  rungs = steps.map(step => step.strength)
+  every step in steps { follows_choice(step, rungs, stocks, choices, settings) }
+}
+
+spec fn follows_choice(
   step: Step,
   rungs: [Strength],
   stocks: [Strength],

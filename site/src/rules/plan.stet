@@ -140,9 +140,12 @@ pub fn Plan.in_use(self) -> List<Preparation> {
 
   claim are_distinct(result)
 
-  @preparations
-    .filter(preparation => not preparation.solutions().is_empty())
-    .sorted_by(preparation => -preparation.solutions().size)
+  busy = @preparations.filter(preparation => not preparation.solutions().is_empty())
+
+  // Saying this here makes the proof much quicker.
+  prove busy == @preparations.filter(preparation => preparation.steps.any(step => step.made > 0))
+
+  busy.sorted_by(preparation => -preparation.solutions().size)
 }
 
 // How many flasks of each size are filled, smallest first.

@@ -155,10 +155,7 @@ pub spec fn is_prepared(preparation: Preparation, portions: [Portion], settings:
     and (every step in steps {
       dilution.has_best_stock(step, stocks, preparation.chemical.choices, settings)
     })
-    and (every step in steps {
-      rungs = steps.map(other => other.strength)
-      dilution.follows_choice(step, rungs, stocks, preparation.chemical.choices, settings)
-    })
+    and dilution.follows_choices(steps, stocks, preparation.chemical.choices, settings)
     and preparation.bottles.map(bottle => bottle.stock) == preparation.chemical.stocks
     and every bottle in preparation.bottles { is_bought(bottle, steps) }
 }

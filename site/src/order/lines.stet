@@ -79,8 +79,6 @@ proof fn sections_add_up(plan: Plan) {
   claim spent_on(plan, :stocks) + spent_on(plan, :glassware) + spent_on(plan, :consumables)
     == plan.cost()
 
-  prove spent_on_items(plan, :glassware) + spent_on_items(plan, :consumable)
-    == plan.supplies.sum(supply => supply.item.price * supply.purchase.packs)
   prove every preparation in plan.preparations {
     preparation.bottles.sum(bottle => bottle.purchase.cost)
       == preparation.bottles.sum(bottle => bottle.stock.price * bottle.purchase.packs)

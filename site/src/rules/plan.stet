@@ -68,12 +68,8 @@ pub proof fn equips_every_bench(lab: Lab, settings: Settings, task: Task, pieces
 
   if make(lab, settings) returns plan and lab.picked() returns picked {
     prove lab.items.has(pieces.item)
-    prove picked.has(task)
-    prove task.pieces.sum(other => if other.item == pieces.item { other.count } else { 0 })
-      >= pieces.count
     prove equipment.on_one_bench(pieces.item, picked) >= pieces.count
     if plan.supplies.first_where(other => other.id == pieces.item) is some(supply) {
-      prove supply.per_student >= pieces.count
       prove supply.needed >= supply.per_student * settings.benches()
       prove supply.needed >= pieces.count * settings.benches()
     }

@@ -60,10 +60,10 @@ The brief leaves these open, so they're decisions.
   that the limit lets you skip isn't made.
 - Stocks are solutions, with one size of bottle for each strength. There's no weighing of solids,
   water has no price, and units and currencies are never converted.
-- A chemical or an item is known by its name, whatever its case, its spacing and any characters
-  that can't be seen. If a
-  file or the browser's exam repeats a name, the later entry gets a number, as in "Acid (2)", and
-  you're told before the file is opened. Two different names for one substance aren't pooled.
+- A chemical or an item is known by its name, whatever its case, its spacing and any characters that
+  can't be seen. If a file or the browser's exam repeats a name, the later entry gets a number, as
+  in "Acid (2)", and you're told before the file is opened. Two different names for one substance
+  aren't pooled.
 - The page takes the solutions to be harmless, and knows nothing of hazards or shelf life.
 
 ## What's proved
@@ -80,10 +80,9 @@ These hold for every exam, whether it was typed in or opened from a file.
   over, besides that rinse. The last flask is needed, and a smaller one would either not hold the
   rest or take an aliquot under 1 mL. No aliquot is under 1 mL if you have a larger flask.
 - **Nothing is prepared from a weaker stock.** A source is a stock on the shelf that's at least as
-  strong, or a stronger solution that's made too, and no step is over your limit. It's the one
-  that you chose, for as long as that's allowed, and otherwise the weakest stock in reach, if there
-  is one. A solution goes unmade only if every
-  stock of its chemical is weaker.
+  strong, or a stronger solution that's made too, and no step is over your limit. It's the one that
+  you chose, for as long as that's allowed, and otherwise the weakest stock in reach, if there is
+  one. A solution goes unmade only if every stock of its chemical is weaker.
 - **Matching solutions are pooled.** No two chemicals have the same name, and each strength of a
   chemical is made just once. No two items have the same name either.
 - **The dilutions come out right.** They use only flasks that are on the shelf, and each aliquot is

@@ -1,6 +1,6 @@
 import csv
-import test_tabs { BrowserTab, css, role }
-import ../helpers { enter, open_small_exam, open_with, stocked_exam }
+import test_tabs { BrowserTab, css, open_tab, role }
+import ../helpers { enter, open_small_exam, open_with, stocked_exam, total }
 
 with test_tabs
 
@@ -93,4 +93,25 @@ test "with no task picked, the order says what to do" {
   tab.click("Kinetics")
   tab.click(role(:tab, "Order"))
   expect tab.is_visible("Pick a task, and this will fill in.")
+}
+
+test "the sample orders a second bottle of peroxide, to rinse the pipette with" {
+  tab = open_tab("/")
+  tab.click(role(:tab, "Order"))
+  stocks = cells(tab, "stocks")
+  expect stocks.contains("peroxide, 3 % | 255 mL | 0 mL | 2 × 250 mL bottle | €2.90 | €5.80")
+  expect stocks.contains("Calcium chloride, 1 mol/L | 30 mL | 100 mL | none")
+  expect total(tab) == "€289.50"
+
+  tab.click(role(:tab, "Preparation"))
+  gathered = tab.texts(css(".gather li"))
+  expect gathered.has("Hydrogen peroxide, 3 % 255 mL")
+  expect gathered.has("Calcium chloride, 1 mol/L 30 mL")
+  expect tab.is_visible(
+    "Measure 250 mL of the 3 % stock into a 500 mL flask, and add water to the mark."
+  )
+
+  enter(tab, "Pipette rinse", "0")
+  expect tab.texts(css(".gather li")).has("Hydrogen peroxide, 3 % 250 mL")
+  expect total(tab) == "€286.60"
 }

@@ -157,7 +157,19 @@ pub spec fn is_prepared(preparation: Preparation, portions: [Portion], settings:
     })
     and dilution.follows_choices(steps, stocks, preparation.chemical.choices, settings)
     and preparation.bottles.map(bottle => bottle.stock) == preparation.chemical.stocks
-    and every bottle in preparation.bottles { is_bought(bottle, steps) }
+    and (every bottle in preparation.bottles { is_bought(bottle, steps) })
+    and every bottle in preparation.bottles { never_runs_dry(bottle, steps, settings) }
+}
+
+// When every recipe has been followed, the store and the order still have a pipette's rinse of any
+// stock that went into a flask. With one bottle fewer they'd fall short.
+spec fn never_runs_dry(bottle: Bottle, steps: [Step], settings: Settings) -> Bool {
+  stock = bottle.stock
+  source = Source.stock(stock.strength)
+  is_measured = any step in steps { step.source == source and not step.batches.is_empty() }
+  rinse: Ml = if is_measured { settings.pipette_rinse } else { 0 }
+  left = stock.in_store + stock.size * bottle.purchase.packs - dilution.total_taken(source, steps)
+  left >= rinse and (bottle.purchase.packs == 0 or left - stock.size < rinse)
 }
 
 spec fn is_bought(bottle: Bottle, steps: [Step]) -> Bool {

@@ -14,8 +14,6 @@ server. Your exam is kept in the browser, and can be saved to a file for a colle
 
 The brief doesn't settle these. Each says what the page does today, and the alternative.
 
-1. **Should a stock bottle have a rinse to spare?** It has none, so the sample draws 250 mL of
-   peroxide and orders one 250 mL bottle. A pipette's rinse for each bottle would make that two.
 2. **Should "Keep back" include the pipette's rinse?** It's only what the aliquots take. The rinse
    is in the flask, but someone who sets aside just that volume has none to rinse with.
 3. **Should what's in store decide the stock?** The weakest one in reach is bought even if the
@@ -51,6 +49,9 @@ The brief leaves these open, so they're decisions.
   consumables, but no more glassware and no second rinse.
 - Each portion that's measured by burette or pipette gets one rinse per attempt. A solution that's
   made in a flask and then diluted further has one pipette's rinse to spare.
+- A stock that's measured into any flask needs one pipette's rinse on top of all that's drawn from
+  it, however many flasks or bottles that is. One that's only poured out as supplied gets none. The
+  order and Gather include that rinse, and say so if there is one. The store can cover it.
 - A solution is made in the smallest flask that holds it. Past the largest, it fills that as often
   as it can, and the rest goes in the smallest that holds the rest. A larger flask is used if the
   aliquot would be under 1 mL, and the sheet warns you if there isn't one.
@@ -91,7 +92,8 @@ These hold for every exam, whether it was typed in or opened from a file.
   sittings. **Consumables are counted for every attempt and repeat.** The store and the order
   together cover any item that a picked task asks for, on every bench.
 - **Each purchase is just enough.** With what's in store it covers the need, one bottle or pack
-  fewer wouldn't, and its cost is the price times the number bought.
+  fewer wouldn't, and its cost is the price times the number bought. A stock's need is all that the
+  recipes take from it, and a pipette's rinse if any of that goes into a flask.
 - **No task refers to something that isn't on the shelf,** and saving or deleting one task,
   chemical or item leaves the others as they were. A save replaces only the entry that it was told
   to expect. That the editors pass it the one that you saw is only tested.

@@ -31,8 +31,8 @@ pub fn total(tab: BrowserTab) -> Text { tab.texts(css("#total")).join("") }
 //   Dye 0.1       0                    25          50           5 mL of the stock of 1
 //   Dye 1         24                   0           as supplied  24 mL of the stock of 1
 //
-// The order is 2 bottles of acid at 7.50, none of the dye, 7 burettes at 30, and 2 packs of filter
-// paper at 4.25, which comes to 233.50.
+// Each stock needs 5 mL more to rinse with. The order is 2 bottles of acid at 7.50, none of the
+// dye, 7 burettes at 30, and 2 packs of filter paper at 4.25, which comes to 233.50.
 pub fn open_small_exam() -> BrowserTab { open_with(small_exam) }
 
 pub fn open_with(saved: Str) -> BrowserTab {
@@ -60,8 +60,9 @@ pub const small_exam: Str = embed "small_exam.json"
 //   Base 1        40                 as supplied  40 mL of the stock of 1
 //   Base 0.1      200                250          125 mL of the stock of 0.2
 //
-// The order is 1 bottle of acid at 6 and 2 at 4, 2 of the base at 3.50, 3 pipettes at 5.50, and 3
-// packs of strips at 1.25, which comes to 41.25.
+// Each stock but the base of 1 needs 5 mL more to rinse with. The order is 1 bottle of acid at 6
+// and 2 at 4, 2 of the base at 3.50, 3 pipettes at 5.50, and 3 packs of strips at 1.25, which comes
+// to 41.25.
 pub const stocked_exam: Str = embed "stocked_exam.json"
 
 pub const changed_elsewhere: Str =

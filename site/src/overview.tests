@@ -13,7 +13,7 @@ test "the cost per student is for all their sittings" {
   tab.click("Kinetics")
   tab.type("Who comes", "Everyone sits every time")
 
-  // It takes 3 bottles of acid for 75 mL, 1 of dye for 48 mL, 7 burettes and 3 packs of paper.
+  // It takes 3 bottles of acid for 80 mL, 1 of dye for 48 mL, 7 burettes and 3 packs of paper.
   expect tab.texts(css(".overview dd")) == ["2", "1.6 L", "$25.43", "$254.25"]
 }
 

@@ -8,6 +8,7 @@
 header { padding-bottom: 1rem; border-bottom: 2px solid var(--foreground) }
 header p { margin: 0.2rem 0 0 }
 h2 { margin: 0; font: 600 1.7rem var(--font-heading) }
+.rinse-note { margin-top: 0.4rem }
 
 .printout :global(h3) {
   display: flex;

@@ -23,6 +23,15 @@ pub view Printout(title: Str, children: view()) {
   </article>
 }
 
+// This goes under a list of the stocks that are needed.
+pub view RinseNote() {
+  if not store.plan.rinses_a_stock() { return }
+  <p class="hint rinse-note">
+    "The volumes needed include a pipette rinse of {words.volume(store.settings.pipette_rinse)} "
+    "for each stock that's measured into a flask."
+  </p>
+}
+
 pub view PrintButton() {
   <button class="primary" on.click={Window.print()}><Icon name={icons.printer}/>"Print"</button>
 }

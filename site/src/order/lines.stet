@@ -97,6 +97,7 @@ fn bottle_lines(preparation: Preparation) -> List<Line> {
 
 fn bottle_line(preparation: Preparation, bottle: Bottle) -> Line {
   claim result.name == words.solution(bottle.stock.strength, preparation.chemical)
+  claim result.needed == words.volume(bottle.needed())
   claim result.packs == bottle.purchase.packs
     and result.price == bottle.stock.price
     and result.cost == bottle.purchase.cost
@@ -105,7 +106,7 @@ fn bottle_line(preparation: Preparation, bottle: Bottle) -> Line {
   Line {
     id: "{preparation.id} {stock.strength}",
     name: words.solution(stock.strength, preparation.chemical),
-    needed: words.volume(bottle.drawn),
+    needed: words.volume(bottle.needed()),
     in_store: words.volume(stock.in_store),
     pack: "{words.volume(stock.size)} bottle",
     packs: bottle.purchase.packs,

@@ -2,7 +2,7 @@
 import browser
 import icons { Icon }
 import extra/data_table
-import ../printout { PrintButton, Printout }
+import ../printout { PrintButton, Printout, RinseNote }
 import ../store
 import ../words
 import ./lines { Line, Section }
@@ -56,6 +56,7 @@ view OrderSection(section: Section) {
         }
       }
     </data_table.Table>
+    if section == :stocks { <RinseNote/> }
   </section>
 }
 

@@ -1,6 +1,6 @@
 import csv
 import test_tabs { BrowserTab, css, open_tab, role }
-import ../helpers { enter, open_small_exam, open_with, stocked_exam, total }
+import ../helpers { enter, open_small_exam, open_with, small_exam, stocked_exam, total }
 
 with test_tabs
 
@@ -17,8 +17,8 @@ fn cells(tab: BrowserTab, section: Str) -> Text {
 test "the order has each line that was worked out by hand, and adds up" {
   tab = open_order()
   expect cells(tab, "stocks")
-    == "Acid, 2 mol/L | 52.5 mL | 10 mL | 2 × 25 mL bottle | $7.50 | $15.00 | "
-      + "Dye, 1 % | 29 mL | 40 mL | none | $9.00 | $0.00"
+    == "Acid, 2 mol/L | 57.5 mL | 10 mL | 2 × 25 mL bottle | $7.50 | $15.00 | "
+      + "Dye, 1 % | 34 mL | 40 mL | none | $9.00 | $0.00"
   expect cells(tab, "glassware") == "Burette | 10 | 3 | 7 × single | $30.00 | $210.00"
   expect cells(tab, "consumables") == "Filter paper | 36 | 0 | 2 × pack of 25 | $4.25 | $8.50"
   expect tab.texts(css("h3"))
@@ -32,9 +32,9 @@ test "every opened bottle is on the order, and so is all that the store covers" 
   tab = open_with(stocked_exam)
   tab.click(role(:tab, "Order"))
   expect cells(tab, "stocks")
-    == "Acid, 0.1 mol/L | 335 mL | 50 mL | 2 × 250 mL bottle | €4.00 | €8.00 | "
-      + "Acid, 2 mol/L | 62.5 mL | 0 mL | 1 × 100 mL bottle | €6.00 | €6.00 | "
-      + "Base, 0.2 g/L | 125 mL | 0 mL | 2 × 100 mL bottle | €3.50 | €7.00 | "
+    == "Acid, 0.1 mol/L | 340 mL | 50 mL | 2 × 250 mL bottle | €4.00 | €8.00 | "
+      + "Acid, 2 mol/L | 67.5 mL | 0 mL | 1 × 100 mL bottle | €6.00 | €6.00 | "
+      + "Base, 0.2 g/L | 130 mL | 0 mL | 2 × 100 mL bottle | €3.50 | €7.00 | "
       + "Base, 1 g/L | 40 mL | 500 mL | none | €9.00 | €0.00"
   expect cells(tab, "glassware")
     == "Beaker | 6 | 6 | none | €11.00 | €0.00 | "
@@ -114,4 +114,23 @@ test "the sample orders a second bottle of peroxide, to rinse the pipette with" 
   enter(tab, "Pipette rinse", "0")
   expect tab.texts(css(".gather li")).has("Hydrogen peroxide, 3 % 250 mL")
   expect total(tab) == "€286.60"
+}
+
+test "each printout says that its stocks include the rinse, but only if one does" {
+  tab = open_small_exam()
+  printout = role(:tab, each("Order", "Preparation"))
+  tab.click(printout)
+  expect tab.texts(css(".printout .rinse-note")) == [
+    "The volumes needed include a pipette rinse of 5 mL for each stock that's measured into a flask.",
+  ]
+
+  enter(tab, "Pipette rinse", "0")
+  expect not tab.has_text(css(".printout"), "pipette rinse")
+
+  // That leaves only stocks that are poured out.
+  poured = open_with(small_exam.replace(`"strength": 0.1,`, `"strength": 2,`))
+  poured.click("Kinetics")
+  poured.click(printout)
+  expect poured.has_text(css(".printout"), "700 mL")
+  expect not poured.has_text(css(".printout"), "pipette rinse")
 }

@@ -120,6 +120,10 @@ pub fn Plan.is_complete(self) -> Bool {
   @preparations.all(preparation => preparation.unmade().is_empty())
 }
 
+pub fn Plan.rinses_a_stock(self) -> Bool {
+  @preparations.any(preparation => preparation.bottles.any(bottle => bottle.rinse > 0))
+}
+
 pub fn Plan.needed_supplies(self) -> List<Supply> {
   // That's all that's on a bench, whether or not the store covers it.
   claim result == @supplies.filter(supply => supply.per_student > 0)

@@ -46,6 +46,21 @@ test "a task that isn't picked adds nothing" {
   expect plan.cost() == 0 and plan.preparations.all(preparation => preparation.steps.is_empty())
 }
 
+// Returns what's needed of a stock that's sold by the 100 mL, and how many bottles that takes.
+fn stock_for(poured: [(Strength, tasks.PortionSize)]) -> (Ml, Int) {
+  chemical = Chemical { name: "Acid", stocks: [Stock { strength: 1, size: 100, price: 10 }] }
+  portions = poured.map(((strength, volume)) => Portion { chemical: "acid", strength, volume })
+  one_sitting = Settings { students: 10, sittings: 1, repeat_percent: 0 }
+  bottle = prepare("acid", chemical, portions, one_sitting).bottles[0]
+  (bottle.needed(), bottle.purchase.packs)
+}
+
+test "a stock has one rinse however many flasks it goes into, and none if it's only poured out" {
+  expect stock_for([(1, 2), (0.1, 50), (0.05, 50)]) == (100, 1)
+  expect stock_for([(1, 2.01), (0.1, 50), (0.05, 50)]) == (100.1, 2)
+  expect stock_for([(1, 10)]) == (100, 1)
+}
+
 // There are only a few strengths, so that portions, stocks and choices often meet.
 const strengths: List<Strength> = [0.00004, 0.001, 0.003, 0.02, 0.1, 0.15, 1, 2]
 type Rung = Int where 0 <= it < 8

@@ -2,7 +2,7 @@
 import ./buying { Purchase }
 import ./dilution
 import ./routes { Source }
-import ./settings { Settings }
+import ./settings { Rinse, Settings }
 import ./shelf { Chemical, Stock }
 import ./steps { Step }
 import ./tasks { ChemicalId, Portion }
@@ -11,15 +11,18 @@ import ./units { Ml, Money }
 pub type Bottle {
   pub readonly stock: Stock,
   pub readonly drawn: Ml,
+  pub readonly rinse: Rinse,  // This is for the pipette, on top of what's drawn.
   pub readonly purchase: Purchase,
 }
-  claim @drawn >= 0
+  claim @drawn >= 0 and (@drawn > 0 or @rinse == 0)
   claim buying.is_just_enough(
     @purchase,
-    (@drawn - @stock.in_store).units,
+    (@drawn + @rinse - @stock.in_store).units,
     @stock.size.units,
     @stock.price,
   )
+
+pub fn Bottle.needed(self) -> Ml { @drawn + @rinse }
 
 // It has a bottle for each of its stocks, even one that isn't opened.
 pub type Preparation {
@@ -83,16 +86,20 @@ pub fn prepare(
       == any stock in chemical.stocks { stock.strength >= step.strength }
   }
 
-  bottles = chemical.stocks.map(stock => bottle_for(stock, steps))
+  bottles = chemical.stocks.map(stock => bottle_for(stock, steps, settings))
   Preparation { id, chemical, steps, bottles }
 }
 
-fn bottle_for(stock: Stock, steps: [Step]) -> Bottle {
-  claim result.stock == stock and is_bought(result, steps)
+fn bottle_for(stock: Stock, steps: [Step], settings: Settings) -> Bottle {
+  proved require every step in steps { step.batches.is_empty() or step.taken > 0 }
+  claim result.stock == stock and is_bought(result, steps, settings)
 
-  drawn = dilution.drawn_from(:stock(stock.strength), steps)
-  purchase = buying.buy((drawn - stock.in_store).units, stock.size.units, stock.price)
-  Bottle { stock, drawn, purchase }
+  source = Source.stock(stock.strength)
+  drawn = dilution.drawn_from(source, steps)
+  is_measured = steps.any(step => step.source == source and not step.batches.is_empty())
+  rinse: Rinse = if is_measured { settings.pipette_rinse } else { 0 }
+  purchase = buying.buy((drawn + rinse - stock.in_store).units, stock.size.units, stock.price)
+  Bottle { stock, drawn, rinse, purchase }
 }
 
 pub fn Preparation.cost(self) -> Money {
@@ -157,27 +164,36 @@ pub spec fn is_prepared(preparation: Preparation, portions: [Portion], settings:
     })
     and dilution.follows_choices(steps, stocks, preparation.chemical.choices, settings)
     and preparation.bottles.map(bottle => bottle.stock) == preparation.chemical.stocks
-    and (every bottle in preparation.bottles { is_bought(bottle, steps) })
+    and (every bottle in preparation.bottles { is_bought(bottle, steps, settings) })
     and every bottle in preparation.bottles { never_runs_dry(bottle, steps, settings) }
+}
+
+// A stock has one rinse however many flasks it goes into, and none if it's only poured out.
+spec fn rinse_due(stock: Stock, steps: [Step], settings: Settings) -> Ml {
+  is_measured = any step in steps {
+    step.source == Source.stock(stock.strength) and not step.batches.is_empty()
+  }
+
+  if is_measured { settings.pipette_rinse } else { 0 }
 }
 
 // When every recipe has been followed, the store and the order still have a pipette's rinse of any
 // stock that went into a flask. With one bottle fewer they'd fall short.
 spec fn never_runs_dry(bottle: Bottle, steps: [Step], settings: Settings) -> Bool {
   stock = bottle.stock
-  source = Source.stock(stock.strength)
-  is_measured = any step in steps { step.source == source and not step.batches.is_empty() }
-  rinse: Ml = if is_measured { settings.pipette_rinse } else { 0 }
-  left = stock.in_store + stock.size * bottle.purchase.packs - dilution.total_taken(source, steps)
+  rinse = rinse_due(stock, steps, settings)
+  taken = dilution.total_taken(:stock(stock.strength), steps)
+  left = stock.in_store + stock.size * bottle.purchase.packs - taken
   left >= rinse and (bottle.purchase.packs == 0 or left - stock.size < rinse)
 }
 
-spec fn is_bought(bottle: Bottle, steps: [Step]) -> Bool {
+spec fn is_bought(bottle: Bottle, steps: [Step], settings: Settings) -> Bool {
   stock = bottle.stock
   bottle.drawn == dilution.total_taken(:stock(stock.strength), steps)
+    and bottle.rinse == rinse_due(stock, steps, settings)
     and buying.is_just_enough(
       bottle.purchase,
-      (bottle.drawn - stock.in_store).units,
+      (bottle.drawn + bottle.rinse - stock.in_store).units,
       stock.size.units,
       stock.price,
     )

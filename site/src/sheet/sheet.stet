@@ -1,5 +1,5 @@
 // The Preparation tab, which is the sheet for the technician to work from.
-import ../printout { PrintButton, Printout }
+import ../printout { PrintButton, Printout, RinseNote }
 import ../rules/shelf { Chemical }
 import ../rules/steps { Step }
 import ../store
@@ -39,6 +39,7 @@ view Gather() {
       <dt>"Stocks"</dt>
       <dd>
         <Stocks/>
+        <RinseNote/>
       </dd>
       if not @fills.is_empty() {
         <dt>"Flasks to fill"</dt>
@@ -56,7 +57,7 @@ view Stocks() {
       <li>
         <span>{words.solution(opened.bottle.stock.strength, opened.chemical)}</span>
         " "
-        <b>{words.volume(opened.bottle.drawn)}</b>
+        <b>{words.volume(opened.bottle.needed())}</b>
       </li>
     }
   </ul>

@@ -11,7 +11,7 @@ fn open_sheet() -> BrowserTab {
 
 test "the sheet says what to gather" {
   tab = open_sheet()
-  expect tab.texts(css(".gather li")) == ["Dye, 1 % 29 mL", "Acid, 2 mol/L 52.5 mL"]
+  expect tab.texts(css(".gather li")) == ["Dye, 1 % 34 mL", "Acid, 2 mol/L 57.5 mL"]
 
   // The water is 45 + 225 + 997.5 + 490 mL.
   expect tab.texts(css(".gather dd"))[1..]
@@ -42,10 +42,10 @@ test "every opened bottle is gathered, and each solution names the one that it c
   tab = open_with(stocked_exam)
   tab.click(role(:tab, "Preparation"))
   expect tab.texts(css(".gather li")) == [
-    "Acid, 2 mol/L 62.5 mL",
-    "Acid, 0.1 mol/L 335 mL",
+    "Acid, 2 mol/L 67.5 mL",
+    "Acid, 0.1 mol/L 340 mL",
     "Base, 1 g/L 40 mL",
-    "Base, 0.2 g/L 125 mL",
+    "Base, 0.2 g/L 130 mL",
   ]
 
   // The water is 187.5 + 225 + 125 mL. Nothing is kept back of the acid that's poured out, since

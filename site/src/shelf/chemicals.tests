@@ -16,9 +16,9 @@ test "a stock's price and what's in store go straight to the total" {
   expect tab.texts(css(".chemicals tbody tr:has(input) td"))[..3] == ["Acid", "2 mol/L", "25 mL"]
   enter(tab, "Price of Acid, 2 mol/L", "10")
   expect total(tab) == "$238.50"
-  enter(tab, "Acid, 2 mol/L in store", "27.49")
+  enter(tab, "Acid, 2 mol/L in store", "32.49")
   expect total(tab) == "$238.50"
-  enter(tab, "Acid, 2 mol/L in store", "27.5")
+  enter(tab, "Acid, 2 mol/L in store", "32.5")
   expect total(tab) == "$228.50"
 }
 

@@ -1,4 +1,4 @@
-import test_tabs { BrowserTab, css, role }
+import test_tabs { BrowserTab, css, open_tab, role }
 import ../helpers { enter, open_small_exam, open_with, stocked_exam }
 
 with test_tabs
@@ -128,4 +128,19 @@ test "a printout has the sheet and any shortfall, but none of the controls" {
   tab.set_printing(true)
   expect tab.is_visible("Preparation sheet") and tab.is_visible(css(".shortfalls"))
   expect not controls.any(control => tab.is_visible(control))
+}
+
+test "what's kept back includes the pipette's rinse, and says so if there is one" {
+  tab = open_tab("/")
+  tab.click(role(:tab, "Preparation"))
+  expect tab.is_visible(
+    "Keep back 42.5 mL for the dilutions below. That includes a pipette rinse of 5 mL."
+  )
+  expect tab.is_visible(
+    "This is only for the dilutions below, which take 105 mL. That includes a pipette rinse of 5 mL."
+  )
+
+  enter(tab, "Pipette rinse", "0")
+  expect tab.is_visible("Keep back 37.5 mL for the dilutions below.")
+  expect tab.is_visible("This is only for the dilutions below, which take 100 mL.")
 }

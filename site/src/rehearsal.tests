@@ -58,7 +58,7 @@ fn gather(tab: BrowserTab) -> Map<Label, Ml> {
 // Returns what's left of each solution for the students.
 fn follow_recipes(tab: BrowserTab, settings: Settings, gathered: Map<Label, Ml>) -> Map<Label, Ml> {
   var stocks = copy gathered, solutions = Map<Label, Ml>(), kept_back = Map<Label, Ml>()
-  var flasks = Map<Ml, Int>(), water = Ml(0), rinsed = Set<Label>()
+  var flasks = Map<Ml, Int>(), water = Ml(0), rinsed = Set<(Label, Bool)>()
   for at, heading in tab.texts(css(".jobs h4")) {
     label = label_in(heading)
     var made = Ml(0), flask_count = 0, is_mixed = false, is_warned = false, is_hard = false
@@ -73,12 +73,13 @@ fn follow_recipes(tab: BrowserTab, settings: Settings, gathered: Map<Label, Ml>)
         expect (aliquot.units * from.units - size.units * label.1.units).abs() * 2 <= from.units
         expect settings.flasks.any(flask => flask == size)
         source: Label = (label.0, from)
-        if sentence.contains("stock") {
-          if not rinsed.has(source) { stocks[source] -= settings.pipette_rinse }
-          rinsed.add(source)
-          stocks[source] -= aliquot * count
+        is_stock = sentence.contains("stock")
+        rinse: Ml = if rinsed.has((source, is_stock)) { 0 } else { settings.pipette_rinse }
+        rinsed.add((source, is_stock))
+        if is_stock {
+          stocks[source] -= rinse + aliquot * count
         } else {
-          kept_back[source] -= aliquot * count
+          kept_back[source] -= rinse + aliquot * count
         }
 
         made += size * count

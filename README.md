@@ -14,10 +14,6 @@ server. Your exam is kept in the browser, and can be saved to a file for a colle
 
 The brief doesn't settle these. Each says what the page does today, and the alternative.
 
-2. **Should "Keep back" include the pipette's rinse?** It's only what the aliquots take. The rinse
-   is in the flask, but someone who sets aside just that volume has none to rinse with.
-3. **Should what's in store decide the stock?** The weakest one in reach is bought even if the
-   store has plenty of a stronger one, unless you choose that under Dilutions.
 4. **Should Escape ask before it drops an editor's changes?** It acts as Cancel, and doesn't ask.
 5. **Should an exam that can't be read be offered as a file?** The page says so until your first
    change. Then the text moves to the browser's key `exam.unread`, which the page never shows.
@@ -48,7 +44,8 @@ The brief leaves these open, so they're decisions.
 - Repeats are a percentage of the attempts, rounded up to whole ones. A repeat uses solutions and
   consumables, but no more glassware and no second rinse.
 - Each portion that's measured by burette or pipette gets one rinse per attempt. A solution that's
-  made in a flask and then diluted further has one pipette's rinse to spare.
+  made in a flask and then diluted further has one pipette's rinse to spare. The volume that the
+  sheet says to keep back, or that an intermediate's dilutions take, includes that rinse.
 - A stock that's measured into any flask needs one pipette's rinse on top of all that's drawn from
   it, however many flasks or bottles that is. One that's only poured out as supplied gets none. The
   order and Gather include that rinse, and say so if there is one. The store can cover it.
@@ -58,7 +55,7 @@ The brief leaves these open, so they're decisions.
 - A solution comes from the weakest stock that's strong enough, and is used as supplied if that has
   its strength. If the step would be steeper than your limit, it comes from a stronger solution
   that's being made anyway, or else from an intermediate. Those go up in tenfold steps, and one
-  that the limit lets you skip isn't made.
+  that the limit lets you skip isn't made. What's in store doesn't decide which stock is used.
 - Stocks are solutions, with one size of bottle for each strength. There's no weighing of solids,
   water has no price, and units and currencies are never converted.
 - A chemical or an item is known by its name, whatever its case, its spacing and any characters that
@@ -75,7 +72,8 @@ These hold for every exam, whether it was typed in or opened from a file.
 
 - **There's enough.** Each solution that's made covers every picked task's portions for every
   attempt, rinse and repeat, and all that's drawn from it for dilutions. Flasks that are drawn from
-  have a pipette's rinse to spare.
+  have a pipette's rinse to spare. What's kept back is just that rinse and those dilutions, and the
+  rest serves the students.
 - **Little is wasted.** Nothing is made unless a student or a dilution needs it. A stock that's used
   as supplied is poured out exactly, and other solutions have less than your largest flask left
   over, besides that rinse. The last flask is needed, and a smaller one would either not hold the

@@ -127,7 +127,7 @@ pub spec fn has_right_spare(step: Step, settings: Settings) -> Bool {
   if step.made == 0 { return true }
   if step.is_as_supplied() { return spare == 0 }
   rinse = if step.for_dilutions > 0 { settings.pipette_rinse } else { 0 }
-  spare >= rinse and any size in settings.flasks { spare - rinse < size }
+  step.margin == rinse and spare >= rinse and any size in settings.flasks { spare - rinse < size }
 }
 
 pub spec fn has_smallest_flask(step: Step, settings: Settings) -> Bool {

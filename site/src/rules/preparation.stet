@@ -1,6 +1,7 @@
 // The work on one chemical: the solutions to make, and the bottles to buy for them.
 import ./buying { Purchase }
 import ./dilution
+import ./pooling
 import ./routes { Source }
 import ./settings { Rinse, Settings }
 import ./shelf { Chemical, Stock }
@@ -100,6 +101,22 @@ fn bottle_for(stock: Stock, steps: [Step], settings: Settings) -> Bottle {
   rinse: Rinse = if is_measured { settings.pipette_rinse } else { 0 }
   purchase = buying.buy((drawn + rinse - stock.in_store).units, stock.size.units, stock.price)
   Bottle { stock, drawn, rinse, purchase }
+}
+
+// What's kept back of a solution rinses the pipette and makes every dilution, with nothing over.
+// The rest still serves the students.
+pub proof fn keeps_back_enough(
+  preparation: Preparation,
+  portions: [Portion],
+  settings: Settings,
+  step: Step,
+) {
+  require is_prepared(preparation, portions, settings) and preparation.steps.has(step)
+  spec aliquots = dilution.total_taken(:solution(step.strength), preparation.steps)
+  claim if step.made > 0 and aliquots > 0 {
+    step.kept_back() == aliquots + settings.pipette_rinse
+      and step.made - step.kept_back() >= pooling.owed(step.strength, portions, settings)
+  }
 }
 
 pub fn Preparation.cost(self) -> Money {

@@ -17,6 +17,7 @@ pub type Step {
   pub readonly strength: Strength,
   pub readonly demand: Demand,
   pub readonly for_dilutions: Ml,
+  pub readonly margin: Rinse = 0,  // This rinses the pipette that the dilutions are measured with.
   pub readonly source: Source?,
   pub readonly batches: List<Batch> = [],
   pub readonly made: Ml = 0,
@@ -24,7 +25,7 @@ pub type Step {
 }
   // Nothing is prepared from something weaker, and what's prepared is enough for both its uses.
   claim if @source is some(source) { source.strength() >= @strength }
-  claim if @source is not none { @made >= @demand.total + @for_dilutions }
+  claim if @source is not none { @made >= @demand.total + @for_dilutions + @margin }
   claim if @source is none { @made == 0 and @taken == 0 and @batches.is_empty() }
   claim @source != Source.solution(@strength)
   claim @for_dilutions >= 0 and 0 <= @taken <= @made
@@ -80,7 +81,7 @@ pub fn Step.new(
   claim every batch in result.batches { sizes.has(batch.fill.size) }
   claim if not result.batches.is_empty() {
     spare = result.made - demand.total - for_dilutions - margin
-    spare >= 0 and any size in sizes { spare < size }
+    result.margin == margin and spare >= 0 and any size in sizes { spare < size }
   }
 
   claim has_right_flasks(result, sizes, margin)
@@ -111,7 +112,7 @@ pub fn Step.new(
 
   made = batches.sum(batch => batch.fill.size * batch.fill.count)
   taken = batches.sum(batch => batch.aliquot * batch.fill.count)
-  Step { strength, demand, for_dilutions, source, batches, made, taken }
+  Step { strength, demand, for_dilutions, margin, source, batches, made, taken }
 }
 
 fn aliquot_for(flask: FlaskSize, from: Strength, to: Strength) -> Ml {
@@ -122,6 +123,8 @@ fn aliquot_for(flask: FlaskSize, from: Strength, to: Strength) -> Ml {
 }
 
 pub fn Step.needed(self) -> Ml { @demand.total + @for_dilutions }
+
+pub fn Step.kept_back(self) -> Ml { @for_dilutions + @margin }
 
 pub fn Step.left_over(self) -> Ml { max(@made - @needed(), 0) }
 

@@ -35,11 +35,13 @@ pub fn for_step(step: Step, chemical: Chemical) -> List<Text> {
 }
 
 fn for_dilutions(step: Step) -> Text {
-  volume = words.volume(step.for_dilutions)
+  volume = words.volume(step.kept_back())
+  rinse = words.volume(step.margin)
+  note = if step.margin > 0 { " That includes a pipette rinse of {rinse}." } else { "" }
   if step.is_intermediate() {
-    "This is only for the dilutions below, which take {volume}."
+    "This is only for the dilutions below, which take {volume}.{note}"
   } else {
-    "Keep back {volume} for the dilutions below."
+    "Keep back {volume} for the dilutions below.{note}"
   }
 }
 

@@ -25,14 +25,14 @@ test "each solution comes after its source, with its recipe" {
     "Pour out 24 mL of the 1 % stock, just as it comes.",
     "Dye, 0.1 % 50 mL",
     "Measure 5 mL of the 1 % stock into a 50 mL flask, and add water to the mark.",
-    "This is only for the dilutions below, which take 25 mL.",
+    "This is only for the dilutions below, which take 30 mL. That includes a pipette rinse of 5 mL.",
     "Dye, 0.01 % 250 mL",
     "Measure 25 mL of the 0.1 % solution into a 250 mL flask, and add water to the mark.",
     "Acid, 0.1 mol/L 1050 mL",
     "Measure 50 mL of the 2 mol/L stock into a 1000 mL flask, and add water to the mark.",
     "Measure 2.5 mL of the 2 mol/L stock into a 50 mL flask, and add water to the mark.",
     "Combine the flasks, and mix well.",
-    "Keep back 10 mL for the dilutions below.",
+    "Keep back 15 mL for the dilutions below. That includes a pipette rinse of 5 mL.",
     "Acid, 0.002 mol/L 500 mL",
     "Measure 10 mL of the 0.1 mol/L solution into a 500 mL flask, and add water to the mark.",
   ]
@@ -142,5 +142,7 @@ test "what's kept back includes the pipette's rinse, and says so if there is one
 
   enter(tab, "Pipette rinse", "0")
   expect tab.is_visible("Keep back 37.5 mL for the dilutions below.")
-  expect tab.is_visible("This is only for the dilutions below, which take 100 mL.")
+
+  // Without the students' rinses, their ascorbic acid fits in a flask of half the size.
+  expect tab.is_visible("This is only for the dilutions below, which take 50 mL.")
 }

@@ -1,0 +1,61 @@
+// Exams whose total is near the most that can be worked out, or past it.
+import json
+import test_tabs { css, role }
+import ./helpers { enter, open_with, total }
+import ./rules/exam { Exam }
+import ./rules/lab { Lab }
+import ./rules/settings { Settings }
+import ./rules/shelf { Chemical, Item, Stock }
+import ./rules/tasks { ChemicalId, Pieces, Portion, Task }
+
+with test_tabs
+
+const too_large: Str = "The figures are too large to work out."
+
+// That's 10,000 attempts and 30,000 repeats.
+const crowd = Settings {
+  students: 500,
+  sittings: 20,
+  attendance: :everyone,
+  repeat_percent: 300,
+  burette_rinse: 100,
+}
+
+// A portion takes 41,000,000 bottles, and a row of vials 4,000,000 packs, at $10,000,000 each. The
+// portions are dealt out between the chemicals and their stocks.
+fn costly_exam(portions: Int, chemicals: Int = 1, stocks: Int = 1, vials: Int = 0) -> Text {
+  var lab = Lab()
+  ids = [ChemicalId("acid"), ChemicalId("base")]
+  weak = Stock { strength: 1, size: 1, price: 10_000_000 }
+  bottles: List<Stock> = [weak, Stock { ..weak, strength: 2 }]
+  lab.save_chemical(ids[0], Chemical { name: "Acid", stocks: bottles })
+  lab.save_chemical(ids[1], Chemical { name: "Base", stocks: bottles })
+  lab.save_item("vial", Item { name: "Vial", kind: :consumable, price: 10_000_000 })
+  lab.save_task("task", Task {
+    title: "Titration",
+    portions: List.filled_by(portions, at => Portion {
+      chemical: ids[at % chemicals],
+      strength: bottles[at % stocks].strength,
+      volume: 1000,
+      dispenser: :burette,
+    }),
+    pieces: List.filled(vials, Pieces { item: "vial", count: 100 }),
+  })
+
+  json.encode(Exam { title: "", currency: "USD", settings: crowd, lab })
+}
+
+test "a total that's too large is reported in place of the plan, until it fits" {
+  set_time_limit(3m)
+  expect total(open_with(costly_exam(200))) == "$82,000,000,000,000,000.00"
+
+  tab = open_with(costly_exam(240))
+  expect tab.is_visible(too_large) and total(tab) == ""
+  tab.reload()
+  expect tab.is_visible(too_large)
+
+  enter(tab, "Students", "1")
+  expect not tab.is_visible(too_large) and total(tab) == "$196,800,000,000,000.00"
+  tab.click("Undo")
+  expect tab.is_visible(too_large)
+}

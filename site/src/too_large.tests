@@ -59,3 +59,19 @@ test "a total that's too large is reported in place of the plan, until it fits" 
   tab.click("Undo")
   expect tab.is_visible(too_large)
 }
+
+// The most is 2^63 - 1 cents, or about $92,233 trillion. 224 portions come to $91,840 trillion, and
+// each row of vials to $40 trillion.
+test "whichever sum is the first that's too large, no tab has a plan, and until then all do" {
+  set_time_limit(5m)
+  (chemicals, stocks) = each((1, 1), (1, 2), (2, 1))
+  (portions, vials, fits) = each((224, 9, true), (224, 10, false), (225, 0, false))
+  tab = open_with(costly_exam(portions, chemicals: chemicals, stocks: stocks, vials: vials))
+  expect total(tab) == if fits { "$92,200,000,000,000,000.00" } else { "" }
+
+  for shown in ["Dilutions", "Order", "Preparation"] {
+    tab.click(role(:tab, shown))
+    expect tab.is_visible(too_large) == not fits
+    expect (tab.count(css(".family, .printout, [role=tabpanel] button")) > 0) == fits
+  }
+}

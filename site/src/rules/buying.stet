@@ -15,6 +15,7 @@ pub spec fn is_just_enough(purchase: Purchase, lacking: Int, pack: Int, price: P
 pub fn buy(lacking: Int, pack: Int, price: Price) -> Purchase {
   require pack >= 1
   claim is_just_enough(result, lacking, pack, price)
+  claim never panics
 
   packs = max(lacking, 0).ceil_div(pack)
   Purchase { packs, cost: price * packs }

@@ -96,6 +96,7 @@ pub fn portions_of(id: ChemicalId, picked: [Task]) -> List<Portion> {
 }
 
 pub fn Plan.cost(self) -> Money {
+  claim never panics
   claim result
     == @preparations.sum(
       preparation => preparation.bottles.sum(bottle => bottle.stock.price * bottle.purchase.packs)

@@ -17,8 +17,6 @@ The brief doesn't settle these. Each says what the page does today, and the alte
 4. **Should Escape ask before it drops an editor's changes?** It acts as Cancel, and doesn't ask.
 5. **Should an exam that can't be read be offered as a file?** The page says so until your first
    change. Then the text moves to the browser's key `exam.unread`, which the page never shows.
-6. **Should the number of portions have a limit?** It has none, so a total can pass 64 bits, and
-   the plan then stops with an error. That takes 231 portions with every figure at its extreme.
 
 ## Using it
 
@@ -62,6 +60,9 @@ The brief leaves these open, so they're decisions.
   can't be seen. If a file or the browser's exam repeats a name, the later entry gets a number, as
   in "Acid (2)", and you're told before the file is opened. Two different names for one substance
   aren't pooled.
+- There's no limit on portions. If the figures are too large to work out, as a total over about
+  92,233 trillion is, the page says so in place of the plan, and has no order or sheet. You can
+  still change the exam, and the plan comes back once it fits.
 - The page takes the solutions to be harmless, and knows nothing of hazards or shelf life.
 
 ## What's proved
@@ -92,6 +93,8 @@ These hold for every exam, whether it was typed in or opened from a file.
 - **Each purchase is just enough.** With what's in store it covers the need, one bottle or pack
   fewer wouldn't, and its cost is the price times the number bought. A stock's need is all that the
   recipes take from it, and a pipette's rinse if any of that goes into a flask.
+- **A cost that's too large is never an error.** Pricing a purchase, or adding up a list of costs,
+  gives either the exact figure or "too large", and the second only if it's past 64 bits.
 - **No task refers to something that isn't on the shelf,** and saving or deleting one task,
   chemical or item leaves the others as they were. A save replaces only the entry that it was told
   to expect. That the editors pass it the one that you saw is only tested.
@@ -118,8 +121,8 @@ These hold for every exam, whether it was typed in or opened from a file.
   sentence, and writing the CSV are only tested.
 - They take for granted the test of whether two names are the same, which is only tested, on names
   that are spelled at random.
-- They say nothing about a sum that's too large for 64 bits, which stops with an error. That would
-  take hundreds of portions at the largest volumes, prices and turnout that can be entered.
+- That the rest of the page never stops with an error is only tested. One solution's volume could
+  still pass 64 bits, but that takes over a billion portions, which is more than a browser can read.
 
 ## What's checked as it runs
 

@@ -7,7 +7,7 @@ import widgets/tooltips
 import ./dilutions/diagram { Dilutions }
 import ./leaving
 import ./order/order { Order }
-import ./overview { Overview, Shortfalls }
+import ./overview { NoPlan, Overview, Shortfalls }
 import ./setup { Setup }
 import ./sheet/sheet { Sheet }
 import ./shelf/shelves { Shelves }
@@ -66,7 +66,7 @@ view Page() {
         </p>
       }
       <Overview/>
-      <Shortfalls/>
+      if store.plan is some(plan) { <Shortfalls plan={plan}/> } else { <NoPlan/> }
       <tabs.Tabs
         id="views"
         class="tabs screen-only"
@@ -78,12 +78,13 @@ view Page() {
         view label(choice) { {choice.label} }
       </tabs.Tabs>
       <tabs.Panel id="views">
-        match @shown {
-          :tasks => <TaskCards/>
-          :dilutions => <Dilutions/>
-          :order => <Order/>
-          :sheet => <Sheet/>
-          :shelf => <Shelves/>
+        match (@shown, store.plan) {
+          (:tasks, _) => <TaskCards/>
+          (:shelf, _) => <Shelves/>
+          (:dilutions, some(plan)) => <Dilutions plan={plan}/>
+          (:order, some(plan)) => <Order plan={plan}/>
+          (:sheet, some(plan)) => <Sheet plan={plan}/>
+          (_, none) => <p class="empty">"This will fill in once the figures fit."</p>
         }
       </tabs.Panel>
     </main>

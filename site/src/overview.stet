@@ -1,13 +1,11 @@
 // The exam's title and its main figures, which stay above every tab.
+import ./rules/plan { Plan }
 import ./rules/preparation { Preparation }
 import ./rules/steps { Step }
 import ./store
 import ./words
 
 pub view Overview() {
-  live solutions = store.plan.solutions()
-  live cost = store.plan.cost()
-
   <header class="overview screen-only">
     <input
       class="title"
@@ -16,24 +14,37 @@ pub view Overview() {
       value={store.exam.title}
       on.change={store.change(it => it.title = value.trim())}
     />
-    <dl>
-      <div><dt>"Solutions"</dt><dd>"{@solutions.size}"</dd></div>
-      <div><dt>"Volume"</dt><dd>{words.liters(@solutions.sum(step => step.made))}</dd></div>
-      <div>
-        <dt>"Per student"</dt><dd>{store.money(@cost.div(store.settings.students, :half_up))}</dd>
-      </div>
-      <div class="total"><dt>"To order"</dt><dd id="total">{store.money(@cost)}</dd></div>
-    </dl>
+    if store.plan is some(plan) { <Figures plan={plan}/> }
   </header>
 }
 
+view Figures(plan: Plan) {
+  live cost = plan.cost()
+
+  <dl>
+    <div><dt>"Solutions"</dt><dd>"{plan.solutions().size}"</dd></div>
+    <div><dt>"Volume"</dt><dd>{words.liters(plan.volume)}</dd></div>
+    <div>
+      <dt>"Per student"</dt><dd>{store.money(@cost.div(store.settings.students, :half_up))}</dd>
+    </div>
+    <div class="total"><dt>"To order"</dt><dd id="total">{store.money(@cost)}</dd></div>
+  </dl>
+}
+
+pub view NoPlan() {
+  <p class="alert danger" role="alert">
+    <strong>"The figures are too large to work out."</strong>
+    " Lower the students, the portions or the prices, and the plan will come back."
+  </p>
+}
+
 // This is printed too, since an order or a sheet that lacks a solution mustn't look complete.
-pub view Shortfalls() {
-  if not store.plan.is_complete() {
+pub view Shortfalls(plan: Plan) {
+  if not plan.is_complete() {
     <div class="alert danger shortfalls" role="alert">
       <strong>"Some solutions can't be made, so the order and the recipes leave them out."</strong>
       <ul>
-        for preparation in store.plan.preparations {
+        for preparation in plan.preparations {
           for step in preparation.unmade() key step.strength {
             <li>{explain(step, preparation)}</li>
           }

@@ -1,5 +1,6 @@
 // A document that's shown as a sheet of paper, and is all that's printed.
 import icons { Icon }
+import ./rules/plan { Plan }
 import ./store
 import ./words
 
@@ -24,8 +25,8 @@ pub view Printout(title: Str, children: view()) {
 }
 
 // This goes under a list of the stocks that are needed.
-pub view RinseNote() {
-  if not store.plan.rinses_a_stock() { return }
+pub view RinseNote(plan: Plan) {
+  if not plan.rinses_a_stock() { return }
   <p class="hint rinse-note">
     "The volumes needed include a pipette rinse of {words.volume(store.settings.pipette_rinse)} "
     "for each stock that's measured into a flask."

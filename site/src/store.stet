@@ -5,10 +5,10 @@ import uuid
 import extra/undo
 import ./rules/exam { Exam }
 import ./rules/kept_exam
-import ./rules/plan
+import ./rules/plan { Plan }
 import ./rules/shelf { Chemical, Item }
 import ./rules/tasks { ChemicalId, ItemId, Task, TaskId }
-import ./rules/units { Money }
+import ./rules/units { Money, TooLarge }
 import ./sample/sample
 
 var history = undo.History<Exam>.new(max_steps: 100)
@@ -24,7 +24,7 @@ live saved = storage.slot(
 pub live exam = @saved.value
 pub live settings = @exam.settings
 pub live lab = @exam.lab
-pub live plan = plan.make(@lab, @settings)
+pub live plan: Plan? = plan.make(@lab, @settings) catch TooLarge(_) { none }
 pub live is_unreadable = @saved.is_unreadable
 pub live has_failed_to_save = @saved.has_failed
 pub live can_undo = @history.can_undo()

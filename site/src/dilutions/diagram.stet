@@ -1,4 +1,5 @@
 // The Dilutions tab, which draws each stock bottle with the solutions that branch from it.
+import ../rules/plan { Plan }
 import ../rules/preparation { Bottle, Preparation }
 import ../rules/routes { Source }
 import ../rules/steps { Step }
@@ -8,8 +9,8 @@ import ../words
 import ./shares { Shares }
 import ./vessels { BottlePicture, FlaskPicture }
 
-pub view Dilutions() {
-  live preparations = store.plan.in_use()
+pub view Dilutions(plan: Plan) {
+  live preparations = plan.in_use()
 
   <div class="lead">
     <p>"Each bottle feeds the solutions that branch from it. The figures are in mL."</p>
@@ -89,7 +90,7 @@ view SolutionNode(preparation: Preparation, step: Step, stock: Strength) {
 
 view SourcePicker(preparation: Preparation, step: Step) {
   live options = preparation.sources_for(step, store.settings)
-  live place = store.plan.preparations.find_where(other => other.id == preparation.id) else 0
+  live place = store.lab.chemicals.keys().find(preparation.id) else 0
 
   fn choose(at: Int) {
     (id, strength) = (copy preparation.id, step.strength)

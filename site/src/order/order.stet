@@ -3,33 +3,34 @@ import browser
 import icons { Icon }
 import extra/data_table
 import ../printout { PrintButton, Printout, RinseNote }
+import ../rules/plan { Plan }
 import ../store
 import ../words
 import ./lines { Line, Section }
 
-pub view Order() {
+pub view Order(plan: Plan) {
   fn download() {
-    text = lines.to_csv(store.plan, store.exam.currency) else return
+    text = lines.to_csv(plan, store.exam.currency) else return
     Files.download(File([text], "{words.file_name(store.exam.title)}-order.csv"))
   }
 
   <div class="lead">
     <p>"Whole bottles and packs, less what's already in the store."</p>
-    <button disabled={not store.plan.is_complete()} on.click={download()}>
+    <button disabled={not plan.is_complete()} on.click={download()}>
       <Icon name={icons.download}/>"Download CSV"
     </button>
     <PrintButton/>
   </div>
   <Printout title="Order">
-    for section in Section.all { <OrderSection section={section}/> }
+    for section in Section.all { <OrderSection plan={plan} section={section}/> }
     <p class="grand-total">
-      <span>"Total"</span> " " <span>{store.money(store.plan.cost())}</span>
+      <span>"Total"</span> " " <span>{store.money(plan.cost())}</span>
     </p>
   </Printout>
 }
 
-view OrderSection(section: Section) {
-  live rows = lines.of(store.plan, section)
+view OrderSection(plan: Plan, section: Section) {
+  live rows = lines.of(plan, section)
   live columns = [
     data_table.column("name", "Item", cell_class: "wrap"),
     data_table.column("needed", "Needed", sortable: false, numeric: true),
@@ -56,7 +57,7 @@ view OrderSection(section: Section) {
         }
       }
     </data_table.Table>
-    if section == :stocks { <RinseNote/> }
+    if section == :stocks { <RinseNote plan={plan}/> }
   </section>
 }
 

@@ -1,5 +1,5 @@
 // Turns an amount that's needed into whole packs or bottles, and their cost.
-import ./units { Money, Price }
+import ./units { Money, Price, TooLarge }
 
 pub data Purchase { packs: Int, cost: Money }
 
@@ -14,11 +14,13 @@ pub spec fn is_just_enough(purchase: Purchase, lacking: Int, pack: Int, price: P
 // `lacking` and `pack` are in the same unit. `lacking` is negative if the store has some to spare.
 pub fn buy(lacking: Int, pack: Int, price: Price) -> Purchase {
   require pack >= 1
-  claim is_just_enough(result, lacking, pack, price)
+  claim if succeeds { is_just_enough(result, lacking, pack, price) }
+  claim fails == (price.units * max(lacking, 0).ceil_div(pack) > Int.max_value())
   claim never panics
 
   packs = max(lacking, 0).ceil_div(pack)
-  Purchase { packs, cost: price * packs }
+  cents = price.units.checked_mul(packs) else fail TooLarge {}
+  Purchase { packs, cost: Money.units(cents) }
 }
 
 expect buy(100, 100, 2.5) == Purchase { packs: 1, cost: 2.5 }

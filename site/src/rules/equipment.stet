@@ -35,11 +35,13 @@ pub spec fn is_counted(supply: Supply, picked: [Task], settings: Settings) -> Bo
 }
 
 pub fn count(id: ItemId, item: Item, picked: [Task], settings: Settings) -> Supply {
-  claim result.id == id and result.item == item
-  claim is_counted(result, picked, settings)
+  claim if succeeds { result.id == id and result.item == item }
+  claim if succeeds { is_counted(result, picked, settings) }
 
   // Over all the sittings, no student goes without.
-  claim result.needed * settings.sittings >= on_one_bench(id, picked) * settings.attempts()
+  claim if succeeds {
+    result.needed * settings.sittings >= on_one_bench(id, picked) * settings.attempts()
+  }
 
   per_student =
     picked.sum(task => task.pieces.sum(pieces => if pieces.item == id { pieces.count } else { 0 }))

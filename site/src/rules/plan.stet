@@ -6,10 +6,17 @@ import ./preparation { Preparation, is_prepared, prepare }
 import ./settings { Settings }
 import ./steps { Batch, Step }
 import ./tasks { ChemicalId, Pieces, Portion, Task }
-import ./units { Money }
+import ./units { Ml, Money, add_up }
 
 // It has an entry for everything on the shelf, whether or not the picked tasks need it.
-pub type Plan { pub readonly preparations: List<Preparation>, pub readonly supplies: List<Supply> }
+pub type Plan {
+  pub readonly preparations: List<Preparation>,
+  pub readonly supplies: List<Supply>,
+  pub readonly volume: Ml,  // This is of all the solutions together.
+  total: Money,
+}
+  claim @total == cost_of(@preparations, @supplies)
+
   // No chemical is prepared twice, and no item is counted twice, even under another id.
   claim are_distinct(@preparations)
   claim every later, supply in @supplies {
@@ -27,30 +34,49 @@ pub spec fn are_distinct(preparations: [Preparation]) -> Bool {
   }
 }
 
+spec fn cost_of(preparations: [Preparation], supplies: [Supply]) -> Money {
+  preparations.sum(
+    preparation => preparation.bottles.sum(bottle => bottle.stock.price * bottle.purchase.packs)
+  ) + supplies.sum(supply => supply.item.price * supply.purchase.packs)
+}
+
+// Fails if the cost or the volume is too large. Any sum that's taken from a plan is part of one of
+// those, and so it fits too.
 pub fn make(lab: Lab, settings: Settings) -> Plan {
-  claim every id, chemical in lab.chemicals {
+  claim fails or every id, chemical in lab.chemicals {
     any preparation in result.preparations {
       preparation.id == id and preparation.chemical == chemical
     }
   }
 
-  claim every id, item in lab.items {
+  claim fails or every id, item in lab.items {
     any supply in result.supplies { supply.id == id and supply.item == item }
   }
 
-  claim result.preparations.size == lab.chemicals.size and result.supplies.size == lab.items.size
-  claim every preparation in result.preparations {
+  claim fails
+    or (result.preparations.size == lab.chemicals.size and result.supplies.size == lab.items.size)
+  claim fails or every preparation in result.preparations {
     is_prepared(preparation, portions_of(preparation.id, lab.picked()), settings)
   }
 
-  claim every supply in result.supplies { equipment.is_counted(supply, lab.picked(), settings) }
+  claim fails
+    or every supply in result.supplies { equipment.is_counted(supply, lab.picked(), settings) }
 
   picked = lab.picked()
-  Plan {
-    preparations: lab.chemicals.keys()
-      .map(id => prepare(id, lab.chemicals[id], portions_of(id, picked), settings)),
-    supplies: lab.items.keys().map(id => equipment.count(id, lab.items[id], picked, settings)),
-  }
+  preparations = lab.chemicals.keys()
+    .map(id => prepare(id, lab.chemicals[id], portions_of(id, picked), settings))
+  supplies = lab.items.keys().map(id => equipment.count(id, lab.items[id], picked, settings))
+  volume = add_up(preparations.flat_map(preparation => preparation.steps.map(step => step.made)))
+  Plan { preparations, supplies, volume, total: total_of(preparations, supplies) }
+}
+
+fn total_of(preparations: [Preparation], supplies: [Supply]) -> Money {
+  claim if succeeds { result == cost_of(preparations, supplies) }
+  claim never panics
+
+  for_stocks = add_up(preparations.map(preparation => preparation.cost()))
+  for_items = add_up(supplies.map(supply => supply.purchase.cost))
+  add_up([for_stocks, for_items])
 }
 
 // No bench goes without. What's in store and what's bought cover any pieces that a picked task asks
@@ -97,13 +123,9 @@ pub fn portions_of(id: ChemicalId, picked: [Task]) -> List<Portion> {
 
 pub fn Plan.cost(self) -> Money {
   claim never panics
-  claim result
-    == @preparations.sum(
-      preparation => preparation.bottles.sum(bottle => bottle.stock.price * bottle.purchase.packs)
-    ) + @supplies.sum(supply => supply.item.price * supply.purchase.packs)
+  claim result == cost_of(@preparations, @supplies)
 
-  @preparations.sum(preparation => preparation.cost())
-    + @supplies.sum(supply => supply.purchase.cost)
+  @total
 }
 
 pub fn Plan.solutions(self) -> List<Step> {

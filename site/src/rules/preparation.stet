@@ -7,7 +7,7 @@ import ./settings { Rinse, Settings }
 import ./shelf { Chemical, Stock }
 import ./steps { Step }
 import ./tasks { ChemicalId, Portion }
-import ./units { Ml, Money }
+import ./units { Ml, Money, Strength, add_up }
 
 pub type Bottle {
   pub readonly stock: Stock,
@@ -76,8 +76,8 @@ pub fn prepare(
   portions: [Portion],
   settings: Settings,
 ) -> Preparation {
-  claim result.id == id and result.chemical == chemical
-  claim is_prepared(result, portions, settings)
+  claim if succeeds { result.id == id and result.chemical == chemical }
+  claim if succeeds { is_prepared(result, portions, settings) }
 
   steps = dilution.work_back(portions, chemical.stock_strengths(), chemical.choices, settings)
 
@@ -88,12 +88,41 @@ pub fn prepare(
   }
 
   bottles = chemical.stocks.map(stock => bottle_for(stock, steps, settings))
+  prove every at, bottle in bottles {
+    bottle.stock == chemical.stocks[at] and is_bought(bottle, steps, settings)
+  }
+
+  prove every step in steps { step.made == 0 or is_fed(step, steps, bottles) } by {
+    source_is_there(step, steps, bottles, chemical.stock_strengths(), settings)
+  }
+
   Preparation { id, chemical, steps, bottles }
+}
+
+proof fn source_is_there(
+  step: Step,
+  steps: [Step],
+  bottles: [Bottle],
+  stocks: [Strength],
+  settings: Settings,
+) {
+  require steps.has(step) and dilution.has_real_source(step, steps, stocks, settings)
+  require every other in steps {
+    dilution.is_made_if_needed(other)
+      and other.for_dilutions == dilution.total_taken(:solution(other.strength), steps)
+  }
+
+  require bottles.size == stocks.size and every at, bottle in bottles {
+    bottle.stock.strength == stocks[at]
+      and bottle.drawn == dilution.total_taken(:stock(bottle.stock.strength), steps)
+  }
+
+  claim step.made == 0 or is_fed(step, steps, bottles)
 }
 
 fn bottle_for(stock: Stock, steps: [Step], settings: Settings) -> Bottle {
   proved require every step in steps { step.batches.is_empty() or step.taken > 0 }
-  claim result.stock == stock and is_bought(result, steps, settings)
+  claim if succeeds { result.stock == stock and is_bought(result, steps, settings) }
 
   source = Source.stock(stock.strength)
   drawn = dilution.drawn_from(source, steps)
@@ -112,6 +141,7 @@ pub proof fn keeps_back_enough(
   step: Step,
 ) {
   require is_prepared(preparation, portions, settings) and preparation.steps.has(step)
+
   spec aliquots = dilution.total_taken(:solution(step.strength), preparation.steps)
   claim if step.made > 0 and aliquots > 0 {
     step.kept_back() == aliquots + settings.pipette_rinse
@@ -120,9 +150,11 @@ pub proof fn keeps_back_enough(
 }
 
 pub fn Preparation.cost(self) -> Money {
-  claim result == @bottles.sum(bottle => bottle.stock.price * bottle.purchase.packs)
+  claim if succeeds {
+    result == @bottles.sum(bottle => bottle.stock.price * bottle.purchase.packs)
+  }
 
-  @bottles.sum(bottle => bottle.purchase.cost)
+  add_up(@bottles.map(bottle => bottle.purchase.cost))
 }
 
 // An intermediate that every dilution goes around is in the steps, but has nothing to make.

@@ -12,3 +12,15 @@ pub type Concentration = Decimal(6)
 pub type Strength = Concentration where 0 < it <= 1000, "Enter a strength above 0, up to 1000."
 
 pub type Name = Text where not it.is_blank(), "Enter a name."
+
+// A figure doesn't fit in its type. There's no limit on portions, so any exam might have one.
+pub data TooLarge {}
+
+pub fn add_up<D: Decimal>(amounts: [D]) -> D {
+  spec exact = amounts.sum(amount => amount.units)
+  claim if succeeds { result.units == exact } else { exact < 0 or exact > Int.max_value() }
+  claim never panics
+
+  total = Int.of(amounts.sum(amount => i128(amount.units))) else fail TooLarge {}
+  D.units(total)
+}

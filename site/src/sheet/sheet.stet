@@ -1,5 +1,6 @@
 // The Preparation tab, which is the sheet for the technician to work from.
 import ../printout { PrintButton, Printout, RinseNote }
+import ../rules/plan { Plan }
 import ../rules/shelf { Chemical }
 import ../rules/steps { Step }
 import ../store
@@ -8,8 +9,8 @@ import ./benches { Benches }
 import ./contents
 import ./instructions
 
-pub view Sheet() {
-  live jobs = contents.jobs(store.plan)
+pub view Sheet(plan: Plan) {
+  live jobs = contents.jobs(plan)
 
   <div class="lead">
     <p>"Work down the sheet. Each solution comes after the one that it's made from."</p>
@@ -17,7 +18,7 @@ pub view Sheet() {
   </div>
   <Printout title="Preparation sheet">
     if not @jobs.is_empty() {
-      <Gather/>
+      <Gather plan={plan}/>
       <section>
         <h3>"Make the solutions"</h3>
         <ol class="jobs">
@@ -29,17 +30,17 @@ pub view Sheet() {
   </Printout>
 }
 
-view Gather() {
-  live fills = store.plan.fills()
-  live water = store.plan.solutions().sum(step => step.water())
+view Gather(plan: Plan) {
+  live fills = plan.fills()
+  live water = plan.solutions().sum(step => step.water())
 
   <section>
     <h3>"Gather"</h3>
     <dl class="gather">
       <dt>"Stocks"</dt>
       <dd>
-        <Stocks/>
-        <RinseNote/>
+        <Stocks plan={plan}/>
+        <RinseNote plan={plan}/>
       </dd>
       if not @fills.is_empty() {
         <dt>"Flasks to fill"</dt>
@@ -51,9 +52,9 @@ view Gather() {
   </section>
 }
 
-view Stocks() {
+view Stocks(plan: Plan) {
   <ul>
-    for at, opened in contents.stocks(store.plan) key at {
+    for at, opened in contents.stocks(plan) key at {
       <li>
         <span>{words.solution(opened.bottle.stock.strength, opened.chemical)}</span>
         " "

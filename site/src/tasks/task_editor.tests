@@ -1,5 +1,5 @@
 import test_tabs { BrowserTab, css, open_tab, role }
-import ../helpers { changed_elsewhere, open_small_exam, total }
+import ../helpers { changed_elsewhere, open_small_exam, open_with, small_exam, total }
 
 with test_tabs
 
@@ -141,4 +141,12 @@ test "an open editor doesn't drop a row that another tab has added, until it's t
   expect tab.texts(css("dialog .alert")) == [changed_elsewhere]
   tab.click("Save")
   expect other.is_visible("Float an egg.") and other.count(css(".task:last-child .pieces li")) == 0
+}
+
+test "a task is saved with a chemical whose id is empty" {
+  tab = open_with(small_exam.replace(`"acid"`, `""`))
+  tab.click("Edit Titration")
+  tab.click("Save")
+  expect not tab.is_visible(role(:dialog)) and total(tab) == "$233.50"
+  expect tab.texts(css(".task:first-child li"))[0] == "Acid, 0.1 mol/L burette 50 mL"
 }

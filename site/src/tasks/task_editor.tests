@@ -150,3 +150,24 @@ test "a task is saved with a chemical whose id is empty" {
   expect not tab.is_visible(role(:dialog)) and total(tab) == "$233.50"
   expect tab.texts(css(".task:first-child li"))[0] == "Acid, 0.1 mol/L burette 50 mL"
 }
+
+test "whatever its id, a chemical or an item stays in a task, and can be chosen for a new row" {
+  set_time_limit(3m)
+  tab = open_with(
+    small_exam.replace(
+      each(`"acid"`, `"paper"`, `"a"`),
+      each(`""`, `" "`, `"0"`, `"none"`, `" a\r\n"`, `"\u0000"`),
+    )
+  )
+  tab.click("Edit Titration")
+  tab.click("Add a solution")
+  tab.type("Chemical of solution 3", "Acid")
+  fill_solution(tab, 3, "2", "1")
+  tab.click("Add equipment")
+  tab.type("Kind of item 3", "Filter paper")
+  tab.click("Save")
+  expect tab.texts(css(".task:first-child .portions li"))
+    == ["Acid, 0.1 mol/L burette 50 mL", "Dye, 1 % 2 mL", "Acid, 2 mol/L 1 mL"]
+  expect tab.texts(css(".task:first-child .pieces li"))
+    == ["1 × Burette", "3 × Filter paper", "1 × Filter paper"]
+}

@@ -84,17 +84,11 @@ view PortionFields(label: Str, edit row: PortionRow) {
   live chemicals = store.lab.chemicals
   live unit = if @row.chemical is some(id) { @chemicals.get(id)?.unit.label else "" } else { "" }
 
-  <select
-    required
-    aria-label="Chemical of {label}"
-    autofocus={@row.chemical is none}
-    value={edit @row.chemical}
-  >
-    <option value="">"Choose…"</option>
-    for id in @chemicals.keys().sorted_by(id => @chemicals[id].name.lower_ascii()) {
-      <option value={Str(id)}>{@chemicals[id].name}</option>
-    }
-  </select>
+  <ShelfSelect
+    label="Chemical of {label}"
+    entries={@chemicals.map((id, chemical) => (id, Text(chemical.name)))}
+    chosen={edit @row.chemical}
+  />
   <span class="input">
     <input
       required
@@ -140,16 +134,30 @@ view PiecesRows(edit draft: TaskDraft, on.new_item) {
 view PiecesFields(label: Str, edit row: PiecesRow) {
   live items = store.lab.items
 
+  <ShelfSelect
+    label="Kind of {label}"
+    entries={@items.map((id, item) => (id, Text(item.name)))}
+    chosen={edit @row.item}
+  />
+  <input required inputmode="numeric" aria-label="Number of {label}" value={edit @row.count}/>
+}
+
+// An option's value is its place in the list. An id could be empty, which would mean no choice.
+view ShelfSelect<Id: Equal + Copy + Owned>(
+  label: Str,
+  entries: List<(Id, Text)>,
+  edit chosen: Id?,
+) {
+  live by_name = entries.sorted_by(((_, name)) => name.lower_ascii())
+
   <select
     required
-    aria-label="Kind of {label}"
-    autofocus={@row.item is none}
-    value={edit @row.item}
+    aria-label={label}
+    autofocus={@chosen is none}
+    value={@by_name.find_where(((id, _)) => id == @chosen)}
+    on.change={@chosen = value.map(at => @by_name[at].0)}
   >
     <option value="">"Choose…"</option>
-    for id in @items.keys().sorted_by(id => @items[id].name.lower_ascii()) {
-      <option value={Str(id)}>{@items[id].name}</option>
-    }
+    for at, entry in @by_name key at { <option value={at}>{entry.1}</option> }
   </select>
-  <input required inputmode="numeric" aria-label="Number of {label}" value={edit @row.count}/>
 }

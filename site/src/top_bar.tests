@@ -154,3 +154,12 @@ test "every tab is drawn again without a fault when the whole exam is replaced u
   tab.click("Undo")
   expect tab.texts(css("main")) == before
 }
+
+test "the warning about an exam that can't be read downloads its text" {
+  held = small_exam.replace(`"students": 10`, `"students": 0`)
+  tab = open_with(held)
+  expect total(tab) == "€289.50"
+  tab.click("Download its text")
+  expect tab.downloads().map(file => file.name) == ["unreadable-exam.json"]
+  expect tab.downloads()[0].text() == held
+}

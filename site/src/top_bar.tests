@@ -163,3 +163,17 @@ test "the warning about an exam that can't be read downloads its text" {
   expect tab.downloads().map(file => file.name) == ["unreadable-exam.json"]
   expect tab.downloads()[0].text() == held
 }
+
+test "any text that can't be read downloads as it was kept, even after a save that this tab missed" {
+  set_time_limit(3m)
+  held = each("", " \{\r\n\t", "\u{feff}H₂O 🧪\u{0}\n", `{"title": "\u00e9",  "n": 1.50}`)
+  tab = open_with(held)
+  if each(false, true) {
+    // A save in another tab does this.
+    tab.store(:local, "exam.unread", held, is_heard: false)
+    tab.store(:local, "exam", small_exam, is_heard: false)
+  }
+
+  tab.click("Download its text")
+  expect tab.downloads()[0].body == held.bytes
+}

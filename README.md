@@ -15,8 +15,6 @@ server. Your exam is kept in the browser, and can be saved to a file for a colle
 The brief doesn't settle these. Each says what the page does today, and the alternative.
 
 4. **Should Escape ask before it drops an editor's changes?** It acts as Cancel, and doesn't ask.
-5. **Should an exam that can't be read be offered as a file?** The page says so until your first
-   change. Then the text moves to the browser's key `exam.unread`, which the page never shows.
 
 ## Using it
 
@@ -130,6 +128,9 @@ A file, or the exam that's kept in the browser, is checked each time that it's r
 to be in its range, no task may refer to something that isn't on the shelf, and no stock's
 strength may come twice. A file that fails is refused. Names are checked too, and a repeat is
 numbered. The proofs rely on those checks.
+
+If the browser's exam fails, the page shows the sample and a warning, whose button downloads the
+text exactly as it was kept. The warning goes at your first change, so download it before that.
 
 ## What's only tested
 

@@ -13,6 +13,9 @@ main {
   padding: 1.5rem 2rem 4rem;
 }
 
+.unreadable { display: flex; flex-wrap: wrap; align-items: center; gap: 0.5rem }
+.unreadable p { flex: 1 1 16rem; margin: 0 }
+
 .tabs { overflow-x: auto }
 .tabs :global([role="tab"]) { font-size: 1rem; white-space: nowrap }
 

@@ -5,6 +5,7 @@ import widgets/tabs
 import widgets/toasts
 import widgets/tooltips
 import ./dilutions/diagram { Dilutions }
+import ./files
 import ./leaving
 import ./order/order { Order }
 import ./overview { NoPlan, Overview, Shortfalls }
@@ -61,9 +62,10 @@ view Page() {
     <Setup/>
     <main>
       if store.is_unreadable {
-        <p class="alert warning" role="alert">
-          "The exam that was saved here couldn't be read, so this is the sample."
-        </p>
+        <div class="alert warning unreadable" role="alert">
+          <p>"The exam that was saved here couldn't be read, so this is the sample."</p>
+          <button class="small screen-only" on.click={files.save_unread()}>"Download its text"</button>
+        </div>
       }
       <Overview/>
       if store.plan is some(plan) { <Shortfalls plan={plan}/> } else { <NoPlan/> }

@@ -15,6 +15,11 @@ pub fn save() {
   Files.download(File([json.encode(store.exam)], "{words.file_name(store.exam.title)}.json"))
 }
 
+pub fn save_unread() {
+  text = store.unread_text() else return toasts.show("This browser no longer has it.", kind: :error)
+  Files.download(File([text], "unreadable-exam.json"))
+}
+
 pub action open(file: File) {
   queue if running
 

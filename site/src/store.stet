@@ -65,6 +65,12 @@ pub fn redo_change() {
   if @history.redo(edit restored) { @saved.set(restored) }
 }
 
+// The text that couldn't be read. If another tab has saved since, the slot has moved it aside.
+pub fn unread_text() -> Text? {
+  if Storage.get(:local, "exam") is some(text) and kept_exam.read(text) is none { return text }
+  Storage.get(:local, "exam.unread")
+}
+
 pub fn money(amount: Money) -> Text { locale.money(amount, @exam.currency, decimals: 2) }
 
 pub fn new_id() -> Text { "{uuid.v4(Random.bytes(16))}" }

@@ -1,6 +1,6 @@
 // What the number fields accept, and what they say when they refuse an entry.
 import test_tabs { BrowserTab, css, open_tab, role }
-import ./helpers { enter, total }
+import ./helpers { enter, open_shelf, open_small_exam, total }
 
 with test_tabs
 
@@ -25,4 +25,75 @@ test "a comma in a price or a volume is a decimal mark, unless it could be read 
   enter(tab, "Burette rinse", "2,5")
   tab.reload()
   expect tab.value("Burette rinse") == "2.50"
+}
+
+// `button` opens the field's editor, if it's in one.
+data Field { label: Text, least: Text, most: Text, places: Int, button: Text }
+
+fn field(label: Str, least: Str, most: Str, places: Int, button: Str = "") -> Field {
+  Field { label, least, most, places, button }
+}
+
+const number_fields: List<Field> = [
+  field("Students", "1", "500", 0),
+  field("Sittings", "1", "20", 0),
+  field("Repeat attempts", "0", "300", 0),
+  field("Burette rinse", "0", "100", 2),
+  field("Pipette rinse", "0", "100", 2),
+  field("Steepest dilution", "10", "100", 0),
+  field("Price of Acid, 2 mol/L", "0", "10000000", 2),
+  field("Acid, 2 mol/L in store", "0", "1000000", 2),
+  field("Price of Burette", "0", "10000000", 2),
+  field("Burette in store", "0", "1000000", 0),
+  field("Strength of bottle 1", "0.000001", "1000", 6, button: "Edit Acid"),
+  field("Size of bottle 1", "1", "25000", 2, button: "Edit Acid"),
+  field("Price of bottle 1", "0", "10000000", 2, button: "Edit Acid"),
+  field("Amount in store of bottle 1", "0", "1000000", 2, button: "Edit Acid"),
+  field("Pieces in a pack", "1", "10000", 0, button: "Edit Filter paper"),
+  field("Price of a pack", "0", "10000000", 2, button: "Edit Filter paper"),
+  field("Pieces in store", "0", "1000000", 0, button: "Edit Filter paper"),
+  field("Strength of solution 1", "0.000001", "1000", 6, button: "Edit Titration"),
+  field("Volume of solution 1", "0.01", "1000", 2, button: "Edit Titration"),
+  field("Number of item 1", "1", "100", 0, button: "Edit Titration"),
+]
+
+// Returns what the browser has saved afterward.
+fn Field.enter(self, tab: BrowserTab, text: Str) -> Text? {
+  if @button != "" and not tab.is_visible(role(:dialog)) { tab.click(@button) }
+  enter(tab, @label, text)
+  tab.stored(:local, "exam")
+}
+
+fn Field.open(self) -> BrowserTab {
+  if @button == "Edit Titration" { open_small_exam() } else { open_shelf() }
+}
+
+fn Field.message(self) -> Text {
+  range = "from {@least} to {@most}"
+  if @places == 0 { return "{@label}: Enter a whole number {range}." }
+  "{@label}: Enter a number {range}, with up to {@places} decimal places and no thousands mark."
+}
+
+test "every number field says what it accepts, and does accept both ends of that" {
+  set_time_limit(5m)
+  tried = number_fields[each(0..number_fields.size)]
+  tab = tried.open()
+  before = tab.stored(:local, "exam")
+  expect not says(tab, tried.message())
+  expect tried.enter(tab, "{tried.most}1") == before and says(tab, tried.message())
+
+  at_most = tried.enter(tab, tried.most)
+  expect at_most != before and tried.enter(tab, tried.least) != at_most
+}
+
+test "every field that takes decimals reads a comma as a strength does" {
+  set_time_limit(5m)
+  decimal_fields = number_fields.filter(other => other.places > 0)
+  tried = decimal_fields[each(0..decimal_fields.size)]
+  tab = tried.open()
+  with_point = tried.enter(tab, "2.75")
+  before = tried.enter(tab, "3")
+  expect before != with_point
+  expect tried.enter(tab, "1,000") == before and says(tab, tried.message())
+  expect tried.enter(tab, "2,75") == with_point
 }

@@ -1,5 +1,7 @@
 // The side panel: who sits the exam, the allowances, and the flasks on the shelf.
 import icons { Icon }
+import ./number_fields { NumberField }
+import ./numbers
 import ./rules/flasks { FlaskSize }
 import ./rules/settings { Attendance, Sittings, Students }
 import ./store
@@ -42,20 +44,22 @@ view People() {
     <div class="pair">
       <Stepper noun="student" on.step={set_students(@settings.students + value)}>
         <label for="students">"Students"</label>
-        <input
+        <NumberField
           id="students"
-          inputmode="numeric"
-          value={@settings.students}
-          on.change={set_students(value)}
+          label="Students"
+          kind={numbers.students}
+          number={@settings.students}
+          on.enter={set_students(value)}
         />
       </Stepper>
       <Stepper noun="sitting" on.step={set_sittings(@settings.sittings + value)}>
         <label for="sittings">"Sittings"</label>
-        <input
+        <NumberField
           id="sittings"
-          inputmode="numeric"
-          value={@settings.sittings}
-          on.change={set_sittings(value)}
+          label="Sittings"
+          kind={numbers.sittings}
+          number={@settings.sittings}
+          on.enter={set_sittings(value)}
         />
       </Stepper>
     </div>
@@ -89,27 +93,27 @@ view Allowances() {
   <section>
     <h2>"Allowances"</h2>
     <Setting label="Repeat attempts" unit="%">
-      <input
-        inputmode="numeric"
-        aria-label="Repeat attempts"
-        value={@settings.repeat_percent}
-        on.change={store.change(it => it.settings.repeat_percent = value)}
+      <NumberField
+        label="Repeat attempts"
+        kind={numbers.percent}
+        number={@settings.repeat_percent}
+        on.enter={store.change(it => it.settings.repeat_percent = value)}
       />
     </Setting>
     <Setting label="Burette rinse" unit="mL">
-      <input
-        inputmode="decimal"
-        aria-label="Burette rinse"
-        value={@settings.burette_rinse}
-        on.change={store.change(it => it.settings.burette_rinse = value)}
+      <NumberField
+        label="Burette rinse"
+        kind={numbers.rinse}
+        number={@settings.burette_rinse}
+        on.enter={store.change(it => it.settings.burette_rinse = value)}
       />
     </Setting>
     <Setting label="Pipette rinse" unit="mL">
-      <input
-        inputmode="decimal"
-        aria-label="Pipette rinse"
-        value={@settings.pipette_rinse}
-        on.change={store.change(it => it.settings.pipette_rinse = value)}
+      <NumberField
+        label="Pipette rinse"
+        kind={numbers.rinse}
+        number={@settings.pipette_rinse}
+        on.enter={store.change(it => it.settings.pipette_rinse = value)}
       />
     </Setting>
   </section>
@@ -137,11 +141,11 @@ view Flasks() {
       }
     </div>
     <Setting label="Steepest dilution" unit="×">
-      <input
-        inputmode="numeric"
-        aria-label="Steepest dilution"
-        value={@settings.dilution_limit}
-        on.change={store.change(it => it.settings.dilution_limit = value)}
+      <NumberField
+        label="Steepest dilution"
+        kind={numbers.dilution_limit}
+        number={@settings.dilution_limit}
+        on.enter={store.change(it => it.settings.dilution_limit = value)}
       />
     </Setting>
     <p class="hint">"Anything steeper goes through an intermediate."</p>

@@ -4,6 +4,8 @@ import icons { Icon }
 import extra/data_table
 import ../editor { EditButtons }
 import ../notices
+import ../number_fields { NumberField }
+import ../numbers
 import ../rules/shelf { Chemical, Stock }
 import ../rules/tasks { ChemicalId }
 import ../store
@@ -88,17 +90,17 @@ view StockCell(id: ChemicalId, chemical: Chemical, stock: Stock, field: Str) {
   match field {
     "strength" => "{words.strength(stock.strength, chemical)}"
     "size" => "{words.volume(stock.size)}"
-    "price" => <input
-      aria-label="Price of {name}"
-      inputmode="decimal"
-      value={stock.price}
-      on.change={save(Stock { ..stock, price: value })}
+    "price" => <NumberField
+      label="Price of {name}"
+      kind={numbers.price}
+      number={stock.price}
+      on.enter={save(Stock { ..stock, price: value })}
     />
-    else => <input
-      aria-label="{name} in store"
-      inputmode="decimal"
-      value={stock.in_store}
-      on.change={save(Stock { ..stock, in_store: value })}
+    else => <NumberField
+      label="{name} in store"
+      kind={numbers.stored_volume}
+      number={stock.in_store}
+      on.enter={save(Stock { ..stock, in_store: value })}
     />
   }
 }

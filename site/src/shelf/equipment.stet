@@ -3,6 +3,8 @@ import fields
 import icons { Icon }
 import extra/data_table
 import ../editor { EditButtons }
+import ../number_fields { NumberField }
+import ../numbers
 import ../rules/shelf { Item }
 import ../rules/tasks { ItemId }
 import ../store
@@ -59,17 +61,17 @@ view Cell(id: ItemId, item: Item, field: Str, on.edit) {
     "item.name" => "{item.name}"
     "item.kind" => "{item.kind.label}"
     "item.pack" => "{words.pack(item.pack)}"
-    "item.price" => <input
-      aria-label="Price of {item.name}"
-      inputmode="decimal"
-      value={item.price}
-      on.change={save(Item { ..item, price: value })}
+    "item.price" => <NumberField
+      label="Price of {item.name}"
+      kind={numbers.price}
+      number={item.price}
+      on.enter={save(Item { ..item, price: value })}
     />
-    "item.in_store" => <input
-      aria-label="{item.name} in store"
-      inputmode="numeric"
-      value={item.in_store}
-      on.change={save(Item { ..item, in_store: value })}
+    "item.in_store" => <NumberField
+      label="{item.name} in store"
+      kind={numbers.stored_count}
+      number={item.in_store}
+      on.enter={save(Item { ..item, in_store: value })}
     />
     else => <EditButtons name={item.name} on.edit={on.edit()} on.delete={delete(id, item.name)}/>
   }

@@ -24,6 +24,11 @@ or edit in another tab. If another tab changes an entry that you're editing, Sav
 it replaces that. The browser asks before you leave an open editor, a field that you're typing in,
 or changes that it had no room to store.
 
+A number field that refuses an entry gives its range, and says whether it takes whole numbers or how
+many decimal places. Wherever decimals are taken, a comma is a decimal mark, but "1,250" could be
+read both ways and is refused. So is "1.250" as a price or a volume, which have only two places. A
+whole number may have commas between its thousands.
+
 - **Tasks** is where you tick the tasks, or write your own with what one student needs.
 - **Dilutions** draws each bottle with the solutions that come from it, and shows where each
   milliliter goes. If a solution could be made from several things, you can choose.

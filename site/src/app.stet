@@ -64,7 +64,9 @@ view Page() {
       if store.is_unreadable {
         <div class="alert warning unreadable" role="alert">
           <p>"The exam that was saved here couldn't be read, so this is the sample."</p>
-          <button class="small screen-only" on.click={files.save_unread()}>"Download its text"</button>
+          <button class="small screen-only" on.click={files.save_unread()}>
+            "Download its text"
+          </button>
         </div>
       }
       <Overview/>

@@ -8,6 +8,9 @@ import ./words
 
 pub data Kind<T> { read: fn(Str) -> T?, write: fn(T) -> Text, advice: Text, is_whole: Bool }
 
+// What a field in an editor holds. It has no number while it's blank, or its text is refused.
+pub data Entry<T> { text: Text = "", number: T? = none }
+
 pub const students = whole<Students>(Students.of, 1, 500)
 pub const sittings = whole<Sittings>(Sittings.of, 1, 20)
 pub const percent = whole<Percent>(Percent.of, 0, 300)
@@ -26,6 +29,12 @@ pub const strength = Kind<Strength> {
   ..decimal<Concentration, Strength>(Strength.of, 0.000001, 1000),
   write: without_zeros,
 }
+
+pub fn Kind.entry<T: Copy + Owned>(self, number: T) -> Entry<T> {
+  Entry { text: @write(number), number }
+}
+
+pub fn Entry.is_refused<T>(self) -> Bool { @number is none and not unicode.trim(@text).is_empty() }
 
 fn whole<T: Shown + Owned>(take of: fn(Int) -> T?, least: T, most: T) -> Kind<T> {
   advice = "Enter a whole number from {least} to {most}."

@@ -1,27 +1,28 @@
 // Adds or changes a chemical, and the stock bottles that it's sold in.
 import ../editor { Editor }
 import ../form_rows { AddButton, FormRow, FormRows }
+import ../number_fields { EntryField }
+import ../numbers { Entry }
 import ../rules/shelf { BottleSize, Chemical, Stock, Stocks, StoredVolume, Tint, Unit }
 import ../rules/tasks { ChemicalId }
-import ../rules/units { Price }
+import ../rules/units { Price, Strength }
 import ../store
-import ../typed_strength { TypedStrength }
 
 // A bottle's row of the form, which may be only partly filled in.
 data BottleRow {
   key number: Int,
-  strength: TypedStrength? = none,
-  size: BottleSize? = none,
-  price: Price? = none,
-  in_store: StoredVolume? = none,
+  strength: Entry<Strength> = Entry {},
+  size: Entry<BottleSize> = Entry {},
+  price: Entry<Price> = Entry {},
+  in_store: Entry<StoredVolume> = Entry {},
 }
 
 fn BottleRow.stock(self) -> Stock? {
   Stock {
-    strength: (try @strength).strength,
-    size: try @size,
-    price: try @price,
-    in_store: @in_store else 0,
+    strength: try @strength.number,
+    size: try @size.number,
+    price: try @price.number,
+    in_store: @in_store.number else 0,
   }
 }
 
@@ -41,7 +42,13 @@ fn rows_of(chemical: Chemical?) -> List<BottleRow> {
   stocks = chemical?.stocks else return [BottleRow { number: 0 }]
   List.filled_by(stocks.size, number => {
     Stock { strength, size, price, in_store } = stocks[number]
-    BottleRow { number, strength: TypedStrength { strength }, size, price, in_store }
+    BottleRow {
+      number,
+      strength: numbers.strength.entry(strength),
+      size: numbers.bottle_size.entry(size),
+      price: numbers.price.entry(price),
+      in_store: numbers.stored_volume.entry(in_store),
+    }
   })
 }
 
@@ -135,29 +142,29 @@ view Bottles(edit rows: List<BottleRow>, unit: Unit) {
     for at, row in @rows {
       label = "bottle {at + 1}"
       <FormRow label={label} on.remove={@rows.retain(other => other.number != row.number)}>
-        <input
+        <EntryField
           required
-          inputmode="decimal"
-          aria-label="Strength of {label}"
-          value={edit @rows[at].strength}
+          label="Strength of {label}"
+          kind={numbers.strength}
+          entry={edit @rows[at].strength}
         />
-        <input
+        <EntryField
           required
-          inputmode="decimal"
-          aria-label="Size of {label}"
-          value={edit @rows[at].size}
+          label="Size of {label}"
+          kind={numbers.bottle_size}
+          entry={edit @rows[at].size}
         />
-        <input
+        <EntryField
           required
-          inputmode="decimal"
-          aria-label="Price of {label}"
-          value={edit @rows[at].price}
+          label="Price of {label}"
+          kind={numbers.price}
+          entry={edit @rows[at].price}
         />
-        <input
-          inputmode="decimal"
+        <EntryField
           placeholder="0"
-          aria-label="Amount in store of {label}"
-          value={edit @rows[at].in_store}
+          label="Amount in store of {label}"
+          kind={numbers.stored_volume}
+          entry={edit @rows[at].in_store}
         />
       </FormRow>
     }

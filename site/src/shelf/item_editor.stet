@@ -1,6 +1,8 @@
 // Adds or changes a kind of glassware or a consumable.
 import ../editor { Editor }
-import ../rules/shelf { Item, ItemKind, PackSize, StoredCount }
+import ../number_fields { EntryField }
+import ../numbers { Entry }
+import ../rules/shelf { Item, ItemKind }
 import ../rules/tasks { ItemId }
 import ../rules/units { Price }
 import ../store
@@ -12,15 +14,20 @@ pub view ItemEditor(id: ItemId, on.saved, on.close) {
   var last_seen = @item
   var name: Text = @item?.name else ""
   var kind = @item?.kind else ItemKind.glassware
-  var pack: PackSize? = @item?.pack else 1
-  var price: Price? = @item?.price
-  var in_store: StoredCount? = @item?.in_store else 0
+  var pack = numbers.pack_size.entry(@item?.pack else 1)
+  var price: Entry<Price> = if @item is some(item) {
+    numbers.price.entry(item.price)
+  } else {
+    Entry {}
+  }
+
+  var in_store = numbers.stored_count.entry(@item?.in_store else 0)
   var problem: Text? = none
 
   fn save() {
     @problem = editor.problem_with(@name)
     if @problem is not none { return }
-    (some(size), some(cost)) = (@pack, @price) else {
+    (some(size), some(cost)) = (@pack.number, @price.number) else {
       @problem = "Fill in the pieces in a pack, and its price."
       return
     }
@@ -30,7 +37,7 @@ pub view ItemEditor(id: ItemId, on.saved, on.close) {
       kind: @kind,
       pack: size,
       price: cost,
-      in_store: @in_store else 0,
+      in_store: @in_store.number else 0,
     }
 
     store.save_item(id, edited, replacing: @last_seen) catch refusal {
@@ -60,9 +67,18 @@ pub view ItemEditor(id: ItemId, on.saved, on.close) {
       </label>
     </div>
     <div class="fields">
-      <label>"Pieces in a pack" <input required inputmode="numeric" value={edit @pack}/></label>
-      <label>"Price of a pack" <input required inputmode="decimal" value={edit @price}/></label>
-      <label>"Pieces in store" <input inputmode="numeric" value={edit @in_store}/></label>
+      <label>
+        "Pieces in a pack"
+        <EntryField required label="Pieces in a pack" kind={numbers.pack_size} entry={edit @pack}/>
+      </label>
+      <label>
+        "Price of a pack"
+        <EntryField required label="Price of a pack" kind={numbers.price} entry={edit @price}/>
+      </label>
+      <label>
+        "Pieces in store"
+        <EntryField label="Pieces in store" kind={numbers.stored_count} entry={edit @in_store}/>
+      </label>
     </div>
   </Editor>
 }

@@ -1,19 +1,23 @@
 // A task while it's in the editor, where its rows may be only partly filled in.
 import unicode
+import ../numbers { Entry }
 import ../rules/settings { Dispenser }
 import ../rules/tasks { ChemicalId, ItemId, PieceCount, Pieces, Portion, PortionSize, Task }
-import ../rules/units { Name }
-import ../typed_strength { TypedStrength }
+import ../rules/units { Name, Strength }
 
 pub data PortionRow {
   key number: Int,
   chemical: ChemicalId? = none,
-  strength: TypedStrength? = none,
-  volume: PortionSize? = none,
+  strength: Entry<Strength> = Entry {},
+  volume: Entry<PortionSize> = Entry {},
   dispenser: Dispenser = :poured,
 }
 
-pub data PiecesRow { key number: Int, item: ItemId? = none, count: PieceCount? = 1 }
+pub data PiecesRow {
+  key number: Int,
+  item: ItemId? = none,
+  count: Entry<PieceCount> = numbers.piece_count.entry(1),
+}
 
 pub data TaskDraft {
   title: Text = "",
@@ -27,12 +31,18 @@ pub fn TaskDraft.of(task: Task) -> TaskDraft {
 
   portions = List.filled_by(task.portions.size, number => {
     Portion { chemical, strength, volume, dispenser } = task.portions[number]
-    PortionRow { number, chemical, strength: TypedStrength { strength }, volume, dispenser }
+    PortionRow {
+      number,
+      chemical,
+      strength: numbers.strength.entry(strength),
+      volume: numbers.portion_size.entry(volume),
+      dispenser,
+    }
   })
 
   pieces = List.filled_by(task.pieces.size, number => {
     Pieces { item, count } = task.pieces[number]
-    PiecesRow { number, item, count }
+    PiecesRow { number, item, count: numbers.piece_count.entry(count) }
   })
 
   TaskDraft { title: task.title, summary: task.summary, portions, pieces }
@@ -53,13 +63,13 @@ pub fn TaskDraft.finish(self, is_picked: Bool) -> Task? {
   portions = @portions.filter_map(row => {
     Portion {
       chemical: try row.chemical,
-      strength: (try row.strength).strength,
-      volume: try row.volume,
+      strength: try row.strength.number,
+      volume: try row.volume.number,
       dispenser: row.dispenser,
     }
   })
 
-  pieces = @pieces.filter_map(row => Pieces { item: try row.item, count: try row.count })
+  pieces = @pieces.filter_map(row => Pieces { item: try row.item, count: try row.count.number })
   if portions.size != @portions.size or pieces.size != @pieces.size { return none }
 
   Task {
@@ -77,12 +87,12 @@ spec fn has_same_rows(draft: TaskDraft, task: Task) -> Bool {
     and (every at, portion in task.portions {
       row = draft.portions[at]
       row.chemical == portion.chemical
-        and row.strength?.strength == portion.strength
-        and row.volume == portion.volume
+        and row.strength.number == portion.strength
+        and row.volume.number == portion.volume
         and row.dispenser == portion.dispenser
     })
     and every at, pieces in task.pieces {
-      draft.pieces[at].item == pieces.item and draft.pieces[at].count == pieces.count
+      draft.pieces[at].item == pieces.item and draft.pieces[at].count.number == pieces.count
     }
 }
 

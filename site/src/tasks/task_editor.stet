@@ -1,6 +1,8 @@
 // Adds or changes a task.
 import ../editor { Editor }
 import ../form_rows { AddButton, FormRow, FormRows }
+import ../number_fields { EntryField }
+import ../numbers
 import ../rules/settings { Dispenser }
 import ../rules/tasks { ChemicalId, ItemId, TaskId }
 import ../shelf/chemical_editor { ChemicalEditor }
@@ -89,19 +91,20 @@ view PortionFields(label: Str, edit row: PortionRow) {
     entries={@chemicals.map((id, chemical) => (id, Text(chemical.name)))}
     chosen={edit @row.chemical}
   />
-  <span class="input">
-    <input
-      required
-      inputmode="decimal"
-      aria-label="Strength of {label}"
-      value={edit @row.strength}
-    />
-    <span>{@unit}</span>
-  </span>
-  <span class="input">
-    <input required inputmode="decimal" aria-label="Volume of {label}" value={edit @row.volume}/>
-    <span>"mL"</span>
-  </span>
+  <EntryField
+    required
+    unit={@unit}
+    label="Strength of {label}"
+    kind={numbers.strength}
+    entry={edit @row.strength}
+  />
+  <EntryField
+    required
+    unit="mL"
+    label="Volume of {label}"
+    kind={numbers.portion_size}
+    entry={edit @row.volume}
+  />
   <select aria-label="Measure for {label}" value={edit @row.dispenser}>
     <option value={Dispenser.poured.name}>"Pouring"</option>
     <option value={Dispenser.burette.name}>"Burette"</option>
@@ -139,7 +142,12 @@ view PiecesFields(label: Str, edit row: PiecesRow) {
     entries={@items.map((id, item) => (id, Text(item.name)))}
     chosen={edit @row.item}
   />
-  <input required inputmode="numeric" aria-label="Number of {label}" value={edit @row.count}/>
+  <EntryField
+    required
+    label="Number of {label}"
+    kind={numbers.piece_count}
+    entry={edit @row.count}
+  />
 }
 
 // An option's value is its place in the list. An id could be empty, which would mean no choice.

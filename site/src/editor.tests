@@ -8,6 +8,8 @@ const entries: List<(Text, Text)> = [
   ("Tasks", "Titration"), ("Shelf", "Acid"), ("Shelf", "Burette"),
 ]
 
+const question: Str = "Discard your changes?"
+
 fn open_editor(entry: Int) -> BrowserTab {
   (shown, name) = entries[entry]
   tab = open_small_exam()
@@ -50,4 +52,21 @@ test "leaving asks first while any editor is open, and not once it's closed" {
   asked = closed.browser_messages()
   closed.reload()
   expect closed.browser_messages() == asked
+}
+
+test "Escape asks before it drops a changed title, and not if nothing has changed" {
+  tab = open_editor(0)
+  tab.type("Title", "Buffers")
+  tab.press("escape")
+  expect tab.is_visible(question)
+  tab.click("Keep editing")
+  expect tab.value("Title") == "Buffers"
+
+  tab.press("escape")
+  tab.click("Discard")
+  expect tab.count(css("dialog")) == 0 and tab.is_disabled("Undo")
+
+  tab.click("Edit Titration")
+  tab.press("escape")
+  expect tab.count(css("dialog")) == 0
 }

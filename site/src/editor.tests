@@ -70,3 +70,60 @@ test "Escape asks before it drops a changed title, and not if nothing has change
   tab.press("escape")
   expect tab.count(css("dialog")) == 0
 }
+
+// A number field refuses this text, so it's only there to be lost.
+test "Escape asks after a change to any field, keeps it if declined, and not once it's put back" {
+  set_time_limit(5m)
+  tab = open_editor(each(0..entries.size))
+  for field in text_fields(tab, "dialog", "Save") {
+    before = tab.value(field)
+    tab.type(field, "x")
+    tab.press("escape")
+    tab.click("Keep editing")
+    expect tab.value(field) == "x"
+    tab.type(field, before)
+  }
+
+  tab.press("escape")
+  expect tab.count(css("dialog")) == 0
+}
+
+test "a choice, a row or a refused number in a blank field is a change too, but Cancel never asks" {
+  set_time_limit(5m)
+  (shown, button, control, text) = each(
+    ("Tasks", "New task", "Add a solution", ""),
+    ("Tasks", "Edit Titration", "Remove item 2", ""),
+    ("Tasks", "Edit Titration", "Chemical of solution 1", "Salt"),
+    ("Tasks", "Edit Titration", "Measure for solution 1", "Pipette"),
+    ("Shelf", "Edit Acid", "Color", "red"),
+    ("Shelf", "Edit Acid", "Strengths are in", "g/L"),
+    ("Shelf", "Edit Burette", "Kind", "Consumable, used once"),
+    ("Shelf", "New chemical", "Price of bottle 1", "1,250"),
+    ("Shelf", "New equipment", "Price of a pack", "1,250"),
+  )
+  tab = open_small_exam()
+  tab.click(role(:tab, shown))
+  tab.click(button)
+  if text == "" { tab.click(control) } else { tab.type(control, text) }
+
+  // A second Escape declines, however often that's done.
+  for _ in 0..3 {
+    tab.press("escape")
+    expect tab.is_visible(question)
+    tab.press("escape")
+    expect not tab.is_visible(question) and tab.is_visible("Save")
+  }
+
+  tab.click("Cancel")
+  expect tab.count(css("dialog")) == 0 and tab.is_disabled("Undo")
+}
+
+test "discarding a new chemical keeps the task that was being written" {
+  tab = open_editor(0)
+  tab.type("Title", "Buffers")
+  tab.click("New chemical…")
+  tab.type("Name", "Sugar")
+  tab.press("escape")
+  tab.click("Discard")
+  expect tab.count(css("dialog")) == 1 and tab.value("Title") == "Buffers"
+}

@@ -10,19 +10,14 @@ server. Your exam is kept in the browser, and can be saved to a file for a colle
     stet run --watch    # serves it at http://127.0.0.1:8080, and needs Node 22.15 or later
     stet release        # writes the site to site/dist
 
-## Questions for the owner
-
-The brief doesn't settle these. Each says what the page does today, and the alternative.
-
-4. **Should Escape ask before it drops an editor's changes?** It acts as Cancel, and doesn't ask.
-
 ## Using it
 
 It opens on a sample exam, whose prices are made up. The side panel has the students, the sittings,
 the allowances and the sizes of flask that you own. Undo goes back 100 changes, until you reload
 or edit in another tab. If another tab changes an entry that you're editing, Save tells you before
 it replaces that. The browser asks before you leave an open editor, a field that you're typing in,
-or changes that it had no room to store.
+or changes that it had no room to store. Escape asks before it closes an editor in which anything
+has changed, and declining keeps all that you've typed. Cancel never asks.
 
 A number field that refuses an entry gives its range, and says whether it takes whole numbers or how
 many decimal places. Wherever decimals are taken, a comma is a decimal mark, but "1,250" could be
@@ -162,3 +157,5 @@ toasts, tabs, menus, tooltips and shortcuts widgets. It leaves these:
   which a plain select handles.
 - **extra/data_table's grid** would put a cell cursor on the shelf, where just two columns are
   edited in place. Plain fields make those easier to find.
+- **dialog.confirm** isn't used for an editor's question. After a few presses of Escape in a row,
+  the one that declines would reach the editor too, which would ask again.

@@ -6,10 +6,16 @@ import ./leaving
 import ./rules/lab { Refusal }
 
 // A stray click outside would lose what's been typed, so only Cancel and Escape close it.
-pub view Editor(title: Str, problem: Str?, on.save, on.close, children: view()) {
+pub view Editor(title: Str, problem: Str?, is_changed: Bool, on.save, on.close, children: view()) {
+  var is_asking = false
+
   task guard_draft { leaving.ask_first() }
 
-  <dialog.AlertDialog class="editor" role="dialog" aria-label={title} on.close={on.close()}>
+  fn escape() {
+    if is_changed { @is_asking = true } else { on.close() }
+  }
+
+  <dialog.AlertDialog class="editor" role="dialog" aria-label={title} on.close={escape()}>
     <form on.submit={on.save()}>
       <h2>{title}</h2>
       children()
@@ -19,6 +25,25 @@ pub view Editor(title: Str, problem: Str?, on.save, on.close, children: view()) 
         <button class="primary">"Save"</button>
       </footer>
     </form>
+  </dialog.AlertDialog>
+  if @is_asking {
+    <DiscardQuestion on.keep={@is_asking = false} on.discard={on.close()}/>
+  }
+}
+
+// Unlike `dialog.confirm`, this takes Escape for itself. After a few presses in a row, the browser
+// would send it to the editor too, which would only ask again.
+view DiscardQuestion(on.keep, on.discard) {
+  <dialog.AlertDialog
+    aria-label="Discard your changes?"
+    on.keydown.escape.prevent={on.keep()}
+    on.close={on.keep()}
+  >
+    <h2>"Discard your changes?"</h2>
+    <footer>
+      <button type="button" autofocus on.click={on.keep()}>"Keep editing"</button>
+      <button type="button" class="danger" on.click={on.discard()}>"Discard"</button>
+    </footer>
   </dialog.AlertDialog>
 }
 

@@ -48,7 +48,9 @@ test "leaving asks first while any editor is open, and not once it's closed" {
   closed = open_editor(entry)
   field = text_fields(closed, "dialog", "Save")[0]
   closed.type(field, "Renamed")
-  closed.press(each("enter", "escape"))
+  key = each("enter", "escape")
+  closed.press(key)
+  if key == "escape" { closed.click("Discard") }
   asked = closed.browser_messages()
   closed.reload()
   expect closed.browser_messages() == asked

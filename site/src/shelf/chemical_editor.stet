@@ -64,6 +64,9 @@ pub view ChemicalEditor(id: ChemicalId, on.saved, on.close) {
   var rows = rows_of(@chemical)
   var problem: Text? = none
 
+  live entered = (@name, @formula, @unit, @tint, @rows)
+  var at_first = @entered
+
   fn save() {
     @problem = editor.problem_with(@name)
     if @problem is not none { return }
@@ -100,6 +103,7 @@ pub view ChemicalEditor(id: ChemicalId, on.saved, on.close) {
   <Editor
     title={if @chemical is none { "New chemical" } else { "Edit chemical" }}
     problem={@problem}
+    is_changed={@entered != @at_first}
     on.save={save()}
     on.close={on.close()}
   >

@@ -24,6 +24,9 @@ pub view ItemEditor(id: ItemId, on.saved, on.close) {
   var in_store = numbers.stored_count.entry(@item?.in_store else 0)
   var problem: Text? = none
 
+  live entered = (@name, @kind, @pack, @price, @in_store)
+  var at_first = @entered
+
   fn save() {
     @problem = editor.problem_with(@name)
     if @problem is not none { return }
@@ -53,6 +56,7 @@ pub view ItemEditor(id: ItemId, on.saved, on.close) {
   <Editor
     title={if @item is none { "New equipment" } else { "Edit equipment" }}
     problem={@problem}
+    is_changed={@entered != @at_first}
     on.save={save()}
     on.close={on.close()}
   >

@@ -16,6 +16,7 @@ pub view TaskEditor(id: TaskId, on.close) {
 
   var last_seen = @saved
   var draft = if @saved is some(task) { TaskDraft.of(task) } else { TaskDraft {} }
+  var at_first = @draft
   var problem: Text? = none
   var new_chemical: ChemicalId? = none
   var new_item: ItemId? = none
@@ -38,6 +39,7 @@ pub view TaskEditor(id: TaskId, on.close) {
   <Editor
     title={if @saved is none { "New task" } else { "Edit task" }}
     problem={@problem}
+    is_changed={@draft != @at_first}
     on.save={save()}
     on.close={on.close()}
   >

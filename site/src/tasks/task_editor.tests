@@ -92,6 +92,7 @@ test "a task with no title or an unfinished row isn't saved, and Escape drops it
   expect tab.is_visible(role(:dialog))
 
   tab.press("escape")
+  tab.click("Discard")
   expect not tab.is_visible(role(:dialog)) and tab.is_disabled("Undo")
 }
 

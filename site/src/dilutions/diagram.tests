@@ -1,5 +1,13 @@
+import json
 import test_tabs { BrowserTab, css, role }
 import ../helpers { enter, open_small_exam, open_with, stocked_exam }
+import ../rules/exam { Exam }
+import ../rules/lab { Lab }
+import ../rules/routes { Choice }
+import ../rules/settings { Settings }
+import ../rules/shelf { Chemical, Stock }
+import ../rules/tasks { Portion, Task }
+import ../rules/units { Concentration }
 
 with test_tabs
 
@@ -75,4 +83,29 @@ test "a long chain of dilutions isn't cut off" {
     expect not tab.overflows_horizontally(css(".family:first-child"))
     expect not tab.overflows_horizontally(css(".family:last-child"))
   }
+}
+
+// Each solution is made from the one before, which is 0.001 mol/L stronger.
+fn open_chain(length: Int) -> BrowserTab {
+  strengths: List<Strength> = List.filled_by(length, at => Concentration.units(999_000 - 1000 * at))
+  choices = List.filled_by(length - 1, at => {
+    Choice { strength: strengths[at + 1], source: :solution(strengths[at]) }
+  })
+
+  var lab = Lab()
+  stock = Stock { strength: 1, size: 100, price: 1 }
+  lab.save_chemical("acid", Chemical { name: "Acid", stocks: [stock], choices })
+  portions = strengths.map(strength => Portion { chemical: "acid", strength, volume: 1 })
+  lab.save_task("series", Task { title: "Series", portions })
+  tab = open_with(json.encode(Exam { title: "", currency: "USD", settings: Settings {}, lab }))
+
+  // Asking about layout moves the test to Chromium, whose stack is the one that matters.
+  expect not tab.overflows_horizontally(css("html"))
+  tab.click(role(:tab, "Dilutions"))
+  tab
+}
+
+test "a chain of hundreds of dilutions is drawn" {
+  set_time_limit(3m)
+  expect open_chain(400).count(css(".solution")) == 400
 }

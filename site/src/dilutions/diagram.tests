@@ -109,3 +109,15 @@ test "a chain of hundreds of dilutions is drawn" {
   set_time_limit(3m)
   expect open_chain(400).count(css(".solution")) == 400
 }
+
+test "however long a chain is, each solution is drawn once, in order, and at most 20 levels deep" {
+  set_time_limit(3m)
+  length = each(1, 20, 21, 40, 45)
+  tab = open_chain(length)
+  expect tab.texts(css(".solution h3")).map(heading => Concentration.read(heading.cut(' ').0))
+    == List.filled_by(length, at => some(Concentration.units(999_000 - 1000 * at)))
+  expect tab.count(css(".branches ".repeat(21))) == 0
+
+  roots: List<Text> = ["1 mol/L", "0.98 mol/L", "0.96 mol/L"]
+  expect tab.texts(css(".tree > .stock b")) == roots[..length.ceil_div(20)]
+}

@@ -26,7 +26,8 @@ whole number may have commas between its thousands.
 
 - **Tasks** is where you tick the tasks, or write your own with what one student needs.
 - **Dilutions** draws each bottle with the solutions that come from it, and shows where each
-  milliliter goes. If a solution could be made from several things, you can choose.
+  milliliter goes. If a solution could be made from several things, you can choose. A chain of more
+  than 20 dilutions goes on in another tree below.
 - **Order** has the bottles and packs to buy, to print or to download as CSV.
 - **Preparation** has the recipes in the order to make them, and what goes on each bench.
 - **Shelf** has your supplier's bottles, packs and prices, and what's already in your store.

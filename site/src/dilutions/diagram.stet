@@ -9,6 +9,9 @@ import ../words
 import ./shares { Shares }
 import ./vessels { BottlePicture, FlaskPicture }
 
+// A tree of any depth could use up the browser's stack, so a longer chain goes on in another tree.
+const levels_in_a_tree = 20
+
 pub view Dilutions(plan: Plan) {
   live preparations = plan.in_use()
 
@@ -35,8 +38,34 @@ view Family(preparation: Preparation) {
           stock={bottle.stock.strength}
         />
       </div>
+      for strength in continued(preparation, bottle.stock.strength) {
+        <div class="tree">
+          <div class="stock">
+            <b>{words.strength(strength, chemical)}</b>
+            <small>"from above"</small>
+          </div>
+          <Branches
+            preparation={preparation}
+            source={:solution(strength)}
+            stock={bottle.stock.strength}
+          />
+        </div>
+      }
     }
   </section>
+}
+
+// The solutions that are on the last level of one of a stock's trees, and are diluted further.
+fn continued(preparation: Preparation, stock: Strength) -> List<Strength> {
+  var found = List<Strength>(), steps = preparation.made_from(:stock(stock)), level = 1
+  while not steps.is_empty() {
+    sources = steps.filter(step => step.for_dilutions > 0).map(step => step.strength)
+    if level % levels_in_a_tree == 0 { found.extend(sources) }
+    steps = sources.flat_map(strength => preparation.made_from(:solution(strength)))
+    level += 1
+  }
+
+  found
 }
 
 view StockNode(preparation: Preparation, bottle: Bottle) {
@@ -52,7 +81,7 @@ view StockNode(preparation: Preparation, bottle: Bottle) {
 }
 
 // `stock` is the strength of the bottle at the root of the tree.
-view Branches(preparation: Preparation, source: Source, stock: Strength) {
+view Branches(preparation: Preparation, source: Source, stock: Strength, level: Int = 1) {
   live steps = preparation.made_from(source)
 
   if @steps.is_empty() { return }
@@ -61,7 +90,14 @@ view Branches(preparation: Preparation, source: Source, stock: Strength) {
       <li>
         <span class="pipe">{words.number(step.taken)}</span>
         <SolutionNode preparation={preparation} step={step} stock={stock}/>
-        <Branches preparation={preparation} source={:solution(step.strength)} stock={stock}/>
+        if level < levels_in_a_tree {
+          <Branches
+            preparation={preparation}
+            source={:solution(step.strength)}
+            stock={stock}
+            level={level + 1}
+          />
+        }
       </li>
     }
   </ul>

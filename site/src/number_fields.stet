@@ -41,7 +41,7 @@ pub view EntryField<T: Copy + Owned>(
     if not @entry.is_refused() { @is_advised = false }
   }
 
-  <span class="entry" class.input={unit is not none}>
+  <span class="number-box" class.input={unit is not none}>
     <input
       aria-label={label}
       aria-invalid={@is_advised}

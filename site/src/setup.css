@@ -26,7 +26,7 @@ h2 { margin: 0; font: 600 1.05rem var(--font-heading) }
 .stepper .less { grid-area: less; border-start-end-radius: 0; border-end-end-radius: 0 }
 .stepper .more { grid-area: more; border-start-start-radius: 0; border-end-start-radius: 0 }
 
-.stepper input {
+.stepper :global(input) {
   grid-area: field;
   width: 100%;
   min-width: 0;
@@ -39,7 +39,7 @@ h2 { margin: 0; font: 600 1.05rem var(--font-heading) }
 
 .setting { display: flex; justify-content: space-between; align-items: center; font-weight: 400 }
 .setting .input { flex: none; width: 7rem }
-.setting input { min-width: 0; width: 100%; text-align: end }
+.setting :global(input) { min-width: 0; width: 100%; text-align: end }
 .setting .input > span { flex: none; width: 1.4rem }
 
 .sizes { display: grid; grid-template-columns: repeat(4, 1fr); gap: 0.3rem }

@@ -7,5 +7,5 @@
   .portions :global(.headings) { display: none }
   .portions :global(.fields-row) { margin-bottom: 0.6rem }
   .portions :global(.fields-row > :is(select, button)) { grid-row: 1 }
-  .input + .input { grid-column: 2 / -1 }
+  .portions :global(.input ~ .input) { grid-column: 2 / -1 }
 }

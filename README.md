@@ -142,6 +142,9 @@ text exactly as it was kept. The warning goes at your first change, so download 
   buys what the order lists, follows the sheet's sentences and serves the students.
 - That the flasks before the last are your largest, and which stronger solution or intermediate is
   used when no stock is in reach.
+- That the page as a whole says "too large" only when it has to, and what it shows then.
+- How a typed number is read, and that each field's advice gives its real range.
+- Escape's question, odd ids, and the download of an exam that can't be read.
 - The editors, and undo, saving, files, numbering a repeated name, a second tab, asking before you
   leave, printing and a phone's screen.
 

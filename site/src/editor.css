@@ -10,6 +10,7 @@ footer { justify-content: end }
   align-items: start;
 }
 
+.editor :global(.fields > label) { display: flex; flex-direction: column; align-items: stretch }
 .editor :global(:is(input, select)) { min-width: 0; max-width: none }
 
 @media (max-width: 40rem) {

@@ -101,3 +101,11 @@ test "an item with only a space for its price says why it isn't saved" {
   enter(tab, "Price of a pack", " ")
   expect tab.texts(css("dialog .alert")) == ["Fill in the pieces in a pack, and its price."]
 }
+
+test "a number in the editor is below its label's words, and as wide as the label" {
+  tab = open_shelf()
+  tab.click("Edit Burette")
+  label = tab.bounding_box(css("dialog label:has([inputmode=decimal])"))
+  field = tab.bounding_box(css("dialog [inputmode=decimal]"))
+  expect field.width == label.width and field.height < label.height
+}

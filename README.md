@@ -1,8 +1,8 @@
 # Practical Exam Supply List
 
 A page for the coaches of a chemistry practical. Pick the tasks, enter the students and the
-sittings, and it pools the solutions, works back through the dilutions to stock bottles, and gives
-you a priced order and a preparation sheet to print.
+sittings, and it pools the solutions, works back through the dilutions to stock bottles and jars of
+solid, and gives you a priced order and a preparation sheet to print.
 
 It's written in Stet, whose pages are experimental, and has been tried only in Chromium. It has no
 server. Your exam is kept in the browser, and can be saved to a file for a colleague.
@@ -13,11 +13,12 @@ server. Your exam is kept in the browser, and can be saved to a file for a colle
 ## Using it
 
 It opens on a sample exam, whose prices are made up. The side panel has the students, the sittings,
-the allowances and the sizes of flask that you own. Undo goes back 100 changes, until you reload
-or edit in another tab. If another tab changes an entry that you're editing, Save tells you before
-it replaces that. The browser asks before you leave an open editor, a field that you're typing in,
-or changes that it had no room to store. Escape asks before it closes an editor in which anything
-has changed, and declining keeps all that you've typed. Cancel never asks.
+the allowances, the sizes of flask that you own and your balance's smallest weighing. Undo goes back
+100 changes, until you reload or edit in another tab. If another tab changes an entry that you're
+editing, Save tells you before it replaces that. The browser asks before you leave an open editor, a
+field that you're typing in, or changes that it had no room to store. Escape asks before it closes
+an editor in which anything has changed, and declining keeps all that you've typed. Cancel never
+asks.
 
 A number field that refuses an entry gives its range, and says whether it takes whole numbers or how
 many decimal places. Wherever decimals are taken, a comma is a decimal mark, but "1,250" could be
@@ -25,12 +26,13 @@ read both ways and is refused. So is "1.250" as a price or a volume, which have 
 whole number may have commas between its thousands.
 
 - **Tasks** is where you tick the tasks, or write your own with what one student needs.
-- **Dilutions** draws each bottle with the solutions that come from it, and shows where each
+- **Dilutions** draws each bottle and jar with the solutions that come from it, and shows where each
   milliliter goes. If a solution could be made from several things, you can choose. A chain of more
   than 20 dilutions goes on in another tree below.
-- **Order** has the bottles and packs to buy, to print or to download as CSV.
+- **Order** has the bottles, jars and packs to buy, to print or to download as CSV.
 - **Preparation** has the recipes in the order to make them, and what goes on each bench.
-- **Shelf** has your supplier's bottles, packs and prices, and what's already in your store.
+- **Shelf** has your supplier's bottles, jars, packs and prices, and what's already in your store. A
+  jar is added, changed and removed in its chemical's editor.
 
 ## How it counts
 
@@ -50,11 +52,12 @@ The brief leaves these open, so they're decisions.
   as it can, and the rest goes in the smallest that holds the rest. A larger flask is used if the
   aliquot would be under 1 mL, and the sheet warns you if there isn't one.
 - A solution comes from the weakest stock that's strong enough, and is used as supplied if that has
-  its strength. If the step would be steeper than your limit, it comes from a stronger solution
-  that's being made anyway, or else from an intermediate. Those go up in tenfold steps, and one
-  that the limit lets you skip isn't made. What's in store doesn't decide which stock is used.
-- Stocks are solutions, with one size of bottle for each strength. There's no weighing of solids,
-  water has no price, and units and currencies are never converted.
+  its strength. If there's none, or the step would be steeper than your limit, it's weighed from the
+  jar. Failing that, it comes from a stronger solution that's being made anyway, or else from an
+  intermediate, which gets its own source in the same way. Those go up in tenfold steps, and one
+  that the limit lets you skip isn't made. What's in store doesn't decide which source is used.
+- Stocks are solutions, with one size of bottle for each strength. Water has no price, and units and
+  currencies are never converted.
 - A chemical or an item is known by its name, whatever its case, its spacing and any characters that
   can't be seen. If a file or the browser's exam repeats a name, the later entry gets a number, as
   in "Acid (2)", and you're told before the file is opened. Two different names for one substance
@@ -63,6 +66,31 @@ The brief leaves these open, so they're decisions.
   92,233 trillion is, the page says so in place of the plan, and has no order or sheet. You can
   still change the exam, and the plan comes back once it fits.
 - The page takes the solutions to be harmless, and knows nothing of hazards or shelf life.
+
+### Weighing
+
+- A chemical may have one jar, with or without bottles. It has a size, a price, what's in store, a
+  purity, the strongest solution that it dissolves to and, if it's in mol/L, a molar mass.
+- Each flask is weighed for separately. A liter takes the strength times the molar mass for mol/L,
+  the strength for g/L, and ten times the strength for %. That's divided by the purity, and rounded
+  to the milligram, halves up. A larger flask is used if the mass, before rounding, would be under
+  the smallest weighing. The whole flask counts as water.
+- A solution can be weighed if it's no stronger than the jar dissolves to, and your largest flask
+  would take at least the smallest weighing, before rounding. The steepest dilution doesn't apply.
+- An intermediate that would cross the strength that the jar dissolves to stops at that strength. If
+  even that strength can't be weighed, the jar is ignored. A solution that neither a bottle nor the
+  jar can give is reported, with the reason.
+- You can choose the jar for any solution that can be weighed, and dilute from a weighed solution,
+  even one that has a bottle's strength. It then keeps a pipette's rinse. A jar has no rinse.
+- The order has whole jars for the sum of the rounded masses, less what's in store.
+
+Two readings of the ticket are for the owner to confirm:
+
+- "No stronger than its jar dissolves to" is about the strength on the label. At just that strength,
+  a mass that's rounded up is still weighed, though it's up to half a milligram over.
+- A chemical with no jar keeps its plan, and so keeps one oddity. At a steepest dilution of 100, or
+  after a choice, a solution may come from an intermediate that's made for it alone, though a weaker
+  solution that's being made anyway is in reach. With a jar that isn't ignored, it takes the latter.
 
 ## What's proved
 

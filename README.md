@@ -159,7 +159,7 @@ strength may come twice. A file that fails is refused. Names are checked too, an
 numbered. The proofs rely on those checks.
 
 If the browser's exam fails, the page shows the sample and a warning, whose button downloads the
-text exactly as it was kept. The warning goes at your first change, so download it before that.
+text exactly as it was kept. The warning goes at your first change, and says so.
 
 ## What's only tested
 

@@ -14,7 +14,8 @@ main {
 }
 
 .unreadable { display: flex; flex-wrap: wrap; align-items: center; gap: 0.5rem }
-.unreadable p { flex: 1 1 16rem; margin: 0 }
+.unreadable > div { flex: 1 1 16rem }
+.unreadable p { margin: 0 }
 
 .tabs { overflow-x: auto }
 .tabs :global([role="tab"]) { font-size: 1rem; white-space: nowrap }

@@ -63,7 +63,10 @@ view Page() {
     <main>
       if store.is_unreadable {
         <div class="alert warning unreadable" role="alert">
-          <p>"The exam that was saved here couldn't be read, so this is the sample."</p>
+          <div>
+            <p>"The exam that was saved here couldn't be read, so this is the sample."</p>
+            <p>"This warning goes at your first change, so download the text before that."</p>
+          </div>
           <button class="small screen-only" on.click={files.save_unread()}>
             "Download its text"
           </button>

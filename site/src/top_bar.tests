@@ -90,6 +90,13 @@ test "a saved exam that can't be read is reported" {
   expect tab.is_visible("The exam that was saved here couldn't be read, so this is the sample.")
 }
 
+test "the warning about an unreadable exam says that it goes at the first change, and does" {
+  tab = open_with("\{")
+  expect tab.is_visible("This warning goes at your first change, so download the text before that.")
+  tab.click("One student more")
+  expect tab.count(css(".unreadable")) == 0
+}
+
 test "an exam that was kept with a repeated name isn't lost, and the name gets a number" {
   tab = open_with(
     small_exam.replace(`"name": "Dye"`, `"name": "Acid"`).replace(`"Filter paper"`, `"burette"`)

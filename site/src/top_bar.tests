@@ -61,6 +61,20 @@ test "a file that's damaged or breaks a rule changes nothing" {
   }
 }
 
+test "a file's jar needs a purity, and a molar mass if its chemical is in mol/L" {
+  (name, fields, is_read) = each(
+    ("Acid", `"molar_mass": 90`, true),
+    ("Acid", `"molar_mass": 90, "purity": 0`, false),
+    ("Acid", `"purity": 99`, false),
+    ("Dye", `"purity": 99`, true),
+  )
+  jar = `"jar": {"size": 25, "price": 6, "dissolves_to": 2, ` + fields + "}"
+  tab = open_small_exam()
+  open_file(tab, small_exam.replace("\"{name}\"", "\"{name}\", {jar}"))
+  expect tab.is_visible("Open this file?") == is_read
+  expect tab.is_visible("That file isn't an exam that was saved from this page.") == not is_read
+}
+
 test "starting over asks first, and can be undone" {
   tab = open_small_exam()
   tab.click("Start over")

@@ -1,6 +1,6 @@
 // Who sits the exam, what's allowed for on top of the tasks, and how solutions may be made.
 import ./flasks { FlaskSize, FlaskSizes }
-import ./units { Ml }
+import ./units { Grams, Ml }
 
 pub type Students = Int where 1 <= it <= 500, "Enter from 1 to 500 students."
 pub type Sittings = Int where 1 <= it <= 20, "Enter from 1 to 20 sittings."
@@ -9,6 +9,8 @@ pub type Rinse = Ml where 0 <= it <= 100, "Enter from 0 to 100 mL."
 
 // It starts at 10 so that a tenfold intermediate is always allowed.
 pub type DilutionLimit = Int where 10 <= it <= 100, "Enter a whole number from 10 to 100."
+
+pub type SmallestWeighing = Grams where 0.01 <= it <= 10, "Enter from 0.01 to 10 g."
 
 // The students are either divided between the sittings, or all of them come to each one.
 pub type Attendance = divided | everyone
@@ -25,6 +27,7 @@ pub data Settings {
   pipette_rinse: Rinse = 5,
   flasks: FlaskSizes = [50, 100, 250, 500, 1000, 2000],
   dilution_limit: DilutionLimit = 50,
+  smallest_weighing: SmallestWeighing = 0.1,
 }
 
 // How many times each task is sat, counting every student in every sitting.

@@ -1,6 +1,6 @@
 // What the laboratory can buy, and how much of it is already in the store.
 import ./routes { Choice }
-import ./units { Ml, Name, Price, Strength }
+import ./units { Grams, Ml, Name, Price, Strength }
 
 pub table Unit    | label: Str {
   molar           | "mol/L"
@@ -24,6 +24,28 @@ pub fn are_distinct(stocks: [Stock]) -> Bool {
   stocks.all(stock => stocks.count(other => other.strength == stock.strength) == 1)
 }
 
+pub type JarSize = Grams where 0.1 <= it <= 25_000, "Enter from 0.1 to 25,000 g."
+pub type StoredMass = Grams where 0 <= it <= 1_000_000, "Enter from 0 to 1,000,000 g."
+pub type MolarMass = Grams where 1 <= it <= 10_000, "Enter from 1 to 10,000 g/mol."
+
+pub type Percentage = Decimal(2)
+pub type Purity = Percentage where 1 <= it <= 100, "Enter from 1 to 100%."
+
+// A solid as the supplier sells it. The price is for one jar.
+pub data Jar {
+  size: JarSize,
+  price: Price,
+  in_store: StoredMass = 0,
+  purity: Purity = 100,
+  molar_mass: MolarMass? = none,
+  dissolves_to: Strength,
+}
+
+// Moles can't be weighed out without a molar mass.
+pub fn lacks_molar_mass(jar: Jar?, unit: Unit) -> Bool {
+  unit == :molar and jar is some(solid) and solid.molar_mass is none
+}
+
 // All of a chemical's strengths are in its one unit, so any two can be compared.
 pub data Chemical {
   name: Name,
@@ -31,8 +53,9 @@ pub data Chemical {
   unit: Unit = :molar,
   tint: Tint = :clear,
   stocks: Stocks = [],
+  jar: Jar? = none,
   choices: List<Choice> = [],
-}
+} where not lacks_molar_mass(jar, unit)
 
 pub fn Chemical.stock_strengths(self) -> List<Strength> {
   claim result.size == @stocks.size

@@ -4,6 +4,9 @@
 // Milliliters, to the hundredth that a burette can be read to.
 pub type Ml = Decimal(2)
 
+// Grams, to the milligram.
+pub type Grams = Decimal(3)
+
 pub type Money = Decimal(2)
 pub type Price = Money where 0 <= it <= 10_000_000, "Enter a price from 0 to 10,000,000."
 

@@ -98,6 +98,7 @@ test "a choice, a row or a refused number in a blank field is a change too, but 
     ("Tasks", "Edit Titration", "Chemical of solution 1", "Salt"),
     ("Tasks", "Edit Titration", "Measure for solution 1", "Pipette"),
     ("Shelf", "Edit Acid", "Color", "red"),
+    ("Shelf", "Edit Acid", "Add a jar", ""),
     ("Shelf", "Edit Acid", "Strengths are in", "g/L"),
     ("Shelf", "Edit Burette", "Kind", "Consumable, used once"),
     ("Shelf", "New chemical", "Price of bottle 1", "1,250"),

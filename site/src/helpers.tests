@@ -48,6 +48,12 @@ pub fn open_shelf() -> BrowserTab {
   tab
 }
 
+// The small exam's salt has a jar in place of its bottle. Only "Brine" uses it, which isn't picked.
+pub fn small_exam_with_jar() -> Text {
+  jar = `{"size": 250, "price": 4, "in_store": 20, "purity": 98, "molar_mass": 58.44, "dissolves_to": 5}`
+  small_exam.replace(`"stocks": [{"strength": 0.5, "size": 500, "price": 3}]`, `"jar": ` + jar)
+}
+
 pub const small_exam: Str = embed "small_exam.json"
 
 // An exam that opens two bottles of each chemical, and whose store covers some of each section. It

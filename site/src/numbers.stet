@@ -1,9 +1,12 @@
 // The kinds of number that can be typed: how each is read, and what to say if it can't be.
 import unicode
-import ./rules/settings { DilutionLimit, Percent, Rinse, Sittings, Students }
-import ./rules/shelf { BottleSize, PackSize, StoredCount, StoredVolume }
+import ./rules/settings { DilutionLimit, Percent, Rinse, Sittings, SmallestWeighing, Students }
+import ./rules/shelf {
+  BottleSize, JarSize, MolarMass, PackSize, Percentage, Purity, StoredCount, StoredMass,
+  StoredVolume,
+}
 import ./rules/tasks { PieceCount, PortionSize }
-import ./rules/units { Concentration, Ml, Money, Price, Strength }
+import ./rules/units { Concentration, Grams, Ml, Money, Price, Strength }
 import ./words
 
 pub data Kind<T> { read: fn(Str) -> T?, write: fn(T) -> Text, advice: Text, is_whole: Bool }
@@ -25,10 +28,12 @@ pub const bottle_size = decimal<Ml, BottleSize>(BottleSize.of, 1, 25_000)
 pub const stored_volume = decimal<Ml, StoredVolume>(StoredVolume.of, 0, 1_000_000)
 pub const price = decimal<Money, Price>(Price.of, 0, 10_000_000)
 
-pub const strength = Kind<Strength> {
-  ..decimal<Concentration, Strength>(Strength.of, 0.000001, 1000),
-  write: without_zeros,
-}
+pub const strength = trimmed<Concentration, Strength>(Strength.of, 0.000001, 1000)
+pub const jar_size = trimmed<Grams, JarSize>(JarSize.of, 0.1, 25_000)
+pub const stored_mass = trimmed<Grams, StoredMass>(StoredMass.of, 0, 1_000_000)
+pub const molar_mass = trimmed<Grams, MolarMass>(MolarMass.of, 1, 10_000)
+pub const purity = trimmed<Percentage, Purity>(Purity.of, 1, 100)
+pub const smallest_weighing = trimmed<Grams, SmallestWeighing>(SmallestWeighing.of, 0.01, 10)
 
 pub fn Kind.entry<T: Copy + Owned>(self, number: T) -> Entry<T> {
   Entry { text: @write(number), number }
@@ -47,9 +52,16 @@ fn decimal<D: Decimal, T: Shown + Owned>(take of: fn(D) -> T?, least: D, most: D
   Kind { read: read_decimal<D, T>(_, of), write: in_full<T>, advice, is_whole: false }
 }
 
+// This is written without trailing zeros, since 100.000 g could be taken for a hundred thousand.
+fn trimmed<D: Decimal, T: Shown + Owned>(take of: fn(D) -> T?, least: D, most: D) -> Kind<T> {
+  Kind { ..decimal<D, T>(of, least, most), write: without_zeros<D, T> }
+}
+
 fn in_full<T: Shown>(number: T) -> Text { "{number}" }
 
-fn without_zeros(amount: Strength) -> Text { words.number(amount) }
+fn without_zeros<D: Decimal, T: Shown>(number: T) -> Text {
+  words.number(D.read("{number}") else panic("it's one of these decimals"))
+}
 
 // A whole number has no decimal mark, so a comma can only be between its thousands.
 fn read_whole<T>(typed: Str, of: fn(Int) -> T?) -> T? {

@@ -24,6 +24,11 @@ test "a number reads back as it's shown" (part: Strength, cost: Price, count: St
   expect stored_count.read(stored_count.write(count)) == count
 }
 
+test "a mass is shown without trailing zeros, and reads back" (mass: StoredMass) {
+  expect (jar_size.write(100), molar_mass.write(210.14)) == ("100", "210.14")
+  expect stored_mass.read(stored_mass.write(mass)) == mass
+}
+
 type Fine = Decimal(7)
 
 // Takes the range and the places from the advice, and tries the numbers on either side of each.
@@ -51,4 +56,9 @@ test "each kind's advice gives exactly the range and the places that its type ha
   check_advice(stored_volume)
   check_advice(price)
   check_advice(strength)
+  check_advice(jar_size)
+  check_advice(stored_mass)
+  check_advice(molar_mass)
+  check_advice(purity)
+  check_advice(smallest_weighing)
 }

@@ -1,4 +1,4 @@
-// The side panel: who sits the exam, the allowances, and the flasks on the shelf.
+// The side panel: who sits the exam, the allowances, the flasks on the shelf and the balance.
 import icons { Icon }
 import ./number_fields { NumberField }
 import ./numbers
@@ -24,7 +24,7 @@ pub view Setup() {
         "Allowances and flasks"
         <Icon name={if @is_unfolded { icons.chevron_up } else { icons.chevron_down }}/>
       </button>
-      <div class.folded={not @is_unfolded}><Allowances/><Flasks/></div>
+      <div class.folded={not @is_unfolded}><Allowances/><Flasks/><Balance/></div>
     </div>
   </aside>
 }
@@ -149,6 +149,20 @@ view Flasks() {
       />
     </Setting>
     <p class="hint">"Anything steeper goes through an intermediate."</p>
+  </section>
+}
+
+view Balance() {
+  <section>
+    <h2>"Balance"</h2>
+    <Setting label="Smallest weighing" unit="g">
+      <NumberField
+        label="Smallest weighing"
+        kind={numbers.smallest_weighing}
+        number={store.settings.smallest_weighing}
+        on.enter={store.change(it => it.settings.smallest_weighing = value)}
+      />
+    </Setting>
   </section>
 }
 

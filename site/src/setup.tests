@@ -49,3 +49,13 @@ test "a size of flask that came from a file is shown, and can be taken off the s
   tab.click("75 mL flask")
   expect tab.texts(css(".sizes [aria-pressed=true]")) == ["250", "500", "1000"]
 }
+
+test "an older exam has a smallest weighing of 0.1 g, and a change to it is undone and kept" {
+  tab = open_with(small_exam)
+  expect tab.value("Smallest weighing") == "0.1" and helpers.total(tab) == "$233.50"
+  enter(tab, "Smallest weighing", "0.025")
+  enter(tab, "Smallest weighing", "1")
+  tab.click("Undo")
+  tab.reload()
+  expect tab.value("Smallest weighing") == "0.025"
+}

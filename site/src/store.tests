@@ -78,14 +78,15 @@ test "leaving asks first while any field has an entry that isn't finished, and n
   tab = open_shelf()
   tab.focus("Save to a file")
   for asked, field in text_fields(tab, "body", "Delete Stand") {
-    tab.type(field, "17")
+    text = if field == "Smallest weighing" { "7" } else { "17" }  // That one stops at 10.
+    tab.type(field, text)
     tab.reload()
     expect tab.browser_messages().size == asked + 1
 
     tab.click(role(:tab, "Shelf"))
-    enter(tab, field, "17")
+    enter(tab, field, text)
     tab.reload()
     tab.click(role(:tab, "Shelf"))
-    expect tab.browser_messages().size == asked + 1 and tab.value(field).starts_with("17")
+    expect tab.browser_messages().size == asked + 1 and tab.value(field).starts_with(text)
   }
 }

@@ -1,6 +1,6 @@
 // What the number fields accept, and what they say when they refuse an entry.
 import test_tabs { BrowserTab, css, open_tab, role }
-import ./helpers { enter, open_shelf, open_small_exam, total }
+import ./helpers { enter, open_small_exam, open_with, small_exam_with_jar, total }
 
 with test_tabs
 
@@ -41,6 +41,9 @@ const number_fields: List<Field> = [
   field("Burette rinse", "0", "100", 2),
   field("Pipette rinse", "0", "100", 2),
   field("Steepest dilution", "10", "100", 0),
+  field("Smallest weighing", "0.01", "10", 3),
+  field("Price of Salt, solid", "0", "10000000", 2),
+  field("Salt, solid in store", "0", "1000000", 3),
   field("Price of Acid, 2 mol/L", "0", "10000000", 2),
   field("Acid, 2 mol/L in store", "0", "1000000", 2),
   field("Price of Burette", "0", "10000000", 2),
@@ -49,6 +52,12 @@ const number_fields: List<Field> = [
   field("Size of bottle 1", "1", "25000", 2, button: "Edit Acid"),
   field("Price of bottle 1", "0", "10000000", 2, button: "Edit Acid"),
   field("Amount in store of bottle 1", "0", "1000000", 2, button: "Edit Acid"),
+  field("Size of the jar", "0.1", "25000", 3, button: "Edit Salt"),
+  field("Price of the jar", "0", "10000000", 2, button: "Edit Salt"),
+  field("Solid in store", "0", "1000000", 3, button: "Edit Salt"),
+  field("Purity", "1", "100", 2, button: "Edit Salt"),
+  field("Molar mass", "1", "10000", 3, button: "Edit Salt"),
+  field("Dissolves to", "0.000001", "1000", 6, button: "Edit Salt"),
   field("Pieces in a pack", "1", "10000", 0, button: "Edit Filter paper"),
   field("Price of a pack", "0", "10000000", 2, button: "Edit Filter paper"),
   field("Pieces in store", "0", "1000000", 0, button: "Edit Filter paper"),
@@ -65,7 +74,10 @@ fn Field.enter(self, tab: BrowserTab, text: Str) -> Text? {
 }
 
 fn Field.open(self) -> BrowserTab {
-  if @button == "Edit Titration" { open_small_exam() } else { open_shelf() }
+  if @button == "Edit Titration" { return open_small_exam() }
+  tab = open_with(small_exam_with_jar())
+  tab.click(role(:tab, "Shelf"))
+  tab
 }
 
 fn Field.message(self) -> Text {

@@ -4,7 +4,7 @@ import ./rules/flasks { Fill }
 import ./rules/routes { Source }
 import ./rules/settings { Settings }
 import ./rules/shelf { Chemical }
-import ./rules/units { Concentration, Ml }
+import ./rules/units { Concentration, Grams, Ml }
 
 // Leaves off the trailing zeros. It has no thousands mark, which half of the world would read as a
 // decimal one.
@@ -15,6 +15,8 @@ pub fn number<D: Decimal>(amount: D) -> Text {
 }
 
 pub fn volume(amount: Ml) -> Text { "{number(amount)} mL" }
+
+pub fn mass(amount: Grams) -> Text { "{number(amount)} g" }
 
 // A large volume, rounded up to a tenth of a liter.
 pub fn liters(amount: Ml) -> Text {
@@ -29,6 +31,8 @@ pub fn strength(amount: Concentration, chemical: Chemical) -> Text {
 pub fn solution(amount: Concentration, chemical: Chemical) -> Text {
   "{chemical.name}, {strength(amount, chemical)}"
 }
+
+pub fn solid(chemical: Chemical) -> Text { "{chemical.name}, solid" }
 
 pub fn source(from: Source, chemical: Chemical) -> Text {
   match from {

@@ -1,4 +1,4 @@
-// Adds or changes a chemical, and the stock bottles that it's sold in.
+// Adds or changes a chemical, and the stock bottles and the jar that it's sold in.
 import ../editor { Editor }
 import ../form_rows { AddButton, FormRow, FormRows }
 import ../number_fields { EntryField }
@@ -7,6 +7,7 @@ import ../rules/shelf { BottleSize, Chemical, Stock, Stocks, StoredVolume, Tint,
 import ../rules/tasks { ChemicalId }
 import ../rules/units { Price, Strength }
 import ../store
+import ./jar_fields { JarDraft, JarFields }
 
 // A bottle's row of the form, which may be only partly filled in.
 data BottleRow {
@@ -62,9 +63,11 @@ pub view ChemicalEditor(id: ChemicalId, on.saved, on.close) {
   var unit = @chemical?.unit else Unit.molar
   var tint = @chemical?.tint else Tint.clear
   var rows = rows_of(@chemical)
+  var has_jar = @chemical?.jar is not none
+  var jar_draft = @chemical?.jar.map(JarDraft.of) else JarDraft {}
   var problem: Text? = none
 
-  live entered = (@name, @formula, @unit, @tint, @rows)
+  live entered = (@name, @formula, @unit, @tint, @rows, @has_jar, @jar_draft)
   var at_first = @entered
 
   fn save() {
@@ -80,6 +83,17 @@ pub view ChemicalEditor(id: ChemicalId, on.saved, on.close) {
       return
     }
 
+    jar = if @has_jar { @jar_draft.finish() } else { none }
+    if @has_jar and jar is none {
+      @problem = "Fill in the jar, or remove it."
+      return
+    }
+
+    if shelf.lacks_molar_mass(jar, @unit) {
+      @problem = "Give the jar a molar mass. A strength in mol/L can't be weighed out without one."
+      return
+    }
+
     choices = @chemical?.choices else []
     edited = Chemical {
       name: editor.tidy(@name),
@@ -87,6 +101,7 @@ pub view ChemicalEditor(id: ChemicalId, on.saved, on.close) {
       unit: @unit,
       tint: @tint,
       stocks,
+      jar,
       choices,
     }
 
@@ -127,6 +142,7 @@ pub view ChemicalEditor(id: ChemicalId, on.saved, on.close) {
       <p class="alert warning">"The numbers aren't converted, here or in the tasks that use it."</p>
     }
     <Bottles rows={edit @rows} unit={@unit}/>
+    <JarFields draft={edit @jar_draft} has_jar={edit @has_jar} unit={@unit}/>
   </Editor>
 }
 

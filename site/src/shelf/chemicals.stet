@@ -1,4 +1,4 @@
-// The shelf's chemicals, with a row for each stock bottle.
+// The shelf's chemicals, with a row for each stock bottle and each jar.
 import fields
 import icons { Icon }
 import extra/data_table
@@ -6,24 +6,22 @@ import ../editor { EditButtons }
 import ../notices
 import ../number_fields { NumberField }
 import ../numbers
-import ../rules/shelf { Chemical, Stock }
+import ../rules/shelf { Chemical, Jar, Stock }
 import ../rules/tasks { ChemicalId }
 import ../store
 import ../words
 import ./chemical_editor { ChemicalEditor }
 
-// A chemical with no stock gets a row too, so that it can still be edited.
-data Row { chemical: Text, name: Text, stock: Stock? }
+// A chemical with no stock and no jar gets a row too, so that it can still be edited.
+data Row { chemical: Text, name: Text, stock: Stock? = none, jar: Jar? = none }
 
 Row is fields.Fields
 
 fn rows_of(id: ChemicalId, chemical: Chemical) -> List<Row> {
-  row = Row { chemical: Text(id), name: chemical.name, stock: none }
-  if chemical.stocks.is_empty() {
-    [row]
-  } else {
-    chemical.stocks.map(stock => Row { ..row, stock })
-  }
+  row = Row { chemical: Text(id), name: chemical.name }
+  var rows = chemical.stocks.map(stock => Row { ..row, stock })
+  if chemical.jar is not none or rows.is_empty() { rows.push(Row { ..row, jar: chemical.jar }) }
+  rows
 }
 
 fn Row.id(self) -> Text { "{@chemical} {@stock?.strength.units else 0}" }
@@ -35,9 +33,9 @@ pub view Chemicals() {
   live columns = [
     data_table.column("name", "Chemical", cell_class: "wrap"),
     data_table.column("strength", "Strength", numeric: true, has_data: false),
-    data_table.column("size", "Bottle", numeric: true, has_data: false),
+    data_table.column("size", "Size", numeric: true, has_data: false),
     data_table.column("price", "Price", numeric: true, has_data: false),
-    data_table.column("in_store", "In store, mL", numeric: true, has_data: false),
+    data_table.column("in_store", "In store", numeric: true, has_data: false),
     data_table.actions_column("Actions", width: 96),
   ]
   live table =
@@ -45,7 +43,7 @@ pub view Chemicals() {
 
   <section class="paper shelf chemicals">
     <header>
-      <h2>"Stock solutions"</h2>
+      <h2>"Stock solutions and solids"</h2>
       <button on.click={@editing = ChemicalId(store.new_id())}>
         <Icon name={icons.plus}/>"New chemical"
       </button>
@@ -72,6 +70,8 @@ view Cell(row: Row, field: Str, on.edit) {
     />
     else => if row.stock is some(stock) {
       <StockCell id={id} chemical={chemical} stock={stock} field={field}/>
+    } else if row.jar is some(jar) {
+      <JarCell id={id} chemical={chemical} jar={jar} field={field}/>
     } else if field == "strength" {
       <span class="muted">"no stock"</span>
     }
@@ -79,11 +79,7 @@ view Cell(row: Row, field: Str, on.edit) {
 }
 
 view StockCell(id: ChemicalId, chemical: Chemical, stock: Stock, field: Str) {
-  fn save(changed: Stock) {
-    store.save_chemical(id, chemical.with_stock(changed), replacing: chemical) catch _ {
-      notices.changed_meanwhile(chemical.name)
-    }
-  }
+  fn save(changed: Stock) { save_in_place(id, chemical.with_stock(changed), chemical) }
 
   name = words.solution(stock.strength, chemical)
 
@@ -96,12 +92,51 @@ view StockCell(id: ChemicalId, chemical: Chemical, stock: Stock, field: Str) {
       number={stock.price}
       on.enter={save(Stock { ..stock, price: value })}
     />
-    else => <NumberField
-      label="{name} in store"
-      kind={numbers.stored_volume}
-      number={stock.in_store}
-      on.enter={save(Stock { ..stock, in_store: value })}
+    else => <InStore unit="mL">
+      <NumberField
+        label="{name} in store"
+        kind={numbers.stored_volume}
+        number={stock.in_store}
+        on.enter={save(Stock { ..stock, in_store: value })}
+      />
+    </InStore>
+  }
+}
+
+view JarCell(id: ChemicalId, chemical: Chemical, jar: Jar, field: Str) {
+  fn save(changed: Jar) {
+    save_in_place(id, Chemical { ..chemical, jar: changed }, chemical)
+  }
+
+  name = words.solid(chemical)
+
+  match field {
+    "strength" => "{words.number(jar.purity)}% solid"
+    "size" => "{words.mass(jar.size)}"
+    "price" => <NumberField
+      label="Price of {name}"
+      kind={numbers.price}
+      number={jar.price}
+      on.enter={save(Jar { ..jar, price: value })}
     />
+    else => <InStore unit="g">
+      <NumberField
+        label="{name} in store"
+        kind={numbers.stored_mass}
+        number={jar.in_store}
+        on.enter={save(Jar { ..jar, in_store: value })}
+      />
+    </InStore>
+  }
+}
+
+view InStore(unit: Str, children: view()) {
+  <span class="in-store">children() <span class="muted">{unit}</span></span>
+}
+
+fn save_in_place(id: ChemicalId, changed: Chemical, take seen: Chemical) {
+  store.save_chemical(id, changed, replacing: seen) catch _ {
+    notices.changed_meanwhile(changed.name)
   }
 }
 

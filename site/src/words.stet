@@ -38,6 +38,7 @@ pub fn source(from: Source, chemical: Chemical) -> Text {
   match from {
     :stock(amount) => "{strength(amount, chemical)} stock"
     :solution(amount) => "{strength(amount, chemical)} solution"
+    :jar => "jar"
   }
 }
 

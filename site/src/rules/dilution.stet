@@ -1,10 +1,11 @@
-// Works back from what the students need of one chemical to what's drawn from its stock bottles.
+// Works back from what the students need of one chemical to what's drawn from its bottles and jar.
 import ./pooling
 import ./routes { Choice, Source }
 import ./settings { Rinse, Settings }
-import ./steps { Step, has_right_flasks }
+import ./steps { Step, has_right_flasks, has_right_masses }
 import ./tasks { Portion }
 import ./units { Ml, Strength }
+import ./weighing { Solid, Weighable, can_weigh }
 
 // Returns a step for each solution, weakest first. By the time that one is sized, all that's drawn
 // from it is known, since only weaker solutions can draw from it.
@@ -13,22 +14,29 @@ pub fn work_back(
   stocks: [Strength],
   choices: [Choice],
   settings: Settings,
+  solid: Solid? = none,
 ) -> List<Step> {
+  spec range = weighing.weighable(solid, settings)
   claim has_each_once(result, portions)
   claim every step in result { is_sized_for_all(step, result, portions, settings) }
-  claim every step in result { has_real_source(step, result, stocks, settings) }
+  claim every step in result { has_real_source(step, result, stocks, range, settings) }
   claim every step in result { is_made_if_needed(step) and has_right_spare(step, settings) }
   claim every step in result { has_smallest_flask(step, settings) }
   claim every step in result { has_best_stock(step, stocks, choices, settings) }
-  claim follows_choices(result, stocks, choices, settings)
+  claim every step in result { is_weighed_right(step, solid, settings) }
+  claim every step in result { has_jar_next(step, stocks, range, choices, settings) }
+  claim follows_choices(result, stocks, range, choices, settings)
   claim every step in result {
-    (step.source is not none) == routes.can_be_made(step.strength, stocks)
+    (step.source is not none) == routes.can_be_made(step.strength, stocks, range)
   }
 
-  claim every step in result { not stocks.has(step.strength) or step.for_dilutions == 0 }
+  claim every step in result {
+    not stocks.has(step.strength) or step.is_weighed() or step.for_dilutions == 0
+  }
 
   limit = settings.dilution_limit
-  rungs = routes.ladder(portions.map(portion => portion.strength), stocks, limit)
+  jar = weighing.weighable(solid, settings)
+  rungs = routes.ladder(portions.map(portion => portion.strength), stocks, limit, jar: jar)
   var steps = List<Step>()
   for at, strength in rungs {
     invariant steps.size == at and every i in 0..at { steps[i].strength == rungs[i] }
@@ -36,22 +44,32 @@ pub fn work_back(
     invariant every step in steps { is_made_if_needed(step) and has_right_spare(step, settings) }
     invariant every step in steps { has_smallest_flask(step, settings) }
     invariant every step in steps { has_best_stock(step, stocks, choices, settings) }
-    invariant every step in steps { follows_choice(step, rungs, stocks, choices, settings) }
+    invariant every step in steps { is_weighed_right(step, solid, settings) }
+    invariant every step in steps { has_jar_next(step, stocks, jar, choices, settings) }
+    invariant every step in steps { follows_choice(step, rungs, stocks, jar, choices, settings) }
     invariant every step in steps {
       if step.source is some(source) {
-        routes.is_allowed(source, step.strength, rungs, stocks, limit)
+        routes.is_allowed(source, step.strength, rungs, stocks, limit, jar, choices)
       } else {
-        not routes.can_be_made(step.strength, stocks)
+        not routes.can_be_made(step.strength, stocks, jar)
       }
     }
 
-    source = routes.choose(strength, routes.sources_for(strength, rungs, stocks, limit), choices)
+    options = routes.sources_for(strength, rungs, stocks, limit, jar: jar, choices: choices)
+    source = routes.choose(strength, options, choices)
     demand = pooling.pool(strength, portions, settings)
     for_dilutions = drawn_from(:solution(strength), steps)
 
     // A pipette can't take the last drop of a flask, and has to be rinsed first.
     margin: Rinse = if for_dilutions > 0 { settings.pipette_rinse } else { 0 }
-    steps.push(Step(strength, demand, for_dilutions, source, settings.flasks, margin: margin))
+    (sizes, smallest) = (settings.flasks, settings.smallest_weighing)
+    steps.push(
+      if source == Source.jar and solid is some(contents) {
+        Step.weighed(strength, demand, for_dilutions, contents, sizes, smallest, margin)
+      } else {
+        Step(strength, demand, for_dilutions, source, sizes, margin: margin)
+      }
+    )
   }
 
   prove steps.map(step => step.strength) == rungs
@@ -95,29 +113,45 @@ pub spec fn is_sized_for_all(
     and every batch in step.batches { settings.flasks.has(batch.fill.size) }
 }
 
-// A source is a bottle on the shelf, or a stronger solution that's really made. A solution goes
-// without only if every stock is weaker than it is.
+// A source is a bottle on the shelf, the jar, or a stronger solution that's really made. A solution
+// goes without only if it's stronger than every stock, and than all that can be weighed.
 pub spec fn has_real_source(
   step: Step,
   steps: [Step],
   stocks: [Strength],
+  jar: Weighable?,
   settings: Settings,
 ) -> Bool {
-  source = step.source else return every stock in stocks { stock < step.strength }
-  source.strength() <= step.strength * settings.dilution_limit and match source {
-    :stock(strength) => stocks.has(strength)
+  source = step.source else return is_too_strong(step.strength, stocks, jar)
+  steepest = step.strength * settings.dilution_limit
+  match source {
+    :stock(strength) => strength <= steepest and stocks.has(strength)
     :solution(strength) => {
-      strength > step.strength
+      step.strength < strength <= steepest
         and any other in steps { other.strength == strength and other.source is not none }
     }
+    :jar => can_weigh(step.strength, jar)
   }
 }
 
+pub spec fn is_too_strong(strength: Strength, stocks: [Strength], jar: Weighable?) -> Bool {
+  (every stock in stocks { stock < strength })
+    and (jar is not some(range) or range.strongest < strength)
+}
+
+// What's weighed is no stronger than the jar dissolves to, and the balance can weigh it.
+pub spec fn is_weighed_right(step: Step, jar: Solid?, settings: Settings) -> Bool {
+  if not step.is_weighed() { return true }
+  solid = jar else return false
+  step.strength <= solid.dissolves_to
+    and has_right_masses(step, solid, settings.flasks, settings.smallest_weighing)
+}
+
 // A solution that has a source is made just if something needs it, and then takes some of that
-// source.
+// source, unless it's weighed.
 pub spec fn is_made_if_needed(step: Step) -> Bool {
   (step.made > 0) == (step.source is not none and step.demand.total + step.for_dilutions > 0)
-    and (step.taken > 0) == (step.made > 0)
+    and (step.taken > 0) == (step.made > 0 and not step.is_weighed())
 }
 
 // A stock that's poured out has nothing to spare. Flasks that are drawn from have a pipette's
@@ -150,30 +184,49 @@ pub spec fn has_best_stock(
   }
 }
 
+// With no stock in reach, what can be weighed is, unless the coach has chosen otherwise.
+pub spec fn has_jar_next(
+  step: Step,
+  stocks: [Strength],
+  jar: Weighable?,
+  choices: [Choice],
+  settings: Settings,
+) -> Bool {
+  if not can_weigh(step.strength, jar) { return true }
+  source = step.source else return false
+  source == Source.jar
+    or choices.has(Choice { strength: step.strength, source })
+    or any stock in stocks {
+      step.strength <= stock <= step.strength * settings.dilution_limit
+    }
+}
+
 // Each solution comes from what the coach chose, for as long as it may be made from that.
 pub spec fn follows_choices(
   steps: [Step],
   stocks: [Strength],
+  jar: Weighable?,
   choices: [Choice],
   settings: Settings,
 ) -> Bool {
   opaque
 
   rungs = steps.map(step => step.strength)
-  every step in steps { follows_choice(step, rungs, stocks, choices, settings) }
+  every step in steps { follows_choice(step, rungs, stocks, jar, choices, settings) }
 }
 
 spec fn follows_choice(
   step: Step,
   rungs: [Strength],
   stocks: [Strength],
+  jar: Weighable?,
   choices: [Choice],
   settings: Settings,
 ) -> Bool {
   every choice in choices {
     if choice.strength == step.strength
         and routes.is_allowed(
-          choice.source, step.strength, rungs, stocks, settings.dilution_limit,
+          choice.source, step.strength, rungs, stocks, settings.dilution_limit, jar, choices,
         ) {
       step.source is some(source) and choices.has(Choice { strength: step.strength, source })
     }

@@ -49,3 +49,18 @@ test "a solution that's stronger than every stock isn't made, and nothing is dra
   steps = work_back([portion(2, 10), portion(0.5, 10)], [1], choices, ten_students)
   expect outline(steps) == [(0.5, 100, Source.stock(1), 50), (2, 0, none, 0)]
 }
+
+const dye = Solid { per_liter: 1, purity: 100, dissolves_to: 10 }
+
+test "a solution that's weighed moves up a flask until its mass is enough, and is all water" {
+  [step] =
+    work_back([portion(0.399, 10)], [], [], ten_students, solid: dye) else panic("it's one step")
+  expect (step.source, step.made, step.mass(), step.water()) == (Source.jar, 1000, 0.399, 1000)
+}
+
+test "a weighed solution that's diluted further has a pipette's rinse to spare" {
+  choices = [Choice { strength: 1, source: :solution(5) }]
+  steps = work_back([portion(1, 10), portion(5, 8)], [], choices, ten_students, solid: dye)
+  expect outline(steps) == [(1, 100, Source.solution(5), 20), (5, 250, Source.jar, 0)]
+  expect steps[1].kept_back() == 25
+}

@@ -8,6 +8,7 @@ import ./shelf { Chemical, Stock }
 import ./steps { Step }
 import ./tasks { ChemicalId, Portion }
 import ./units { Ml, Money, Strength, add_up }
+import ./weighing { Weighable }
 
 pub type Bottle {
   pub readonly stock: Stock,
@@ -29,6 +30,7 @@ pub fn Bottle.needed(self) -> Ml { @drawn + @rinse }
 pub type Preparation {
   pub readonly key id: ChemicalId,
   pub readonly chemical: Chemical,
+  pub readonly weighable: Weighable?,
   pub readonly steps: List<Step>,
   pub readonly bottles: List<Bottle>,
 }
@@ -48,14 +50,21 @@ pub type Preparation {
   }
 
   claim every step in @steps {
-    (step.source is none) == every stock in @chemical.stocks { stock.strength < step.strength }
+    (step.source is none) == is_out_of_reach(step.strength, @chemical, @weighable)
   }
 
-  // Whatever is made comes from a bottle that's opened, or a stronger solution that's made too.
+  // Whatever is made comes from a bottle that's opened, the jar, or a stronger solution that's made
+  // too.
   claim every step in @steps { step.made == 0 or is_fed(step, @steps, @bottles) }
 
   // Dilutions go back to the bottle, so nothing is drawn from what's poured out as supplied.
   claim every step in @steps { not step.is_as_supplied() or step.for_dilutions == 0 }
+
+// It's stronger than every stock, and than all that can be weighed.
+pub spec fn is_out_of_reach(strength: Strength, chemical: Chemical, jar: Weighable?) -> Bool {
+  (every stock in chemical.stocks { stock.strength < strength })
+    and (jar is not some(range) or range.strongest < strength)
+}
 
 pub spec fn is_fed(step: Step, steps: [Step], bottles: [Bottle]) -> Bool {
   source = step.source else return false
@@ -67,6 +76,7 @@ pub spec fn is_fed(step: Step, steps: [Step], bottles: [Bottle]) -> Bool {
       strength > step.strength
         and any other in steps { other.strength == strength and other.made > 0 }
     }
+    :jar => true
   }
 }
 
@@ -79,12 +89,20 @@ pub fn prepare(
   claim if succeeds { result.id == id and result.chemical == chemical }
   claim if succeeds { is_prepared(result, portions, settings) }
 
-  steps = dilution.work_back(portions, chemical.stock_strengths(), chemical.choices, settings)
+  solid = weighing.solid_of(chemical)
+  weighable = weighing.weighable(solid, settings)
+  steps = dilution.work_back(
+    portions,
+    chemical.stock_strengths(),
+    chemical.choices,
+    settings,
+    solid: solid,
+  )
 
   // Saying this here makes the proof much quicker.
   prove every step in steps {
-    routes.can_be_made(step.strength, chemical.stock_strengths())
-      == any stock in chemical.stocks { stock.strength >= step.strength }
+    routes.can_be_made(step.strength, chemical.stock_strengths(), weighable)
+      == not is_out_of_reach(step.strength, chemical, weighable)
   }
 
   bottles = chemical.stocks.map(stock => bottle_for(stock, steps, settings))
@@ -93,10 +111,10 @@ pub fn prepare(
   }
 
   prove every step in steps { step.made == 0 or is_fed(step, steps, bottles) } by {
-    source_is_there(step, steps, bottles, chemical.stock_strengths(), settings)
+    source_is_there(step, steps, bottles, chemical.stock_strengths(), weighable, settings)
   }
 
-  Preparation { id, chemical, steps, bottles }
+  Preparation { id, chemical, weighable, steps, bottles }
 }
 
 proof fn source_is_there(
@@ -104,9 +122,10 @@ proof fn source_is_there(
   steps: [Step],
   bottles: [Bottle],
   stocks: [Strength],
+  jar: Weighable?,
   settings: Settings,
 ) {
-  require steps.has(step) and dilution.has_real_source(step, steps, stocks, settings)
+  require steps.has(step) and dilution.has_real_source(step, steps, stocks, jar, settings)
   require every other in steps {
     dilution.is_made_if_needed(other)
       and other.for_dilutions == dilution.total_taken(:solution(other.strength), steps)
@@ -121,7 +140,10 @@ proof fn source_is_there(
 }
 
 fn bottle_for(stock: Stock, steps: [Step], settings: Settings) -> Bottle {
-  proved require every step in steps { step.batches.is_empty() or step.taken > 0 }
+  proved require every step in steps {
+    step.batches.is_empty() or step.is_weighed() or step.taken > 0
+  }
+
   claim if succeeds { result.stock == stock and is_bought(result, steps, settings) }
 
   source = Source.stock(stock.strength)
@@ -170,10 +192,9 @@ pub fn Preparation.solutions(self) -> List<Step> {
   @steps.filter(step => step.source is not none and step.made > 0)
 }
 
-// The solutions that no stock is strong enough for.
+// The solutions that neither a stock nor the jar can give.
 pub fn Preparation.unmade(self) -> List<Step> {
-  claim result
-    == @steps.filter(step => every stock in @chemical.stocks { stock.strength < step.strength })
+  claim result == @steps.filter(step => is_out_of_reach(step.strength, @chemical, @weighable))
 
   @steps.filter(step => step.source is none)
 }
@@ -196,22 +217,36 @@ pub fn Preparation.made_from(self, source: Source) -> List<Step> {
 
 pub fn Preparation.sources_for(self, step: Step, settings: Settings) -> List<Source> {
   rungs = @steps.map(other => other.strength)
-  routes.sources_for(step.strength, rungs, @chemical.stock_strengths(), settings.dilution_limit)
+  routes.sources_for(
+    step.strength,
+    rungs,
+    @chemical.stock_strengths(),
+    settings.dilution_limit,
+    jar: @weighable,
+    choices: @chemical.choices,
+  )
 }
 
 pub spec fn is_prepared(preparation: Preparation, portions: [Portion], settings: Settings) -> Bool {
   steps = preparation.steps
   stocks = preparation.chemical.stock_strengths()
+  solid = weighing.solid_of(preparation.chemical)
+  jar = preparation.weighable
 
   dilution.has_each_once(steps, portions)
+    and jar == weighing.weighable(solid, settings)
     and (every step in steps { dilution.is_sized_for_all(step, steps, portions, settings) })
-    and (every step in steps { dilution.has_real_source(step, steps, stocks, settings) })
+    and (every step in steps { dilution.has_real_source(step, steps, stocks, jar, settings) })
     and (every step in steps { dilution.has_right_spare(step, settings) })
     and (every step in steps { dilution.has_smallest_flask(step, settings) })
     and (every step in steps {
       dilution.has_best_stock(step, stocks, preparation.chemical.choices, settings)
     })
-    and dilution.follows_choices(steps, stocks, preparation.chemical.choices, settings)
+    and (every step in steps { dilution.is_weighed_right(step, solid, settings) })
+    and (every step in steps {
+      dilution.has_jar_next(step, stocks, jar, preparation.chemical.choices, settings)
+    })
+    and dilution.follows_choices(steps, stocks, jar, preparation.chemical.choices, settings)
     and preparation.bottles.map(bottle => bottle.stock) == preparation.chemical.stocks
     and (every bottle in preparation.bottles { is_bought(bottle, steps, settings) })
     and every bottle in preparation.bottles { never_runs_dry(bottle, steps, settings) }

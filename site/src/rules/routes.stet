@@ -1,19 +1,26 @@
 // Decides what each solution of a chemical is made from. That depends only on the strengths, so a
 // route stays the same however many students there are.
 import ./settings { DilutionLimit }
-import ./units { Strength }
+import ./units { Concentration, Strength }
+import ./weighing { Weighable, can_weigh }
 
-// A stock bottle or another solution, of the same chemical and this strength.
-pub type Source = stock(Strength) | solution(Strength)
+// A stock bottle or another solution, of the same chemical and this strength, or its jar of solid.
+pub type Source = stock(Strength) | solution(Strength) | jar
 
 // A coach's own choice of what to make a solution from.
 pub data Choice { strength: Strength, source: Source }
 
-pub fn Source.strength(self) -> Strength {
-  claim self == Source.stock(result) or self == Source.solution(result)
+// A solid has no strength.
+pub fn Source.strength(self) -> Strength? {
+  claim if result is some(strength) {
+    self == Source.stock(strength) or self == Source.solution(strength)
+  } else {
+    self == Source.jar
+  }
 
   match self {
     :stock(strength) | :solution(strength) => strength
+    :jar => none
   }
 }
 
@@ -24,8 +31,9 @@ pub fn is_in_reach(from: Strength, to: Strength, limit: DilutionLimit) -> Bool {
   to <= from and from <= to * limit
 }
 
-pub fn can_be_made(strength: Strength, stocks: [Strength]) -> Bool {
-  stocks.any(stock => stock >= strength)
+// One that's too weak to weigh can still be diluted from one that isn't.
+pub fn can_be_made(strength: Strength, stocks: [Strength], jar: Weighable?) -> Bool {
+  stocks.any(stock => stock >= strength) or (jar is some(range) and range.strongest >= strength)
 }
 
 pub spec fn is_rising(strengths: [Strength]) -> Bool {
@@ -35,11 +43,16 @@ pub spec fn is_rising(strengths: [Strength]) -> Bool {
 }
 
 // Returns the wanted strengths, weakest first and each just once, with a tenfold intermediate above
-// any that's out of reach of everything stronger.
-pub fn ladder(wanted: [Strength], stocks: [Strength], limit: DilutionLimit) -> List<Strength> {
+// any that can't be weighed and is out of reach of everything stronger.
+pub fn ladder(
+  wanted: [Strength],
+  stocks: [Strength],
+  limit: DilutionLimit,
+  jar: Weighable? = none,
+) -> List<Strength> {
   claim is_rising(result)
   claim every strength in wanted { result.has(strength) }
-  claim every rung in result { is_supplied(rung, result, stocks, limit) }
+  claim every rung in result { is_supplied(rung, result, stocks, limit, jar) }
 
   var rungs = List<Strength>()
   var next = wanted.min()
@@ -49,18 +62,29 @@ pub fn ladder(wanted: [Strength], stocks: [Strength], limit: DilutionLimit) -> L
     }
 
     invariant every done in rungs {
-      is_supplied(done, wanted, stocks, limit) or rungs.has(done * 10) or next == done * 10
+      is_supplied(done, wanted, stocks, limit, jar)
+        or rungs.has(step_up(done, jar))
+        or next == step_up(done, jar)
     }
 
     rungs.push(rung)
-    next = if is_supplied(rung, wanted, stocks, limit) {
+    next = if is_supplied(rung, wanted, stocks, limit, jar) {
       wanted.filter(strength => strength > rung).min()
     } else {
-      some(rung * 10)
+      some(step_up(rung, jar))
     }
   }
 
   rungs
+}
+
+// A step that would cross the strength that the jar dissolves to stops there.
+fn step_up(rung: Strength, jar: Weighable?) -> Concentration {
+  if jar is some(range) and rung < range.strongest {
+    min(rung * 10, range.strongest)
+  } else {
+    rung * 10
+  }
 }
 
 // A strength that can't be made at all counts too, since no intermediate would help it.
@@ -69,10 +93,21 @@ pub fn is_supplied(
   solutions: [Strength],
   stocks: [Strength],
   limit: DilutionLimit,
+  jar: Weighable?,
 ) -> Bool {
-  not can_be_made(strength, stocks)
+  not can_be_made(strength, stocks, jar)
     or stocks.any(stock => is_in_reach(stock, strength, limit))
-    or solutions.any(other => other > strength and is_in_reach(other, strength, limit))
+    or can_weigh(strength, jar)
+    or solutions.any(other => {
+      other > strength and is_in_reach(other, strength, limit) and can_be_made(other, stocks, jar)
+    })
+}
+
+// A file may have several choices for one solution, so the jar has to be the only one.
+pub fn is_weighed_by_choice(strength: Strength, jar: Weighable?, choices: [Choice]) -> Bool {
+  can_weigh(strength, jar)
+    and choices.has(Choice { strength, source: :jar })
+    and choices.all(choice => choice.strength != strength or choice.source == :jar)
 }
 
 // Whether a solution may be made from this source.
@@ -82,29 +117,38 @@ pub spec fn is_allowed(
   rungs: [Strength],
   stocks: [Strength],
   limit: DilutionLimit,
+  jar: Weighable?,
+  choices: [Choice],
 ) -> Bool {
-  strength <= source.strength() <= strength * limit and match source {
-    :stock(stock) => stocks.has(stock)
+  match source {
+    :stock(stock) => strength <= stock <= strength * limit and stocks.has(stock)
     :solution(other) => {
-      other > strength and rungs.has(other) and can_be_made(other, stocks) and not stocks.has(other)
+      strength < other <= strength * limit
+        and rungs.has(other)
+        and can_be_made(other, stocks, jar)
+        and (not stocks.has(other) or is_weighed_by_choice(other, jar, choices))
     }
+    :jar => can_weigh(strength, jar)
   }
 }
 
 // Returns all that a solution could be made from, best first. Each step adds its own error, so
-// stocks come first, from the gentlest dilution, and then solutions, from the nearest to a stock.
+// stocks come first, from the gentlest dilution, then the jar, and then solutions, from the
+// strongest. Dilutions go back to the bottle for a stock's strength, unless that's weighed.
 pub fn sources_for(
   strength: Strength,
   rungs: [Strength],
   stocks: [Strength],
   limit: DilutionLimit,
+  jar: Weighable? = none,
+  choices: [Choice] = [],
 ) -> List<Source> {
   claim every source: Source {
-    result.has(source) == is_allowed(source, strength, rungs, stocks, limit)
+    result.has(source) == is_allowed(source, strength, rungs, stocks, limit, jar, choices)
   }
 
-  claim if is_supplied(strength, rungs, stocks, limit) {
-    result.is_empty() == not can_be_made(strength, stocks)
+  claim if is_supplied(strength, rungs, stocks, limit, jar) {
+    result.is_empty() == not can_be_made(strength, stocks, jar)
   }
 
   // The best is the weakest stock that's strong enough, unless that's too steep a step.
@@ -114,15 +158,22 @@ pub fn sources_for(
     }
   }
 
+  // The next best is the jar.
+  claim if can_weigh(strength, jar) {
+    result.first() == Source.jar or any stock in stocks { strength <= stock <= strength * limit }
+  }
+
   bottles = stocks.filter(stock => is_in_reach(stock, strength, limit)).sorted()
   solutions = rungs.filter(other => {
     other > strength
       and is_in_reach(other, strength, limit)
-      and can_be_made(other, stocks)
-      and not stocks.has(other)
+      and can_be_made(other, stocks, jar)
+      and (not stocks.has(other) or is_weighed_by_choice(other, jar, choices))
   })
 
+  jars: List<Source> = if can_weigh(strength, jar) { [:jar] } else { [] }
   bottles.map(stock => Source.stock(stock))
+    + jars
     + solutions.reversed().map(other => Source.solution(other))
 }
 

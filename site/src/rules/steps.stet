@@ -2,17 +2,19 @@
 import ./flasks { Fill, FlaskSize, FlaskSizes }
 import ./pooling { Demand }
 import ./routes { Source }
-import ./settings { Rinse }
-import ./units { Ml, Strength }
+import ./settings { Rinse, SmallestWeighing }
+import ./units { Grams, Ml, Strength }
+import ./weighing { Solid, is_heavy_enough }
 
 // An aliquot is rounded to 0.01 mL, so from this size up it's within half a percent.
 pub const smallest_aliquot: Ml = 1
 
-// Flasks of one size. Each takes an aliquot of the source, and is made up to the mark with water.
-pub data Batch { fill: Fill, aliquot: Ml }
+// Flasks of one size. Each takes an aliquot of the source, or a mass if that's the jar, and is made
+// up to the mark with water.
+pub data Batch { fill: Fill, aliquot: Ml = 0, mass: Grams = 0 }
 
-// A solution with no source is one that no stock is strong enough for. One whose source has its own
-// strength is used as it's supplied, and needs no flasks.
+// A solution with no source is one that neither a stock nor the jar can give. One whose source has
+// its own strength is used as it's supplied, and needs no flasks.
 pub type Step {
   pub readonly strength: Strength,
   pub readonly demand: Demand,
@@ -21,26 +23,32 @@ pub type Step {
   pub readonly source: Source?,
   pub readonly batches: List<Batch> = [],
   pub readonly made: Ml = 0,
-  pub readonly taken: Ml = 0,  // This is how much of the source it uses up.
+  pub readonly taken: Ml = 0,  // This is how much of a liquid source it uses up.
 }
   // Nothing is prepared from something weaker, and what's prepared is enough for both its uses.
-  claim if @source is some(source) { source.strength() >= @strength }
+  claim if @source?.strength() is some(from) { from >= @strength }
   claim if @source is not none { @made >= @demand.total + @for_dilutions + @margin }
   claim if @source is none { @made == 0 and @taken == 0 and @batches.is_empty() }
   claim @source != Source.solution(@strength)
   claim @for_dilutions >= 0 and 0 <= @taken <= @made
 
   // The totals are those of the flasks, and every flask comes out at the right strength.
-  claim if @source is some(source) {
-    if source.strength() == @strength {
+  claim if @source?.strength() is some(from) {
+    if from == @strength {
       @batches.is_empty() and @taken == @made
     } else {
       @made == @batches.sum(batch => batch.fill.size * batch.fill.count)
         and @taken == @batches.sum(batch => batch.aliquot * batch.fill.count)
-        and every batch in @batches {
-          is_accurate(batch.aliquot, batch.fill.size, source.strength(), @strength)
-        }
+        and every batch in @batches { is_accurate(batch.aliquot, batch.fill.size, from, @strength) }
     }
+  }
+
+  // Only what comes from the jar is weighed, and nothing is measured into it.
+  claim every batch in @batches {
+    if @source == Source.jar { batch.aliquot == 0 and batch.mass > 0 } else { batch.mass == 0 }
+  }
+  claim if @source == Source.jar {
+    @taken == 0 and @made == @batches.sum(batch => batch.fill.size * batch.fill.count)
   }
 
 // The aliquot fits in its flask, and is within 0.005 mL of what c1 V1 = c2 V2 gives.
@@ -65,6 +73,31 @@ pub spec fn has_right_flasks(step: Step, sizes: [FlaskSize], margin: Rinse) -> B
     }
 }
 
+// Every mass is at least the smallest weighing, both before it's rounded and after, and is within
+// half a milligram of the exact one. The last flask is needed, and any smaller one would either not
+// hold the rest, or take too little to weigh.
+pub spec fn has_right_masses(
+  step: Step,
+  solid: Solid,
+  sizes: [FlaskSize],
+  smallest: SmallestWeighing,
+) -> Bool {
+  last = step.batches.last() else return true
+  rest = step.demand.total + step.for_dilutions + step.margin - (step.made - last.fill.size)
+
+  (every batch in step.batches {
+    batch.mass >= smallest
+      and is_heavy_enough(solid, step.strength, batch.fill.size, smallest)
+      and weighing.is_accurate(batch.mass, solid, step.strength, batch.fill.size)
+  })
+    and rest > 0
+    and every size in sizes {
+      size >= last.fill.size
+        or size < rest
+        or not is_heavy_enough(solid, step.strength, size, smallest)
+    }
+}
+
 // `margin` is the least that has to be left in the flasks when everything has been drawn.
 pub fn Step.new(
   strength: Strength,
@@ -74,7 +107,7 @@ pub fn Step.new(
   sizes: FlaskSizes,
   margin: Rinse = 0,
 ) -> Step {
-  require source is not some(it) or it.strength() >= strength
+  require source is not some(it) or (it.strength() is some(from) and from >= strength)
   require source != Source.solution(strength) and for_dilutions >= 0
   claim result.strength == strength and result.source == source
   claim result.demand == demand and result.for_dilutions == for_dilutions
@@ -91,11 +124,11 @@ pub fn Step.new(
   claim if demand.total + for_dilutions + margin == 0 { result.made == 0 }
 
   // Up to the steepest dilution that can be set, no aliquot is rounded down to nothing.
-  claim if source is some(it) and it.strength() <= strength * 100 {
+  claim if source?.strength() is some(from) and from <= strength * 100 {
     every batch in result.batches { batch.aliquot > 0 }
   }
 
-  claim if source is some(it) and it.strength() <= strength * 100 and result.made > 0 {
+  claim if source?.strength() is some(from) and from <= strength * 100 and result.made > 0 {
     result.taken > 0
   }
 
@@ -115,6 +148,37 @@ pub fn Step.new(
   Step { strength, demand, for_dilutions, margin, source, batches, made, taken }
 }
 
+// A solution that's weighed from the jar, with a weighing for each flask.
+pub fn Step.weighed(
+  strength: Strength,
+  demand: Demand,
+  for_dilutions: Ml,
+  solid: Solid,
+  sizes: FlaskSizes,
+  smallest: SmallestWeighing,
+  margin: Rinse,
+) -> Step {
+  require for_dilutions >= 0
+  proved require any size in sizes { is_heavy_enough(solid, strength, size, smallest) }
+  claim result.strength == strength and result.source == Source.jar and result.margin == margin
+  claim result.demand == demand and result.for_dilutions == for_dilutions
+  claim every batch in result.batches { sizes.has(batch.fill.size) }
+  claim if demand.total + for_dilutions + margin == 0 {
+    result.made == 0
+  } else {
+    any size in sizes { result.made - demand.total - for_dilutions - margin < size }
+  }
+
+  claim has_right_masses(result, solid, sizes, smallest)
+
+  needed = demand.total + for_dilutions + margin
+  batches = flasks.round_up(needed, sizes, solid.least_flask(strength, smallest))
+    .map(fill => { Batch { fill, mass: solid.mass_for(strength, fill.size) } })
+
+  made = batches.sum(batch => batch.fill.size * batch.fill.count)
+  Step { strength, demand, for_dilutions, margin, source: Source.jar, batches, made }
+}
+
 fn aliquot_for(flask: FlaskSize, from: Strength, to: Strength) -> Ml {
   require from >= to
   claim is_accurate(result, flask, from, to)
@@ -128,9 +192,13 @@ pub fn Step.kept_back(self) -> Ml { @for_dilutions + @margin }
 
 pub fn Step.left_over(self) -> Ml { max(@made - @needed(), 0) }
 
+pub fn Step.mass(self) -> Grams { @batches.sum(batch => batch.mass * batch.fill.count) }
+
 pub fn Step.water(self) -> Ml { @made - @taken }
 
 pub fn Step.is_as_supplied(self) -> Bool { @source == Source.stock(@strength) }
+
+pub fn Step.is_weighed(self) -> Bool { @source == Source.jar }
 
 // No student gets an intermediate. It's made only to be diluted.
 pub fn Step.is_intermediate(self) -> Bool { @demand.total == 0 }

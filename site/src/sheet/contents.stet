@@ -2,11 +2,12 @@
 import ../rules/lab { Lab, is_same_name }
 import ../rules/plan { Plan, make, portions_of }
 import ../rules/pooling
-import ../rules/preparation { Bottle, Preparation, is_fed }
+import ../rules/preparation { Bottle, Preparation, is_fed, is_out_of_reach }
 import ../rules/settings { Settings }
 import ../rules/shelf { Chemical }
 import ../rules/steps { Step }
 import ../rules/tasks { ChemicalId, Portion, Task }
+import ../rules/weighing
 
 // A bottle to fetch before starting.
 pub data Opened { id: ChemicalId, chemical: Chemical, bottle: Bottle }
@@ -160,17 +161,20 @@ spec fn is_at_hand(job: Job, gathered: [Opened], done: [Job]) -> Bool {
     :solution(strength) => any other in done {
       other.id == job.id and other.step.strength == strength
     }
+    :jar => true
   }
 }
 
 // No student goes without unnoticed. Whatever a picked task asks for is on the sheet, in enough
-// volume for all the tasks and its dilutions. If every stock is too weak, the plan is incomplete.
+// volume for all the tasks and its dilutions. If it's stronger than every stock and than all that
+// can be weighed, the plan is incomplete.
 pub proof fn serves_every_portion(lab: Lab, settings: Settings, task: Task, portion: Portion) {
   require lab.tasks.values().has(task) and task.is_picked and task.portions.has(portion)
   claim if make(lab, settings) returns plan
       and portions_of(portion.chemical, lab.picked()) returns portions {
-    shelved = lab.chemicals[portion.chemical].stocks
-    if shelved.all(stock => stock.strength < portion.strength) {
+    chemical = lab.chemicals[portion.chemical]
+    jar = weighing.weighable(weighing.solid_of(chemical), settings)
+    if is_out_of_reach(portion.strength, chemical, jar) {
       not plan.is_complete()
     } else {
       any job in jobs(plan) {

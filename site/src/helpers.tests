@@ -1,4 +1,11 @@
+import json
 import test_tabs { BrowserTab, css, open_blank_tab, role }
+import ./rules/exam { Exam }
+import ./rules/lab { Lab }
+import ./rules/settings { Settings }
+import ./rules/shelf { Chemical, Jar, Stock }
+import ./rules/tasks { Portion, PortionSize, Task }
+import ./rules/units { Strength }
 
 // Types in a field that acts only once its entry is finished.
 pub fn enter(tab: BrowserTab, field: Str, text: Str) {
@@ -70,6 +77,30 @@ pub const small_exam: Str = embed "small_exam.json"
 // and 2 at 4, 2 of the base at 3.50, 3 pipettes at 5.50, and 3 packs of strips at 1.25, which comes
 // to 41.25.
 pub const stocked_exam: Str = embed "stocked_exam.json"
+
+// Opens an exam in which 10 students, in one sitting and with no repeats, are each poured `volume`
+// of every one of the strengths.
+pub fn open_pouring(chemical: Chemical, strengths: [Strength], volume: PortionSize = 10) -> BrowserTab {
+  var lab = Lab()
+  lab.save_chemical("it", chemical)
+  portions = strengths.map(strength => Portion { chemical: "it", strength, volume })
+  lab.save_task("task", Task { title: "Task", portions })
+  settings = Settings { students: 10, sittings: 1, repeat_percent: 0 }
+  open_with(json.encode(Exam { title: "", currency: "USD", settings, lab }))
+}
+
+// It takes 49.885 g in a 2000 mL flask, and 6.236 g in a 250 mL flask.
+pub fn open_thiosulfate() -> BrowserTab {
+  jar = Jar { size: 25, price: 6, purity: 99.5, molar_mass: 248.18, dissolves_to: 2 }
+  open_pouring(Chemical { name: "Thiosulfate", jar }, [0.1], volume: 220)
+}
+
+// The 0.5 mol/L takes 5.3 g, the 0.01 takes 10 mL of the bottle, and the 0.001 takes 0.106 g.
+pub fn open_carbonate() -> BrowserTab {
+  stock = Stock { strength: 0.1, size: 500, price: 12 }
+  jar = Jar { size: 100, price: 5, molar_mass: 105.99, dissolves_to: 1 }
+  open_pouring(Chemical { name: "Carbonate", stocks: [stock], jar }, [0.5, 0.01, 0.001])
+}
 
 pub const changed_elsewhere: Str =
   "Another tab has changed this. Save again to keep your version, or cancel to keep that one."

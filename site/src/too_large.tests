@@ -5,7 +5,7 @@ import ./helpers { enter, open_with, total }
 import ./rules/exam { Exam }
 import ./rules/lab { Lab }
 import ./rules/settings { Settings }
-import ./rules/shelf { Chemical, Item, Stock }
+import ./rules/shelf { Chemical, Item, Jar, Stock }
 import ./rules/tasks { ChemicalId, Pieces, Portion, Task }
 
 with test_tabs
@@ -74,4 +74,24 @@ test "whichever sum is the first that's too large, no tab has a plan, and until 
     expect tab.is_visible(too_large) == not fits
     expect (tab.count(css(".family, .printout, [role=tabpanel] button")) > 0) == fits
   }
+}
+
+// A portion is 41,000 L, at 1,000,000,000 g to the liter, so 225 of them pass 2^63 mg. The jars are
+// free, so it's only the mass that's too large.
+test "a mass that's too large is reported in place of the plan, and one that fits is exact" {
+  set_time_limit(3m)
+  (count, fits) = each((224, true), (225, false))
+  jar = Jar { size: 0.1, price: 0, purity: 1, molar_mass: 10_000, dissolves_to: 1000 }
+  portion = Portion { chemical: "salt", strength: 1000, volume: 1000, dispenser: :burette }
+  var lab = Lab()
+  lab.save_chemical("salt", Chemical { name: "Salt", jar })
+  lab.save_task("task", Task { title: "Brine", portions: List.filled(count, portion) })
+  tab = open_with(json.encode(Exam { title: "", currency: "USD", settings: crowd, lab }))
+
+  for shown in ["Dilutions", "Preparation", "Order"] {
+    tab.click(role(:tab, shown))
+    expect tab.is_visible(too_large) == not fits
+  }
+
+  expect tab.is_visible("9184000000000000 g") == fits
 }

@@ -3,18 +3,19 @@ import csv
 import fields
 import ../rules/equipment { Supply }
 import ../rules/plan { Plan }
-import ../rules/preparation { Bottle, Preparation }
+import ../rules/preparation { Bottle, JarUse, Preparation, spent_on_jars }
 import ../rules/shelf { ItemKind }
 import ../rules/units { Money }
 import ../words
 
 pub table Section | title: Str {
   stocks          | "Stock solutions"
+  solids          | "Solids"
   glassware       | "Glassware"
   consumables     | "Consumables"
 }
 
-// `price` is for one pack or bottle, and `cost` is for all those that are ordered.
+// `price` is for one pack, bottle or jar, and `cost` is for all those that are ordered.
 pub type Line {
   pub readonly id: Text,
   pub readonly name: Text,
@@ -32,12 +33,14 @@ pub Line is fields.Fields
 // Lists all that the exam needs, including what the store already has, so that it can be checked.
 pub fn of(plan: Plan, section: Section) -> List<Line> {
   claim if section == :stocks { result == plan.preparations.flat_map(bottle_lines) }
+  claim if section == :solids { result == plan.preparations.flat_map(jar_lines) }
   claim if section == :glassware { result == item_lines(plan, :glassware) }
   claim if section == :consumables { result == item_lines(plan, :consumable) }
   claim result.sum(line => line.cost) == spent_on(plan, section)
 
   match section {
     :stocks => plan.preparations.flat_map(bottle_lines)
+    :solids => plan.preparations.flat_map(jar_lines)
     :glassware => item_lines(plan, :glassware)
     :consumables => item_lines(plan, :consumable)
   }
@@ -47,6 +50,7 @@ spec fn spent_on(plan: Plan, section: Section) -> Money {
   match section {
     :stocks =>
       plan.preparations.sum(preparation => preparation.bottles.sum(bottle => bottle.purchase.cost))
+    :solids => plan.preparations.sum(spent_on_jars)
     :glassware => spent_on_items(plan, :glassware)
     :consumables => spent_on_items(plan, :consumable)
   }
@@ -65,18 +69,20 @@ pub fn subtotal(lines: [Line]) -> Money {
 // The total charges for all that's on the order, and for nothing else.
 pub proof fn adds_up(plan: Plan) {
   claim subtotal(of(plan, :stocks))
+      + subtotal(of(plan, :solids))
       + subtotal(of(plan, :glassware))
       + subtotal(of(plan, :consumables))
     == plan.cost()
 
   sections_add_up(plan)
   prove subtotal(of(plan, :stocks)) == spent_on(plan, :stocks)
+  prove subtotal(of(plan, :solids)) == spent_on(plan, :solids)
   prove subtotal(of(plan, :glassware)) == spent_on(plan, :glassware)
   prove subtotal(of(plan, :consumables)) == spent_on(plan, :consumables)
 }
 
 proof fn sections_add_up(plan: Plan) {
-  claim spent_on(plan, :stocks) + spent_on(plan, :glassware) + spent_on(plan, :consumables)
+  claim spent_on(plan, :stocks) + spent_on(plan, :solids) + spent_on(plan, :glassware) + spent_on(plan, :consumables)
     == plan.cost()
 
   prove every preparation in plan.preparations {
@@ -112,6 +118,33 @@ fn bottle_line(preparation: Preparation, bottle: Bottle) -> Line {
     packs: bottle.purchase.packs,
     price: stock.price,
     cost: bottle.purchase.cost,
+  }
+}
+
+// There's a line for the jar if it's weighed from.
+fn jar_lines(preparation: Preparation) -> List<Line> {
+  claim if preparation.jar_use is some(used) { result == [jar_line(preparation, used)] } else { result.is_empty() }
+  claim result.sum(line => line.cost) == spent_on_jars(preparation)
+
+  [jar_line(preparation, preparation.jar_use else return [])]
+}
+
+fn jar_line(preparation: Preparation, used: JarUse) -> Line {
+  claim result.name == words.solid(preparation.chemical)
+  claim result.needed == words.mass(used.needed)
+  claim result.packs == used.purchase.packs
+    and result.price == used.jar.price
+    and result.cost == used.purchase.cost
+
+  Line {
+    id: Text(preparation.id),
+    name: words.solid(preparation.chemical),
+    needed: words.mass(used.needed),
+    in_store: words.mass(used.jar.in_store),
+    pack: "{words.mass(used.jar.size)} jar",
+    packs: used.purchase.packs,
+    price: used.jar.price,
+    cost: used.purchase.cost,
   }
 }
 
@@ -154,14 +187,14 @@ fn item_line(supply: Supply) -> Line {
 
 // The file is for the supplier, so it has only what's to be bought.
 fn to_buy(plan: Plan) -> List<Line> {
-  claim result == (of(plan, :stocks) + of(plan, :glassware) + of(plan, :consumables)).filter(
+  claim result == (of(plan, :stocks) + of(plan, :solids) + of(plan, :glassware) + of(plan, :consumables)).filter(
     line => line.packs > 0
   )
   claim result.sum(line => line.cost) == plan.cost()
 
   all = Section.all.flat_map(section => of(plan, section))
   proof sections_add_up(plan)
-  prove all == of(plan, :stocks) + of(plan, :glassware) + of(plan, :consumables)
+  prove all == of(plan, :stocks) + of(plan, :solids) + of(plan, :glassware) + of(plan, :consumables)
   prove all.sum(line => line.cost) == plan.cost()
   prove every line in all { line.packs > 0 or line.cost == 0 }
   all.filter(line => line.packs > 0)

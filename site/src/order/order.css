@@ -1,4 +1,4 @@
-/* The three tables have the same columns, so that they read as one. */
+/* The tables have the same columns, so that they read as one. */
 @media (min-width: 48rem), print {
   .order :global(th) { width: 12.5% }
   .order :global(th:first-child) { width: 31% }

@@ -15,7 +15,7 @@ pub view Order(plan: Plan) {
   }
 
   <div class="lead">
-    <p>"Whole bottles and packs, less what's already in the store."</p>
+    <p>"Whole bottles, jars and packs, less what's already in the store."</p>
     <button disabled={not plan.is_complete()} on.click={download()}>
       <Icon name={icons.download}/>"Download CSV"
     </button>

@@ -1,6 +1,9 @@
 import csv
 import test_tabs { BrowserTab, css, open_tab, role }
-import ../helpers { enter, open_small_exam, open_with, small_exam, stocked_exam, total }
+import ../helpers {
+  enter, open_carbonate, open_small_exam, open_thiosulfate, open_with, small_exam, stocked_exam,
+  total,
+}
 
 with test_tabs
 
@@ -133,4 +136,35 @@ test "each printout says that its stocks include the rinse, but only if one does
   poured.click(printout)
   expect poured.has_text(css(".printout"), "700 mL")
   expect not poured.has_text(css(".printout"), "pipette rinse")
+}
+
+test "whole jars are bought for the rounded masses, less what's in store" {
+  (in_store, bought) = each(
+    ("6.121", "2 × 25 g jar | $6.00 | $12.00"),
+    ("6.12", "3 × 25 g jar | $6.00 | $18.00"),
+    ("56.121", "none | $6.00 | $0.00"),
+  )
+  tab = open_thiosulfate()
+  tab.click(role(:tab, "Shelf"))
+  enter(tab, "Thiosulfate, solid in store", in_store)
+  tab.click(role(:tab, "Order"))
+  expect cells(tab, "solids") == "Thiosulfate, solid | 56.121 g | {in_store} g | {bought}"
+  expect bought.ends_with(" {total(tab)}") and tab.count(css(".stocks, .rinse-note")) == 0
+}
+
+test "a bottle and a jar of one chemical are both in the total and the file" {
+  tab = open_carbonate()
+  tab.click(role(:tab, "Order"))
+  expect cells(tab, "stocks")
+    == "Carbonate, 0.1 mol/L | 15 mL | 0 mL | 1 × 500 mL bottle | $12.00 | $12.00"
+  expect cells(tab, "solids") == "Carbonate, solid | 5.406 g | 0 g | 1 × 100 g jar | $5.00 | $5.00"
+  expect tab.texts(css("h3, .grand-total"))
+    == ["Stock solutions $12.00", "Solids $5.00", "Total $17.00"]
+
+  tab.click("Download CSV")
+  expect csv.rows(tab.downloads()[0].text(), ',')[1..].map(row => row.join(" | ")) == [
+    "Carbonate, 0.1 mol/L | 500 mL bottle | 1 | 12.00 | 12.00",
+    "Carbonate, solid | 100 g jar | 1 | 5.00 | 5.00",
+    "Total |  |  |  | 17.00",
+  ]
 }

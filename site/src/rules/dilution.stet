@@ -4,7 +4,7 @@ import ./routes { Choice, Source }
 import ./settings { Rinse, Settings }
 import ./steps { Step, has_right_flasks, has_right_masses }
 import ./tasks { Portion }
-import ./units { Ml, Strength }
+import ./units { Grams, Ml, Strength, TooLarge }
 import ./weighing { Solid, Weighable, can_weigh }
 
 // Returns a step for each solution, weakest first. By the time that one is sized, all that's drawn
@@ -88,6 +88,18 @@ pub spec fn total_taken(source: Source, steps: [Step]) -> Ml {
   claim result == 0 or any step in steps { step.source == source and step.taken > 0 }
 
   steps.sum(step => if step.source == source { step.taken } else { 0 })
+}
+
+// A weak solid in a large exam can come to more milligrams than 64 bits hold.
+pub fn weighed_for(steps: [Step]) -> Grams {
+  claim if succeeds { result == total_mass(steps) } else { total_mass(steps).units > Int.max_value() }
+
+  milligrams = steps.sum(step => step.batches.sum(batch => i128(batch.mass.units) * batch.fill.count))
+  Grams.units(Int.of(milligrams) else fail TooLarge {})
+}
+
+pub spec fn total_mass(steps: [Step]) -> Grams {
+  steps.sum(step => step.batches.sum(batch => batch.mass * batch.fill.count))
 }
 
 // Each strength is made just once, and none that a task asks for is left out.

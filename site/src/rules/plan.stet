@@ -2,7 +2,7 @@
 import ./equipment { Supply }
 import ./flasks { Fill, FlaskSize }
 import ./lab { Lab, is_same_name }
-import ./preparation { Preparation, is_prepared, prepare }
+import ./preparation { Preparation, is_prepared, prepare, spent_on_jars }
 import ./settings { Settings }
 import ./steps { Batch, Step }
 import ./tasks { ChemicalId, Pieces, Portion, Task }
@@ -36,12 +36,12 @@ pub spec fn are_distinct(preparations: [Preparation]) -> Bool {
 
 spec fn cost_of(preparations: [Preparation], supplies: [Supply]) -> Money {
   preparations.sum(
-    preparation => preparation.bottles.sum(bottle => bottle.stock.price * bottle.purchase.packs)
+    preparation => preparation.bottles.sum(bottle => bottle.stock.price * bottle.purchase.packs) + spent_on_jars(preparation)
   ) + supplies.sum(supply => supply.item.price * supply.purchase.packs)
 }
 
-// Fails if the cost or the volume is too large. Any sum that's taken from a plan is part of one of
-// those, and so it fits too.
+// Fails if the cost, the volume or a solid's mass is too large. Any sum that's taken from a plan is
+// part of one of those, and so it fits too.
 pub fn make(lab: Lab, settings: Settings) -> Plan {
   claim fails or every id, chemical in lab.chemicals {
     any preparation in result.preparations {
@@ -74,9 +74,9 @@ fn total_of(preparations: [Preparation], supplies: [Supply]) -> Money {
   claim if succeeds { result == cost_of(preparations, supplies) }
   claim never panics
 
-  for_stocks = add_up(preparations.map(preparation => preparation.cost()))
+  for_chemicals = add_up(preparations.map(preparation => preparation.cost()))
   for_items = add_up(supplies.map(supply => supply.purchase.cost))
-  add_up([for_stocks, for_items])
+  add_up([for_chemicals, for_items])
 }
 
 // No bench goes without. What's in store and what's bought cover any pieces that a picked task asks

@@ -1,13 +1,13 @@
-// The work on one chemical: the solutions to make, and the bottles to buy for them.
+// The work on one chemical: the solutions to make, and the bottles and jars to buy for them.
 import ./buying { Purchase }
 import ./dilution
 import ./pooling
 import ./routes { Source }
 import ./settings { Rinse, Settings }
-import ./shelf { Chemical, Stock }
+import ./shelf { Chemical, Jar, Stock }
 import ./steps { Step }
 import ./tasks { ChemicalId, Portion }
-import ./units { Ml, Money, Strength, add_up }
+import ./units { Grams, Ml, Money, Strength, add_up }
 import ./weighing { Weighable }
 
 pub type Bottle {
@@ -26,13 +26,24 @@ pub type Bottle {
 
 pub fn Bottle.needed(self) -> Ml { @drawn + @rinse }
 
-// It has a bottle for each of its stocks, even one that isn't opened.
+// What's weighed from a jar, and how many to buy for that. A jar has no rinse.
+pub type JarUse {
+  pub readonly jar: Jar,
+  pub readonly needed: Grams,
+  pub readonly purchase: Purchase,
+}
+  claim @needed > 0
+  claim buying.is_just_enough(@purchase, (@needed - @jar.in_store).units, @jar.size.units, @jar.price)
+
+// It has a bottle for each of its stocks, even one that isn't opened. It has a `jar_use` only if
+// something is weighed.
 pub type Preparation {
   pub readonly key id: ChemicalId,
   pub readonly chemical: Chemical,
   pub readonly weighable: Weighable?,
   pub readonly steps: List<Step>,
   pub readonly bottles: List<Bottle>,
+  pub readonly jar_use: JarUse?,
 }
   // The steps go from the weakest solution to the strongest.
   claim every later in 0..@steps.size {
@@ -49,6 +60,11 @@ pub type Preparation {
     bottle.drawn == dilution.total_taken(:stock(bottle.stock.strength), @steps)
   }
 
+  claim if @jar_use is some(used) {
+    @chemical.jar == used.jar and used.needed == dilution.total_mass(@steps)
+  }
+
+  claim (@jar_use is not none) == any step in @steps { step.is_weighed() and step.made > 0 }
   claim every step in @steps {
     (step.source is none) == is_out_of_reach(step.strength, @chemical, @weighable)
   }
@@ -114,7 +130,8 @@ pub fn prepare(
     source_is_there(step, steps, bottles, chemical.stock_strengths(), weighable, settings)
   }
 
-  Preparation { id, chemical, weighable, steps, bottles }
+  jar_use = if chemical.jar is some(jar) { use_of(jar, steps) } else { none }
+  Preparation { id, chemical, weighable, steps, bottles, jar_use }
 }
 
 proof fn source_is_there(
@@ -154,6 +171,29 @@ fn bottle_for(stock: Stock, steps: [Step], settings: Settings) -> Bottle {
   Bottle { stock, drawn, rinse, purchase }
 }
 
+fn use_of(jar: Jar, steps: [Step]) -> JarUse? {
+  claim fails or (result is not none) == any step in steps { step.is_weighed() and step.made > 0 }
+  claim if succeeds and result is some(used) {
+    used.jar == jar and used.needed == dilution.total_mass(steps)
+  }
+
+  needed = dilution.weighed_for(steps)
+  if needed == 0 { return none }
+  JarUse { jar, needed, purchase: buying.buy((needed - jar.in_store).units, jar.size.units, jar.price) }
+}
+
+// The balance never finds the jars empty: the store and the order cover every weighing. With one
+// jar fewer they'd fall short.
+pub proof fn covers_every_weighing(preparation: Preparation) {
+  spec weighed = dilution.total_mass(preparation.steps)
+  claim if preparation.jar_use is some(used) and preparation.chemical.jar is some(jar) {
+    left = jar.in_store + jar.size * used.purchase.packs - weighed
+    left >= 0 and (used.purchase.packs == 0 or left < jar.size)
+  } else {
+    weighed == 0
+  }
+}
+
 // What's kept back of a solution rinses the pipette and makes every dilution, with nothing over.
 // The rest still serves the students.
 pub proof fn keeps_back_enough(
@@ -171,12 +211,17 @@ pub proof fn keeps_back_enough(
   }
 }
 
+pub spec fn spent_on_jars(preparation: Preparation) -> Money {
+  if preparation.jar_use is some(used) { used.jar.price * used.purchase.packs } else { 0 }
+}
+
 pub fn Preparation.cost(self) -> Money {
   claim if succeeds {
-    result == @bottles.sum(bottle => bottle.stock.price * bottle.purchase.packs)
+    result == @bottles.sum(bottle => bottle.stock.price * bottle.purchase.packs) + spent_on_jars(self)
   }
 
-  add_up(@bottles.map(bottle => bottle.purchase.cost))
+  for_bottles = add_up(@bottles.map(bottle => bottle.purchase.cost))
+  add_up([for_bottles, @jar_use?.purchase.cost else 0])
 }
 
 // An intermediate that every dilution goes around is in the steps, but has nothing to make.

@@ -57,7 +57,19 @@ pub view Shortfalls(plan: Plan) {
 fn explain(step: Step, preparation: Preparation) -> Text {
   chemical = preparation.chemical
   wanted = words.solution(step.strength, chemical)
-  strongest =
-    chemical.stock_strengths().max() else return "{wanted}: there's no stock on the shelf."
-  "{wanted}: the strongest stock on the shelf is only {words.strength(strongest, chemical)}."
+  stocks = if chemical.stock_strengths().max() is some(strongest) {
+    "the strongest stock on the shelf is only {words.strength(strongest, chemical)}"
+  } else {
+    "there's no stock on the shelf"
+  }
+
+  jar = chemical.jar else return "{wanted}: {stocks}."
+  limit = words.strength(jar.dissolves_to, chemical)
+  solid = if step.strength > jar.dissolves_to {
+    "it's stronger than the jar dissolves to ({limit})"
+  } else {
+    "there'd be too little to weigh, even for {limit} in the largest flask"
+  }
+
+  "{wanted}: {solid}, and {stocks}."
 }

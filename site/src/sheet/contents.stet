@@ -60,6 +60,15 @@ spec fn count_opened(preparation: Preparation) -> Int {
   preparation.bottles.count(bottle => bottle.drawn > 0)
 }
 
+// The chemicals whose jars have to be fetched, each just once.
+pub fn solids(plan: Plan) -> List<Preparation> {
+  claim result == plan.preparations.filter(preparation => any step in preparation.steps {
+    step.is_weighed() and step.made > 0
+  })
+
+  plan.preparations.filter(preparation => preparation.jar_use is not none)
+}
+
 pub fn jobs(plan: Plan) -> List<Job> {
   // It has every solution that's made, and nothing else.
   claim every preparation in plan.preparations { is_covered(preparation, result) }
@@ -133,6 +142,9 @@ spec fn is_strongest_first(jobs: [Job]) -> Bool {
 // Someone who works down the sheet never needs a thing that isn't yet on the table.
 pub proof fn can_be_followed(plan: Plan) {
   claim every at, job in jobs(plan) { is_at_hand(job, stocks(plan), jobs(plan)[..at]) }
+  claim every job in jobs(plan) {
+    not job.step.is_weighed() or any preparation in solids(plan) { preparation.id == job.id }
+  }
 
   prove every at, job in jobs(plan) { is_at_hand(job, stocks(plan), jobs(plan)[..at]) } by {
     if plan.preparations.first_where(other => is_part_of(job, other)) is some(preparation) {
@@ -161,7 +173,7 @@ spec fn is_at_hand(job: Job, gathered: [Opened], done: [Job]) -> Bool {
     :solution(strength) => any other in done {
       other.id == job.id and other.step.strength == strength
     }
-    :jar => true
+    :jar => job.chemical.jar is not none
   }
 }
 

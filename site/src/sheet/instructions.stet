@@ -1,4 +1,5 @@
 // Puts a step of the plan into sentences for whoever makes it.
+import ../rules/routes { Source }
 import ../rules/shelf { Chemical }
 import ../rules/steps { Batch, Step }
 import ../words
@@ -6,9 +7,8 @@ import ../words
 pub fn for_step(step: Step, chemical: Chemical) -> List<Text> {
   // Every size of flask gets its own sentence, in order.
   claim if step.source is some(from) {
-    result.size >= step.batches.size and every at, batch in step.batches {
-      result[at] == for_batch(batch, words.source(from, chemical))
-    }
+    result.size >= step.batches.size
+      and every at, batch in step.batches { result[at] == for_batch(batch, from, chemical) }
   }
 
   // Whatever is made has a recipe, and one that's diluted further ends by saying how much that
@@ -18,11 +18,12 @@ pub fn for_step(step: Step, chemical: Chemical) -> List<Text> {
     result.last() == for_dilutions(step)
   }
 
-  source = words.source(step.source else return [], chemical)
-  var sentences = step.batches.map(batch => for_batch(batch, source))
+  source = step.source else return []
+  var sentences = step.batches.map(batch => for_batch(batch, source, chemical))
 
   if step.is_as_supplied() {
-    sentences.push("Pour out {words.volume(step.made)} of the {source}, just as it comes.")
+    stock = words.source(source, chemical)
+    sentences.push("Pour out {words.volume(step.made)} of the {stock}, just as it comes.")
   }
 
   // No two flasks come out quite the same, and every student has to get the same solution.
@@ -45,15 +46,23 @@ fn for_dilutions(step: Step) -> Text {
   }
 }
 
-fn for_batch(batch: Batch, source: Str) -> Text {
+fn for_batch(batch: Batch, source: Source, chemical: Chemical) -> Text {
   (count, size) = (batch.fill.count, words.volume(batch.fill.size))
   flasks = if count == 1 { "a {size} flask" } else { "each of {count} flasks of {size}" }
-  "Measure {words.volume(batch.aliquot)} of the {source} into {flasks}, and add water to the mark."
+  if source == :jar {
+    mass = words.mass(batch.mass)
+    return "Weigh {mass} of the solid into {flasks}, dissolve it, and add water to the mark."
+  }
+
+  liquid = words.source(source, chemical)
+  "Measure {words.volume(batch.aliquot)} of the {liquid} into {flasks}, and add water to the mark."
 }
 
 pub fn caution(step: Step) -> Text? {
-  claim (result is not none) == any batch in step.batches { batch.aliquot < 1 }
+  claim (result is not none)
+    == (step.source != Source.jar and any batch in step.batches { batch.aliquot < 1 })
 
+  if step.is_weighed() { return none }
   if step.batches.all(batch => batch.aliquot >= steps.smallest_aliquot) { return none }
   "That's too little to measure well. Add a larger flask, or lower the steepest dilution."
 }

@@ -1,5 +1,4 @@
 import ../rules/pooling { Demand }
-import ../rules/routes { Source }
 
 // No plan has such a step today, as Preparation claims. Its recipe has to be right if one ever
 // does.

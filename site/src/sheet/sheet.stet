@@ -1,12 +1,13 @@
 // The Preparation tab, which is the sheet for the technician to work from.
 import ../printout { PrintButton, Printout, RinseNote }
 import ../rules/plan { Plan }
+import ../rules/preparation { Preparation }
 import ../rules/shelf { Chemical }
 import ../rules/steps { Step }
 import ../store
 import ../words
 import ./benches { Benches }
-import ./contents
+import ./contents { Opened }
 import ./instructions
 
 pub view Sheet(plan: Plan) {
@@ -31,17 +32,25 @@ pub view Sheet(plan: Plan) {
 }
 
 view Gather(plan: Plan) {
+  live stocks = contents.stocks(plan)
+  live solids = contents.solids(plan)
   live fills = plan.fills()
   live water = plan.solutions().sum(step => step.water())
 
   <section>
     <h3>"Gather"</h3>
     <dl class="gather">
-      <dt>"Stocks"</dt>
-      <dd>
-        <Stocks plan={plan}/>
-        <RinseNote plan={plan}/>
-      </dd>
+      if not @stocks.is_empty() {
+        <dt>"Stocks"</dt>
+        <dd>
+          <Stocks stocks={@stocks}/>
+          <RinseNote plan={plan}/>
+        </dd>
+      }
+      if not @solids.is_empty() {
+        <dt>"Solids"</dt>
+        <dd><Solids solids={@solids}/></dd>
+      }
       if not @fills.is_empty() {
         <dt>"Flasks to fill"</dt>
         <dd>{@fills.map(words.fill_of).join(", ")}</dd>
@@ -52,14 +61,23 @@ view Gather(plan: Plan) {
   </section>
 }
 
-view Stocks(plan: Plan) {
+view Stocks(stocks: [Opened]) {
   <ul>
-    for at, opened in contents.stocks(plan) key at {
+    for at, opened in stocks key at {
       <li>
         <span>{words.solution(opened.bottle.stock.strength, opened.chemical)}</span>
         " "
         <b>{words.volume(opened.bottle.needed())}</b>
       </li>
+    }
+  </ul>
+}
+
+view Solids(solids: [Preparation]) {
+  <ul>
+    for preparation in solids {
+      used = preparation.jar_use else continue
+      <li><span>{words.solid(preparation.chemical)}</span> " " <b>{words.mass(used.needed)}</b></li>
     }
   </ul>
 }

@@ -43,6 +43,39 @@ test "a saved file opens in another browser, with its choices" {
   expect other.stored(:local, "exam") == tab.stored(:local, "exam")
 }
 
+fn printouts(tab: BrowserTab) -> Text {
+  ["Order", "Preparation"]
+    .map(shown => {
+      tab.click(test_tabs.role(:tab, shown))
+      tab.texts(css(".printout")).join("")
+    })
+    .join("")
+}
+
+test "the sample's jar is used once it's chosen, after a reload and in another browser too" {
+  set_time_limit(3m)
+  tab = open_tab("/")
+  expect total(tab) == "€289.50" and not printouts(tab).contains("solid")
+  tab.click(test_tabs.role(:tab, "Dilutions"))
+  tab.type("Source of Citric acid, 0.1 mol/L", "From the jar")
+  tab.click("Save to a file")
+
+  other = open_tab("/", browser: "colleague")
+  open_file(other, tab.downloads()[0].text())
+  other.click("Replace")
+  tab.reload()
+  for browser in [tab, other] {
+    expect total(browser) == "€283.90" and not printouts(browser).contains("Citric acid, 0.5")
+    expect browser.is_visible(
+      "Weigh 21.014 g of the solid into a 1000 mL flask, dissolve it, and add water to the mark."
+    )
+    expect browser.is_visible("7.5 L, and more for washing")
+    browser.click(test_tabs.role(:tab, "Order"))
+    expect browser.texts(css(".solids td")).filter(cell => cell != "")
+      == ["Citric acid, solid", "21.014 g", "0 g", "1 × 100 g jar", "€4.60", "€4.60"]
+  }
+}
+
 test "a file that's damaged or breaks a rule changes nothing" {
   texts: List<Text> = [
     "hello",

@@ -1,13 +1,13 @@
-// The Dilutions tab, which draws each stock bottle with the solutions that branch from it.
+// The Dilutions tab, which draws each bottle and jar with the solutions that branch from it.
 import ../rules/plan { Plan }
-import ../rules/preparation { Bottle, Preparation }
+import ../rules/preparation { Bottle, JarUse, Preparation }
 import ../rules/routes { Source }
 import ../rules/steps { Step }
 import ../rules/units { Strength }
 import ../store
 import ../words
 import ./shares { Shares }
-import ./vessels { BottlePicture, FlaskPicture }
+import ./vessels { BottlePicture, FlaskPicture, JarPicture }
 
 // A tree of any depth could use up the browser's stack, so a longer chain goes on in another tree.
 const levels_in_a_tree = 20
@@ -16,7 +16,7 @@ pub view Dilutions(plan: Plan) {
   live preparations = plan.in_use()
 
   <div class="lead">
-    <p>"Each bottle feeds the solutions that branch from it. The figures are in mL."</p>
+    <p>"Each bottle or jar feeds the solutions that branch from it. Plain figures are in mL."</p>
   </div>
   if @preparations.is_empty() { <p class="empty">"There's nothing to make yet."</p> }
   <div class="families">
@@ -30,34 +30,39 @@ view Family(preparation: Preparation) {
   <section class="paper family" data-tint={chemical.tint.name}>
     <h2>{chemical.name} " " <small>{chemical.formula}</small></h2>
     for bottle in preparation.opened() key bottle.stock.strength {
-      <div class="tree">
+      strength = bottle.stock.strength
+      <Trees preparation={preparation} root={:stock(strength)} strongest={strength}>
         <StockNode preparation={preparation} bottle={bottle}/>
-        <Branches
-          preparation={preparation}
-          source={:stock(bottle.stock.strength)}
-          stock={bottle.stock.strength}
-        />
-      </div>
-      for strength in continued(preparation, bottle.stock.strength) {
-        <div class="tree">
-          <div class="stock">
-            <b>{words.strength(strength, chemical)}</b>
-            <small>"from above"</small>
-          </div>
-          <Branches
-            preparation={preparation}
-            source={:solution(strength)}
-            stock={bottle.stock.strength}
-          />
-        </div>
-      }
+      </Trees>
+    }
+    if preparation.jar_use is some(used) {
+      <Trees preparation={preparation} root={:jar} strongest={used.jar.dissolves_to}>
+        <JarNode used={used}/>
+      </Trees>
     }
   </section>
 }
 
-// The solutions that are on the last level of one of a stock's trees, and are diluted further.
-fn continued(preparation: Preparation, stock: Strength) -> List<Strength> {
-  var found = List<Strength>(), steps = preparation.made_from(:stock(stock)), level = 1
+// All that comes from one bottle or jar, which is drawn by `children`.
+view Trees(preparation: Preparation, root: Source, strongest: Strength, children: view()) {
+  <div class="tree">
+    children()
+    <Branches preparation={preparation} source={root} strongest={strongest}/>
+  </div>
+  for strength in continued(preparation, root) {
+    <div class="tree">
+      <div class="stock">
+        <b>{words.strength(strength, preparation.chemical)}</b>
+        <small>"from above"</small>
+      </div>
+      <Branches preparation={preparation} source={:solution(strength)} strongest={strongest}/>
+    </div>
+  }
+}
+
+// The solutions that are on the last level of one of a root's trees, and are diluted further.
+fn continued(preparation: Preparation, root: Source) -> List<Strength> {
+  var found = List<Strength>(), steps = preparation.made_from(root), level = 1
   while not steps.is_empty() {
     sources = steps.filter(step => step.for_dilutions > 0).map(step => step.strength)
     if level % levels_in_a_tree == 0 { found.extend(sources) }
@@ -80,21 +85,35 @@ view StockNode(preparation: Preparation, bottle: Bottle) {
   </div>
 }
 
-// `stock` is the strength of the bottle at the root of the tree.
-view Branches(preparation: Preparation, source: Source, stock: Strength, level: Int = 1) {
+view JarNode(used: JarUse) {
+  packs = used.purchase.packs
+
+  <div class="stock">
+    <JarPicture/>
+    <b>"Solid"</b>
+    <small>
+      if packs == 0 { "from the store" } else { "buy {packs} × {words.mass(used.jar.size)}" }
+    </small>
+  </div>
+}
+
+// `strongest` is the most that the bottle or jar at the root of the tree can give.
+view Branches(preparation: Preparation, source: Source, strongest: Strength, level: Int = 1) {
   live steps = preparation.made_from(source)
 
   if @steps.is_empty() { return }
   <ul class="branches">
     for step in @steps key step.strength {
       <li>
-        <span class="pipe">{words.number(step.taken)}</span>
-        <SolutionNode preparation={preparation} step={step} stock={stock}/>
+        <span class="pipe">
+          {if step.is_weighed() { words.mass(step.mass()) } else { words.number(step.taken) }}
+        </span>
+        <SolutionNode preparation={preparation} step={step} strongest={strongest}/>
         if level < levels_in_a_tree {
           <Branches
             preparation={preparation}
             source={:solution(step.strength)}
-            stock={stock}
+            strongest={strongest}
             level={level + 1}
           />
         }
@@ -103,10 +122,10 @@ view Branches(preparation: Preparation, source: Source, stock: Strength, level: 
   </ul>
 }
 
-view SolutionNode(preparation: Preparation, step: Step, stock: Strength) {
+view SolutionNode(preparation: Preparation, step: Step, strongest: Strength) {
   <div class="solution" class.intermediate={step.is_intermediate()}>
     <header>
-      <FlaskPicture dilution={F64(stock) / F64(step.strength)}/>
+      <FlaskPicture dilution={F64(strongest) / F64(step.strength)}/>
       <div>
         <h3>{words.strength(step.strength, preparation.chemical)}</h3>
         <p class="flasks">

@@ -1,11 +1,13 @@
 import json
 import test_tabs { BrowserTab, css, role }
-import ../helpers { enter, open_small_exam, open_with, stocked_exam }
+import ../helpers {
+  enter, open_carbonate, open_small_exam, open_thiosulfate, open_with, stocked_exam, total,
+}
 import ../rules/exam { Exam }
 import ../rules/lab { Lab }
 import ../rules/routes { Choice }
 import ../rules/settings { Settings }
-import ../rules/shelf { Chemical, Stock }
+import ../rules/shelf { Chemical, Jar, Stock }
 import ../rules/tasks { Portion, Task }
 import ../rules/units { Concentration }
 
@@ -85,8 +87,58 @@ test "a long chain of dilutions isn't cut off" {
   }
 }
 
+fn trees(tab: BrowserTab) -> Text {
+  tab.click(role(:tab, "Dilutions"))
+  tab.texts(css(".stock :is(b, small), .pipe, .solution h3")).join(" | ")
+}
+
+test "a jar is drawn with its solutions, and with the grams for all their flasks" {
+  expect trees(open_thiosulfate()) == "Solid | buy 3 × 25 g | 56.121 g | 0.1 mol/L"
+  expect trees(open_carbonate())
+    == "0.1 mol/L | buy 1 × 500 mL | 10 | 0.01 mol/L | "
+      + "Solid | buy 1 × 100 g | 5.3 g | 0.5 mol/L | 0.106 g | 0.001 mol/L"
+}
+
+test "a weighed solution can be chosen as a source, for as long as there's a jar" {
+  tab = open_carbonate()
+  tab.click(role(:tab, "Dilutions"))
+  tab.type("Source of Carbonate, 0.01 mol/L", "From the 0.5 mol/L solution")
+  expect trees(tab)
+    == "Solid | buy 1 × 100 g | 13.249 g | 0.5 mol/L | 2 | 0.01 mol/L | 0.106 g | 0.001 mol/L"
+  tab.click(role(:tab, "Preparation"))
+  expect tab.texts(css(".gather li")) == ["Carbonate, solid 13.355 g"] and total(tab) == "$5.00"
+  expect tab.texts(css(".jobs li:first-child p")) == [
+    "Weigh 13.249 g of the solid into a 250 mL flask, dissolve it, and add water to the mark.",
+    "Keep back 7 mL for the dilutions below. That includes a pipette rinse of 5 mL.",
+  ]
+
+  tab.click(role(:tab, "Shelf"))
+  tab.click(css("tr:has([aria-label$='solid in store']) [aria-label='Edit Carbonate']"))
+  tab.click("Remove the jar")
+  tab.click("Save")
+  expect tab.texts(css(".shortfalls li"))
+    == ["Carbonate, 0.5 mol/L: the strongest stock on the shelf is only 0.1 mol/L."]
+  expect trees(tab) == "0.1 mol/L | buy 1 × 500 mL | 25 | 0.01 mol/L | 10 | 0.001 mol/L"
+
+  tab.click("Undo")
+  expect total(tab) == "$5.00"
+}
+
+test "the jar holds as a choice only while the balance can weigh the solution" {
+  tab = open_carbonate()
+  tab.click(role(:tab, "Dilutions"))
+  tab.type("Source of Carbonate, 0.01 mol/L", "From the jar")
+  expect total(tab) == "$5.00"
+
+  // The largest flask would take 2.12 g.
+  enter(tab, "Smallest weighing", "2.12")
+  expect total(tab) == "$17.00"
+  enter(tab, "Smallest weighing", "2.119")
+  expect total(tab) == "$5.00"
+}
+
 // Each solution is made from the one before, which is 0.001 mol/L stronger.
-fn open_chain(length: Int) -> BrowserTab {
+fn open_chain(length: Int, is_weighed: Bool = false) -> BrowserTab {
   strengths: List<Strength> = List.filled_by(length, at => Concentration.units(999_000 - 1000 * at))
   choices = List.filled_by(length - 1, at => {
     Choice { strength: strengths[at + 1], source: :solution(strengths[at]) }
@@ -94,7 +146,12 @@ fn open_chain(length: Int) -> BrowserTab {
 
   var lab = Lab()
   stock = Stock { strength: 1, size: 100, price: 1 }
-  lab.save_chemical("acid", Chemical { name: "Acid", stocks: [stock], choices })
+  jar = Jar { size: 100, price: 1, molar_mass: 100, dissolves_to: 1 }
+  acid = Chemical { name: "Acid", choices }
+  lab.save_chemical(
+    "acid",
+    if is_weighed { Chemical { ..acid, jar } } else { Chemical { ..acid, stocks: [stock] } },
+  )
   portions = strengths.map(strength => Portion { chemical: "acid", strength, volume: 1 })
   lab.save_task("series", Task { title: "Series", portions })
   tab = open_with(json.encode(Exam { title: "", currency: "USD", settings: Settings {}, lab }))
@@ -120,4 +177,11 @@ test "however long a chain is, each solution is drawn once, in order, and at mos
 
   roots: List<Text> = ["1 mol/L", "0.98 mol/L", "0.96 mol/L"]
   expect tab.texts(css(".tree > .stock b")) == roots[..length.ceil_div(20)]
+}
+
+test "a long chain that starts from a jar goes on in another tree too" {
+  set_time_limit(3m)
+  tab = open_chain(21, is_weighed: true)
+  expect tab.count(css(".solution")) == 21
+  expect tab.texts(css(".tree > .stock b")) == ["Solid", "0.98 mol/L"]
 }

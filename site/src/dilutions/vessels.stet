@@ -1,4 +1,4 @@
-// Pictures of a stock bottle and a volumetric flask, whose liquid takes the color of --tint.
+// Pictures of a stock bottle, a jar and a volumetric flask, whose contents take the color of --tint.
 
 pub view BottlePicture() {
   <svg viewBox="0 0 40 64" aria-hidden="true">
@@ -7,6 +7,16 @@ pub view BottlePicture() {
     <rect class="cap" x="12.5" y="3" width="15" height="8" rx="1.5"/>
     <rect class="label" x="10" y="37" width="20" height="15" rx="1.5"/>
     <path class="glass" d="M14 42.5h12M14 46.5h7"/>
+  </svg>
+}
+
+pub view JarPicture() {
+  <svg viewBox="0 0 40 64" aria-hidden="true">
+    <path class="liquid" d="M3 38q9-7 17-4t17-2v25q0 5-5 5H8q-5 0-5-5z"/>
+    <path class="glass" d="M7 22q-4 2-4 7v28q0 5 5 5h24q5 0 5-5V29q0-5-4-7"/>
+    <rect class="cap" x="5" y="14" width="30" height="8" rx="1.5"/>
+    <rect class="label" x="10" y="41" width="20" height="15" rx="1.5"/>
+    <path class="glass" d="M14 46.5h12M14 50.5h7"/>
   </svg>
 }
 

@@ -36,7 +36,9 @@ pub fn work_back(
 
   limit = settings.dilution_limit
   jar = weighing.weighable(solid, settings)
-  rungs = routes.ladder(portions.map(portion => portion.strength), stocks, limit, jar: jar)
+  wanted = portions.map(portion => portion.strength)
+  rungs = routes.ladder(wanted, stocks, limit, jar: jar)
+  skipped = routes.skipped_rungs(wanted, rungs, stocks, limit, jar, choices)
   var steps = List<Step>()
   for at, strength in rungs {
     invariant steps.size == at and every i in 0..at { steps[i].strength == rungs[i] }
@@ -56,7 +58,7 @@ pub fn work_back(
     }
 
     options = routes.sources_for(strength, rungs, stocks, limit, jar: jar, choices: choices)
-    source = routes.choose(strength, options, choices)
+    source = routes.choose(strength, options, choices, skipped: skipped)
     demand = pooling.pool(strength, portions, settings)
     for_dilutions = drawn_from(:solution(strength), steps)
 
@@ -92,9 +94,14 @@ pub spec fn total_taken(source: Source, steps: [Step]) -> Ml {
 
 // A weak solid in a large exam can come to more milligrams than 64 bits hold.
 pub fn weighed_for(steps: [Step]) -> Grams {
-  claim if succeeds { result == total_mass(steps) } else { total_mass(steps).units > Int.max_value() }
+  claim if succeeds {
+    result == total_mass(steps)
+  } else {
+    total_mass(steps).units > Int.max_value()
+  }
 
-  milligrams = steps.sum(step => step.batches.sum(batch => i128(batch.mass.units) * batch.fill.count))
+  milligrams =
+    steps.sum(step => step.batches.sum(batch => i128(batch.mass.units) * batch.fill.count))
   Grams.units(Int.of(milligrams) else fail TooLarge {})
 }
 

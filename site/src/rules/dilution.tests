@@ -64,3 +64,69 @@ test "a weighed solution that's diluted further has a pipette's rinse to spare" 
   expect outline(steps) == [(1, 100, Source.solution(5), 20), (5, 250, Source.jar, 0)]
   expect steps[1].kept_back() == 25
 }
+
+fn sources(steps: [Step]) -> List<(Strength, Source?)> {
+  steps.filter(step => step.made > 0).map(step => (step.strength, step.source))
+}
+
+// The 0.004 goes around 0.04, which would then be made for the 0.002 alone.
+test "with a jar, a solution that's being made anyway comes before a skipped intermediate" {
+  weak = Solid { ..dye, dissolves_to: 0.15 }
+  steps = work_back([portion(0.002, 10), portion(0.004, 10)], [], [], ten_students, solid: weak)
+  expect sources(steps)
+    == [(0.002, Source.solution(0.004)), (0.004, Source.solution(0.15)), (0.15, Source.jar)]
+}
+
+test "with no jar, the strongest solution in reach is still used, even if it's made just for that" {
+  steep = Settings { ..ten_students, dilution_limit: 100 }
+  steps = work_back([portion(0.001, 10), portion(0.002, 10)], [10], [], steep)
+  expect sources(steps)[0] == (0.001, Source.solution(0.02))
+}
+
+// There are only a few strengths, so that portions, stocks and the jar often meet.
+const strengths: List<Strength> = [0.00004, 0.001, 0.002, 0.004, 0.02, 0.04, 0.15, 0.5, 2, 30]
+type Rung = Int where 0 <= it < 10
+
+// This goes by the list of sources, and knows nothing of the ladder. A liter, the largest flask,
+// takes the strength in grams, so the dye can be weighed from 0.1 up.
+test "with a jar, each solution has the first source on the list that's possible" (
+  asked: Set<Rung>,
+  stocked: Rung?,
+  top: Rung,
+  limit: settings.DilutionLimit,
+) {
+  most = max(strengths[top], 0.15)
+  wanted = asked.keys().map(rung => strengths[rung])
+  stocks: List<Strength> = if stocked is some(rung) { [strengths[rung]] } else { [] }
+  steps = work_back(
+    wanted.map(strength => portion(strength, 10)),
+    stocks,
+    [],
+    Settings { ..ten_students, dilution_limit: limit },
+    solid: Solid { ..dye, dissolves_to: most },
+  )
+
+  made = sources(steps)
+  expect made.map(((strength, _)) => strength).filter(strength => wanted.has(strength))
+    == wanted
+      .filter(strength => strength <= most or stocks.any(stock => stock >= strength))
+      .sorted()
+  for (strength, source) in made {
+    in_reach = made.map(((other, _)) => other).filter(other => strength < other <= strength * limit)
+    if stocks.first() is some(stock) and strength <= stock <= strength * limit {
+      expect source == Source.stock(stock)
+    } else if 0.1 <= strength <= most {
+      expect source == Source.jar
+    } else {
+      expect source == in_reach.max().map(other => Source.solution(other))
+    }
+
+    // An intermediate is made only for a solution that has nothing else in reach, and is a tenfold
+    // step or two above it, unless it stops at the jar's limit.
+    expect wanted.has(strength) or made.any(((user, its_source)) => {
+      its_source == Source.solution(strength)
+        and not made.any(((other, _)) => user < other < strength)
+        and (strength == user * 10 or strength == user * 100 or strength == most)
+    })
+  }
+}

@@ -177,16 +177,47 @@ pub fn sources_for(
     + solutions.reversed().map(other => Source.solution(other))
 }
 
-// Returns the coach's choice while it's still one of the options, and otherwise the best of them.
-pub fn choose(strength: Strength, options: [Source], choices: [Choice]) -> Source? {
+// Returns the intermediates that no solution has to be made from, so that one that could come from
+// something that's being made anyway doesn't bring them back. A chemical with no jar has none,
+// since it keeps the plan that it had before there were jars.
+pub fn skipped_rungs(
+  wanted: [Strength],
+  rungs: [Strength],
+  stocks: [Strength],
+  limit: DilutionLimit,
+  jar: Weighable?,
+  choices: [Choice],
+) -> List<Strength> {
+  if jar is none { return [] }
+  var skipped = rungs.filter(rung => not wanted.has(rung))
+  for rung in rungs {
+    if skipped.is_empty() or skipped.has(rung) { continue }
+    options = sources_for(rung, rungs, stocks, limit, jar: jar, choices: choices)
+    source = choose(rung, options, choices, skipped: skipped)
+    skipped.retain(other => source != Source.solution(other))
+  }
+
+  skipped
+}
+
+// Returns the coach's choice while it's still one of the options, and otherwise the best of them. A
+// solution that's skipped is the last resort.
+pub fn choose(
+  strength: Strength,
+  options: [Source],
+  choices: [Choice],
+  skipped: [Strength] = [],
+) -> Source? {
   claim (result is none) == options.is_empty()
   claim if result is some(source) { options.has(source) }
   claim if options.any(source => choices.has(Choice { strength, source })) {
     result is some(source) and choices.has(Choice { strength, source })
   } else {
-    result == options.first()
+    result == options.first() or (options.first() is some(:solution(best)) and skipped.has(best))
   }
 
   chosen = options.first_where(source => choices.has(Choice { strength, source }))
-  if chosen is some(source) { source } else { options.first() }
+  if chosen is some(source) { return source }
+  at_hand = options.first_where(source => source is not :solution(other) or not skipped.has(other))
+  if at_hand is some(source) { source } else { options.first() }
 }

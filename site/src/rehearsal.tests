@@ -9,9 +9,9 @@ import ./helpers { open_with, total }
 import ./rules/exam { Exam }
 import ./rules/lab { Lab }
 import ./rules/settings { Dispenser, Settings }
-import ./rules/shelf { Chemical, Item, ItemKind, Stock }
+import ./rules/shelf { Chemical, Item, ItemKind, Jar, Percentage, Stock }
 import ./rules/tasks { ChemicalId, ItemId, Pieces, Portion, Task, TaskId }
-import ./rules/units { Concentration, Ml, Money, Strength }
+import ./rules/units { Concentration, Grams, Ml, Money, Strength }
 import ./rules/routes
 import ./rules/flasks
 
@@ -19,16 +19,25 @@ with test_tabs
 
 test "an exam that's run from its printed order and sheet lacks nothing, and costs its total" {
   set_time_limit(5m)
-  exam = random_exam(each(0..24))
+  rehearse(random_exam(each(0..24)))
+}
+
+test "so does an exam whose chemicals have jars" {
+  set_time_limit(5m)
+  rehearse(with_jars(random_exam(each(24..48))))
+}
+
+fn rehearse(exam: Exam) {
   tab = open_with(json.encode(exam))
 
   tab.click(role(:tab, "Preparation"))
   gathered = gather(tab)
-  made = follow_recipes(tab, exam.settings, gathered)
+  solids = gather_solids(tab)
+  made = follow_recipes(tab, exam, gathered, solids)
   serve_students(tab, exam, made)
 
   tab.click(role(:tab, "Order"))
-  bought = buy_bottles(tab, exam, gathered) + buy_equipment(tab, exam)
+  bought = buy_bottles(tab, exam, gathered) + buy_jars(tab, exam, solids) + buy_equipment(tab, exam)
   check_total(tab, bought)
 }
 
@@ -49,14 +58,41 @@ fn count_in(text: Str) -> Int {
 fn money_in(text: Str) -> Money { number_after<Money>(text.replace(",", ""), "$") }
 
 fn gather(tab: BrowserTab) -> Map<Label, Ml> {
-  rows = tab.texts(css(".gather li"))
+  rows = tab.texts(css(".gather li")).filter(row => not row.contains("solid"))
   gathered = Map.of(rows, row => (label_in(row), number_after<Ml>(row, "mol/L ")))
   expect gathered.size == rows.size
   gathered
 }
 
+fn gather_solids(tab: BrowserTab) -> Map<Text, Grams> {
+  rows = tab.texts(css(".gather li")).filter(row => row.contains("solid"))
+  solids = Map.of(rows, row => (Text(row.cut(',').0), number_after<Grams>(row, "solid ")))
+  expect solids.size == rows.size
+  solids
+}
+
+// This is in floating point, which is near enough to tell one milligram from the next.
+fn grams_for(jar: Jar, strength: Concentration, flask: Ml) -> F64 {
+  moles = F64(strength) * F64(flask) / 1000.0
+  moles * F64(jar.molar_mass else panic("it's in mol/L")) / (F64(jar.purity) / 100.0)
+}
+
+fn can_come_from_jar(chemical: Chemical, strength: Concentration, settings: Settings) -> Bool {
+  jar = chemical.jar else return false
+  strength <= jar.dissolves_to and settings.flasks.any(flask => {
+    grams_for(jar, jar.dissolves_to, flask) >= F64(settings.smallest_weighing)
+  })
+}
+
 // Returns what's left of each solution for the students.
-fn follow_recipes(tab: BrowserTab, settings: Settings, gathered: Map<Label, Ml>) -> Map<Label, Ml> {
+fn follow_recipes(
+  tab: BrowserTab,
+  exam: Exam,
+  gathered: Map<Label, Ml>,
+  solids: Map<Text, Grams>,
+) -> Map<Label, Ml> {
+  settings = exam.settings
+  var jars = copy solids
   var stocks = copy gathered, solutions = Map<Label, Ml>(), kept_back = Map<Label, Ml>()
   var flasks = Map<Ml, Int>(), water = Ml(0), rinsed = Set<(Label, Bool)>()
   for at, heading in tab.texts(css(".jobs h4")) {
@@ -87,6 +123,17 @@ fn follow_recipes(tab: BrowserTab, settings: Settings, gathered: Map<Label, Ml>)
         flasks.get_or_insert(size, 0) += count
         flask_count += count
         is_hard = is_hard or aliquot < 1
+      } else if sentence.starts_with("Weigh") {
+        (mass, (size, count)) = (number_after<Grams>(sentence, "Weigh "), flasks_in(sentence))
+        jar = exam.lab.chemicals[ChemicalId(label.0)].jar else panic("there's no jar")
+        expect mass >= settings.smallest_weighing and label.1 <= jar.dissolves_to
+        expect (F64(mass) - grams_for(jar, label.1, size)).abs() < 0.0005001
+        expect settings.flasks.any(flask => flask == size)
+        jars[label.0] -= mass * count
+        made += size * count
+        water += size * count
+        flasks.get_or_insert(size, 0) += count
+        flask_count += count
       } else if sentence.starts_with("Keep back") {
         kept_back[label] = number_after<Ml>(sentence, "Keep back ")
       } else if sentence.starts_with("This is only for the dilutions") {
@@ -107,6 +154,7 @@ fn follow_recipes(tab: BrowserTab, settings: Settings, gathered: Map<Label, Ml>)
   }
 
   expect stocks.all((_, left) => left == 0) and kept_back.all((_, left) => left == 0)
+  expect jars.all((_, left) => left == 0)
   check_flasks(tab, flasks, water)
   solutions
 }
@@ -114,23 +162,29 @@ fn follow_recipes(tab: BrowserTab, settings: Settings, gathered: Map<Label, Ml>)
 data Pour { aliquot: Ml, from: Concentration, size: Ml, count: Int }
 
 fn pour_in(sentence: Str) -> Pour {
-  several = sentence.cut_text("each of ").1
+  (size, count) = flasks_in(sentence)
   Pour {
     aliquot: number_after<Ml>(sentence, "Measure "),
     from: number_after<Concentration>(sentence, "of the "),
-    size: number_after<Ml>(sentence, if several is none { "into a " } else { "flasks of " }),
-    count: several.map(count_in) else 1,
+    size,
+    count,
   }
+}
+
+fn flasks_in(sentence: Str) -> (Ml, Int) {
+  several = sentence.cut_text("each of ").1
+  size = number_after<Ml>(sentence, if several is none { "into a " } else { "flasks of " })
+  (size, several.map(count_in) else 1)
 }
 
 fn check_flasks(tab: BrowserTab, flasks: Map<Ml, Int>, water: Ml) {
   if flasks.is_empty() { return }
-  listed = tab.texts(css(".gather dd"))
+  listed = tab.texts(css(".gather dd:not(:has(ul))"))
   expect Map.of(
-    listed[1].split_text(", ").list(),
+    listed[0].split_text(", ").list(),
     fill => (number_after<Ml>(fill, "× "), count_in(fill)),
   ) == flasks
-  spare = number_after<Ml>(" {listed[2]}", " ") * 1000 - water
+  spare = number_after<Ml>(" {listed[1]}", " ") * 1000 - water
   expect 0 <= spare < 100
 }
 
@@ -173,7 +227,8 @@ fn serve_students(tab: BrowserTab, exam: Exam, made: Map<Label, Ml>) {
 
       expect label_in(rows[row]) == label
       expect number_after<Ml>(rows[row], "mol/L ") == portion.volume + rinse
-      if chemical.stocks.all(stock => stock.strength < portion.strength) {
+      if chemical.stocks.all(stock => stock.strength < portion.strength)
+          and not can_come_from_jar(chemical, portion.strength, exam.settings) {
         missing.add(label)
       } else {
         left[label] -= (portion.volume + rinse) * attempts + portion.volume * repeats
@@ -224,6 +279,20 @@ fn buy_bottles(tab: BrowserTab, exam: Exam, gathered: Map<Label, Ml>) -> List<Ro
       expect number_after<Ml>(" {row.needed}", " ") == needed and row.price == stock.price
       expect row.packs == fewest_packs(needed.units, stock.in_store.units, stock.size.units)
     }
+  }
+
+  rows
+}
+
+fn buy_jars(tab: BrowserTab, exam: Exam, solids: Map<Text, Grams>) -> List<Row> {
+  rows = rows_in(tab, "solids")
+  expect rows.size == solids.size
+  for name, needed in solids {
+    jar = exam.lab.chemicals[ChemicalId(name)].jar else panic("there's no jar")
+    row = rows.first_where(other => other.name == "{name}, solid") else panic("it isn't ordered")
+    expect needed > 0 and number_after<Grams>(" {row.needed}", " ") == needed
+    expect row.price == jar.price
+    expect row.packs == fewest_packs(needed.units, jar.in_store.units, jar.size.units)
   }
 
   rows
@@ -329,6 +398,35 @@ fn random_chemical(edit rng: Rng, name: Str) -> Chemical {
   }
 
   chemical
+}
+
+// Each chemical gets a jar, which is chosen for some strengths, and loses about half its bottles.
+fn with_jars(take exam: Exam) -> Exam {
+  var rng = random.new(exam.settings.burette_rinse.units), changed = exam
+  changed.settings.smallest_weighing = Grams.units(10 * 10.pow(rng.below(4)))
+  for id, chemical in exam.lab.chemicals {
+    jar = Jar {
+      size: Grams.units(5000 + rng.below(200_000)),
+      price: Money.units(rng.below(3000)),
+      in_store: Grams.units(rng.below(2) * rng.below(100_000)),
+      purity: Percentage.units(5000 + rng.below(5001)),
+      molar_mass: Grams.units(20_000 + rng.below(400_000)),
+      dissolves_to: strengths[2 + rng.below(6)],
+    }
+
+    stocks = chemical.stocks.filter(_ => rng.below(2) == 0)
+    choices = chemical.choices.map(choice => {
+      if rng.below(3) == 0 { routes.Choice { ..choice, source: :jar } } else { choice }
+    })
+
+    changed.lab.save_chemical(
+      id,
+      Chemical { ..chemical, stocks, jar, choices },
+      replacing: chemical,
+    )
+  }
+
+  changed
 }
 
 fn random_settings(edit rng: Rng) -> Settings {

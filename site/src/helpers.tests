@@ -80,7 +80,11 @@ pub const stocked_exam: Str = embed "stocked_exam.json"
 
 // Opens an exam in which 10 students, in one sitting and with no repeats, are each poured `volume`
 // of every one of the strengths.
-pub fn open_pouring(chemical: Chemical, strengths: [Strength], volume: PortionSize = 10) -> BrowserTab {
+pub fn open_pouring(
+  chemical: Chemical,
+  strengths: [Strength],
+  volume: PortionSize = 10,
+) -> BrowserTab {
   var lab = Lab()
   lab.save_chemical("it", chemical)
   portions = strengths.map(strength => Portion { chemical: "it", strength, volume })

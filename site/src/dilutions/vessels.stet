@@ -1,4 +1,5 @@
-// Pictures of a stock bottle, a jar and a volumetric flask, whose contents take the color of --tint.
+// Pictures of a stock bottle, a jar and a volumetric flask, whose contents take the color
+// of --tint.
 
 pub view BottlePicture() {
   <svg viewBox="0 0 40 64" aria-hidden="true">

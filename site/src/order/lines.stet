@@ -82,7 +82,10 @@ pub proof fn adds_up(plan: Plan) {
 }
 
 proof fn sections_add_up(plan: Plan) {
-  claim spent_on(plan, :stocks) + spent_on(plan, :solids) + spent_on(plan, :glassware) + spent_on(plan, :consumables)
+  claim spent_on(plan, :stocks)
+      + spent_on(plan, :solids)
+      + spent_on(plan, :glassware)
+      + spent_on(plan, :consumables)
     == plan.cost()
 
   prove every preparation in plan.preparations {
@@ -123,7 +126,12 @@ fn bottle_line(preparation: Preparation, bottle: Bottle) -> Line {
 
 // There's a line for the jar if it's weighed from.
 fn jar_lines(preparation: Preparation) -> List<Line> {
-  claim if preparation.jar_use is some(used) { result == [jar_line(preparation, used)] } else { result.is_empty() }
+  claim if preparation.jar_use is some(used) {
+    result == [jar_line(preparation, used)]
+  } else {
+    result.is_empty()
+  }
+
   claim result.sum(line => line.cost) == spent_on_jars(preparation)
 
   [jar_line(preparation, preparation.jar_use else return [])]
@@ -187,9 +195,10 @@ fn item_line(supply: Supply) -> Line {
 
 // The file is for the supplier, so it has only what's to be bought.
 fn to_buy(plan: Plan) -> List<Line> {
-  claim result == (of(plan, :stocks) + of(plan, :solids) + of(plan, :glassware) + of(plan, :consumables)).filter(
-    line => line.packs > 0
-  )
+  claim result
+    == (
+      of(plan, :stocks) + of(plan, :solids) + of(plan, :glassware) + of(plan, :consumables)
+    ).filter(line => line.packs > 0)
   claim result.sum(line => line.cost) == plan.cost()
 
   all = Section.all.flat_map(section => of(plan, section))

@@ -36,8 +36,10 @@ pub spec fn are_distinct(preparations: [Preparation]) -> Bool {
 
 spec fn cost_of(preparations: [Preparation], supplies: [Supply]) -> Money {
   preparations.sum(
-    preparation => preparation.bottles.sum(bottle => bottle.stock.price * bottle.purchase.packs) + spent_on_jars(preparation)
-  ) + supplies.sum(supply => supply.item.price * supply.purchase.packs)
+    preparation => preparation.bottles.sum(bottle => bottle.stock.price * bottle.purchase.packs)
+  )
+    + preparations.sum(spent_on_jars)
+    + supplies.sum(supply => supply.item.price * supply.purchase.packs)
 }
 
 // Fails if the cost, the volume or a solid's mass is too large. Any sum that's taken from a plan is

@@ -33,7 +33,12 @@ pub type JarUse {
   pub readonly purchase: Purchase,
 }
   claim @needed > 0
-  claim buying.is_just_enough(@purchase, (@needed - @jar.in_store).units, @jar.size.units, @jar.price)
+  claim buying.is_just_enough(
+    @purchase,
+    (@needed - @jar.in_store).units,
+    @jar.size.units,
+    @jar.price,
+  )
 
 // It has a bottle for each of its stocks, even one that isn't opened. It has a `jar_use` only if
 // something is weighed.
@@ -179,7 +184,11 @@ fn use_of(jar: Jar, steps: [Step]) -> JarUse? {
 
   needed = dilution.weighed_for(steps)
   if needed == 0 { return none }
-  JarUse { jar, needed, purchase: buying.buy((needed - jar.in_store).units, jar.size.units, jar.price) }
+  JarUse {
+    jar,
+    needed,
+    purchase: buying.buy((needed - jar.in_store).units, jar.size.units, jar.price),
+  }
 }
 
 // The balance never finds the jars empty: the store and the order cover every weighing. With one
@@ -217,7 +226,8 @@ pub spec fn spent_on_jars(preparation: Preparation) -> Money {
 
 pub fn Preparation.cost(self) -> Money {
   claim if succeeds {
-    result == @bottles.sum(bottle => bottle.stock.price * bottle.purchase.packs) + spent_on_jars(self)
+    result
+      == @bottles.sum(bottle => bottle.stock.price * bottle.purchase.packs) + spent_on_jars(self)
   }
 
   for_bottles = add_up(@bottles.map(bottle => bottle.purchase.cost))

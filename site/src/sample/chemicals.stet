@@ -12,10 +12,13 @@ pub const all: List<(ChemicalId, Chemical)> = [
     chemical("Calcium chloride", "CaCl₂", :molar, :clear, [bottle(1, 250, 8.4, in_store: 100)]),
   ),
   ("calmagite", chemical("Calmagite", "", :percent, :violet, [bottle(0.05, 100, 11.5)])),
-  ("citric", Chemical {
-    ..chemical("Citric acid", "C₆H₈O₇", :molar, :clear, [bottle(0.5, 500, 10.2)]),
-    jar: Jar { size: 100, price: 4.6, molar_mass: 210.14, dissolves_to: 2 },
-  }),
+  (
+    "citric",
+    Chemical {
+      ..chemical("Citric acid", "C₆H₈O₇", :molar, :clear, [bottle(0.5, 500, 10.2)]),
+      jar: Jar { size: 100, price: 4.6, molar_mass: 210.14, dissolves_to: 2 },
+    },
+  ),
   ("edta", chemical("EDTA", "Na₂H₂Y", :molar, :clear, [bottle(0.1, 500, 14.6)])),
   ("peroxide", chemical("Hydrogen peroxide", "H₂O₂", :percent, :clear, [bottle(3, 250, 2.9)])),
   ("iodine", chemical("Iodine", "I₂ in KI", :molar, :amber, [bottle(0.05, 250, 16.4)])),

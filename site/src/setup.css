@@ -54,7 +54,7 @@ h2 { margin: 0; font: 600 1.05rem var(--font-heading) }
 
 .unfold { display: none }
 
-@media (min-width: 56.01rem) and (min-height: 42rem) {
+@media (min-width: 56.01rem) and (min-height: 47rem) {
   .panel { position: sticky; top: 1.5rem }
 }
 

@@ -148,7 +148,7 @@ view Flasks() {
         on.enter={store.change(it => it.settings.dilution_limit = value)}
       />
     </Setting>
-    <p class="hint">"Anything steeper goes through an intermediate."</p>
+    <p class="hint">"Anything steeper is weighed, or goes through an intermediate."</p>
   </section>
 }
 

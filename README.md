@@ -22,8 +22,8 @@ asks.
 
 A number field that refuses an entry gives its range, and says whether it takes whole numbers or how
 many decimal places. Wherever decimals are taken, a comma is a decimal mark, but "1,250" could be
-read both ways and is refused. So is "1.250" as a price or a volume, which have only two places. A
-whole number may have commas between its thousands.
+read both ways and is refused. So is "1.250" as a price, a volume or a purity, which have only two
+places. As a mass it's 1.25 g. A whole number may have commas between its thousands.
 
 - **Tasks** is where you tick the tasks, or write your own with what one student needs.
 - **Dilutions** draws each bottle and jar with the solutions that come from it, and shows where each
@@ -63,8 +63,9 @@ The brief leaves these open, so they're decisions.
   in "Acid (2)", and you're told before the file is opened. Two different names for one substance
   aren't pooled.
 - There's no limit on portions. If the figures are too large to work out, as a total over about
-  92,233 trillion is, the page says so in place of the plan, and has no order or sheet. You can
-  still change the exam, and the plan comes back once it fits.
+  92,233 trillion or a solid's mass over about 9 billion tonnes is, the page says so in place of the
+  plan, and has no order or sheet. You can still change the exam, and the plan comes back once it
+  fits.
 - The page takes the solutions to be harmless, and knows nothing of hazards or shelf life.
 
 ### Weighing
@@ -105,11 +106,16 @@ These hold for every exam, whether it was typed in or opened from a file.
 - **Little is wasted.** Nothing is made unless a student or a dilution needs it. A stock that's used
   as supplied is poured out exactly, and other solutions have less than your largest flask left
   over, besides that rinse. The last flask is needed, and a smaller one would either not hold the
-  rest or take an aliquot under 1 mL. No aliquot is under 1 mL if you have a larger flask.
+  rest, or take an aliquot under 1 mL or a mass under the smallest weighing. No aliquot is under
+  1 mL if you have a larger flask.
 - **Nothing is prepared from a weaker stock.** A source is a stock on the shelf that's at least as
-  strong, or a stronger solution that's made too, and no step is over your limit. It's the one that
-  you chose, for as long as that's allowed, and otherwise the weakest stock in reach, if there is
-  one. A solution goes unmade only if every stock of its chemical is weaker.
+  strong, the jar, or a stronger solution that's made too, and no dilution is over your limit. It's
+  the one that you chose, for as long as that's allowed. Otherwise it's the weakest stock in reach,
+  or with none in reach the jar, if the solution can be weighed. A solution goes unmade only if it's
+  stronger than every stock of its chemical, and than all that can be weighed.
+- **The weighings come out right.** Every mass is at least the smallest weighing, both before and
+  after it's rounded. It's within half a milligram of the exact mass for its unit and purity, with
+  halves going up, and is for a strength that's no more than the jar dissolves to.
 - **Matching solutions are pooled.** No two chemicals have the same name, and each strength of a
   chemical is made just once. No two items have the same name either.
 - **The dilutions come out right.** They use only flasks that are on the shelf, and each aliquot is
@@ -117,9 +123,10 @@ These hold for every exam, whether it was typed in or opened from a file.
 - **Glassware is counted for each bench** of the fullest sitting, and so is reused between
   sittings. **Consumables are counted for every attempt and repeat.** The store and the order
   together cover any item that a picked task asks for, on every bench.
-- **Each purchase is just enough.** With what's in store it covers the need, one bottle or pack
-  fewer wouldn't, and its cost is the price times the number bought. A stock's need is all that the
-  recipes take from it, and a pipette's rinse if any of that goes into a flask.
+- **Each purchase is just enough.** With what's in store it covers the need, one bottle, jar or
+  pack fewer wouldn't, and its cost is the price times the number bought. A stock's need is all that
+  the recipes take from it, and a pipette's rinse if any of that goes into a flask. A jar's need is
+  the sum of the rounded masses for all its flasks.
 - **A cost that's too large is never an error.** Pricing a purchase, or adding up a list of costs,
   gives either the exact figure or "too large", and the second only if it's past 64 bits.
 - **No task refers to something that isn't on the shelf,** and saving or deleting one task,
@@ -128,15 +135,16 @@ These hold for every exam, whether it was typed in or opened from a file.
 
 **The order.** The claims are in site/src/order/lines.stet.
 
-- **It has one line for each bottle that's drawn from and each item on a bench,** even if the store
+- **It has one line for each bottle or jar that's used and each item on a bench,** even if the store
   covers it, with the plan's name, quantity, price and cost.
 - **Its lines add up to the total.** So do the lines that go to its file, which are all those with
   something to buy. There's no file while a solution can't be made.
 
 **The sheet.** The claims are in site/src/sheet/contents.stet and instructions.stet.
 
-- **Whatever a picked task asks for is on it,** in enough volume, unless every stock is too weak.
-- **Each solution comes once, and after its source.** Each bottle that's drawn from is listed once
+- **Whatever a picked task asks for is on it,** in enough volume, unless neither a stock nor the jar
+  can give it.
+- **Each solution comes once, and after its source.** Each bottle or jar that's used is listed once
   under Gather, and the flasks to fill are those that the recipes use.
 - **Each solution has a recipe,** with a sentence for each size of flask. If it's diluted further,
   the recipe ends with the sentence that says how much that takes. There's a warning just when an
@@ -154,9 +162,9 @@ These hold for every exam, whether it was typed in or opened from a file.
 ## What's checked as it runs
 
 A file, or the exam that's kept in the browser, is checked each time that it's read: each number has
-to be in its range, no task may refer to something that isn't on the shelf, and no stock's
-strength may come twice. A file that fails is refused. Names are checked too, and a repeat is
-numbered. The proofs rely on those checks.
+to be in its range, no task may refer to something that isn't on the shelf, no stock's strength may
+come twice, and a jar in mol/L needs a molar mass. A file that fails is refused. Names are checked
+too, and a repeat is numbered. The proofs rely on those checks.
 
 If the browser's exam fails, the page shows the sample and a warning, whose button downloads the
 text exactly as it was kept. The warning goes at your first change, and says so.
@@ -166,10 +174,12 @@ text exactly as it was kept. The warning goes at your first change, and says so.
 - All that's shown: the figures, the diagram, the order and its file, the sheet with its water and
   benches, and the warning about what can't be made. Page tests compare these with two exams that
   were worked out by hand, in site/src/helpers.tests.
-- That the printed words are enough to work from. site/src/rehearsal.tests opens 24 random exams,
-  buys what the order lists, follows the sheet's sentences and serves the students.
+- That the printed words are enough to work from. site/src/rehearsal.tests opens 48 random exams,
+  half of them with jars, buys what the order lists, follows the sheet's sentences and serves the
+  students.
 - That the flasks before the last are your largest, and which stronger solution or intermediate is
-  used when no stock is in reach.
+  used when no stock is in reach and the solution can't be weighed.
+- That an exam with no jar keeps its plan, and that an older one still opens.
 - That the page as a whole says "too large" only when it has to, and what it shows then.
 - How a typed number is read, and that each field's advice gives its real range.
 - Escape's question, odd ids, and the download of an exam that can't be read.

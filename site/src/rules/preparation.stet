@@ -71,7 +71,7 @@ pub type Preparation {
 
   claim (@jar_use is not none) == any step in @steps { step.is_weighed() and step.made > 0 }
   claim every step in @steps {
-    (step.source is none) == is_out_of_reach(step.strength, @chemical, @weighable)
+    (step.source is none) == is_too_strong(step.strength, @chemical, @weighable)
   }
 
   // Whatever is made comes from a bottle that's opened, the jar, or a stronger solution that's made
@@ -82,7 +82,7 @@ pub type Preparation {
   claim every step in @steps { not step.is_as_supplied() or step.for_dilutions == 0 }
 
 // It's stronger than every stock, and than all that can be weighed.
-pub spec fn is_out_of_reach(strength: Strength, chemical: Chemical, jar: Weighable?) -> Bool {
+pub spec fn is_too_strong(strength: Strength, chemical: Chemical, jar: Weighable?) -> Bool {
   (every stock in chemical.stocks { stock.strength < strength })
     and (jar is not some(range) or range.strongest < strength)
 }
@@ -123,7 +123,7 @@ pub fn prepare(
   // Saying this here makes the proof much quicker.
   prove every step in steps {
     routes.can_be_made(step.strength, chemical.stock_strengths(), weighable)
-      == not is_out_of_reach(step.strength, chemical, weighable)
+      == not is_too_strong(step.strength, chemical, weighable)
   }
 
   bottles = chemical.stocks.map(stock => bottle_for(stock, steps, settings))
@@ -249,7 +249,7 @@ pub fn Preparation.solutions(self) -> List<Step> {
 
 // The solutions that neither a stock nor the jar can give.
 pub fn Preparation.unmade(self) -> List<Step> {
-  claim result == @steps.filter(step => is_out_of_reach(step.strength, @chemical, @weighable))
+  claim result == @steps.filter(step => is_too_strong(step.strength, @chemical, @weighable))
 
   @steps.filter(step => step.source is none)
 }

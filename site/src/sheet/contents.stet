@@ -2,7 +2,7 @@
 import ../rules/lab { Lab, is_same_name }
 import ../rules/plan { Plan, make, portions_of }
 import ../rules/pooling
-import ../rules/preparation { Bottle, Preparation, is_fed, is_out_of_reach }
+import ../rules/preparation { Bottle, Preparation, is_fed, is_too_strong }
 import ../rules/settings { Settings }
 import ../rules/shelf { Chemical }
 import ../rules/steps { Step }
@@ -186,7 +186,7 @@ pub proof fn serves_every_portion(lab: Lab, settings: Settings, task: Task, port
       and portions_of(portion.chemical, lab.picked()) returns portions {
     chemical = lab.chemicals[portion.chemical]
     jar = weighing.weighable(weighing.solid_of(chemical), settings)
-    if is_out_of_reach(portion.strength, chemical, jar) {
+    if is_too_strong(portion.strength, chemical, jar) {
       not plan.is_complete()
     } else {
       any job in jobs(plan) {

@@ -39,8 +39,8 @@ pub fn of(plan: Plan, section: Section) -> List<Line> {
   claim result.sum(line => line.cost) == spent_on(plan, section)
 
   match section {
-    :stocks => plan.preparations.flat_map(bottle_lines)
-    :solids => plan.preparations.flat_map(jar_lines)
+    :stocks => stock_lines(plan)
+    :solids => solid_lines(plan)
     :glassware => item_lines(plan, :glassware)
     :consumables => item_lines(plan, :consumable)
   }
@@ -92,6 +92,20 @@ proof fn sections_add_up(plan: Plan) {
     preparation.bottles.sum(bottle => bottle.purchase.cost)
       == preparation.bottles.sum(bottle => bottle.stock.price * bottle.purchase.packs)
   }
+}
+
+fn stock_lines(plan: Plan) -> List<Line> {
+  claim result == plan.preparations.flat_map(bottle_lines)
+  claim result.sum(line => line.cost) == spent_on(plan, :stocks)
+
+  plan.preparations.flat_map(bottle_lines)
+}
+
+fn solid_lines(plan: Plan) -> List<Line> {
+  claim result == plan.preparations.flat_map(jar_lines)
+  claim result.sum(line => line.cost) == spent_on(plan, :solids)
+
+  plan.preparations.flat_map(jar_lines)
 }
 
 // There's one line for each bottle that's drawn from.

@@ -27,8 +27,8 @@ places. As a mass it's 1.25 g. A whole number may have commas between its thousa
 
 - **Tasks** is where you tick the tasks, or write your own with what one student needs.
 - **Dilutions** draws each bottle and jar with the solutions that come from it, and shows where each
-  milliliter goes. If a solution could be made from several things, you can choose. A chain of more
-  than 20 dilutions goes on in another tree below.
+  milliliter goes. If a solution could be made from several things, you can choose. You can pick its
+  flask too. A chain of more than 20 dilutions goes on in another tree below.
 - **Order** has the bottles, jars and packs to buy, to print or to download as CSV.
 - **Preparation** has the recipes in the order to make them, and what goes on each bench.
 - **Shelf** has your supplier's bottles, jars, packs and prices, and what's already in your store. A
@@ -48,14 +48,18 @@ The brief leaves these open, so they're decisions.
 - A stock that's measured into any flask needs one pipette's rinse on top of all that's drawn from
   it, however many flasks or bottles that is. One that's only poured out as supplied gets none. The
   order and Gather include that rinse, and say so if there is one. The store can cover it.
-- A solution is made in the smallest flask that holds it. Past the largest, it fills that as often
-  as it can, and the rest goes in the smallest that holds the rest. A larger flask is used if the
-  aliquot would be under 1 mL, and the sheet warns you if there isn't one.
+- On Automatic, a solution is made in the smallest flask that holds it. Past the largest, it fills
+  that as often as it can, and the rest goes in the smallest that holds the rest. A larger flask is
+  used if the aliquot would be under 1 mL, and the sheet warns you if there isn't one.
 - A solution comes from the weakest stock that's strong enough, and is used as supplied if that has
   its strength. If there's none, or the step would be steeper than your limit, it's weighed from the
   jar. Failing that, it comes from a stronger solution that's being made anyway, or else from an
   intermediate, which gets its own source in the same way. Those go up in tenfold steps, and one
   that the limit lets you skip isn't made. What's in store doesn't decide which source is used.
+- With or without a jar, a stronger solution in reach that's being made anyway comes before an
+  intermediate that would be made for one solution alone. An intermediate that's the strongest
+  source in reach of two or more solutions is made for them, if the chemical has no jar or its jar
+  is ignored. With a jar, it's made only if a solution has no other source, or you chose it.
 - Stocks are solutions, with one size of bottle for each strength. Water has no price, and units and
   currencies are never converted.
 - A chemical or an item is known by its name, whatever its case, its spacing and any characters that
@@ -78,6 +82,8 @@ The brief leaves these open, so they're decisions.
   the smallest weighing. The whole flask counts as water.
 - A solution can be weighed if it's no stronger than the jar dissolves to, and your largest flask
   would take at least the smallest weighing, before rounding. The steepest dilution doesn't apply.
+- What a jar dissolves to limits the strength on the label. At just that strength, a mass that's
+  rounded up is still weighed, though it's up to half a milligram over.
 - An intermediate that would cross the strength that the jar dissolves to stops at that strength. If
   even that strength can't be weighed, the jar is ignored. A solution that neither a bottle nor the
   jar can give is reported, with the reason.
@@ -85,13 +91,19 @@ The brief leaves these open, so they're decisions.
   even one that has a bottle's strength. It then keeps a pipette's rinse. A jar has no rinse.
 - The order has whole jars for the sum of the rounded masses, less what's in store.
 
-Two readings of the ticket are for the owner to confirm:
+### Picking a flask
 
-- "No stronger than its jar dissolves to" is about the strength on the label. At just that strength,
-  a mass that's rounded up is still weighed, though it's up to half a milligram over.
-- A chemical with no jar keeps its plan, and so keeps one oddity. At a steepest dilution of 100, or
-  after a choice, a solution may come from an intermediate that's made for it alone, though a weaker
-  solution that's being made anyway is in reach. With a jar that isn't ignored, it takes the latter.
+- Each solution that's made in flasks, intermediates included, has a field for its flask on
+  Dilutions. With a size picked, it's made in flasks of that size alone, as few as will cover its
+  students and all that's kept back. A pick never changes which source any solution comes from.
+- A pick belongs to one strength of one chemical. It stays when the students, the settings or the
+  source change, and while the solution isn't being made. Choosing Automatic forgets it.
+- While a pick can't be used, the solution is made as on Automatic, and Dilutions says that the pick
+  is set aside, and why. It applies again once it can. It can't be used while:
+  - the solution is a stock that's poured out as supplied, which has no field
+  - its size isn't on the shelf
+  - its aliquot, before rounding, would be under 1 mL, and you have a larger flask
+  - its mass, before rounding, would be under the smallest weighing
 
 ## What's proved
 

@@ -1,3 +1,4 @@
+import random
 import ./tasks { ChemicalId }
 
 const ten_students = Settings { students: 10, repeat_percent: 0, flasks: [50, 100, 250, 1000] }
@@ -77,10 +78,19 @@ test "with a jar, a solution that's being made anyway comes before a skipped int
     == [(0.002, Source.solution(0.004)), (0.004, Source.solution(0.15)), (0.15, Source.jar)]
 }
 
-test "with no jar, the strongest solution in reach is still used, even if it's made just for that" {
-  steep = Settings { ..ten_students, dilution_limit: 100 }
+const steep = Settings { ..ten_students, dilution_limit: 100 }
+
+test "with no jar too, it comes before an intermediate that would be made for one solution" {
   steps = work_back([portion(0.001, 10), portion(0.002, 10)], [10], [], steep)
-  expect sources(steps)[0] == (0.001, Source.solution(0.02))
+  expect sources(steps)[0] == (0.001, Source.solution(0.002))
+}
+
+test "an intermediate that two solutions would share is made only if there's no jar" {
+  portions = [portion(0.0005, 10), portion(0.001, 10), portion(0.002, 10)]
+  expect sources(work_back(portions, [10], [], steep))[..2]
+    == [(0.0005, Source.solution(0.02)), (0.001, Source.solution(0.02))]
+  expect sources(work_back(portions, [], [], steep, solid: dye))[..2]
+    == [(0.0005, Source.solution(0.002)), (0.001, Source.solution(0.002))]
 }
 
 // There are only a few strengths, so that portions, stocks and the jar often meet.
@@ -128,5 +138,67 @@ test "with a jar, each solution has the first source on the list that's possible
         and not made.any(((other, _)) => user < other < strength)
         and (strength == user * 10 or strength == user * 100 or strength == most)
     })
+  }
+}
+
+// The solutions that are wanted, and all that they come from.
+fn made_with(from: Map<Strength, Source?>, wanted: [Strength]) -> List<Strength> {
+  var made = List<Strength>()
+  for strength in from.keys() {
+    if wanted.has(strength) or made.any(user => from[user] == Source.solution(strength)) {
+      made.push(strength)
+    }
+  }
+
+  made
+}
+
+// This starts from the plan in which each solution has its choice or else the best source in reach,
+// and takes out, one at a time, each intermediate that's made for one solution that needn't have
+// it.
+fn slow_sources(
+  wanted: [Strength],
+  stock: Strength,
+  choices: [Choice],
+  limit: settings.DilutionLimit,
+) -> List<(Strength, Source?)> {
+  rungs = routes.ladder(wanted, [stock], limit)
+  var from = Map.of(rungs, rung => {
+    (rung, routes.choose(rung, routes.sources_for(rung, rungs, [stock], limit), choices))
+  })
+
+  for rung in rungs {
+    made = made_with(from, wanted)
+    some(:solution(source)) = copy from[rung] else continue
+    is_chosen = choices.has(Choice { strength: rung, source: :solution(source) })
+    users = made.filter(user => from[user] == Source.solution(source))
+    if is_chosen or wanted.has(source) or users != [rung] { continue }
+    if made.last_where(other => rung < other < source) is some(other) {
+      from[rung] = Source.solution(other)
+    }
+  }
+
+  made_with(from, wanted).map(rung => (rung, from[rung]))
+}
+
+test "with no jar, only an intermediate for one solution alone gives way to what's made anyway" {
+  close: List<Strength> = [0.0001, 0.0002, 0.0005, 0.001, 0.002, 0.005, 0.01, 0.02, 0.05, 0.2, 0.5]
+  var rng = random.new(each(0..400))
+  wanted = close.filter(strength => rng.below(if strength < 0.001 { 2 } else { 6 }) == 0)
+  choices = close.filter(_ => rng.below(3) == 0).map(strength => {
+    Choice { strength, source: :solution(close[rng.below(close.size)]) }
+  })
+
+  limit: settings.DilutionLimit = if rng.below(2) == 0 { 100 } else { 10 + rng.below(90) }
+  portions = wanted.map(strength => portion(strength, 10))
+  made = sources(work_back(portions, [3], choices, Settings { ..steep, dilution_limit: limit }))
+  expect made == slow_sources(wanted, 3, choices, limit)
+
+  for (strength, from) in made {
+    some(:solution(source)) = from else continue
+    expect wanted.has(source)
+      or choices.has(Choice { strength, source: :solution(source) })
+      or made.count(((_, other)) => other == from) > 1
+      or not made.any(((other, _)) => strength < other < source)
   }
 }

@@ -178,8 +178,8 @@ pub fn sources_for(
 }
 
 // Returns the intermediates that no solution has to be made from, so that one that could come from
-// something that's being made anyway doesn't bring them back. A chemical with no jar has none,
-// since it keeps the plan that it had before there were jars.
+// something that's being made anyway doesn't bring them back. With no jar, one that's the best
+// source of two solutions isn't skipped either.
 pub fn skipped_rungs(
   wanted: [Strength],
   rungs: [Strength],
@@ -188,13 +188,17 @@ pub fn skipped_rungs(
   jar: Weighable?,
   choices: [Choice],
 ) -> List<Strength> {
-  if jar is none { return [] }
-  var skipped = rungs.filter(rung => not wanted.has(rung))
+  var skipped = rungs.filter(rung => not wanted.has(rung)), best_sources = Set<Source>()
   for rung in rungs {
     if skipped.is_empty() or skipped.has(rung) { continue }
     options = sources_for(rung, rungs, stocks, limit, jar: jar, choices: choices)
     source = choose(rung, options, choices, skipped: skipped)
     skipped.retain(other => source != Source.solution(other))
+
+    if jar is none and choose(rung, options, choices) is some(best) {
+      if best_sources.has(best) { skipped.retain(other => best != Source.solution(other)) }
+      best_sources.add(best)
+    }
   }
 
   skipped

@@ -101,3 +101,16 @@ test "a bottle in reach comes before the jar, and the jar before another solutio
     == [weigh("5.3", 100), measure("10", "0.1 mol/L stock", 100), weigh("0.106", 1000)]
   expect tab.texts(css(".gather li")) == ["Carbonate, 0.1 mol/L 15 mL", "Carbonate, solid 5.406 g"]
 }
+
+test "with no jar too, no intermediate is made for a solution that has another in reach" {
+  acid = Chemical { name: "Acid", stocks: [Stock { strength: 1, size: 100, price: 1 }] }
+  tab = open_pouring(acid, [0.0005, 0.0002])
+  enter(tab, "Steepest dilution", "100")
+  expect recipes(tab) == [
+    measure("2.5", "1 mol/L stock", 50),
+    only_for("7.5"),
+    measure("2.5", "0.05 mol/L solution", 250),
+    "Keep back 45 mL for the dilutions below. That includes a pipette rinse of 5 mL.",
+    measure("40", "0.0005 mol/L solution", 100),
+  ]
+}

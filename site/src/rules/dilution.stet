@@ -1,8 +1,11 @@
 // Works back from what the students need of one chemical to what's drawn from its bottles and jar.
+import ./picks { FlaskPicks }
 import ./pooling
 import ./routes { Choice, Source }
 import ./settings { Rinse, Settings }
-import ./steps { Step, has_right_flasks, has_right_masses }
+import ./steps {
+  Step, has_measurable_aliquots, has_right_flasks, has_right_flasks_to_weigh, has_right_masses,
+}
 import ./tasks { Portion }
 import ./units { Grams, Ml, Strength, TooLarge }
 import ./weighing { Solid, Weighable, can_weigh }
@@ -15,13 +18,15 @@ pub fn work_back(
   choices: [Choice],
   settings: Settings,
   solid: Solid? = none,
+  picked: FlaskPicks = Map(),
 ) -> List<Step> {
   spec range = weighing.weighable(solid, settings)
   claim has_each_once(result, portions)
   claim every step in result { is_sized_for_all(step, result, portions, settings) }
   claim every step in result { has_real_source(step, result, stocks, range, settings) }
   claim every step in result { is_made_if_needed(step) and has_right_spare(step, settings) }
-  claim every step in result { has_smallest_flask(step, settings) }
+  claim every step in result { has_best_flasks(step, picked, solid, settings) }
+  claim every step in result { has_measurable_aliquots(step, settings.flasks) }
   claim every step in result { has_best_stock(step, stocks, choices, settings) }
   claim every step in result { is_weighed_right(step, solid, settings) }
   claim every step in result { has_jar_next(step, stocks, range, choices, settings) }
@@ -44,7 +49,8 @@ pub fn work_back(
     invariant steps.size == at and every i in 0..at { steps[i].strength == rungs[i] }
     invariant every step in steps { is_sized_for_all(step, steps, portions, settings) }
     invariant every step in steps { is_made_if_needed(step) and has_right_spare(step, settings) }
-    invariant every step in steps { has_smallest_flask(step, settings) }
+    invariant every step in steps { has_best_flasks(step, picked, solid, settings) }
+    invariant every step in steps { has_measurable_aliquots(step, settings.flasks) }
     invariant every step in steps { has_best_stock(step, stocks, choices, settings) }
     invariant every step in steps { is_weighed_right(step, solid, settings) }
     invariant every step in steps { has_jar_next(step, stocks, jar, choices, settings) }
@@ -64,7 +70,8 @@ pub fn work_back(
 
     // A pipette can't take the last drop of a flask, and has to be rinsed first.
     margin: Rinse = if for_dilutions > 0 { settings.pipette_rinse } else { 0 }
-    (sizes, smallest) = (settings.flasks, settings.smallest_weighing)
+    sizes = picks.sizes_for(strength, source, picked, solid, settings)
+    smallest = settings.smallest_weighing
     steps.push(
       if source == Source.jar and solid is some(contents) {
         Step.weighed(strength, demand, for_dilutions, contents, sizes, smallest, margin)
@@ -162,8 +169,7 @@ pub spec fn is_too_strong(strength: Strength, stocks: [Strength], jar: Weighable
 pub spec fn is_weighed_right(step: Step, jar: Solid?, settings: Settings) -> Bool {
   if not step.is_weighed() { return true }
   solid = jar else return false
-  step.strength <= solid.dissolves_to
-    and has_right_masses(step, solid, settings.flasks, settings.smallest_weighing)
+  step.strength <= solid.dissolves_to and has_right_masses(step, solid, settings.smallest_weighing)
 }
 
 // A solution that has a source is made just if something needs it, and then takes some of that
@@ -183,7 +189,22 @@ pub spec fn has_right_spare(step: Step, settings: Settings) -> Bool {
   step.margin == rinse and spare >= rinse and any size in settings.flasks { spare - rinse < size }
 }
 
-pub spec fn has_smallest_flask(step: Step, settings: Settings) -> Bool {
+// A pick is followed for as long as it can be used. Otherwise the last flask is the smallest on the
+// shelf that will do.
+pub spec fn has_best_flasks(
+  step: Step,
+  picked: FlaskPicks,
+  jar: Solid?,
+  settings: Settings,
+) -> Bool {
+  if picks.in_force(step.strength, step.source, picked, jar, settings) is some(size) {
+    return picks.is_made_in(step, size)
+  }
+
+  if step.is_weighed() and jar is some(solid) {
+    return has_right_flasks_to_weigh(step, solid, settings.flasks, settings.smallest_weighing)
+  }
+
   rinse: Rinse = if step.for_dilutions > 0 { settings.pipette_rinse } else { 0 }
   has_right_flasks(step, settings.flasks, rinse)
 }

@@ -1,4 +1,5 @@
 import random
+import ./flasks
 import ./tasks { ChemicalId }
 
 const ten_students = Settings { students: 10, repeat_percent: 0, flasks: [50, 100, 250, 1000] }
@@ -200,5 +201,67 @@ test "with no jar, only an intermediate for one solution alone gives way to what
       or choices.has(Choice { strength, source: :solution(source) })
       or made.count(((_, other)) => other == from) > 1
       or not made.any(((other, _)) => strength < other < source)
+  }
+}
+
+fn fills(step: Step) -> Text {
+  step.batches.map(batch => "{batch.fill.count} x {batch.fill.size}").join(" + ")
+}
+
+fn pick(strength: Strength, size: flasks.FlaskSize) -> FlaskPicks {
+  Map.of([strength], key => (key, size))
+}
+
+test "a pick takes as few flasks as will do, for its own strength alone" {
+  portions = [portion(0.1, 25), portion(0.5, 25.01)]
+  expect work_back(portions, [1], [], ten_students, picked: pick(0.1, 50)).map(fills)
+    == ["5 x 50.00", "1 x 1000.00"]
+  expect work_back(portions, [1], [], ten_students, picked: pick(0.5, 50)).map(fills)
+    == ["1 x 250.00", "6 x 50.00"]
+}
+
+test "picked flasks cover the pipette's rinse too" {
+  steps = work_back([portion(0.01, 100)], [1], [], ten_students, picked: pick(0.1, 100))
+  expect (steps[1].kept_back(), fills(steps[1])) == (105, "2 x 100.00")
+}
+
+test "a pick for an intermediate that's skipped doesn't bring it back" {
+  steps = work_back([portion(0.001, 10)], [10], [], steep, picked: pick(0.01, 50))
+  expect steps.map(fills) == ["1 x 100.00", "", "1 x 100.00"]
+}
+
+type Flask = Int where 0 <= it < 6
+const sizes: List<flasks.FlaskSize> = [5, 50, 100, 250, 500, 1000]
+
+// The shelf lacks the 500 mL. A milliliter takes the dye's strength in milligrams.
+test "each solution is in its picked flasks or as on Automatic, and from the same source" (
+  asked: Set<Rung>,
+  stocked: Rung,
+  has_jar: Bool,
+  chosen: Map<Rung, Flask>,
+  limit: settings.DilutionLimit,
+) {
+  portions = asked.keys().map(rung => portion(strengths[rung], 13))
+  picked: FlaskPicks = Map.of(chosen.keys(), rung => (strengths[rung], sizes[chosen[rung]]))
+  shelf = Settings { ..ten_students, flasks: [5, 50, 100, 250, 1000], dilution_limit: limit }
+  solid: Solid? = if has_jar { dye } else { none }
+  stocks = [strengths[stocked]]
+  steps = work_back(portions, stocks, [], shelf, solid: solid, picked: picked)
+  expect sources(steps) == sources(work_back(portions, stocks, [], shelf, solid: solid))
+
+  for step in steps.filter(it => it.made > 0 and not it.is_as_supplied()) {
+    needed = step.needed() + if step.for_dilutions > 0 { 5 } else { 0 }
+    will_do = shelf.flasks.filter(size => if step.source?.strength() is some(from) {
+      size == 1000 or size.units * step.strength.units >= 100 * from.units
+    } else {
+      size.units * step.strength.units >= 10_000_000_000
+    })
+
+    if picked.get(step.strength) is some(size) and will_do.has(size) {
+      expect fills(step) == "{needed.units.ceil_div(size.units)} x {size}"
+    } else {
+      expect step.batches.map(batch => batch.fill)
+        == flasks.round_up(needed, shelf.flasks, will_do[0])
+    }
   }
 }

@@ -5,7 +5,7 @@ import ./pooling
 import ./routes { Source }
 import ./settings { Rinse, Settings }
 import ./shelf { Chemical, Jar, Stock }
-import ./steps { Step }
+import ./steps { Step, has_measurable_aliquots }
 import ./tasks { ChemicalId, Portion }
 import ./units { Grams, Ml, Money, Strength, add_up }
 import ./weighing { Weighable }
@@ -118,6 +118,7 @@ pub fn prepare(
     chemical.choices,
     settings,
     solid: solid,
+    picked: chemical.flask_picks,
   )
 
   // Saying this here makes the proof much quicker.
@@ -293,7 +294,10 @@ pub spec fn is_prepared(preparation: Preparation, portions: [Portion], settings:
     and (every step in steps { dilution.is_sized_for_all(step, steps, portions, settings) })
     and (every step in steps { dilution.has_real_source(step, steps, stocks, jar, settings) })
     and (every step in steps { dilution.has_right_spare(step, settings) })
-    and (every step in steps { dilution.has_smallest_flask(step, settings) })
+    and (every step in steps {
+      dilution.has_best_flasks(step, preparation.chemical.flask_picks, solid, settings)
+    })
+    and (every step in steps { has_measurable_aliquots(step, settings.flasks) })
     and (every step in steps {
       dilution.has_best_stock(step, stocks, preparation.chemical.choices, settings)
     })

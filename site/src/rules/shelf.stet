@@ -1,4 +1,5 @@
 // What the laboratory can buy, and how much of it is already in the store.
+import ./picks { FlaskPicks }
 import ./routes { Choice }
 import ./units { Grams, Ml, Name, Price, Strength }
 
@@ -55,6 +56,7 @@ pub data Chemical {
   stocks: Stocks = [],
   jar: Jar? = none,
   choices: List<Choice> = [],
+  flask_picks: FlaskPicks = Map(),
 } where not lacks_molar_mass(jar, unit)
 
 pub fn Chemical.stock_strengths(self) -> List<Strength> {

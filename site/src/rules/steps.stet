@@ -57,26 +57,38 @@ pub spec fn is_accurate(aliquot: Ml, flask: Ml, from: Strength, to: Strength) ->
   0 <= aliquot <= flask and -from.units <= 2 * error <= from.units
 }
 
-// No aliquot is under 1 mL if there's a larger flask. The last flask is needed, and any smaller one
-// would either not hold the rest, or take an aliquot under 1 mL.
+// No aliquot is under 1 mL if there's a larger flask.
+pub spec fn has_measurable_aliquots(step: Step, sizes: [FlaskSize]) -> Bool {
+  step.is_weighed() or every batch in step.batches {
+    batch.aliquot >= 1 or sizes.all(size => size <= batch.fill.size)
+  }
+}
+
+// The last flask is needed, and any smaller one would either not hold the rest, or take an aliquot
+// under 1 mL.
 pub spec fn has_right_flasks(step: Step, sizes: [FlaskSize], margin: Rinse) -> Bool {
   from = step.source?.strength() else return true
   last = step.batches.last() else return true
   rest = step.demand.total + step.for_dilutions + margin - (step.made - last.fill.size)
 
-  (every batch in step.batches {
-    batch.aliquot >= 1 or sizes.all(size => size <= batch.fill.size)
-  })
-    and rest > 0
-    and every size in sizes {
-      size >= last.fill.size or size < rest or size.units * step.strength.units < 100 * from.units
-    }
+  rest > 0 and every size in sizes {
+    size >= last.fill.size or size < rest or size.units * step.strength.units < 100 * from.units
+  }
 }
 
 // Every mass is at least the smallest weighing, both before it's rounded and after, and is within
-// half a milligram of the exact one. The last flask is needed, and any smaller one would either not
-// hold the rest, or take too little to weigh.
-pub spec fn has_right_masses(
+// half a milligram of the exact one.
+pub spec fn has_right_masses(step: Step, solid: Solid, smallest: SmallestWeighing) -> Bool {
+  every batch in step.batches {
+    batch.mass >= smallest
+      and is_heavy_enough(solid, step.strength, batch.fill.size, smallest)
+      and weighing.is_accurate(batch.mass, solid, step.strength, batch.fill.size)
+  }
+}
+
+// The last flask is needed, and any smaller one would either not hold the rest, or take too little
+// to weigh.
+pub spec fn has_right_flasks_to_weigh(
   step: Step,
   solid: Solid,
   sizes: [FlaskSize],
@@ -85,17 +97,11 @@ pub spec fn has_right_masses(
   last = step.batches.last() else return true
   rest = step.demand.total + step.for_dilutions + step.margin - (step.made - last.fill.size)
 
-  (every batch in step.batches {
-    batch.mass >= smallest
-      and is_heavy_enough(solid, step.strength, batch.fill.size, smallest)
-      and weighing.is_accurate(batch.mass, solid, step.strength, batch.fill.size)
-  })
-    and rest > 0
-    and every size in sizes {
-      size >= last.fill.size
-        or size < rest
-        or not is_heavy_enough(solid, step.strength, size, smallest)
-    }
+  rest > 0 and every size in sizes {
+    size >= last.fill.size
+      or size < rest
+      or not is_heavy_enough(solid, step.strength, size, smallest)
+  }
 }
 
 // `margin` is the least that has to be left in the flasks when everything has been drawn.
@@ -117,7 +123,7 @@ pub fn Step.new(
     result.margin == margin and spare >= 0 and any size in sizes { spare < size }
   }
 
-  claim has_right_flasks(result, sizes, margin)
+  claim has_measurable_aliquots(result, sizes) and has_right_flasks(result, sizes, margin)
   claim if result.is_as_supplied() { result.made == demand.total + for_dilutions }
 
   // Nothing is made that nobody needs.
@@ -138,8 +144,7 @@ pub fn Step.new(
     return Step { strength, demand, for_dilutions, source, made: needed, taken: needed }
   }
 
-  least_flask = Ml.units((smallest_aliquot.units * from.units).ceil_div(strength.units))
-  batches = flasks.round_up(needed + margin, sizes, least_flask).map(fill => {
+  batches = flasks.round_up(needed + margin, sizes, least_flask(from, strength)).map(fill => {
     Batch { fill, aliquot: aliquot_for(fill.size, from, strength) }
   })
 
@@ -169,7 +174,8 @@ pub fn Step.weighed(
     any size in sizes { result.made - demand.total - for_dilutions - margin < size }
   }
 
-  claim has_right_masses(result, solid, sizes, smallest)
+  claim has_right_masses(result, solid, smallest)
+  claim has_right_flasks_to_weigh(result, solid, sizes, smallest)
 
   needed = demand.total + for_dilutions + margin
   batches = flasks.round_up(needed, sizes, solid.least_flask(strength, smallest))
@@ -177,6 +183,11 @@ pub fn Step.weighed(
 
   made = batches.sum(batch => batch.fill.size * batch.fill.count)
   Step { strength, demand, for_dilutions, margin, source: Source.jar, batches, made }
+}
+
+// The least volume that takes the smallest aliquot.
+pub fn least_flask(from: Strength, to: Strength) -> Ml {
+  Ml.units((smallest_aliquot.units * from.units).ceil_div(to.units))
 }
 
 fn aliquot_for(flask: FlaskSize, from: Strength, to: Strength) -> Ml {

@@ -103,6 +103,7 @@ pub view ChemicalEditor(id: ChemicalId, on.saved, on.close) {
       stocks,
       jar,
       choices,
+      flask_picks: @chemical?.flask_picks else Map(),
     }
 
     store.save_chemical(id, edited, replacing: @last_seen) catch refusal {

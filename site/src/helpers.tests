@@ -49,6 +49,11 @@ pub fn open_with(saved: Str) -> BrowserTab {
   tab
 }
 
+pub fn open_file(tab: BrowserTab, text: Str) {
+  tab.add_file("exam.json", "application/json", text.bytes)
+  tab.type(css("input[type=file]"), "exam.json")
+}
+
 pub fn open_shelf() -> BrowserTab {
   tab = open_small_exam()
   tab.click(role(:tab, "Shelf"))

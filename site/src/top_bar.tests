@@ -1,12 +1,7 @@
 import test_tabs { BrowserTab, css, open_blank_tab, open_tab }
-import ./helpers { enter, open_small_exam, open_with, small_exam, total }
+import ./helpers { enter, open_file, open_small_exam, open_with, small_exam, total }
 
 with test_tabs
-
-fn open_file(tab: BrowserTab, text: Str) {
-  tab.add_file("exam.json", "application/json", text.bytes)
-  tab.type(css("input[type=file]"), "exam.json")
-}
 
 test "changes are undone and redone in turn, by button or by key" {
   tab = open_small_exam()

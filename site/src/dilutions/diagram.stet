@@ -6,6 +6,7 @@ import ../rules/steps { Step }
 import ../rules/units { Strength }
 import ../store
 import ../words
+import ./flask_picker { FlaskPicker }
 import ./shares { Shares }
 import ./vessels { BottlePicture, FlaskPicture, JarPicture }
 
@@ -140,6 +141,7 @@ view SolutionNode(preparation: Preparation, step: Step, strongest: Strength) {
     </header>
     <Shares step={step}/>
     <SourcePicker preparation={preparation} step={step}/>
+    <FlaskPicker preparation={preparation} step={step}/>
   </div>
 }
 

@@ -1,6 +1,7 @@
 // The tasks, and the chemicals and equipment that they refer to.
 import json { Json }
 import unicode
+import ./flasks { FlaskSize }
 import ./routes { Choice, Source }
 import ./shelf { Chemical, Item }
 import ./tasks { ChemicalId, ItemId, Task, TaskId }
@@ -122,6 +123,27 @@ pub fn Lab.choose_source(edit self, id: ChemicalId, strength: Strength, source: 
   if edit @chemicals.get(id) is some(chemical) {
     chemical.choices.retain(choice => choice.strength != strength)
     chemical.choices.push(Choice { strength, source })
+  }
+}
+
+// A size of none goes back to Automatic.
+pub fn Lab.pick_flask(edit self, id: ChemicalId, strength: Strength, size: FlaskSize?) {
+  claim if (old @chemicals).get(id) is some(before) {
+    @chemicals.get(id) is some(after)
+      and after == Chemical { ..before, flask_picks: after.flask_picks }
+      and every other: Strength {
+        after.flask_picks.get(other)
+          == if other == strength { size } else { before.flask_picks.get(other) }
+      }
+  }
+
+  claim only_chemical_differs(self, old self, id)
+
+  if edit @chemicals.get(id) is some(chemical) {
+    match size {
+      some(picked) => chemical.flask_picks[strength] = picked
+      none => chemical.flask_picks.retain((other, _) => other != strength)
+    }
   }
 }
 

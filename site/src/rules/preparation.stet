@@ -1,6 +1,8 @@
 // The work on one chemical: the solutions to make, and the bottles and jars to buy for them.
 import ./buying { Purchase }
 import ./dilution
+import ./flasks { FlaskSize }
+import ./picks { Obstacle }
 import ./pooling
 import ./routes { Source }
 import ./settings { Rinse, Settings }
@@ -281,6 +283,11 @@ pub fn Preparation.sources_for(self, step: Step, settings: Settings) -> List<Sou
     jar: @weighable,
     choices: @chemical.choices,
   )
+}
+
+// Why the solution can't be made in flasks of this size, or none if it can.
+pub fn Preparation.obstacle_to(self, size: FlaskSize, step: Step, settings: Settings) -> Obstacle? {
+  picks.obstacle_to(size, step.strength, try step.source, weighing.solid_of(@chemical), settings)
 }
 
 pub spec fn is_prepared(preparation: Preparation, portions: [Portion], settings: Settings) -> Bool {

@@ -14,6 +14,7 @@ import ./rules/tasks { ChemicalId, ItemId, Pieces, Portion, Task, TaskId }
 import ./rules/units { Concentration, Grams, Ml, Money, Strength }
 import ./rules/routes
 import ./rules/flasks
+import ./words
 
 with test_tabs
 
@@ -27,6 +28,12 @@ test "so does an exam whose chemicals have jars" {
   rehearse(with_jars(random_exam(each(24..48))))
 }
 
+test "so does an exam with picked flasks, in which no flask could be spared" {
+  set_time_limit(5m)
+  seed = each(48..64)
+  rehearse(with_picks(if seed % 2 == 0 { random_exam(seed) } else { with_jars(random_exam(seed)) }))
+}
+
 fn rehearse(exam: Exam) {
   tab = open_with(json.encode(exam))
 
@@ -34,11 +41,12 @@ fn rehearse(exam: Exam) {
   gathered = gather(tab)
   solids = gather_solids(tab)
   made = follow_recipes(tab, exam, gathered, solids)
-  serve_students(tab, exam, made)
+  left = serve_students(tab, exam, made)
 
   tab.click(role(:tab, "Order"))
   bought = buy_bottles(tab, exam, gathered) + buy_jars(tab, exam, solids) + buy_equipment(tab, exam)
   check_total(tab, bought)
+  check_picks(tab, exam, left)
 }
 
 // A chemical's name, and a strength of it.
@@ -208,7 +216,8 @@ fn turnout(settings: Settings) -> Turnout {
 
 fn picked_in(exam: Exam) -> List<Task> { exam.lab.tasks.values().filter(task => task.is_picked) }
 
-fn serve_students(tab: BrowserTab, exam: Exam, made: Map<Label, Ml>) {
+// Returns what's left over of each solution.
+fn serve_students(tab: BrowserTab, exam: Exam, made: Map<Label, Ml>) -> Map<Label, Ml> {
   Turnout { attempts, repeats, benches } = turnout(exam.settings)
   expect tab.count(css("h3", text: "Set out {benches.with_noun("bench", "benches")}")) == 1
 
@@ -244,6 +253,21 @@ fn serve_students(tab: BrowserTab, exam: Exam, made: Map<Label, Ml>) {
 
   expect left.all((_, volume) => volume >= 0)
   expect tab.texts(css(".shortfalls li")).map(label_in).sorted() == missing.keys().sorted()
+  left
+}
+
+// Unless it says that its pick is set aside, a solution fills that size alone, and has less than
+// one flask left over.
+fn check_picks(tab: BrowserTab, exam: Exam, left: Map<Label, Ml>) {
+  if exam.lab.chemicals.all((_, chemical) => chemical.flask_picks.is_empty()) { return }
+  tab.click(role(:tab, "Dilutions"))
+  for label, spare in left {
+    strength = Strength.of(label.1) else panic("it's a strength")
+    size = exam.lab.chemicals[ChemicalId(label.0)].flask_picks.get(strength) else continue
+    field = "[aria-label='Flask for {label.0}, {words.number(strength)} mol/L']"
+    [fills] = tab.texts(css(".solution:has({field}) :is(.flasks, .set-aside)")) else continue
+    expect not fills.contains("+") and number_after<Ml>(fills, "× ") == size and spare < size
+  }
 }
 
 data Row { name: Text, needed: Text, packs: Int, price: Money, cost: Money }
@@ -424,6 +448,19 @@ fn with_jars(take exam: Exam) -> Exam {
       Chemical { ..chemical, stocks, jar, choices },
       replacing: chemical,
     )
+  }
+
+  changed
+}
+
+// Every strength gets a pick, and now and then its size isn't on the shelf.
+fn with_picks(take exam: Exam) -> Exam {
+  var rng = random.new(exam.settings.pipette_rinse.units), changed = exam
+  sizes: List<flasks.FlaskSize> = exam.settings.flasks + [20]
+  for id in exam.lab.chemicals.keys() {
+    for strength in strengths {
+      changed.lab.pick_flask(id, strength, sizes[rng.below(sizes.size)])
+    }
   }
 
   changed

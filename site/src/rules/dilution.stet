@@ -31,6 +31,7 @@ pub fn work_back(
   claim every step in result { is_weighed_right(step, solid, settings) }
   claim every step in result { has_jar_next(step, stocks, range, choices, settings) }
   claim follows_choices(result, stocks, range, choices, settings)
+  claim is_routed(result, portions, stocks, range, choices, settings)
   claim every step in result {
     (step.source is not none) == routes.can_be_made(step.strength, stocks, range)
   }
@@ -55,6 +56,10 @@ pub fn work_back(
     invariant every step in steps { is_weighed_right(step, solid, settings) }
     invariant every step in steps { has_jar_next(step, stocks, jar, choices, settings) }
     invariant every step in steps { follows_choice(step, rungs, stocks, jar, choices, settings) }
+    invariant every step in steps {
+      step.source == route_for(step.strength, rungs, skipped, stocks, jar, choices, settings)
+    }
+
     invariant every step in steps {
       if step.source is some(source) {
         routes.is_allowed(source, step.strength, rungs, stocks, limit, jar, choices)
@@ -271,4 +276,37 @@ spec fn follows_choice(
       step.source is some(source) and choices.has(Choice { strength: step.strength, source })
     }
   }
+}
+
+// The solutions and their sources are those of the routes, which are never told of the picks.
+pub spec fn is_routed(
+  steps: [Step],
+  portions: [Portion],
+  stocks: [Strength],
+  jar: Weighable?,
+  choices: [Choice],
+  settings: Settings,
+) -> Bool {
+  opaque
+
+  wanted = portions.map(portion => portion.strength)
+  rungs = routes.ladder(wanted, stocks, settings.dilution_limit, jar: jar)
+  skipped = routes.skipped_rungs(wanted, rungs, stocks, settings.dilution_limit, jar, choices)
+  steps.map(step => step.strength) == rungs and every step in steps {
+    step.source == route_for(step.strength, rungs, skipped, stocks, jar, choices, settings)
+  }
+}
+
+spec fn route_for(
+  strength: Strength,
+  rungs: [Strength],
+  skipped: [Strength],
+  stocks: [Strength],
+  jar: Weighable?,
+  choices: [Choice],
+  settings: Settings,
+) -> Source? {
+  limit = settings.dilution_limit
+  options = routes.sources_for(strength, rungs, stocks, limit, jar: jar, choices: choices)
+  routes.choose(strength, options, choices, skipped: skipped)
 }

@@ -223,6 +223,43 @@ pub proof fn keeps_back_enough(
   }
 }
 
+// A solution in picked flasks fills that size alone. They cover its students, its dilutions and the
+// pipette's rinse for those, and one flask fewer wouldn't.
+pub proof fn fills_just_enough_picked_flasks(
+  preparation: Preparation,
+  portions: [Portion],
+  settings: Settings,
+  step: Step,
+) {
+  require is_prepared(preparation, portions, settings) and preparation.steps.has(step)
+
+  spec solid = weighing.solid_of(preparation.chemical)
+  spec picked = preparation.chemical.flask_picks
+  spec aliquots = dilution.total_taken(:solution(step.strength), preparation.steps)
+  claim if step.made > 0
+      and picks.in_force(step.strength, step.source, picked, solid, settings) is some(size) {
+    rinse = if aliquots > 0 { settings.pipette_rinse } else { 0 }
+    needed = pooling.owed(step.strength, portions, settings) + aliquots + rinse
+    step.batches.size == 1
+      and step.batches[0].fill.size == size
+      and size * (step.batches[0].fill.count - 1) < needed <= size * step.batches[0].fill.count
+  }
+}
+
+// With any other picks, or none, every solution comes from the same source.
+pub proof fn picks_change_no_source(
+  one: Preparation,
+  other: Preparation,
+  portions: [Portion],
+  settings: Settings,
+) {
+  require is_prepared(one, portions, settings) and is_prepared(other, portions, settings)
+  require other.chemical == Chemical { ..one.chemical, flask_picks: other.chemical.flask_picks }
+  claim one.steps.size == other.steps.size and every at, step in one.steps {
+    step.strength == other.steps[at].strength and step.source == other.steps[at].source
+  }
+}
+
 pub spec fn spent_on_jars(preparation: Preparation) -> Money {
   if preparation.jar_use is some(used) { used.jar.price * used.purchase.packs } else { 0 }
 }
@@ -313,6 +350,7 @@ pub spec fn is_prepared(preparation: Preparation, portions: [Portion], settings:
       dilution.has_jar_next(step, stocks, jar, preparation.chemical.choices, settings)
     })
     and dilution.follows_choices(steps, stocks, jar, preparation.chemical.choices, settings)
+    and dilution.is_routed(steps, portions, stocks, jar, preparation.chemical.choices, settings)
     and preparation.bottles.map(bottle => bottle.stock) == preparation.chemical.stocks
     and (every bottle in preparation.bottles { is_bought(bottle, steps, settings) })
     and every bottle in preparation.bottles { never_runs_dry(bottle, steps, settings) }

@@ -1,4 +1,4 @@
-import test_tabs { BrowserTab, css, open_tab, role }
+import test_tabs { BrowserTab, css, open_blank_tab, open_tab, role }
 import ../helpers { enter, open_carbonate, open_file, open_pouring, open_small_exam, total }
 import ../rules/shelf { Chemical, Stock }
 
@@ -215,4 +215,12 @@ test "two tabs' picks are both kept" {
   pick(other, "Acid, 0.002 mol/L", "50 mL")
   expect shown(tab, "Acid, 0.1 mol/L") + shown(tab, "Acid, 0.002 mol/L")
     == ["3 × 500 mL", "6 × 50 mL"]
+}
+
+test "a size is picked in a language whose decimal mark is a comma" {
+  tab = open_blank_tab()
+  tab.set_language("de")
+  tab.visit("/")
+  pick(tab, iodine, "250 mL")
+  expect shown(tab, iodine) == ["6 × 250 mL"]
 }

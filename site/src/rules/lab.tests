@@ -122,3 +122,14 @@ test "a name is taken just if it reads the same as one on the shelf" (first: Loo
     }
   }
 }
+
+test "a pick belongs to one strength of one chemical, and Automatic forgets it" {
+  var lab = lab_with_titration()
+  lab.save_chemical("base", Chemical { name: "Base" })
+  lab.pick_flask("acid", 0.1, 50)
+  lab.pick_flask("acid", 0.2, 100)
+  lab.pick_flask("acid", 0.1, 250)
+  lab.pick_flask("acid", 0.2, none)
+  picks = lab.chemicals["acid"].flask_picks
+  expect picks.size == 1 and picks[0.1] == 250 and lab.chemicals["base"].flask_picks.is_empty()
+}

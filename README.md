@@ -117,9 +117,13 @@ These hold for every exam, whether it was typed in or opened from a file.
   rest serves the students.
 - **Little is wasted.** Nothing is made unless a student or a dilution needs it. A stock that's used
   as supplied is poured out exactly, and other solutions have less than your largest flask left
-  over, besides that rinse. The last flask is needed, and a smaller one would either not hold the
-  rest, or take an aliquot under 1 mL or a mass under the smallest weighing. No aliquot is under
-  1 mL if you have a larger flask.
+  over, besides that rinse. The last flask is needed. On Automatic, a smaller one would either not
+  hold the rest, or take an aliquot under 1 mL or a mass under the smallest weighing. With or
+  without a pick, no aliquot is under 1 mL if you have a larger flask.
+- **A pick is followed** unless it's set aside for a reason under "Picking a flask", when the rules
+  for Automatic hold. The solution fills that size alone. Those flasks cover its students and all
+  that's kept back, and one flask fewer wouldn't. Making or forgetting a pick changes no other.
+- **A pick never changes which source any solution comes from.**
 - **Nothing is prepared from a weaker stock.** A source is a stock on the shelf that's at least as
   strong, the jar, or a stronger solution that's made too, and no dilution is over your limit. It's
   the one that you chose, for as long as that's allowed. Otherwise it's the weakest stock in reach,
@@ -186,12 +190,13 @@ text exactly as it was kept. The warning goes at your first change, and says so.
 - All that's shown: the figures, the diagram, the order and its file, the sheet with its water and
   benches, and the warning about what can't be made. Page tests compare these with two exams that
   were worked out by hand, in site/src/helpers.tests.
-- That the printed words are enough to work from. site/src/rehearsal.tests opens 48 random exams,
-  half of them with jars, buys what the order lists, follows the sheet's sentences and serves the
-  students.
-- That the flasks before the last are your largest, and which stronger solution or intermediate is
-  used when no stock is in reach and the solution can't be weighed.
-- That an exam with no jar keeps its plan, and that an older one still opens.
+- That the printed words are enough to work from. site/src/rehearsal.tests opens 64 random exams,
+  half of them with jars and 16 with picks, buys what the order lists, follows the sheet's sentences
+  and serves the students.
+- That on Automatic the flasks before the last are your largest, and which stronger solution or
+  intermediate is used when no stock is in reach and the solution can't be weighed.
+- The flask's field and the note on a pick that's set aside, and that a pick outlasts other changes.
+- That an older exam still opens, with no picks.
 - That the page as a whole says "too large" only when it has to, and what it shows then.
 - How a typed number is read, and that each field's advice gives its real range.
 - Escape's question, odd ids, and the download of an exam that can't be read.

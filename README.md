@@ -59,7 +59,8 @@ The brief leaves these open, so they're decisions.
 - With or without a jar, a stronger solution in reach that's being made anyway comes before an
   intermediate that would be made for one solution alone. An intermediate that's the strongest
   source in reach of two or more solutions is made for them, if the chemical has no jar or its jar
-  is ignored. With a jar, it's made only if a solution has no other source, or you chose it.
+  is ignored. With a jar, it's made only if you chose it, or a solution can't come from anything
+  that's being made anyway.
 - Stocks are solutions, with one size of bottle for each strength. Water has no price, and units and
   currencies are never converted.
 - A chemical or an item is known by its name, whatever its case, its spacing and any characters that

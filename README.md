@@ -108,7 +108,8 @@ The brief leaves these open, so they're decisions.
 
 ## What's proved
 
-These hold for every exam, whether it was typed in or opened from a file.
+These hold for every exam that has a plan, whether it was typed in or opened from a file. They're
+about the figures that the page works out. How it shows and keeps them is only tested.
 
 **The plan.** The claims are in site/src/rules.
 
@@ -118,25 +119,26 @@ These hold for every exam, whether it was typed in or opened from a file.
   rest serves the students.
 - **Little is wasted.** Nothing is made unless a student or a dilution needs it. A stock that's used
   as supplied is poured out exactly, and other solutions have less than your largest flask left
-  over, besides that rinse. The last flask is needed. On Automatic, a smaller one would either not
-  hold the rest, or take an aliquot under 1 mL or a mass under the smallest weighing. With or
-  without a pick, no aliquot is under 1 mL if you have a larger flask.
+  over, besides that rinse. On Automatic, a solution couldn't do without its last flask, and a
+  smaller one would be too small for the rest, or take too little to measure or weigh.
 - **A pick is followed** unless it's set aside for a reason under "Picking a flask", when the rules
   for Automatic hold. The solution fills that size alone. Those flasks cover its students and all
-  that's kept back, and one flask fewer wouldn't. Making or forgetting a pick changes no other.
+  that's kept back, and one flask fewer wouldn't. Making or forgetting a pick leaves your other
+  picks as they were.
 - **A pick never changes which source any solution comes from.**
 - **Nothing is prepared from a weaker stock.** A source is a stock on the shelf that's at least as
   strong, the jar, or a stronger solution that's made too, and no dilution is over your limit. It's
   the one that you chose, for as long as that's allowed. Otherwise it's the weakest stock in reach,
-  or with none in reach the jar, if the solution can be weighed. A solution goes unmade only if it's
-  stronger than every stock of its chemical, and than all that can be weighed.
+  or with none in reach the jar, if the solution can be weighed.
+- **A solution is left unmade only if it's too strong:** stronger than every stock of its chemical,
+  and than all that can be weighed.
 - **The weighings come out right.** Every mass is at least the smallest weighing, both before and
   after it's rounded. It's within half a milligram of the exact mass for its unit and purity, with
   halves going up, and is for a strength that's no more than the jar dissolves to.
 - **Matching solutions are pooled.** No two chemicals have the same name, and each strength of a
   chemical is made just once. No two items have the same name either.
 - **The dilutions come out right.** They use only flasks that are on the shelf, and each aliquot is
-  within 0.005 mL of what c₁V₁ = c₂V₂ gives.
+  within 0.005 mL of what c₁V₁ = c₂V₂ gives. No aliquot is under 1 mL if you have a larger flask.
 - **Glassware is counted for each bench** of the fullest sitting, and so is reused between
   sittings. **Consumables are counted for every attempt and repeat.** The store and the order
   together cover any item that a picked task asks for, on every bench.
@@ -144,35 +146,38 @@ These hold for every exam, whether it was typed in or opened from a file.
   pack fewer wouldn't, and its cost is the price times the number bought. A stock's need is all that
   the recipes take from it, and a pipette's rinse if any of that goes into a flask. A jar's need is
   the sum of the rounded masses for all its flasks.
-- **A cost that's too large is never an error.** Pricing a purchase, or adding up a list of costs,
-  gives either the exact figure or "too large", and the second only if it's past 64 bits.
+- **Costs are exact.** A purchase's cost, or a sum of costs, is right to the cent, unless it's over
+  about 92,233 trillion, when it's reported as too large.
 - **No task refers to something that isn't on the shelf,** and saving or deleting one task,
-  chemical or item leaves the others as they were. A save replaces only the entry that it was told
-  to expect. That the editors pass it the one that you saw is only tested.
+  chemical or item leaves the others as they were. A save is refused if the entry has changed since
+  you saw it. That an editor remembers which version you saw is only tested.
 
 **The order.** The claims are in site/src/order/lines.stet.
 
 - **It has one line for each bottle or jar that's used and each item on a bench,** even if the store
-  covers it, with the plan's name, quantity, price and cost.
+  covers it, with the plan's name, number to buy, price and cost.
 - **Its lines add up to the total.** So do the lines that go to its file, which are all those with
   something to buy. There's no file while a solution can't be made.
 
 **The sheet.** The claims are in site/src/sheet/contents.stet and instructions.stet.
 
-- **Whatever a picked task asks for is on it,** in enough volume, unless neither a stock nor the jar
-  can give it.
+- **Every solution that a picked task asks for is on it,** in enough volume, unless neither a stock
+  nor the jar can give it.
 - **Each solution comes once, and after its source.** Each bottle or jar that's used is listed once
   under Gather, and the flasks to fill are those that the recipes use.
 - **Each solution has a recipe,** with a sentence for each size of flask. If it's diluted further,
-  the recipe ends with the sentence that says how much that takes. There's a warning just when an
-  aliquot is under 1 mL.
+  the recipe ends with a sentence about that. There's a warning if an aliquot is under 1 mL, and not
+  otherwise.
 
 **Where the proofs stop.**
 
-- They end at the lists that the views are given. Drawing those, the wording of each line and
-  sentence, and writing the CSV are only tested.
-- They take for granted the test of whether two names are the same, which is only tested, on names
-  that are spelled at random.
+- They don't cover what's printed. That the right figures get into a recipe's sentences, onto the
+  screen and into the CSV is only tested. So are the sheet's water and benches, and on the order,
+  what's needed, what's in store and the size of each bottle, jar or pack.
+- They don't show that the plan takes the fewest steps or flasks. Which stronger solution or
+  intermediate is used, when neither a stock nor the jar will do, is only tested. So is the rule
+  that on Automatic, the flasks before the last are your largest.
+- Telling whether two names are the same is only tested, on names that are spelled at random.
 - That the rest of the page never stops with an error is only tested. One solution's volume could
   still pass 64 bits, but that takes over a billion portions, which is more than a browser can read.
 
@@ -194,8 +199,6 @@ text exactly as it was kept. The warning goes at your first change, and says so.
 - That the printed words are enough to work from. site/src/rehearsal.tests opens 64 random exams,
   half of them with jars and 16 with picks, buys what the order lists, follows the sheet's sentences
   and serves the students.
-- That on Automatic the flasks before the last are your largest, and which stronger solution or
-  intermediate is used when no stock is in reach and the solution can't be weighed.
 - The flask's field and the note on a pick that's set aside, and that a pick outlasts other changes.
 - That an older exam still opens, with no picks.
 - That the page as a whole says "too large" only when it has to, and what it shows then.

@@ -66,3 +66,60 @@ Each of these was seen, and none breaks a written rule.
   on citric acid's jar took its bottle too. Undo brings both back.
 - **One click ends the offer to download an exam that can't be read.** The warning says so, but Undo
   doesn't bring it back, though the browser still has the text.
+
+## 2027-01-09, second review, at 087c20f
+
+One small bug was found, in how the order is shown. No wrong figure or lost work was found. The code
+hasn't changed since the review above, so its bug in Undo is still open.
+
+### What was tried
+
+All of it was on the built page, in headless Chromium, and in places that the first review left.
+
+- 7,242 random clicks and entries, in every tab and editor. None stopped the page. At 542 points,
+  what it showed was the same as a fresh load of the saved exam.
+- The ticket's "an exam with no pick keeps its plan", against a build of a14ab4b, on 2,400 random
+  chemicals. 47 changed, and each had had the oddity that the ticket drops. None has it now.
+- The keyboard: Ctrl+Z in fields and behind an editor, tabbing through the shelf, and arrows in the
+  source and flask fields. A new chemical and a new item from inside a task's editor.
+- Back, after another tab has saved, with and without the browser's page cache. A pick, a deletion
+  and starting over in another tab while an editor is open. Storage that's denied outright.
+- Files with a repeated id, ids such as `__proto__`, too many decimal places, odd flasks, or one
+  exam inside or after another. Quotes and formulas in the CSV, and odd titles as file names.
+- The order in five currencies, in windows from 820 to 1920 pixels wide and in its print layout, and
+  the editors on a phone.
+
+### Bugs
+
+**1. The Order tab cuts digits off prices and costs, in windows of ordinary size.**
+
+Input: open the sample in a window 1280 pixels wide. On Shelf, set Currency to IDR, and the price of
+Hydrogen peroxide to 149300. Go to Order.
+
+The right answer: that line has a price of IDR 149,300.00 and a cost of IDR 298,600.00. SPEC.md asks
+for a priced order, and these are everyday prices in rupiah.
+
+What the page did: it showed "IDR 149,3…" and "IDR 298,60…", which could be read as about 149 and
+298.60. Hovering shows no more, and the columns can't be widened. With all the sample's prices
+converted, 38 cells are cut in rupiah and 23 in forints. At 1366 pixels, it's 22 and 1. At 1180,
+just setting the sample's currency to CHF is enough, and CHF 16.40 shows as "CHF 16…". The totals
+are shown in full, and so is every cell in the print layout.
+
+### For the owner to decide
+
+Each of these was seen, and none breaks a written rule.
+
+- **A source can't be put back to automatic, and nothing shows that it was chosen.** In the sample,
+  choose the jar for Citric acid, 0.1 mol/L, and then its 0.5 mol/L stock again. Add a 0.1 mol/L
+  bottle, with 1000 mL in store. The order still buys the 0.5, for a total of €289.50. A coach who
+  hadn't tried the jar gets the bottle that's in store, and €279.30.
+- **A pick on a stock that's now poured out can't be forgotten.** Pick 500 mL for the iodine, and
+  change its bottle to 0.005 mol/L. The note that the pick is set aside stays, with no field in
+  which to choose Automatic.
+- **A very long title stopped both downloads.** With 185 characters of Russian, or 300 of English,
+  "Save to a file" and "Download CSV" gave no file, and the page said nothing. The file is named
+  after the whole title. This was on Linux, and a browser with a window may ask for another name.
+- **A misspelled field in a file is ignored.** A file that's edited by hand to say `"student": 20`
+  opens with 12 students, and no warning.
+- **A bottle's fields are too narrow on a phone.** At 360 pixels, the chemical's editor shows a
+  strength of 0.00125 as "0.00…", and a size of 2500 mL as "2500…".

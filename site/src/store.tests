@@ -1,5 +1,5 @@
 import json
-import test_tabs { BrowserTab, role }
+import test_tabs { BrowserTab, css, open_tab, role }
 import ./helpers { enter, open_shelf, open_small_exam, text_fields }
 
 with test_tabs
@@ -27,6 +27,60 @@ test "Undo takes back only this tab's change, even if it was made on top of one 
   tab.click("One student more")
   tab.click("Undo")
   expect tab.value("Exam title") == "Final" and tab.value("Students") == "10"
+}
+
+fn shown_in(tab: BrowserTab) -> List<Text> {
+  ["Exam title", "Students", "Sittings"].map(field => tab.value(field))
+}
+
+fn tells_of_another_tab(tab: BrowserTab) -> Bool {
+  tab.has_text(css("body"), "Another tab has saved")
+}
+
+test "a tab that couldn't save keeps its own version, and never replaces what another has saved" {
+  set_time_limit(3m)
+  (tab, other) = (open_tab("/"), open_tab("/"))
+  enter(tab, "Students", "11")
+  tab.set_storage_full(true)
+  enter(tab, "Exam title", "Second round")
+  tab.set_storage_full(false)
+  enter(other, "Students", "30")
+  expect shown_in(tab) == ["Second round", "11", "2"]
+  is_told = tells_of_another_tab(tab)
+
+  tab.set_storage_full(each(false, true))
+  tab.click("Undo")
+  expect shown_in(tab) == ["Practice practical", "11", "2"]
+  tab.click("Redo")
+  enter(tab, "Sittings", "3")
+  for saved_in in [other, open_tab("/")] {
+    expect shown_in(saved_in) == ["Practice practical", "30", "2"]
+    expect not tells_of_another_tab(saved_in)
+  }
+
+  expect shown_in(tab) == ["Second round", "11", "3"] and is_told and tells_of_another_tab(tab)
+  tab.click("Save to a file")
+  file = json.decode<Exam>(tab.downloads()[0].text())
+  expect (file.title, file.settings.students, file.settings.sittings) == ("Second round", 11, 3)
+
+  tab.set_storage_full(false)
+  tab.reload()
+  expect tab.browser_messages() == ["Leave site?"] and not tells_of_another_tab(tab)
+  tab.click("One student more")
+  expect shown_in(other) == ["Practice practical", "31", "2"]
+}
+
+test "a tab on its own says nothing of another, and saves again once there's room" {
+  tab = open_tab("/")
+  tab.set_storage_full(true)
+  for _ in 0..3 { tab.click("One student more") }
+  tab.click("Undo")
+  expect tab.value("Students") == "14" and not tells_of_another_tab(tab)
+
+  tab.set_storage_full(false)
+  tab.click("One student more")
+  tab.reload()
+  expect tab.value("Students") == "15"
 }
 
 type Move = change | undo | redo | heard_elsewhere | missed_elsewhere

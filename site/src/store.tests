@@ -85,11 +85,22 @@ test "a tab on its own says nothing of another, and saves again once there's roo
 
 type Move = change | undo | redo | heard_elsewhere | missed_elsewhere
 
-test "whatever this tab does, another tab's latest work is still saved" (moves: [Move; 8]) {
+// This tab changes only the students, and the other only the title. Each move comes with whether
+// the storage is full.
+test "whatever this tab does, and whichever saves fail, another tab's latest work is still saved" (
+  moves: [(Move, Bool); 10],
+) {
   set_time_limit(3m)
   tab = open_small_exam()
+  tab.click("One student more")
   var title: Text = "Mock exam"
-  for at, move in moves {
+
+  // This is what the other tab last saved, if it has saved while this one had unsaved changes.
+  var untouchable: Text? = none
+  for at, (move, is_full) in moves {
+    tab.set_storage_full(is_full)
+    was_unsaved = tab.value("Students") != "{kept_in(tab).settings.students}"
+    shown = shown_in(tab)
     match move {
       :change => tab.click("One student more")
       :undo => tab.press("control+z")
@@ -97,10 +108,23 @@ test "whatever this tab does, another tab's latest work is still saved" (moves: 
       :heard_elsewhere | :missed_elsewhere => {
         title = "Round {at}"
         retitle_elsewhere(tab, title, is_heard: move == :heard_elsewhere)
+        if was_unsaved or untouchable is not none {
+          untouchable = tab.stored(:local, "exam")
+          expect shown_in(tab) == shown
+        }
       }
     }
 
     expect kept_in(tab).title == title
+    if untouchable is some(text) {
+      expect tab.stored(:local, "exam") == text and tab.value("Exam title") == shown[0]
+      expect tells_of_another_tab(tab) or move == :missed_elsewhere
+    } else {
+      expect not tells_of_another_tab(tab)
+      if move == :change and not is_full {
+        expect tab.value("Students") == "{kept_in(tab).settings.students}"
+      }
+    }
   }
 }
 

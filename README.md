@@ -20,6 +20,10 @@ field that you're typing in, or changes that it had no room to store. Escape ask
 an editor in which anything has changed, and declining keeps all that you've typed. Cancel never
 asks.
 
+If another tab saves while this one has changes that it couldn't store, this one says so, and stores
+nothing more until you reload, which shows the other's version. Until then it keeps its own on
+screen, which you can change, undo and save to a file.
+
 A number field that refuses an entry gives its range, and says whether it takes whole numbers or how
 many decimal places. Wherever decimals are taken, a comma is a decimal mark, but "1,250" could be
 read both ways and is refused. So is "1.250" as a price, a volume or a purity, which have only two
@@ -204,6 +208,8 @@ text exactly as it was kept. The warning goes at your first change, and says so.
 - That the page as a whole says "too large" only when it has to, and what it shows then.
 - How a typed number is read, and that each field's advice gives its real range.
 - Escape's question, odd ids, and the download of an exam that can't be read.
+- That a tab never replaces what another has saved, whichever saves fail. site/src/store.tests tries
+  random changes, undos and redos, with and without room.
 - The editors, and undo, saving, files, numbering a repeated name, a second tab, asking before you
   leave, printing and a phone's screen.
 

@@ -31,6 +31,10 @@ const commands: List<Command<Shortcut>> = [
   Command { id: :redo, label: "Redo", keys: "mod+shift+z" },
 ]
 
+// Only `keep` saves, and only once the tab has looked for what other tabs have saved.
+claim never uses Storage.set except [store.keep]
+claim before store.keep(_) { store.newest() called }
+
 var shown = Tab.tasks
 
 view Page() {
@@ -71,6 +75,12 @@ view Page() {
             "Download its text"
           </button>
         </div>
+      }
+      if store.is_overtaken {
+        <p class="alert warning screen-only" role="alert">
+          "Another tab has saved this exam, so your changes here won't be saved. "
+          "Reloading shows that version. To keep this one, save it to a file first."
+        </p>
       }
       <Overview/>
       if store.plan is some(plan) { <Shortfalls plan={plan}/> } else { <NoPlan/> }

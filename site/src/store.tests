@@ -83,6 +83,28 @@ test "a tab on its own says nothing of another, and saves again once there's roo
   expect tab.value("Students") == "15"
 }
 
+test "an Undo that couldn't be saved is an unsaved change too" {
+  tab = open_small_exam()
+  tab.click("One student more")
+  tab.set_storage_full(true)
+  tab.click("Undo")
+  tab.set_storage_full(false)
+  retitle_elsewhere(tab, "Final", is_heard: each(true, false))
+  tab.click("Redo")
+  expect shown_in(tab) == ["Mock exam", "11", "2"] and tells_of_another_tab(tab)
+  expect kept_in(tab).title == "Final"
+}
+
+test "making room by clearing all the storage isn't taken for another tab's save" {
+  tab = open_small_exam()
+  tab.set_storage_full(true)
+  tab.click("One student more")
+  tab.store(:local, "exam", none)
+  tab.set_storage_full(false)
+  tab.click("One student more")
+  expect kept_in(tab).settings.students == 12 and not tells_of_another_tab(tab)
+}
+
 type Move = change | undo | redo | heard_elsewhere | missed_elsewhere
 
 // This tab changes only the students, and the other only the title. Each move comes with whether

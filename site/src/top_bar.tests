@@ -136,7 +136,7 @@ test "the warning about an unreadable exam says that it goes at the first change
   tab = open_with("\{")
   expect tab.is_visible("This warning goes at your first change, so download the text before that.")
   tab.click("One student more")
-  expect tab.count(css(".unreadable")) == 0
+  expect tab.count(css(".unreadable")) == 0 and tab.stored(:local, "exam.unread") == "\{"
 }
 
 test "an exam that was kept with a repeated name isn't lost, and the name gets a number" {

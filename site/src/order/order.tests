@@ -1,9 +1,10 @@
 import csv
 import test_tabs { BrowserTab, css, open_tab, role }
 import ../helpers {
-  enter, open_carbonate, open_small_exam, open_thiosulfate, open_with, small_exam, stocked_exam,
-  total,
+  enter, open_carbonate, open_pouring, open_small_exam, open_thiosulfate, open_with, small_exam,
+  stocked_exam, total,
 }
+import ../rules/shelf { Chemical, Jar }
 
 with test_tabs
 
@@ -167,4 +168,40 @@ test "a bottle and a jar of one chemical are both in the total and the file" {
     "Carbonate, solid | 100 g jar | 1 | 5.00 | 5.00",
     "Total |  |  |  | 17.00",
   ]
+}
+
+// The exam's one jar has this name on the order, in its file and under Gather.
+fn expect_jar(tab: BrowserTab, name: Str, needed: Str) {
+  tab.click(role(:tab, "Order"))
+  expect cells(tab, "solids").starts_with("{name} | {needed} | ")
+  tab.click("Download CSV")
+  file = tab.downloads().last() else panic("it's downloaded")
+  expect csv.rows(file.text(), ',').any(row => row[0] == name)
+  tab.click(role(:tab, "Preparation"))
+  expect tab.texts(css(".gather li")).has("{name} {needed}")
+}
+
+test "a jar is named with the purity and the molar mass that its weighings are for" {
+  set_time_limit(3m)
+  tab = open_tab("/")
+  tab.click(role(:tab, "Dilutions"))
+  tab.type("Source of Citric acid, 0.1 mol/L", "From the jar")
+  expect_jar(tab, "Citric acid, solid (100% pure, 210.14 g/mol)", "21.014 g")
+  expect total(tab) == "€283.90"
+
+  tab.click(role(:tab, "Shelf"))
+  tab.click(css("tr:has([aria-label$='solid in store']) [aria-label='Edit Citric acid']"))
+  tab.type("Purity", "99.5")
+  tab.type("Molar mass", "192.12")
+  tab.click("Save")
+  expect_jar(tab, "Citric acid, solid (99.5% pure, 192.12 g/mol)", "19.309 g")
+}
+
+test "a jar's name has no molar mass unless its chemical is in mol/L, even if it's been given one" {
+  set_time_limit(3m)
+  molar_mass: shelf.MolarMass? = if each(false, true) { 300 } else { none }
+  jar = Jar { size: 10, price: 3, purity: 85.25, molar_mass, dissolves_to: 10 }
+  (unit, needed) = each((shelf.Unit.grams_per_liter, "0.235 g"), (shelf.Unit.percent, "2.346 g"))
+  tab = open_pouring(Chemical { name: "Dye", unit, jar }, [2])
+  expect_jar(tab, "Dye, solid (85.25% pure)", needed)
 }

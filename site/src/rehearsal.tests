@@ -72,23 +72,36 @@ fn gather(tab: BrowserTab) -> Map<Label, Ml> {
   gathered
 }
 
-fn gather_solids(tab: BrowserTab) -> Map<Text, Grams> {
+// What a colleague would fetch, going by its name on the sheet.
+data Solid { name: Text, purity: Percentage, molar_mass: Grams, needed: Grams }
+
+fn solid_in(row: Str) -> Solid {
+  Solid {
+    purity: number_after<Percentage>(row.replace("%", ""), "solid ("),
+    molar_mass: number_after<Grams>(row, "pure, "),
+    needed: number_after<Grams>(row, "g/mol) "),
+    name: "{row.cut(')').0})",
+  }
+}
+
+fn gather_solids(tab: BrowserTab) -> Map<Text, Solid> {
   rows = tab.texts(css(".gather li")).filter(row => row.contains("solid"))
-  solids = Map.of(rows, row => (Text(row.cut(',').0), number_after<Grams>(row, "solid ")))
+  solids = Map.of(rows, row => (Text(row.cut(',').0), solid_in(row)))
   expect solids.size == rows.size
   solids
 }
 
 // This is in floating point, which is near enough to tell one milligram from the next.
-fn grams_for(jar: Jar, strength: Concentration, flask: Ml) -> F64 {
+fn grams_for(molar_mass: Grams, purity: Percentage, strength: Concentration, flask: Ml) -> F64 {
   moles = F64(strength) * F64(flask) / 1000.0
-  moles * F64(jar.molar_mass else panic("it's in mol/L")) / (F64(jar.purity) / 100.0)
+  moles * F64(molar_mass) / (F64(purity) / 100.0)
 }
 
 fn can_come_from_jar(chemical: Chemical, strength: Concentration, settings: Settings) -> Bool {
   jar = chemical.jar else return false
+  molar_mass = jar.molar_mass else panic("it's in mol/L")
   strength <= jar.dissolves_to and settings.flasks.any(flask => {
-    grams_for(jar, jar.dissolves_to, flask) >= F64(settings.smallest_weighing)
+    grams_for(molar_mass, jar.purity, jar.dissolves_to, flask) >= F64(settings.smallest_weighing)
   })
 }
 
@@ -97,7 +110,7 @@ fn follow_recipes(
   tab: BrowserTab,
   exam: Exam,
   gathered: Map<Label, Ml>,
-  solids: Map<Text, Grams>,
+  solids: Map<Text, Solid>,
 ) -> Map<Label, Ml> {
   settings = exam.settings
   var jars = copy solids
@@ -135,9 +148,12 @@ fn follow_recipes(
         (mass, (size, count)) = (number_after<Grams>(sentence, "Weigh "), flasks_in(sentence))
         jar = exam.lab.chemicals[ChemicalId(label.0)].jar else panic("there's no jar")
         expect mass >= settings.smallest_weighing and label.1 <= jar.dissolves_to
-        expect (F64(mass) - grams_for(jar, label.1, size)).abs() < 0.0005001
+        solid = solids[label.0]
+        expect (solid.purity, solid.molar_mass) == (jar.purity, jar.molar_mass else 0)
+        exact = grams_for(solid.molar_mass, solid.purity, label.1, size)
+        expect (F64(mass) - exact).abs() < 0.0005001
         expect settings.flasks.any(flask => flask == size)
-        jars[label.0] -= mass * count
+        jars[label.0].needed -= mass * count
         made += size * count
         water += size * count
         flasks.get_or_insert(size, 0) += count
@@ -162,7 +178,7 @@ fn follow_recipes(
   }
 
   expect stocks.all((_, left) => left == 0) and kept_back.all((_, left) => left == 0)
-  expect jars.all((_, left) => left == 0)
+  expect jars.all((_, left) => left.needed == 0)
   check_flasks(tab, flasks, water)
   solutions
 }
@@ -308,12 +324,13 @@ fn buy_bottles(tab: BrowserTab, exam: Exam, gathered: Map<Label, Ml>) -> List<Ro
   rows
 }
 
-fn buy_jars(tab: BrowserTab, exam: Exam, solids: Map<Text, Grams>) -> List<Row> {
+fn buy_jars(tab: BrowserTab, exam: Exam, solids: Map<Text, Solid>) -> List<Row> {
   rows = rows_in(tab, "solids")
   expect rows.size == solids.size
-  for name, needed in solids {
+  for name, solid in solids {
+    needed = solid.needed
     jar = exam.lab.chemicals[ChemicalId(name)].jar else panic("there's no jar")
-    row = rows.first_where(other => other.name == "{name}, solid") else panic("it isn't ordered")
+    row = rows.first_where(other => other.name == solid.name) else panic("it isn't ordered")
     expect needed > 0 and number_after<Grams>(" {row.needed}", " ") == needed
     expect row.price == jar.price
     expect row.packs == fewest_packs(needed.units, jar.in_store.units, jar.size.units)

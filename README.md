@@ -95,6 +95,8 @@ The brief leaves these open, so they're decisions.
 - You can choose the jar for any solution that can be weighed, and dilute from a weighed solution,
   even one that has a bottle's strength. It then keeps a pipette's rinse. A jar has no rinse.
 - The order has whole jars for the sum of the rounded masses, less what's in store.
+- The order, its CSV and Gather name a jar with its purity and, only if its chemical is in mol/L, its
+  molar mass, as in "Citric acid, solid (100% pure, 210.14 g/mol)".
 
 ### Picking a flask
 

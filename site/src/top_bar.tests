@@ -66,8 +66,14 @@ test "the sample's jar is used once it's chosen, after a reload and in another b
     )
     expect browser.is_visible("7.5 L, and more for washing")
     browser.click(test_tabs.role(:tab, "Order"))
-    expect browser.texts(css(".solids td")).filter(cell => cell != "")
-      == ["Citric acid, solid", "21.014 g", "0 g", "1 × 100 g jar", "€4.60", "€4.60"]
+    expect browser.texts(css(".solids td")).filter(cell => cell != "") == [
+      "Citric acid, solid (100% pure, 210.14 g/mol)",
+      "21.014 g",
+      "0 g",
+      "1 × 100 g jar",
+      "€4.60",
+      "€4.60",
+    ]
   }
 }
 

@@ -3,7 +3,7 @@ import unicode
 import ./rules/flasks { Fill }
 import ./rules/routes { Source }
 import ./rules/settings { Settings }
-import ./rules/shelf { Chemical }
+import ./rules/shelf { Chemical, Jar }
 import ./rules/units { Concentration, Grams, Ml }
 
 // Leaves off the trailing zeros. It has no thousands mark, which half of the world would read as a
@@ -33,6 +33,16 @@ pub fn solution(amount: Concentration, chemical: Chemical) -> Text {
 }
 
 pub fn solid(chemical: Chemical) -> Text { "{chemical.name}, solid" }
+
+// What to buy or fetch. The masses are wrong for any other purity or, in mol/L, any other hydrate.
+pub fn exact_solid(jar: Jar, chemical: Chemical) -> Text {
+  purity = "{number(jar.purity)}% pure"
+  if chemical.unit == :molar and jar.molar_mass is some(molar_mass) {
+    "{solid(chemical)} ({purity}, {number(molar_mass)} g/mol)"
+  } else {
+    "{solid(chemical)} ({purity})"
+  }
+}
 
 pub fn source(from: Source, chemical: Chemical) -> Text {
   match from {

@@ -106,7 +106,8 @@ test "a weighed solution can be chosen as a source, for as long as there's a jar
   expect trees(tab)
     == "Solid | buy 1 × 100 g | 13.249 g | 0.5 mol/L | 2 | 0.01 mol/L | 0.106 g | 0.001 mol/L"
   tab.click(role(:tab, "Preparation"))
-  expect tab.texts(css(".gather li")) == ["Carbonate, solid 13.355 g"] and total(tab) == "$5.00"
+  expect tab.texts(css(".gather li")) == ["Carbonate, solid (100% pure, 105.99 g/mol) 13.355 g"]
+    and total(tab) == "$5.00"
   expect tab.texts(css(".jobs li:first-child p")) == [
     "Weigh 13.249 g of the solid into a 250 mL flask, dissolve it, and add water to the mark.",
     "Keep back 7 mL for the dilutions below. That includes a pipette rinse of 5 mL.",

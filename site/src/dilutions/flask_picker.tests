@@ -155,7 +155,8 @@ test "a pick stays when the source changes" {
   tab.type("Source of {citric}", "From the jar")
   expect recipe(tab, citric)[0]
     == "Weigh 5.254 g of the solid into each of 4 flasks of 250 mL, dissolve it, and add water to the mark."
-  expect ordered(tab, "Citric acid, solid").0 == "21.016 g" and total(tab) == "€283.90"
+  expect ordered(tab, "Citric acid, solid (100% pure, 210.14 g/mol)").0 == "21.016 g"
+    and total(tab) == "€283.90"
 }
 
 test "a pick is set aside while there'd be too little to weigh, and the jar is still the source" {

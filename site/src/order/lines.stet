@@ -152,7 +152,7 @@ fn jar_lines(preparation: Preparation) -> List<Line> {
 }
 
 fn jar_line(preparation: Preparation, used: JarUse) -> Line {
-  claim result.name == words.solid(preparation.chemical)
+  claim result.name == words.exact_solid(used.jar, preparation.chemical)
   claim result.needed == words.mass(used.needed)
   claim result.packs == used.purchase.packs
     and result.price == used.jar.price
@@ -160,7 +160,7 @@ fn jar_line(preparation: Preparation, used: JarUse) -> Line {
 
   Line {
     id: Text(preparation.id),
-    name: words.solid(preparation.chemical),
+    name: words.exact_solid(used.jar, preparation.chemical),
     needed: words.mass(used.needed),
     in_store: words.mass(used.jar.in_store),
     pack: "{words.mass(used.jar.size)} jar",

@@ -149,7 +149,8 @@ test "whole jars are bought for the rounded masses, less what's in store" {
   tab.click(role(:tab, "Shelf"))
   enter(tab, "Thiosulfate, solid in store", in_store)
   tab.click(role(:tab, "Order"))
-  expect cells(tab, "solids") == "Thiosulfate, solid | 56.121 g | {in_store} g | {bought}"
+  expect cells(tab, "solids")
+    == "Thiosulfate, solid (99.5% pure, 248.18 g/mol) | 56.121 g | {in_store} g | {bought}"
   expect bought.ends_with(" {total(tab)}") and tab.count(css(".stocks, .rinse-note")) == 0
 }
 
@@ -158,14 +159,15 @@ test "a bottle and a jar of one chemical are both in the total and the file" {
   tab.click(role(:tab, "Order"))
   expect cells(tab, "stocks")
     == "Carbonate, 0.1 mol/L | 15 mL | 0 mL | 1 × 500 mL bottle | $12.00 | $12.00"
-  expect cells(tab, "solids") == "Carbonate, solid | 5.406 g | 0 g | 1 × 100 g jar | $5.00 | $5.00"
+  expect cells(tab, "solids")
+    == "Carbonate, solid (100% pure, 105.99 g/mol) | 5.406 g | 0 g | 1 × 100 g jar | $5.00 | $5.00"
   expect tab.texts(css("h3, .grand-total"))
     == ["Stock solutions $12.00", "Solids $5.00", "Total $17.00"]
 
   tab.click("Download CSV")
   expect csv.rows(tab.downloads()[0].text(), ',')[1..].map(row => row.join(" | ")) == [
     "Carbonate, 0.1 mol/L | 500 mL bottle | 1 | 12.00 | 12.00",
-    "Carbonate, solid | 100 g jar | 1 | 5.00 | 5.00",
+    "Carbonate, solid (100% pure, 105.99 g/mol) | 100 g jar | 1 | 5.00 | 5.00",
     "Total |  |  |  | 17.00",
   ]
 }

@@ -77,7 +77,7 @@ view Solids(solids: [Preparation]) {
   <ul>
     for preparation in solids {
       used = preparation.jar_use else continue
-      <li><span>{words.solid(preparation.chemical)}</span> " " <b>{words.mass(used.needed)}</b></li>
+      <li><span>{words.exact_solid(used.jar, preparation.chemical)}</span> " " <b>{words.mass(used.needed)}</b></li>
     }
   </ul>
 }

@@ -32,8 +32,11 @@ test "each flask is weighed for separately, and counts as water in full" {
   expect recipes(tab)
     == [weigh("49.885", 2000), weigh("6.236", 250), "Combine the flasks, and mix well."]
   expect tab.texts(css(".gather dt")) == ["Solids", "Flasks to fill", "Deionized water"]
-  expect tab.texts(css(".gather dd"))
-    == ["Thiosulfate, solid 56.121 g", "1 × 250 mL, 1 × 2000 mL", "2.3 L, and more for washing"]
+  expect tab.texts(css(".gather dd")) == [
+    "Thiosulfate, solid (99.5% pure, 248.18 g/mol) 56.121 g",
+    "1 × 250 mL, 1 × 2000 mL",
+    "2.3 L, and more for washing",
+  ]
 }
 
 test "what's gathered is the sum of the rounded masses, for every flask of a size" {
@@ -41,7 +44,7 @@ test "what's gathered is the sum of the rounded masses, for every flask of a siz
   for size in [100, 250, 500, 1000, 2000] { tab.click("{size} mL flask") }
   expect recipes(tab)[0]
     == "Weigh 1.247 g of the solid into each of 44 flasks of 50 mL, dissolve it, and add water to the mark."
-  expect tab.texts(css(".gather li")) == ["Thiosulfate, solid 54.868 g"]
+  expect tab.texts(css(".gather li")) == ["Thiosulfate, solid (99.5% pure, 248.18 g/mol) 54.868 g"]
 }
 
 test "a larger flask is used if the mass, before rounding, would be under the smallest weighing" {
@@ -99,7 +102,8 @@ test "a bottle in reach comes before the jar, and the jar before another solutio
   tab = open_carbonate()
   expect recipes(tab)
     == [weigh("5.3", 100), measure("10", "0.1 mol/L stock", 100), weigh("0.106", 1000)]
-  expect tab.texts(css(".gather li")) == ["Carbonate, 0.1 mol/L 15 mL", "Carbonate, solid 5.406 g"]
+  expect tab.texts(css(".gather li"))
+    == ["Carbonate, 0.1 mol/L 15 mL", "Carbonate, solid (100% pure, 105.99 g/mol) 5.406 g"]
 }
 
 test "with no jar too, no intermediate is made for a solution that has another in reach" {

@@ -33,7 +33,9 @@ places. As a mass it's 1.25 g. A whole number may have commas between its thousa
 - **Dilutions** draws each bottle and jar with the solutions that come from it, and shows where each
   milliliter goes. If a solution could be made from several things, you can choose. You can pick its
   flask too. A chain of more than 20 dilutions goes on in another tree below.
-- **Order** has the bottles, jars and packs to buy, to print or to download as CSV.
+- **Order** has the bottles, jars and packs to buy, to print or to download as CSV. Every name and
+  figure shows whole, from 360 pixels wide up and on paper. While the total is under a billion, that
+  takes no sideways scrolling. Where there's no room for a table, each line's figures are stacked.
 - **Preparation** has the recipes in the order to make them, and what goes on each bench.
 - **Shelf** has your supplier's bottles, jars, packs and prices, and what's already in your store. A
   jar is added, changed and removed in its chemical's editor.
@@ -205,6 +207,7 @@ text exactly as it was kept. The warning goes at your first change, and says so.
 - That the printed words are enough to work from. site/src/rehearsal.tests opens 64 random exams,
   half of them with jars and 16 with picks, buys what the order lists, follows the sheet's sentences
   and serves the students.
+- That the order hides nothing, at eight widths and on paper, with long names and figures.
 - The flask's field and the note on a pick that's set aside, and that a pick outlasts other changes.
 - That an older exam still opens, with no picks.
 - That the page as a whole says "too large" only when it has to, and what it shows then.

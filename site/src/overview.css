@@ -20,7 +20,7 @@ dt { font-size: 0.8rem; font-weight: 400; color: var(--muted-foreground) }
 dd { margin: 0; font-size: 1.35rem; font-variant-numeric: tabular-nums }
 .total dd { font-weight: 700; color: var(--primary-text) }
 
-.shortfalls { display: block }
+.shortfalls { display: block; overflow-wrap: anywhere }
 .shortfalls ul { margin: 0.25rem 0 0 }
 
 @media (max-width: 56rem) {

@@ -6,14 +6,15 @@
 }
 
 header { padding-bottom: 1rem; border-bottom: 2px solid var(--foreground) }
-header p { margin: 0.2rem 0 0 }
+header p { margin: 0.2rem 0 0; overflow-wrap: anywhere }
 h2 { margin: 0; font: 600 1.7rem var(--font-heading) }
 .rinse-note { margin-top: 0.4rem }
 
 .printout :global(h3) {
   display: flex;
+  flex-wrap: wrap;
   justify-content: space-between;
-  gap: 1rem;
+  gap: 0 1rem;
   margin: 0 0 0.5rem;
   font: 600 1.2rem var(--font-heading);
   break-after: avoid;

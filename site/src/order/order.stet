@@ -47,7 +47,7 @@ view OrderSection(plan: Plan, section: Section) {
     <h3>
       <span>{section.title}</span> " " <span>{store.money(lines.subtotal(@rows))}</span>
     </h3>
-    <data_table.Table table={@table} label={section.title}>
+    <data_table.Table class="in-pane" table={@table} label={section.title}>
       view cell(line, field) {
         match field {
           "packs" => <Quantity line={line}/>

@@ -77,7 +77,10 @@ view Solids(solids: [Preparation]) {
   <ul>
     for preparation in solids {
       used = preparation.jar_use else continue
-      <li><span>{words.exact_solid(used.jar, preparation.chemical)}</span> " " <b>{words.mass(used.needed)}</b></li>
+      <li>
+        <span>{words.exact_solid(used.jar, preparation.chemical)}</span> " "
+        <b>{words.mass(used.needed)}</b>
+      </li>
     }
   </ul>
 }

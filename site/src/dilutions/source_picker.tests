@@ -1,0 +1,80 @@
+import test_tabs { BrowserTab, css, open_tab, role }
+import ../helpers { total }
+
+with test_tabs
+
+const citric = "Citric acid, 0.1 mol/L"
+
+fn choose(tab: BrowserTab, solution: Str, source: Str) {
+  tab.click(role(:tab, "Dilutions"))
+  tab.type("Source of {solution}", source)
+}
+
+fn field_of(solution: Str) -> Text { "[aria-label='Source of {solution}']" }
+
+// What a solution's field shows, and then any note about it.
+fn shown(tab: BrowserTab, solution: Str) -> List<Text> {
+  tab.click(role(:tab, "Dilutions"))
+  field = field_of(solution)
+  tab.texts(css("{field} option:checked, .solution:has({field}) .unused-choice"))
+}
+
+fn recipe(tab: BrowserTab, solution: Str) -> Text {
+  tab.click(role(:tab, "Preparation"))
+  at = tab.texts(css(".jobs h4")).find_where(it => it.starts_with(solution)) else panic("it's made")
+  tab.texts(css(".jobs li:nth-child({at + 1}) p"))[0]
+}
+
+fn edit_citric(tab: BrowserTab) {
+  tab.click(role(:tab, "Shelf"))
+  tab.click(css("tr:has([aria-label$='solid in store']) [aria-label='Edit Citric acid']"))
+}
+
+fn dissolve_to(tab: BrowserTab, strength: Str) {
+  edit_citric(tab)
+  tab.type("Dissolves to", strength)
+  tab.click("Save")
+}
+
+test "a choice shows even if Automatic would give the same, until Automatic forgets it" {
+  set_time_limit(3m)
+  tab = open_tab("/")
+  expect shown(tab, citric) == ["Automatic"]
+  choose(tab, citric, "From the jar")
+  choose(tab, citric, "From the 0.5 mol/L stock")
+  expect shown(tab, citric) == ["From the 0.5 mol/L stock"]
+  tab.reload()
+  expect shown(tab, citric) == ["From the 0.5 mol/L stock"]
+
+  edit_citric(tab)
+  tab.click("Add a bottle")
+  tab.type("Strength of bottle 2", "0.1")
+  tab.type("Size of bottle 2", "1000")
+  tab.type("Price of bottle 2", "8.00")
+  tab.type("Amount in store of bottle 2", "1000")
+  tab.click("Save")
+  expect total(tab) == "€289.50"
+
+  choose(tab, citric, "Automatic")
+  expect shown(tab, citric) == ["Automatic"] and total(tab) == "€279.30"
+  expect recipe(tab, citric).ends_with("of the 0.1 mol/L stock, just as it comes.")
+  tab.click("Undo")
+  expect shown(tab, citric) == ["From the 0.5 mol/L stock"] and total(tab) == "€289.50"
+}
+
+test "a choice that's set aside still shows, and forgetting it leaves the flask alone" {
+  set_time_limit(3m)
+  from_stock = "Measure 50 mL of the 0.5 mol/L stock into each of 4 flasks of 250 mL, and add water to the mark."
+  tab = open_tab("/")
+  choose(tab, citric, "From the jar")
+  tab.type("Flask for {citric}", "250 mL")
+  dissolve_to(tab, "0.05")
+  expect recipe(tab, citric) == from_stock and total(tab) == "€289.50"
+  expect shown(tab, citric)
+    == ["From the jar", "Your choice of the jar is set aside while this can't be made from it."]
+
+  choose(tab, citric, "Automatic")
+  dissolve_to(tab, "2")
+  expect recipe(tab, citric) == from_stock and total(tab) == "€289.50"
+  expect shown(tab, citric) == ["Automatic"]
+}

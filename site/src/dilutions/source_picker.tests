@@ -1,5 +1,9 @@
+import json
+import random
 import test_tabs { BrowserTab, css, open_tab, role }
-import ../helpers { total }
+import ../helpers { enter, open_pouring, total }
+import ../rules/exam { Exam }
+import ../rules/shelf { Chemical, Jar, Stock }
 
 with test_tabs
 
@@ -77,4 +81,56 @@ test "a choice that's set aside still shows, and forgetting it leaves the flask 
   dissolve_to(tab, "2")
   expect recipe(tab, citric) == from_stock and total(tab) == "€289.50"
   expect shown(tab, citric) == ["Automatic"]
+}
+
+// Each of these has at least two sources, until the steepest dilution is lowered.
+const series: List<Text> = ["Acid, 0.1 mol/L", "Acid, 0.02 mol/L", "Acid, 0.004 mol/L"]
+
+fn open_series() -> BrowserTab {
+  stocks = [Stock { strength: 0.1, size: 50, price: 2 }, Stock { strength: 1, size: 50, price: 3 }]
+  jar = Jar { size: 10, price: 5, molar_mass: 60, dissolves_to: 0.1 }
+  tab = open_pouring(Chemical { name: "Acid", stocks, jar }, [0.1, 0.02, 0.004])
+  tab.click(role(:tab, "Dilutions"))
+  tab.type("Flask for {series[2]}", "250 mL")
+  tab
+}
+
+// `source` is in the field's words, as in "From the jar".
+fn is_made_from(tab: BrowserTab, solution: Str, source: Str) -> Bool {
+  named = if source == "From the jar" { "of the solid" } else { source.replace("From", "of") }
+  recipe(tab, solution).contains(named)
+}
+
+test "each field shows just what's been chosen, and Automatic leaves no trace of what was tried" {
+  set_time_limit(5m)
+  var rng = random.new(each(0..12)), chosen = Map<Text, Text>()
+  tab = open_series()
+  untouched = json.decode<Exam>(tab.stored(:local, "exam") else panic("it's kept")).lab
+  for _ in 0..8 {
+    solution = series[rng.below(series.size)]
+    tab.click(role(:tab, "Dilutions"))
+    options = tab.texts(css("{field_of(solution)} option"))
+    if options.is_empty() or rng.below(4) == 0 {
+      enter(tab, "Steepest dilution", ["10", "50"][rng.below(2)])
+      enter(tab, "Smallest weighing", ["0.1", "5"][rng.below(2)])
+    } else {
+      chosen[solution] = options[rng.below(options.size)]
+      choose(tab, solution, chosen[solution])
+    }
+
+    for other in series {
+      field = shown(tab, other)
+      if chosen.get(other) is some(source) and source != "Automatic" {
+        expect field[0] == source and (field.size == 1) == is_made_from(tab, other, source)
+      } else {
+        expect field == ["Automatic"] or field.is_empty()
+      }
+    }
+  }
+
+  for solution, source in chosen {
+    if source != "Automatic" { choose(tab, solution, "Automatic") }
+  }
+
+  expect json.decode<Exam>(tab.stored(:local, "exam") else panic("it's kept")).lab == untouched
 }

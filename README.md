@@ -100,6 +100,16 @@ The brief leaves these open, so they're decisions.
 - The order, its CSV and Gather name a jar with its purity and, only if its chemical is in mol/L, its
   molar mass, as in "Citric acid, solid (100% pure, 210.14 g/mol)".
 
+### Choosing a source
+
+- A solution has a field for its source on Dilutions if it could be made from several things, or if
+  you've chosen one. It shows Automatic until you choose, and then your choice, even if Automatic
+  would give the same.
+- Choosing Automatic forgets that solution's choice, and leaves its flask and all other choices
+  alone.
+- While a choice can't be used, the solution is made as on Automatic. The field still shows the
+  choice, with a note that it's set aside, and it applies again once it can.
+
 ### Picking a flask
 
 - Each solution that's made in flasks, intermediates included, has a field for its flask on
@@ -138,6 +148,9 @@ about the figures that the page works out. How it shows and keeps them is only t
   strong, the jar, or a stronger solution that's made too, and no dilution is over your limit. It's
   the one that you chose, for as long as that's allowed. Otherwise it's the weakest stock in reach,
   or with none in reach the jar, if the solution can be weighed.
+- **Automatic leaves no trace of a choice.** Choosing a source, or Automatic, changes nothing on the
+  shelf or in the tasks but that solution's choice, and Automatic removes it. So you get the plan
+  that you'd have if you had never chosen.
 - **A solution is left unmade only if it's too strong:** stronger than every stock of its chemical,
   and than all that can be weighed.
 - **The weighings come out right.** Every mass is at least the smallest weighing, both before and
@@ -208,7 +221,8 @@ text exactly as it was kept. The warning goes at your first change, and says so.
   half of them with jars and 16 with picks, buys what the order lists, follows the sheet's sentences
   and serves the students.
 - That the order hides nothing, at eight widths and on paper, with long names and figures.
-- The flask's field and the note on a pick that's set aside, and that a pick outlasts other changes.
+- The fields for a source and a flask, the notes on what's set aside, and that a choice or a pick
+  outlasts other changes.
 - That an older exam still opens, with no picks.
 - That the page as a whole says "too large" only when it has to, and what it shows then.
 - How a typed number is read, and that each field's advice gives its real range.

@@ -63,8 +63,28 @@ h2 small {
 .solution.intermediate { border-style: dashed; background: none }
 .solution header { display: flex; align-items: center; gap: 0.7rem }
 .solution h3 { margin: 0; font: 700 1.1rem var(--font-sans) }
-.solution select { width: 100%; height: 1.9rem; min-height: 0; padding-block: 0; font-size: 0.8rem }
 .flasks { margin: 0; font-size: 0.9rem }
+.solution :global(.warning) { margin: 0; font-size: 0.8rem }
+
+/* A field goes under its label if its options wouldn't fit beside that. */
+.solution :global(label) {
+  display: flex;
+  flex-wrap: wrap;
+  align-items: center;
+  gap: 0 0.5rem;
+  min-width: 0;
+  font-size: 0.8rem;
+}
+
+.solution :global(select) {
+  flex: auto;
+  width: auto;
+  max-width: 100%;
+  height: 1.9rem;
+  min-height: 0;
+  padding-block: 0;
+  font-size: 0.8rem;
+}
 
 /* A tree that has too many levels for the window runs down the page as an outline. */
 .family:has(ul ul ul ul .solution) { container: outline / inline-size; flex-basis: 24rem }

@@ -4,10 +4,10 @@ import ../rules/preparation { Bottle, JarUse, Preparation }
 import ../rules/routes { Source }
 import ../rules/steps { Step }
 import ../rules/units { Strength }
-import ../store
 import ../words
 import ./flask_picker { FlaskPicker }
 import ./shares { Shares }
+import ./source_picker { SourcePicker }
 import ./vessels { BottlePicture, FlaskPicture, JarPicture }
 
 // A tree of any depth could use up the browser's stack, so a longer chain goes on in another tree.
@@ -143,30 +143,4 @@ view SolutionNode(preparation: Preparation, step: Step, strongest: Strength) {
     <SourcePicker preparation={preparation} step={step}/>
     <FlaskPicker preparation={preparation} step={step}/>
   </div>
-}
-
-view SourcePicker(preparation: Preparation, step: Step) {
-  live options = preparation.sources_for(step, store.settings)
-  live place = store.lab.chemicals.keys().find(preparation.id) else 0
-
-  fn choose(at: Int) {
-    (id, strength) = (copy preparation.id, step.strength)
-    source = @options.get(at) else return
-    store.change(it => it.lab.choose_source(id, strength, source))
-
-    // The solution moves to another branch, where it's drawn afresh.
-    Window.focus("source-{@place}-{strength.units}")
-  }
-
-  if @options.size < 2 { return }
-  <select
-    id="source-{@place}-{step.strength.units}"
-    aria-label="Source of {words.solution(step.strength, preparation.chemical)}"
-    value={@options.find_where(option => option == step.source) else 0}
-    on.change={choose(value)}
-  >
-    for at, option in @options key at {
-      <option value={at}>"From the {words.source(option, preparation.chemical)}"</option>
-    }
-  </select>
 }

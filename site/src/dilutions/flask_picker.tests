@@ -165,10 +165,11 @@ test "a pick is set aside while there'd be too little to weigh, and the jar is s
   pick(tab, weak, "100 mL")
   expect shown(tab, weak, parts: ".flasks, .set-aside, option:checked") == [
     "1 × 1000 mL",
-    "From the jar",
+    "Automatic",
     "100 mL",
     "Your pick of 100 mL is set aside, because each flask would take less than the smallest weighing.",
   ]
+  expect recipe(tab, weak)[0].starts_with("Weigh 0.106 g of the solid")
   enter(tab, "Smallest weighing", "0.01")
   expect shown(tab, weak) == ["1 × 100 mL"]
 }

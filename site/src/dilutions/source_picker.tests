@@ -3,6 +3,7 @@ import random
 import test_tabs { BrowserTab, css, open_tab, role }
 import ../helpers { enter, open_pouring, total }
 import ../rules/exam { Exam }
+import ../rules/routes { Choice }
 import ../rules/shelf { Chemical, Jar, Stock }
 
 with test_tabs
@@ -133,4 +134,14 @@ test "each field shows just what's been chosen, and Automatic leaves no trace of
   }
 
   expect json.decode<Exam>(tab.stored(:local, "exam") else panic("it's kept")).lab == untouched
+}
+
+test "of a file's several choices for one solution, the field shows the one that's followed" {
+  stocks = [Stock { strength: 0.5, size: 50, price: 2 }, Stock { strength: 1, size: 50, price: 3 }]
+  choices = [Choice { strength: 0.1, source: :jar }, Choice { strength: 0.1, source: :stock(1) }]
+  tab = open_pouring(Chemical { name: "Acid", stocks, choices }, [0.1])
+  expect shown(tab, series[0]) == ["From the 1 mol/L stock"]
+  choose(tab, series[0], "Automatic")
+  expect shown(tab, series[0]) == ["Automatic"]
+  expect is_made_from(tab, series[0], "From the 0.5 mol/L stock")
 }

@@ -104,7 +104,8 @@ pub fn Lab.remove_chemical(edit self, id: ChemicalId) {
   @chemicals.retain((other, _) => other != id)
 }
 
-pub fn Lab.choose_source(edit self, id: ChemicalId, strength: Strength, source: Source) {
+// A source of none goes back to Automatic.
+pub fn Lab.choose_source(edit self, id: ChemicalId, strength: Strength, source: Source?) {
   claim if (old @chemicals).get(id) is some(before) {
     @chemicals.get(id) is some(after)
       and after == Chemical { ..before, choices: after.choices }
@@ -118,11 +119,22 @@ pub fn Lab.choose_source(edit self, id: ChemicalId, strength: Strength, source: 
       }
   }
 
+  // The other choices keep their order too, so Automatic leaves no trace of what was tried.
+  claim if (old @chemicals).get(id) is some(before) and @chemicals.get(id) is some(after) {
+    others = before.choices.filter(choice => choice.strength != strength)
+    after.choices
+      == if source is some(chosen) {
+        others + [Choice { strength, source: chosen }]
+      } else {
+        others
+      }
+  }
+
   claim only_chemical_differs(self, old self, id)
 
   if edit @chemicals.get(id) is some(chemical) {
     chemical.choices.retain(choice => choice.strength != strength)
-    chemical.choices.push(Choice { strength, source })
+    if source is some(chosen) { chemical.choices.push(Choice { strength, source: chosen }) }
   }
 }
 

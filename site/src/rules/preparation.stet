@@ -4,7 +4,7 @@ import ./dilution
 import ./flasks { FlaskSize }
 import ./picks { Obstacle }
 import ./pooling
-import ./routes { Source }
+import ./routes { Choice, Source }
 import ./settings { Rinse, Settings }
 import ./shelf { Chemical, Jar, Stock }
 import ./steps { Step, has_measurable_aliquots }
@@ -320,6 +320,23 @@ pub fn Preparation.sources_for(self, step: Step, settings: Settings) -> List<Sou
     jar: @weighable,
     choices: @chemical.choices,
   )
+}
+
+// What the coach chose to make the solution from, or none if it's on Automatic. A file may have
+// several choices for one solution, and then this is the one that's followed, if any is.
+pub fn Preparation.choice_for(self, step: Step) -> Source? {
+  claim if result is some(source) {
+    @chemical.choices.has(Choice { strength: step.strength, source })
+  } else {
+    every choice in @chemical.choices { choice.strength != step.strength }
+  }
+
+  claim every choice in @chemical.choices {
+    if choice.strength == step.strength and choice.source == step.source { result == step.source }
+  }
+
+  own = @chemical.choices.filter(choice => choice.strength == step.strength)
+  if own.any(choice => choice.source == step.source) { step.source } else { own.first()?.source }
 }
 
 // Why the solution can't be made in flasks of this size, or none if it can.

@@ -51,6 +51,28 @@ test "the shares of a solution add up to its flasks, and the bar is drawn to mat
   expect tab.attribute(css("{acid} .bar .left_over"), "style")?.contains("3.8%") == true
 }
 
+// The shares of the sample's solution whose flask has this field.
+fn shares_of(tab: BrowserTab, solution: Str) -> List<Text> {
+  tab.texts(css(".solution:has([aria-label='Flask for {solution}']) .shares li"))
+}
+
+test "the pipette's rinse is in the dilutions' share, and isn't left over or on a branch" {
+  tab = test_tabs.open_tab("/")
+  tab.click(role(:tab, "Dilutions"))
+  intermediate = "Ascorbic acid, 0.05 mol/L"
+  expect shares_of(tab, intermediate) == ["Dilutions 105", "Left over 145"]
+  expect tab.attribute(css(".intermediate .bar .dilutions"), "style")?.contains("42%") == true
+  expect tab.texts(css(".family:has(.intermediate) .pipe")) == ["25", "100"]
+  expect shares_of(tab, "Brilliant Blue, 0.1 g/L")
+    == ["Attempts 24", "Rinsing 60", "Repeats 6", "Dilutions 42.5", "Left over 117.5"]
+
+  tab.type("Flask for Ascorbic acid, 0.005 mol/L", "250 mL")
+  expect shares_of(tab, intermediate) == ["Dilutions 80", "Left over 20"]
+  enter(tab, "Pipette rinse", "0")
+  expect shares_of(tab, intermediate) == ["Dilutions 50"]
+  expect tab.texts(css(".intermediate .flasks")) == ["1 × 50 mL"]
+}
+
 test "allowing a steeper step does away with the intermediate" {
   tab = open_dilutions()
   enter(tab, "Steepest dilution", "100")

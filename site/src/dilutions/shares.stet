@@ -21,6 +21,14 @@ fn Share.of(self, step: Step) -> Ml {
   }
 }
 
+// Every milliliter that's made is in just one share, and the dilutions' is the sheet's figure.
+pub proof fn shares_add_up(step: Step) {
+  require step.made > 0
+  claim Share.all.sum(share => share.of(step)) == step.made
+  claim Share.dilutions.of(step) == step.kept_back()
+    and Share.left_over.of(step) == step.left_over()
+}
+
 fn Share.percent_of(self, step: Step) -> F64 {
   (100.0 * F64(@of(step)) / F64(step.made)).round_to(1)
 }

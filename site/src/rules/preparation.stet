@@ -223,6 +223,23 @@ pub proof fn keeps_back_enough(
   }
 }
 
+// What's left over is all that the students, the dilutions and the pipette's rinse don't need.
+pub proof fn leaves_over_only_what_is_spare(
+  preparation: Preparation,
+  portions: [Portion],
+  settings: Settings,
+  step: Step,
+) {
+  require is_prepared(preparation, portions, settings) and preparation.steps.has(step)
+
+  spec aliquots = dilution.total_taken(:solution(step.strength), preparation.steps)
+  claim if step.made > 0 {
+    rinse = if aliquots > 0 { settings.pipette_rinse } else { 0 }
+    step.left_over()
+      == step.made - pooling.owed(step.strength, portions, settings) - aliquots - rinse
+  }
+}
+
 // A solution in picked flasks fills that size alone. They cover its students, its dilutions and the
 // pipette's rinse for those, and one flask fewer wouldn't.
 pub proof fn fills_just_enough_picked_flasks(

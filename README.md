@@ -50,7 +50,8 @@ The brief leaves these open, so they're decisions.
   consumables, but no more glassware and no second rinse.
 - Each portion that's measured by burette or pipette gets one rinse per attempt. A solution that's
   made in a flask and then diluted further has one pipette's rinse to spare. The volume that the
-  sheet says to keep back, or that an intermediate's dilutions take, includes that rinse.
+  sheet says to keep back, or that an intermediate's dilutions take, includes that rinse. So does
+  its share for "Dilutions" in the diagram, though the figures on the branches don't.
 - A stock that's measured into any flask needs one pipette's rinse on top of all that's drawn from
   it, however many flasks or bottles that is. One that's only poured out as supplied gets none. The
   order and Gather include that rinse, and say so if there is one. The store can cover it.
@@ -135,6 +136,9 @@ about the figures that the page works out. How it shows and keeps them is only t
   attempt, rinse and repeat, and all that's drawn from it for dilutions. Flasks that are drawn from
   have a pipette's rinse to spare. What's kept back is just that rinse and those dilutions, and the
   rest serves the students.
+- **A solution's shares add up to what's made.** "Dilutions" is what's kept back, and "Left over" is
+  just what the students, the dilutions and that rinse don't need. One of these claims is in
+  site/src/dilutions/shares.stet.
 - **Little is wasted.** Nothing is made unless a student or a dilution needs it. A stock that's used
   as supplied is poured out exactly, and other solutions have less than your largest flask left
   over, besides that rinse. On Automatic, a solution couldn't do without its last flask, and a

@@ -46,9 +46,9 @@ test "the shares of a solution add up to its flasks, and the bar is drawn to mat
   tab = open_dilutions()
   acid = ".family:last-child .tree > .branches > li > .solution"
   expect tab.texts(css("{acid} .shares li"))
-    == ["Attempts 750", "Rinsing 100", "Repeats 150", "Dilutions 10", "Left over 40"]
+    == ["Attempts 750", "Rinsing 100", "Repeats 150", "Dilutions 15", "Left over 35"]
   expect tab.attribute(css("{acid} .bar .attempts"), "style")?.contains("71.4%") == true
-  expect tab.attribute(css("{acid} .bar .left_over"), "style")?.contains("3.8%") == true
+  expect tab.attribute(css("{acid} .bar .left_over"), "style")?.contains("3.3%") == true
 }
 
 // The shares of the sample's solution whose flask has this field.

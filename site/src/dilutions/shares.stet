@@ -16,7 +16,7 @@ fn Share.of(self, step: Step) -> Ml {
     :attempts => step.demand.attempts
     :rinsing => step.demand.rinsing
     :repeats => step.demand.repeats
-    :dilutions => step.for_dilutions
+    :dilutions => step.kept_back()
     :left_over => step.left_over()
   }
 }

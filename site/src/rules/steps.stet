@@ -201,7 +201,7 @@ pub fn Step.needed(self) -> Ml { @demand.total + @for_dilutions }
 
 pub fn Step.kept_back(self) -> Ml { @for_dilutions + @margin }
 
-pub fn Step.left_over(self) -> Ml { max(@made - @needed(), 0) }
+pub fn Step.left_over(self) -> Ml { max(@made - @needed() - @margin, 0) }
 
 pub fn Step.mass(self) -> Grams { @batches.sum(batch => batch.mass * batch.fill.count) }
 

@@ -98,8 +98,8 @@ The brief leaves these open, so they're decisions.
 - You can choose the jar for any solution that can be weighed, and dilute from a weighed solution,
   even one that has a bottle's strength. It then keeps a pipette's rinse. A jar has no rinse.
 - The order has whole jars for the sum of the rounded masses, less what's in store.
-- The order, its CSV and Gather name a jar with its purity and, only if its chemical is in mol/L, its
-  molar mass, as in "Citric acid, solid (100% pure, 210.14 g/mol)".
+- The order, its CSV and Gather name a jar with its purity and, only if its chemical is in mol/L,
+  its molar mass, as in "Citric acid, solid (100% pure, 210.14 g/mol)".
 
 ### Choosing a source
 
@@ -232,7 +232,8 @@ text exactly as it was kept. The warning goes at your first change, and says so.
 - How a typed number is read, and that each field's advice gives its real range.
 - Escape's question, odd ids, and the download of an exam that can't be read.
 - That a tab never replaces what another has saved, whichever saves fail. site/src/store.tests tries
-  random changes, undos and redos, with and without room.
+  random changes, undos and redos, with and without room. The claims in site/src/app.stet say only
+  that one function does all the saving, and that the tab looks for other tabs' saves first.
 - The editors, and undo, saving, files, numbering a repeated name, a second tab, asking before you
   leave, printing and a phone's screen.
 

@@ -1,6 +1,6 @@
 import json
-import test_tabs { css, open_tab, role }
-import ./helpers { enter, open_small_exam, open_with, small_exam, total }
+import test_tabs { css, open_tab }
+import ./helpers { enter, open_small_exam, open_with, show, small_exam, total }
 import ./rules/exam { Exam }
 import ./rules/shelf { Item }
 import ./rules/tasks { ItemId, Pieces, Task }
@@ -15,7 +15,7 @@ test "every tab fits a phone, where the allowances unfold" {
   expect tab.is_visible("Burette rinse")
 
   for choice in Tab.all {
-    tab.click(role(:tab, choice.label))
+    show(tab, choice.label)
     expect not tab.overflows_horizontally(css("html"))
   }
 }
@@ -58,8 +58,7 @@ test "a long order prints every line" {
   }
 
   long.lab.save_task("vials", Task { title: "Vials", pieces })
-  tab = open_with(json.encode(long))
-  tab.click(role(:tab, "Order"))
+  tab = open_with(json.encode(long), at: "Order")
   tab.set_printing(true)
   expect tab.count(css(".consumables tbody tr:has(b)")) == 151
 }

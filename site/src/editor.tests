@@ -12,8 +12,7 @@ const question: Str = "Discard your changes?"
 
 fn open_editor(entry: Int) -> BrowserTab {
   (shown, name) = entries[entry]
-  tab = open_small_exam()
-  tab.click(role(:tab, shown))
+  tab = open_small_exam(at: shown)
   tab.click("Edit {name}")
   tab
 }
@@ -104,8 +103,7 @@ test "a choice, a row or a refused number in a blank field is a change too, but 
     ("Shelf", "New chemical", "Price of bottle 1", "1,250"),
     ("Shelf", "New equipment", "Price of a pack", "1,250"),
   )
-  tab = open_small_exam()
-  tab.click(role(:tab, shown))
+  tab = open_small_exam(at: shown)
   tab.click(button)
   if text == "" { tab.click(control) } else { tab.type(control, text) }
 

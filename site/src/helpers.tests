@@ -1,11 +1,14 @@
 import json
-import test_tabs { BrowserTab, css, open_blank_tab, role }
+import test_tabs { BrowserTab, css, open_blank_tab, open_tab, role }
 import ./rules/exam { Exam }
 import ./rules/lab { Lab }
 import ./rules/settings { Settings }
 import ./rules/shelf { Chemical, Jar, Stock }
 import ./rules/tasks { Portion, PortionSize, Task }
 import ./rules/units { Strength }
+
+// Goes to one of the page's tabs, such as "Order".
+pub fn show(tab: BrowserTab, label: Str) { tab.click(role(:tab, label)) }
 
 // Types in a field that acts only once its entry is finished.
 pub fn enter(tab: BrowserTab, field: Str, text: Str) {
@@ -28,6 +31,13 @@ pub fn text_fields(tab: BrowserTab, within: Str, last: Str) -> List<Text> {
 
 pub fn total(tab: BrowserTab) -> Text { tab.texts(css("#total")).join("") }
 
+// Opens the page on the sample, or on whatever another tab has saved, and goes to the tab `at`.
+pub fn open_page(at: Str) -> BrowserTab {
+  tab = open_tab("/")
+  show(tab, at)
+  tab
+}
+
 // Opens the page on an exam that's small enough to work out by hand. It has 10 attempts, 2 repeats
 // and 5 benches, and its rinses are 10 mL for a burette and 5 mL for a pipette.
 //
@@ -40,24 +50,19 @@ pub fn total(tab: BrowserTab) -> Text { tab.texts(css("#total")).join("") }
 //
 // Each stock needs 5 mL more to rinse with. The order is 2 bottles of acid at 7.50, none of the
 // dye, 7 burettes at 30, and 2 packs of filter paper at 4.25, which comes to 233.50.
-pub fn open_small_exam() -> BrowserTab { open_with(small_exam) }
+pub fn open_small_exam(at: Str? = none) -> BrowserTab { open_with(small_exam, at: at) }
 
-pub fn open_with(saved: Str) -> BrowserTab {
+pub fn open_with(saved: Str, at: Str? = none) -> BrowserTab {
   tab = open_blank_tab()
   tab.store(:local, "exam", saved)
   tab.visit("/")
+  if at is some(label) { show(tab, label) }
   tab
 }
 
 pub fn open_file(tab: BrowserTab, text: Str) {
   tab.add_file("exam.json", "application/json", text.bytes)
   tab.type(css("input[type=file]"), "exam.json")
-}
-
-pub fn open_shelf() -> BrowserTab {
-  tab = open_small_exam()
-  tab.click(role(:tab, "Shelf"))
-  tab
 }
 
 // The small exam's salt has a jar in place of its bottle. Only "Brine" uses it, which isn't picked.

@@ -4,8 +4,8 @@
 import csv
 import json
 import random { Rng }
-import test_tabs { BrowserTab, css, role }
-import ./helpers { open_with, total }
+import test_tabs { BrowserTab, css }
+import ./helpers { open_with, show, total }
 import ./rules/exam { Exam }
 import ./rules/lab { Lab }
 import ./rules/settings { Dispenser, Settings }
@@ -37,13 +37,13 @@ test "so does an exam with picked flasks, in which no flask could be spared" {
 fn rehearse(exam: Exam) {
   tab = open_with(json.encode(exam))
 
-  tab.click(role(:tab, "Preparation"))
+  show(tab, "Preparation")
   gathered = gather(tab)
   solids = gather_solids(tab)
   made = follow_recipes(tab, exam, gathered, solids)
   left = serve_students(tab, exam, made)
 
-  tab.click(role(:tab, "Order"))
+  show(tab, "Order")
   bought = buy_bottles(tab, exam, gathered) + buy_jars(tab, exam, solids) + buy_equipment(tab, exam)
   check_total(tab, bought)
   check_picks(tab, exam, left)
@@ -276,7 +276,7 @@ fn serve_students(tab: BrowserTab, exam: Exam, made: Map<Label, Ml>) -> Map<Labe
 // one flask left over.
 fn check_picks(tab: BrowserTab, exam: Exam, left: Map<Label, Ml>) {
   if exam.lab.chemicals.all((_, chemical) => chemical.flask_picks.is_empty()) { return }
-  tab.click(role(:tab, "Dilutions"))
+  show(tab, "Dilutions")
   for label, spare in left {
     strength = Strength.of(label.1) else panic("it's a strength")
     size = exam.lab.chemicals[ChemicalId(label.0)].flask_picks.get(strength) else continue

@@ -1,6 +1,6 @@
 import json
-import test_tabs { BrowserTab, css, open_tab, role }
-import ./helpers { enter, open_shelf, open_small_exam, text_fields }
+import test_tabs { BrowserTab, css, open_tab }
+import ./helpers { enter, open_small_exam, show, text_fields }
 
 with test_tabs
 
@@ -175,7 +175,7 @@ test "a change that the browser had no room for isn't lost to a reload without a
 
 test "leaving asks first while any field has an entry that isn't finished, and not once it's saved" {
   set_time_limit(3m)
-  tab = open_shelf()
+  tab = open_small_exam(at: "Shelf")
   tab.focus("Save to a file")
   for asked, field in text_fields(tab, "body", "Delete Stand") {
     text = if field == "Smallest weighing" { "7" } else { "17" }  // That one stops at 10.
@@ -183,10 +183,10 @@ test "leaving asks first while any field has an entry that isn't finished, and n
     tab.reload()
     expect tab.browser_messages().size == asked + 1
 
-    tab.click(role(:tab, "Shelf"))
+    show(tab, "Shelf")
     enter(tab, field, text)
     tab.reload()
-    tab.click(role(:tab, "Shelf"))
+    show(tab, "Shelf")
     expect tab.browser_messages().size == asked + 1 and tab.value(field).starts_with(text)
   }
 }

@@ -1,7 +1,7 @@
 // Exams whose total is near the most that can be worked out, or past it.
 import json
-import test_tabs { css, role }
-import ./helpers { enter, open_with, total }
+import test_tabs { css }
+import ./helpers { enter, open_with, show, total }
 import ./rules/exam { Exam }
 import ./rules/lab { Lab }
 import ./rules/settings { Settings }
@@ -70,7 +70,7 @@ test "whichever sum is the first that's too large, no tab has a plan, and until 
   expect total(tab) == if fits { "$92,200,000,000,000,000.00" } else { "" }
 
   for shown in ["Dilutions", "Order", "Preparation"] {
-    tab.click(role(:tab, shown))
+    show(tab, shown)
     expect tab.is_visible(too_large) == not fits
     expect (tab.count(css(".family, .printout, [role=tabpanel] button")) > 0) == fits
   }
@@ -89,7 +89,7 @@ test "a mass that's too large is reported in place of the plan, and one that fit
   tab = open_with(json.encode(Exam { title: "", currency: "USD", settings: crowd, lab }))
 
   for shown in ["Dilutions", "Preparation", "Order"] {
-    tab.click(role(:tab, shown))
+    show(tab, shown)
     expect tab.is_visible(too_large) == not fits
   }
 

@@ -1,5 +1,7 @@
 import test_tabs { BrowserTab, css, open_blank_tab, open_tab }
-import ./helpers { enter, open_file, open_small_exam, open_with, small_exam, total }
+import ./helpers {
+  enter, open_file, open_page, open_small_exam, open_with, show, small_exam, total,
+}
 
 with test_tabs
 
@@ -26,8 +28,7 @@ test "Undo can't erase what another tab did" {
 }
 
 test "a saved file opens in another browser, with its choices" {
-  tab = open_tab("/")
-  tab.click(test_tabs.role(:tab, "Dilutions"))
+  tab = open_page(at: "Dilutions")
   tab.type("Source of Brilliant Blue, 0.002 g/L", "From the 0.005 g/L solution")
   tab.click("Save to a file")
   expect tab.downloads()[0].name == "practice-practical.json"
@@ -41,7 +42,7 @@ test "a saved file opens in another browser, with its choices" {
 fn printouts(tab: BrowserTab) -> Text {
   ["Order", "Preparation"]
     .map(shown => {
-      tab.click(test_tabs.role(:tab, shown))
+      show(tab, shown)
       tab.texts(css(".printout")).join("")
     })
     .join("")
@@ -51,7 +52,7 @@ test "the sample's jar is used once it's chosen, after a reload and in another b
   set_time_limit(3m)
   tab = open_tab("/")
   expect total(tab) == "€289.50" and not printouts(tab).contains("solid")
-  tab.click(test_tabs.role(:tab, "Dilutions"))
+  show(tab, "Dilutions")
   tab.type("Source of Citric acid, 0.1 mol/L", "From the jar")
   tab.click("Save to a file")
 
@@ -65,7 +66,7 @@ test "the sample's jar is used once it's chosen, after a reload and in another b
       "Weigh 21.014 g of the solid into a 1000 mL flask, dissolve it, and add water to the mark."
     )
     expect browser.is_visible("7.5 L, and more for washing")
-    browser.click(test_tabs.role(:tab, "Order"))
+    show(browser, "Order")
     expect browser.texts(css(".solids td")).filter(cell => cell != "") == [
       "Citric acid, solid (100% pure, 210.14 g/mol)",
       "21.014 g",
@@ -176,7 +177,7 @@ test "a file that an earlier release saved with a repeated name opens, and says 
   expect tab.texts(css(".task:first-child .portions li"))
     == ["Acid, 0.1 mol/L burette 50 mL", "Acid (2), 1 % 2 mL"]
   expect total(tab) == "$233.50"
-  tab.click(test_tabs.role(:tab, "Shelf"))
+  show(tab, "Shelf")
   expect tab.is_visible("burette (2)")
 }
 
@@ -199,8 +200,7 @@ test "an exam opens from a file just as it loads from the browser, or from neith
 }
 
 test "every tab is drawn again without a fault when the whole exam is replaced under it" {
-  tab = open_small_exam()
-  tab.click(test_tabs.role(:tab, each("Tasks", "Dilutions", "Order", "Preparation", "Shelf")))
+  tab = open_small_exam(at: each("Tasks", "Dilutions", "Order", "Preparation", "Shelf"))
   before = tab.texts(css("main"))
   tab.click("Start over")
   tab.click("Start from the sample")

@@ -1,6 +1,6 @@
 // What the number fields accept, and what they say when they refuse an entry.
 import test_tabs { BrowserTab, css, open_tab, role }
-import ./helpers { enter, open_small_exam, open_with, small_exam_with_jar, total }
+import ./helpers { enter, open_page, open_small_exam, open_with, small_exam_with_jar, total }
 
 with test_tabs
 
@@ -16,8 +16,7 @@ test "a number that's refused is told what's accepted" {
 }
 
 test "a comma in a price or a volume is a decimal mark, unless it could be read both ways" {
-  tab = open_tab("/")
-  tab.click(role(:tab, "Shelf"))
+  tab = open_page(at: "Shelf")
   enter(tab, "Price of Starch, 1 %", "1,250")
   expect total(tab) == "€289.50" and tab.value("Price of Starch, 1 %") == "6.20"
   enter(tab, "Price of Starch, 1 %", "2,50")
@@ -75,8 +74,7 @@ fn Field.enter(self, tab: BrowserTab, text: Str) -> Text? {
 
 fn Field.open(self) -> BrowserTab {
   if @button == "Edit Titration" { return open_small_exam() }
-  tab = open_with(small_exam_with_jar())
-  tab.click(role(:tab, "Shelf"))
+  tab = open_with(small_exam_with_jar(), at: "Shelf")
   tab
 }
 

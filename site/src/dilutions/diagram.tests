@@ -1,7 +1,8 @@
 import json
-import test_tabs { BrowserTab, css, role }
+import test_tabs { BrowserTab, css }
 import ../helpers {
-  enter, open_carbonate, open_small_exam, open_thiosulfate, open_with, stocked_exam, total,
+  enter, open_carbonate, open_page, open_small_exam, open_thiosulfate, open_with, show,
+  stocked_exam, total,
 }
 import ../rules/exam { Exam }
 import ../rules/lab { Lab }
@@ -13,14 +14,8 @@ import ../rules/units { Concentration }
 
 with test_tabs
 
-fn open_dilutions() -> BrowserTab {
-  tab = open_small_exam()
-  tab.click(role(:tab, "Dilutions"))
-  tab
-}
-
 test "each solution branches from its source, with what it draws and the flasks it fills" {
-  tab = open_dilutions()
+  tab = open_small_exam(at: "Dilutions")
   expect tab.texts(css(".family h2")) == ["Dye", "Acid"]
   expect tab.texts(css(".stock :is(b, small)"))
     == ["1 %", "from the store", "2 mol/L", "buy 2 × 25 mL"]
@@ -33,8 +28,7 @@ test "each solution branches from its source, with what it draws and the flasks 
 }
 
 test "each opened bottle has a tree of its own" {
-  tab = open_with(stocked_exam)
-  tab.click(role(:tab, "Dilutions"))
+  tab = open_with(stocked_exam, at: "Dilutions")
   expect tab.texts(css(".stock :is(b, small), .pipe, .solution h3")).join(" | ")
     == "2 mol/L | buy 1 × 100 mL | 62.5 | 0.5 mol/L | "
       + "0.1 mol/L | buy 2 × 250 mL | 310 | 0.1 mol/L | 25 | 0.01 mol/L | "
@@ -43,7 +37,7 @@ test "each opened bottle has a tree of its own" {
 }
 
 test "the shares of a solution add up to its flasks, and the bar is drawn to match" {
-  tab = open_dilutions()
+  tab = open_small_exam(at: "Dilutions")
   acid = ".family:last-child .tree > .branches > li > .solution"
   expect tab.texts(css("{acid} .shares li"))
     == ["Attempts 750", "Rinsing 100", "Repeats 150", "Dilutions 15", "Left over 35"]
@@ -57,8 +51,7 @@ fn shares_of(tab: BrowserTab, solution: Str) -> List<Text> {
 }
 
 test "the pipette's rinse is in the dilutions' share, and isn't left over or on a branch" {
-  tab = test_tabs.open_tab("/")
-  tab.click(role(:tab, "Dilutions"))
+  tab = open_page(at: "Dilutions")
   intermediate = "Ascorbic acid, 0.05 mol/L"
   expect shares_of(tab, intermediate) == ["Dilutions 105", "Left over 145"]
   expect tab.attribute(css(".intermediate .bar .dilutions"), "style")?.contains("42%") == true
@@ -74,15 +67,14 @@ test "the pipette's rinse is in the dilutions' share, and isn't left over or on 
 }
 
 test "allowing a steeper step does away with the intermediate" {
-  tab = open_dilutions()
+  tab = open_small_exam(at: "Dilutions")
   enter(tab, "Steepest dilution", "100")
   expect tab.count(css(".intermediate")) == 0
   expect tab.texts(css(".pipe")) == ["52.5", "10", "24", "2.5"]
 }
 
 test "a solution can be made from another, which then grows to cover it" {
-  tab = test_tabs.open_tab("/")
-  tab.click(role(:tab, "Dilutions"))
+  tab = open_page(at: "Dilutions")
   picker = "Source of Brilliant Blue, 0.002 g/L"
   expect tab.texts(css(".family:first-child .pipe")) == ["5", "20", "12.5", "5"]
 
@@ -101,7 +93,7 @@ test "a long chain of dilutions isn't cut off" {
   tab.click("Edit Kinetics")
   tab.type("Strength of solution 2", "0.000002")
   tab.click("Save")
-  tab.click(role(:tab, "Dilutions"))
+  show(tab, "Dilutions")
   for width in [390, 900, 1280, 1700] {
     tab.resize(width, 900)
     expect not tab.overflows_horizontally(css(".family:first-child"))
@@ -110,7 +102,7 @@ test "a long chain of dilutions isn't cut off" {
 }
 
 fn trees(tab: BrowserTab) -> Text {
-  tab.click(role(:tab, "Dilutions"))
+  show(tab, "Dilutions")
   tab.texts(css(".stock :is(b, small), .pipe, .solution h3")).join(" | ")
 }
 
@@ -123,11 +115,11 @@ test "a jar is drawn with its solutions, and with the grams for all their flasks
 
 test "a weighed solution can be chosen as a source, for as long as there's a jar" {
   tab = open_carbonate()
-  tab.click(role(:tab, "Dilutions"))
+  show(tab, "Dilutions")
   tab.type("Source of Carbonate, 0.01 mol/L", "From the 0.5 mol/L solution")
   expect trees(tab)
     == "Solid | buy 1 × 100 g | 13.249 g | 0.5 mol/L | 2 | 0.01 mol/L | 0.106 g | 0.001 mol/L"
-  tab.click(role(:tab, "Preparation"))
+  show(tab, "Preparation")
   expect tab.texts(css(".gather li")) == ["Carbonate, solid (100% pure, 105.99 g/mol) 13.355 g"]
     and total(tab) == "$5.00"
   expect tab.texts(css(".jobs li:first-child p")) == [
@@ -135,7 +127,7 @@ test "a weighed solution can be chosen as a source, for as long as there's a jar
     "Keep back 7 mL for the dilutions below. That includes a pipette rinse of 5 mL.",
   ]
 
-  tab.click(role(:tab, "Shelf"))
+  show(tab, "Shelf")
   tab.click(css("tr:has([aria-label$='solid in store']) [aria-label='Edit Carbonate']"))
   tab.click("Remove the jar")
   tab.click("Save")
@@ -149,7 +141,7 @@ test "a weighed solution can be chosen as a source, for as long as there's a jar
 
 test "the jar holds as a choice only while the balance can weigh the solution" {
   tab = open_carbonate()
-  tab.click(role(:tab, "Dilutions"))
+  show(tab, "Dilutions")
   tab.type("Source of Carbonate, 0.01 mol/L", "From the jar")
   expect total(tab) == "$5.00"
 
@@ -181,7 +173,7 @@ fn open_chain(length: Int, is_weighed: Bool = false) -> BrowserTab {
 
   // Asking about layout moves the test to Chromium, whose stack is the one that matters.
   expect not tab.overflows_horizontally(css("html"))
-  tab.click(role(:tab, "Dilutions"))
+  show(tab, "Dilutions")
   tab
 }
 

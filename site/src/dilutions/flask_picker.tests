@@ -1,5 +1,5 @@
-import test_tabs { BrowserTab, css, open_blank_tab, open_tab, role }
-import ../helpers { enter, open_carbonate, open_file, open_pouring, open_small_exam, total }
+import test_tabs { BrowserTab, css, open_blank_tab, open_tab }
+import ../helpers { enter, open_carbonate, open_file, open_pouring, open_small_exam, show, total }
 import ../rules/shelf { Chemical, Stock }
 
 with test_tabs
@@ -7,7 +7,7 @@ with test_tabs
 const iodine = "Iodine, 0.005 mol/L"
 
 fn pick(tab: BrowserTab, solution: Str, size: Str) {
-  tab.click(role(:tab, "Dilutions"))
+  show(tab, "Dilutions")
   tab.type("Flask for {solution}", size)
 }
 
@@ -19,19 +19,19 @@ fn sample_with(solution: Str, size: Str) -> BrowserTab {
 
 // The text of some parts of a solution's box on Dilutions.
 fn shown(tab: BrowserTab, solution: Str, parts: Str = ".flasks, .set-aside") -> List<Text> {
-  tab.click(role(:tab, "Dilutions"))
+  show(tab, "Dilutions")
   tab.texts(css(".solution:has([aria-label$=' {solution}']) :is({parts})"))
 }
 
 fn recipe(tab: BrowserTab, solution: Str) -> List<Text> {
-  tab.click(role(:tab, "Preparation"))
+  show(tab, "Preparation")
   at = tab.texts(css(".jobs h4")).find_where(it => it.starts_with(solution)) else panic("it's made")
   tab.texts(css(".jobs li:nth-child({at + 1}) p"))
 }
 
 // What the order needs of a stock or a solid, and what it buys.
 fn ordered(tab: BrowserTab, name: Str) -> (Text, Text) {
-  tab.click(role(:tab, "Order"))
+  show(tab, "Order")
   cells = tab.texts(css(".order td")).filter(cell => cell != "")
   at = cells.find(name) else panic("it's on the order")
   (cells[at + 1], cells[at + 3])
@@ -68,7 +68,7 @@ test "a pick is followed, after a reload, after its chemical is saved and in ano
   tab.reload()
   expect_iodine_in_500s(tab)
 
-  tab.click(role(:tab, "Shelf"))
+  show(tab, "Shelf")
   tab.click("Edit Iodine")
   tab.click("Save")
   expect_iodine_in_500s(tab)
@@ -151,7 +151,7 @@ test "a pick stays when the source changes" {
   tab = sample_with(citric, "250 mL")
   expect recipe(tab, citric)[0]
     == "Measure 50 mL of the 0.5 mol/L stock into each of 4 flasks of 250 mL, and add water to the mark."
-  tab.click(role(:tab, "Dilutions"))
+  show(tab, "Dilutions")
   tab.type("Source of {citric}", "From the jar")
   expect recipe(tab, citric)[0]
     == "Weigh 5.254 g of the solid into each of 4 flasks of 250 mL, dissolve it, and add water to the mark."
@@ -196,7 +196,7 @@ test "a pick is set aside while the stock is poured out as supplied" {
   ]
   solution = "Acid, 0.1 mol/L"
   tab = open_pouring(Chemical { name: "Acid", stocks }, [0.1])
-  tab.click(role(:tab, "Dilutions"))
+  show(tab, "Dilutions")
   tab.type("Source of {solution}", "From the 1 mol/L stock")
   pick(tab, solution, "50 mL")
   tab.type("Source of {solution}", "From the 0.1 mol/L stock")

@@ -1,7 +1,7 @@
 import json
 import random
-import test_tabs { BrowserTab, css, open_tab, role }
-import ../helpers { enter, open_pouring, total }
+import test_tabs { BrowserTab, css, open_tab }
+import ../helpers { enter, open_pouring, show, total }
 import ../rules/exam { Exam }
 import ../rules/routes { Choice }
 import ../rules/shelf { Chemical, Jar, Stock }
@@ -11,7 +11,7 @@ with test_tabs
 const citric = "Citric acid, 0.1 mol/L"
 
 fn choose(tab: BrowserTab, solution: Str, source: Str) {
-  tab.click(role(:tab, "Dilutions"))
+  show(tab, "Dilutions")
   tab.type("Source of {solution}", source)
 }
 
@@ -19,19 +19,19 @@ fn field_of(solution: Str) -> Text { "[aria-label='Source of {solution}']" }
 
 // What a solution's field shows, and then any note about it.
 fn shown(tab: BrowserTab, solution: Str) -> List<Text> {
-  tab.click(role(:tab, "Dilutions"))
+  show(tab, "Dilutions")
   field = field_of(solution)
   tab.texts(css("{field} option:checked, .solution:has({field}) .unused-choice"))
 }
 
 fn recipe(tab: BrowserTab, solution: Str) -> Text {
-  tab.click(role(:tab, "Preparation"))
+  show(tab, "Preparation")
   at = tab.texts(css(".jobs h4")).find_where(it => it.starts_with(solution)) else panic("it's made")
   tab.texts(css(".jobs li:nth-child({at + 1}) p"))[0]
 }
 
 fn edit_citric(tab: BrowserTab) {
-  tab.click(role(:tab, "Shelf"))
+  show(tab, "Shelf")
   tab.click(css("tr:has([aria-label$='solid in store']) [aria-label='Edit Citric acid']"))
 }
 
@@ -91,7 +91,7 @@ fn open_series() -> BrowserTab {
   stocks = [Stock { strength: 0.1, size: 50, price: 2 }, Stock { strength: 1, size: 50, price: 3 }]
   jar = Jar { size: 10, price: 5, molar_mass: 60, dissolves_to: 0.1 }
   tab = open_pouring(Chemical { name: "Acid", stocks, jar }, [0.1, 0.02, 0.004])
-  tab.click(role(:tab, "Dilutions"))
+  show(tab, "Dilutions")
   tab.type("Flask for {series[2]}", "250 mL")
   tab
 }
@@ -109,7 +109,7 @@ test "each field shows just what's been chosen, and Automatic leaves no trace of
   untouched = json.decode<Exam>(tab.stored(:local, "exam") else panic("it's kept")).lab
   for _ in 0..8 {
     solution = series[rng.below(series.size)]
-    tab.click(role(:tab, "Dilutions"))
+    show(tab, "Dilutions")
     options = tab.texts(css("{field_of(solution)} option"))
     if options.is_empty() or rng.below(4) == 0 {
       enter(tab, "Steepest dilution", ["10", "50"][rng.below(2)])

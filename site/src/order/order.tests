@@ -1,25 +1,19 @@
 import csv
-import test_tabs { BrowserTab, css, open_tab, role }
+import test_tabs { BrowserTab, css }
 import ../helpers {
-  enter, open_carbonate, open_pouring, open_small_exam, open_thiosulfate, open_with, small_exam,
-  stocked_exam, total,
+  enter, open_carbonate, open_page, open_pouring, open_small_exam, open_thiosulfate, open_with,
+  show, small_exam, stocked_exam, total,
 }
 import ../rules/shelf { Chemical, Jar }
 
 with test_tabs
-
-fn open_order() -> BrowserTab {
-  tab = open_small_exam()
-  tab.click(role(:tab, "Order"))
-  tab
-}
 
 fn cells(tab: BrowserTab, section: Str) -> Text {
   tab.texts(css(".{section} td")).filter(cell => cell != "").join(" | ")
 }
 
 test "the order has each line that was worked out by hand, and adds up" {
-  tab = open_order()
+  tab = open_small_exam(at: "Order")
   expect cells(tab, "stocks")
     == "Acid, 2 mol/L | 57.5 mL | 10 mL | 2 × 25 mL bottle | $7.50 | $15.00 | "
       + "Dye, 1 % | 34 mL | 40 mL | none | $9.00 | $0.00"
@@ -33,8 +27,7 @@ test "the order has each line that was worked out by hand, and adds up" {
 }
 
 test "every opened bottle is on the order, and so is all that the store covers" {
-  tab = open_with(stocked_exam)
-  tab.click(role(:tab, "Order"))
+  tab = open_with(stocked_exam, at: "Order")
   expect cells(tab, "stocks")
     == "Acid, 0.1 mol/L | 340 mL | 50 mL | 2 × 250 mL bottle | €4.00 | €8.00 | "
       + "Acid, 2 mol/L | 67.5 mL | 0 mL | 1 × 100 mL bottle | €6.00 | €6.00 | "
@@ -52,8 +45,7 @@ test "every opened bottle is on the order, and so is all that the store covers" 
 }
 
 test "the file has every bottle that the total charges for, and no name runs as a formula" {
-  tab = open_with(stocked_exam.replace(`"Test strip"`, `"=1+\"1\""`))
-  tab.click(role(:tab, "Order"))
+  tab = open_with(stocked_exam.replace(`"Test strip"`, `"=1+\"1\""`), at: "Order")
   tab.click("Download CSV")
   expect csv.rows(tab.downloads()[0].text(), ',').map(row => row.join(" | ")) == [
     "Item | Sold as | Quantity | Price (EUR) | Cost (EUR)",
@@ -67,13 +59,13 @@ test "the file has every bottle that the total charges for, and no name runs as 
 }
 
 test "more sittings save glassware, but no consumables" {
-  tab = open_order()
+  tab = open_small_exam(at: "Order")
   enter(tab, "Sittings", "5")
   expect tab.texts(css("h3")) == ["Stock solutions $15.00", "Glassware $30.00", "Consumables $8.50"]
 }
 
 test "the file has only what's to be bought" {
-  tab = open_order()
+  tab = open_small_exam(at: "Order")
   tab.click("Download CSV")
   expect tab.downloads().map(file => file.name) == ["mock-exam-order.csv"]
   expect tab.downloads()[0].text().trim().lines()[1..] == [
@@ -87,7 +79,7 @@ test "the file has only what's to be bought" {
 test "an order that lacks a solution can't be downloaded, since the file wouldn't say so" {
   tab = open_small_exam()
   tab.click("Brine")
-  tab.click(role(:tab, "Order"))
+  show(tab, "Order")
   expect tab.is_disabled("Download CSV")
 }
 
@@ -95,19 +87,18 @@ test "with no task picked, the order says what to do" {
   tab = open_small_exam()
   tab.click("Titration")
   tab.click("Kinetics")
-  tab.click(role(:tab, "Order"))
+  show(tab, "Order")
   expect tab.is_visible("Pick a task, and this will fill in.")
 }
 
 test "the sample orders a second bottle of peroxide, to rinse the pipette with" {
-  tab = open_tab("/")
-  tab.click(role(:tab, "Order"))
+  tab = open_page(at: "Order")
   stocks = cells(tab, "stocks")
   expect stocks.contains("peroxide, 3 % | 255 mL | 0 mL | 2 × 250 mL bottle | €2.90 | €5.80")
   expect stocks.contains("Calcium chloride, 1 mol/L | 30 mL | 100 mL | none")
   expect total(tab) == "€289.50"
 
-  tab.click(role(:tab, "Preparation"))
+  show(tab, "Preparation")
   gathered = tab.texts(css(".gather li"))
   expect gathered.has("Hydrogen peroxide, 3 % 255 mL")
   expect gathered.has("Calcium chloride, 1 mol/L 30 mL")
@@ -121,9 +112,8 @@ test "the sample orders a second bottle of peroxide, to rinse the pipette with" 
 }
 
 test "each printout says that its stocks include the rinse, but only if one does" {
-  tab = open_small_exam()
-  printout = role(:tab, each("Order", "Preparation"))
-  tab.click(printout)
+  printout = each("Order", "Preparation")
+  tab = open_small_exam(at: printout)
   expect tab.texts(css(".printout .rinse-note")) == [
     "The volumes needed include a pipette rinse of 5 mL for each stock that's measured into a flask.",
   ]
@@ -134,7 +124,7 @@ test "each printout says that its stocks include the rinse, but only if one does
   // That leaves only stocks that are poured out.
   poured = open_with(small_exam.replace(`"strength": 0.1,`, `"strength": 2,`))
   poured.click("Kinetics")
-  poured.click(printout)
+  show(poured, printout)
   expect poured.has_text(css(".printout"), "700 mL")
   expect not poured.has_text(css(".printout"), "pipette rinse")
 }
@@ -146,9 +136,9 @@ test "whole jars are bought for the rounded masses, less what's in store" {
     ("56.121", "none | $6.00 | $0.00"),
   )
   tab = open_thiosulfate()
-  tab.click(role(:tab, "Shelf"))
+  show(tab, "Shelf")
   enter(tab, "Thiosulfate, solid in store", in_store)
-  tab.click(role(:tab, "Order"))
+  show(tab, "Order")
   expect cells(tab, "solids")
     == "Thiosulfate, solid (99.5% pure, 248.18 g/mol) | 56.121 g | {in_store} g | {bought}"
   expect bought.ends_with(" {total(tab)}") and tab.count(css(".stocks, .rinse-note")) == 0
@@ -156,7 +146,7 @@ test "whole jars are bought for the rounded masses, less what's in store" {
 
 test "a bottle and a jar of one chemical are both in the total and the file" {
   tab = open_carbonate()
-  tab.click(role(:tab, "Order"))
+  show(tab, "Order")
   expect cells(tab, "stocks")
     == "Carbonate, 0.1 mol/L | 15 mL | 0 mL | 1 × 500 mL bottle | $12.00 | $12.00"
   expect cells(tab, "solids")
@@ -174,24 +164,23 @@ test "a bottle and a jar of one chemical are both in the total and the file" {
 
 // The exam's one jar has this name on the order, in its file and under Gather.
 fn expect_jar(tab: BrowserTab, name: Str, needed: Str) {
-  tab.click(role(:tab, "Order"))
+  show(tab, "Order")
   expect cells(tab, "solids").starts_with("{name} | {needed} | ")
   tab.click("Download CSV")
   file = tab.downloads().last() else panic("it's downloaded")
   expect csv.rows(file.text(), ',').any(row => row[0] == name)
-  tab.click(role(:tab, "Preparation"))
+  show(tab, "Preparation")
   expect tab.texts(css(".gather li")).has("{name} {needed}")
 }
 
 test "a jar is named with the purity and the molar mass that its weighings are for" {
   set_time_limit(3m)
-  tab = open_tab("/")
-  tab.click(role(:tab, "Dilutions"))
+  tab = open_page(at: "Dilutions")
   tab.type("Source of Citric acid, 0.1 mol/L", "From the jar")
   expect_jar(tab, "Citric acid, solid (100% pure, 210.14 g/mol)", "21.014 g")
   expect total(tab) == "€283.90"
 
-  tab.click(role(:tab, "Shelf"))
+  show(tab, "Shelf")
   tab.click(css("tr:has([aria-label$='solid in store']) [aria-label='Edit Citric acid']"))
   tab.type("Purity", "99.5")
   tab.type("Molar mass", "192.12")

@@ -1,8 +1,8 @@
 // That the order hides nothing, in any window and on paper.
 import json
 import random { Rng }
-import test_tabs { BrowserTab, css, open_tab, role }
-import ../helpers { enter, open_with }
+import test_tabs { BrowserTab, css }
+import ../helpers { enter, open_page, open_with, show }
 import ../rules/exam { Exam }
 import ../rules/lab { Lab }
 import ../rules/plan
@@ -17,7 +17,7 @@ const boxes = "html, .printout, .printout :is(header, p, h3, [role=region], td)"
 
 // At 904 the side panel leaves the least room. A4 paper has about 718 between its margins.
 fn expect_all_shown(tab: BrowserTab) {
-  tab.click(role(:tab, "Order"))
+  show(tab, "Order")
   for width in [360, 820, 904, 1024, 1180, 1240, 1280, 1920] {
     tab.resize(width, 900)
     expect not tab.overflows_horizontally(css(boxes))
@@ -29,8 +29,7 @@ fn expect_all_shown(tab: BrowserTab) {
 }
 
 fn sample_in(currency: Str) -> BrowserTab {
-  tab = open_tab("/")
-  tab.click(role(:tab, "Shelf"))
+  tab = open_page(at: "Shelf")
   enter(tab, "Currency", currency)
   tab
 }
@@ -47,7 +46,7 @@ test "so do the sample's own lines, and its jar's" {
   set_time_limit(3m)
   tab = sample_in(each("EUR", "CHF"))
   if each(false, true) {
-    tab.click(role(:tab, "Dilutions"))
+    show(tab, "Dilutions")
     tab.type("Source of Citric acid, 0.1 mol/L", "From the jar")
   }
 

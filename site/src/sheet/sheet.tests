@@ -1,16 +1,10 @@
-import test_tabs { BrowserTab, css, open_tab, role }
-import ../helpers { enter, open_small_exam, open_with, stocked_exam }
+import test_tabs { css, role }
+import ../helpers { enter, open_page, open_small_exam, open_with, show, stocked_exam }
 
 with test_tabs
 
-fn open_sheet() -> BrowserTab {
-  tab = open_small_exam()
-  tab.click(role(:tab, "Preparation"))
-  tab
-}
-
 test "the sheet says what to gather" {
-  tab = open_sheet()
+  tab = open_small_exam(at: "Preparation")
   expect tab.texts(css(".gather li")) == ["Dye, 1 % 34 mL", "Acid, 2 mol/L 57.5 mL"]
 
   // The water is 45 + 225 + 997.5 + 490 mL.
@@ -19,7 +13,7 @@ test "the sheet says what to gather" {
 }
 
 test "each solution comes after its source, with its recipe" {
-  tab = open_sheet()
+  tab = open_small_exam(at: "Preparation")
   expect tab.texts(css(".jobs :is(h4, p)")) == [
     "Dye, 1 % 24 mL",
     "Pour out 24 mL of the 1 % stock, just as it comes.",
@@ -39,8 +33,7 @@ test "each solution comes after its source, with its recipe" {
 }
 
 test "every opened bottle is gathered, and each solution names the one that it comes from" {
-  tab = open_with(stocked_exam)
-  tab.click(role(:tab, "Preparation"))
+  tab = open_with(stocked_exam, at: "Preparation")
   expect tab.texts(css(".gather li")) == [
     "Acid, 2 mol/L 67.5 mL",
     "Acid, 0.1 mol/L 340 mL",
@@ -66,7 +59,7 @@ test "every opened bottle is gathered, and each solution names the one that it c
 }
 
 test "with only tiny flasks, it fills many, and warns of an aliquot that's too small" {
-  tab = open_sheet()
+  tab = open_small_exam(at: "Preparation")
   expect tab.count(css(".jobs .danger")) == 0
   for size in [25, 50, 250, 500, 1000] { tab.click("{size} mL flask") }
   expect tab.is_visible(
@@ -80,7 +73,7 @@ test "with only tiny flasks, it fills many, and warns of an aliquot that's too s
 }
 
 test "a bench gets each task's portions with their rinses, and its pieces" {
-  tab = open_sheet()
+  tab = open_small_exam(at: "Preparation")
   expect tab.is_visible("Set out 5 benches")
   expect tab.texts(css(".bench :is(h4, li)")) == [
     "Titration",
@@ -103,7 +96,7 @@ test "a bench gets each task's portions with their rinses, and its pieces" {
 }
 
 test "each rinse goes only to the solutions that are measured that way" {
-  tab = open_sheet()
+  tab = open_small_exam(at: "Preparation")
   enter(tab, "Burette rinse", "20")
   enter(tab, "Pipette rinse", "1.5")
   expect tab.texts(css(".bench b")).filter(amount => amount.ends_with("mL"))
@@ -111,7 +104,7 @@ test "each rinse goes only to the solutions that are measured that way" {
 }
 
 test "the heading says who comes to the sittings" {
-  tab = open_sheet()
+  tab = open_small_exam(at: "Preparation")
   tab.type("Who comes", "Everyone sits every time")
   expect tab.is_visible("Mock exam · 10 students at each of 2 sittings")
   enter(tab, "Sittings", "1")
@@ -121,7 +114,7 @@ test "the heading says who comes to the sittings" {
 test "a printout has the sheet and any shortfall, but none of the controls" {
   tab = open_small_exam()
   tab.click("Brine")
-  tab.click(role(:tab, "Preparation"))
+  show(tab, "Preparation")
   controls = ["Students", "Exam title", "Print", role(:tab, "Order")]
   expect controls.all(control => tab.is_visible(control))
 
@@ -131,8 +124,7 @@ test "a printout has the sheet and any shortfall, but none of the controls" {
 }
 
 test "what's kept back includes the pipette's rinse, and says so if there is one" {
-  tab = open_tab("/")
-  tab.click(role(:tab, "Preparation"))
+  tab = open_page(at: "Preparation")
   expect tab.is_visible(
     "Keep back 42.5 mL for the dilutions below. That includes a pipette rinse of 5 mL."
   )

@@ -1,6 +1,6 @@
 // The recipes and reports for solutions that come from a jar.
-import test_tabs { BrowserTab, css, role }
-import ../helpers { enter, open_carbonate, open_pouring, open_thiosulfate, total }
+import test_tabs { BrowserTab, css }
+import ../helpers { enter, open_carbonate, open_pouring, open_thiosulfate, show, total }
 import ../rules/shelf { Chemical, Jar, Stock, Unit }
 import ../rules/units { Strength }
 
@@ -11,7 +11,7 @@ fn dye(dissolves_to: Strength, unit: Unit = :grams_per_liter) -> Chemical {
 }
 
 fn recipes(tab: BrowserTab) -> List<Text> {
-  tab.click(role(:tab, "Preparation"))
+  show(tab, "Preparation")
   tab.texts(css(".jobs p"))
 }
 

@@ -1,6 +1,7 @@
-import test_tabs { BrowserTab, css, open_tab, role }
+import test_tabs { BrowserTab, css, role }
 import ../helpers {
-  changed_elsewhere, enter, open_shelf, open_small_exam, open_with, small_exam, stocked_exam, total,
+  changed_elsewhere, enter, open_page, open_small_exam, open_with, show, small_exam, stocked_exam,
+  total,
 }
 
 with test_tabs
@@ -12,7 +13,7 @@ fn fill_bottle(tab: BrowserTab, number: Int, strength: Str, size: Str, price: St
 }
 
 test "a stock's price and what's in store go straight to the total" {
-  tab = open_shelf()
+  tab = open_small_exam(at: "Shelf")
   expect tab.texts(css(".chemicals tbody tr:has(input) td"))[..3] == ["Acid", "2 mol/L", "25 mL"]
   enter(tab, "Price of Acid, 2 mol/L", "10")
   expect total(tab) == "$238.50"
@@ -25,7 +26,7 @@ test "a stock's price and what's in store go straight to the total" {
 test "a stronger bottle mends a shortfall" {
   tab = open_small_exam()
   tab.click("Brine")
-  tab.click(role(:tab, "Shelf"))
+  show(tab, "Shelf")
   tab.click("Edit Salt")
   expect tab.value("Strength of bottle 1") == "0.5"
   tab.click("Add a bottle")
@@ -37,7 +38,7 @@ test "a stronger bottle mends a shortfall" {
 }
 
 test "taking away the only bottle is reported, and doesn't fall back on anything else" {
-  tab = open_shelf()
+  tab = open_small_exam(at: "Shelf")
   tab.click("Edit Acid")
   tab.click("Remove bottle 1")
   tab.click("Save")
@@ -49,7 +50,7 @@ test "taking away the only bottle is reported, and doesn't fall back on anything
 }
 
 test "a bottle that's half filled in, or has another's strength, isn't saved" {
-  tab = open_shelf()
+  tab = open_small_exam(at: "Shelf")
   tab.click("New chemical")
   tab.type("Name", "Sugar")
   fill_bottle(tab, 1, "1", "100", "2")
@@ -70,7 +71,7 @@ test "a bottle that's half filled in, or has another's strength, isn't saved" {
 }
 
 test "a chemical can't take another's name, and Cancel leaves it as it was" {
-  tab = open_shelf()
+  tab = open_small_exam(at: "Shelf")
   tab.click("Edit Salt")
   enter(tab, "Name", "ACID")
   expect tab.is_visible("“ACID” is already on the shelf.")
@@ -79,18 +80,17 @@ test "a chemical can't take another's name, and Cancel leaves it as it was" {
 }
 
 test "a chemical can't be deleted while even an unpicked task uses it" {
-  tab = open_shelf()
+  tab = open_small_exam(at: "Shelf")
   tab.click("Delete Salt")
   expect tab.is_visible("“Salt” can't be deleted while it's used in “Brine”.")
 }
 
 test "saving a chemical as it stands keeps its store, its color and its chosen sources" {
-  tab = open_tab("/")
-  tab.click(role(:tab, "Dilutions"))
+  tab = open_page(at: "Dilutions")
   tab.type("Source of Brilliant Blue, 0.002 g/L", "From the 0.005 g/L solution")
   before = tab.stored(:local, "exam")
 
-  tab.click(role(:tab, "Shelf"))
+  show(tab, "Shelf")
   for name in ["Brilliant Blue", "Calcium chloride"] {
     tab.click("Edit {name}")
     tab.click("Save")
@@ -101,7 +101,7 @@ test "saving a chemical as it stands keeps its store, its color and its chosen s
 
 // The browser lets a space through a required field.
 test "a bottle with only a space in a field isn't dropped from the shelf" {
-  tab = open_shelf()
+  tab = open_small_exam(at: "Shelf")
   for field in ["Strength", "Size", "Price"] {
     tab.click("Edit Acid")
     tab.type("{field} of bottle 1", " ")
@@ -114,17 +114,15 @@ test "a bottle with only a space in a field isn't dropped from the shelf" {
 }
 
 test "a price that's changed in place goes to that bottle alone" {
-  tab = open_with(stocked_exam)
-  tab.click(role(:tab, "Shelf"))
+  tab = open_with(stocked_exam, at: "Shelf")
   expect tab.count(css(".chemicals tbody tr:has(input)")) == 5
   enter(tab, "Price of Acid, 0.1 mol/L", "5")
   expect total(tab) == "€43.25" and tab.value("Price of Acid, 2 mol/L") == "6.00"
 }
 
 test "of two tabs that add one name at the same time, only the first does" {
-  first = open_shelf()
-  second = open_tab("/")
-  second.click(role(:tab, "Shelf"))
+  first = open_small_exam(at: "Shelf")
+  second = open_page(at: "Shelf")
   for tab in [first, second] {
     tab.click("New chemical")
     tab.type("Name", "Sugar")
@@ -137,10 +135,9 @@ test "of two tabs that add one name at the same time, only the first does" {
 }
 
 test "an open editor doesn't put back a price that another tab has changed, until it's told to" {
-  tab = open_shelf()
+  tab = open_small_exam(at: "Shelf")
   tab.click("Edit Acid")
-  other = open_tab("/")
-  other.click(role(:tab, "Shelf"))
+  other = open_page(at: "Shelf")
   enter(other, "Price of Acid, 2 mol/L", "10")
 
   enter(tab, "Formula", "HCl")
@@ -150,7 +147,7 @@ test "an open editor doesn't put back a price that another tab has changed, unti
 }
 
 test "a price that's changed in place doesn't put back a store that this tab never saw change" {
-  tab = open_shelf()
+  tab = open_small_exam(at: "Shelf")
   tab.store(:local, "exam", small_exam.replace(`"in_store": 10`, `"in_store": 30`), is_heard: false)
   enter(tab, "Price of Acid, 2 mol/L", "10")
   expect tab.value("Acid, 2 mol/L in store") == "30.00"
@@ -158,15 +155,14 @@ test "a price that's changed in place doesn't put back a store that this tab nev
 }
 
 test "a name that's pasted with characters that can't be seen is still taken" {
-  tab = open_with(small_exam.replace(`"Acid"`, `"Citric acid"`))
-  tab.click(role(:tab, "Shelf"))
+  tab = open_with(small_exam.replace(`"Acid"`, `"Citric acid"`), at: "Shelf")
   tab.click("Edit Salt")
   enter(tab, "Name", each("Citric\u{a0}acid", "Citric acid\u{200b}", "Cit\u{ad}ric acid"))
   expect tab.count(css("dialog .alert", showing: "is already on the shelf")) == 1
 }
 
 test "a name that can't be seen is no name" {
-  tab = open_shelf()
+  tab = open_small_exam(at: "Shelf")
   tab.click("Edit Salt")
   enter(tab, "Name", "\u{200e}")
   expect tab.texts(css("dialog .alert")) == ["Give it a name."]

@@ -1,10 +1,10 @@
-import test_tabs { css, open_tab, role }
-import ../helpers { changed_elsewhere, enter, open_shelf, small_exam, total }
+import test_tabs { css, role }
+import ../helpers { changed_elsewhere, enter, open_page, open_small_exam, small_exam, total }
 
 with test_tabs
 
 test "a price, a count in store and the currency go straight to the total" {
-  tab = open_shelf()
+  tab = open_small_exam(at: "Shelf")
   enter(tab, "Price of Burette", "20")
   expect total(tab) == "$163.50"
   enter(tab, "Burette in store", "12")
@@ -15,7 +15,7 @@ test "a price, a count in store and the currency go straight to the total" {
 }
 
 test "an item that's made a consumable is counted for every attempt" {
-  tab = open_shelf()
+  tab = open_small_exam(at: "Shelf")
   tab.click("Edit Burette")
   tab.type("Kind", "Consumable, used once")
   tab.type("Pieces in a pack", "10")
@@ -28,7 +28,7 @@ test "an item that's made a consumable is counted for every attempt" {
 }
 
 test "new equipment needs a price, and a name of its own" {
-  tab = open_shelf()
+  tab = open_small_exam(at: "Shelf")
   tab.click("New equipment")
   tab.type("Name", "Funnel")
   tab.click("Save")
@@ -50,7 +50,7 @@ test "new equipment needs a price, and a name of its own" {
 }
 
 test "only equipment that no task uses can be deleted" {
-  tab = open_shelf()
+  tab = open_small_exam(at: "Shelf")
   tab.click("Delete Stand")
   expect tab.count("Edit Stand") == 0
   tab.click("Undo")
@@ -62,7 +62,7 @@ test "only equipment that no task uses can be deleted" {
 }
 
 test "saving an item as it stands changes nothing" {
-  tab = open_shelf()
+  tab = open_small_exam(at: "Shelf")
   for name in ["Burette", "Filter paper"] {
     tab.click("Edit {name}")
     tab.click("Save")
@@ -72,10 +72,9 @@ test "saving an item as it stands changes nothing" {
 }
 
 test "an open editor doesn't put back a count that another tab has changed, until it's told to" {
-  tab = open_shelf()
+  tab = open_small_exam(at: "Shelf")
   tab.click("Edit Burette")
-  other = open_tab("/")
-  other.click(role(:tab, "Shelf"))
+  other = open_page(at: "Shelf")
   enter(other, "Burette in store", "0")
 
   enter(tab, "Price of a pack", "20")
@@ -85,7 +84,7 @@ test "an open editor doesn't put back a count that another tab has changed, unti
 }
 
 test "a price that's changed in place doesn't put back a count that this tab never saw change" {
-  tab = open_shelf()
+  tab = open_small_exam(at: "Shelf")
   tab.store(:local, "exam", small_exam.replace(`"in_store": 3`, `"in_store": 9`), is_heard: false)
   enter(tab, "Price of Burette", "20")
   expect tab.value("Burette in store") == "9"
@@ -96,14 +95,14 @@ test "a price that's changed in place doesn't put back a count that this tab nev
 
 // The browser lets a space through a required field.
 test "an item with only a space for its price says why it isn't saved" {
-  tab = open_shelf()
+  tab = open_small_exam(at: "Shelf")
   tab.click("Edit Burette")
   enter(tab, "Price of a pack", " ")
   expect tab.texts(css("dialog .alert")) == ["Fill in the pieces in a pack, and its price."]
 }
 
 test "a number in the editor is below its label's words, and as wide as the label" {
-  tab = open_shelf()
+  tab = open_small_exam(at: "Shelf")
   tab.click("Edit Burette")
   label = tab.bounding_box(css("dialog label:has([inputmode=decimal])"))
   field = tab.bounding_box(css("dialog [inputmode=decimal]"))

@@ -1,13 +1,7 @@
-import test_tabs { BrowserTab, css, role }
-import ../helpers { enter, open_shelf, open_with, small_exam_with_jar }
+import test_tabs { BrowserTab, css }
+import ../helpers { enter, open_small_exam, open_with, show, small_exam_with_jar }
 
 with test_tabs
-
-fn open_salt() -> BrowserTab {
-  tab = open_with(small_exam_with_jar())
-  tab.click(role(:tab, "Shelf"))
-  tab
-}
 
 fn entries(tab: BrowserTab) -> List<Text> {
   [
@@ -16,7 +10,7 @@ fn entries(tab: BrowserTab) -> List<Text> {
 }
 
 test "a jar with no molar mass isn't saved in mol/L, and is in g/L" {
-  tab = open_shelf()
+  tab = open_small_exam(at: "Shelf")
   tab.click("New chemical")
   tab.type("Name", "Sugar")
   tab.click("Remove bottle 1")
@@ -41,14 +35,14 @@ test "a jar with no molar mass isn't saved in mol/L, and is in g/L" {
 }
 
 test "a jar with only a space in a field isn't dropped from the shelf" {
-  tab = open_salt()
+  tab = open_with(small_exam_with_jar(), at: "Shelf")
   tab.click("Edit Salt")
   enter(tab, each("Size of the jar", "Price of the jar", "Purity", "Dissolves to"), " ")
   expect tab.texts(css("dialog .alert")) == ["Fill in the jar, or remove it."]
 }
 
 test "a jar is changed on the shelf and in the editor, and removed, and Undo brings it back" {
-  tab = open_salt()
+  tab = open_with(small_exam_with_jar(), at: "Shelf")
   enter(tab, "Price of Salt, solid", "4.5")
   enter(tab, "Salt, solid in store", "6.121")
   tab.click("Edit Salt")
@@ -60,13 +54,13 @@ test "a jar is changed on the shelf and in the editor, and removed, and Undo bri
 
   tab.click("Undo")
   tab.reload()
-  tab.click(role(:tab, "Shelf"))
+  show(tab, "Shelf")
   tab.click("Edit Salt")
   expect entries(tab) == ["250", "4.50", "6.121", "99.5", "58.44", "5"]
 }
 
 test "a jar and a bottle each have a row, and a change to one leaves the other as it was" {
-  tab = open_salt()
+  tab = open_with(small_exam_with_jar(), at: "Shelf")
   tab.click("Edit Salt")
   tab.click("Add a bottle")
   for field in ["Strength", "Size", "Price"] { tab.type("{field} of bottle 1", "2") }
@@ -82,7 +76,7 @@ test "a jar and a bottle each have a row, and a change to one leaves the other a
 }
 
 test "Escape asks before it drops a change to the jar" {
-  tab = open_salt()
+  tab = open_with(small_exam_with_jar(), at: "Shelf")
   tab.click("Edit Salt")
   tab.type("Molar mass", "58.5")
   tab.press("escape")

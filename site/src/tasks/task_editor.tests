@@ -1,5 +1,5 @@
 import test_tabs { BrowserTab, css, open_tab, role }
-import ../helpers { changed_elsewhere, open_small_exam, open_with, small_exam, total }
+import ../helpers { changed_elsewhere, open_page, open_small_exam, open_with, small_exam, total }
 
 with test_tabs
 
@@ -102,8 +102,7 @@ test "a task isn't saved with an item that another tab has just deleted" {
   tab.click("Add equipment")
   tab.type("Kind of item 1", "Stand")
 
-  other = open_tab("/")
-  other.click(role(:tab, "Shelf"))
+  other = open_page(at: "Shelf")
   other.click("Delete Stand")
   tab.click("Save")
   expect tab.is_visible(role(:dialog)) and tab.count(css(".task:last-child .pieces li")) == 0

@@ -1,3 +1,4 @@
+// What the page tests share: first the steps, then what they read back, and then the exams.
 import json
 import test_tabs { BrowserTab, css, open_blank_tab, open_tab, role }
 import ./rules/exam { Exam }
@@ -16,6 +17,27 @@ pub fn enter(tab: BrowserTab, field: Str, text: Str) {
   tab.press("enter")
 }
 
+pub fn open_file(tab: BrowserTab, text: Str) {
+  tab.add_file("exam.json", "application/json", text.bytes)
+  tab.type(css("input[type=file]"), "exam.json")
+}
+
+pub fn choose_source(tab: BrowserTab, solution: Str, source: Str) {
+  show(tab, "Dilutions")
+  tab.type("Source of {solution}", source)
+}
+
+pub fn pick_flask(tab: BrowserTab, solution: Str, size: Str) {
+  show(tab, "Dilutions")
+  tab.type("Flask for {solution}", size)
+}
+
+// Opens a chemical's editor from its jar's row. Each of its bottles has a button of the same name.
+pub fn edit_jar(tab: BrowserTab, chemical: Str) {
+  show(tab, "Shelf")
+  tab.click(css("tr:has([aria-label$='solid in store']) [aria-label='Edit {chemical}']"))
+}
+
 // Tabs as far as the control `last`, and names every text field in the element `within`.
 pub fn text_fields(tab: BrowserTab, within: Str, last: Str) -> List<Text> {
   fields = "{within} input:not([type])"
@@ -30,6 +52,54 @@ pub fn text_fields(tab: BrowserTab, within: Str, last: Str) -> List<Text> {
 }
 
 pub fn total(tab: BrowserTab) -> Text { tab.texts(css("#total")).join("") }
+
+// The text of some parts of a solution's box on Dilutions. The box is found by its fields' labels.
+pub fn in_box(tab: BrowserTab, solution: Str, parts: Str) -> List<Text> {
+  show(tab, "Dilutions")
+  tab.texts(css(".solution:has([aria-label$=' {solution}']) :is({parts})"))
+}
+
+// The sentences of one solution's recipe.
+pub fn recipe(tab: BrowserTab, solution: Str) -> List<Text> {
+  show(tab, "Preparation")
+  at = tab.texts(css(".jobs h4")).find_where(it => it.starts_with(solution)) else panic("it's made")
+  tab.texts(css(".jobs li:nth-child({at + 1}) p"))
+}
+
+// The sentences of every recipe, from the top of the sheet.
+pub fn all_recipes(tab: BrowserTab) -> List<Text> {
+  show(tab, "Preparation")
+  tab.texts(css(".jobs p"))
+}
+
+// A line of the order, as it's shown.
+pub data OrderRow { name: Text, needed: Text, in_store: Text, order: Text, price: Text, cost: Text }
+
+// `section` is "stocks", "solids", "glassware" or "consumables".
+pub fn order_rows(tab: BrowserTab, section: Str) -> List<OrderRow> {
+  // On paper there are no tabs to press.
+  if tab.is_visible(role(:tab, "Order")) { show(tab, "Order") }
+  cells = tab.texts(css(".order.{section} td")).filter(cell => cell != "")
+  cells.chunks(6).map(row => {
+    [name, needed, in_store, order, price, cost] = row else panic("a row has six cells")
+    OrderRow { name, needed, in_store, order, price, cost }
+  })
+}
+
+pub fn order_row(tab: BrowserTab, section: Str, name: Str) -> OrderRow {
+  order_rows(tab, section).first_where(row => row.name == name) else panic("“{name}” isn't ordered")
+}
+
+// All of a section's cells, with a bar between each and the next.
+pub fn order_cells(tab: BrowserTab, section: Str) -> Text {
+  order_rows(tab, section)
+    .map(row => [row.name, row.needed, row.in_store, row.order, row.price, row.cost].join(" | "))
+    .join(" | ")
+}
+
+pub fn kept_in(tab: BrowserTab) -> Exam {
+  json.decode<Exam>(tab.stored(:local, "exam") else panic("an exam is kept"))
+}
 
 // Opens the page on the sample, or on whatever another tab has saved, and goes to the tab `at`.
 pub fn open_page(at: Str) -> BrowserTab {
@@ -58,11 +128,6 @@ pub fn open_with(saved: Str, at: Str? = none) -> BrowserTab {
   tab.visit("/")
   if at is some(label) { show(tab, label) }
   tab
-}
-
-pub fn open_file(tab: BrowserTab, text: Str) {
-  tab.add_file("exam.json", "application/json", text.bytes)
-  tab.type(css("input[type=file]"), "exam.json")
 }
 
 // The small exam's salt has a jar in place of its bottle. Only "Brine" uses it, which isn't picked.

@@ -5,7 +5,7 @@ import csv
 import json
 import random { Rng }
 import test_tabs { BrowserTab, css }
-import ./helpers { open_with, show, total }
+import ./helpers { open_with, order_rows, show, total }
 import ./rules/exam { Exam }
 import ./rules/lab { Lab }
 import ./rules/settings { Dispenser, Settings }
@@ -43,7 +43,6 @@ fn rehearse(exam: Exam) {
   made = follow_recipes(tab, exam, gathered, solids)
   left = serve_students(tab, exam, made)
 
-  show(tab, "Order")
   bought = buy_bottles(tab, exam, gathered) + buy_jars(tab, exam, solids) + buy_equipment(tab, exam)
   check_total(tab, bought)
   check_picks(tab, exam, left)
@@ -289,13 +288,12 @@ fn check_picks(tab: BrowserTab, exam: Exam, left: Map<Label, Ml>) {
 data Row { name: Text, needed: Text, packs: Int, price: Money, cost: Money }
 
 fn rows_in(tab: BrowserTab, section: Str) -> List<Row> {
-  cells = tab.texts(css(".order.{section} td")).filter(cell => cell != "")
-  rows = cells.chunks(6).map(row => Row {
-    name: row[0],
-    needed: row[1],
-    packs: if row[3] == "none" { 0 } else { count_in(row[3]) },
-    price: money_in(row[4]),
-    cost: money_in(row[5]),
+  rows = order_rows(tab, section).map(row => Row {
+    name: row.name,
+    needed: row.needed,
+    packs: if row.order == "none" { 0 } else { count_in(row.order) },
+    price: money_in(row.price),
+    cost: money_in(row.cost),
   })
 
   expect tab.texts(css(".order.{section} h3")).sum(money_in) == rows.sum(row => row.cost)

@@ -1,12 +1,8 @@
 import json
 import test_tabs { BrowserTab, css, open_tab }
-import ./helpers { enter, open_small_exam, show, text_fields }
+import ./helpers { enter, kept_in, open_small_exam, show, text_fields }
 
 with test_tabs
-
-fn kept_in(tab: BrowserTab) -> Exam {
-  json.decode<Exam>(tab.stored(:local, "exam") else panic("an exam is kept"))
-}
 
 // Saves a new title as another tab would. A tab that's frozen at the time doesn't hear of it.
 fn retitle_elsewhere(tab: BrowserTab, title: Str, is_heard: Bool) {

@@ -1,7 +1,5 @@
 import test_tabs { BrowserTab, css, open_blank_tab, open_tab }
-import ./helpers {
-  enter, open_file, open_page, open_small_exam, open_with, show, small_exam, total,
-}
+import ./helpers { choose_source, enter, open_file, open_page, open_small_exam, open_with, order_cells, show, small_exam, total }
 
 with test_tabs
 
@@ -52,8 +50,7 @@ test "the sample's jar is used once it's chosen, after a reload and in another b
   set_time_limit(3m)
   tab = open_tab("/")
   expect total(tab) == "€289.50" and not printouts(tab).contains("solid")
-  show(tab, "Dilutions")
-  tab.type("Source of Citric acid, 0.1 mol/L", "From the jar")
+  choose_source(tab, "Citric acid, 0.1 mol/L", "From the jar")
   tab.click("Save to a file")
 
   other = open_tab("/", browser: "colleague")
@@ -66,15 +63,8 @@ test "the sample's jar is used once it's chosen, after a reload and in another b
       "Weigh 21.014 g of the solid into a 1000 mL flask, dissolve it, and add water to the mark."
     )
     expect browser.is_visible("7.5 L, and more for washing")
-    show(browser, "Order")
-    expect browser.texts(css(".solids td")).filter(cell => cell != "") == [
-      "Citric acid, solid (100% pure, 210.14 g/mol)",
-      "21.014 g",
-      "0 g",
-      "1 × 100 g jar",
-      "€4.60",
-      "€4.60",
-    ]
+    expect order_cells(browser, "solids")
+      == "Citric acid, solid (100% pure, 210.14 g/mol) | 21.014 g | 0 g | 1 × 100 g jar | €4.60 | €4.60"
   }
 }
 

@@ -1,9 +1,6 @@
 import json
 import test_tabs { BrowserTab, css }
-import ../helpers {
-  enter, open_carbonate, open_page, open_small_exam, open_thiosulfate, open_with, show,
-  stocked_exam, total,
-}
+import ../helpers { choose_source, edit_jar, enter, in_box, open_carbonate, open_page, open_small_exam, open_thiosulfate, open_with, show, stocked_exam, total }
 import ../rules/exam { Exam }
 import ../rules/lab { Lab }
 import ../rules/routes { Choice }
@@ -45,24 +42,19 @@ test "the shares of a solution add up to its flasks, and the bar is drawn to mat
   expect tab.attribute(css("{acid} .bar .left_over"), "style")?.contains("3.3%") == true
 }
 
-// The shares of the sample's solution whose flask has this field.
-fn shares_of(tab: BrowserTab, solution: Str) -> List<Text> {
-  tab.texts(css(".solution:has([aria-label='Flask for {solution}']) .shares li"))
-}
-
 test "the pipette's rinse is in the dilutions' share, and isn't left over or on a branch" {
   tab = open_page(at: "Dilutions")
   intermediate = "Ascorbic acid, 0.05 mol/L"
-  expect shares_of(tab, intermediate) == ["Dilutions 105", "Left over 145"]
+  expect in_box(tab, intermediate, ".shares li") == ["Dilutions 105", "Left over 145"]
   expect tab.attribute(css(".intermediate .bar .dilutions"), "style")?.contains("42%") == true
   expect tab.texts(css(".family:has(.intermediate) .pipe")) == ["25", "100"]
-  expect shares_of(tab, "Brilliant Blue, 0.1 g/L")
+  expect in_box(tab, "Brilliant Blue, 0.1 g/L", ".shares li")
     == ["Attempts 24", "Rinsing 60", "Repeats 6", "Dilutions 42.5", "Left over 117.5"]
 
   tab.type("Flask for Ascorbic acid, 0.005 mol/L", "250 mL")
-  expect shares_of(tab, intermediate) == ["Dilutions 80", "Left over 20"]
+  expect in_box(tab, intermediate, ".shares li") == ["Dilutions 80", "Left over 20"]
   enter(tab, "Pipette rinse", "0")
-  expect shares_of(tab, intermediate) == ["Dilutions 50"]
+  expect in_box(tab, intermediate, ".shares li") == ["Dilutions 50"]
   expect tab.texts(css(".intermediate .flasks")) == ["1 × 50 mL"]
 }
 
@@ -115,8 +107,7 @@ test "a jar is drawn with its solutions, and with the grams for all their flasks
 
 test "a weighed solution can be chosen as a source, for as long as there's a jar" {
   tab = open_carbonate()
-  show(tab, "Dilutions")
-  tab.type("Source of Carbonate, 0.01 mol/L", "From the 0.5 mol/L solution")
+  choose_source(tab, "Carbonate, 0.01 mol/L", "From the 0.5 mol/L solution")
   expect trees(tab)
     == "Solid | buy 1 × 100 g | 13.249 g | 0.5 mol/L | 2 | 0.01 mol/L | 0.106 g | 0.001 mol/L"
   show(tab, "Preparation")
@@ -127,8 +118,7 @@ test "a weighed solution can be chosen as a source, for as long as there's a jar
     "Keep back 7 mL for the dilutions below. That includes a pipette rinse of 5 mL.",
   ]
 
-  show(tab, "Shelf")
-  tab.click(css("tr:has([aria-label$='solid in store']) [aria-label='Edit Carbonate']"))
+  edit_jar(tab, "Carbonate")
   tab.click("Remove the jar")
   tab.click("Save")
   expect tab.texts(css(".shortfalls li"))
@@ -141,8 +131,7 @@ test "a weighed solution can be chosen as a source, for as long as there's a jar
 
 test "the jar holds as a choice only while the balance can weigh the solution" {
   tab = open_carbonate()
-  show(tab, "Dilutions")
-  tab.type("Source of Carbonate, 0.01 mol/L", "From the jar")
+  choose_source(tab, "Carbonate, 0.01 mol/L", "From the jar")
   expect total(tab) == "$5.00"
 
   // The largest flask would take 2.12 g.

@@ -1,44 +1,27 @@
 import test_tabs { BrowserTab, css, open_blank_tab, open_tab }
-import ../helpers { enter, open_carbonate, open_file, open_pouring, open_small_exam, show, total }
+import ../helpers {
+  choose_source, enter, in_box, open_carbonate, open_file, open_pouring, open_small_exam, order_row,
+  pick_flask, recipe, show, total,
+}
 import ../rules/shelf { Chemical, Stock }
 
 with test_tabs
 
 const iodine = "Iodine, 0.005 mol/L"
 
-fn pick(tab: BrowserTab, solution: Str, size: Str) {
-  show(tab, "Dilutions")
-  tab.type("Flask for {solution}", size)
-}
-
 fn sample_with(solution: Str, size: Str) -> BrowserTab {
   tab = open_tab("/")
-  pick(tab, solution, size)
+  pick_flask(tab, solution, size)
   tab
 }
 
-// The text of some parts of a solution's box on Dilutions.
-fn shown(tab: BrowserTab, solution: Str, parts: Str = ".flasks, .set-aside") -> List<Text> {
-  show(tab, "Dilutions")
-  tab.texts(css(".solution:has([aria-label$=' {solution}']) :is({parts})"))
-}
-
-fn recipe(tab: BrowserTab, solution: Str) -> List<Text> {
-  show(tab, "Preparation")
-  at = tab.texts(css(".jobs h4")).find_where(it => it.starts_with(solution)) else panic("it's made")
-  tab.texts(css(".jobs li:nth-child({at + 1}) p"))
-}
-
-// What the order needs of a stock or a solid, and what it buys.
-fn ordered(tab: BrowserTab, name: Str) -> (Text, Text) {
-  show(tab, "Order")
-  cells = tab.texts(css(".order td")).filter(cell => cell != "")
-  at = cells.find(name) else panic("it's on the order")
-  (cells[at + 1], cells[at + 3])
+// The flasks that a solution fills, and then any note about its pick.
+fn flasks_and_note(tab: BrowserTab, solution: Str) -> List<Text> {
+  in_box(tab, solution, ".flasks, .set-aside")
 }
 
 fn expect_iodine_in_500s(tab: BrowserTab) {
-  expect shown(tab, iodine, parts: ".flasks, .set-aside, li.left_over, option:checked")
+  expect in_box(tab, iodine, ".flasks, .set-aside, li.left_over, option:checked")
     == ["3 × 500 mL", "Left over 30", "500 mL"]
   expect recipe(tab, iodine) == [
     "Measure 50 mL of the 0.05 mol/L stock into each of 3 flasks of 500 mL, and add water to the mark.",
@@ -49,12 +32,13 @@ fn expect_iodine_in_500s(tab: BrowserTab) {
 
   // The flasks hold 8000 mL, of which 1217.5 mL is aliquots.
   expect tab.is_visible("6.8 L, and more for washing")
-  expect ordered(tab, "Iodine, 0.05 mol/L").0 == "155 mL" and total(tab) == "€289.50"
+  expect order_row(tab, "stocks", "Iodine, 0.05 mol/L").needed == "155 mL"
+    and total(tab) == "€289.50"
 }
 
 test "each solution that's made in flasks has a field, with Automatic and the shelf's sizes" {
   tab = open_small_exam()
-  expect shown(tab, "Dye, 0.1 %", parts: "option")
+  expect in_box(tab, "Dye, 0.1 %", "option")
     == ["Automatic", "50 mL", "250 mL", "500 mL", "1000 mL"]
   expect tab.texts(css(".solution:has([aria-label^='Flask for']) h3"))
     == ["0.1 %", "0.01 %", "0.1 mol/L", "0.002 mol/L"]
@@ -84,10 +68,10 @@ test "a pick stays when the students change, until Automatic forgets it, which c
   set_time_limit(3m)
   tab = sample_with(iodine, "500 mL")
   tab.click("One student more")
-  expect shown(tab, iodine) == ["4 × 500 mL"]
+  expect flasks_and_note(tab, iodine) == ["4 × 500 mL"]
   tab.click("One student fewer")
-  pick(tab, iodine, "Automatic")
-  expect shown(tab, iodine) == ["1 × 2000 mL"]
+  pick_flask(tab, iodine, "Automatic")
+  expect flasks_and_note(tab, iodine) == ["1 × 2000 mL"]
   tab.click("Undo")
   expect_iodine_in_500s(tab)
 }
@@ -96,7 +80,7 @@ test "a pick is set aside while its size is off the shelf" {
   set_time_limit(3m)
   tab = sample_with(iodine, "500 mL")
   tab.click("500 mL flask")
-  expect shown(tab, iodine, parts: ".flasks, .set-aside, option:checked") == [
+  expect in_box(tab, iodine, ".flasks, .set-aside, option:checked") == [
     "1 × 2000 mL",
     "500 mL",
     "Your pick of 500 mL is set aside, because that size isn't on the shelf.",
@@ -108,13 +92,13 @@ test "a pick is set aside while its size is off the shelf" {
 
 test "a pick that's set aside can be forgotten" {
   tab = open_small_exam()
-  pick(tab, "Acid, 0.002 mol/L", "250 mL")
+  pick_flask(tab, "Acid, 0.002 mol/L", "250 mL")
   tab.click("250 mL flask")
-  pick(tab, "Acid, 0.002 mol/L", "Automatic")
-  expect shown(tab, "Acid, 0.002 mol/L", parts: "option, .set-aside")
+  pick_flask(tab, "Acid, 0.002 mol/L", "Automatic")
+  expect in_box(tab, "Acid, 0.002 mol/L", "option, .set-aside")
     == ["Automatic", "50 mL", "500 mL", "1000 mL"]
   tab.click("250 mL flask")
-  expect shown(tab, "Acid, 0.002 mol/L") == ["1 × 500 mL"]
+  expect flasks_and_note(tab, "Acid, 0.002 mol/L") == ["1 × 500 mL"]
 }
 
 test "the intermediate that a picked solution comes from follows it" {
@@ -125,7 +109,7 @@ test "the intermediate that a picked solution comes from follows it" {
     "Measure 10 mL of the 0.5 mol/L stock into a 100 mL flask, and add water to the mark.",
     "This is only for the dilutions below, which take 80 mL. That includes a pipette rinse of 5 mL.",
   ]
-  expect ordered(tab, "Ascorbic acid, 0.5 mol/L").0 == "15 mL"
+  expect order_row(tab, "stocks", "Ascorbic acid, 0.5 mol/L").needed == "15 mL"
 }
 
 test "an intermediate's picked flasks cover the pipette's rinse" {
@@ -135,14 +119,15 @@ test "an intermediate's picked flasks cover the pipette's rinse" {
     "Combine the flasks, and mix well.",
     "This is only for the dilutions below, which take 105 mL. That includes a pipette rinse of 5 mL.",
   ]
-  expect ordered(tab, "Ascorbic acid, 0.5 mol/L").0 == "25 mL"
+  expect order_row(tab, "stocks", "Ascorbic acid, 0.5 mol/L").needed == "25 mL"
 }
 
 test "a flask that's larger than it need be can take another bottle" {
   tab = sample_with("Potassium iodide, 0.1 mol/L", "2000 mL")
   expect recipe(tab, "Potassium iodide, 0.1 mol/L")
     == ["Measure 400 mL of the 0.5 mol/L stock into a 2000 mL flask, and add water to the mark."]
-  expect ordered(tab, "Potassium iodide, 0.5 mol/L") == ("405 mL", "2 × 250 mL bottle")
+  iodide = order_row(tab, "stocks", "Potassium iodide, 0.5 mol/L")
+  expect (iodide.needed, iodide.order) == ("405 mL", "2 × 250 mL bottle")
   expect total(tab) == "€308.20"
 }
 
@@ -151,19 +136,18 @@ test "a pick stays when the source changes" {
   tab = sample_with(citric, "250 mL")
   expect recipe(tab, citric)[0]
     == "Measure 50 mL of the 0.5 mol/L stock into each of 4 flasks of 250 mL, and add water to the mark."
-  show(tab, "Dilutions")
-  tab.type("Source of {citric}", "From the jar")
+  choose_source(tab, citric, "From the jar")
   expect recipe(tab, citric)[0]
     == "Weigh 5.254 g of the solid into each of 4 flasks of 250 mL, dissolve it, and add water to the mark."
-  expect ordered(tab, "Citric acid, solid (100% pure, 210.14 g/mol)").0 == "21.016 g"
-    and total(tab) == "€283.90"
+  jar = order_row(tab, "solids", "Citric acid, solid (100% pure, 210.14 g/mol)")
+  expect jar.needed == "21.016 g" and total(tab) == "€283.90"
 }
 
 test "a pick is set aside while there'd be too little to weigh, and the jar is still the source" {
   weak = "Carbonate, 0.001 mol/L"
   tab = open_carbonate()
-  pick(tab, weak, "100 mL")
-  expect shown(tab, weak, parts: ".flasks, .set-aside, option:checked") == [
+  pick_flask(tab, weak, "100 mL")
+  expect in_box(tab, weak, ".flasks, .set-aside, option:checked") == [
     "1 × 1000 mL",
     "Automatic",
     "100 mL",
@@ -171,21 +155,21 @@ test "a pick is set aside while there'd be too little to weigh, and the jar is s
   ]
   expect recipe(tab, weak)[0].starts_with("Weigh 0.106 g of the solid")
   enter(tab, "Smallest weighing", "0.01")
-  expect shown(tab, weak) == ["1 × 100 mL"]
+  expect flasks_and_note(tab, weak) == ["1 × 100 mL"]
 }
 
 test "a pick is set aside while its aliquot is under 1 mL, unless there's no larger flask" {
   acid = Chemical { name: "Acid", stocks: [Stock { strength: 1, size: 100, price: 1 }] }
   tab = open_pouring(acid, [0.02])
   tab.click("25 mL flask")
-  pick(tab, "Acid, 0.02 mol/L", "25 mL")
-  expect shown(tab, "Acid, 0.02 mol/L") == [
+  pick_flask(tab, "Acid, 0.02 mol/L", "25 mL")
+  expect flasks_and_note(tab, "Acid, 0.02 mol/L") == [
     "1 × 100 mL",
     "Your pick of 25 mL is set aside, because each flask would take under 1 mL, which is too little to measure well.",
   ]
 
   for size in [50, 100, 250, 500, 1000, 2000] { tab.click("{size} mL flask") }
-  expect shown(tab, "Acid, 0.02 mol/L") == ["4 × 25 mL"]
+  expect flasks_and_note(tab, "Acid, 0.02 mol/L") == ["4 × 25 mL"]
   expect recipe(tab, "Acid, 0.02 mol/L").last()?.starts_with("That's too little") == true
 }
 
@@ -196,26 +180,25 @@ test "a pick is set aside while the stock is poured out as supplied" {
   ]
   solution = "Acid, 0.1 mol/L"
   tab = open_pouring(Chemical { name: "Acid", stocks }, [0.1])
-  show(tab, "Dilutions")
-  tab.type("Source of {solution}", "From the 1 mol/L stock")
-  pick(tab, solution, "50 mL")
-  tab.type("Source of {solution}", "From the 0.1 mol/L stock")
+  choose_source(tab, solution, "From the 1 mol/L stock")
+  pick_flask(tab, solution, "50 mL")
+  choose_source(tab, solution, "From the 0.1 mol/L stock")
   expect not tab.is_visible("Flask for {solution}")
-  expect shown(tab, solution) == [
+  expect flasks_and_note(tab, solution) == [
     "As supplied",
     "Your pick of 50 mL is set aside, because the stock is poured out as supplied.",
   ]
 
-  tab.type("Source of {solution}", "From the 1 mol/L stock")
-  expect shown(tab, solution) == ["2 × 50 mL"]
+  choose_source(tab, solution, "From the 1 mol/L stock")
+  expect flasks_and_note(tab, solution) == ["2 × 50 mL"]
 }
 
 test "two tabs' picks are both kept" {
   tab = open_small_exam()
   other = open_tab("/")
-  pick(tab, "Acid, 0.1 mol/L", "500 mL")
-  pick(other, "Acid, 0.002 mol/L", "50 mL")
-  expect shown(tab, "Acid, 0.1 mol/L") + shown(tab, "Acid, 0.002 mol/L")
+  pick_flask(tab, "Acid, 0.1 mol/L", "500 mL")
+  pick_flask(other, "Acid, 0.002 mol/L", "50 mL")
+  expect flasks_and_note(tab, "Acid, 0.1 mol/L") + flasks_and_note(tab, "Acid, 0.002 mol/L")
     == ["3 × 500 mL", "6 × 50 mL"]
 }
 
@@ -223,6 +206,6 @@ test "a size is picked in a language whose decimal mark is a comma" {
   tab = open_blank_tab()
   tab.set_language("de")
   tab.visit("/")
-  pick(tab, iodine, "250 mL")
-  expect shown(tab, iodine) == ["6 × 250 mL"]
+  pick_flask(tab, iodine, "250 mL")
+  expect flasks_and_note(tab, iodine) == ["6 × 250 mL"]
 }

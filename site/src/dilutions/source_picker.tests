@@ -1,8 +1,6 @@
-import json
 import random
-import test_tabs { BrowserTab, css, open_tab }
-import ../helpers { enter, open_pouring, show, total }
-import ../rules/exam { Exam }
+import test_tabs { BrowserTab, open_tab }
+import ../helpers { choose_source, edit_jar, enter, in_box, kept_in, open_pouring, pick_flask, recipe, total }
 import ../rules/routes { Choice }
 import ../rules/shelf { Chemical, Jar, Stock }
 
@@ -10,33 +8,15 @@ with test_tabs
 
 const citric = "Citric acid, 0.1 mol/L"
 
-fn choose(tab: BrowserTab, solution: Str, source: Str) {
-  show(tab, "Dilutions")
-  tab.type("Source of {solution}", source)
-}
+const field = "[aria-label^='Source of']"
 
-fn field_of(solution: Str) -> Text { "[aria-label='Source of {solution}']" }
-
-// What a solution's field shows, and then any note about it.
-fn shown(tab: BrowserTab, solution: Str) -> List<Text> {
-  show(tab, "Dilutions")
-  field = field_of(solution)
-  tab.texts(css("{field} option:checked, .solution:has({field}) .unused-choice"))
-}
-
-fn recipe(tab: BrowserTab, solution: Str) -> Text {
-  show(tab, "Preparation")
-  at = tab.texts(css(".jobs h4")).find_where(it => it.starts_with(solution)) else panic("it's made")
-  tab.texts(css(".jobs li:nth-child({at + 1}) p"))[0]
-}
-
-fn edit_citric(tab: BrowserTab) {
-  show(tab, "Shelf")
-  tab.click(css("tr:has([aria-label$='solid in store']) [aria-label='Edit Citric acid']"))
+// What a solution's field shows, and then any note about its choice.
+fn field_and_note(tab: BrowserTab, solution: Str) -> List<Text> {
+  in_box(tab, solution, "{field} option:checked, .unused-choice")
 }
 
 fn dissolve_to(tab: BrowserTab, strength: Str) {
-  edit_citric(tab)
+  edit_jar(tab, "Citric acid")
   tab.type("Dissolves to", strength)
   tab.click("Save")
 }
@@ -44,14 +24,14 @@ fn dissolve_to(tab: BrowserTab, strength: Str) {
 test "a choice shows even if Automatic would give the same, until Automatic forgets it" {
   set_time_limit(3m)
   tab = open_tab("/")
-  expect shown(tab, citric) == ["Automatic"]
-  choose(tab, citric, "From the jar")
-  choose(tab, citric, "From the 0.5 mol/L stock")
-  expect shown(tab, citric) == ["From the 0.5 mol/L stock"]
+  expect field_and_note(tab, citric) == ["Automatic"]
+  choose_source(tab, citric, "From the jar")
+  choose_source(tab, citric, "From the 0.5 mol/L stock")
+  expect field_and_note(tab, citric) == ["From the 0.5 mol/L stock"]
   tab.reload()
-  expect shown(tab, citric) == ["From the 0.5 mol/L stock"]
+  expect field_and_note(tab, citric) == ["From the 0.5 mol/L stock"]
 
-  edit_citric(tab)
+  edit_jar(tab, "Citric acid")
   tab.click("Add a bottle")
   tab.type("Strength of bottle 2", "0.1")
   tab.type("Size of bottle 2", "1000")
@@ -60,28 +40,28 @@ test "a choice shows even if Automatic would give the same, until Automatic forg
   tab.click("Save")
   expect total(tab) == "€289.50"
 
-  choose(tab, citric, "Automatic")
-  expect shown(tab, citric) == ["Automatic"] and total(tab) == "€279.30"
-  expect recipe(tab, citric).ends_with("of the 0.1 mol/L stock, just as it comes.")
+  choose_source(tab, citric, "Automatic")
+  expect field_and_note(tab, citric) == ["Automatic"] and total(tab) == "€279.30"
+  expect recipe(tab, citric)[0].ends_with("of the 0.1 mol/L stock, just as it comes.")
   tab.click("Undo")
-  expect shown(tab, citric) == ["From the 0.5 mol/L stock"] and total(tab) == "€289.50"
+  expect field_and_note(tab, citric) == ["From the 0.5 mol/L stock"] and total(tab) == "€289.50"
 }
 
 test "a choice that's set aside still shows, and forgetting it leaves the flask alone" {
   set_time_limit(3m)
   from_stock = "Measure 50 mL of the 0.5 mol/L stock into each of 4 flasks of 250 mL, and add water to the mark."
   tab = open_tab("/")
-  choose(tab, citric, "From the jar")
-  tab.type("Flask for {citric}", "250 mL")
+  choose_source(tab, citric, "From the jar")
+  pick_flask(tab, citric, "250 mL")
   dissolve_to(tab, "0.05")
-  expect recipe(tab, citric) == from_stock and total(tab) == "€289.50"
-  expect shown(tab, citric)
+  expect recipe(tab, citric)[0] == from_stock and total(tab) == "€289.50"
+  expect field_and_note(tab, citric)
     == ["From the jar", "Your choice of the jar is set aside while this can't be made from it."]
 
-  choose(tab, citric, "Automatic")
+  choose_source(tab, citric, "Automatic")
   dissolve_to(tab, "2")
-  expect recipe(tab, citric) == from_stock and total(tab) == "€289.50"
-  expect shown(tab, citric) == ["Automatic"]
+  expect recipe(tab, citric)[0] == from_stock and total(tab) == "€289.50"
+  expect field_and_note(tab, citric) == ["Automatic"]
 }
 
 // Each of these has at least two sources, until the steepest dilution is lowered.
@@ -91,57 +71,55 @@ fn open_series() -> BrowserTab {
   stocks = [Stock { strength: 0.1, size: 50, price: 2 }, Stock { strength: 1, size: 50, price: 3 }]
   jar = Jar { size: 10, price: 5, molar_mass: 60, dissolves_to: 0.1 }
   tab = open_pouring(Chemical { name: "Acid", stocks, jar }, [0.1, 0.02, 0.004])
-  show(tab, "Dilutions")
-  tab.type("Flask for {series[2]}", "250 mL")
+  pick_flask(tab, series[2], "250 mL")
   tab
 }
 
 // `source` is in the field's words, as in "From the jar".
 fn is_made_from(tab: BrowserTab, solution: Str, source: Str) -> Bool {
   named = if source == "From the jar" { "of the solid" } else { source.replace("From", "of") }
-  recipe(tab, solution).contains(named)
+  recipe(tab, solution)[0].contains(named)
 }
 
 test "each field shows just what's been chosen, and Automatic leaves no trace of what was tried" {
   set_time_limit(5m)
   var rng = random.new(each(0..12)), chosen = Map<Text, Text>()
   tab = open_series()
-  untouched = json.decode<Exam>(tab.stored(:local, "exam") else panic("it's kept")).lab
+  untouched = kept_in(tab).lab
   for _ in 0..8 {
     solution = series[rng.below(series.size)]
-    show(tab, "Dilutions")
-    options = tab.texts(css("{field_of(solution)} option"))
+    options = in_box(tab, solution, "{field} option")
     if options.is_empty() or rng.below(4) == 0 {
       enter(tab, "Steepest dilution", ["10", "50"][rng.below(2)])
       enter(tab, "Smallest weighing", ["0.1", "5"][rng.below(2)])
     } else {
       chosen[solution] = options[rng.below(options.size)]
-      choose(tab, solution, chosen[solution])
+      choose_source(tab, solution, chosen[solution])
     }
 
     for other in series {
-      field = shown(tab, other)
+      shown = field_and_note(tab, other)
       if chosen.get(other) is some(source) and source != "Automatic" {
-        expect field[0] == source and (field.size == 1) == is_made_from(tab, other, source)
+        expect shown[0] == source and (shown.size == 1) == is_made_from(tab, other, source)
       } else {
-        expect field == ["Automatic"] or field.is_empty()
+        expect shown == ["Automatic"] or shown.is_empty()
       }
     }
   }
 
   for solution, source in chosen {
-    if source != "Automatic" { choose(tab, solution, "Automatic") }
+    if source != "Automatic" { choose_source(tab, solution, "Automatic") }
   }
 
-  expect json.decode<Exam>(tab.stored(:local, "exam") else panic("it's kept")).lab == untouched
+  expect kept_in(tab).lab == untouched
 }
 
 test "of a file's several choices for one solution, the field shows the one that's followed" {
   stocks = [Stock { strength: 0.5, size: 50, price: 2 }, Stock { strength: 1, size: 50, price: 3 }]
   choices = [Choice { strength: 0.1, source: :jar }, Choice { strength: 0.1, source: :stock(1) }]
   tab = open_pouring(Chemical { name: "Acid", stocks, choices }, [0.1])
-  expect shown(tab, series[0]) == ["From the 1 mol/L stock"]
-  choose(tab, series[0], "Automatic")
-  expect shown(tab, series[0]) == ["Automatic"]
+  expect field_and_note(tab, series[0]) == ["From the 1 mol/L stock"]
+  choose_source(tab, series[0], "Automatic")
+  expect field_and_note(tab, series[0]) == ["Automatic"]
   expect is_made_from(tab, series[0], "From the 0.5 mol/L stock")
 }

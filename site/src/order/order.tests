@@ -1,24 +1,20 @@
 import csv
 import test_tabs { BrowserTab, css }
 import ../helpers {
-  enter, open_carbonate, open_page, open_pouring, open_small_exam, open_thiosulfate, open_with,
-  show, small_exam, stocked_exam, total,
+  edit_jar, enter, open_carbonate, open_page, open_pouring, open_small_exam, open_thiosulfate,
+  open_with, order_cells, show, small_exam, stocked_exam, total,
 }
 import ../rules/shelf { Chemical, Jar }
 
 with test_tabs
 
-fn cells(tab: BrowserTab, section: Str) -> Text {
-  tab.texts(css(".{section} td")).filter(cell => cell != "").join(" | ")
-}
-
 test "the order has each line that was worked out by hand, and adds up" {
   tab = open_small_exam(at: "Order")
-  expect cells(tab, "stocks")
+  expect order_cells(tab, "stocks")
     == "Acid, 2 mol/L | 57.5 mL | 10 mL | 2 × 25 mL bottle | $7.50 | $15.00 | "
       + "Dye, 1 % | 34 mL | 40 mL | none | $9.00 | $0.00"
-  expect cells(tab, "glassware") == "Burette | 10 | 3 | 7 × single | $30.00 | $210.00"
-  expect cells(tab, "consumables") == "Filter paper | 36 | 0 | 2 × pack of 25 | $4.25 | $8.50"
+  expect order_cells(tab, "glassware") == "Burette | 10 | 3 | 7 × single | $30.00 | $210.00"
+  expect order_cells(tab, "consumables") == "Filter paper | 36 | 0 | 2 × pack of 25 | $4.25 | $8.50"
   expect tab.texts(css("h3"))
     == ["Stock solutions $15.00", "Glassware $210.00", "Consumables $8.50"]
   expect tab.texts(css(".grand-total")) == ["Total $233.50"]
@@ -28,15 +24,15 @@ test "the order has each line that was worked out by hand, and adds up" {
 
 test "every opened bottle is on the order, and so is all that the store covers" {
   tab = open_with(stocked_exam, at: "Order")
-  expect cells(tab, "stocks")
+  expect order_cells(tab, "stocks")
     == "Acid, 0.1 mol/L | 340 mL | 50 mL | 2 × 250 mL bottle | €4.00 | €8.00 | "
       + "Acid, 2 mol/L | 67.5 mL | 0 mL | 1 × 100 mL bottle | €6.00 | €6.00 | "
       + "Base, 0.2 g/L | 130 mL | 0 mL | 2 × 100 mL bottle | €3.50 | €7.00 | "
       + "Base, 1 g/L | 40 mL | 500 mL | none | €9.00 | €0.00"
-  expect cells(tab, "glassware")
+  expect order_cells(tab, "glassware")
     == "Beaker | 6 | 6 | none | €11.00 | €0.00 | "
       + "Pipette, 10 mL | 3 | 0 | 3 × single | €5.50 | €16.50"
-  expect cells(tab, "consumables")
+  expect order_cells(tab, "consumables")
     == "Gloves | 16 | 100 | none | €8.00 | €0.00 | "
       + "Test strip | 16 | 1 | 3 × pack of 5 | €1.25 | €3.75"
   expect tab.texts(css("h3, .grand-total"))
@@ -93,7 +89,7 @@ test "with no task picked, the order says what to do" {
 
 test "the sample orders a second bottle of peroxide, to rinse the pipette with" {
   tab = open_page(at: "Order")
-  stocks = cells(tab, "stocks")
+  stocks = order_cells(tab, "stocks")
   expect stocks.contains("peroxide, 3 % | 255 mL | 0 mL | 2 × 250 mL bottle | €2.90 | €5.80")
   expect stocks.contains("Calcium chloride, 1 mol/L | 30 mL | 100 mL | none")
   expect total(tab) == "€289.50"
@@ -138,18 +134,16 @@ test "whole jars are bought for the rounded masses, less what's in store" {
   tab = open_thiosulfate()
   show(tab, "Shelf")
   enter(tab, "Thiosulfate, solid in store", in_store)
-  show(tab, "Order")
-  expect cells(tab, "solids")
+  expect order_cells(tab, "solids")
     == "Thiosulfate, solid (99.5% pure, 248.18 g/mol) | 56.121 g | {in_store} g | {bought}"
   expect bought.ends_with(" {total(tab)}") and tab.count(css(".stocks, .rinse-note")) == 0
 }
 
 test "a bottle and a jar of one chemical are both in the total and the file" {
   tab = open_carbonate()
-  show(tab, "Order")
-  expect cells(tab, "stocks")
+  expect order_cells(tab, "stocks")
     == "Carbonate, 0.1 mol/L | 15 mL | 0 mL | 1 × 500 mL bottle | $12.00 | $12.00"
-  expect cells(tab, "solids")
+  expect order_cells(tab, "solids")
     == "Carbonate, solid (100% pure, 105.99 g/mol) | 5.406 g | 0 g | 1 × 100 g jar | $5.00 | $5.00"
   expect tab.texts(css("h3, .grand-total"))
     == ["Stock solutions $12.00", "Solids $5.00", "Total $17.00"]
@@ -164,8 +158,7 @@ test "a bottle and a jar of one chemical are both in the total and the file" {
 
 // The exam's one jar has this name on the order, in its file and under Gather.
 fn expect_jar(tab: BrowserTab, name: Str, needed: Str) {
-  show(tab, "Order")
-  expect cells(tab, "solids").starts_with("{name} | {needed} | ")
+  expect order_cells(tab, "solids").starts_with("{name} | {needed} | ")
   tab.click("Download CSV")
   file = tab.downloads().last() else panic("it's downloaded")
   expect csv.rows(file.text(), ',').any(row => row[0] == name)
@@ -180,8 +173,7 @@ test "a jar is named with the purity and the molar mass that its weighings are f
   expect_jar(tab, "Citric acid, solid (100% pure, 210.14 g/mol)", "21.014 g")
   expect total(tab) == "€283.90"
 
-  show(tab, "Shelf")
-  tab.click(css("tr:has([aria-label$='solid in store']) [aria-label='Edit Citric acid']"))
+  edit_jar(tab, "Citric acid")
   tab.type("Purity", "99.5")
   tab.type("Molar mass", "192.12")
   tab.click("Save")

@@ -2,7 +2,7 @@
 import json
 import random { Rng }
 import test_tabs { BrowserTab, css }
-import ../helpers { enter, open_page, open_with, show }
+import ../helpers { choose_source, enter, open_page, open_with, order_row, show }
 import ../rules/exam { Exam }
 import ../rules/lab { Lab }
 import ../rules/plan
@@ -39,16 +39,14 @@ test "a price and a cost in rupiah show whole" {
   tab = sample_in("IDR")
   enter(tab, "Price of Hydrogen peroxide, 3 %", "149300")
   expect_all_shown(tab)
-  expect tab.texts(css(".stocks tr:nth-of-type(5) td"))[4..] == ["IDR 149,300.00", "IDR 298,600.00"]
+  peroxide = order_row(tab, "stocks", "Hydrogen peroxide, 3 %")
+  expect (peroxide.price, peroxide.cost) == ("IDR 149,300.00", "IDR 298,600.00")
 }
 
 test "so do the sample's own lines, and its jar's" {
   set_time_limit(3m)
   tab = sample_in(each("EUR", "CHF"))
-  if each(false, true) {
-    show(tab, "Dilutions")
-    tab.type("Source of Citric acid, 0.1 mol/L", "From the jar")
-  }
+  if each(false, true) { choose_source(tab, "Citric acid, 0.1 mol/L", "From the jar") }
 
   expect_all_shown(tab)
 }

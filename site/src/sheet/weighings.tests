@@ -1,6 +1,6 @@
 // The recipes and reports for solutions that come from a jar.
-import test_tabs { BrowserTab, css }
-import ../helpers { enter, open_carbonate, open_pouring, open_thiosulfate, show, total }
+import test_tabs { css }
+import ../helpers { all_recipes, enter, open_carbonate, open_pouring, open_thiosulfate, total }
 import ../rules/shelf { Chemical, Jar, Stock, Unit }
 import ../rules/units { Strength }
 
@@ -8,11 +8,6 @@ with test_tabs
 
 fn dye(dissolves_to: Strength, unit: Unit = :grams_per_liter) -> Chemical {
   Chemical { name: "Dye", unit, jar: Jar { size: 10, price: 3, dissolves_to } }
-}
-
-fn recipes(tab: BrowserTab) -> List<Text> {
-  show(tab, "Preparation")
-  tab.texts(css(".jobs p"))
 }
 
 fn weigh(grams: Str, flask: Int) -> Text {
@@ -29,7 +24,7 @@ fn only_for(ml: Str) -> Text {
 
 test "each flask is weighed for separately, and counts as water in full" {
   tab = open_thiosulfate()
-  expect recipes(tab)
+  expect all_recipes(tab)
     == [weigh("49.885", 2000), weigh("6.236", 250), "Combine the flasks, and mix well."]
   expect tab.texts(css(".gather dt")) == ["Solids", "Flasks to fill", "Deionized water"]
   expect tab.texts(css(".gather dd")) == [
@@ -42,31 +37,32 @@ test "each flask is weighed for separately, and counts as water in full" {
 test "what's gathered is the sum of the rounded masses, for every flask of a size" {
   tab = open_thiosulfate()
   for size in [100, 250, 500, 1000, 2000] { tab.click("{size} mL flask") }
-  expect recipes(tab)[0]
+  expect all_recipes(tab)[0]
     == "Weigh 1.247 g of the solid into each of 44 flasks of 50 mL, dissolve it, and add water to the mark."
   expect tab.texts(css(".gather li")) == ["Thiosulfate, solid (99.5% pure, 248.18 g/mol) 54.868 g"]
 }
 
 test "a larger flask is used if the mass, before rounding, would be under the smallest weighing" {
   tab = open_pouring(dye(10), [0.4])
-  expect recipes(tab) == [weigh("0.1", 250)]
+  expect all_recipes(tab) == [weigh("0.1", 250)]
   enter(tab, "Smallest weighing", "0.01")
-  expect recipes(tab) == [weigh("0.04", 100)]
+  expect all_recipes(tab) == [weigh("0.04", 100)]
 
-  expect recipes(open_pouring(dye(10), [0.399])) == [weigh("0.2", 500)]
-  expect recipes(open_pouring(dye(10, unit: :percent), [0.4])) == [weigh("0.4", 100)]
+  expect all_recipes(open_pouring(dye(10), [0.399])) == [weigh("0.2", 500)]
+  expect all_recipes(open_pouring(dye(10, unit: :percent), [0.4])) == [weigh("0.4", 100)]
 }
 
 test "a solution that's too weak to weigh is diluted from an intermediate that isn't" {
   tab = open_pouring(dye(10), [0.002])
-  expect recipes(tab) == [
+  expect all_recipes(tab) == [
     weigh("0.1", 500), only_for("10"),
     measure("5", "0.2 g/L solution", 50), only_for("15"),
     measure("10", "0.02 g/L solution", 100),
   ]
 
   enter(tab, "Steepest dilution", "100")
-  expect recipes(tab) == [weigh("0.1", 500), only_for("6"), measure("1", "0.2 g/L solution", 100)]
+  expect all_recipes(tab)
+    == [weigh("0.1", 500), only_for("6"), measure("1", "0.2 g/L solution", 100)]
 }
 
 test "an intermediate stops at what the jar dissolves to, and anything stronger is reported" {
@@ -74,7 +70,7 @@ test "an intermediate stops at what the jar dissolves to, and anything stronger 
   expect tab.texts(css(".shortfalls li")) == [
     "Dye, 0.5 g/L: it's stronger than the jar dissolves to (0.15 g/L), and there's no stock on the shelf.",
   ]
-  expect recipes(tab) == [
+  expect all_recipes(tab) == [
     weigh("0.15", 1000), only_for("11.67"),
     measure("6.67", "0.15 g/L solution", 50), only_for("15"),
     measure("10", "0.02 g/L solution", 100),
@@ -83,7 +79,7 @@ test "an intermediate stops at what the jar dissolves to, and anything stronger 
 
 test "a jar whose strongest solution can't be weighed is ignored, and the report says why" {
   tab = open_pouring(dye(0.04), [0.002, 0.5])
-  expect recipes(tab).is_empty() and total(tab) == "$0.00"
+  expect all_recipes(tab).is_empty() and total(tab) == "$0.00"
   expect tab.texts(css(".shortfalls li")) == [
     "Dye, 0.002 g/L: there'd be too little to weigh, even for 0.04 g/L in the largest flask, and there's no stock on the shelf.",
     "Dye, 0.5 g/L: it's stronger than the jar dissolves to (0.04 g/L), and there's no stock on the shelf.",
@@ -100,7 +96,7 @@ test "a report gives the bottle's reason as well as the jar's" {
 
 test "a bottle in reach comes before the jar, and the jar before another solution" {
   tab = open_carbonate()
-  expect recipes(tab)
+  expect all_recipes(tab)
     == [weigh("5.3", 100), measure("10", "0.1 mol/L stock", 100), weigh("0.106", 1000)]
   expect tab.texts(css(".gather li"))
     == ["Carbonate, 0.1 mol/L 15 mL", "Carbonate, solid (100% pure, 105.99 g/mol) 5.406 g"]
@@ -110,7 +106,7 @@ test "with no jar too, no intermediate is made for a solution that has another i
   acid = Chemical { name: "Acid", stocks: [Stock { strength: 1, size: 100, price: 1 }] }
   tab = open_pouring(acid, [0.0005, 0.0002])
   enter(tab, "Steepest dilution", "100")
-  expect recipes(tab) == [
+  expect all_recipes(tab) == [
     measure("2.5", "1 mol/L stock", 50),
     only_for("7.5"),
     measure("2.5", "0.05 mol/L solution", 250),

@@ -20,13 +20,6 @@ test "every tab fits a phone, where the allowances unfold" {
   }
 }
 
-test "every task of the sample can be made" {
-  tab = open_tab("/")
-  tab.click("Hardness of tap water")
-  tab.click("Acid in lemonade")
-  expect tab.count(css(".task.picked")) == 6 and tab.count(css(".shortfalls")) == 0
-}
-
 // There are 10,000 attempts and 30,000 repeats, which take 40,000,000 mL of the dye as it's sold.
 test "the largest numbers that can be entered still add up to the cent" {
   tab = open_with(

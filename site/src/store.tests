@@ -9,6 +9,14 @@ fn retitle_elsewhere(tab: BrowserTab, title: Str, is_heard: Bool) {
   tab.store(:local, "exam", json.encode(Exam { ..kept_in(tab), title }), is_heard: is_heard)
 }
 
+test "Undo can't erase what another tab did" {
+  tab = open_small_exam()
+  other = open_tab("/")
+  tab.click("One student more")
+  other.click("One student more")
+  expect tab.value("Students") == "12" and tab.is_disabled("Undo")
+}
+
 test "Undo can't erase a change that this tab was never told of" {
   tab = open_small_exam()
   tab.click("One student more")

@@ -1,6 +1,9 @@
 import json
 import test_tabs { BrowserTab, css }
-import ../helpers { choose_source, edit_jar, enter, in_box, open_carbonate, open_page, open_small_exam, open_thiosulfate, open_with, show, stocked_exam, total }
+import ../helpers {
+  choose_source, edit_jar, enter, in_box, open_carbonate, open_page, open_small_exam,
+  open_thiosulfate, open_with, show, stocked_exam, total,
+}
 import ../rules/exam { Exam }
 import ../rules/lab { Lab }
 import ../rules/routes { Choice }

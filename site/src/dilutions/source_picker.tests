@@ -1,6 +1,8 @@
 import random
 import test_tabs { BrowserTab, open_tab }
-import ../helpers { choose_source, edit_jar, enter, in_box, kept_in, open_pouring, pick_flask, recipe, total }
+import ../helpers {
+  choose_source, edit_jar, enter, in_box, kept_in, open_pouring, pick_flask, recipe, total,
+}
 import ../rules/routes { Choice }
 import ../rules/shelf { Chemical, Jar, Stock }
 

@@ -1,5 +1,8 @@
 import test_tabs { BrowserTab, css, role }
-import ../helpers { changed_elsewhere, enter, open_page, open_small_exam, open_with, show, small_exam, stocked_exam, total }
+import ../helpers {
+  changed_elsewhere, enter, open_page, open_small_exam, open_with, show, small_exam, stocked_exam,
+  total,
+}
 
 with test_tabs
 

@@ -5,7 +5,7 @@ import csv
 import json
 import random { Rng }
 import test_tabs { BrowserTab, css }
-import ./helpers { open_with, order_rows, show, total }
+import ./helpers { in_box, open_with, order_rows, show, total }
 import ./rules/exam { Exam }
 import ./rules/lab { Lab }
 import ./rules/settings { Dispenser, Settings }
@@ -72,10 +72,10 @@ fn gather(tab: BrowserTab) -> Map<Label, Ml> {
 }
 
 // What a colleague would fetch, going by its name on the sheet.
-data Solid { name: Text, purity: Percentage, molar_mass: Grams, needed: Grams }
+data GatheredSolid { name: Text, purity: Percentage, molar_mass: Grams, needed: Grams }
 
-fn solid_in(row: Str) -> Solid {
-  Solid {
+fn solid_in(row: Str) -> GatheredSolid {
+  GatheredSolid {
     purity: number_after<Percentage>(row.replace("%", ""), "solid ("),
     molar_mass: number_after<Grams>(row, "pure, "),
     needed: number_after<Grams>(row, "g/mol) "),
@@ -83,7 +83,7 @@ fn solid_in(row: Str) -> Solid {
   }
 }
 
-fn gather_solids(tab: BrowserTab) -> Map<Text, Solid> {
+fn gather_solids(tab: BrowserTab) -> Map<Text, GatheredSolid> {
   rows = tab.texts(css(".gather li")).filter(row => row.contains("solid"))
   solids = Map.of(rows, row => (Text(row.cut(',').0), solid_in(row)))
   expect solids.size == rows.size
@@ -104,94 +104,119 @@ fn can_come_from_jar(chemical: Chemical, strength: Concentration, settings: Sett
   })
 }
 
+// What a technician has in front of them as they work down the sheet, and what they've used.
+data Worktop {
+  stocks: Map<Label, Ml>,
+  solids: Map<Text, GatheredSolid>,
+  for_students: Map<Label, Ml> = Map(),
+  kept_back: Map<Label, Ml> = Map(),
+  rinsed: Set<(Label, Bool)> = Set(),  // A stock and a solution can have the same label.
+  flasks: Map<Ml, Int> = Map(),
+  water: Ml = 0,
+}
+
 // Returns what's left of each solution for the students.
 fn follow_recipes(
   tab: BrowserTab,
   exam: Exam,
   gathered: Map<Label, Ml>,
-  solids: Map<Text, Solid>,
+  solids: Map<Text, GatheredSolid>,
 ) -> Map<Label, Ml> {
-  settings = exam.settings
-  var jars = copy solids
-  var stocks = copy gathered, solutions = Map<Label, Ml>(), kept_back = Map<Label, Ml>()
-  var flasks = Map<Ml, Int>(), water = Ml(0), rinsed = Set<(Label, Bool)>()
+  var worktop = Worktop { stocks: gathered, solids }
   for at, heading in tab.texts(css(".jobs h4")) {
-    label = label_in(heading)
-    var made = Ml(0), flask_count = 0, is_mixed = false, is_warned = false, is_hard = false
-    for sentence in tab.texts(css(".jobs li:nth-child({at + 1}) p")) {
-      if sentence.starts_with("Pour out") {
-        expect number_after<Concentration>(sentence, "of the ") == label.1
-        made += number_after<Ml>(sentence, "Pour out ")
-        stocks[label] -= made
-      } else if sentence.starts_with("Measure") {
-        Pour { aliquot, from, size, count } = pour_in(sentence)
-        expect label.1 < from <= label.1 * settings.dilution_limit
-        expect (aliquot.units * from.units - size.units * label.1.units).abs() * 2 <= from.units
-        expect settings.flasks.any(flask => flask == size)
-        source: Label = (label.0, from)
-        is_stock = sentence.contains("stock")
-        rinse: Ml = if rinsed.has((source, is_stock)) { 0 } else { settings.pipette_rinse }
-        rinsed.add((source, is_stock))
-        if is_stock {
-          stocks[source] -= rinse + aliquot * count
-        } else {
-          kept_back[source] -= rinse + aliquot * count
-        }
-
-        made += size * count
-        water += (size - aliquot) * count
-        flasks.get_or_insert(size, 0) += count
-        flask_count += count
-        is_hard = is_hard or aliquot < 1
-      } else if sentence.starts_with("Weigh") {
-        (mass, (size, count)) = (number_after<Grams>(sentence, "Weigh "), flasks_in(sentence))
-        jar = exam.lab.chemicals[ChemicalId(label.0)].jar else panic("there's no jar")
-        expect mass >= settings.smallest_weighing and label.1 <= jar.dissolves_to
-        solid = solids[label.0]
-        expect (solid.purity, solid.molar_mass) == (jar.purity, jar.molar_mass else 0)
-        exact = grams_for(solid.molar_mass, solid.purity, label.1, size)
-        expect (F64(mass) - exact).abs() < 0.0005001
-        expect settings.flasks.any(flask => flask == size)
-        jars[label.0].needed -= mass * count
-        made += size * count
-        water += size * count
-        flasks.get_or_insert(size, 0) += count
-        flask_count += count
-      } else if sentence.starts_with("Keep back") {
-        kept_back[label] = number_after<Ml>(sentence, "Keep back ")
-      } else if sentence.starts_with("This is only for the dilutions") {
-        kept_back[label] = number_after<Ml>(sentence, "which take ")
-        expect made >= kept_back[label]
-      } else if sentence.starts_with("Combine") {
-        is_mixed = true
-      } else {
-        expect sentence.starts_with("That's too little")
-        is_warned = true
-      }
-    }
-
-    expect is_mixed == (flask_count > 1) and is_warned == is_hard
-    expect made > 0 and made == number_after<Ml>(heading, "mol/L ")
-    expect not solutions.has(label)
-    solutions[label] = made - (kept_back.get(label) else 0)
+    worktop.follow(heading, tab.texts(css(".jobs li:nth-child({at + 1}) p")), exam)
   }
 
-  expect stocks.all((_, left) => left == 0) and kept_back.all((_, left) => left == 0)
-  expect jars.all((_, left) => left.needed == 0)
-  check_flasks(tab, flasks, water)
-  solutions
+  expect worktop.stocks.all((_, left) => left == 0)
+  expect worktop.solids.all((_, left) => left.needed == 0)
+  expect worktop.kept_back.all((_, left) => left == 0)
+  check_flasks(tab, worktop.flasks, worktop.water)
+  worktop.for_students
 }
 
-data Pour { aliquot: Ml, from: Concentration, size: Ml, count: Int }
-
-fn pour_in(sentence: Str) -> Pour {
-  (size, count) = flasks_in(sentence)
-  Pour {
-    aliquot: number_after<Ml>(sentence, "Measure "),
-    from: number_after<Concentration>(sentence, "of the "),
-    size,
-    count,
+fn Worktop.follow(edit self, heading: Str, sentences: [Text], exam: Exam) {
+  label = label_in(heading)
+  var made = Ml(0), flask_count = 0, is_mixed = false, is_warned = false, is_hard = false
+  for sentence in sentences {
+    if sentence.starts_with("Pour out") {
+      expect number_after<Concentration>(sentence, "of the ") == label.1
+      made += number_after<Ml>(sentence, "Pour out ")
+      @stocks[label] -= made
+    } else if sentence.starts_with("Measure") or sentence.starts_with("Weigh") {
+      filled = @fill_flasks(label, sentence, exam)
+      made += filled.size * filled.count
+      flask_count += filled.count
+      is_hard = is_hard or (filled.aliquot is some(aliquot) and aliquot < 1)
+    } else if sentence.starts_with("Keep back") {
+      @kept_back[label] = number_after<Ml>(sentence, "Keep back ")
+    } else if sentence.starts_with("This is only for the dilutions") {
+      @kept_back[label] = number_after<Ml>(sentence, "which take ")
+      expect made >= @kept_back[label]
+    } else if sentence.starts_with("Combine") {
+      is_mixed = true
+    } else {
+      expect sentence.starts_with("That's too little")
+      is_warned = true
+    }
   }
+
+  expect is_mixed == (flask_count > 1) and is_warned == is_hard
+  expect made > 0 and made == number_after<Ml>(heading, "mol/L ")
+  expect not @for_students.has(label)
+  @for_students[label] = made - (@kept_back.get(label) else 0)
+}
+
+// Flasks of one size. They have no aliquot if a solid was weighed into them.
+data Filled { size: Ml, count: Int, aliquot: Ml? = none }
+
+fn Worktop.fill_flasks(edit self, label: Label, sentence: Str, exam: Exam) -> Filled {
+  (size, count) = flasks_in(sentence)
+  expect exam.settings.flasks.any(flask => flask == size)
+  var filled = Filled { size, count }
+  if sentence.starts_with("Weigh") {
+    @weigh(label, sentence, size, count, exam)
+  } else {
+    filled.aliquot = @measure(label, sentence, size, count, exam.settings)
+  }
+
+  @flasks.get_or_insert(size, 0) += count
+  @water += (size - (filled.aliquot else 0)) * count
+  filled
+}
+
+// Returns the aliquot. The pipette is rinsed the first time that it goes into each source.
+fn Worktop.measure(
+  edit self,
+  label: Label,
+  sentence: Str,
+  size: Ml,
+  count: Int,
+  settings: Settings,
+) -> Ml {
+  aliquot = number_after<Ml>(sentence, "Measure ")
+  from = number_after<Concentration>(sentence, "of the ")
+  expect label.1 < from <= label.1 * settings.dilution_limit
+  expect (aliquot.units * from.units - size.units * label.1.units).abs() * 2 <= from.units
+
+  source: Label = (label.0, from)
+  is_stock = sentence.contains("stock")
+  rinse: Ml = if @rinsed.has((source, is_stock)) { 0 } else { settings.pipette_rinse }
+  @rinsed.add((source, is_stock))
+  edit vessels = if is_stock { @stocks } else { @kept_back }
+  vessels[source] -= rinse + aliquot * count
+  aliquot
+}
+
+fn Worktop.weigh(edit self, label: Label, sentence: Str, size: Ml, count: Int, exam: Exam) {
+  mass = number_after<Grams>(sentence, "Weigh ")
+  jar = exam.lab.chemicals[ChemicalId(label.0)].jar else panic("there's no jar")
+  expect mass >= exam.settings.smallest_weighing and label.1 <= jar.dissolves_to
+
+  edit solid = @solids[label.0]
+  expect (solid.purity, solid.molar_mass) == (jar.purity, jar.molar_mass else 0)
+  exact = grams_for(solid.molar_mass, solid.purity, label.1, size)
+  expect (F64(mass) - exact).abs() < 0.0005001
+  solid.needed -= mass * count
 }
 
 fn flasks_in(sentence: Str) -> (Ml, Int) {
@@ -274,13 +299,11 @@ fn serve_students(tab: BrowserTab, exam: Exam, made: Map<Label, Ml>) -> Map<Labe
 // Unless it says that its pick is set aside, a solution fills that size alone, and has less than
 // one flask left over.
 fn check_picks(tab: BrowserTab, exam: Exam, left: Map<Label, Ml>) {
-  if exam.lab.chemicals.all((_, chemical) => chemical.flask_picks.is_empty()) { return }
-  show(tab, "Dilutions")
   for label, spare in left {
     strength = Strength.of(label.1) else panic("it's a strength")
     size = exam.lab.chemicals[ChemicalId(label.0)].flask_picks.get(strength) else continue
-    field = "[aria-label='Flask for {label.0}, {words.number(strength)} mol/L']"
-    [fills] = tab.texts(css(".solution:has({field}) :is(.flasks, .set-aside)")) else continue
+    solution = "{label.0}, {words.number(strength)} mol/L"
+    [fills] = in_box(tab, solution, ".flasks, .set-aside") else continue
     expect not fills.contains("+") and number_after<Ml>(fills, "× ") == size and spare < size
   }
 }
@@ -322,7 +345,7 @@ fn buy_bottles(tab: BrowserTab, exam: Exam, gathered: Map<Label, Ml>) -> List<Ro
   rows
 }
 
-fn buy_jars(tab: BrowserTab, exam: Exam, solids: Map<Text, Solid>) -> List<Row> {
+fn buy_jars(tab: BrowserTab, exam: Exam, solids: Map<Text, GatheredSolid>) -> List<Row> {
   rows = rows_in(tab, "solids")
   expect rows.size == solids.size
   for name, solid in solids {

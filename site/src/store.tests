@@ -1,6 +1,8 @@
 import json
 import test_tabs { BrowserTab, css, open_tab }
-import ./helpers { enter, kept_in, open_small_exam, show, text_fields }
+import ./helpers {
+  enter, kept_in, open_file, open_small_exam, show, small_exam, text_fields, total,
+}
 
 with test_tabs
 
@@ -72,6 +74,30 @@ test "a tab that couldn't save keeps its own version, and never replaces what an
   expect tab.browser_messages() == ["Leave site?"] and not tells_of_another_tab(tab)
   tab.click("One student more")
   expect shown_in(other) == ["Practice practical", "31", "2"]
+}
+
+test "a tab that's been overtaken can start over and open a file, and still stores nothing" {
+  set_time_limit(3m)
+  (tab, other) = (open_tab("/"), open_tab("/"))
+  tab.set_storage_full(true)
+  enter(tab, "Exam title", "Second round")
+  tab.set_storage_full(false)
+  enter(other, "Students", "30")
+  expect tells_of_another_tab(tab)
+
+  tab.click("Start over")
+  tab.click("Start with nothing")
+  tab.click("Replace")
+  expect total(tab) == "€0.00" and tells_of_another_tab(tab)
+  open_file(tab, small_exam)
+  tab.click("Replace")
+  expect shown_in(tab) == ["Mock exam", "10", "2"] and total(tab) == "$233.50"
+  expect tells_of_another_tab(tab)
+
+  tab.reload()
+  for saved_in in [tab, other] {
+    expect saved_in.value("Students") == "30" and total(saved_in) == "€1,423.30"
+  }
 }
 
 test "a tab on its own says nothing of another, and saves again once there's room" {

@@ -66,6 +66,29 @@ test "a choice that's set aside still shows, and forgetting it leaves the flask 
   expect field_and_note(tab, citric) == ["Automatic"]
 }
 
+test "a choice and a pick that are both set aside each have a note, and both come back" {
+  set_time_limit(3m)
+  parts = ".flasks, option:checked, .warning"
+  tab = open_tab("/")
+  choose_source(tab, citric, "From the jar")
+  pick_flask(tab, citric, "250 mL")
+  dissolve_to(tab, "0.05")
+  tab.click("250 mL flask")
+  expect total(tab) == "€295.70"
+  expect in_box(tab, citric, parts) == [
+    "1 × 1000 mL",
+    "From the jar",
+    "Your choice of the jar is set aside while this can't be made from it.",
+    "250 mL",
+    "Your pick of 250 mL is set aside, because that size isn't on the shelf.",
+  ]
+
+  tab.click("250 mL flask")
+  dissolve_to(tab, "2")
+  expect in_box(tab, citric, parts) == ["4 × 250 mL", "From the jar", "250 mL"]
+  expect recipe(tab, citric)[0].starts_with("Weigh 5.254 g") and total(tab) == "€283.90"
+}
+
 // Each of these has at least two sources, until the steepest dilution is lowered.
 const series: List<Text> = ["Acid, 0.1 mol/L", "Acid, 0.02 mol/L", "Acid, 0.004 mol/L"]
 

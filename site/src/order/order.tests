@@ -2,7 +2,7 @@ import csv
 import test_tabs { BrowserTab, css }
 import ../helpers {
   edit_jar, enter, open_carbonate, open_page, open_pouring, open_small_exam, open_thiosulfate,
-  open_with, order_cells, show, small_exam, stocked_exam, total,
+  open_with, order_cells, order_rows, show, small_exam, stocked_exam, total,
 }
 import ../rules/shelf { Chemical, Jar }
 
@@ -187,4 +187,26 @@ test "a jar's name has no molar mass unless its chemical is in mol/L, even if it
   (unit, needed) = each((shelf.Unit.grams_per_liter, "0.235 g"), (shelf.Unit.percent, "2.346 g"))
   tab = open_pouring(Chemical { name: "Dye", unit, jar }, [2])
   expect_jar(tab, "Dye, solid (85.25% pure)", needed)
+}
+
+test "pressing the heading Cost sorts a section by it, one way and then the other" {
+  set_time_limit(3m)
+  rising: List<Text> = [
+    "€0.00", "€0.00", "€4.50", "€5.80", "€6.20", "€8.90", "€9.80", "€10.20", "€16.40", "€18.70",
+  ]
+  tab = open_page(at: "Order")
+  tab.resize(1280, 900)
+  for costs in [rising, rising.reversed()] {
+    tab.click(css(".stocks th button", text: "Cost"))
+    expect order_rows(tab, "stocks").map(row => row.cost) == costs and total(tab) == "€289.50"
+  }
+}
+
+test "an exam with no title has none on its order, and its files are named for an exam" {
+  tab = open_page(at: "Order")
+  enter(tab, "Exam title", " ")
+  expect tab.texts(css(".printout header p"))[0] == "12 students over 2 sittings"
+  tab.click("Download CSV")
+  tab.click("Save to a file")
+  expect tab.downloads().map(file => file.name) == ["exam-order.csv", "exam.json"]
 }

@@ -1,7 +1,7 @@
-import test_tabs { BrowserTab, css, role }
+import test_tabs { BrowserTab, css, open_tab, role }
 import ../helpers {
-  changed_elsewhere, enter, open_page, open_small_exam, open_with, show, small_exam, stocked_exam,
-  total,
+  changed_elsewhere, enter, open_page, open_small_exam, open_with, order_rows, show, small_exam,
+  stocked_exam, total,
 }
 
 with test_tabs
@@ -166,4 +166,29 @@ test "a name that can't be seen is no name" {
   tab.click("Edit Salt")
   enter(tab, "Name", "\u{200e}")
   expect tab.texts(css("dialog .alert")) == ["Give it a name."]
+}
+
+test "a change of unit converts nothing, and the editor says so" {
+  set_time_limit(3m)
+  caution = "The numbers aren't converted, here or in the tasks that use it."
+  tab = open_page(at: "Shelf")
+  tab.click("Edit Starch")
+  expect not tab.is_visible(caution)
+  tab.type("Strengths are in", "g/L")
+  expect tab.is_visible(caution)
+  tab.click("Save")
+
+  expect order_rows(tab, "stocks").any(row => row.name == "Starch, 1 g/L")
+  show(tab, "Preparation")
+  expect tab.texts(css(".jobs h4")).has("Starch, 0.5 g/L 250 mL") and total(tab) == "€289.50"
+}
+
+test "a chemical that no task uses any more can be deleted, and Undo brings it back" {
+  tab = open_tab("/")
+  tab.click("Delete Hardness of tap water")
+  show(tab, "Shelf")
+  tab.click("Delete EDTA")
+  expect tab.is_visible("Deleted “EDTA”. Undo brings it back.") and tab.count("Edit EDTA") == 0
+  tab.click("Undo")
+  expect tab.value("Price of EDTA, 0.1 mol/L") == "14.60" and total(tab) == "€289.50"
 }

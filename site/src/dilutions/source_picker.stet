@@ -10,7 +10,7 @@ pub view SourcePicker(preparation: Preparation, step: Step) {
 
   // A choice that can't be used is still listed, so that it shows and Automatic can replace it.
   live options = {
-    var listed = preparation.sources_for(step, store.settings)
+    var listed = preparation.sources_for(step)
     if @chosen is some(source) and not listed.has(source) { listed.push(source) }
     listed
   }

@@ -1,85 +1,80 @@
 // Works back from what the students need of one chemical to what's drawn from its bottles and jar.
-import ./picks { FlaskPicks }
+import ./inputs { Inputs }
+import ./picks
 import ./pooling
-import ./routes { Choice, Source }
+import ./routes { Choice, Source, Sourcing }
 import ./settings { Rinse, Settings }
 import ./steps {
   Step, has_measurable_aliquots, has_right_flasks, has_right_flasks_to_weigh, has_right_masses,
 }
 import ./tasks { Portion }
 import ./units { Grams, Ml, Strength, TooLarge }
-import ./weighing { Solid, Weighable, can_weigh }
+import ./weighing { can_weigh }
 
 // Returns a step for each solution, weakest first. By the time that one is sized, all that's drawn
 // from it is known, since only weaker solutions can draw from it.
-pub fn work_back(
-  portions: [Portion],
-  stocks: [Strength],
-  choices: [Choice],
-  settings: Settings,
-  solid: Solid? = none,
-  picked: FlaskPicks = Map(),
-) -> List<Step> {
-  spec range = weighing.weighable(solid, settings)
-  claim has_each_once(result, portions)
-  claim every step in result { is_sized_for_all(step, result, portions, settings) }
-  claim every step in result { has_real_source(step, result, stocks, range, settings) }
-  claim every step in result { is_made_if_needed(step) and has_right_spare(step, settings) }
-  claim every step in result { has_best_flasks(step, picked, solid, settings) }
-  claim every step in result { has_measurable_aliquots(step, settings.flasks) }
-  claim every step in result { has_best_stock(step, stocks, choices, settings) }
-  claim every step in result { is_weighed_right(step, solid, settings) }
-  claim every step in result { has_jar_next(step, stocks, range, choices, settings) }
-  claim follows_choices(result, stocks, range, choices, settings)
-  claim is_routed(result, portions, stocks, range, choices, settings)
+pub fn work_back(inputs: Inputs) -> List<Step> {
+  claim has_each_once(result, inputs.portions)
+  claim every step in result { is_sized_for_all(step, result, inputs) }
+  claim every step in result { has_real_source(step, result, inputs.sourcing) }
   claim every step in result {
-    (step.source is not none) == routes.can_be_made(step.strength, stocks, range)
+    is_made_if_needed(step) and has_right_spare(step, inputs.settings)
+  }
+
+  claim every step in result { has_best_flasks(step, inputs) }
+  claim every step in result { has_measurable_aliquots(step, inputs.settings.flasks) }
+  claim every step in result { has_best_stock(step, inputs.sourcing) }
+  claim every step in result { is_weighed_right(step, inputs) }
+  claim every step in result { has_jar_next(step, inputs.sourcing) }
+  claim follows_choices(result, inputs.sourcing)
+  claim is_routed(result, inputs.portions, inputs.sourcing)
+  claim every step in result {
+    (step.source is not none) == inputs.sourcing.can_make(step.strength)
   }
 
   claim every step in result {
-    not stocks.has(step.strength) or step.is_weighed() or step.for_dilutions == 0
+    not inputs.sourcing.stocks.has(step.strength) or step.is_weighed() or step.for_dilutions == 0
   }
 
-  limit = settings.dilution_limit
-  jar = weighing.weighable(solid, settings)
-  wanted = portions.map(portion => portion.strength)
-  rungs = routes.ladder(wanted, stocks, limit, jar: jar)
-  skipped = routes.skipped_rungs(wanted, rungs, stocks, limit, jar, choices)
+  sourcing = inputs.sourcing
+  settings = inputs.settings
+  wanted = inputs.portions.map(portion => portion.strength)
+  rungs = sourcing.ladder(wanted)
+  skipped = sourcing.skipped_rungs(wanted, rungs)
   var steps = List<Step>()
   for at, strength in rungs {
     invariant steps.size == at and every i in 0..at { steps[i].strength == rungs[i] }
-    invariant every step in steps { is_sized_for_all(step, steps, portions, settings) }
+    invariant every step in steps { is_sized_for_all(step, steps, inputs) }
     invariant every step in steps { is_made_if_needed(step) and has_right_spare(step, settings) }
-    invariant every step in steps { has_best_flasks(step, picked, solid, settings) }
+    invariant every step in steps { has_best_flasks(step, inputs) }
     invariant every step in steps { has_measurable_aliquots(step, settings.flasks) }
-    invariant every step in steps { has_best_stock(step, stocks, choices, settings) }
-    invariant every step in steps { is_weighed_right(step, solid, settings) }
-    invariant every step in steps { has_jar_next(step, stocks, jar, choices, settings) }
-    invariant every step in steps { follows_choice(step, rungs, stocks, jar, choices, settings) }
+    invariant every step in steps { has_best_stock(step, sourcing) }
+    invariant every step in steps { is_weighed_right(step, inputs) }
+    invariant every step in steps { has_jar_next(step, sourcing) }
+    invariant every step in steps { follows_choice(step, rungs, sourcing) }
     invariant every step in steps {
-      step.source == route_for(step.strength, rungs, skipped, stocks, jar, choices, settings)
+      step.source == route_for(step.strength, rungs, skipped, sourcing)
     }
 
     invariant every step in steps {
       if step.source is some(source) {
-        routes.is_allowed(source, step.strength, rungs, stocks, limit, jar, choices)
+        sourcing.allows(step.strength, rungs, source)
       } else {
-        not routes.can_be_made(step.strength, stocks, jar)
+        not sourcing.can_make(step.strength)
       }
     }
 
-    options = routes.sources_for(strength, rungs, stocks, limit, jar: jar, choices: choices)
-    source = routes.choose(strength, options, choices, skipped: skipped)
-    demand = pooling.pool(strength, portions, settings)
+    source = sourcing.settle_on(strength, sourcing.sources_for(strength, rungs), skipped: skipped)
+    demand = pooling.pool(strength, inputs.portions, settings)
     for_dilutions = drawn_from(:solution(strength), steps)
 
     // A pipette can't take the last drop of a flask, and has to be rinsed first.
     margin: Rinse = if for_dilutions > 0 { settings.pipette_rinse } else { 0 }
-    sizes = picks.sizes_for(strength, source, picked, solid, settings)
+    sizes = picks.sizes_for(strength, source, inputs)
     smallest = settings.smallest_weighing
     steps.push(
-      if source == Source.jar and solid is some(contents) {
-        Step.weighed(strength, demand, for_dilutions, contents, sizes, smallest, margin)
+      if source == Source.jar and inputs.solid is some(solid) {
+        Step.weighed(strength, demand, for_dilutions, solid, sizes, smallest, margin)
       } else {
         Step(strength, demand, for_dilutions, source, sizes, margin: margin)
       }
@@ -133,48 +128,33 @@ pub spec fn has_each_once(steps: [Step], portions: [Portion]) -> Bool {
 
 // A step counts every portion and every dilution, and uses only flasks that are on the shelf. That
 // it makes enough for those two figures is a claim on Step.
-pub spec fn is_sized_for_all(
-  step: Step,
-  steps: [Step],
-  portions: [Portion],
-  settings: Settings,
-) -> Bool {
-  step.demand.total == pooling.owed(step.strength, portions, settings)
+pub spec fn is_sized_for_all(step: Step, steps: [Step], inputs: Inputs) -> Bool {
+  step.demand.total == pooling.owed(step.strength, inputs.portions, inputs.settings)
     and step.for_dilutions == total_taken(:solution(step.strength), steps)
-    and every batch in step.batches { settings.flasks.has(batch.fill.size) }
+    and every batch in step.batches { inputs.settings.flasks.has(batch.fill.size) }
 }
 
 // A source is a bottle on the shelf, the jar, or a stronger solution that's really made. A solution
 // goes without only if it's stronger than every stock, and than all that can be weighed.
-pub spec fn has_real_source(
-  step: Step,
-  steps: [Step],
-  stocks: [Strength],
-  jar: Weighable?,
-  settings: Settings,
-) -> Bool {
-  source = step.source else return is_too_strong(step.strength, stocks, jar)
-  steepest = step.strength * settings.dilution_limit
+pub spec fn has_real_source(step: Step, steps: [Step], sourcing: Sourcing) -> Bool {
+  source = step.source else return sourcing.is_too_strong(step.strength)
+  steepest = step.strength * sourcing.limit
   match source {
-    :stock(strength) => strength <= steepest and stocks.has(strength)
+    :stock(strength) => strength <= steepest and sourcing.stocks.has(strength)
     :solution(strength) => {
       step.strength < strength <= steepest
         and any other in steps { other.strength == strength and other.source is not none }
     }
-    :jar => can_weigh(step.strength, jar)
+    :jar => can_weigh(step.strength, sourcing.weighable)
   }
 }
 
-pub spec fn is_too_strong(strength: Strength, stocks: [Strength], jar: Weighable?) -> Bool {
-  (every stock in stocks { stock < strength })
-    and (jar is not some(range) or range.strongest < strength)
-}
-
 // What's weighed is no stronger than the jar dissolves to, and the balance can weigh it.
-pub spec fn is_weighed_right(step: Step, jar: Solid?, settings: Settings) -> Bool {
+pub spec fn is_weighed_right(step: Step, inputs: Inputs) -> Bool {
   if not step.is_weighed() { return true }
-  solid = jar else return false
-  step.strength <= solid.dissolves_to and has_right_masses(step, solid, settings.smallest_weighing)
+  solid = inputs.solid else return false
+  step.strength <= solid.dissolves_to
+    and has_right_masses(step, solid, inputs.settings.smallest_weighing)
 }
 
 // A solution that has a source is made just if something needs it, and then takes some of that
@@ -196,17 +176,13 @@ pub spec fn has_right_spare(step: Step, settings: Settings) -> Bool {
 
 // A pick is followed for as long as it can be used. Otherwise the last flask is the smallest on the
 // shelf that will do.
-pub spec fn has_best_flasks(
-  step: Step,
-  picked: FlaskPicks,
-  jar: Solid?,
-  settings: Settings,
-) -> Bool {
-  if picks.in_force(step.strength, step.source, picked, jar, settings) is some(size) {
+pub spec fn has_best_flasks(step: Step, inputs: Inputs) -> Bool {
+  if picks.in_force(step.strength, step.source, inputs) is some(size) {
     return picks.is_made_in(step, size)
   }
 
-  if step.is_weighed() and jar is some(solid) {
+  settings = inputs.settings
+  if step.is_weighed() and inputs.solid is some(solid) {
     return has_right_flasks_to_weigh(step, solid, settings.flasks, settings.smallest_weighing)
   }
 
@@ -215,85 +191,51 @@ pub spec fn has_best_flasks(
 }
 
 // Unless the coach has chosen otherwise, a solution comes from the weakest stock that's in reach.
-pub spec fn has_best_stock(
-  step: Step,
-  stocks: [Strength],
-  choices: [Choice],
-  settings: Settings,
-) -> Bool {
+pub spec fn has_best_stock(step: Step, sourcing: Sourcing) -> Bool {
   source = step.source else return true
-  choices.has(Choice { strength: step.strength, source }) or every stock in stocks {
-    if step.strength <= stock <= step.strength * settings.dilution_limit {
-      source is :stock(best) and best <= stock
+  sourcing.choices.has(Choice { strength: step.strength, source })
+    or every stock in sourcing.stocks {
+      if step.strength <= stock <= step.strength * sourcing.limit {
+        source is :stock(best) and best <= stock
+      }
     }
-  }
 }
 
 // With no stock in reach, what can be weighed is, unless the coach has chosen otherwise.
-pub spec fn has_jar_next(
-  step: Step,
-  stocks: [Strength],
-  jar: Weighable?,
-  choices: [Choice],
-  settings: Settings,
-) -> Bool {
-  if not can_weigh(step.strength, jar) { return true }
+pub spec fn has_jar_next(step: Step, sourcing: Sourcing) -> Bool {
+  if not can_weigh(step.strength, sourcing.weighable) { return true }
   source = step.source else return false
   source == Source.jar
-    or choices.has(Choice { strength: step.strength, source })
-    or any stock in stocks {
-      step.strength <= stock <= step.strength * settings.dilution_limit
-    }
+    or sourcing.choices.has(Choice { strength: step.strength, source })
+    or any stock in sourcing.stocks { step.strength <= stock <= step.strength * sourcing.limit }
 }
 
 // Each solution comes from what the coach chose, for as long as it may be made from that.
-pub spec fn follows_choices(
-  steps: [Step],
-  stocks: [Strength],
-  jar: Weighable?,
-  choices: [Choice],
-  settings: Settings,
-) -> Bool {
+pub spec fn follows_choices(steps: [Step], sourcing: Sourcing) -> Bool {
   opaque
 
   rungs = steps.map(step => step.strength)
-  every step in steps { follows_choice(step, rungs, stocks, jar, choices, settings) }
+  every step in steps { follows_choice(step, rungs, sourcing) }
 }
 
-spec fn follows_choice(
-  step: Step,
-  rungs: [Strength],
-  stocks: [Strength],
-  jar: Weighable?,
-  choices: [Choice],
-  settings: Settings,
-) -> Bool {
-  every choice in choices {
-    if choice.strength == step.strength
-        and routes.is_allowed(
-          choice.source, step.strength, rungs, stocks, settings.dilution_limit, jar, choices,
-        ) {
-      step.source is some(source) and choices.has(Choice { strength: step.strength, source })
+spec fn follows_choice(step: Step, rungs: [Strength], sourcing: Sourcing) -> Bool {
+  every choice in sourcing.choices {
+    if choice.strength == step.strength and sourcing.allows(step.strength, rungs, choice.source) {
+      step.source is some(source)
+        and sourcing.choices.has(Choice { strength: step.strength, source })
     }
   }
 }
 
 // The solutions and their sources are those of the routes, which are never told of the picks.
-pub spec fn is_routed(
-  steps: [Step],
-  portions: [Portion],
-  stocks: [Strength],
-  jar: Weighable?,
-  choices: [Choice],
-  settings: Settings,
-) -> Bool {
+pub spec fn is_routed(steps: [Step], portions: [Portion], sourcing: Sourcing) -> Bool {
   opaque
 
   wanted = portions.map(portion => portion.strength)
-  rungs = routes.ladder(wanted, stocks, settings.dilution_limit, jar: jar)
-  skipped = routes.skipped_rungs(wanted, rungs, stocks, settings.dilution_limit, jar, choices)
+  rungs = sourcing.ladder(wanted)
+  skipped = sourcing.skipped_rungs(wanted, rungs)
   steps.map(step => step.strength) == rungs and every step in steps {
-    step.source == route_for(step.strength, rungs, skipped, stocks, jar, choices, settings)
+    step.source == route_for(step.strength, rungs, skipped, sourcing)
   }
 }
 
@@ -301,12 +243,7 @@ spec fn route_for(
   strength: Strength,
   rungs: [Strength],
   skipped: [Strength],
-  stocks: [Strength],
-  jar: Weighable?,
-  choices: [Choice],
-  settings: Settings,
+  sourcing: Sourcing,
 ) -> Source? {
-  limit = settings.dilution_limit
-  options = routes.sources_for(strength, rungs, stocks, limit, jar: jar, choices: choices)
-  routes.choose(strength, options, choices, skipped: skipped)
+  sourcing.settle_on(strength, sourcing.sources_for(strength, rungs), skipped: skipped)
 }

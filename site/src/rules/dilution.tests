@@ -1,11 +1,27 @@
 import random
 import ./flasks
+import ./picks { FlaskPicks }
+import ./shelf { Chemical, Jar, Stock }
 import ./tasks { ChemicalId }
 
 const ten_students = Settings { students: 10, repeat_percent: 0, flasks: [50, 100, 250, 1000] }
 
 fn portion(strength: Strength, volume: tasks.PortionSize) -> Portion {
-  Portion { chemical: ChemicalId("acid"), strength, volume }
+  Portion { chemical: ChemicalId("dye"), strength, volume }
+}
+
+// It's in g/L and its jar is pure, so a liter takes its strength in grams.
+fn dye(stocks: [Strength], dissolves_to: Strength? = none) -> Chemical {
+  Chemical {
+    name: "Dye",
+    unit: :grams_per_liter,
+    stocks: stocks.map(strength => Stock { strength, size: 100, price: 1 }),
+    jar: dissolves_to.map(most => Jar { size: 10, price: 1, dissolves_to: most }),
+  }
+}
+
+fn steps_for(chemical: Chemical, portions: [Portion], settings: Settings) -> List<Step> {
+  work_back(Inputs.of(chemical, portions, settings))
 }
 
 fn outline(steps: [Step]) -> List<(Strength, Ml, Source?, Ml)> {
@@ -13,14 +29,14 @@ fn outline(steps: [Step]) -> List<(Strength, Ml, Source?, Ml)> {
 }
 
 test "a solution that feeds a dilution moves up a flask to cover it" {
-  steps = work_back([portion(0.05, 10), portion(0.002, 25)], [1], [], ten_students)
+  steps = steps_for(dye([1]), [portion(0.05, 10), portion(0.002, 25)], ten_students)
   expect outline(steps)
     == [(0.002, 250, Source.solution(0.05), 10), (0.05, 250, Source.stock(1), 12.5)]
   expect drawn_from(:stock(1), steps) == 12.5
 }
 
 test "a chain of intermediates leads back to the stock" {
-  steps = work_back([portion(0.001, 100)], [1], [], ten_students)
+  steps = steps_for(dye([1]), [portion(0.001, 100)], ten_students)
   expect outline(steps) == [
     (0.001, 1000, Source.solution(0.01), 100),
     (0.01, 250, Source.solution(0.1), 25),
@@ -30,10 +46,10 @@ test "a chain of intermediates leads back to the stock" {
 
 test "a flask that's drawn from has a pipette's rinse to spare, but the students' needn't" {
   portions = [portion(0.01, 100)]
-  expect work_back(portions, [1], [], ten_students).map(step => step.made) == [1000, 250]
+  expect steps_for(dye([1]), portions, ten_students).map(step => step.made) == [1000, 250]
 
   no_rinse = Settings { ..ten_students, pipette_rinse: 0 }
-  expect work_back(portions, [1], [], no_rinse).map(step => step.made) == [1000, 100]
+  expect steps_for(dye([1]), portions, no_rinse).map(step => step.made) == [1000, 100]
 }
 
 test "a chosen source is made in enough volume for everything that's drawn from it" {
@@ -41,28 +57,34 @@ test "a chosen source is made in enough volume for everything that's drawn from 
     Choice { strength: 0.1, source: :solution(0.5) },
     Choice { strength: 0.25, source: :solution(0.5) },
   ]
-  steps =
-    work_back([portion(0.1, 10), portion(0.25, 10), portion(0.5, 4)], [1], choices, ten_students)
+  steps = steps_for(
+    Chemical { ..dye([1]), choices },
+    [portion(0.1, 10), portion(0.25, 10), portion(0.5, 4)],
+    ten_students,
+  )
   expect (steps[2].for_dilutions, steps[2].made) == (70, 250)
 }
 
 test "a solution that's stronger than every stock isn't made, and nothing is drawn from it" {
   choices = [Choice { strength: 0.5, source: :solution(2) }]
-  steps = work_back([portion(2, 10), portion(0.5, 10)], [1], choices, ten_students)
+  steps =
+    steps_for(Chemical { ..dye([1]), choices }, [portion(2, 10), portion(0.5, 10)], ten_students)
   expect outline(steps) == [(0.5, 100, Source.stock(1), 50), (2, 0, none, 0)]
 }
 
-const dye = Solid { per_liter: 1, purity: 100, dissolves_to: 10 }
-
 test "a solution that's weighed moves up a flask until its mass is enough, and is all water" {
-  [step] =
-    work_back([portion(0.399, 10)], [], [], ten_students, solid: dye) else panic("it's one step")
+  [step] = steps_for(dye([], dissolves_to: 10), [portion(0.399, 10)], ten_students)
+    else panic("it's one step")
   expect (step.source, step.made, step.mass(), step.water()) == (Source.jar, 1000, 0.399, 1000)
 }
 
 test "a weighed solution that's diluted further has a pipette's rinse to spare" {
   choices = [Choice { strength: 1, source: :solution(5) }]
-  steps = work_back([portion(1, 10), portion(5, 8)], [], choices, ten_students, solid: dye)
+  steps = steps_for(
+    Chemical { ..dye([], dissolves_to: 10), choices },
+    [portion(1, 10), portion(5, 8)],
+    ten_students,
+  )
   expect outline(steps) == [(1, 100, Source.solution(5), 20), (5, 250, Source.jar, 0)]
   expect steps[1].kept_back() == 25
 }
@@ -73,8 +95,8 @@ fn sources(steps: [Step]) -> List<(Strength, Source?)> {
 
 // The 0.004 goes around 0.04, which would then be made for the 0.002 alone.
 test "with a jar, a solution that's being made anyway comes before a skipped intermediate" {
-  weak = Solid { ..dye, dissolves_to: 0.15 }
-  steps = work_back([portion(0.002, 10), portion(0.004, 10)], [], [], ten_students, solid: weak)
+  weak = dye([], dissolves_to: 0.15)
+  steps = steps_for(weak, [portion(0.002, 10), portion(0.004, 10)], ten_students)
   expect sources(steps)
     == [(0.002, Source.solution(0.004)), (0.004, Source.solution(0.15)), (0.15, Source.jar)]
 }
@@ -82,15 +104,15 @@ test "with a jar, a solution that's being made anyway comes before a skipped int
 const steep = Settings { ..ten_students, dilution_limit: 100 }
 
 test "with no jar too, it comes before an intermediate that would be made for one solution" {
-  steps = work_back([portion(0.001, 10), portion(0.002, 10)], [10], [], steep)
+  steps = steps_for(dye([10]), [portion(0.001, 10), portion(0.002, 10)], steep)
   expect sources(steps)[0] == (0.001, Source.solution(0.002))
 }
 
 test "an intermediate that two solutions would share is made only if there's no jar" {
   portions = [portion(0.0005, 10), portion(0.001, 10), portion(0.002, 10)]
-  expect sources(work_back(portions, [10], [], steep))[..2]
+  expect sources(steps_for(dye([10]), portions, steep))[..2]
     == [(0.0005, Source.solution(0.02)), (0.001, Source.solution(0.02))]
-  expect sources(work_back(portions, [], [], steep, solid: dye))[..2]
+  expect sources(steps_for(dye([], dissolves_to: 10), portions, steep))[..2]
     == [(0.0005, Source.solution(0.002)), (0.001, Source.solution(0.002))]
 }
 
@@ -109,12 +131,10 @@ test "with a jar, each solution has the first source on the list that's possible
   most = max(strengths[top], 0.15)
   wanted = asked.keys().map(rung => strengths[rung])
   stocks: List<Strength> = if stocked is some(rung) { [strengths[rung]] } else { [] }
-  steps = work_back(
+  steps = steps_for(
+    dye(stocks, dissolves_to: most),
     wanted.map(strength => portion(strength, 10)),
-    stocks,
-    [],
     Settings { ..ten_students, dilution_limit: limit },
-    solid: Solid { ..dye, dissolves_to: most },
   )
 
   made = sources(steps)
@@ -163,10 +183,10 @@ fn slow_sources(
   choices: [Choice],
   limit: settings.DilutionLimit,
 ) -> List<(Strength, Source?)> {
-  rungs = routes.ladder(wanted, [stock], limit)
-  var from = Map.of(rungs, rung => {
-    (rung, routes.choose(rung, routes.sources_for(rung, rungs, [stock], limit), choices))
-  })
+  sourcing = Sourcing { stocks: [stock], limit, choices }
+  rungs = sourcing.ladder(wanted)
+  var from =
+    Map.of(rungs, rung => (rung, sourcing.settle_on(rung, sourcing.sources_for(rung, rungs))))
 
   for rung in rungs {
     made = made_with(from, wanted)
@@ -192,7 +212,11 @@ test "with no jar, only an intermediate for one solution alone gives way to what
 
   limit: settings.DilutionLimit = if rng.below(2) == 0 { 100 } else { 10 + rng.below(90) }
   portions = wanted.map(strength => portion(strength, 10))
-  made = sources(work_back(portions, [3], choices, Settings { ..steep, dilution_limit: limit }))
+  made = sources(steps_for(Chemical { ..dye([3]), choices }, portions, Settings {
+    ..steep,
+    dilution_limit: limit,
+  }))
+
   expect made == slow_sources(wanted, 3, choices, limit)
 
   for (strength, from) in made {
@@ -208,25 +232,25 @@ fn fills(step: Step) -> Text {
   step.batches.map(batch => "{batch.fill.count} x {batch.fill.size}").join(" + ")
 }
 
-fn pick(strength: Strength, size: flasks.FlaskSize) -> FlaskPicks {
-  Map.of([strength], key => (key, size))
+fn with_pick(chemical: Chemical, strength: Strength, size: flasks.FlaskSize) -> Chemical {
+  Chemical { ..chemical, flask_picks: Map.of([strength], key => (key, size)) }
 }
 
 test "a pick takes as few flasks as will do, for its own strength alone" {
   portions = [portion(0.1, 25), portion(0.5, 25.01)]
-  expect work_back(portions, [1], [], ten_students, picked: pick(0.1, 50)).map(fills)
+  expect steps_for(with_pick(dye([1]), 0.1, 50), portions, ten_students).map(fills)
     == ["5 x 50.00", "1 x 1000.00"]
-  expect work_back(portions, [1], [], ten_students, picked: pick(0.5, 50)).map(fills)
+  expect steps_for(with_pick(dye([1]), 0.5, 50), portions, ten_students).map(fills)
     == ["1 x 250.00", "6 x 50.00"]
 }
 
 test "picked flasks cover the pipette's rinse too" {
-  steps = work_back([portion(0.01, 100)], [1], [], ten_students, picked: pick(0.1, 100))
+  steps = steps_for(with_pick(dye([1]), 0.1, 100), [portion(0.01, 100)], ten_students)
   expect (steps[1].kept_back(), fills(steps[1])) == (105, "2 x 100.00")
 }
 
 test "a pick for an intermediate that's skipped doesn't bring it back" {
-  steps = work_back([portion(0.001, 10)], [10], [], steep, picked: pick(0.01, 50))
+  steps = steps_for(with_pick(dye([10]), 0.01, 50), [portion(0.001, 10)], steep)
   expect steps.map(fills) == ["1 x 100.00", "", "1 x 100.00"]
 }
 
@@ -238,16 +262,15 @@ test "each solution is in its picked flasks or as on Automatic, and from the sam
   asked: Set<Rung>,
   stocked: Rung,
   has_jar: Bool,
-  chosen: Map<Rung, Flask>,
+  picked: Map<Rung, Flask>,
   limit: settings.DilutionLimit,
 ) {
   portions = asked.keys().map(rung => portion(strengths[rung], 13))
-  picked: FlaskPicks = Map.of(chosen.keys(), rung => (strengths[rung], sizes[chosen[rung]]))
+  flask_picks: FlaskPicks = Map.of(picked.keys(), rung => (strengths[rung], sizes[picked[rung]]))
   shelf = Settings { ..ten_students, flasks: [5, 50, 100, 250, 1000], dilution_limit: limit }
-  solid: Solid? = if has_jar { dye } else { none }
-  stocks = [strengths[stocked]]
-  steps = work_back(portions, stocks, [], shelf, solid: solid, picked: picked)
-  expect sources(steps) == sources(work_back(portions, stocks, [], shelf, solid: solid))
+  automatic = dye([strengths[stocked]], dissolves_to: if has_jar { 10 } else { none })
+  steps = steps_for(Chemical { ..automatic, flask_picks }, portions, shelf)
+  expect sources(steps) == sources(steps_for(automatic, portions, shelf))
 
   for step in steps.filter(it => it.made > 0 and not it.is_as_supplied()) {
     needed = step.needed() + if step.for_dilutions > 0 { 5 } else { 0 }
@@ -257,7 +280,7 @@ test "each solution is in its picked flasks or as on Automatic, and from the sam
       size.units * step.strength.units >= 10_000_000_000
     })
 
-    if picked.get(step.strength) is some(size) and will_do.has(size) {
+    if flask_picks.get(step.strength) is some(size) and will_do.has(size) {
       expect fills(step) == "{needed.units.ceil_div(size.units)} x {size}"
     } else {
       expect step.batches.map(batch => batch.fill)

@@ -1,5 +1,6 @@
 // A coach's own pick of the flask to make a solution in, and when that has to be set aside.
 import ./flasks { FlaskSize, FlaskSizes }
+import ./inputs { Inputs }
 import ./routes { Source }
 import ./settings { Settings }
 import ./steps { Step }
@@ -43,34 +44,23 @@ pub fn obstacle_to(
 }
 
 // The sizes that a solution may be made in: its pick alone, or else all that are on the shelf.
-pub fn sizes_for(
-  strength: Strength,
-  source: Source?,
-  picks: FlaskPicks,
-  solid: Solid?,
-  settings: Settings,
-) -> FlaskSizes {
-  claim if in_force(strength, source, picks, solid, settings) is some(size) {
+pub fn sizes_for(strength: Strength, source: Source?, inputs: Inputs) -> FlaskSizes {
+  claim if in_force(strength, source, inputs) is some(size) {
     result == [size]
   } else {
-    result == settings.flasks
+    result == inputs.settings.flasks
   }
 
-  size = picks.get(strength) else return settings.flasks
-  from = source else return settings.flasks
-  if obstacle_to(size, strength, from, solid, settings) is none { [size] } else { settings.flasks }
+  size = inputs.flask_picks.get(strength) else return inputs.settings.flasks
+  from = source else return inputs.settings.flasks
+  obstacle = obstacle_to(size, strength, from, inputs.solid, inputs.settings)
+  if obstacle is none { [size] } else { inputs.settings.flasks }
 }
 
 // A solution's pick, unless it has none or that's set aside.
-pub spec fn in_force(
-  strength: Strength,
-  source: Source?,
-  picks: FlaskPicks,
-  solid: Solid?,
-  settings: Settings,
-) -> FlaskSize? {
-  size = try picks.get(strength)
-  if can_be_used(size, strength, try source, solid, settings) { size } else { none }
+pub spec fn in_force(strength: Strength, source: Source?, inputs: Inputs) -> FlaskSize? {
+  size = try inputs.flask_picks.get(strength)
+  if can_be_used(size, strength, try source, inputs.solid, inputs.settings) { size } else { none }
 }
 
 spec fn can_be_used(
@@ -93,8 +83,13 @@ spec fn is_under_1_ml(size: FlaskSize, from: Strength, to: Strength) -> Bool {
   size.units * to.units < 100 * from.units
 }
 
-spec fn is_weighable(size: FlaskSize, strength: Strength, jar: Solid?, settings: Settings) -> Bool {
-  jar is some(solid) and is_heavy_enough(solid, strength, size, settings.smallest_weighing)
+spec fn is_weighable(
+  size: FlaskSize,
+  strength: Strength,
+  solid: Solid?,
+  settings: Settings,
+) -> Bool {
+  solid is some(it) and is_heavy_enough(it, strength, size, settings.smallest_weighing)
 }
 
 // It's made in flasks of this size alone. They cover the students and all that's kept back, and one

@@ -2,15 +2,16 @@
 import ./buying { Purchase }
 import ./dilution
 import ./flasks { FlaskSize }
+import ./inputs { Inputs }
 import ./picks { Obstacle }
 import ./pooling
-import ./routes { Choice, Source }
+import ./routes { Choice, Source, Sourcing }
 import ./settings { Rinse, Settings }
 import ./shelf { Chemical, Jar, Stock }
 import ./steps { Step, has_measurable_aliquots }
 import ./tasks { ChemicalId, Portion }
-import ./units { Grams, Ml, Money, Strength, add_up }
-import ./weighing { Weighable }
+import ./units { Grams, Ml, Money, add_up }
+import ./weighing
 
 pub type Bottle {
   pub readonly stock: Stock,
@@ -47,11 +48,13 @@ pub type JarUse {
 pub type Preparation {
   pub readonly key id: ChemicalId,
   pub readonly chemical: Chemical,
-  pub readonly weighable: Weighable?,
+  pub readonly sourcing: Sourcing,
   pub readonly steps: List<Step>,
   pub readonly bottles: List<Bottle>,
   pub readonly jar_use: JarUse?,
 }
+  claim @sourcing.stocks == @chemical.stock_strengths()
+
   // The steps go from the weakest solution to the strongest.
   claim every later in 0..@steps.size {
     every earlier in 0..later { @steps[earlier].strength < @steps[later].strength }
@@ -73,7 +76,7 @@ pub type Preparation {
 
   claim (@jar_use is not none) == any step in @steps { step.is_weighed() and step.made > 0 }
   claim every step in @steps {
-    (step.source is none) == is_too_strong(step.strength, @chemical, @weighable)
+    (step.source is none) == @sourcing.is_too_strong(step.strength)
   }
 
   // Whatever is made comes from a bottle that's opened, the jar, or a stronger solution that's made
@@ -82,12 +85,6 @@ pub type Preparation {
 
   // Dilutions go back to the bottle, so nothing is drawn from what's poured out as supplied.
   claim every step in @steps { not step.is_as_supplied() or step.for_dilutions == 0 }
-
-// It's stronger than every stock, and than all that can be weighed.
-pub spec fn is_too_strong(strength: Strength, chemical: Chemical, jar: Weighable?) -> Bool {
-  (every stock in chemical.stocks { stock.strength < strength })
-    and (jar is not some(range) or range.strongest < strength)
-}
 
 pub spec fn is_fed(step: Step, steps: [Step], bottles: [Bottle]) -> Bool {
   source = step.source else return false
@@ -112,21 +109,12 @@ pub fn prepare(
   claim if succeeds { result.id == id and result.chemical == chemical }
   claim if succeeds { is_prepared(result, portions, settings) }
 
-  solid = weighing.solid_of(chemical)
-  weighable = weighing.weighable(solid, settings)
-  steps = dilution.work_back(
-    portions,
-    chemical.stock_strengths(),
-    chemical.choices,
-    settings,
-    solid: solid,
-    picked: chemical.flask_picks,
-  )
+  inputs = Inputs.of(chemical, portions, settings)
+  steps = dilution.work_back(inputs)
 
   // Saying this here makes the proof much quicker.
   prove every step in steps {
-    routes.can_be_made(step.strength, chemical.stock_strengths(), weighable)
-      == not is_too_strong(step.strength, chemical, weighable)
+    inputs.sourcing.can_make(step.strength) == not inputs.sourcing.is_too_strong(step.strength)
   }
 
   bottles = chemical.stocks.map(stock => bottle_for(stock, steps, settings))
@@ -135,29 +123,22 @@ pub fn prepare(
   }
 
   prove every step in steps { step.made == 0 or is_fed(step, steps, bottles) } by {
-    source_is_there(step, steps, bottles, chemical.stock_strengths(), weighable, settings)
+    source_is_there(step, steps, bottles, inputs.sourcing)
   }
 
   jar_use = if chemical.jar is some(jar) { use_of(jar, steps) } else { none }
-  Preparation { id, chemical, weighable, steps, bottles, jar_use }
+  Preparation { id, chemical, sourcing: inputs.sourcing, steps, bottles, jar_use }
 }
 
-proof fn source_is_there(
-  step: Step,
-  steps: [Step],
-  bottles: [Bottle],
-  stocks: [Strength],
-  jar: Weighable?,
-  settings: Settings,
-) {
-  require steps.has(step) and dilution.has_real_source(step, steps, stocks, jar, settings)
+proof fn source_is_there(step: Step, steps: [Step], bottles: [Bottle], sourcing: Sourcing) {
+  require steps.has(step) and dilution.has_real_source(step, steps, sourcing)
   require every other in steps {
     dilution.is_made_if_needed(other)
       and other.for_dilutions == dilution.total_taken(:solution(other.strength), steps)
   }
 
-  require bottles.size == stocks.size and every at, bottle in bottles {
-    bottle.stock.strength == stocks[at]
+  require bottles.size == sourcing.stocks.size and every at, bottle in bottles {
+    bottle.stock.strength == sourcing.stocks[at]
       and bottle.drawn == dilution.total_taken(:stock(bottle.stock.strength), steps)
   }
 
@@ -250,11 +231,9 @@ pub proof fn fills_just_enough_picked_flasks(
 ) {
   require is_prepared(preparation, portions, settings) and preparation.steps.has(step)
 
-  spec solid = weighing.solid_of(preparation.chemical)
-  spec picked = preparation.chemical.flask_picks
+  spec inputs = Inputs.of(preparation.chemical, portions, settings)
   spec aliquots = dilution.total_taken(:solution(step.strength), preparation.steps)
-  claim if step.made > 0
-      and picks.in_force(step.strength, step.source, picked, solid, settings) is some(size) {
+  claim if step.made > 0 and picks.in_force(step.strength, step.source, inputs) is some(size) {
     rinse = if aliquots > 0 { settings.pipette_rinse } else { 0 }
     needed = pooling.owed(step.strength, portions, settings) + aliquots + rinse
     step.batches.size == 1
@@ -306,7 +285,7 @@ pub fn Preparation.solutions(self) -> List<Step> {
 
 // The solutions that neither a stock nor the jar can give.
 pub fn Preparation.unmade(self) -> List<Step> {
-  claim result == @steps.filter(step => is_too_strong(step.strength, @chemical, @weighable))
+  claim result == @steps.filter(step => @sourcing.is_too_strong(step.strength))
 
   @steps.filter(step => step.source is none)
 }
@@ -327,16 +306,8 @@ pub fn Preparation.made_from(self, source: Source) -> List<Step> {
   @solutions().filter(step => step.source == source).reversed()
 }
 
-pub fn Preparation.sources_for(self, step: Step, settings: Settings) -> List<Source> {
-  rungs = @steps.map(other => other.strength)
-  routes.sources_for(
-    step.strength,
-    rungs,
-    @chemical.stock_strengths(),
-    settings.dilution_limit,
-    jar: @weighable,
-    choices: @chemical.choices,
-  )
+pub fn Preparation.sources_for(self, step: Step) -> List<Source> {
+  @sourcing.sources_for(step.strength, @steps.map(other => other.strength))
 }
 
 // What the coach chose to make the solution from, or none if it's on Automatic. A file may have
@@ -363,28 +334,20 @@ pub fn Preparation.obstacle_to(self, size: FlaskSize, step: Step, settings: Sett
 
 pub spec fn is_prepared(preparation: Preparation, portions: [Portion], settings: Settings) -> Bool {
   steps = preparation.steps
-  stocks = preparation.chemical.stock_strengths()
-  solid = weighing.solid_of(preparation.chemical)
-  jar = preparation.weighable
+  inputs = Inputs.of(preparation.chemical, portions, settings)
 
   dilution.has_each_once(steps, portions)
-    and jar == weighing.weighable(solid, settings)
-    and (every step in steps { dilution.is_sized_for_all(step, steps, portions, settings) })
-    and (every step in steps { dilution.has_real_source(step, steps, stocks, jar, settings) })
+    and preparation.sourcing == inputs.sourcing
+    and (every step in steps { dilution.is_sized_for_all(step, steps, inputs) })
+    and (every step in steps { dilution.has_real_source(step, steps, inputs.sourcing) })
     and (every step in steps { dilution.has_right_spare(step, settings) })
-    and (every step in steps {
-      dilution.has_best_flasks(step, preparation.chemical.flask_picks, solid, settings)
-    })
+    and (every step in steps { dilution.has_best_flasks(step, inputs) })
     and (every step in steps { has_measurable_aliquots(step, settings.flasks) })
-    and (every step in steps {
-      dilution.has_best_stock(step, stocks, preparation.chemical.choices, settings)
-    })
-    and (every step in steps { dilution.is_weighed_right(step, solid, settings) })
-    and (every step in steps {
-      dilution.has_jar_next(step, stocks, jar, preparation.chemical.choices, settings)
-    })
-    and dilution.follows_choices(steps, stocks, jar, preparation.chemical.choices, settings)
-    and dilution.is_routed(steps, portions, stocks, jar, preparation.chemical.choices, settings)
+    and (every step in steps { dilution.has_best_stock(step, inputs.sourcing) })
+    and (every step in steps { dilution.is_weighed_right(step, inputs) })
+    and (every step in steps { dilution.has_jar_next(step, inputs.sourcing) })
+    and dilution.follows_choices(steps, inputs.sourcing)
+    and dilution.is_routed(steps, portions, inputs.sourcing)
     and preparation.bottles.map(bottle => bottle.stock) == preparation.chemical.stocks
     and (every bottle in preparation.bottles { is_bought(bottle, steps, settings) })
     and every bottle in preparation.bottles { never_runs_dry(bottle, steps, settings) }

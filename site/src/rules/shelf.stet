@@ -44,7 +44,7 @@ pub data Jar {
 
 // Moles can't be weighed out without a molar mass.
 pub fn lacks_molar_mass(jar: Jar?, unit: Unit) -> Bool {
-  unit == :molar and jar is some(solid) and solid.molar_mass is none
+  unit == :molar and jar is some(it) and it.molar_mass is none
 }
 
 // All of a chemical's strengths are in its one unit, so any two can be compared.

@@ -59,10 +59,9 @@ pub spec fn is_heavy_enough(
   numerator >= smallest.units * denominator
 }
 
-pub spec fn can_be_weighed(strength: Strength, jar: Solid?, settings: Settings) -> Bool {
-  solid = jar else return false
-  strength <= solid.dissolves_to and any size in settings.flasks {
-    is_heavy_enough(solid, strength, size, settings.smallest_weighing)
+pub spec fn can_be_weighed(strength: Strength, solid: Solid?, settings: Settings) -> Bool {
+  solid is some(it) and strength <= it.dissolves_to and any size in settings.flasks {
+    is_heavy_enough(it, strength, size, settings.smallest_weighing)
   }
 }
 
@@ -85,19 +84,19 @@ pub fn Solid.least_flask(self, strength: Strength, smallest: SmallestWeighing) -
 }
 
 // Returns none if there's no jar, or if even the strength that it dissolves to can't be weighed.
-pub fn weighable(jar: Solid?, settings: Settings) -> Weighable? {
+pub fn weighable_of(solid: Solid?, settings: Settings) -> Weighable? {
   claim every strength: Strength {
-    can_weigh(strength, result) == can_be_weighed(strength, jar, settings)
+    can_weigh(strength, result) == can_be_weighed(strength, solid, settings)
   }
 
-  solid = try jar
+  Solid { per_liter, purity, dissolves_to } = try solid
   largest = settings.flasks.max() else panic("the shelf has a flask")
-  least = settings.smallest_weighing.units * solid.purity.units * scale
-  weakest = Concentration.units(least.ceil_div(largest.units * solid.per_liter.units))
-  if weakest > solid.dissolves_to { return none }
-  Weighable { weakest, strongest: solid.dissolves_to }
+  least = settings.smallest_weighing.units * purity.units * scale
+  weakest = Concentration.units(least.ceil_div(largest.units * per_liter.units))
+  if weakest > dissolves_to { return none }
+  Weighable { weakest, strongest: dissolves_to }
 }
 
-pub fn can_weigh(strength: Strength, jar: Weighable?) -> Bool {
-  jar is some(range) and range.weakest <= strength <= range.strongest
+pub fn can_weigh(strength: Strength, weighable: Weighable?) -> Bool {
+  weighable is some(range) and range.weakest <= strength <= range.strongest
 }

@@ -30,9 +30,9 @@ test "a flask takes the smallest weighing only if it does so before rounding" {
 }
 
 test "what can be weighed runs from the largest flask's limit up to what the jar dissolves to" {
-  expect weighable(dye, Settings {}) == Weighable { weakest: 0.05, strongest: 10 }
-  expect weighable(Solid { ..dye, purity: 50 }, Settings { flasks: [500, 100] })?.weakest == 0.1
-  expect weighable(Solid { ..dye, dissolves_to: 0.05 }, Settings {}) is not none
-  expect weighable(Solid { ..dye, dissolves_to: 0.049999 }, Settings {}) is none
-  expect weighable(none, Settings {}) is none
+  expect weighable_of(dye, Settings {}) == Weighable { weakest: 0.05, strongest: 10 }
+  expect weighable_of(Solid { ..dye, purity: 50 }, Settings { flasks: [500, 100] })?.weakest == 0.1
+  expect weighable_of(Solid { ..dye, dissolves_to: 0.05 }, Settings {}) is not none
+  expect weighable_of(Solid { ..dye, dissolves_to: 0.049999 }, Settings {}) is none
+  expect weighable_of(none, Settings {}) is none
 }

@@ -1,13 +1,13 @@
 // What's on the preparation sheet, in the order that it's printed.
+import ../rules/inputs { Inputs }
 import ../rules/lab { Lab, is_same_name }
 import ../rules/plan { Plan, make, portions_of }
 import ../rules/pooling
-import ../rules/preparation { Bottle, Preparation, is_fed, is_too_strong }
+import ../rules/preparation { Bottle, Preparation, is_fed }
 import ../rules/settings { Settings }
 import ../rules/shelf { Chemical }
 import ../rules/steps { Step }
 import ../rules/tasks { ChemicalId, Portion, Task }
-import ../rules/weighing
 
 // A bottle to fetch before starting.
 pub data Opened { id: ChemicalId, chemical: Chemical, bottle: Bottle }
@@ -184,9 +184,8 @@ pub proof fn serves_every_portion(lab: Lab, settings: Settings, task: Task, port
   require lab.tasks.values().has(task) and task.is_picked and task.portions.has(portion)
   claim if make(lab, settings) returns plan
       and portions_of(portion.chemical, lab.picked()) returns portions {
-    chemical = lab.chemicals[portion.chemical]
-    jar = weighing.weighable(weighing.solid_of(chemical), settings)
-    if is_too_strong(portion.strength, chemical, jar) {
+    inputs = Inputs.of(lab.chemicals[portion.chemical], portions, settings)
+    if inputs.sourcing.is_too_strong(portion.strength) {
       not plan.is_complete()
     } else {
       any job in jobs(plan) {

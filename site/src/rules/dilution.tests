@@ -1,8 +1,10 @@
 import random
 import ./flasks
 import ./picks { FlaskPicks }
+import ./routes { Choice, Sourcing }
+import ./settings { Settings }
 import ./shelf { Chemical, Jar, Stock }
-import ./tasks { ChemicalId }
+import ./tasks { ChemicalId, Portion }
 
 const ten_students = Settings { students: 10, repeat_percent: 0, flasks: [50, 100, 250, 1000] }
 
@@ -212,11 +214,8 @@ test "with no jar, only an intermediate for one solution alone gives way to what
 
   limit: settings.DilutionLimit = if rng.below(2) == 0 { 100 } else { 10 + rng.below(90) }
   portions = wanted.map(strength => portion(strength, 10))
-  made = sources(steps_for(Chemical { ..dye([3]), choices }, portions, Settings {
-    ..steep,
-    dilution_limit: limit,
-  }))
-
+  limited = Settings { ..steep, dilution_limit: limit }
+  made = sources(steps_for(Chemical { ..dye([3]), choices }, portions, limited))
   expect made == slow_sources(wanted, 3, choices, limit)
 
   for (strength, from) in made {

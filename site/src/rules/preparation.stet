@@ -2,13 +2,14 @@
 import ./buying { Purchase }
 import ./dilution
 import ./flasks { FlaskSize }
+import ./guarantees
 import ./inputs { Inputs }
 import ./picks { Obstacle }
 import ./pooling
 import ./routes { Choice, Source, Sourcing }
 import ./settings { Rinse, Settings }
 import ./shelf { Chemical, Jar, Stock }
-import ./steps { Step, has_measurable_aliquots }
+import ./steps { Step }
 import ./tasks { ChemicalId, Portion }
 import ./units { Grams, Ml, Money, add_up }
 import ./weighing
@@ -60,7 +61,7 @@ pub type Preparation {
     every earlier in 0..later { @steps[earlier].strength < @steps[later].strength }
   }
 
-  claim every step in @steps { dilution.is_made_if_needed(step) }
+  claim every step in @steps { guarantees.is_made_if_needed(step) }
   claim every step in @steps {
     step.for_dilutions == dilution.total_taken(:solution(step.strength), @steps)
   }
@@ -112,11 +113,6 @@ pub fn prepare(
   inputs = Inputs.of(chemical, portions, settings)
   steps = dilution.work_back(inputs)
 
-  // Saying this here makes the proof much quicker.
-  prove every step in steps {
-    inputs.sourcing.can_make(step.strength) == not inputs.sourcing.is_too_strong(step.strength)
-  }
-
   bottles = chemical.stocks.map(stock => bottle_for(stock, steps, settings))
   prove every at, bottle in bottles {
     bottle.stock == chemical.stocks[at] and is_bought(bottle, steps, settings)
@@ -131,9 +127,9 @@ pub fn prepare(
 }
 
 proof fn source_is_there(step: Step, steps: [Step], bottles: [Bottle], sourcing: Sourcing) {
-  require steps.has(step) and dilution.has_real_source(step, steps, sourcing)
+  require steps.has(step) and guarantees.has_real_source(step, steps, sourcing)
   require every other in steps {
-    dilution.is_made_if_needed(other)
+    guarantees.is_made_if_needed(other)
       and other.for_dilutions == dilution.total_taken(:solution(other.strength), steps)
   }
 
@@ -332,25 +328,20 @@ pub fn Preparation.obstacle_to(self, size: FlaskSize, step: Step, settings: Sett
   picks.obstacle_to(size, step.strength, try step.source, weighing.solid_of(@chemical), settings)
 }
 
+// The solutions keep every guarantee, and each purchase of a stock is just enough. The jar's is a
+// claim on JarUse.
 pub spec fn is_prepared(preparation: Preparation, portions: [Portion], settings: Settings) -> Bool {
-  steps = preparation.steps
   inputs = Inputs.of(preparation.chemical, portions, settings)
 
-  dilution.has_each_once(steps, portions)
-    and preparation.sourcing == inputs.sourcing
-    and (every step in steps { dilution.is_sized_for_all(step, steps, inputs) })
-    and (every step in steps { dilution.has_real_source(step, steps, inputs.sourcing) })
-    and (every step in steps { dilution.has_right_spare(step, settings) })
-    and (every step in steps { dilution.has_best_flasks(step, inputs) })
-    and (every step in steps { has_measurable_aliquots(step, settings.flasks) })
-    and (every step in steps { dilution.has_best_stock(step, inputs.sourcing) })
-    and (every step in steps { dilution.is_weighed_right(step, inputs) })
-    and (every step in steps { dilution.has_jar_next(step, inputs.sourcing) })
-    and dilution.follows_choices(steps, inputs.sourcing)
-    and dilution.is_routed(steps, portions, inputs.sourcing)
-    and preparation.bottles.map(bottle => bottle.stock) == preparation.chemical.stocks
-    and (every bottle in preparation.bottles { is_bought(bottle, steps, settings) })
-    and every bottle in preparation.bottles { never_runs_dry(bottle, steps, settings) }
+  preparation.sourcing == inputs.sourcing
+    and guarantees.all_hold(preparation.steps, inputs)
+    and buys_just_enough(preparation, settings)
+}
+
+spec fn buys_just_enough(preparation: Preparation, settings: Settings) -> Bool {
+  preparation.bottles.map(bottle => bottle.stock) == preparation.chemical.stocks
+    and (every bottle in preparation.bottles { is_bought(bottle, preparation.steps, settings) })
+    and every bottle in preparation.bottles { never_runs_dry(bottle, preparation.steps, settings) }
 }
 
 // A stock has one rinse however many flasks it goes into, and none if it's only poured out.

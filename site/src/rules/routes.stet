@@ -42,6 +42,8 @@ pub fn is_in_reach(from: Strength, to: Strength, limit: DilutionLimit) -> Bool {
 
 // One that's too weak to weigh can still be diluted from one that isn't.
 pub fn Sourcing.can_make(self, strength: Strength) -> Bool {
+  claim result == not @is_too_strong(strength)
+
   @stocks.any(stock => stock >= strength)
     or (@weighable is some(range) and range.strongest >= strength)
 }

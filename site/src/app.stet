@@ -92,7 +92,7 @@ view Page() {
         selected={@shown}
         on.select={@shown = value}
       >
-        view label(choice) { {choice.label} }
+        view label(tab) { {tab.label} }
       </tabs.Tabs>
       <tabs.Panel id="views">
         match (@shown, store.plan) {

@@ -14,8 +14,8 @@ test "every tab fits a phone, where the allowances unfold" {
   tab.click("Allowances and flasks")
   expect tab.is_visible("Burette rinse")
 
-  for choice in Tab.all {
-    show(tab, choice.label)
+  for shown_tab in Tab.all {
+    show(tab, shown_tab.label)
     expect not tab.overflows_horizontally(css("html"))
   }
 }

@@ -5,7 +5,7 @@ import ./store
 import ./words
 
 pub view Printout(title: Str, children: view()) {
-  live picked = store.lab.picked()
+  live picked_tasks = store.lab.picked_tasks()
 
   <article class="paper printout">
     <header>
@@ -14,9 +14,9 @@ pub view Printout(title: Str, children: view()) {
         if not store.exam.title.is_blank() { <strong>{store.exam.title}</strong> " · " }
         {words.attendance(store.settings)}
       </p>
-      <p class="hint">{@picked.map(task => task.title).join(" · ")}</p>
+      <p class="hint">{@picked_tasks.map(task => task.title).join(" · ")}</p>
     </header>
-    if @picked.is_empty() {
+    if @picked_tasks.is_empty() {
       <p class="empty">"Pick a task, and this will fill in."</p>
     } else {
       children()

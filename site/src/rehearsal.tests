@@ -254,7 +254,7 @@ fn turnout(settings: Settings) -> Turnout {
   }
 }
 
-fn picked_in(exam: Exam) -> List<Task> { exam.lab.tasks.values().filter(task => task.is_picked) }
+fn picked_tasks(exam: Exam) -> List<Task> { exam.lab.tasks.values().filter(task => task.is_picked) }
 
 // Returns what's left over of each solution.
 fn serve_students(tab: BrowserTab, exam: Exam, made: Map<Label, Ml>) -> Map<Label, Ml> {
@@ -262,7 +262,7 @@ fn serve_students(tab: BrowserTab, exam: Exam, made: Map<Label, Ml>) -> Map<Labe
   expect tab.count(css("h3", text: "Set out {benches.with_noun("bench", "benches")}")) == 1
 
   var left = copy made, missing = Set<Label>()
-  for at, task in picked_in(exam) {
+  for at, task in picked_tasks(exam) {
     rows = tab.texts(css(".bench:nth-child({at + 1}) li"))
     expect rows.size == task.portions.size + task.pieces.size
     for row, portion in task.portions {
@@ -303,7 +303,7 @@ fn check_picks(tab: BrowserTab, exam: Exam, left: Map<Label, Ml>) {
     strength = Strength.of(label.1) else panic("it's a strength")
     size = exam.lab.chemicals[ChemicalId(label.0)].flask_picks.get(strength) else continue
     solution = "{label.0}, {words.number(strength)} mol/L"
-    [fills] = in_box(tab, solution, ".flasks, .set-aside") else continue
+    [fills] = in_box(tab, solution, ".flasks, .set-aside.flask") else continue
     expect not fills.contains("+") and number_after<Ml>(fills, "× ") == size and spare < size
   }
 }
@@ -363,7 +363,7 @@ fn buy_jars(tab: BrowserTab, exam: Exam, solids: Map<Text, GatheredSolid>) -> Li
 fn buy_equipment(tab: BrowserTab, exam: Exam) -> List<Row> {
   Turnout { attempts, repeats, benches } = turnout(exam.settings)
   var needs = Map<ItemId, Int>()
-  for pieces in picked_in(exam).flat_map(task => task.pieces) {
+  for pieces in picked_tasks(exam).flat_map(task => task.pieces) {
     is_washed = exam.lab.items[pieces.item].kind == :glassware
     needs.get_or_insert(pieces.item, 0) += pieces.count
       * if is_washed { benches } else { attempts + repeats }

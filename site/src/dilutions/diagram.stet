@@ -5,9 +5,9 @@ import ../rules/routes { Source }
 import ../rules/steps { Step }
 import ../rules/units { Strength }
 import ../words
-import ./flask_picker { FlaskPicker }
+import ./flask_field { FlaskField }
 import ./shares { Shares }
-import ./source_picker { SourcePicker }
+import ./source_field { SourceField }
 import ./vessels { BottlePicture, FlaskPicture, JarPicture }
 
 // A tree of any depth could use up the browser's stack, so a longer chain goes on in another tree.
@@ -140,7 +140,7 @@ view SolutionNode(preparation: Preparation, step: Step, strongest: Strength) {
       </div>
     </header>
     <Shares step={step}/>
-    <SourcePicker preparation={preparation} step={step}/>
-    <FlaskPicker preparation={preparation} step={step}/>
+    <SourceField preparation={preparation} step={step}/>
+    <FlaskField preparation={preparation} step={step}/>
   </div>
 }

@@ -70,14 +70,14 @@ test "allowing a steeper step does away with the intermediate" {
 
 test "a solution can be made from another, which then grows to cover it" {
   tab = open_page(at: "Dilutions")
-  picker = "Source of Brilliant Blue, 0.002 g/L"
+  field = "Source of Brilliant Blue, 0.002 g/L"
   expect tab.texts(css(".family:first-child .pipe")) == ["5", "20", "12.5", "5"]
 
   // 250 mL at 0.002 takes 100 mL at 0.005. With the students' 150 mL and a rinse, that needs 500.
-  tab.focus(picker)
-  tab.type(picker, "From the 0.005 g/L solution")
+  tab.focus(field)
+  tab.type(field, "From the 0.005 g/L solution")
   expect tab.texts(css(".family:first-child .pipe")) == ["5", "20", "25", "100"]
-  expect tab.is_focused(picker)
+  expect tab.is_focused(field)
 
   tab.click("One student more")
   expect tab.texts(css(".family:first-child .branches .branches .branches h3")) == ["0.002 g/L"]

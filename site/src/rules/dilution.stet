@@ -1,7 +1,7 @@
 // Works back from what the students need of one chemical to what's drawn from its bottles and jar.
 import ./guarantees
 import ./inputs { Inputs }
-import ./picks
+import ./flask_picks
 import ./pooling
 import ./routes { Source }
 import ./settings { Rinse }
@@ -59,7 +59,7 @@ fn step_for(strength: Strength, source: Source?, for_dilutions: Ml, inputs: Inpu
 
   settings = inputs.settings
   demand = pooling.pool(strength, inputs.portions, settings)
-  sizes = picks.sizes_for(strength, source, inputs)
+  sizes = flask_picks.sizes_for(strength, source, inputs)
 
   // A pipette can't take the last drop of a flask, and has to be rinsed first.
   margin: Rinse = if for_dilutions > 0 { settings.pipette_rinse } else { 0 }

@@ -1,6 +1,6 @@
 import random
 import ./flasks
-import ./picks { FlaskPicks }
+import ./flask_picks as picks { FlaskPicks }
 import ./routes { Choice, Sourcing }
 import ./settings { Settings }
 import ./shelf { Chemical, Jar, Stock }
@@ -261,11 +261,12 @@ test "each solution is in its picked flasks or as on Automatic, and from the sam
   asked: Set<Rung>,
   stocked: Rung,
   has_jar: Bool,
-  picked: Map<Rung, Flask>,
+  picked_sizes: Map<Rung, Flask>,
   limit: settings.DilutionLimit,
 ) {
   portions = asked.keys().map(rung => portion(strengths[rung], 13))
-  flask_picks: FlaskPicks = Map.of(picked.keys(), rung => (strengths[rung], sizes[picked[rung]]))
+  flask_picks: FlaskPicks =
+    Map.of(picked_sizes.keys(), rung => (strengths[rung], sizes[picked_sizes[rung]]))
   shelf = Settings { ..ten_students, flasks: [5, 50, 100, 250, 1000], dilution_limit: limit }
   automatic = dye([strengths[stocked]], dissolves_to: if has_jar { 10 } else { none })
   steps = steps_for(Chemical { ..automatic, flask_picks }, portions, shelf)

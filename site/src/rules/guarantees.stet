@@ -1,7 +1,7 @@
 // What's proved of one chemical's steps. These only describe the answer, and never run.
 import ./dilution { total_taken }
 import ./inputs { Inputs }
-import ./picks
+import ./flask_picks
 import ./pooling
 import ./routes { Choice, Source, Sourcing }
 import ./settings { Rinse, Settings }
@@ -166,8 +166,8 @@ pub spec fn route_for(
 pub spec fn has_best_flasks(step: Step, inputs: Inputs) -> Bool {
   settings = inputs.settings
   if not step.batches.all(batch => settings.flasks.has(batch.fill.size)) { return false }
-  if picks.in_force(step.strength, step.source, inputs) is some(size) {
-    return picks.is_made_in(step, size)
+  if flask_picks.in_force(step.strength, step.source, inputs) is some(size) {
+    return flask_picks.is_made_in(step, size)
   }
 
   if step.is_weighed() and inputs.solid is some(solid) {

@@ -1,5 +1,5 @@
 // All that one chemical's solutions are worked out from.
-import ./picks { FlaskPicks }
+import ./flask_picks { FlaskPicks }
 import ./routes { Sourcing }
 import ./settings { Settings }
 import ./shelf { Chemical }

@@ -21,11 +21,11 @@ test "a repeated name doesn't take the name of a later entry" {
 }
 
 const pool: List<Name> = ["Acid", "Acid (2)", "Acid (3)", "Acid (2) (2)", "Base"]
-type Pick = Int where 0 <= it < 5
-type Picks = List<Pick> where it.size <= 10
+type Place = Int where 0 <= it < 5
+type Places = List<Place> where it.size <= 10
 
-test "the first entry with each name keeps it, and no other entry is given it" (picks: Picks) {
-  names = picks.map(pick => pool[pick])
+test "the first entry with each name keeps it, and no other entry is given it" (places: Places) {
+  names = places.map(place => pool[place])
   mended = names_read(names)
   expect mended.size == names.size
   for at, name in names {

@@ -58,7 +58,7 @@ pub fn Lab.remove_task(edit self, id: TaskId) {
   @tasks.retain((other, _) => other != id)
 }
 
-pub fn Lab.pick(edit self, id: TaskId, is_picked: Bool) {
+pub fn Lab.pick_task(edit self, id: TaskId, is_picked: Bool) {
   claim if (old @tasks).get(id) is some(task) {
     @tasks.get(id) == Task { ..task, is_picked }
   } else {
@@ -70,7 +70,7 @@ pub fn Lab.pick(edit self, id: TaskId, is_picked: Bool) {
   if edit @tasks.get(id) is some(task) { task.is_picked = is_picked }
 }
 
-pub fn Lab.picked(self) -> List<Task> {
+pub fn Lab.picked_tasks(self) -> List<Task> {
   claim every task: Task {
     result.count(other => other == task)
       == if task.is_picked { @tasks.values().count(other => other == task) } else { 0 }
@@ -153,7 +153,7 @@ pub fn Lab.pick_flask(edit self, id: ChemicalId, strength: Strength, size: Flask
 
   if edit @chemicals.get(id) is some(chemical) {
     match size {
-      some(picked) => chemical.flask_picks[strength] = picked
+      some(picked_size) => chemical.flask_picks[strength] = picked_size
       none => chemical.flask_picks.retain((other, _) => other != strength)
     }
   }

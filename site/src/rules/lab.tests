@@ -24,8 +24,8 @@ test "a task can't ask for what isn't on the shelf" {
 
 test "what a task uses stays on the shelf, even if the task isn't picked" {
   var lab = lab_with_titration()
-  lab.pick("titration", false)
-  expect lab.picked().is_empty()
+  lab.pick_task("titration", false)
+  expect lab.picked_tasks().is_empty()
   expect lab.remove_chemical("acid") fails Refusal.still_used
   expect lab.remove_item("burette") fails Refusal.still_used
 

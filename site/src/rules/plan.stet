@@ -58,16 +58,17 @@ pub fn make(lab: Lab, settings: Settings) -> Plan {
   claim fails
     or (result.preparations.size == lab.chemicals.size and result.supplies.size == lab.items.size)
   claim fails or every preparation in result.preparations {
-    is_prepared(preparation, portions_of(preparation.id, lab.picked()), settings)
+    is_prepared(preparation, portions_of(preparation.id, lab.picked_tasks()), settings)
   }
 
-  claim fails
-    or every supply in result.supplies { equipment.is_counted(supply, lab.picked(), settings) }
+  claim fails or every supply in result.supplies {
+    equipment.is_counted(supply, lab.picked_tasks(), settings)
+  }
 
-  picked = lab.picked()
+  picked_tasks = lab.picked_tasks()
   preparations = lab.chemicals.keys()
-    .map(id => prepare(id, lab.chemicals[id], portions_of(id, picked), settings))
-  supplies = lab.items.keys().map(id => equipment.count(id, lab.items[id], picked, settings))
+    .map(id => prepare(id, lab.chemicals[id], portions_of(id, picked_tasks), settings))
+  supplies = lab.items.keys().map(id => equipment.count(id, lab.items[id], picked_tasks, settings))
   volume = add_up(preparations.flat_map(preparation => preparation.steps.map(step => step.made)))
   Plan { preparations, supplies, volume, total: total_of(preparations, supplies) }
 }
@@ -94,9 +95,9 @@ pub proof fn equips_every_bench(lab: Lab, settings: Settings, task: Task, pieces
     }
   }
 
-  if make(lab, settings) returns plan and lab.picked() returns picked {
+  if make(lab, settings) returns plan and lab.picked_tasks() returns picked_tasks {
     prove lab.items.has(pieces.item)
-    prove equipment.on_one_bench(pieces.item, picked) >= pieces.count
+    prove equipment.on_one_bench(pieces.item, picked_tasks) >= pieces.count
     if plan.supplies.first_where(other => other.id == pieces.item) is some(supply) {
       prove supply.needed >= supply.per_student * settings.benches()
       prove supply.needed >= pieces.count * settings.benches()
@@ -105,18 +106,18 @@ pub proof fn equips_every_bench(lab: Lab, settings: Settings, task: Task, pieces
 }
 
 // Each of the chemical's portions comes as often as the tasks list it, and no other's comes at all.
-pub fn portions_of(id: ChemicalId, picked: [Task]) -> List<Portion> {
+pub fn portions_of(id: ChemicalId, picked_tasks: [Task]) -> List<Portion> {
   claim every portion: Portion {
     result.count(other => other == portion)
       == if portion.chemical == id {
-        picked.sum(task => task.portions.count(other => other == portion))
+        picked_tasks.sum(task => task.portions.count(other => other == portion))
       } else {
         0
       }
   }
 
   var portions = List<Portion>()
-  for task in picked {
+  for task in picked_tasks {
     portions.append(task.portions.filter(portion => portion.chemical == id))
   }
 

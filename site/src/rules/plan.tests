@@ -40,8 +40,8 @@ test "tasks are pooled by chemical, and worked back to bottles and a cost" {
 
 test "a task that isn't picked adds nothing" {
   var lab = small_lab()
-  lab.pick("a", false)
-  lab.pick("b", false)
+  lab.pick_task("a", false)
+  lab.pick_task("b", false)
   plan = make(lab, ten_students)
   expect plan.cost() == 0 and plan.preparations.all(preparation => preparation.steps.is_empty())
 }

@@ -4,7 +4,7 @@ import ./dilution
 import ./flasks { FlaskSize }
 import ./guarantees
 import ./inputs { Inputs }
-import ./picks { Obstacle }
+import ./flask_picks { Obstacle }
 import ./pooling
 import ./routes { Choice, Source, Sourcing }
 import ./settings { Rinse, Settings }
@@ -213,7 +213,13 @@ pub fn Preparation.choice_for(self, step: Step) -> Source? {
 
 // Why the solution can't be made in flasks of this size, or none if it can.
 pub fn Preparation.obstacle_to(self, size: FlaskSize, step: Step, settings: Settings) -> Obstacle? {
-  picks.obstacle_to(size, step.strength, try step.source, weighing.solid_of(@chemical), settings)
+  flask_picks.obstacle_to(
+    size,
+    step.strength,
+    try step.source,
+    weighing.solid_of(@chemical),
+    settings,
+  )
 }
 
 // The solutions keep every guarantee, and each purchase of a stock is just enough. The jar's is a

@@ -59,7 +59,8 @@ pub proof fn fills_just_enough_picked_flasks(
 
   spec inputs = Inputs.of(preparation.chemical, portions, settings)
   spec aliquots = dilution.total_taken(:solution(step.strength), preparation.steps)
-  claim if step.made > 0 and picks.in_force(step.strength, step.source, inputs) is some(size) {
+  claim if step.made > 0
+      and flask_picks.in_force(step.strength, step.source, inputs) is some(size) {
     rinse = if aliquots > 0 { settings.pipette_rinse } else { 0 }
     needed = pooling.owed(step.strength, portions, settings) + aliquots + rinse
     step.batches.size == 1

@@ -1,5 +1,5 @@
 // What the laboratory can buy, and how much of it is already in the store.
-import ./picks { FlaskPicks }
+import ./flask_picks { FlaskPicks }
 import ./routes { Choice }
 import ./units { Grams, Ml, Name, Price, Strength }
 

@@ -19,7 +19,7 @@ pub view Benches() {
       }
     </p>
     <div class="benches">
-      for at, task in store.lab.picked() key at { <Bench task={task}/> }
+      for at, task in store.lab.picked_tasks() key at { <Bench task={task}/> }
     </div>
   </section>
 }

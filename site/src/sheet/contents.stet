@@ -183,7 +183,7 @@ spec fn is_at_hand(job: Job, gathered: [Opened], done: [Job]) -> Bool {
 pub proof fn serves_every_portion(lab: Lab, settings: Settings, task: Task, portion: Portion) {
   require lab.tasks.values().has(task) and task.is_picked and task.portions.has(portion)
   claim if make(lab, settings) returns plan
-      and portions_of(portion.chemical, lab.picked()) returns portions {
+      and portions_of(portion.chemical, lab.picked_tasks()) returns portions {
     inputs = Inputs.of(lab.chemicals[portion.chemical], portions, settings)
     if inputs.sourcing.is_too_strong(portion.strength) {
       not plan.is_complete()
@@ -198,7 +198,7 @@ pub proof fn serves_every_portion(lab: Lab, settings: Settings, task: Task, port
   }
 
   if make(lab, settings) returns plan
-      and portions_of(portion.chemical, lab.picked()) returns portions {
+      and portions_of(portion.chemical, lab.picked_tasks()) returns portions {
     prove lab.chemicals.has(portion.chemical)
     prove portions.has(portion)
     prove pooling.owed(portion.strength, portions, settings) > 0

@@ -129,13 +129,13 @@ pub view ChemicalEditor(id: ChemicalId, on.saved, on.close) {
       <label>
         "Strengths are in"
         <select value={edit @unit}>
-          for choice in Unit.all { <option value={choice.name}>{choice.label}</option> }
+          for option in Unit.all { <option value={option.name}>{option.label}</option> }
         </select>
       </label>
       <label>
         "Color"
         <select value={edit @tint}>
-          for choice in Tint.all { <option value={choice.name}>{choice.name}</option> }
+          for option in Tint.all { <option value={option.name}>{option.name}</option> }
         </select>
       </label>
     </div>

@@ -34,7 +34,7 @@ view TaskCard(id: TaskId, task: Task, on.edit) {
         <input
           type="checkbox"
           checked={task.is_picked}
-          on.change={store.change(it => it.lab.pick(id, checked))}
+          on.change={store.change(it => it.lab.pick_task(id, checked))}
         />
         <span>{task.title}</span>
       </label>

@@ -91,7 +91,7 @@ view PortionFields(label: Str, edit row: PortionRow) {
   <ShelfSelect
     label="Chemical of {label}"
     entries={@chemicals.map((id, chemical) => (id, Text(chemical.name)))}
-    chosen={edit @row.chemical}
+    selected={edit @row.chemical}
   />
   <EntryField
     required
@@ -142,7 +142,7 @@ view PiecesFields(label: Str, edit row: PiecesRow) {
   <ShelfSelect
     label="Kind of {label}"
     entries={@items.map((id, item) => (id, Text(item.name)))}
-    chosen={edit @row.item}
+    selected={edit @row.item}
   />
   <EntryField
     required
@@ -152,20 +152,21 @@ view PiecesFields(label: Str, edit row: PiecesRow) {
   />
 }
 
-// An option's value is its place in the list. An id could be empty, which would mean no choice.
+// An option's value is its place in the list. An id could be empty, which would mean that none is
+// selected.
 view ShelfSelect<Id: Equal + Copy + Owned>(
   label: Str,
   entries: List<(Id, Text)>,
-  edit chosen: Id?,
+  edit selected: Id?,
 ) {
   live by_name = entries.sorted_by(((_, name)) => name.lower_ascii())
 
   <select
     required
     aria-label={label}
-    autofocus={@chosen is none}
-    value={@by_name.find_where(((id, _)) => id == @chosen)}
-    on.change={@chosen = value.map(at => @by_name[at].0)}
+    autofocus={@selected is none}
+    value={@by_name.find_where(((id, _)) => id == @selected)}
+    on.change={@selected = value.map(at => @by_name[at].0)}
   >
     <option value="">"Choose…"</option>
     for at, entry in @by_name key at { <option value={at}>{entry.1}</option> }

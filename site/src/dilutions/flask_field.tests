@@ -17,11 +17,11 @@ fn sample_with(solution: Str, size: Str) -> BrowserTab {
 
 // The flasks that a solution fills, and then any note about its pick.
 fn flasks_and_note(tab: BrowserTab, solution: Str) -> List<Text> {
-  in_box(tab, solution, ".flasks, .set-aside")
+  in_box(tab, solution, ".flasks, .set-aside.flask")
 }
 
 fn expect_iodine_in_500s(tab: BrowserTab) {
-  expect in_box(tab, iodine, ".flasks, .set-aside, li.left_over, option:checked")
+  expect in_box(tab, iodine, ".flasks, .set-aside.flask, li.left_over, option:checked")
     == ["3 × 500 mL", "Left over 30", "500 mL"]
   expect recipe(tab, iodine) == [
     "Measure 50 mL of the 0.05 mol/L stock into each of 3 flasks of 500 mL, and add water to the mark.",
@@ -80,7 +80,7 @@ test "a pick is set aside while its size is off the shelf" {
   set_time_limit(3m)
   tab = sample_with(iodine, "500 mL")
   tab.click("500 mL flask")
-  expect in_box(tab, iodine, ".flasks, .set-aside, option:checked") == [
+  expect in_box(tab, iodine, ".flasks, .set-aside.flask, option:checked") == [
     "1 × 2000 mL",
     "500 mL",
     "Your pick of 500 mL is set aside, because that size isn't on the shelf.",
@@ -95,7 +95,7 @@ test "a pick that's set aside can be forgotten" {
   pick_flask(tab, "Acid, 0.002 mol/L", "250 mL")
   tab.click("250 mL flask")
   pick_flask(tab, "Acid, 0.002 mol/L", "Automatic")
-  expect in_box(tab, "Acid, 0.002 mol/L", "option, .set-aside")
+  expect in_box(tab, "Acid, 0.002 mol/L", "option, .set-aside.flask")
     == ["Automatic", "50 mL", "500 mL", "1000 mL"]
   tab.click("250 mL flask")
   expect flasks_and_note(tab, "Acid, 0.002 mol/L") == ["1 × 500 mL"]
@@ -147,7 +147,7 @@ test "a pick is set aside while there'd be too little to weigh, and the jar is s
   weak = "Carbonate, 0.001 mol/L"
   tab = open_carbonate()
   pick_flask(tab, weak, "100 mL")
-  expect in_box(tab, weak, ".flasks, .set-aside, option:checked") == [
+  expect in_box(tab, weak, ".flasks, .set-aside.flask, option:checked") == [
     "1 × 1000 mL",
     "Automatic",
     "100 mL",

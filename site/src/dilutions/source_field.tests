@@ -14,7 +14,7 @@ const field = "[aria-label^='Source of']"
 
 // What a solution's field shows, and then any note about its choice.
 fn field_and_note(tab: BrowserTab, solution: Str) -> List<Text> {
-  in_box(tab, solution, "{field} option:checked, .unused-choice")
+  in_box(tab, solution, "{field} option:checked, .set-aside.source")
 }
 
 fn dissolve_to(tab: BrowserTab, strength: Str) {
@@ -68,7 +68,7 @@ test "a choice that's set aside still shows, and forgetting it leaves the flask 
 
 test "a choice and a pick that are both set aside each have a note, and both come back" {
   set_time_limit(3m)
-  parts = ".flasks, option:checked, .warning"
+  parts = ".flasks, option:checked, .set-aside"
   tab = open_tab("/")
   choose_source(tab, citric, "From the jar")
   pick_flask(tab, citric, "250 mL")

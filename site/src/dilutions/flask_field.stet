@@ -1,6 +1,6 @@
 // The field for a solution's flask, and the note that says why a pick is set aside.
 import ../rules/flasks { FlaskSize }
-import ../rules/picks { Obstacle }
+import ../rules/flask_picks { Obstacle }
 import ../rules/preparation { Preparation }
 import ../rules/steps { Step }
 import ../store
@@ -13,17 +13,17 @@ table reason(obstacle: Obstacle) -> Str {
   :small_mass    => "each flask would take less than the smallest weighing"
 }
 
-pub view FlaskPicker(preparation: Preparation, step: Step) {
-  live picked: FlaskSize? = preparation.chemical.flask_picks.get(step.strength)
+pub view FlaskField(preparation: Preparation, step: Step) {
+  live picked_size: FlaskSize? = preparation.chemical.flask_picks.get(step.strength)
 
   // A pick that's off the shelf is still listed, so that it shows and Automatic can replace it.
   live sizes = {
     var listed = Set.of(store.settings.flasks)
-    if @picked is some(size) { listed.add(size) }
+    if @picked_size is some(size) { listed.add(size) }
     listed.keys().sorted()
   }
 
-  fn pick(size: FlaskSize?) {
+  fn pick_flask(size: FlaskSize?) {
     (id, strength) = (copy preparation.id, step.strength)
     store.change(it => it.lab.pick_flask(id, strength, size))
   }
@@ -33,16 +33,17 @@ pub view FlaskPicker(preparation: Preparation, step: Step) {
       "Flask"
       <select
         aria-label="Flask for {words.solution(step.strength, preparation.chemical)}"
-        value={@picked}
-        on.change={pick(value)}
+        value={@picked_size}
+        on.change={pick_flask(value)}
       >
         <option value="">"Automatic"</option>
         for size in @sizes { <option value={size}>{words.volume(size)}</option> }
       </select>
     </label>
   }
-  if @picked is some(size) and preparation.obstacle_to(size, step, store.settings) is some(why) {
-    <p class="set-aside warning">
+  if @picked_size is some(size)
+      and preparation.obstacle_to(size, step, store.settings) is some(why) {
+    <p class="set-aside flask warning">
       "Your pick of {words.volume(size)} is set aside, because {reason(why)}."
     </p>
   }

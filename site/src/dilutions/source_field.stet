@@ -4,7 +4,7 @@ import ../rules/steps { Step }
 import ../store
 import ../words
 
-pub view SourcePicker(preparation: Preparation, step: Step) {
+pub view SourceField(preparation: Preparation, step: Step) {
   live chosen = preparation.choice_for(step)
   live place = store.lab.chemicals.keys().find(preparation.id) else 0
 
@@ -40,7 +40,7 @@ pub view SourcePicker(preparation: Preparation, step: Step) {
     </select>
   </label>
   if @chosen is some(source) and source != step.source {
-    <p class="unused-choice warning">
+    <p class="set-aside source warning">
       "Your choice of the {words.source(source, preparation.chemical)} is set aside "
       "while this can't be made from it."
     </p>

@@ -62,11 +62,11 @@ fn step_for(strength: Strength, source: Source?, for_dilutions: Ml, inputs: Inpu
   sizes = flask_picks.sizes_for(strength, source, inputs)
 
   // A pipette can't take the last drop of a flask, and has to be rinsed first.
-  margin: Rinse = if for_dilutions > 0 { settings.pipette_rinse } else { 0 }
+  rinse: Rinse = if for_dilutions > 0 { settings.pipette_rinse } else { 0 }
   if source == Source.jar and inputs.solid is some(solid) {
-    Step.weighed(strength, demand, for_dilutions, solid, sizes, settings.smallest_weighing, margin)
+    Step.weighed(strength, demand, for_dilutions, solid, sizes, settings.smallest_weighing, rinse)
   } else {
-    Step(strength, demand, for_dilutions, source, sizes, margin: margin)
+    Step(strength, demand, for_dilutions, source, sizes, rinse: rinse)
   }
 }
 

@@ -273,7 +273,7 @@ test "each solution is in its picked flasks or as on Automatic, and from the sam
   expect sources(steps) == sources(steps_for(automatic, portions, shelf))
 
   for step in steps.filter(it => it.made > 0 and not it.is_as_supplied()) {
-    needed = step.needed() + if step.for_dilutions > 0 { 5 } else { 0 }
+    needed = step.demand.total + step.for_dilutions + if step.for_dilutions > 0 { 5 } else { 0 }
     will_do = shelf.flasks.filter(size => if step.source?.strength() is some(from) {
       size == 1000 or size.units * step.strength.units >= 100 * from.units
     } else {

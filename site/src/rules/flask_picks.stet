@@ -96,7 +96,7 @@ spec fn is_weighable(
 // flask fewer wouldn't.
 pub spec fn is_made_in(step: Step, size: FlaskSize) -> Bool {
   count = step.batches.sum(batch => batch.fill.count)
-  needed = step.demand.total + step.for_dilutions + step.margin
+  needed = step.demand.total + step.for_dilutions + step.rinse
 
   (every batch in step.batches { batch.fill.size == size })
     and step.batches.size <= 1

@@ -73,7 +73,7 @@ spec fn has_right_spare(step: Step, settings: Settings) -> Bool {
   if step.made == 0 { return true }
   if step.is_as_supplied() { return spare == 0 }
   rinse = if step.for_dilutions > 0 { settings.pipette_rinse } else { 0 }
-  step.margin == rinse and spare >= rinse and any size in settings.flasks { spare - rinse < size }
+  step.rinse == rinse and spare >= rinse and any size in settings.flasks { spare - rinse < size }
 }
 
 // A source is a bottle on the shelf, the jar, or a stronger solution that's really made. Dilutions

@@ -19,7 +19,7 @@ pub type Step {
   pub readonly strength: Strength,
   pub readonly demand: Demand,
   pub readonly for_dilutions: Ml,
-  pub readonly margin: Rinse = 0,  // This rinses the pipette that the dilutions are measured with.
+  pub readonly rinse: Rinse = 0,  // This is for the pipette that the dilutions are measured with.
   pub readonly source: Source?,
   pub readonly batches: List<Batch> = [],
   pub readonly made: Ml = 0,
@@ -27,7 +27,7 @@ pub type Step {
 }
   // Nothing is prepared from something weaker, and what's prepared is enough for both its uses.
   claim if @source?.strength() is some(from) { from >= @strength }
-  claim if @source is not none { @made >= @demand.total + @for_dilutions + @margin }
+  claim if @source is not none { @made >= @demand.total + @for_dilutions + @rinse }
   claim if @source is none { @made == 0 and @taken == 0 and @batches.is_empty() }
   claim @source != Source.solution(@strength)
   claim @for_dilutions >= 0 and 0 <= @taken <= @made
@@ -66,10 +66,10 @@ pub spec fn has_measurable_aliquots(step: Step, sizes: [FlaskSize]) -> Bool {
 
 // The last flask is needed, and any smaller one would either not hold the rest, or take an aliquot
 // under 1 mL.
-pub spec fn has_right_flasks(step: Step, sizes: [FlaskSize], margin: Rinse) -> Bool {
+pub spec fn has_right_flasks(step: Step, sizes: [FlaskSize], rinse: Rinse) -> Bool {
   from = step.source?.strength() else return true
   last = step.batches.last() else return true
-  rest = step.demand.total + step.for_dilutions + margin - (step.made - last.fill.size)
+  rest = step.demand.total + step.for_dilutions + rinse - (step.made - last.fill.size)
 
   rest > 0 and every size in sizes {
     size >= last.fill.size or size < rest or size.units * step.strength.units < 100 * from.units
@@ -95,7 +95,7 @@ pub spec fn has_right_flasks_to_weigh(
   smallest: SmallestWeighing,
 ) -> Bool {
   last = step.batches.last() else return true
-  rest = step.demand.total + step.for_dilutions + step.margin - (step.made - last.fill.size)
+  rest = step.demand.total + step.for_dilutions + step.rinse - (step.made - last.fill.size)
 
   rest > 0 and every size in sizes {
     size >= last.fill.size
@@ -104,14 +104,14 @@ pub spec fn has_right_flasks_to_weigh(
   }
 }
 
-// `margin` is the least that has to be left in the flasks when everything has been drawn.
+// `rinse` is for the pipette, and has to be there on top of all that's drawn from the flasks.
 pub fn Step.new(
   strength: Strength,
   demand: Demand,
   for_dilutions: Ml,
   source: Source?,
   sizes: FlaskSizes,
-  margin: Rinse = 0,
+  rinse: Rinse = 0,
 ) -> Step {
   require source is not some(it) or (it.strength() is some(from) and from >= strength)
   require source != Source.solution(strength) and for_dilutions >= 0
@@ -119,15 +119,15 @@ pub fn Step.new(
   claim result.demand == demand and result.for_dilutions == for_dilutions
   claim every batch in result.batches { sizes.has(batch.fill.size) }
   claim if not result.batches.is_empty() {
-    spare = result.made - demand.total - for_dilutions - margin
-    result.margin == margin and spare >= 0 and any size in sizes { spare < size }
+    spare = result.made - demand.total - for_dilutions - rinse
+    result.rinse == rinse and spare >= 0 and any size in sizes { spare < size }
   }
 
-  claim has_measurable_aliquots(result, sizes) and has_right_flasks(result, sizes, margin)
+  claim has_measurable_aliquots(result, sizes) and has_right_flasks(result, sizes, rinse)
   claim if result.is_as_supplied() { result.made == demand.total + for_dilutions }
 
   // Nothing is made that nobody needs.
-  claim if demand.total + for_dilutions + margin == 0 { result.made == 0 }
+  claim if demand.total + for_dilutions + rinse == 0 { result.made == 0 }
 
   // Up to the steepest dilution that can be set, no aliquot is rounded down to nothing.
   claim if source?.strength() is some(from) and from <= strength * 100 {
@@ -139,18 +139,19 @@ pub fn Step.new(
   }
 
   from = source?.strength() else return Step { strength, demand, for_dilutions, source }
-  needed = demand.total + for_dilutions
   if from == strength {
-    return Step { strength, demand, for_dilutions, source, made: needed, taken: needed }
+    poured = demand.total + for_dilutions
+    return Step { strength, demand, for_dilutions, source, made: poured, taken: poured }
   }
 
-  batches = flasks.round_up(needed + margin, sizes, least_flask(from, strength)).map(fill => {
+  needed = demand.total + for_dilutions + rinse
+  batches = flasks.round_up(needed, sizes, least_flask(from, strength)).map(fill => {
     Batch { fill, aliquot: aliquot_for(fill.size, from, strength) }
   })
 
   made = batches.sum(batch => batch.fill.size * batch.fill.count)
   taken = batches.sum(batch => batch.aliquot * batch.fill.count)
-  Step { strength, demand, for_dilutions, margin, source, batches, made, taken }
+  Step { strength, demand, for_dilutions, rinse, source, batches, made, taken }
 }
 
 // A solution that's weighed from the jar, with a weighing for each flask.
@@ -161,28 +162,28 @@ pub fn Step.weighed(
   solid: Solid,
   sizes: FlaskSizes,
   smallest: SmallestWeighing,
-  margin: Rinse,
+  rinse: Rinse,
 ) -> Step {
   require for_dilutions >= 0
   proved require any size in sizes { is_heavy_enough(solid, strength, size, smallest) }
-  claim result.strength == strength and result.source == Source.jar and result.margin == margin
+  claim result.strength == strength and result.source == Source.jar and result.rinse == rinse
   claim result.demand == demand and result.for_dilutions == for_dilutions
   claim every batch in result.batches { sizes.has(batch.fill.size) }
-  claim if demand.total + for_dilutions + margin == 0 {
+  claim if demand.total + for_dilutions + rinse == 0 {
     result.made == 0
   } else {
-    any size in sizes { result.made - demand.total - for_dilutions - margin < size }
+    any size in sizes { result.made - demand.total - for_dilutions - rinse < size }
   }
 
   claim has_right_masses(result, solid, smallest)
   claim has_right_flasks_to_weigh(result, solid, sizes, smallest)
 
-  needed = demand.total + for_dilutions + margin
+  needed = demand.total + for_dilutions + rinse
   batches = flasks.round_up(needed, sizes, solid.least_flask(strength, smallest))
     .map(fill => { Batch { fill, mass: solid.mass_for(strength, fill.size) } })
 
   made = batches.sum(batch => batch.fill.size * batch.fill.count)
-  Step { strength, demand, for_dilutions, margin, source: Source.jar, batches, made }
+  Step { strength, demand, for_dilutions, rinse, source: Source.jar, batches, made }
 }
 
 // The least volume that takes the smallest aliquot.
@@ -197,11 +198,12 @@ fn aliquot_for(flask: FlaskSize, from: Strength, to: Strength) -> Ml {
   Ml.units((2 * flask.units * to.units + from.units) / (2 * from.units))
 }
 
-pub fn Step.needed(self) -> Ml { @demand.total + @for_dilutions }
+// As for a bottle, this includes the pipette's rinse.
+pub fn Step.needed(self) -> Ml { @demand.total + @for_dilutions + @rinse }
 
-pub fn Step.kept_back(self) -> Ml { @for_dilutions + @margin }
+pub fn Step.kept_back(self) -> Ml { @for_dilutions + @rinse }
 
-pub fn Step.left_over(self) -> Ml { max(@made - @needed() - @margin, 0) }
+pub fn Step.left_over(self) -> Ml { max(@made - @needed(), 0) }
 
 pub fn Step.mass(self) -> Grams { @batches.sum(batch => batch.mass * batch.fill.count) }
 

@@ -37,8 +37,8 @@ pub fn for_step(step: Step, chemical: Chemical) -> List<Text> {
 
 fn for_dilutions(step: Step) -> Text {
   volume = words.volume(step.kept_back())
-  rinse = words.volume(step.margin)
-  note = if step.margin > 0 { " That includes a pipette rinse of {rinse}." } else { "" }
+  rinse = words.volume(step.rinse)
+  note = if step.rinse > 0 { " That includes a pipette rinse of {rinse}." } else { "" }
   if step.is_intermediate() {
     "This is only for the dilutions below, which take {volume}.{note}"
   } else {

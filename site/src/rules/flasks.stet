@@ -2,7 +2,7 @@
 import ./units { Ml }
 
 pub type FlaskSize = Ml where 5 <= it <= 5000
-pub type FlaskSizes = List<FlaskSize> where it.size > 0, "Keep at least one size of flask."
+pub type FlaskSizes = List<FlaskSize> where it.size > 0
 
 // A number of flasks of one size, each of which is filled to the mark.
 pub data Fill { size: FlaskSize, count: Int } where count >= 1

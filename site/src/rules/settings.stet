@@ -2,15 +2,15 @@
 import ./flasks { FlaskSize, FlaskSizes }
 import ./units { Grams, Ml }
 
-pub type Students = Int where 1 <= it <= 500, "Enter from 1 to 500 students."
-pub type Sittings = Int where 1 <= it <= 20, "Enter from 1 to 20 sittings."
-pub type Percent = Int where 0 <= it <= 300, "Enter a whole number from 0 to 300."
-pub type Rinse = Ml where 0 <= it <= 100, "Enter from 0 to 100 mL."
+pub type Students = Int where 1 <= it <= 500
+pub type Sittings = Int where 1 <= it <= 20
+pub type Percent = Int where 0 <= it <= 300
+pub type Rinse = Ml where 0 <= it <= 100
 
 // It starts at 10 so that a tenfold intermediate is always allowed.
-pub type DilutionLimit = Int where 10 <= it <= 100, "Enter a whole number from 10 to 100."
+pub type DilutionLimit = Int where 10 <= it <= 100
 
-pub type SmallestWeighing = Grams where 0.01 <= it <= 10, "Enter from 0.01 to 10 g."
+pub type SmallestWeighing = Grams where 0.01 <= it <= 10
 
 // The students are either divided between the sittings, or all of them come to each one.
 pub type Attendance = divided | everyone

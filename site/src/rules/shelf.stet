@@ -12,25 +12,25 @@ pub table Unit    | label: Str {
 // The color that a chemical is drawn in.
 pub type Tint = clear | blue | green | yellow | amber | red | pink | violet
 
-pub type BottleSize = Ml where 1 <= it <= 25_000, "Enter from 1 to 25,000 mL."
-pub type StoredVolume = Ml where 0 <= it <= 1_000_000, "Enter from 0 to 1,000,000 mL."
+pub type BottleSize = Ml where 1 <= it <= 25_000
+pub type StoredVolume = Ml where 0 <= it <= 1_000_000
 
 // A solution as the supplier sells it. The price is for one bottle.
 pub data Stock { strength: Strength, size: BottleSize, price: Price, in_store: StoredVolume = 0 }
 
 // A stock is known by its strength, so no two of a chemical's can have the same one.
-pub type Stocks = List<Stock> where are_distinct(it), "Two bottles have the same strength."
+pub type Stocks = List<Stock> where are_distinct(it)
 
 pub fn are_distinct(stocks: [Stock]) -> Bool {
   stocks.all(stock => stocks.count(other => other.strength == stock.strength) == 1)
 }
 
-pub type JarSize = Grams where 0.1 <= it <= 25_000, "Enter from 0.1 to 25,000 g."
-pub type StoredMass = Grams where 0 <= it <= 1_000_000, "Enter from 0 to 1,000,000 g."
-pub type MolarMass = Grams where 1 <= it <= 10_000, "Enter from 1 to 10,000 g/mol."
+pub type JarSize = Grams where 0.1 <= it <= 25_000
+pub type StoredMass = Grams where 0 <= it <= 1_000_000
+pub type MolarMass = Grams where 1 <= it <= 10_000
 
 pub type Percentage = Decimal(2)
-pub type Purity = Percentage where 1 <= it <= 100, "Enter from 1 to 100%."
+pub type Purity = Percentage where 1 <= it <= 100
 
 // A solid as the supplier sells it. The price is for one jar.
 pub data Jar {
@@ -83,8 +83,8 @@ pub table ItemKind | label: Str {
   consumable       | "Consumable"
 }
 
-pub type PackSize = Int where 1 <= it <= 10_000, "Enter a whole number from 1 to 10,000."
-pub type StoredCount = Int where 0 <= it <= 1_000_000, "Enter a whole number from 0 to 1,000,000."
+pub type PackSize = Int where 1 <= it <= 10_000
+pub type StoredCount = Int where 0 <= it <= 1_000_000
 
 // The price is for one pack, and `in_store` counts single pieces.
 pub data Item {

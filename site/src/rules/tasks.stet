@@ -6,8 +6,8 @@ pub type ChemicalId = distinct Text
 pub type ItemId = distinct Text
 pub type TaskId = distinct Text
 
-pub type PortionSize = Ml where 0 < it <= 1000, "Enter a volume above 0, up to 1000 mL."
-pub type PieceCount = Int where 1 <= it <= 100, "Enter a whole number from 1 to 100."
+pub type PortionSize = Ml where 0 < it <= 1000
+pub type PieceCount = Int where 1 <= it <= 100
 
 // One student's share of a solution.
 pub data Portion {

@@ -8,13 +8,13 @@ pub type Ml = Decimal(2)
 pub type Grams = Decimal(3)
 
 pub type Money = Decimal(2)
-pub type Price = Money where 0 <= it <= 10_000_000, "Enter a price from 0 to 10,000,000."
+pub type Price = Money where 0 <= it <= 10_000_000
 
 // A concentration, in whichever unit its chemical is measured in.
 pub type Concentration = Decimal(6)
-pub type Strength = Concentration where 0 < it <= 1000, "Enter a strength above 0, up to 1000."
+pub type Strength = Concentration where 0 < it <= 1000
 
-pub type Name = Text where not it.is_blank(), "Enter a name."
+pub type Name = Text where not it.is_blank()
 
 // A figure doesn't fit in its type. There's no limit on portions, so any exam might have one.
 pub data TooLarge {}

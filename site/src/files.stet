@@ -37,7 +37,7 @@ pub action open(file: File) {
 pub action start_empty() {
   skip if running
 
-  empty = Exam { title: "", currency: store.exam.currency, settings: Settings {}, lab: Lab() }
+  empty = Exam { title: "", currency: store.currency, settings: Settings {}, lab: Lab() }
   await offer(empty, "Start with nothing?")
 }
 

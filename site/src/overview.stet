@@ -20,14 +20,15 @@ pub view Overview() {
 
 view Figures(plan: Plan) {
   live cost = plan.cost()
+  live per_student = @cost.div(store.settings.students, :half_up)
 
   <dl>
     <div><dt>"Solutions"</dt><dd>"{plan.solutions().size}"</dd></div>
     <div><dt>"Volume"</dt><dd>{words.liters(plan.volume)}</dd></div>
-    <div>
-      <dt>"Per student"</dt><dd>{store.money(@cost.div(store.settings.students, :half_up))}</dd>
+    <div><dt>"Per student"</dt><dd>{words.money(@per_student, store.currency)}</dd></div>
+    <div class="total">
+      <dt>"To order"</dt><dd id="total">{words.money(@cost, store.currency)}</dd>
     </div>
-    <div class="total"><dt>"To order"</dt><dd id="total">{store.money(@cost)}</dd></div>
   </dl>
 }
 

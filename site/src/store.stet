@@ -1,14 +1,12 @@
 // The exam, as it's kept in the browser, and the plan that follows from it.
-import locale
 import storage
-import uuid
 import extra/undo
 import ./rules/exam { Exam }
 import ./rules/kept_exam
 import ./rules/plan { Plan }
 import ./rules/shelf { Chemical, Item }
 import ./rules/tasks { ChemicalId, ItemId, Task, TaskId }
-import ./rules/units { Money, TooLarge }
+import ./rules/units { TooLarge }
 import ./sample/sample
 
 var history = undo.History<Exam>.new(max_steps: 100)
@@ -32,6 +30,7 @@ var own_version: Exam? = none
 
 pub live exam = @own_version else @saved.value
 pub live settings = @exam.settings
+pub live currency = @exam.currency
 pub live lab = @exam.lab
 pub live plan: Plan? = plan.make(@lab, @settings) catch TooLarge(_) { none }
 pub live is_unreadable = @saved.is_unreadable
@@ -99,7 +98,3 @@ pub fn unread_text() -> Text? {
   if Storage.get(:local, "exam") is some(text) and kept_exam.read(text) is none { return text }
   Storage.get(:local, "exam.unread")
 }
-
-pub fn money(amount: Money) -> Text { locale.money(amount, @exam.currency, decimals: 2) }
-
-pub fn new_id() -> Text { "{uuid.v4(Random.bytes(16))}" }

@@ -1,10 +1,11 @@
 // How quantities are written on the page.
+import locale
 import unicode
 import ./rules/flasks { Fill }
 import ./rules/routes { Source }
 import ./rules/settings { Settings }
 import ./rules/shelf { Chemical, Jar }
-import ./rules/units { Concentration, Grams, Ml }
+import ./rules/units { Concentration, Grams, Ml, Money }
 
 // Leaves off the trailing zeros. It has no thousands mark, which half of the world would read as a
 // decimal one.
@@ -17,6 +18,8 @@ pub fn number<D: Decimal>(amount: D) -> Text {
 pub fn volume(amount: Ml) -> Text { "{number(amount)} mL" }
 
 pub fn mass(amount: Grams) -> Text { "{number(amount)} g" }
+
+pub fn money(amount: Money, currency: Str) -> Text { locale.money(amount, currency, decimals: 2) }
 
 // A large volume, rounded up to a tenth of a liter.
 pub fn liters(amount: Ml) -> Text {

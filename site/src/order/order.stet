@@ -10,7 +10,7 @@ import ./lines { Line, Section }
 
 pub view Order(plan: Plan) {
   fn download() {
-    text = lines.to_csv(plan, store.exam.currency) else return
+    text = lines.to_csv(plan, store.currency) else return
     Files.download(File([text], "{words.file_name(store.exam.title)}-order.csv"))
   }
 
@@ -24,7 +24,7 @@ pub view Order(plan: Plan) {
   <Printout title="Order">
     for section in Section.all { <OrderSection plan={plan} section={section}/> }
     <p class="grand-total">
-      <span>"Total"</span> " " <span>{store.money(plan.cost())}</span>
+      <span>"Total"</span> " " <span>{words.money(plan.cost(), store.currency)}</span>
     </p>
   </Printout>
 }
@@ -45,14 +45,15 @@ view OrderSection(plan: Plan, section: Section) {
   if @rows.is_empty() { return }
   <section class="order {section.name}">
     <h3>
-      <span>{section.title}</span> " " <span>{store.money(lines.subtotal(@rows))}</span>
+      <span>{section.title}</span> " "
+      <span>{words.money(lines.subtotal(@rows), store.currency)}</span>
     </h3>
     <data_table.Table class="in-pane" table={@table} label={section.title}>
       view cell(line, field) {
         match field {
           "packs" => <Quantity line={line}/>
-          "price" => "{store.money(line.price)}"
-          "cost" => "{store.money(line.cost)}"
+          "price" => "{words.money(line.price, store.currency)}"
+          "cost" => "{words.money(line.cost, store.currency)}"
           else => "{@table.cell_text(line, field)}"
         }
       }

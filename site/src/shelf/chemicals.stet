@@ -3,6 +3,7 @@ import fields
 import icons { Icon }
 import extra/data_table
 import ../editor { EditButtons }
+import ../ids
 import ../notices
 import ../number_fields { NumberField }
 import ../numbers
@@ -44,7 +45,7 @@ pub view Chemicals() {
   <section class="paper shelf chemicals">
     <header>
       <h2>"Stock solutions and solids"</h2>
-      <button on.click={@editing = ChemicalId(store.new_id())}>
+      <button on.click={@editing = ids.new_chemical()}>
         <Icon name={icons.plus}/>"New chemical"
       </button>
     </header>

@@ -3,6 +3,7 @@ import fields
 import icons { Icon }
 import extra/data_table
 import ../editor { EditButtons }
+import ../ids
 import ../number_fields { NumberField }
 import ../numbers
 import ../rules/shelf { Item }
@@ -34,7 +35,7 @@ pub view Equipment() {
   <section class="paper shelf equipment">
     <header>
       <h2>"Glassware and consumables"</h2>
-      <button on.click={@editing = ItemId(store.new_id())}>
+      <button on.click={@editing = ids.new_item()}>
         <Icon name={icons.plus}/>"New equipment"
       </button>
     </header>

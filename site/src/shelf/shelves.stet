@@ -11,7 +11,7 @@ pub view Shelves() {
       <input
         maxlength="5"
         placeholder="EUR"
-        value={store.exam.currency}
+        value={store.currency}
         on.change={store.change(it => it.currency = value.trim().upper_ascii())}
       />
     </label>

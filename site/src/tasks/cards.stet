@@ -1,6 +1,7 @@
 // The Tasks tab, where the exam's tasks are picked.
 import icons { Icon }
 import ../editor { EditButtons }
+import ../ids
 import ../notices
 import ../rules/tasks { Pieces, Portion, Task, TaskId }
 import ../store
@@ -12,7 +13,7 @@ pub view TaskCards() {
 
   <div class="lead">
     <p>"Tick the tasks for this exam. Each lists what one student needs to do it once."</p>
-    <button class="primary" on.click={@editing = TaskId(store.new_id())}>
+    <button class="primary" on.click={@editing = ids.new_task()}>
       <Icon name={icons.plus}/>"New task"
     </button>
   </div>

@@ -1,6 +1,7 @@
 // Adds or changes a task.
 import ../editor { Editor }
 import ../form_rows { AddButton, FormRow, FormRows }
+import ../ids
 import ../number_fields { EntryField }
 import ../numbers
 import ../rules/settings { Dispenser }
@@ -47,8 +48,8 @@ pub view TaskEditor(id: TaskId, on.close) {
       <label>"Title" <input value={edit @draft.title}/></label>
       <label>"Summary" <input placeholder="Optional" value={edit @draft.summary}/></label>
     </div>
-    <PortionRows draft={edit @draft} on.new_chemical={@new_chemical = ChemicalId(store.new_id())}/>
-    <PiecesRows draft={edit @draft} on.new_item={@new_item = ItemId(store.new_id())}/>
+    <PortionRows draft={edit @draft} on.new_chemical={@new_chemical = ids.new_chemical()}/>
+    <PiecesRows draft={edit @draft} on.new_item={@new_item = ids.new_item()}/>
   </Editor>
   if @new_chemical is some(chemical) {
     <ChemicalEditor

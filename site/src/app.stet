@@ -9,6 +9,7 @@ import ./files
 import ./leaving
 import ./order/order { Order }
 import ./overview { NoPlan, Overview, Shortfalls }
+import ./saving
 import ./setup { Setup }
 import ./sheet/sheet { Sheet }
 import ./shelf/shelves { Shelves }
@@ -32,8 +33,8 @@ const commands: List<Command<Shortcut>> = [
 ]
 
 // Only `keep` saves, and only once the tab has looked for what other tabs have saved.
-claim never uses Storage.set except [store.keep]
-claim before store.keep(_) { store.newest() called }
+claim never uses Storage.set except [saving.keep]
+claim before saving.keep(_) { saving.catch_up() called }
 
 var shown = Tab.tasks
 
@@ -44,7 +45,7 @@ view Page() {
   var is_typing = false
 
   task guard_unsaved {
-    run while @is_typing or store.has_failed_to_save
+    run while @is_typing or saving.has_unsaved_changes
 
     leaving.ask_first()
   }
@@ -65,7 +66,7 @@ view Page() {
     <TopBar/>
     <Setup/>
     <main>
-      if store.is_unreadable {
+      if saving.is_unreadable {
         <div class="alert warning unreadable" role="alert">
           <div>
             <p>"The exam that was saved here couldn't be read, so this is the sample."</p>
@@ -76,7 +77,7 @@ view Page() {
           </button>
         </div>
       }
-      if store.is_overtaken {
+      if saving.is_overtaken {
         <p class="alert warning screen-only" role="alert">
           "Another tab has saved this exam, so your changes here won't be saved. "
           "Reloading shows that version. To keep this one, save it to a file first."

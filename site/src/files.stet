@@ -8,6 +8,7 @@ import ./rules/kept_exam
 import ./rules/lab { Lab }
 import ./rules/settings { Settings }
 import ./sample/sample
+import ./saving
 import ./store
 import ./words
 
@@ -16,7 +17,8 @@ pub fn save() {
 }
 
 pub fn save_unread() {
-  text = store.unread_text() else return toasts.show("This browser no longer has it.", kind: :error)
+  text =
+    saving.unread_text() else return toasts.show("This browser no longer has it.", kind: :error)
   Files.download(File([text], "unreadable-exam.json"))
 }
 

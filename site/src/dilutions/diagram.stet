@@ -1,6 +1,6 @@
 // The Dilutions tab, which draws each bottle and jar with the solutions that branch from it.
 import ../rules/plan { Plan }
-import ../rules/preparation { Bottle, JarUse, Preparation }
+import ../rules/preparation { Preparation }
 import ../rules/routes { Source }
 import ../rules/steps { Step }
 import ../rules/units { Strength }
@@ -33,12 +33,20 @@ view Family(preparation: Preparation) {
     for bottle in preparation.opened() key bottle.stock.strength {
       strength = bottle.stock.strength
       <Trees preparation={preparation} root={:stock(strength)} strongest={strength}>
-        <StockNode preparation={preparation} bottle={bottle}/>
+        <RootNode
+          label={words.strength(strength, chemical)}
+          size={words.volume(bottle.stock.size)}
+          packs={bottle.purchase.packs}
+        >
+          <BottlePicture/>
+        </RootNode>
       </Trees>
     }
     if preparation.jar_use is some(used) {
       <Trees preparation={preparation} root={:jar} strongest={used.jar.dissolves_to}>
-        <JarNode used={used}/>
+        <RootNode label="Solid" size={words.mass(used.jar.size)} packs={used.purchase.packs}>
+          <JarPicture/>
+        </RootNode>
       </Trees>
     }
   </section>
@@ -74,26 +82,13 @@ fn continued(preparation: Preparation, root: Source) -> List<Strength> {
   found
 }
 
-view StockNode(preparation: Preparation, bottle: Bottle) {
-  packs = bottle.purchase.packs
-
+// A bottle or a jar, whose picture is `children`. It says how many of that `size` to buy.
+view RootNode(label: Str, size: Str, packs: Int, children: view()) {
   <div class="stock">
-    <BottlePicture/>
-    <b>{words.strength(bottle.stock.strength, preparation.chemical)}</b>
+    children()
+    <b>{label}</b>
     <small>
-      if packs == 0 { "from the store" } else { "buy {packs} × {words.volume(bottle.stock.size)}" }
-    </small>
-  </div>
-}
-
-view JarNode(used: JarUse) {
-  packs = used.purchase.packs
-
-  <div class="stock">
-    <JarPicture/>
-    <b>"Solid"</b>
-    <small>
-      if packs == 0 { "from the store" } else { "buy {packs} × {words.mass(used.jar.size)}" }
+      if packs == 0 { "from the store" } else { "buy {packs} × {size}" }
     </small>
   </div>
 }

@@ -3,20 +3,21 @@ import ../rules/inputs { Inputs }
 import ../rules/lab { Lab, is_same_name }
 import ../rules/plan { Plan, make, portions_of }
 import ../rules/pooling
-import ../rules/preparation { Bottle, Preparation, is_fed }
+import ../rules/preparation { Bottle, JarUse, Preparation, is_fed }
 import ../rules/settings { Settings }
 import ../rules/shelf { Chemical }
 import ../rules/steps { Step }
 import ../rules/tasks { ChemicalId, Portion, Task }
 
-// A bottle to fetch before starting.
-pub data Opened { id: ChemicalId, chemical: Chemical, bottle: Bottle }
+// What's fetched before starting.
+pub data BottleToFetch { id: ChemicalId, chemical: Chemical, bottle: Bottle }
+pub data JarToFetch { id: ChemicalId, chemical: Chemical, used: JarUse }
 
 // A solution to make.
 pub data Job { id: ChemicalId, chemical: Chemical, step: Step }
 
 // Lists each bottle that's drawn from, and as many bottles as that makes, so none comes twice.
-pub fn stocks(plan: Plan) -> List<Opened> {
+pub fn bottles(plan: Plan) -> List<BottleToFetch> {
   claim every preparation in plan.preparations { is_gathered(preparation, result) }
   claim result.size == plan.preparations.sum(count_opened)
 
@@ -31,28 +32,28 @@ pub fn stocks(plan: Plan) -> List<Opened> {
 
   prove in_use.sum(count_opened) == busy.sum(count_opened)
 
-  var all = List<Opened>()
+  var all = List<BottleToFetch>()
   for at, preparation in in_use {
     invariant every done in in_use[..at] { is_gathered(done, all) }
 
-    all.append(stocks_of(preparation))
+    all.append(bottles_of(preparation))
   }
 
   all
 }
 
-fn stocks_of(preparation: Preparation) -> List<Opened> {
+fn bottles_of(preparation: Preparation) -> List<BottleToFetch> {
   claim is_gathered(preparation, result)
   claim result.size == count_opened(preparation)
 
   preparation.opened()
-    .map(bottle => Opened { id: preparation.id, chemical: preparation.chemical, bottle })
+    .map(bottle => BottleToFetch { id: preparation.id, chemical: preparation.chemical, bottle })
 }
 
-spec fn is_gathered(preparation: Preparation, gathered: [Opened]) -> Bool {
+spec fn is_gathered(preparation: Preparation, gathered: [BottleToFetch]) -> Bool {
   every bottle in preparation.bottles {
     bottle.drawn == 0
-      or gathered.has(Opened { id: preparation.id, chemical: preparation.chemical, bottle })
+      or gathered.has(BottleToFetch { id: preparation.id, chemical: preparation.chemical, bottle })
   }
 }
 
@@ -60,13 +61,21 @@ spec fn count_opened(preparation: Preparation) -> Int {
   preparation.bottles.count(bottle => bottle.drawn > 0)
 }
 
-// The chemicals whose jars have to be fetched, each just once.
-pub fn solids(plan: Plan) -> List<Preparation> {
-  claim result == plan.preparations.filter(preparation => any step in preparation.steps {
+// Lists the jar of each chemical that's weighed, just once, and no other.
+pub fn jars(plan: Plan) -> List<JarToFetch> {
+  spec weighed = plan.preparations.filter(preparation => any step in preparation.steps {
     step.is_weighed() and step.made > 0
   })
 
-  plan.preparations.filter(preparation => preparation.jar_use is not none)
+  claim result.size == weighed.size and every at, fetched in result {
+    fetched.id == weighed[at].id
+      and fetched.chemical == weighed[at].chemical
+      and fetched.used == weighed[at].jar_use
+  }
+
+  plan.preparations.filter_map(preparation => {
+    JarToFetch { id: preparation.id, chemical: preparation.chemical, used: try preparation.jar_use }
+  })
 }
 
 pub fn jobs(plan: Plan) -> List<Job> {
@@ -141,19 +150,24 @@ spec fn is_strongest_first(jobs: [Job]) -> Bool {
 
 // Someone who works down the sheet never needs a thing that isn't yet on the table.
 pub proof fn can_be_followed(plan: Plan) {
-  claim every at, job in jobs(plan) { is_at_hand(job, stocks(plan), jobs(plan)[..at]) }
+  claim every at, job in jobs(plan) { is_at_hand(job, bottles(plan), jobs(plan)[..at]) }
   claim every job in jobs(plan) {
-    not job.step.is_weighed() or any preparation in solids(plan) { preparation.id == job.id }
+    not job.step.is_weighed() or any fetched in jars(plan) { fetched.id == job.id }
   }
 
-  prove every at, job in jobs(plan) { is_at_hand(job, stocks(plan), jobs(plan)[..at]) } by {
+  prove every at, job in jobs(plan) { is_at_hand(job, bottles(plan), jobs(plan)[..at]) } by {
     if plan.preparations.first_where(other => is_part_of(job, other)) is some(preparation) {
-      source_comes_first(preparation, stocks(plan), jobs(plan), at)
+      source_comes_first(preparation, bottles(plan), jobs(plan), at)
     }
   }
 }
 
-proof fn source_comes_first(preparation: Preparation, gathered: [Opened], all: [Job], at: Int) {
+proof fn source_comes_first(
+  preparation: Preparation,
+  gathered: [BottleToFetch],
+  all: [Job],
+  at: Int,
+) {
   require 0 <= at < all.size and is_part_of(all[at], preparation)
   require is_gathered(preparation, gathered)
     and is_covered(preparation, all)
@@ -164,11 +178,11 @@ proof fn source_comes_first(preparation: Preparation, gathered: [Opened], all: [
   prove is_fed(all[at].step, preparation.steps, preparation.bottles)
 }
 
-spec fn is_at_hand(job: Job, gathered: [Opened], done: [Job]) -> Bool {
+spec fn is_at_hand(job: Job, gathered: [BottleToFetch], done: [Job]) -> Bool {
   source = job.step.source else return false
   match source {
-    :stock(strength) => any opened in gathered {
-      opened.id == job.id and opened.bottle.stock.strength == strength
+    :stock(strength) => any fetched in gathered {
+      fetched.id == job.id and fetched.bottle.stock.strength == strength
     }
     :solution(strength) => any other in done {
       other.id == job.id and other.step.strength == strength

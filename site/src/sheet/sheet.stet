@@ -1,13 +1,12 @@
 // The Preparation tab, which is the sheet for the technician to work from.
 import ../printout { PrintButton, Printout, RinseNote }
 import ../rules/plan { Plan }
-import ../rules/preparation { Preparation }
 import ../rules/shelf { Chemical }
 import ../rules/steps { Step }
 import ../store
 import ../words
 import ./benches { Benches }
-import ./contents { Opened }
+import ./contents { BottleToFetch, JarToFetch }
 import ./instructions
 
 pub view Sheet(plan: Plan) {
@@ -32,8 +31,8 @@ pub view Sheet(plan: Plan) {
 }
 
 view Gather(plan: Plan) {
-  live stocks = contents.stocks(plan)
-  live solids = contents.solids(plan)
+  live stocks = contents.bottles(plan).map(Amount.of_bottle)
+  live solids = contents.jars(plan).map(Amount.of_jar)
   live fills = plan.fills()
   live water = plan.solutions().sum(step => step.water())
 
@@ -43,13 +42,13 @@ view Gather(plan: Plan) {
       if not @stocks.is_empty() {
         <dt>"Stocks"</dt>
         <dd>
-          <Stocks stocks={@stocks}/>
+          <Amounts amounts={@stocks}/>
           <RinseNote plan={plan}/>
         </dd>
       }
       if not @solids.is_empty() {
         <dt>"Solids"</dt>
-        <dd><Solids solids={@solids}/></dd>
+        <dd><Amounts amounts={@solids}/></dd>
       }
       if not @fills.is_empty() {
         <dt>"Flasks to fill"</dt>
@@ -61,26 +60,23 @@ view Gather(plan: Plan) {
   </section>
 }
 
-view Stocks(stocks: [Opened]) {
-  <ul>
-    for at, opened in stocks key at {
-      <li>
-        <span>{words.solution(opened.bottle.stock.strength, opened.chemical)}</span>
-        " "
-        <b>{words.volume(opened.bottle.needed())}</b>
-      </li>
-    }
-  </ul>
+// A line under Gather: what to fetch, and how much of it is needed.
+data Amount { name: Text, needed: Text }
+
+fn Amount.of_bottle(fetched: BottleToFetch) -> Amount {
+  name = words.solution(fetched.bottle.stock.strength, fetched.chemical)
+  Amount { name, needed: words.volume(fetched.bottle.needed()) }
 }
 
-view Solids(solids: [Preparation]) {
+fn Amount.of_jar(fetched: JarToFetch) -> Amount {
+  name = words.exact_solid(fetched.used.jar, fetched.chemical)
+  Amount { name, needed: words.mass(fetched.used.needed) }
+}
+
+view Amounts(amounts: [Amount]) {
   <ul>
-    for preparation in solids {
-      used = preparation.jar_use else continue
-      <li>
-        <span>{words.exact_solid(used.jar, preparation.chemical)}</span> " "
-        <b>{words.mass(used.needed)}</b>
-      </li>
+    for at, amount in amounts key at {
+      <li><span>{amount.name}</span> " " <b>{amount.needed}</b></li>
     }
   </ul>
 }

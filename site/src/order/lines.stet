@@ -3,7 +3,7 @@ import csv
 import fields
 import ../rules/equipment { Supply }
 import ../rules/plan { Plan }
-import ../rules/preparation { Bottle, JarUse, Preparation, spent_on_jars }
+import ../rules/preparation { Bottle, Preparation, spent_on_jars }
 import ../rules/shelf { ItemKind }
 import ../rules/units { Money }
 import ../words
@@ -32,15 +32,15 @@ pub Line is fields.Fields
 
 // Lists all that the exam needs, including what the store already has, so that it can be checked.
 pub fn of(plan: Plan, section: Section) -> List<Line> {
-  claim if section == :stocks { result == plan.preparations.flat_map(bottle_lines) }
-  claim if section == :solids { result == plan.preparations.flat_map(jar_lines) }
+  claim if section == :stocks { result == bottle_lines(plan) }
+  claim if section == :solids { result == jar_lines(plan) }
   claim if section == :glassware { result == item_lines(plan, :glassware) }
   claim if section == :consumables { result == item_lines(plan, :consumable) }
   claim result.sum(line => line.cost) == spent_on(plan, section)
 
   match section {
-    :stocks => stock_lines(plan)
-    :solids => solid_lines(plan)
+    :stocks => bottle_lines(plan)
+    :solids => jar_lines(plan)
     :glassware => item_lines(plan, :glassware)
     :consumables => item_lines(plan, :consumable)
   }
@@ -94,28 +94,27 @@ proof fn sections_add_up(plan: Plan) {
   }
 }
 
-fn stock_lines(plan: Plan) -> List<Line> {
-  claim result == plan.preparations.flat_map(bottle_lines)
+// There's one line for each bottle that's drawn from.
+fn bottle_lines(plan: Plan) -> List<Line> {
+  claim result == plan.preparations.flat_map(preparation => {
+    preparation.bottles
+      .filter(bottle => bottle.drawn > 0)
+      .map(bottle => bottle_line(preparation, bottle))
+  })
+
   claim result.sum(line => line.cost) == spent_on(plan, :stocks)
 
-  plan.preparations.flat_map(bottle_lines)
-}
+  var all = List<Line>()
+  for preparation in plan.preparations {
+    opened = preparation.opened()
 
-fn solid_lines(plan: Plan) -> List<Line> {
-  claim result == plan.preparations.flat_map(jar_lines)
-  claim result.sum(line => line.cost) == spent_on(plan, :solids)
+    // Saying this here makes the proof much quicker.
+    prove opened == preparation.bottles.filter(bottle => bottle.drawn > 0)
 
-  plan.preparations.flat_map(jar_lines)
-}
+    all.append(opened.map(bottle => bottle_line(preparation, bottle)))
+  }
 
-// There's one line for each bottle that's drawn from.
-fn bottle_lines(preparation: Preparation) -> List<Line> {
-  claim result == preparation.bottles
-    .filter(bottle => bottle.drawn > 0)
-    .map(bottle => bottle_line(preparation, bottle))
-  claim result.sum(line => line.cost) == preparation.bottles.sum(bottle => bottle.purchase.cost)
-
-  preparation.opened().map(bottle => bottle_line(preparation, bottle))
+  all
 }
 
 fn bottle_line(preparation: Preparation, bottle: Bottle) -> Line {
@@ -138,26 +137,30 @@ fn bottle_line(preparation: Preparation, bottle: Bottle) -> Line {
   }
 }
 
-// There's a line for the jar if it's weighed from.
-fn jar_lines(preparation: Preparation) -> List<Line> {
-  claim if preparation.jar_use is some(used) {
-    result == [jar_line(preparation, used)]
-  } else {
-    result.is_empty()
+// There's one line for each jar that's weighed from.
+fn jar_lines(plan: Plan) -> List<Line> {
+  claim result == plan.preparations.filter_map(jar_line)
+  claim result.sum(line => line.cost) == spent_on(plan, :solids)
+
+  var all = List<Line>()
+  for preparation in plan.preparations {
+    if jar_line(preparation) is some(line) { all.push(line) }
   }
 
-  claim result.sum(line => line.cost) == spent_on_jars(preparation)
-
-  [jar_line(preparation, preparation.jar_use else return [])]
+  all
 }
 
-fn jar_line(preparation: Preparation, used: JarUse) -> Line {
-  claim result.name == words.exact_solid(used.jar, preparation.chemical)
-  claim result.needed == words.mass(used.needed)
-  claim result.packs == used.purchase.packs
-    and result.price == used.jar.price
-    and result.cost == used.purchase.cost
+fn jar_line(preparation: Preparation) -> Line? {
+  claim (result is none) == (preparation.jar_use is none)
+  claim if result is some(line) and preparation.jar_use is some(used) {
+    line.name == words.exact_solid(used.jar, preparation.chemical)
+      and line.needed == words.mass(used.needed)
+      and line.packs == used.purchase.packs
+      and line.price == used.jar.price
+      and line.cost == used.purchase.cost
+  }
 
+  used = try preparation.jar_use
   Line {
     id: Text(preparation.id),
     name: words.exact_solid(used.jar, preparation.chemical),

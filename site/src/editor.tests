@@ -1,5 +1,9 @@
-import test_tabs { BrowserTab, css, role }
-import ./helpers { open_small_exam, text_fields }
+import json
+import test_tabs { BrowserTab, css, open_tab, role }
+import ./helpers {
+  changed_elsewhere, kept_in, open_small_exam, pick_flask, show, small_exam, text_fields,
+}
+import ./rules/exam { Exam }
 
 with test_tabs
 
@@ -26,6 +30,36 @@ test "whichever field is left with only a space, Save either saves or says why n
     tab.click("Save")
     expect tab.count(role(:dialog)) == tab.count(css("dialog .alert"))
   }
+}
+
+test "a save over a change that this tab never heard of is refused once, and then goes through" {
+  set_time_limit(3m)
+  (entry, before, after) = each(
+    (0, `"volume": 50`, `"volume": 51`),
+    (1, `"in_store": 10`, `"in_store": 30`),
+    (2, `"in_store": 3`, `"in_store": 9`),
+  )
+  tab = open_editor(entry)
+  tab.store(:local, "exam", small_exam.replace(before, after), is_heard: false)
+  tab.click("Save")
+  expect tab.texts(css("dialog .alert")) == [changed_elsewhere]
+  tab.click("Save")
+  expect tab.count(css("dialog")) == 0 and kept_in(tab) == json.decode<Exam>(small_exam)
+}
+
+test "a second Save keeps what another tab has changed that the editor doesn't show" {
+  set_time_limit(3m)
+  tab = open_editor(each(0, 1))
+  other = open_tab("/")
+  pick_flask(other, "Acid, 0.1 mol/L", "500 mL")
+  show(other, "Tasks")
+  other.click("Titration")
+  theirs = kept_in(other)
+
+  tab.click("Save")
+  expect tab.texts(css("dialog .alert")) == [changed_elsewhere]
+  tab.click("Save")
+  expect tab.count(css("dialog")) == 0 and kept_in(tab) == theirs
 }
 
 test "a task that's being written isn't lost to a reload without a question" {

@@ -1,7 +1,7 @@
 // The dialog that a task, a chemical or an item is edited in. Nothing changes until it's saved.
 import icons { Icon }
-import unicode
 import widgets/dialog
+import ./drafts
 import ./leaving
 import ./rules/lab { Refusal }
 
@@ -47,16 +47,9 @@ view DiscardQuestion(on.keep, on.discard) {
   </dialog.AlertDialog>
 }
 
-pub fn tidy(name: Str) -> Text { unicode.words(name).join(" ") }
-
-pub fn problem_with(name: Str) -> Text? {
-  if lab.name_key(name).is_empty() { return "Give it a name." }
-  none
-}
-
 pub fn explain(refusal: Refusal, name: Str) -> Text {
   match refusal {
-    :name_taken => "“{tidy(name)}” is already on the shelf."
+    :name_taken => "“{drafts.tidy(name)}” is already on the shelf."
     :not_on_shelf => "Something in this task has just been deleted from the shelf."
     :changed_meanwhile =>
       "Another tab has changed this. Save again to keep your version, or cancel to keep that one."

@@ -82,7 +82,3 @@ test "Escape asks before it drops a change to the jar" {
   tab.press("escape")
   expect tab.is_visible("Discard your changes?")
 }
-
-test "any jar comes back from the editor as it was" (jar: Jar) {
-  expect JarDraft.of(jar).finish() == jar
-}

@@ -9,22 +9,22 @@ import ../rules/tasks { ChemicalId, ItemId, TaskId }
 import ../shelf/chemical_editor { ChemicalEditor }
 import ../shelf/item_editor { ItemEditor }
 import ../store
-import ./draft { PiecesRow, PortionRow, TaskDraft }
+import ./task_draft { PiecesRow, PortionRow, TaskDraft }
 
 // If there's no task with this id, saving adds one.
 pub view TaskEditor(id: TaskId, on.close) {
   live saved = store.lab.tasks.get(id)
 
   var last_seen = @saved
-  var draft = if @saved is some(task) { TaskDraft.of(task) } else { TaskDraft {} }
+  var draft = @saved.map(TaskDraft.of) else TaskDraft {}
   var at_first = @draft
   var problem: Text? = none
   var new_chemical: ChemicalId? = none
   var new_item: ItemId? = none
 
   fn save() {
-    task = @draft.finish(is_picked: @saved?.is_picked else true) else {
-      @problem = editor.problem_with(@draft.title) else "Fill in each row, or remove it."
+    task = @draft.finish(@saved) catch unfinished {
+      @problem = unfinished.problem
       return
     }
 

@@ -1,5 +1,6 @@
 // A task while it's in the editor, where its rows may be only partly filled in.
 import unicode
+import ../drafts { Unfinished }
 import ../numbers { Entry }
 import ../rules/settings { Dispenser }
 import ../rules/tasks { ChemicalId, ItemId, PieceCount, Pieces, Portion, PortionSize, Task }
@@ -56,8 +57,20 @@ pub fn TaskDraft.add_pieces(edit self, item: ItemId?) {
   @pieces.push(PiecesRow { number: (@pieces.last()?.number else 0) + 1, item })
 }
 
+// The editor doesn't show whether the task is picked, so that's kept from the one that's `saved`.
+pub fn TaskDraft.finish(self, saved: Task?) -> Task {
+  claim if succeeds {
+    has_same_rows(self, result) and result.is_picked == (saved?.is_picked else true)
+  }
+
+  @task(is_picked: saved?.is_picked else true) else {
+    drafts.check_name(@title)
+    fail Unfinished { problem: "Fill in each row, or remove it." }
+  }
+}
+
 // Returns none if anything is unfinished, so that no row is ever dropped unseen.
-pub fn TaskDraft.finish(self, is_picked: Bool) -> Task? {
+fn TaskDraft.task(self, is_picked: Bool) -> Task? {
   claim if result is some(task) { has_same_rows(self, task) and task.is_picked == is_picked }
 
   portions = @portions.filter_map(row => {
@@ -98,6 +111,6 @@ spec fn has_same_rows(draft: TaskDraft, task: Task) -> Bool {
 
 test "any task comes back from the editor with the rows that it had" (task: Task) {
   title = Name.of(unicode.trim(task.title)) else return
-  expect TaskDraft.of(task).finish(task.is_picked)
+  expect TaskDraft.of(task).finish(task)
     == Task { ..task, title, summary: unicode.trim(task.summary) }
 }

@@ -1,25 +1,61 @@
 // The dialog that a task, a chemical or an item is edited in. Nothing changes until it's saved.
 import icons { Icon }
 import widgets/dialog
-import ./drafts
+import ./drafts { Unfinished }
 import ./leaving
 import ./rules/lab { Refusal }
 
+// `saved` looks up the entry as it's stored now, which is none for a new one. `save` finishes the
+// draft and stores it in place of the version that it's given, which is the one that the coach saw.
+//
 // A stray click outside would lose what's been typed, so only Cancel and Escape close it.
-pub view Editor(title: Str, problem: Str?, is_changed: Bool, on.save, on.close, children: view()) {
+pub view Editor<Saved: Copy + Equal + Owned, Draft: Copy + Equal + Owned>(
+  noun: Str,
+  name: Str,
+  draft: Draft,
+  saved: fn() -> Saved?,
+  save: later nonblocking fn(Saved?) fails Unfinished | Refusal,
+  on.saved,
+  on.close,
+  children: view(),
+) {
+  live title = if saved() is none { "New {noun}" } else { "Edit {noun}" }
+
+  var last_seen = saved()
+  var first_draft = draft
+  var problem: Text? = none
   var is_asking = false
 
   task guard_draft { leaving.ask_first() }
 
-  fn escape() {
-    if is_changed { @is_asking = true } else { on.close() }
+  fn submit() {
+    save(@last_seen) catch failure {
+      match failure {
+        Unfinished(unfinished) => @problem = unfinished.problem
+        Refusal(refusal) => {
+          @problem = explain(refusal, name)
+
+          // The coach has now been told, so a second Save replaces another tab's change.
+          @last_seen = saved()
+        }
+      }
+
+      return
+    }
+
+    on.saved()
+    on.close()
   }
 
-  <dialog.AlertDialog class="editor" role="dialog" aria-label={title} on.close={escape()}>
-    <form on.submit={on.save()}>
-      <h2>{title}</h2>
+  fn escape() {
+    if draft != @first_draft { @is_asking = true } else { on.close() }
+  }
+
+  <dialog.AlertDialog class="editor" role="dialog" aria-label={@title} on.close={escape()}>
+    <form on.submit={submit()}>
+      <h2>{@title}</h2>
       children()
-      if problem is some(message) { <p class="alert danger" role="alert">{message}</p> }
+      if @problem is some(message) { <p class="alert danger" role="alert">{message}</p> }
       <footer>
         <button type="button" on.click={on.close()}>"Cancel"</button>
         <button class="primary">"Save"</button>
@@ -47,7 +83,7 @@ view DiscardQuestion(on.keep, on.discard) {
   </dialog.AlertDialog>
 }
 
-pub fn explain(refusal: Refusal, name: Str) -> Text {
+fn explain(refusal: Refusal, name: Str) -> Text {
   match refusal {
     :name_taken => "“{drafts.tidy(name)}” is already on the shelf."
     :not_on_shelf => "Something in this task has just been deleted from the shelf."

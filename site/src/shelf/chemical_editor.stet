@@ -13,32 +13,15 @@ import ./jar_fields { JarFields }
 pub view ChemicalEditor(id: ChemicalId, on.saved, on.close) {
   live saved = store.lab.chemicals.get(id)
 
-  var last_seen = @saved
   var draft = @saved.map(ChemicalDraft.of) else ChemicalDraft {}
-  var at_first = @draft
-  var problem: Text? = none
-
-  fn save() {
-    chemical = @draft.finish(@saved) catch unfinished {
-      @problem = unfinished.problem
-      return
-    }
-
-    store.save_chemical(id, chemical, replacing: @last_seen) catch refusal {
-      @problem = editor.explain(refusal, chemical.name)
-      @last_seen = @saved
-      return
-    }
-
-    on.saved()
-    on.close()
-  }
 
   <Editor
-    title={if @saved is none { "New chemical" } else { "Edit chemical" }}
-    problem={@problem}
-    is_changed={@draft != @at_first}
-    on.save={save()}
+    noun="chemical"
+    name={@draft.name}
+    draft={@draft}
+    saved={() => @saved}
+    save={seen => store.save_chemical(id, @draft.finish(@saved), replacing: seen)}
+    on.saved={on.saved()}
     on.close={on.close()}
   >
     <div class="fields">

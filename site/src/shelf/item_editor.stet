@@ -11,32 +11,15 @@ import ./item_draft { ItemDraft }
 pub view ItemEditor(id: ItemId, on.saved, on.close) {
   live saved = store.lab.items.get(id)
 
-  var last_seen = @saved
   var draft = @saved.map(ItemDraft.of) else ItemDraft {}
-  var at_first = @draft
-  var problem: Text? = none
-
-  fn save() {
-    item = @draft.finish() catch unfinished {
-      @problem = unfinished.problem
-      return
-    }
-
-    store.save_item(id, item, replacing: @last_seen) catch refusal {
-      @problem = editor.explain(refusal, item.name)
-      @last_seen = @saved
-      return
-    }
-
-    on.saved()
-    on.close()
-  }
 
   <Editor
-    title={if @saved is none { "New equipment" } else { "Edit equipment" }}
-    problem={@problem}
-    is_changed={@draft != @at_first}
-    on.save={save()}
+    noun="equipment"
+    name={@draft.name}
+    draft={@draft}
+    saved={() => @saved}
+    save={seen => store.save_item(id, @draft.finish(), replacing: seen)}
+    on.saved={on.saved()}
     on.close={on.close()}
   >
     <div class="fields">

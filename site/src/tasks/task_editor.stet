@@ -15,33 +15,16 @@ import ./task_draft { PiecesRow, PortionRow, TaskDraft }
 pub view TaskEditor(id: TaskId, on.close) {
   live saved = store.lab.tasks.get(id)
 
-  var last_seen = @saved
   var draft = @saved.map(TaskDraft.of) else TaskDraft {}
-  var at_first = @draft
-  var problem: Text? = none
   var new_chemical: ChemicalId? = none
   var new_item: ItemId? = none
 
-  fn save() {
-    task = @draft.finish(@saved) catch unfinished {
-      @problem = unfinished.problem
-      return
-    }
-
-    store.save_task(id, task, replacing: @last_seen) catch refusal {
-      @problem = editor.explain(refusal, task.title)
-      @last_seen = @saved
-      return
-    }
-
-    on.close()
-  }
-
   <Editor
-    title={if @saved is none { "New task" } else { "Edit task" }}
-    problem={@problem}
-    is_changed={@draft != @at_first}
-    on.save={save()}
+    noun="task"
+    name={@draft.title}
+    draft={@draft}
+    saved={() => @saved}
+    save={seen => store.save_task(id, @draft.finish(@saved), replacing: seen)}
     on.close={on.close()}
   >
     <div class="fields">

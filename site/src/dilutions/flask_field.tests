@@ -139,8 +139,8 @@ test "a pick stays when the source changes" {
   choose_source(tab, citric, "From the jar")
   expect recipe(tab, citric)[0]
     == "Weigh 5.254 g of the solid into each of 4 flasks of 250 mL, dissolve it, and add water to the mark."
-  jar = order_row(tab, "solids", "Citric acid, solid (100% pure, 210.14 g/mol)")
-  expect jar.needed == "21.016 g" and total(tab) == "€283.90"
+  row = order_row(tab, "solids", "Citric acid, solid (100% pure, 210.14 g/mol)")
+  expect row.needed == "21.016 g" and total(tab) == "€283.90"
 }
 
 test "a pick is set aside while there'd be too little to weigh, and the jar is still the source" {

@@ -1,8 +1,34 @@
 import csv
 import test_tabs { BrowserTab, css, open_tab }
-import ../helpers { choose_source, enter, open_file, order_cells, order_row, show, total }
+import ../helpers {
+  choose_source, enter, in_box, open_file, order_cells, order_row, recipe, show, total,
+}
 
 with test_tabs
+
+test "the example in README.md goes just as it says" {
+  set_time_limit(3m)
+  tab = open_tab("/")
+  expect (tab.value("Students"), tab.value("Sittings"), total(tab)) == ("12", "2", "€289.50")
+  tab.click("Hardness of tap water")
+  enter(tab, "Students", "16")
+  expect total(tab) == "€968.20"
+  enter(tab, "Sittings", "4")
+  expect tab.is_visible("4 benches at once. Each task has 16 attempts and 4 repeats.")
+  expect total(tab) == "€332.50"
+  show(tab, "Shelf")
+  enter(tab, "Price of EDTA, 0.1 mol/L", "12")
+  expect total(tab) == "€329.90"
+
+  expect in_box(tab, "EDTA, 0.01 mol/L", ".flasks, .shares li")
+    == ["1 × 2000 mL + 1 × 250 mL", "Attempts 1600", "Rinsing 160", "Repeats 400", "Left over 90"]
+  row = order_row(tab, "stocks", "EDTA, 0.1 mol/L")
+  expect (row.needed, row.order, row.cost) == ("230 mL", "1 × 500 mL bottle", "€12.00")
+  expect tab.is_enabled("Print") and tab.is_enabled("Download CSV")
+  expect recipe(tab, "EDTA, 0.01 mol/L")[0]
+    == "Measure 200 mL of the 0.1 mol/L stock into a 2000 mL flask, and add water to the mark."
+  expect tab.texts(css(".printout h3")).last() == "Set out 4 benches" and tab.is_enabled("Print")
+}
 
 test "every task of the sample can be made" {
   tab = open_tab("/")
@@ -48,7 +74,7 @@ test "a jar that the store covers stays on the order and under Gather, but isn't
     ("21.014", "from the store", "none", "€0.00", "€279.30"),
     ("21.013", "buy 1 × 100 g", "1 × 100 g jar", "€4.60", "€283.90"),
   )
-  jar = "Citric acid, solid (100% pure, 210.14 g/mol)"
+  jar_name = "Citric acid, solid (100% pure, 210.14 g/mol)"
   tab = open_tab("/")
   choose_source(tab, "Citric acid, 0.1 mol/L", "From the jar")
   show(tab, "Shelf")
@@ -57,12 +83,13 @@ test "a jar that the store covers stays on the order and under Gather, but isn't
   show(tab, "Dilutions")
   expect tab.texts(css(".family:has([aria-label*='Citric acid']) .stock :is(b, small)"))
     == ["Solid", under_jar]
-  row = order_row(tab, "solids", jar)
+  row = order_row(tab, "solids", jar_name)
   expect (row.order, row.cost, total(tab)) == (order, cost, in_all)
 
   tab.click("Download CSV")
   names = csv.rows(tab.downloads()[0].text(), ',').map(line => line[0])
-  expect names.filter(name => name.contains("Citric")) == if order == "none" { [] } else { [jar] }
+  expect names.filter(name => name.contains("Citric"))
+    == if order == "none" { [] } else { [jar_name] }
   show(tab, "Preparation")
-  expect tab.texts(css(".gather li")).has("{jar} 21.014 g")
+  expect tab.texts(css(".gather li")).has("{jar_name} 21.014 g")
 }

@@ -35,10 +35,10 @@ packs on Shelf, with what's in your store. A jar is added, changed and removed i
 editor. The bin on any of a chemical's rows deletes the whole chemical, unless a task uses it. The
 side panel has the allowances, your sizes of flask and your balance's smallest weighing.
 
-A number field that refuses an entry gives its range and its decimal places. A field for whole numbers
-takes commas between the thousands. Elsewhere a comma is a decimal mark, but "1,250" could be read
-both ways and is refused. So is "1.250" as a price, a volume or a purity. As a mass that's 1.25 g,
-so write a kilogram as 1000.
+A number field that refuses an entry gives its range and its decimal places. A field for whole
+numbers takes commas between the thousands. Elsewhere a comma is a decimal mark, but "1,250" could
+be read both ways and is refused. So is "1.250" as a price, a volume or a purity. As a mass that's
+1.25 g, so write a kilogram as 1000.
 
 The order shows every name and figure whole, on paper and from 360 pixels wide up, and stacks its
 lines where there's no room for a table. It needs no sideways scrolling while its total is under a
